@@ -1,0 +1,34 @@
+# Notes
+
+## Open questions
+The brief leaves these open. Each has the answer that the app gives today.
+
+- **How soon is another request welcome?** 14 days after the update, and 90 days after the last request. A coordinator can change both, down to 0. The day is enforced, and isn't just advice.
+- **Does a gift that's recorded late need its own thanks?** Yes, even if it's dated long ago. A thank-you that was logged before a gift was in the book can't have been for it.
+- **May someone who has never given be asked?** No. The book is for asking again.
+- **What is "last year"?** The previous calendar year, in the charity's time zone.
+- **Whose giving counts as owed?** All that a donor gave last year, if they're owed thanks or an update today, even when that's for a gift of this year.
+- **May a coordinator ask?** Only a donor who is assigned to them, as any volunteer may.
+
+## Rules that always hold
+Who may see and do what:
+
+- A visitor sees nothing, and nobody joins without a coordinator's invitation.
+- A volunteer sees and changes only the donors who are assigned to them. A coordinator sees them all.
+- Only a coordinator adds, renames, removes or assigns a donor, records or corrects a gift, sees the charity's totals, or changes the settings.
+- A donor's volunteer or a coordinator logs a thank-you, an update or an answer.
+- Only the donor's own volunteer opens a request.
+
+When a donor may be asked:
+
+- Nobody is asked until a thank-you, and then an update, have both followed their latest gift. One entry follows another if it was logged later and isn't dated earlier.
+- A gift that was recorded after a screen was drawn blocks a request from that screen.
+- Nobody is asked before their welcome day, while an earlier request is open, or if they've said not to ask.
+
+What the book keeps:
+
+- An entry is never removed from a donor's history, moved or redated. A mistake is struck out, and stays on view.
+- Every entry has the name of whoever logged it, and none is dated in the future.
+- Each gift counts once in its year's giving, unless it's struck out.
+
+## Other rules
