@@ -1,0 +1,22 @@
+// What the book keeps about one donor.
+import time { Date }
+
+// A form shows the message that follows each `where`.
+pub type DonorName = Text
+  where not it.is_blank() and it.char_count() <= 100, "Enter a name of up to 100 characters."
+
+pub type ContactLine = Text where it.char_count() <= 254, "Keep this to 254 characters."
+pub type About = Text where it.char_count() <= 1_000, "Keep this to 1,000 characters."
+
+// What a donor has said about being asked for money.
+pub data Wishes { never_ask: Bool = false, not_before: Date? = none }
+
+pub data Details {
+  name: DonorName,
+  phone: ContactLine = "",
+  email: ContactLine = "",
+  about: About = "",
+  wishes: Wishes = Wishes {},
+}
+
+pub data Donor { details: Details }
