@@ -5,7 +5,7 @@ import server/private_rows { Private }
 import server/saved_state
 import server/store
 import ./donor { Donor }
-import ./roles { Role }
+import ./roles { is_coordinator, Role }
 
 // A form shows the message that follows each `where`.
 pub type UserName = Text
@@ -31,33 +31,32 @@ pub const store_options: saved_state.Options = saved_state.Options {
   members: members.Options {
     token_transport: :cookie,
     names: :confirmed_emails,
-    // So that an admin who leaves can be removed by another. Any admin can then demote or disable
-    // the rest, so say that in your README.
-    top_role: Role.admin.rank(),
+    // This lets one coordinator disable another who has left.
+    top_role: Role.coordinator.rank(),
   },
 }
 
 pub State is saved_state.Stored {
   keeps_members = true
   keeps_jobs = true
-  staff_role = Role.staff.rank()  // The lowest rank for an export that takes `Staff`.
+  staff_role = Role.coordinator.rank()  // The lowest rank for an export that takes `Staff`.
 
   // This runs after every change, whichever mutation, job or sign-up made it. If a rule is broken,
-  // nothing is saved. To add a rule, copy one of these, and test it in state.tests.
+  // nothing is saved.
   fn rules(before: State, after: State, edit tx: saved_state.Tx) {
     // A new table won't compile until it's listed here. Give it a rule, or write `name: _`.
     State { names, donors } = after
 
     only_own_name = names.all_changes(before.names, (member_id, _, _) => member_id == tx.user_id)
     tx.guard_rule(
-      "only staff can set someone else's name",
-      only_own_name or tx.role >= Role.staff.rank(),
+      "only a coordinator sets someone else's name",
+      only_own_name or is_coordinator(tx.role),
     )
 
     same_donors = donors.all_changes(before.donors, (_, was, now) => was?.owner == now?.owner)
     tx.guard_rule(
-      "only staff add, remove or assign a donor",
-      same_donors or tx.role >= Role.staff.rank(),
+      "only a coordinator adds, removes or assigns a donor",
+      same_donors or is_coordinator(tx.role),
     )
   }
 }

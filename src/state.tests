@@ -16,15 +16,15 @@ fn is_allowed(user_id: Str, role: Int = 0, make_edit: fn(edit State)) -> Bool {
   tx.broken_rule is none  // It's an Error, whose text() is the rule's message, or else its name.
 }
 
-test "only staff can set someone else's name" {
+test "only a coordinator sets someone else's name" {
   expect is_allowed("ann", current => current.names.put("ann", "Ann"))
   expect not is_allowed("bo", current => current.names.put("ann", "Ann"))
-  expect is_allowed("bo", Role.staff.rank(), current => current.names.put("ann", "Ann"))
+  expect is_allowed("bo", Role.coordinator.rank(), current => current.names.put("ann", "Ann"))
 }
 
-test "only staff add, remove or assign a donor" {
+test "only a coordinator adds, removes or assigns a donor" {
   expect not is_allowed("ann", current => current.donors.put("2", Private("ann", ruth)))
   expect not is_allowed("ann", current => current.donors.remove("1"))
   expect not is_allowed("bo", current => current.donors.put("1", Private("bo", ruth)))
-  expect is_allowed("cy", Role.staff.rank(), current => current.donors.remove("1"))
+  expect is_allowed("cy", Role.coordinator.rank(), current => current.donors.remove("1"))
 }
