@@ -1,0 +1,76 @@
+// Whether a thank-you and then an update have followed a donor's latest gift.
+import time { Date }
+import ./history { Entry, latest_day }
+
+// Each day is the earliest that counts, so saying thanks again or sending more news delays nothing.
+pub data FollowUp { gave: Date? = none, thanked: Date? = none, updated: Date? = none }
+
+pub fn follow_up(history: [Entry]) -> FollowUp {
+  claim (result.gave is not none) == has_given(history)
+  claim (result.thanked is not none) == (has_given(history) and was_thanked(history))
+  claim (result.updated is not none) == (has_given(history) and was_updated(history))
+  claim if has_given(history) {
+    is_earliest(result.updated, history, history.size, it => is_due_update(history, it))
+  }
+
+  last_gift = history.find_last_where(entry => entry.counts_as(:gift)) else return FollowUp {}
+  gave = latest_day(history, :gift) else return FollowUp {}
+  var thanked: Date? = none, updated: Date? = none
+  for at in last_gift + 1..history.size {
+    invariant is_earliest(thanked, history, at, it => is_due_thanks(history, it))
+    invariant is_earliest(updated, history, at, it => is_due_update(history, it))
+
+    entry = history[at]
+    if entry.counts_as(:thanks) and gave <= entry.day {
+      thanked = earlier(thanked, entry.day)
+    } else if entry.counts_as(:update) and thanked is some(day) and day <= entry.day {
+      updated = earlier(updated, entry.day)
+    }
+  }
+
+  FollowUp { gave, thanked, updated }
+}
+
+fn earlier(known: Date?, day: Date) -> Date {
+  if known is some(other) and other < day { other } else { day }
+}
+
+// ## The brief's rule, which the code above is proved to follow
+
+spec fn follows(history: [Entry], later: Int, first: Int) -> Bool {
+  0 <= first < later < history.size and history[first].day <= history[later].day
+}
+
+pub spec fn has_given(history: [Entry]) -> Bool {
+  any gift in 0..history.size { history[gift].counts_as(:gift) }
+}
+
+// A thank-you has to follow every gift, since the one that was recorded last may not be the one
+// with the latest date.
+spec fn is_due_thanks(history: [Entry], at: Int) -> Bool {
+  0 <= at < history.size and history[at].counts_as(:thanks) and every gift in 0..history.size {
+    if history[gift].counts_as(:gift) { follows(history, at, gift) }
+  }
+}
+
+spec fn is_due_update(history: [Entry], at: Int) -> Bool {
+  0 <= at < history.size and history[at].counts_as(:update) and any thanks in 0..at {
+    is_due_thanks(history, thanks) and follows(history, at, thanks)
+  }
+}
+
+pub spec fn was_thanked(history: [Entry]) -> Bool {
+  any at in 0..history.size { is_due_thanks(history, at) }
+}
+
+pub spec fn was_updated(history: [Entry]) -> Bool {
+  any at in 0..history.size { is_due_update(history, at) }
+}
+
+// Says that `day` is the earliest among the first `size` entries that count, or none if none do.
+spec fn is_earliest(day: Date?, history: [Entry], size: Int, counts: fn(Int) -> Bool) -> Bool {
+  (day is none or any at in 0..size { counts(at) and day == history[at].day })
+    and every at in 0..size {
+      if counts(at) { day is some(first) and first <= history[at].day }
+    }
+}

@@ -1,0 +1,57 @@
+// A donor's history is a list of entries, in the order that they were logged. Each also has the day
+// that it happened, which may be earlier than that of the entry before it.
+import time { Date }
+
+pub type Money = Decimal(2)
+
+// The upper limit keeps any total far from overflowing.
+pub type Amount = Money
+  where 0 < it <= 1_000_000_000, "Enter an amount above zero, up to a billion."
+
+pub type Note = Text where it.char_count() <= 1_000, "Keep this to 1,000 characters."
+
+pub type Channel = call | letter | email | visit
+
+// How a request ended, if it wasn't with a gift.
+pub type Outcome = declined | no_reply | withdrawn
+
+pub type Event =
+  | gift(Amount)
+  | thanks(Channel)
+  | update(Channel)
+  | request(Amount?)
+  | answer(Outcome)
+
+pub type Kind = gift | thanks | update | request | answer
+
+pub table Event.kind(self) -> Kind {
+  :gift(_)    => :gift
+  :thanks(_)  => :thanks
+  :update(_)  => :update
+  :request(_) => :request
+  :answer(_)  => :answer
+}
+
+// `struck_by` is the id of whoever struck the entry out as a mistake.
+pub data Entry {
+  event: Event,
+  day: Date,
+  note: Note = "",
+  author_id: Text,
+  struck_by: Text? = none,
+}
+
+// An entry that's struck out counts as nothing.
+pub fn Entry.counts_as(self, kind: Kind) -> Bool { @struck_by is none and @event.kind() == kind }
+
+pub fn latest_day(history: [Entry], kind: Kind) -> Date? {
+  claim (result is none) == (every entry in history { not entry.counts_as(kind) })
+  claim if result is some(day) {
+    (any entry in history { entry.counts_as(kind) and entry.day == day })
+      and (every entry in history {
+        if entry.counts_as(kind) { entry.day <= day }
+      })
+  }
+
+  history.filter(entry => entry.counts_as(kind)).map(entry => entry.day).max()
+}
