@@ -1,5 +1,6 @@
 // What the book keeps about one donor.
 import time { Date }
+import ./history { Entry }
 
 // A form shows the message that follows each `where`.
 pub type DonorName = Text
@@ -19,4 +20,4 @@ pub data Details {
   wishes: Wishes = Wishes {},
 }
 
-pub data Donor { details: Details }
+pub data Donor { details: Details, history: List<Entry> = [] }

@@ -13,7 +13,7 @@ pub type Note = Text where it.char_count() <= 1_000, "Keep this to 1,000 charact
 pub type Channel = call | letter | email | visit
 
 // How a request ended, if it wasn't with a gift.
-pub type Outcome = declined | no_reply | withdrawn
+pub type Outcome = declined | no_reply
 
 pub type Event =
   | gift(Amount)
