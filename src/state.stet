@@ -4,6 +4,7 @@ import server/members
 import server/private_rows { Private }
 import server/saved_state
 import server/store
+import ./charity { Settings }
 import ./donor { Donor }
 import ./roles { is_coordinator, Role }
 
@@ -15,6 +16,8 @@ pub type UserName = Text
 pub const nobody = ""
 
 pub type State {
+  pub settings: Settings = Settings {},
+
   // By user id. Show these to others, and not email addresses.
   pub names: store.Table<Text, UserName> = store.Table(),
 
@@ -45,7 +48,12 @@ pub State is saved_state.Stored {
   // nothing is saved.
   fn rules(before: State, after: State, edit tx: saved_state.Tx) {
     // A new table won't compile until it's listed here. Give it a rule, or write `name: _`.
-    State { names, donors } = after
+    State { settings, names, donors } = after
+
+    tx.guard_rule(
+      "only a coordinator changes the settings",
+      settings == before.settings or is_coordinator(tx.role),
+    )
 
     only_own_name = names.all_changes(before.names, (member_id, _, _) => member_id == tx.user_id)
     tx.guard_rule(

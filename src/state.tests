@@ -28,3 +28,10 @@ test "only a coordinator adds, removes or assigns a donor" {
   expect not is_allowed("bo", current => current.donors.put("1", Private("bo", ruth)))
   expect is_allowed("cy", Role.coordinator.rank(), current => current.donors.remove("1"))
 }
+
+test "only a coordinator changes the settings" {
+  expect not is_allowed("ann", current => { current.settings.pacing.after_update = 0 })
+  expect is_allowed("cy", Role.coordinator.rank(), current => {
+    current.settings.pacing.after_update = 0
+  })
+}
