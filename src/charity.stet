@@ -21,7 +21,7 @@ pub data Settings {
   pacing: Pacing = Pacing {},
 }
 
-// None of these is a secret, and a coordinator may set them all.
+// None of these is a secret.
 pub Settings is Json
 
 // The whole book goes by this date, wherever its users are.
@@ -38,6 +38,7 @@ export query current(_: User, db: State, now: Now) -> Charity {
 
 export query time_zones(_: Staff) -> List<Text> { tzdata.names() }
 
+// allow(mass-assignment): a coordinator may set every field.
 export mutation save(_: Staff, edit db: State, change: Edit<Settings>) -> Settings {
   settings = change.over(db.settings)
   if tzdata.load(settings.time_zone) is none {

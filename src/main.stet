@@ -17,8 +17,8 @@ import ./people
 import ./routes
 import ./state { database }
 
-// Only access.read can look inside a saved donor. This doesn't cover a copy of one.
-claim never uses private_rows.read_as except [access.read]
+// Only access.read and the rules can look inside a saved donor. This doesn't cover a copy of one.
+claim never uses private_rows.read_as except [access.read, state.State.rules]
 
 fn main() {
   system.private_file_modes()  // so that this machine's other users can't read what it saves

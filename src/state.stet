@@ -7,6 +7,7 @@ import server/store
 import ./charity { Settings }
 import ./donor { Donor }
 import ./roles { is_coordinator, Role }
+import ./rules { Change }
 
 // A form shows the message that follows each `where`.
 pub type UserName = Text
@@ -47,24 +48,72 @@ pub State is saved_state.Stored {
   // This runs after every change, whichever mutation, job or sign-up made it. If a rule is broken,
   // nothing is saved.
   fn rules(before: State, after: State, edit tx: saved_state.Tx) {
-    // A new table won't compile until it's listed here. Give it a rule, or write `name: _`.
-    State { settings, names, donors } = after
+    State { settings, names, donors: _ } = after
+    (user_id, by_coordinator) = (tx.user_id, is_coordinator(tx.role))
+    (pacing, today) = (before.settings.pacing, before.settings.today(tx.now))
 
-    tx.guard_rule(
-      "only a coordinator changes the settings",
-      settings == before.settings or is_coordinator(tx.role),
-    )
-
-    only_own_name = names.all_changes(before.names, (member_id, _, _) => member_id == tx.user_id)
     tx.guard_rule(
       "only a coordinator sets someone else's name",
-      only_own_name or is_coordinator(tx.role),
+      by_coordinator or names.all_changes(before.names, (id, _, _) => id == user_id),
     )
 
-    same_donors = donors.all_changes(before.donors, (_, was, now) => was?.owner == now?.owner)
-    tx.guard_rule(
-      "only a coordinator adds, removes or assigns a donor",
-      same_donors or is_coordinator(tx.role),
+    kept_settings = tx.keeps_rule(
+      "only a coordinator changes the settings",
+      by_coordinator or settings == before.settings,
     )
+    proved require kept_settings
+
+    kept_assignments = tx.keeps_rule(
+      "only a coordinator adds, removes or assigns a donor",
+      by_coordinator
+        or after.donors.all_changes(before.donors, (_, was, now) => was?.owner == now?.owner),
+    )
+    proved require kept_assignments
+
+    kept_own_donors = tx.keeps_rule(
+      "a volunteer changes only their own donors, and never a name or a gift",
+      by_coordinator or all_donors(before, after, (volunteer_id, change) => {
+        volunteer_id == user_id and change.keeps_name() and change.leaves_gifts_alone()
+      }),
+    )
+    proved require kept_own_donors
+
+    kept_asker = tx.keeps_rule(
+      "only the donor's own volunteer opens a request",
+      all_donors(before, after, (volunteer_id, change) => {
+        not change.opens_request() or volunteer_id == user_id
+      }),
+    )
+    proved require kept_asker
+
+    kept_order = tx.keeps_rule(
+      "a request opens only after thanks and an update, once it's welcome",
+      all_donors(before, after, (_, change) => {
+        not change.opens_request() or change.is_welcome_request(pacing, today)
+      }),
+    )
+    proved require kept_order
+
+    kept_history = tx.keeps_rule(
+      "entries are kept, signed and never dated in the future",
+      all_donors(before, after, (_, change) => {
+        change.keeps_history() and change.is_signed_by(user_id) and change.adds_nothing_after(today)
+      }),
+    )
+    proved require kept_history
   }
+}
+
+// Tests each donor that has changed. `rule` also gets the id of the volunteer that they had, if
+// any.
+fn all_donors(before: State, after: State, rule: fn(Text?, Change) -> Bool) -> Bool {
+  after.donors.all_changes(before.donors, (_, was, now) => {
+    volunteer_id = if was is some(row) and row.owner != nobody { some(row.owner) } else { none }
+    rule(volunteer_id, Change { before: contents(was), after: contents(now) })
+  })
+}
+
+fn contents(row: Private<Donor>?) -> Donor? {
+  stored = try row
+  stored.read(private_rows.read_as(stored.owner))
 }

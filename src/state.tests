@@ -1,37 +1,93 @@
 // These tests break each rule in `State.rules` on purpose. The mutations never do, so nothing else
-// would notice if a rule were weakened or removed. The same works for a rule that you add.
-
+// would notice if a rule were weakened or removed.
 import ./donor { Details }
+import ./history { date, Entry, gift, request, struck, thanks, update }
 
-const ruth = Donor { details: Details { name: "Ruth" } }
+const cared_for: List<Entry> = [gift("2027-01-05"), thanks("2027-01-06"), update("2027-01-10")]
+const today = "2027-03-01"
 
-// Returns whether the rules let `user_id` make this edit, starting from a State in which Ann has
-// one donor.
-fn is_allowed(user_id: Str, role: Int = 0, make_edit: fn(edit State)) -> Bool {
+fn ruth(history: List<Entry>) -> Donor { Donor { details: Details { name: "Ruth" }, history } }
+
+// Returns whether the rules let `user_id` make this edit. Cora is the coordinator, and the book has
+// one donor, Ruth, who is assigned to Ann.
+fn is_allowed(user_id: Str, history: List<Entry> = cared_for, make_edit: fn(edit State)) -> Bool {
+  role: Role = if user_id == "cora" { :coordinator } else { :volunteer }
   var before = State {}
-  before.donors.insert("1", Private("ann", ruth))
-  var after = copy before, tx = saved_state.fake_tx(user_id, Moment.epoch(), role)
+  before.donors.insert("ruth", Private("ann", ruth(history)))
+  var after = copy before
+  var tx = saved_state.fake_tx(user_id, date(today).start_of_day(), role.rank())
   make_edit(edit after)
   saved_state.run_rules(before, after, edit tx)
-  tx.broken_rule is none  // It's an Error, whose text() is the rule's message, or else its name.
+  tx.broken_rule is none
+}
+
+fn may_rewrite(user_id: Str, was: List<Entry>, now: List<Entry>) -> Bool {
+  is_allowed(user_id, was, book => book.donors.put("ruth", Private("ann", ruth(now))))
+}
+
+fn may_add(user_id: Str, added: List<Entry>, to: List<Entry> = cared_for) -> Bool {
+  may_rewrite(user_id, to, to + added.map(entry => Entry { ..entry, author_id: user_id }))
 }
 
 test "only a coordinator sets someone else's name" {
-  expect is_allowed("ann", current => current.names.put("ann", "Ann"))
-  expect not is_allowed("bo", current => current.names.put("ann", "Ann"))
-  expect is_allowed("bo", Role.coordinator.rank(), current => current.names.put("ann", "Ann"))
-}
-
-test "only a coordinator adds, removes or assigns a donor" {
-  expect not is_allowed("ann", current => current.donors.put("2", Private("ann", ruth)))
-  expect not is_allowed("ann", current => current.donors.remove("1"))
-  expect not is_allowed("bo", current => current.donors.put("1", Private("bo", ruth)))
-  expect is_allowed("cy", Role.coordinator.rank(), current => current.donors.remove("1"))
+  expect is_allowed(each("ann", "cora"), book => book.names.put("ann", "Ann"))
+  expect not is_allowed("bo", book => book.names.put("ann", "Ann"))
 }
 
 test "only a coordinator changes the settings" {
-  expect not is_allowed("ann", current => { current.settings.pacing.after_update = 0 })
-  expect is_allowed("cy", Role.coordinator.rank(), current => {
-    current.settings.pacing.after_update = 0
-  })
+  expect is_allowed("cora", book => { book.settings.pacing.after_update = 0 })
+  expect not is_allowed("ann", book => { book.settings.pacing.after_update = 0 })
+}
+
+test "only a coordinator adds, removes or assigns a donor" {
+  user_id = each("ann", "bo", "cora")
+  may = user_id == "cora"
+  expect may == is_allowed(user_id, book => book.donors.put("new", Private(user_id, ruth([]))))
+  expect may == is_allowed(user_id, [], book => book.donors.remove("ruth"))
+  expect may == is_allowed(user_id, book => book.donors.put("ruth", Private("bo", ruth(cared_for))))
+}
+
+test "a volunteer changes only their own donors, and never a name or a gift" {
+  expect may_add(each("ann", "cora"), [update(today)])
+  expect not may_add(each("bo", ""), [update(today)])
+  expect may_add("cora", [gift(today)]) and not may_add("ann", [gift(today)])
+  expect not may_rewrite("ann", [gift(today)], [each(struck(gift(today)), gift(today, 5))])
+
+  renamed = Donor { details: Details { name: "Rue" }, history: cared_for }
+  expect not is_allowed("ann", book => book.donors.put("ruth", Private("ann", renamed)))
+}
+
+test "only the donor's own volunteer opens a request" {
+  expect may_add("ann", [request(today)])
+  expect not may_add(each("bo", "cora", ""), [request(today)])
+}
+
+test "a request opens only after thanks and an update, once it's welcome" {
+  expect not may_add("ann", [request(today)], to: cared_for[..each(0..3)])
+  expect not may_add("ann", [request(today)], to: cared_for + [gift("2026-01-01")])
+  expect not may_add("ann", [request(today)], to: cared_for[..2] + [update("2027-02-16")])
+  expect may_add("ann", [request(today)], to: cared_for[..2] + [update("2027-02-15")])
+}
+
+test "a request can't be doubled, backdated or saved along with another change" {
+  expect not may_add("ann", [request(today), request(today)])
+  expect not may_add("ann", [request("2027-02-28")])
+  expect not may_rewrite("ann", cared_for, cared_for[..2] + [struck(cared_for[2]), request(today)])
+}
+
+test "an entry is never removed, redated, turned into another or brought back" {
+  thanked = thanks("2027-01-06")
+  expect may_rewrite("ann", [thanked], [struck(thanked)])
+  expect may_rewrite("cora", [gift(today)], [gift(today, 5)])
+  expect not may_rewrite("cora", [thanked], [])
+  expect not may_rewrite("cora", [thanked], [each(thanks("2027-01-07"), request("2027-01-06"))])
+  expect not may_rewrite("cora", [struck(thanked)], [thanked])
+  expect not is_allowed("cora", book => book.donors.remove("ruth"))
+  expect is_allowed("cora", [struck(thanked)], book => book.donors.remove("ruth"))
+}
+
+test "an entry is signed by whoever logs it or strikes it out, and isn't dated in the future" {
+  expect not may_rewrite("cora", [], [thanks(today)])
+  expect not may_rewrite("cora", [thanks(today)], [struck(thanks(today))])
+  expect not may_add("cora", [gift("2027-03-02")])
 }

@@ -1,0 +1,79 @@
+// How a donor may change. `State.rules` asks each of these about every donor that a change touches,
+// whichever mutation made it.
+import time { Date }
+import ./donor { Donor }
+import ./follow_up { has_given, was_updated }
+import ./history { Entry }
+import ./standing { next_step, Pacing }
+
+// One donor, before and after a change. They're none before they're added, and once they're
+// removed.
+pub data Change { before: Donor?, after: Donor? }
+
+fn history_of(donor: Donor?) -> List<Entry> { donor?.history else [] }
+
+fn Change.all_added(self, rule: fn(Entry) -> Bool) -> Bool {
+  (was, now) = (history_of(@before), history_of(@after))
+  now.size <= was.size or now[was.size..].all(rule)
+}
+
+// Compares each entry that was there before with the one that's in its place now.
+fn Change.all_kept(self, rule: fn(Entry, Entry) -> Bool) -> Bool {
+  (was, now) = (history_of(@before), history_of(@after))
+  for at in 0..min(was.size, now.size) {
+    if not rule(was[at], now[at]) { return false }
+  }
+
+  true
+}
+
+pub fn Change.opens_request(self) -> Bool {
+  not @all_added(entry => entry.event.kind() is not :request)
+}
+
+// A request has to be the only change, so that it can't be saved along with a gift that would have
+// blocked it.
+pub fn Change.is_welcome_request(self, pacing: Pacing, today: Date) -> Bool {
+  claim if result {
+    @before is some(asked) and has_given(asked.history) and was_updated(asked.history)
+  }
+
+  (some(was), some(now)) = (@before, @after) else return false
+  next_step(was, pacing, today) is :ask
+    and now.details == was.details
+    and now.history.size == was.history.size + 1
+    and @all_kept((old_entry, entry) => entry == old_entry)
+    and @all_added(entry => entry.day == today)
+}
+
+pub fn Change.leaves_gifts_alone(self) -> Bool {
+  @all_added(entry => entry.event.kind() is not :gift)
+    and @all_kept((was, now) => was.event.kind() is not :gift or now == was)
+}
+
+// A donor can only be removed once all of their entries are struck out.
+pub fn Change.keeps_history(self) -> Bool {
+  history = history_of(@before)
+  after = @after else return history.all(entry => entry.struck_by is not none)
+  after.history.size >= history.size and @all_kept(is_same_entry)
+}
+
+// An entry may be struck out, and a gift's amount and note may be corrected.
+fn is_same_entry(was: Entry, now: Entry) -> Bool {
+  if was.struck_by is not none { return now == was }
+  is_gift = was.event.kind() is :gift and now.event.kind() is :gift
+  now.day == was.day
+    and now.author_id == was.author_id
+    and (is_gift or (now.event == was.event and now.note == was.note))
+}
+
+pub fn Change.is_signed_by(self, user_id: Str) -> Bool {
+  @all_added(entry => entry.author_id == user_id and entry.struck_by is none)
+    and @all_kept((was, now) => now.struck_by == was.struck_by or now.struck_by == user_id)
+}
+
+pub fn Change.adds_nothing_after(self, today: Date) -> Bool {
+  @all_added(entry => entry.day <= today)
+}
+
+pub fn Change.keeps_name(self) -> Bool { @before?.details.name == @after?.details.name }
