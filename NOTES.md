@@ -32,3 +32,7 @@ What the book keeps:
 - Each gift counts once in its year's giving, unless it's struck out.
 
 ## Other rules
+- No two donors have the same name, ignoring case and spacing. A namesake needs a town or an initial.
+- A donor can be removed only once every entry in their history is struck out.
+- A request stays open until an answer is logged, or a gift that's dated on or after it is recorded.
+- More thanks or more updates never put the welcome day back. While either is owed, the day shown supposes that they're given today.

@@ -1,14 +1,54 @@
 // Who may see and do what. Queries and mutations get their donors from these functions, and don't
 // test the user themselves.
+import calls
 import server/backend { User }
 import server/private_rows { Private }
 import ./donor { Donor }
 import ./roles { is_coordinator }
+import ./state { nobody, State }
+
+// A copy of a saved donor, for a user who may see them.
+pub data Card { id: Text, volunteer_id: Text, donor: Donor }
 
 // Returns none if the user may not see this donor.
 pub fn read(user: User, stored: Private<Donor>) -> Donor? {
-  claim (result is not none) == (stored.owner == user.id or is_coordinator(user.role))
+  spec is_theirs = stored.owner != nobody and stored.owner == user.id
+  claim (result is not none) == (is_theirs or is_coordinator(user.role))
 
-  reader_id = if is_coordinator(user.role) { stored.owner } else { user.id }
-  stored.read(private_rows.read_as(reader_id))
+  if is_coordinator(user.role) { return stored.read(private_rows.read_as(stored.owner)) }
+  if stored.owner == nobody { return none }
+  stored.read(private_rows.read_as(user.id))
+}
+
+// Every donor that the user may see.
+pub fn cards(db: State, user: User) -> List<Card> {
+  var found = List<Card>()
+  for row in db.donors.all() {
+    stored = row.value()
+    if read(user, stored) is some(contents) {
+      found.push(Card { id: row.key(), volunteer_id: stored.owner, donor: contents })
+    }
+  }
+
+  found
+}
+
+// The refusal is the same for someone else's donor as for one who doesn't exist.
+pub fn card(db: State, user: User, id: Str) -> Card {
+  if db.donors.get(id) is some(stored) and read(user, stored) is some(contents) {
+    return Card { id, volunteer_id: stored.owner, donor: contents }
+  }
+
+  fail calls.not_found("That donor isn't on your list. They may have been reassigned or removed.")
+}
+
+pub fn save(edit db: State, changed: Card) {
+  db.donors.put(changed.id, Private(changed.volunteer_id, changed.donor))
+}
+
+// Names are unique, so a volunteer who could try them would learn who else gives.
+pub fn check_may_rename(user: User) {
+  if not is_coordinator(user.role) {
+    fail calls.forbidden("Only a coordinator can change a donor's name.")
+  }
 }

@@ -1,7 +1,10 @@
+import calls { Edit }
 import server/access_test { Customer }
 import server/scenarios { anonymous }
 import server/two_worlds
-import ./account { volunteer, signed_in }
+import ./account { volunteer, coordinator }
+import ./donor { Details }
+import ./donors { add_donor }
 import ./main { play }
 import ./people { invited }
 
@@ -19,29 +22,42 @@ test "each route keeps users apart" with scenarios {
 test "only a coordinator can tell what a volunteer's email address is" with scenarios {
   set_time_limit(5m)
   two_worlds.run(play, worlds => {
-    (admin, (bo, _)) = (signed_in("admin"), invited("bo"))
+    (cora, (bo, _)) = (coordinator(), invited("bo"))
     _ = worlds.secretly_either(
-      owner: admin,
+      owner: cora,
       outsiders: [bo, anonymous()],
-      () => admin.post_call(Server.people.invite("Ann", "ann@example.com", :volunteer)),
-      () => admin.post_call(Server.people.invite("Ann", "amy@example.com", :volunteer)),
+      () => cora.post_call(Server.people.invite("Ann", "ann@example.com", :volunteer)),
+      () => cora.post_call(Server.people.invite("Ann", "amy@example.com", :volunteer)),
     )
   })
 }
 
 // This is called for each of two volunteers, on one server.
 fn set_up_users(name: Str) -> Customer {
-  (user, signed_out, admin) = (volunteer(name), volunteer("old-{name}"), signed_in("admin"))
+  ((user, user_id), signed_out, cora) = (invited(name), volunteer("old-{name}"), coordinator())
   expect signed_out.post("/_calls/sign_out", "").status() == 204
   (leaver, leaver_id) = invited("left-{name}", :coordinator)
+  details = Details { name: "Donor of {name}" }
+  id = add_donor(cora, details.name, user_id)
+  _ = user.send(Server.donors.change(id, Edit.of(details, Details {
+    ..details,
+    about: "Knows {name}",
+  })))
+
   Customer {
     people: [user],
-    staff: [copy admin],  // They may see every user's data.
-    staff_only: [
-      "/_calls/people/*", "/_calls/charity/save", "/_calls/charity/time_zones",
-      "/_calls/donors/add",
-    ],
+    staff: [copy cora],  // They may see every user's data.
+    staff_only: only_for_coordinators,
     refused: [(signed_out, "/_calls/account/me")],
-    leavers: [(leaver, admin.new_call(Server.people.set_disabled(leaver_id, true)))],
+    leavers: [(leaver, cora.new_call(Server.people.set_disabled(leaver_id, true)))],
   }
 }
+
+const only_for_coordinators: List<Text> = [
+  "/_calls/charity/save",
+  "/_calls/charity/time_zones",
+  "/_calls/donors/add",
+  "/_calls/donors/assign",
+  "/_calls/donors/remove",
+  "/_calls/people/*",
+]

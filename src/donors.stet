@@ -1,24 +1,86 @@
-// The list of donors, and changes to who is in it.
-import server/backend { Staff, Tx, User }
+// The list of donors, and changes to who they are and who looks after them.
+import calls { Edit }
+import unicode
+import server/backend { Now, Staff, Tx, User }
 import server/private_rows { Private }
-import ./access
+import ./access { Card }
 import ./donor { Details, Donor }
 import ./state { nobody, State }
+import ./summary { summarize, Summary }
 
-pub data Summary { key id: Text, name: Text }
-
-export query list(user: User, db: State) -> List<Summary> {
-  var summaries = List<Summary>()
-  for row in db.donors.all() {
-    found = access.read(user, row.value()) else continue
-    summaries.push(Summary { id: row.key(), name: found.details.name })
-  }
-
-  summaries
+export query list(user: User, db: State, now: Now) -> List<Summary> {
+  today = db.settings.today(now)
+  access.cards(db, user).map(card => summarize(db, card, today))
 }
 
-export mutation add(_: Staff, edit db: State, edit tx: Tx, details: Details) -> Text {
+export mutation add(
+  staff: Staff,
+  edit db: State,
+  edit tx: Tx,
+  volunteer_id: Text,
+  details: Details,
+) -> Text {
+  check_name_is_free(db, User.of_staff(staff), details.name)
+  check_can_take_donors(tx, volunteer_id)
   id = tx.new_id()
-  db.donors.insert(id, Private(nobody, Donor { details }))
+  db.donors.insert(id, Private(volunteer_id, Donor { details }))
   id
+}
+
+export mutation change(user: User, edit db: State, id: Text, typed: Edit<Details>) -> Details {
+  var card = access.card(db, user, id)
+  details = typed.over(card.donor.details)
+  if details.name != card.donor.details.name {
+    access.check_may_rename(user)
+    check_name_is_free(db, user, details.name, own_id: id)
+  }
+
+  card.donor.details = details
+  access.save(edit db, card)
+  details
+}
+
+export mutation assign(
+  staff: Staff,
+  edit db: State,
+  edit tx: Tx,
+  ids: List<Text>,
+  volunteer_id: Text,
+) {
+  check_can_take_donors(tx, volunteer_id)
+  for id in ids {
+    invariant db.has_same_donors(old db)
+
+    card = access.card(db, User.of_staff(staff), id)
+    access.save(edit db, Card { ..card, volunteer_id })
+  }
+}
+
+// This is for a donor who was added by mistake.
+export mutation remove(staff: Staff, edit db: State, id: Text) {
+  card = access.card(db, User.of_staff(staff), id)
+  if card.donor.history.any(entry => entry.struck_by is none) {
+    fail calls.invalid("This donor has a history. Strike out each entry before you remove them.")
+  }
+
+  db.donors.remove(id)
+}
+
+// If a donor were in the book twice, one of them could be asked while the other was owed thanks.
+fn check_name_is_free(db: State, user: User, name: Str, own_id: Str = "") {
+  key = unicode.name_key(name)
+  for card in access.cards(db, user) {
+    if card.id != own_id and unicode.name_key(card.donor.details.name) == key {
+      fail calls.invalid(
+        "That name is in the book already. If this is someone else, add their town or an initial.",
+        field: "name",
+      )
+    }
+  }
+}
+
+fn check_can_take_donors(tx: Tx, volunteer_id: Str) {
+  if volunteer_id != nobody and tx.members.get(volunteer_id)?.disabled != false {
+    fail calls.invalid("That volunteer is no longer on the team. Choose another.")
+  }
 }

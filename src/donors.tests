@@ -1,13 +1,94 @@
-import test_tabs { css }
-import server/scenarios
-import ./account { volunteer, signed_in }
+import server/scenarios { TestClient, anonymous }
+import ./account { coordinator }
+import ./donor { Wishes }
 import ./main { play }
+import ./people { invited }
 
-test "a new donor is listed for a coordinator, and for nobody else" with scenarios, test_tabs {
+with scenarios
+
+pub fn add_donor(cora: TestClient, name: Str, volunteer_id: Str = nobody) -> Text {
+  cora.send(Server.donors.add(volunteer_id, Details { name }))
+}
+
+// Most scenes start with Cora the coordinator, Ann the volunteer, and the id of Ann's donor Ruth.
+pub fn small_charity() -> (TestClient, TestClient, Text) {
+  (cora, (ann, ann_id)) = (coordinator(), invited("Ann"))
+  cora.send(Server.account.rename("Cora"))
+  ruth = add_donor(cora, "Ruth", ann_id)
+  (cora, ann, ruth)
+}
+
+pub fn summary_of(client: TestClient, id: Str) -> Summary {
+  client.send(Server.donors.list()).first_where(it => it.id == id) else panic("they aren't listed")
+}
+
+fn names(client: TestClient) -> List<Text> { client.send(Server.donors.list()).map(it => it.name) }
+
+test "a volunteer sees only their own donors, and a visitor sees none" {
   play(() => {
-    admin = signed_in("admin")
-    _ = admin.send(Server.donors.add(Details { name: "Ruth" }))
-    expect admin.open_tab("/").texts(css("li")) == ["Ruth"]
-    expect volunteer("ann").send(Server.donors.list()).is_empty()
+    ((cora, ann, ruth), (bo, bo_id)) = (small_charity(), invited("Bo"))
+    sam = add_donor(cora, "Sam")
+    expect names(cora) == ["Ruth", "Sam"] and names(ann) == ["Ruth"] and names(bo).is_empty()
+    expect names(anonymous()) fails e and e.kind is :signed_out
+
+    expect bo.send(Server.donors.assign([ruth], bo_id)) fails e and e.kind is :forbidden
+    cora.send(Server.donors.assign([ruth, sam], bo_id))
+    expect names(ann).is_empty() and names(bo) == ["Ruth", "Sam"]
+  })
+}
+
+test "a volunteer notes their donor's wishes, but can't rename them" {
+  play(() => {
+    (cora, ann, ruth) = small_charity()
+    was = Details { name: "Ruth" }
+    renaming = Server.donors.change(ruth, Edit.of(was, Details { name: "Rue" }))
+    expect ann.send(renaming) fails e
+      and e.message == "Only a coordinator can change a donor's name."
+
+    noting = Server.donors.change(ruth, Edit.of(was, Details {
+      ..was,
+      wishes: Wishes { never_ask: true },
+    }))
+
+    expect invited("Bo").0.send(noting) fails e and e.kind is :not_found
+    expect ann.send(noting).wishes.never_ask
+
+    // Cora's form is from before that, so saving it would forget the wish.
+    expect cora.send(renaming) fails e and e.code == "changed_elsewhere"
+  })
+}
+
+test "nobody is in the book twice" {
+  play(() => {
+    (cora, _, _) = small_charity()
+    expect add_donor(cora, " ruth ") fails e and e.message.contains("in the book already")
+    (sam, was) = (add_donor(cora, "sam"), Details { name: "sam" })
+    expect cora.send(Server.donors.change(sam, Edit.of(was, Details { name: "Ruth" }))) fails e
+      and e.message.contains("in the book already")
+    _ = cora.send(Server.donors.change(sam, Edit.of(was, Details { name: "Sam" })))
+    expect names(cora) == ["Ruth", "Sam"]
+  })
+}
+
+test "a donor can't be given to someone who has left or doesn't exist" {
+  play(() => {
+    ((cora, _, ruth), (_, bo_id)) = (small_charity(), invited("Bo"))
+    cora.send(Server.people.set_disabled(bo_id, true))
+    for id in [bo_id, "made-up"] {
+      expect cora.send(Server.donors.assign([ruth], id)) fails e
+        and e.message.contains("no longer on the team")
+      expect add_donor(cora, "Sam", id) fails e and e.message.contains("no longer on the team")
+    }
+  })
+}
+
+test "only a coordinator adds or removes a donor" {
+  play(() => {
+    (cora, ann, ruth) = small_charity()
+    expect add_donor(ann, "Sam") fails e and e.kind is :forbidden
+    expect ann.send(Server.donors.remove(ruth)) fails e
+      and e.message == "You don't have permission to do that."
+    cora.send(Server.donors.remove(ruth))
+    expect names(cora).is_empty()
   })
 }

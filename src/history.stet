@@ -44,6 +44,16 @@ pub data Entry {
 // An entry that's struck out counts as nothing.
 pub fn Entry.counts_as(self, kind: Kind) -> Bool { @struck_by is none and @event.kind() == kind }
 
+pub fn Entry.given(self) -> Money {
+  if @struck_by is none and @event is :gift(amount) { amount } else { 0 }
+}
+
+// Of two gifts on one day, this is the one that was recorded last.
+pub fn latest_gift(history: [Entry]) -> Entry? {
+  day = try latest_day(history, :gift)
+  history.last_where(entry => entry.counts_as(:gift) and entry.day == day)
+}
+
 pub fn latest_day(history: [Entry], kind: Kind) -> Date? {
   claim (result is none) == (every entry in history { not entry.counts_as(kind) })
   claim if result is some(day) {

@@ -117,3 +117,10 @@ fn contents(row: Private<Donor>?) -> Donor? {
   stored = try row
   stored.read(private_rows.read_as(stored.owner))
 }
+
+// Says that no donor differs, except in who they're assigned to.
+pub spec fn State.has_same_donors(self, other: State) -> Bool {
+  every id: Text {
+    identical(contents(@donors.row(id)), contents(other.donors.row(id)))
+  }
+}

@@ -1,0 +1,45 @@
+// A donor in brief, as every list and form on the page shows them.
+import fields
+import time { Date }
+import ./access { Card }
+import ./account
+import ./follow_up { follow_up, FollowUp }
+import ./history { Money }
+import ./standing { next_step, open_request, Step, welcome_day }
+import ./state { State }
+
+pub data Summary {
+  key id: Text,
+  name: Text,
+  phone: Text,
+  email: Text,
+  volunteer_id: Text,
+  volunteer: Text,  // This is their name, or "" if the donor has none.
+  step: Step,
+  welcome_day: Date?,
+  follow_up: FollowUp,
+  asked: Date?,  // This is the day of the request that's open.
+  latest_amount: Money?,
+  latest_purpose: Text,
+}
+
+pub Summary is fields.Fields
+
+pub fn summarize(db: State, card: Card, today: Date) -> Summary {
+  (details, entries) = (card.donor.details, card.donor.history)
+  latest = history.latest_gift(entries)
+  Summary {
+    id: card.id,
+    name: details.name,
+    phone: details.phone,
+    email: details.email,
+    volunteer_id: card.volunteer_id,
+    volunteer: account.name_of(db, card.volunteer_id),
+    step: next_step(card.donor, db.settings.pacing, today),
+    welcome_day: welcome_day(card.donor, db.settings.pacing, today),
+    follow_up: follow_up(entries),
+    asked: open_request(entries)?.day,
+    latest_amount: latest?.given(),
+    latest_purpose: latest?.note else "",
+  }
+}
