@@ -36,3 +36,6 @@ What the book keeps:
 - A donor can be removed only once every entry in their history is struck out.
 - A request stays open until an answer is logged, or a gift that's dated on or after it is recorded.
 - More thanks or more updates never put the welcome day back. While either is owed, the day shown supposes that they're given today.
+- A thank-you or an update that's out of turn is kept in the history, but doesn't count. An update has to say what the gift did.
+- A gift that's recorded meanwhile also stops a thank-you or an update from an old screen, once, so that its author can check.
+- No entry is dated before 1900.

@@ -1,10 +1,12 @@
 import calls { Edit }
 import server/access_test { Customer }
-import server/scenarios { anonymous }
+import server/scenarios { TestClient, anonymous }
 import server/two_worlds
 import ./account { volunteer, coordinator }
+import ./contacts { tell, thank }
 import ./donor { Details }
 import ./donors { add_donor }
+import ./gifts { give }
 import ./main { play }
 import ./people { invited }
 
@@ -37,13 +39,7 @@ fn set_up_users(name: Str) -> Customer {
   ((user, user_id), signed_out, cora) = (invited(name), volunteer("old-{name}"), coordinator())
   expect signed_out.post("/_calls/sign_out", "").status() == 204
   (leaver, leaver_id) = invited("left-{name}", :coordinator)
-  details = Details { name: "Donor of {name}" }
-  id = add_donor(cora, details.name, user_id)
-  _ = user.send(Server.donors.change(id, Edit.of(details, Details {
-    ..details,
-    about: "Knows {name}",
-  })))
-
+  look_after_a_donor(cora, user, user_id, name)
   Customer {
     people: [user],
     staff: [copy cora],  // They may see every user's data.
@@ -53,11 +49,22 @@ fn set_up_users(name: Str) -> Customer {
   }
 }
 
+fn look_after_a_donor(cora: TestClient, user: TestClient, user_id: Str, name: Str) {
+  details = Details { name: "Donor of {name}" }
+  id = add_donor(cora, details.name, user_id)
+  noted = Details { ..details, about: "Knows {name}" }
+  _ = user.send(Server.donors.change(id, Edit.of(details, noted)))
+  give(cora, id, "2026-12-01")
+  thank(user, id, "2026-12-02")
+  tell(user, id, "2026-12-03", "News from {name}")
+}
+
 const only_for_coordinators: List<Text> = [
   "/_calls/charity/save",
   "/_calls/charity/time_zones",
   "/_calls/donors/add",
   "/_calls/donors/assign",
   "/_calls/donors/remove",
+  "/_calls/gifts/*",
   "/_calls/people/*",
 ]

@@ -1,5 +1,6 @@
 // A donor's history is a list of entries, in the order that they were logged. Each also has the day
 // that it happened, which may be earlier than that of the entry before it.
+import calls
 import time { Date }
 
 pub type Money = Decimal(2)
@@ -64,4 +65,17 @@ pub fn latest_day(history: [Entry], kind: Kind) -> Date? {
   }
 
   history.filter(entry => entry.counts_as(kind)).map(entry => entry.day).max()
+}
+
+// This counts the gifts that are struck out too, so it only ever goes up. A screen that shows the
+// same number has therefore missed no gift.
+pub fn gifts_recorded(history: [Entry]) -> Int { history.count(entry => entry.event is :gift(_)) }
+
+pub fn check_has_happened(day: Date, today: Date) {
+  if day > today {
+    fail calls.invalid("That day hasn't come yet.", field: "day")
+  }
+
+  // A browser's date field takes a year that's typed as 26 to be 26 AD.
+  if day.year < 1900 { fail calls.invalid("Check the year.", field: "day") }
 }

@@ -4,7 +4,9 @@ import server/http
 import ./account
 import ./account_mail
 import ./charity
+import ./contacts
 import ./donors
+import ./gifts
 import ./people
 import ./reset
 import ./state { database }
@@ -20,7 +22,9 @@ pub fn config() -> http.Config {
 pub fn add(edit router: backend.Router) {
   account.add_routes(edit router)
   charity.add_routes(edit router)
+  contacts.add_routes(edit router)
   donors.add_routes(edit router)
+  gifts.add_routes(edit router)
   people.add_routes(edit router)
   reset.add_routes(edit router)
   backend.add_sign_out(edit router, database)

@@ -21,6 +21,7 @@ pub data Summary {
   asked: Date?,  // This is the day of the request that's open.
   latest_amount: Money?,
   latest_purpose: Text,
+  gifts_recorded: Int,
 }
 
 pub Summary is fields.Fields
@@ -41,5 +42,6 @@ pub fn summarize(db: State, card: Card, today: Date) -> Summary {
     asked: open_request(entries)?.day,
     latest_amount: latest?.given(),
     latest_purpose: latest?.note else "",
+    gifts_recorded: history.gifts_recorded(entries),
   }
 }
