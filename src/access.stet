@@ -42,6 +42,20 @@ pub fn card(db: State, user: User, id: Str) -> Card {
   fail calls.not_found("That donor isn't on your list. They may have been reassigned or removed.")
 }
 
+// A coordinator sees every donor, but may ask only their own.
+pub fn card_to_ask(db: State, user: User, id: Str) -> Card {
+  found = card(db, user, id)
+  if not may_ask(user, found) {
+    fail calls.forbidden("Only the donor's own volunteer can open a request.")
+  }
+
+  found
+}
+
+pub fn may_ask(user: User, found: Card) -> Bool {
+  found.volunteer_id != nobody and found.volunteer_id == user.id
+}
+
 pub fn save(edit db: State, changed: Card) {
   db.donors.put(changed.id, Private(changed.volunteer_id, changed.donor))
 }

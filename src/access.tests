@@ -7,8 +7,10 @@ import ./contacts { tell, thank }
 import ./donor { Details }
 import ./donors { add_donor }
 import ./gifts { give }
+import ./history { date }
 import ./main { play }
 import ./people { invited }
+import ./requests { ask }
 
 // This fails if a user can see or change what's another's, or use what's only for coordinators. It
 // finds each export by itself.
@@ -57,6 +59,8 @@ fn look_after_a_donor(cora: TestClient, user: TestClient, user_id: Str, name: St
   give(cora, id, "2026-12-01")
   thank(user, id, "2026-12-02")
   tell(user, id, "2026-12-03", "News from {name}")
+  ask(user, id)
+  user.send(Server.requests.close(id, date("2027-03-01"), :declined, ""))
 }
 
 const only_for_coordinators: List<Text> = [

@@ -8,6 +8,7 @@ import ./contacts
 import ./donors
 import ./gifts
 import ./people
+import ./requests
 import ./reset
 import ./state { database }
 
@@ -26,6 +27,7 @@ pub fn add(edit router: backend.Router) {
   donors.add_routes(edit router)
   gifts.add_routes(edit router)
   people.add_routes(edit router)
+  requests.add_routes(edit router)
   reset.add_routes(edit router)
   backend.add_sign_out(edit router, database)
   router.background(() => account_mail.send_links(database))

@@ -38,6 +38,18 @@ pub fn Change.is_welcome_request(self, pacing: Pacing, today: Date) -> Bool {
     @before is some(asked) and has_given(asked.history) and was_updated(asked.history)
   }
 
+  // No request that's welcome is turned away.
+  claim if @before is some(asked)
+      and @after is some(changed)
+      and changed.history.last() is some(last) {
+    if next_step(asked, pacing, today) is :ask
+        and last.day == today
+        and changed.details == asked.details
+        and changed.history == asked.history + [last] {
+      result
+    }
+  }
+
   (some(was), some(now)) = (@before, @after) else return false
   next_step(was, pacing, today) is :ask
     and now.details == was.details

@@ -95,12 +95,22 @@ pub State is saved_state.Stored {
     proved require kept_order
 
     kept_history = tx.keeps_rule(
-      "entries are kept, signed and never dated in the future",
-      all_donors(before, after, (_, change) => {
-        change.keeps_history() and change.is_signed_by(user_id) and change.adds_nothing_after(today)
-      }),
+      "an entry is never removed, moved or redated",
+      all_donors(before, after, (_, change) => change.keeps_history()),
     )
     proved require kept_history
+
+    kept_authors = tx.keeps_rule(
+      "an entry is signed by whoever logs it or strikes it out",
+      all_donors(before, after, (_, change) => change.is_signed_by(user_id)),
+    )
+    proved require kept_authors
+
+    kept_dates = tx.keeps_rule(
+      "no entry is dated in the future",
+      all_donors(before, after, (_, change) => change.adds_nothing_after(today)),
+    )
+    proved require kept_dates
   }
 }
 
@@ -118,9 +128,10 @@ fn contents(row: Private<Donor>?) -> Donor? {
   stored.read(private_rows.read_as(stored.owner))
 }
 
+// Only claims can call this.
+pub spec fn State.saved_donor(self, id: Text) -> Donor? { contents(@donors.row(id)) }
+
 // Says that no donor differs, except in who they're assigned to.
 pub spec fn State.has_same_donors(self, other: State) -> Bool {
-  every id: Text {
-    identical(contents(@donors.row(id)), contents(other.donors.row(id)))
-  }
+  every id: Text { identical(@saved_donor(id), other.saved_donor(id)) }
 }

@@ -1,0 +1,81 @@
+// Requests for money, and their answers.
+import calls { Seen }
+import time { Date }
+import zone
+import server/backend { Now, User }
+import ./access
+import ./donor { Donor }
+import ./history { Amount, Entry, gifts_recorded, Note, Outcome }
+import ./standing { next_step, open_request, Pacing, welcome_day }
+import ./state { State }
+
+pub data Request { amount: Amount?, note: Note }
+
+// `gifts_seen` is how many gifts the volunteer's screen knew of. A later one blocks the request,
+// even if someone has since given thanks and an update for it.
+export mutation open(
+  user: User,
+  edit db: State,
+  now: Now,
+  donor_id: Text,
+  gifts_seen: Seen<Int>,
+  request: Request,
+) {
+  claim if succeeds {
+    (old db).saved_donor(donor_id) is some(asked)
+      and gifts_seen.value == gifts_recorded(asked.history)
+  }
+
+  var card = access.card_to_ask(db, user, donor_id)
+  today = db.settings.today(now)
+  gifts_seen.check_unchanged(
+    gifts_recorded(card.donor.history),
+    message: "A new gift has been recorded since you opened this, so the request wasn't opened.",
+  )
+  check_is_welcome(card.donor, db.settings.pacing, today)
+
+  event = history.Event.request(request.amount)
+  card.donor.history.push(Entry { event, day: today, note: request.note, author_id: user.id })
+  access.save(edit db, card)
+}
+
+fn check_is_welcome(donor: Donor, pacing: Pacing, today: Date) {
+  claim succeeds == (next_step(donor, pacing, today) is :ask)
+
+  name = donor.details.name
+  reason: Text = match next_step(donor, pacing, today) {
+    :ask => return
+    :thank => "{name} hasn't been thanked for their latest gift yet."
+    :update => "{name} hasn't heard what their latest gift did yet."
+    :await_answer => "{name} has been asked already, and hasn't answered."
+    :never_ask => "{name} doesn't want to be asked for money."
+    :await_gift => "{name} hasn't given yet, so there's nothing to follow up."
+    :wait => {
+      day = welcome_day(donor, pacing, today) else panic("a donor only waits for a known day")
+      "It's too soon. {name} can be asked from {zone.format("%B %-d, %Y", day.start_of_day())}."
+    }
+  }
+
+  fail calls.invalid(reason)
+}
+
+// Closes a request that didn't lead to a gift. `asked` is the day of the one that the screen
+// showed.
+export mutation close(
+  user: User,
+  edit db: State,
+  now: Now,
+  donor_id: Text,
+  asked: Date,
+  outcome: Outcome,
+  note: Note,
+) {
+  var card = access.card(db, user, donor_id)
+  if open_request(card.donor.history)?.day != asked {
+    fail calls.invalid("That request is no longer open.")
+  }
+
+  today = db.settings.today(now)
+  card.donor.history.push(Entry { event: :answer(outcome), day: today, note, author_id: user.id })
+  access.save(edit db, card)
+}
