@@ -39,3 +39,5 @@ What the book keeps:
 - A thank-you or an update that's out of turn is kept in the history, but doesn't count. An update has to say what the gift did.
 - A gift that's recorded meanwhile also stops a thank-you or an update from an old screen, once, so that its author can check.
 - No entry is dated before 1900.
+- A volunteer can strike out only what they logged, and never a gift. A coordinator can strike out anything. Nothing is brought back, but it can be logged again.
+- A coordinator can correct a gift's amount or purpose in place, and its thanks stand. To change its date, they strike it out and record it again.

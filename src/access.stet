@@ -4,6 +4,7 @@ import calls
 import server/backend { User }
 import server/private_rows { Private }
 import ./donor { Donor }
+import ./history { Entry }
 import ./roles { is_coordinator }
 import ./state { nobody, State }
 
@@ -45,14 +46,14 @@ pub fn card(db: State, user: User, id: Str) -> Card {
 // A coordinator sees every donor, but may ask only their own.
 pub fn card_to_ask(db: State, user: User, id: Str) -> Card {
   found = card(db, user, id)
-  if not may_ask(user, found) {
+  if not is_assigned(user, found) {
     fail calls.forbidden("Only the donor's own volunteer can open a request.")
   }
 
   found
 }
 
-pub fn may_ask(user: User, found: Card) -> Bool {
+pub fn is_assigned(user: User, found: Card) -> Bool {
   found.volunteer_id != nobody and found.volunteer_id == user.id
 }
 
@@ -65,4 +66,8 @@ pub fn check_may_rename(user: User) {
   if not is_coordinator(user.role) {
     fail calls.forbidden("Only a coordinator can change a donor's name.")
   }
+}
+
+pub fn may_strike(user: User, entry: Entry) -> Bool {
+  is_coordinator(user.role) or (entry.author_id == user.id and entry.event is not :gift(_))
 }

@@ -11,6 +11,7 @@ import ./history { date }
 import ./main { play }
 import ./people { invited }
 import ./requests { ask }
+import ./timeline { strike_out }
 
 // This fails if a user can see or change what's another's, or use what's only for coordinators. It
 // finds each export by itself.
@@ -61,6 +62,7 @@ fn look_after_a_donor(cora: TestClient, user: TestClient, user_id: Str, name: St
   tell(user, id, "2026-12-03", "News from {name}")
   ask(user, id)
   user.send(Server.requests.close(id, date("2027-03-01"), :declined, ""))
+  strike_out(user, id, 4)
 }
 
 const only_for_coordinators: List<Text> = [
@@ -71,4 +73,5 @@ const only_for_coordinators: List<Text> = [
   "/_calls/donors/remove",
   "/_calls/gifts/*",
   "/_calls/people/*",
+  "/_calls/timeline/correct_gift",
 ]

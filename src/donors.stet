@@ -10,7 +10,7 @@ import ./summary { summarize, Summary }
 
 export query list(user: User, db: State, now: Now) -> List<Summary> {
   today = db.settings.today(now)
-  access.cards(db, user).map(card => summarize(db, card, today))
+  access.cards(db, user).map(card => summarize(db, user, card, today))
 }
 
 export mutation add(

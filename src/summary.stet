@@ -1,6 +1,7 @@
 // A donor in brief, as every list and form on the page shows them.
 import fields
 import time { Date }
+import server/backend { User }
 import ./access { Card }
 import ./account
 import ./follow_up { follow_up, FollowUp }
@@ -22,11 +23,12 @@ pub data Summary {
   latest_amount: Money?,
   latest_purpose: Text,
   gifts_recorded: Int,
+  is_mine: Bool,
 }
 
 pub Summary is fields.Fields
 
-pub fn summarize(db: State, card: Card, today: Date) -> Summary {
+pub fn summarize(db: State, user: User, card: Card, today: Date) -> Summary {
   (details, entries) = (card.donor.details, card.donor.history)
   latest = history.latest_gift(entries)
   Summary {
@@ -43,5 +45,6 @@ pub fn summarize(db: State, card: Card, today: Date) -> Summary {
     latest_amount: latest?.given(),
     latest_purpose: latest?.note else "",
     gifts_recorded: history.gifts_recorded(entries),
+    is_mine: access.is_assigned(user, card),
   }
 }

@@ -1,0 +1,104 @@
+// One donor's whole story, and the mending of mistakes in it.
+import calls { Edit, Seen }
+import time { Date }
+import server/backend { Now, Staff, User }
+import ./access
+import ./account
+import ./donor { Details }
+import ./follow_up { follow_up }
+import ./history { Amount, Entry, Event, Money, Note }
+import ./state { State }
+import ./summary { summarize, Summary }
+
+// An entry, with names in place of ids. Entries never move, so its position identifies it.
+pub data Line {
+  key position: Int,
+  event: Event,
+  day: Date,
+  note: Note,
+  author: Text,
+  struck_by: Text?,
+  is_out_of_turn: Bool,
+  may_strike: Bool,
+}
+
+pub data Profile {
+  summary: Summary,
+  details: Details,
+  lines: List<Line>,  // These are newest first.
+  total_given: Money,
+}
+
+export query profile(user: User, db: State, now: Now, id: Text) -> Profile {
+  card = access.card(db, user, id)
+  entries = card.donor.history
+  lines = List.filled_by(entries.size, position => line_at(db, user, entries, position))
+  Profile {
+    summary: summarize(db, user, card, db.settings.today(now)),
+    details: card.donor.details,
+    lines: lines.sorted_by(line => line.day).reversed(),
+    total_given: entries.sum(entry => entry.given()),
+  }
+}
+
+fn line_at(db: State, user: User, entries: [Entry], position: Int) -> Line {
+  entry = entries[position]
+  Line {
+    position,
+    event: entry.event,
+    day: entry.day,
+    note: entry.note,
+    author: account.name_of(db, entry.author_id),
+    struck_by: entry.struck_by.map(id => account.name_of(db, id)),
+    is_out_of_turn: is_out_of_turn(entries, position),
+    may_strike: entry.struck_by is none and access.may_strike(user, entry),
+  }
+}
+
+// Whether a thank-you or an update left the donor still without one that counts.
+fn is_out_of_turn(entries: [Entry], position: Int) -> Bool {
+  (entry, so_far) = (entries[position], follow_up(entries[..position + 1]))
+  (entry.counts_as(:thanks) and so_far.thanked is none)
+    or (entry.counts_as(:update) and so_far.updated is none)
+}
+
+export mutation strike(user: User, edit db: State, donor_id: Text, seen: Seen<Line>) {
+  var card = access.card(db, user, donor_id)
+  position = seen.value.position
+  entry = standing_entry(card.donor.history, position)
+  if not access.may_strike(user, entry) {
+    fail calls.forbidden("Only a coordinator can strike out a gift, or what someone else logged.")
+  }
+
+  seen.check_unchanged(line_at(db, user, card.donor.history, position))
+  card.donor.history[position] = Entry { ..entry, struck_by: user.id }
+  access.save(edit db, card)
+}
+
+pub data Correction { amount: Amount, note: Note }
+
+// It's still the same gift, so any thanks for it stand.
+export mutation correct_gift(
+  staff: Staff,
+  edit db: State,
+  donor_id: Text,
+  position: Int,
+  typed: Edit<Correction>,
+) -> Correction {
+  var card = access.card(db, User.of_staff(staff), donor_id)
+  entry = standing_entry(card.donor.history, position)
+  :gift(amount) = entry.event else fail calls.invalid("Only a gift can be corrected.")
+  right = typed.over(Correction { amount, note: entry.note })
+  card.donor.history[position] = Entry { ..entry, event: :gift(right.amount), note: right.note }
+  access.save(edit db, card)
+  right
+}
+
+fn standing_entry(entries: [Entry], position: Int) -> Entry {
+  entry = entries.get(position) else fail calls.not_found()
+  if entry.struck_by is not none {
+    fail calls.invalid("That entry has been struck out already.")
+  }
+
+  entry
+}
