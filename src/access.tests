@@ -72,6 +72,7 @@ const only_for_coordinators: List<Text> = [
   "/_calls/donors/assign",
   "/_calls/donors/remove",
   "/_calls/gifts/*",
+  "/_calls/giving/*",
   "/_calls/people/*",
   "/_calls/timeline/correct_gift",
 ]

@@ -7,6 +7,7 @@ import ./charity
 import ./contacts
 import ./donors
 import ./gifts
+import ./giving
 import ./people
 import ./requests
 import ./reset
@@ -27,6 +28,7 @@ pub fn add(edit router: backend.Router) {
   contacts.add_routes(edit router)
   donors.add_routes(edit router)
   gifts.add_routes(edit router)
+  giving.add_routes(edit router)
   people.add_routes(edit router)
   requests.add_routes(edit router)
   reset.add_routes(edit router)
