@@ -22,7 +22,7 @@ fn id_of(staff: TestClient, name: Str) -> Text {
 test "a coordinator invites another, demotes them, and disables them" with scenarios, test_tabs {
   play(() => {
     (office, since) = (signed_in("admin").open_tab("/account"), checkpoint())
-    office.click("People")
+    office.click("Team")
     office.type("Their name", "ann")
     office.type("Their email", "ann@example.com")
     office.type("Their role", "coordinator")

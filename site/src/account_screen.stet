@@ -1,24 +1,41 @@
 // A user's own account.
+import widgets/toasts
 import ../../src/account
-import ./layout { Field, Layout }
+import ./layout { Field, Shell }
 
-view AccountScreen() at "/account" in Layout {
+view AccountScreen() at "/account" in Shell {
   live me = await Server.account.me()
-  var is_changed = false
 
   <title>"Your account"</title>
-  <nav class="row">
-    <a href="/">"Back"</a>
-    if @me.role is :coordinator { <a href="/people">"People"</a> }
-  </nav>
-  <h1>"Your account"</h1>
+  <main class="flow narrow">
+    <h1>"Your account"</h1>
+    <form
+      class="card"
+      on.submit={
+        await Server.account.rename(form)
+        toasts.show("Your name is saved.", kind: :success)
+      }
+    >
+      <Field
+        label="Your name"
+        hint="It's shown beside all that you log."
+        name="name"
+        value={@me.name}
+        required
+      />
+      <footer><button>"Save name"</button></footer>
+    </form>
+    <PasswordForm/>
+  </main>
+}
+
+view PasswordForm() {
   <form
     class="card"
     on.submit={
-      @is_changed = false
       await Server.account.change_password(form)
       form.reset()
-      @is_changed = true
+      toasts.show("Your password has been changed.", kind: :success)
     }
   >
     <Field
@@ -35,9 +52,6 @@ view AccountScreen() at "/account" in Layout {
       required
       autocomplete="new-password"
     />
-    <button class="primary">"Change password"</button>
-    <p role="status">
-      if @is_changed { "Your password has been changed." }
-    </p>
+    <footer><button>"Change password"</button></footer>
   </form>
 }

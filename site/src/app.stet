@@ -7,7 +7,8 @@ import ./account_screen
 import ./donors_screen
 import ./people_screen
 import ./reset_screens
-import ./sign_in { SignInForm }
+import ./settings_screen
+import ./sign_in { Welcome }
 
 // The page's settings, which an ordinary app leaves as they are.
 const config = site.Config {}
@@ -17,9 +18,11 @@ const config = site.Config {}
 view ErrorPage(error: CallError) at else in Layout {
   // If a session has just ended, the layout is already offering a sign-in.
   if error.kind is :signed_out and not Server.session_ended {
-    <SignInForm/>
+    <Welcome/>
   } else {
-    <h1>{error.message}</h1>
-    <a href="/">"Back to the book"</a>
+    <main class="flow narrow">
+      <h1>{error.message}</h1>
+      <a href="/">"Back to the book"</a>
+    </main>
   }
 }

@@ -1,15 +1,14 @@
 // Every donor that the user may see.
 import ../../src/donors
-import ./layout { Layout }
+import ./layout { Shell }
 
-view DonorsScreen() at "/" in Layout {
+view DonorsScreen() at "/" in Shell {
   live everyone = await Server.donors.list()
 
-  <header>
+  <main class="flow">
     <h1>"Donors"</h1>
-    <button on.click={Server.sign_out("/")}>"Sign out"</button>
-  </header>
-  <ul class="list">
-    for donor in @everyone { <li>{donor.name}</li> }
-  </ul>
+    <ul class="list">
+      for donor in @everyone { <li>{donor.name}</li> }
+    </ul>
+  </main>
 }

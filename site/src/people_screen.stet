@@ -2,37 +2,38 @@
 // page.
 import ../../src/people { Person }
 import ../../src/roles { Role }
-import ./layout { Field, Layout }
+import ./layout { Field, Shell }
 
-view PeopleScreen() at "/people" in Layout {
+view PeopleScreen() at "/people" in Shell {
   live everyone = await Server.people.list()
 
-  <title>"People"</title>
-  <nav><a href="/account">"Back"</a></nav>
-  <h1>"People"</h1>
-  <ul class="list">
-    for person in @everyone { <PersonRow person={person}/> }
-  </ul>
-  <h2>"Invite someone"</h2>
-  <form
-    class="card"
-    on.submit={
-      await Server.people.invite(form)
-      form.reset()
-    }
-  >
-    <Field label="Their name" name="name" required autocomplete="off"/>
-    <Field label="Their email" name="email" type="email" required autocomplete="off"/>
-    <label>
-      "Their role"
-      <select name="role">
-        for role in Role.all key role {
-          <option value={role}>{role.name}</option>
-        }
-      </select>
-    </label>
-    <button class="primary">"Invite"</button>
-  </form>
+  <title>"Team"</title>
+  <main class="flow">
+    <h1>"Team"</h1>
+    <ul class="list">
+      for person in @everyone { <PersonRow person={person}/> }
+    </ul>
+    <h2>"Invite someone"</h2>
+    <form
+      class="card"
+      on.submit={
+        await Server.people.invite(form)
+        form.reset()
+      }
+    >
+      <Field label="Their name" name="name" required autocomplete="off"/>
+      <Field label="Their email" name="email" type="email" required autocomplete="off"/>
+      <label>
+        "Their role"
+        <select name="role">
+          for role in Role.all key role {
+            <option value={role}>{role.name}</option>
+          }
+        </select>
+      </label>
+      <button class="primary">"Invite"</button>
+    </form>
+  </main>
 }
 
 view PersonRow(person: Person) {

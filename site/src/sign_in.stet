@@ -1,8 +1,31 @@
 // Signing in, which loads the page afresh at the same address.
+import icons { Icon }
 import ../../src/account
 import ./layout { Field }
 
-pub view SignInForm() {
+pub view Welcome() {
+  <main class="welcome">
+    <div class="stack">
+      <h1>"Thank before you ask"</h1>
+      <p class="muted">"A donor book that keeps things in their proper order."</p>
+      <ol>
+        <li>
+          <span class="medal tone-thank"><Icon name={icons.heart}/></span>
+          "Say thank you for the gift."
+        </li>
+        <li>
+          <span class="medal tone-update"><Icon name={icons.sprout}/></span>"Tell them what it did."
+        </li>
+        <li>
+          <span class="medal tone-ask"><Icon name={icons.hand_heart}/></span>"Only then, ask again."
+        </li>
+      </ol>
+    </div>
+    <SignInForm/>
+  </main>
+}
+
+view SignInForm() {
   <form class="card sign-in" on.submit={await Server.account.sign_in(form)}>
     <h2>"Welcome back"</h2>
     <Field label="Email" name="email" type="email" required autocomplete="username"/>
