@@ -31,9 +31,13 @@ h2 { font-size: 1.1875rem }
   background: color-mix(in srgb, var(--tone) 14%, var(--card));
 }
 
+.badge.toned { color: var(--tone); background: color-mix(in srgb, var(--tone) 11%, var(--card)) }
+
 .brand { font-family: var(--font-heading); font-size: 1.0625rem; line-height: 1.2; white-space: normal }
 .me, .me a { flex-wrap: nowrap; color: inherit; text-decoration: none }
 .signed-out { visibility: hidden }
 
 .field { display: grid; gap: 0.25rem; align-content: start }
 .pair { display: grid; grid-template-columns: repeat(auto-fit, minmax(11rem, 1fr)); gap: 1rem; align-items: start }
+.form-dialog { width: 32rem }
+.form-dialog > h2 { margin-bottom: 1rem; overflow-wrap: anywhere }

@@ -17,8 +17,8 @@ export mutation add(
   staff: Staff,
   edit db: State,
   edit tx: Tx,
-  volunteer_id: Text,
   details: Details,
+  volunteer_id: Text,
 ) -> Text {
   check_name_is_free(db, User.of_staff(staff), details.name)
   check_can_take_donors(tx, volunteer_id)

@@ -7,7 +7,7 @@ import ./people { invited }
 with scenarios
 
 pub fn add_donor(cora: TestClient, name: Str, volunteer_id: Str = nobody) -> Text {
-  cora.send(Server.donors.add(volunteer_id, Details { name }))
+  cora.send(Server.donors.add(Details { name }, volunteer_id))
 }
 
 // Most scenes start with Cora the coordinator, Ann the volunteer, and the id of Ann's donor Ruth.

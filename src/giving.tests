@@ -21,7 +21,7 @@ test "last year's giving is divided by what each donor is owed today" {
     }
 
     expect last_year.shares.map(it => "{it.volunteer} {it.split.owed} of {it.split.total}")
-      == ["Ann 520.50 of 1520.50", "Bo 0.00 of 6000.00", " 30.00 of 30.00"]
+      == ["Ann 520.50 of 1520.50", "Bo 0.00 of 6000.00", "Unassigned 30.00 of 30.00"]
     expect cora.send(Server.giving.overview(:this_year)).split.owed == 16
     expect ann.send(Server.giving.overview(:last_year)) fails e and e.kind is :forbidden
   })

@@ -7,7 +7,7 @@ import ./account
 import ./follow_up { follow_up, FollowUp }
 import ./history { Money }
 import ./standing { next_step, open_request, Step, welcome_day }
-import ./state { State }
+import ./state { nobody, State }
 
 pub data Summary {
   key id: Text,
@@ -15,7 +15,7 @@ pub data Summary {
   phone: Text,
   email: Text,
   volunteer_id: Text,
-  volunteer: Text,  // This is their name, or "" if the donor has none.
+  volunteer: Text,
   step: Step,
   welcome_day: Date?,
   follow_up: FollowUp,
@@ -37,7 +37,11 @@ pub fn summarize(db: State, user: User, card: Card, today: Date) -> Summary {
     phone: details.phone,
     email: details.email,
     volunteer_id: card.volunteer_id,
-    volunteer: account.name_of(db, card.volunteer_id),
+    volunteer: if card.volunteer_id == nobody {
+      "Unassigned"
+    } else {
+      account.name_of(db, card.volunteer_id)
+    },
     step: next_step(card.donor, db.settings.pacing, today),
     welcome_day: welcome_day(card.donor, db.settings.pacing, today),
     follow_up: follow_up(entries),

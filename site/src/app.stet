@@ -2,7 +2,7 @@
 // import that file here.
 import calls { CallError }
 import site
-import ./layout { Layout }
+import ./layout { Layout, Shell }
 import ./account_screen
 import ./donors_screen
 import ./people_screen
@@ -25,4 +25,8 @@ view ErrorPage(error: CallError) at else in Layout {
       <a href="/">"Back to the book"</a>
     </main>
   }
+}
+
+view Home() at "/" in Shell {
+  <main class="flow"><a href="/donors">"See the donors"</a></main>
 }

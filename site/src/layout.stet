@@ -38,7 +38,7 @@ pub view Shell(children: view()) in Layout {
         <Icon name={icons.book_heart}/><span>{@ours.settings.name}</span>
       </a>
       <nav>
-        <NavLink href="/" section="" icon={icons.book_user} label="Donors"/>
+        <NavLink href="/donors" section="donors" icon={icons.book_user} label="Donors"/>
         if @me.role is :coordinator {
           <NavLink href="/people" section="people" icon={icons.users} label="Team"/>
           <NavLink href="/settings" section="settings" icon={icons.settings} label="Settings"/>

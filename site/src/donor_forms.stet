@@ -1,0 +1,85 @@
+// The forms for who a donor is, and who looks after them.
+import editing { Draft }
+import router
+import widgets/toasts
+import ../../src/donor { Details }
+import ../../src/donors
+import ../../src/people
+import ./form_dialog { Buttons, FormDialog }
+import ./layout { Field }
+
+pub view NewDonorDialog(on.close) {
+  var draft = Draft<Details>.blank()
+
+  <FormDialog title="Add a donor" on.close={on.close()}>
+    <form
+      edits={edit @draft}
+      key="new donor"
+      on.submit={
+        id = await Server.donors.add(form)
+        router.push("/donors/{id}")
+      }
+    >
+      <DetailsFields details={edit @draft} may_rename={true}/>
+      <VolunteerField/>
+      <Buttons submit="Add to the book" on.cancel={on.close()}/>
+    </form>
+  </FormDialog>
+}
+
+view DetailsFields(edit details: Draft<Details>, may_rename: Bool) {
+  <Field
+    label="Name"
+    value={edit @details.name}
+    required
+    readonly={not may_rename}
+    autocomplete="off"
+  />
+  <div class="pair">
+    <Field label="Phone" type="tel" value={edit @details.phone} autocomplete="off"/>
+    <Field label="Email" type="email" value={edit @details.email} autocomplete="off"/>
+  </div>
+  <label>
+    "Good to know"
+    <textarea
+      value={edit @details.about}
+      placeholder="What they care about, and when to call"
+    ></textarea>
+  </label>
+}
+
+// `who` describes the donors, and `current` is the volunteer to start from. `on.close` says whether
+// they were assigned.
+pub view AssignDialog(ids: List<Text>, who: Str, current: Str = "", on.close: Bool) {
+  <FormDialog title="Assign {who}" on.close={on.close(false)}>
+    <form
+      on.submit={
+        await Server.donors.assign(ids, form)
+        toasts.show("The assignment is saved.", kind: :success)
+        on.close(true)
+      }
+    >
+      <VolunteerField current={current}/>
+      <p class="muted">
+        "Only their own volunteer can open a request. Other volunteers won't see them."
+      </p>
+      <Buttons submit="Assign" on.cancel={on.close(false)}/>
+    </form>
+  </FormDialog>
+}
+
+view VolunteerField(current: Str = "") {
+  live team = Server.people.list()
+
+  if @team is some(team) {
+    <label>
+      "Their volunteer"
+      <select name="volunteer_id" value={current}>
+        <option value="">"Nobody yet"</option>
+        for person in team if not person.is_disabled {
+          <option value={person.id}>{person.name}</option>
+        }
+      </select>
+    </label>
+  }
+}

@@ -1,0 +1,58 @@
+import test_tabs
+import server/scenarios
+import ../busy_book { busy_book }
+import ../donors { small_charity }
+import ../main { play }
+import ./reading { rows, says }
+
+with scenarios, test_tabs
+
+test "the table has each donor's next step and welcome day" {
+  play(() => {
+    (cora, _, bo) = busy_book()
+    expect rows(cora.open_tab("/donors")) == [
+      "Ruth | Say thanks | Mar 15, 2027 at the soonest | Dec 31, 2026 | $20.50 | Ann",
+      "Sam | Share an update | Mar 15, 2027 at the soonest | Jan 1, 2027 | $7 | Ann",
+      "Tess | Ready to ask | Now | Jun 1, 2026 | $1,000 | Ann",
+      "Uma | Quiet time | Mar 6, 2027 | Jun 1, 2026 | $2,000 | Bo",
+      "Vic | Awaiting an answer | May 30, 2027 at the soonest | Jun 1, 2026 | $4,000 | Bo",
+      "Wes | Say thanks | Mar 15, 2027 at the soonest | Nov 1, 2026 | $30 | Unassigned",
+      "Xena | Say thanks | Mar 15, 2027 at the soonest | Feb 28, 2027 | $9 | Ann",
+      "Yuri | No gift yet | After a first gift | Bo",
+    ]
+
+    tab = bo.open_tab("/donors?filter=step:wait,step:thank")
+    expect rows(tab) == ["Uma | Quiet time | Mar 6, 2027 | Jun 1, 2026 | $2,000"]
+    expect not tab.is_visible("Add a donor")
+  })
+}
+
+test "a coordinator assigns several donors at once" {
+  play(() => {
+    (cora, _, bo) = busy_book()
+    tab = cora.open_tab("/donors")
+    tab.click("Select Ruth")
+    tab.click("Select Wes")
+    tab.click("Assign 2 donors")
+    tab.type("Their volunteer", "Bo")
+    tab.click("Assign")
+    expect bo.send(Server.donors.list()).map(it => it.name) == ["Ruth", "Uma", "Vic", "Wes", "Yuri"]
+  })
+}
+
+test "a coordinator adds a donor, after being told that the name is taken" {
+  play(() => {
+    (cora, ann, _) = small_charity()
+    tab = cora.open_tab("/donors")
+    tab.click("Add a donor")
+    tab.type("Name", "ruth")
+    tab.type("Phone", "555 0101")
+    tab.type("Their volunteer", "Ann")
+    tab.click("Add to the book")
+    expect says(tab, "That name is in the book already.")
+
+    tab.type("Name", "Ruth B.")
+    tab.click("Add to the book")
+    expect ann.send(Server.donors.list()).map(it => it.phone) == ["", "555 0101"]
+  })
+}
