@@ -4,6 +4,7 @@ import calls { CallError }
 import site
 import ./layout { Layout, Shell }
 import ./account_screen
+import ./donor_screen
 import ./donors_screen
 import ./people_screen
 import ./reset_screens

@@ -27,6 +27,34 @@ pub view NewDonorDialog(on.close) {
   </FormDialog>
 }
 
+pub view EditDonorDialog(id: Text, details: Details, may_rename: Bool, on.close) {
+  var draft = Draft.of(details)
+
+  <FormDialog title="Details of {details.name}" on.close={on.close()}>
+    <form
+      edits={edit @draft}
+      key={id}
+      on.submit={
+        await Server.donors.change(id, form)
+        on.close()
+      }
+    >
+      <DetailsFields details={edit @draft} may_rename={may_rename}/>
+      <Field
+        label="No request before"
+        hint="Fill this in if they've named a time."
+        type="date"
+        value={edit @draft.wishes.not_before}
+      />
+      <label>
+        <input type="checkbox" checked={edit @draft.wishes.never_ask}/>
+        "They never want to be asked for money"
+      </label>
+      <Buttons submit="Save" on.cancel={on.close()}/>
+    </form>
+  </FormDialog>
+}
+
 view DetailsFields(edit details: Draft<Details>, may_rename: Bool) {
   <Field
     label="Name"
