@@ -1,5 +1,8 @@
 // What the forms that open in a dialog share.
+import locale
 import widgets/dialog
+import ../../src/charity { Charity }
+import ./layout { Field }
 
 // A stray click outside doesn't close this, since someone may be typing a long note.
 pub view FormDialog(title: Str, on.close, children: view()) {
@@ -14,4 +17,12 @@ pub view Buttons(submit: Str, on.cancel) {
     <button type="button" on.click={on.cancel()}>"Cancel"</button>
     <button class="primary">{submit}</button>
   </footer>
+}
+
+// A field named `day`, which starts as today.
+pub view DayField(label: Str, ours: Charity) {
+  // The server's answer may be from yesterday, if the screen has been open overnight.
+  var today = locale.local_date(Clock.now(), zone: ours.settings.time_zone) else ours.today
+
+  <Field label={label} name="day" type="date" value={@today} required/>
 }

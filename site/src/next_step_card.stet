@@ -5,9 +5,10 @@ import time { Date }
 import ../../src/charity { Charity }
 import ../../src/standing { Step }
 import ../../src/summary { Summary }
+import ./errands { Errand, ErrandButton }
 import ./words { money, step_label, step_tone, welcome_text }
 
-pub view NextStepCard(donor: Summary, ours: Charity) {
+pub view NextStepCard(donor: Summary, ours: Charity, on.start: Errand) {
   live done = donor.follow_up
 
   <div class="card next-step {step_tone(donor.step)}">
@@ -17,6 +18,7 @@ pub view NextStepCard(donor: Summary, ours: Charity) {
         <h2>{step_label(donor.step)}</h2>
         <p class="muted">{advice(donor.step)}</p>
       </div>
+      <ErrandButton donor={donor} class="primary" on.start={on.start(value)}/>
     </div>
     <ol class="path">
       <Stage

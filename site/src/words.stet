@@ -16,6 +16,13 @@ pub fn money(ours: Charity, amount: Money) -> Text {
   )
 }
 
+pub fn latest_gift_text(donor: Summary, ours: Charity) -> Text {
+  (some(amount), some(day)) =
+    (donor.latest_amount, donor.follow_up.gave) else return "They haven't given yet."
+  purpose: Text = if donor.latest_purpose.is_blank() { "" } else { " ({donor.latest_purpose})" }
+  "Their latest gift was {money(ours, amount)} on {locale.date(day)}{purpose}."
+}
+
 pub table step_label(step: Step) -> Str {
   :thank        => "Say thanks"
   :update       => "Share an update"
