@@ -1,8 +1,9 @@
 // The gifts that a coordinator records.
+import fields
 import time { Date }
-import server/backend { Staff, Tx, User }
+import server/backend { Now, Staff, Tx, User }
 import ./access
-import ./history { Amount, check_has_happened, Entry, Note }
+import ./history { Amount, check_has_happened, Entry, Money, Note }
 import ./state { State }
 
 export mutation record(
@@ -18,4 +19,43 @@ export mutation record(
   check_has_happened(day, db.settings.today(tx.now))
   card.donor.history.push(Entry { event: :gift(amount), day, note, author_id: tx.user_id })
   access.save(edit db, card)
+}
+
+pub data Gift { key id: Text, donor_id: Text, donor: Text, day: Date, amount: Money, purpose: Text }
+
+pub Gift is fields.Fields
+
+// `years` are those to choose from, newest first.
+pub data Ledger { year: Int, years: List<Int>, gifts: List<Gift>, total: Money }
+
+// With no year, this gives the present one.
+export query ledger(staff: Staff, db: State, now: Now, chosen_year: Int?) -> Ledger {
+  this_year: Int = db.settings.today(now).year
+  year = chosen_year else this_year
+  every_gift = access.cards(db, User.of_staff(staff)).flat_map(gifts_of)
+  gifts = every_gift.filter(gift => gift.day.year == year)
+
+  var years = List<Int>()
+  for other in [year, this_year] + every_gift.map(gift => Int(gift.day.year)) {
+    if not years.has(other) { years.push(other) }
+  }
+
+  Ledger { year, years: years.sorted().reversed(), gifts, total: gifts.sum(gift => gift.amount) }
+}
+
+fn gifts_of(card: access.Card) -> List<Gift> {
+  var gifts = List<Gift>()
+  for position, entry in card.donor.history {
+    if not entry.counts_as(:gift) { continue }
+    gifts.push(Gift {
+      id: "{card.id}-{position}",
+      donor_id: card.id,
+      donor: card.donor.details.name,
+      day: entry.day,
+      amount: entry.given(),
+      purpose: entry.note,
+    })
+  }
+
+  gifts
 }

@@ -6,6 +6,7 @@ import ./layout { Layout, Shell }
 import ./account_screen
 import ./donor_screen
 import ./donors_screen
+import ./gifts_screen
 import ./people_screen
 import ./reset_screens
 import ./settings_screen

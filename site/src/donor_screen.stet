@@ -7,6 +7,7 @@ import ../../src/charity
 import ../../src/timeline
 import ./donor_facts { DonorFacts }
 import ./errands { Errand, ErrandDialog }
+import ./gift_forms { GiftDialog }
 import ./history_list { HistoryList }
 import ./layout { Shell }
 import ./next_step_card { NextStepCard }
@@ -18,12 +19,16 @@ view DonorScreen(id: Text) at "/donors/{id}" in Shell {
   live donor = @profile.summary
   live is_coordinator = @me.role is :coordinator
   var errand: Errand? = none
+  var is_recording = false
 
   <title>{@donor.name}</title>
   <main class="flow">
     <header>
       <Avatar name={@donor.name}/>
       <h1>{@donor.name}</h1>
+      if @is_coordinator {
+        <button on.click={@is_recording = true}><Icon name={icons.gift}/>"Record a gift"</button>
+      }
     </header>
     <NextStepCard donor={@donor} ours={@ours} on.start={@errand = value}/>
     <div class="columns">
@@ -36,11 +41,14 @@ view DonorScreen(id: Text) at "/donors/{id}" in Shell {
             <menus.MenuItem on.click={@errand = :update}>"An update"</menus.MenuItem>
           </menus.Menu>
         </div>
-        <HistoryList lines={@profile.lines} ours={@ours}/>
+        <HistoryList donor_id={id} lines={@profile.lines} ours={@ours}/>
       </div>
       <DonorFacts profile={@profile} ours={@ours} is_coordinator={@is_coordinator}/>
     </div>
   </main>
+  if @is_recording {
+    <GiftDialog key={id} donor={@donor} ours={@ours} on.close={@is_recording = false}/>
+  }
   if @errand is some(errand) {
     <ErrandDialog
       key={@donor.id}

@@ -1,19 +1,25 @@
 // A donor's history, newest first.
+import calls
 import icons { Icon }
 import locale
+import widgets/dialog
+import widgets/menus
 import ../../src/charity { Charity }
 import ../../src/history { Channel, Event }
-import ../../src/timeline { Line }
+import ../../src/timeline { Correction, Line }
+import ./gift_forms { CorrectionDialog }
 import ./words { money }
 
-pub view HistoryList(lines: List<Line>, ours: Charity) {
+pub view HistoryList(donor_id: Text, lines: List<Line>, ours: Charity) {
   if lines.is_empty() { <p class="empty">"Nothing has been logged yet."</p> }
   <ol class="history">
-    for line in lines { <HistoryRow line={line} ours={ours}/> }
+    for line in lines {
+      <HistoryRow donor_id={donor_id} line={line} ours={ours}/>
+    }
   </ol>
 }
 
-view HistoryRow(line: Line, ours: Charity) {
+view HistoryRow(donor_id: Text, line: Line, ours: Charity) {
   live title = headline(line.event, ours)
 
   <li class.struck={line.struck_by is not none}>
@@ -30,7 +36,49 @@ view HistoryRow(line: Line, ours: Charity) {
         <span class="badge warning">"Out of turn, so it doesn't count"</span>
       }
     </div>
+    if line.may_strike {
+      <MendMenu
+        donor_id={donor_id}
+        line={line}
+        title="{@title}, {locale.date(line.day)}"
+        ours={ours}
+      />
+    }
   </li>
+}
+
+view MendMenu(donor_id: Text, line: Line, title: Text, ours: Charity) {
+  live decision = calls.deciding_on(line)
+  var is_correcting = false
+
+  fn strike() {
+    detail = "{title}. It will stay in the history, but will no longer count."
+    if await dialog.confirm(
+      "Strike out this entry?",
+      detail: detail,
+      accept: "Strike it out",
+      is_destructive: true,
+    ) {
+      await Server.timeline.strike(donor_id, @decision.seen)
+    }
+  }
+
+  <menus.Menu class="ghost icon small" aria-label="Change: {title}">
+    view label() { <Icon name={icons.ellipsis}/> }
+    if line.event is :gift(_) {
+      <menus.MenuItem on.click={@is_correcting = true}>"Correct"</menus.MenuItem>
+    }
+    <menus.MenuItem on.click={await strike()}>"Strike out"</menus.MenuItem>
+  </menus.Menu>
+  if @is_correcting and line.event is :gift(amount) {
+    <CorrectionDialog
+      donor_id={donor_id}
+      position={line.position}
+      saved={Correction { amount, note: line.note }}
+      ours={ours}
+      on.close={@is_correcting = false}
+    />
+  }
 }
 
 fn headline(event: Event, ours: Charity) -> Text {

@@ -1,0 +1,105 @@
+// The forms that record a gift and correct one.
+import editing { Draft }
+import text_search
+import widgets/combobox
+import widgets/toasts
+import ../../src/charity { Charity }
+import ../../src/donors
+import ../../src/gifts
+import ../../src/summary { Summary }
+import ../../src/timeline { Correction }
+import ./form_dialog { Buttons, DayField, FormDialog }
+import ./layout { Field }
+
+// With no `donor`, this asks who the gift is from.
+pub view GiftDialog(donor: Summary? = none, ours: Charity, on.close) {
+  <FormDialog
+    title={donor.map(it => "Record a gift from {it.name}") else "Record a new gift"}
+    on.close={on.close()}
+  >
+    <form
+      on.submit={
+        await Server.gifts.record(form)
+        toasts.show("The gift is recorded. A thank-you comes next.", kind: :success)
+        on.close()
+      }
+    >
+      if donor is some(known) {
+        <input type="hidden" name="donor_id" value={known.id}/>
+      } else {
+        <DonorField/>
+      }
+      <div class="pair">
+        <Field
+          label="Amount in {ours.settings.currency}"
+          name="amount"
+          inputmode="decimal"
+          required
+          autocomplete="off"
+        />
+        <DayField label="Received on" ours={ours}/>
+      </div>
+      <Field label="Purpose" hint="Say what it's for, if they named something." name="note"/>
+      <Buttons submit="Record the gift" on.cancel={on.close()}/>
+    </form>
+  </FormDialog>
+}
+
+const max_suggestions = 50
+
+view DonorField() {
+  var typed = ""
+  live everyone = Server.donors.list()
+
+  <div class="field">
+    <label>
+      "From"
+      <combobox.SearchableSelect
+        name="donor_id"
+        options={@everyone.map(all => suggestions(all, @typed))}
+        no_options="Nobody has that name. Add them under Donors first."
+        placeholder="Start typing a name"
+        required
+        on.search={@typed = value}
+      />
+    </label>
+  </div>
+}
+
+fn suggestions(everyone: [Summary], typed: Str) -> List<combobox.Option> {
+  var found = everyone.filter(donor => text_search.contains(donor.name, typed))
+  found.sort_by(donor => donor.name)
+  found.truncate(max_suggestions)
+  found.map(donor => combobox.Option { value: donor.id, label: donor.name })
+}
+
+pub view CorrectionDialog(
+  donor_id: Text,
+  position: Int,
+  saved: Correction,
+  ours: Charity,
+  on.close,
+) {
+  var draft = Draft.of(saved)
+
+  <FormDialog title="Correct a gift" on.close={on.close()}>
+    <form
+      edits={edit @draft}
+      key={position}
+      on.submit={
+        await Server.timeline.correct_gift(donor_id, position, form)
+        on.close()
+      }
+    >
+      <Field
+        label="Amount in {ours.settings.currency}"
+        value={edit @draft.amount}
+        inputmode="decimal"
+        required
+      />
+      <Field label="Purpose" value={edit @draft.note}/>
+      <p class="muted">"If its date or its donor is wrong, strike it out and record it again."</p>
+      <Buttons submit="Save" on.cancel={on.close()}/>
+    </form>
+  </FormDialog>
+}

@@ -1,0 +1,63 @@
+// A coordinator's ledger of one year's gifts.
+import icons { Icon }
+import locale
+import router
+import extra/data_table { column, DataTable }
+import ../../src/charity
+import ../../src/gifts
+import ./gift_forms { GiftDialog }
+import ./layout { Shell }
+import ./words { money }
+
+view GiftsScreen(year: Int? = none) at "/gifts" in Shell {
+  live ours = await Server.charity.current()
+  live ledger = await Server.gifts.ledger(year)
+  live table = data_table.table(
+    @ledger.gifts,
+    gift => gift.id,
+    [
+      column("donor", "Donor", cell_class: "wrap"),
+      column("day", "Received"),
+      column("purpose", "Purpose", cell_class: "wrap"),
+      column("amount", "Amount", cell_class: "card-top"),
+    ],
+    default_sort: "-day",
+  )
+  var is_recording = false
+
+  <title>"Gifts"</title>
+  <main class="flow">
+    <header>
+      <hgroup>
+        <h1>"Gifts in {@ledger.year}"</h1>
+        <p>"{money(@ours, @ledger.total)} from {@ledger.gifts.size.with_noun("gift", "gifts")}"</p>
+      </hgroup>
+      <button class="primary" on.click={@is_recording = true}>
+        <Icon name={icons.gift}/>"Record a gift"
+      </button>
+    </header>
+    <DataTable table={@table} label="Gifts" empty="No gifts are recorded for {@ledger.year}.">
+      view filters() {
+        <select
+          aria-label="Year"
+          style.width="auto"
+          value={@ledger.year}
+          on.change={router.replace("/gifts?year={value}")}
+        >
+          for other in @ledger.years { <option value={other}>{other}</option> }
+        </select>
+      }
+      view cell(gift, field) {
+        match field {
+          "donor" => <a class="row-link" href="/donors/{gift.donor_id}">{gift.donor}</a>
+          "day" => "{locale.date(gift.day)}"
+          "amount" => "{money(@ours, gift.amount)}"
+          else => "{gift.purpose}"
+        }
+      }
+    </DataTable>
+  </main>
+  if @is_recording {
+    <GiftDialog ours={@ours} on.close={@is_recording = false}/>
+  }
+}

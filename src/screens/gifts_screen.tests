@@ -1,0 +1,62 @@
+import test_tabs { css, role }
+import server/scenarios { wait }
+import ../busy_book { busy_book }
+import ../donors { small_charity }
+import ../main { play }
+import ../requests { ready_to_ask }
+import ./reading { rows, says }
+
+with scenarios, test_tabs
+
+test "the ledger has a year's gifts, newest first, without those that are struck out" {
+  play(() => {
+    (cora, ann, _) = busy_book()
+    tab = cora.open_tab("/gifts")
+    expect rows(tab) == ["Xena | Feb 28, 2027 | $9", "Sam | Jan 1, 2027 | $7"]
+    tab.type("Year", "2026")
+    expect says(tab, "$7,550.50 from 7 gifts")
+    expect rows(tab)[0] == "Ruth | Dec 31, 2026 | Winter coats | $20.50"
+    expect rows(tab)[6] == "Ruth | Jan 1, 2026 | $100"
+    expect says(ann.open_tab("/gifts"), "You don't have permission to do that.")
+  })
+}
+
+test "a gift is recorded once, after a slip and a lost reply" {
+  play(() => {
+    tab = small_charity().0.open_tab("/gifts")
+    tab.click("Record a gift")
+    tab.type("From", "ru")
+    tab.click(role(:option, "Ruth"))
+    tab.type("Amount in USD", "0")
+    tab.click("Record the gift")
+    expect says(tab, "Enter an amount above zero")
+
+    tab.type("Amount in USD", "12.5")
+    tab.set_network(:lost_reply(1))
+    tab.click("Record the gift")
+    wait(45s)
+    expect rows(tab) == ["Ruth | Mar 1, 2027 | $12.50"]
+  })
+}
+
+test "on a donor's screen, a gift is recorded, corrected and struck out" {
+  play(() => {
+    (cora, ann, ruth) = ready_to_ask()
+    tab = cora.open_tab("/donors/{ruth}")
+    tab.click("Record a gift")
+    tab.type("Amount in USD", "300")
+    tab.click("Record the gift")
+    tab.click("Change: Gave $300, Mar 1, 2027")
+    tab.click("Correct")
+    tab.type("Amount in USD", "30")
+    tab.click("Save")
+    expect tab.texts(css(".next-step h2, .facts dd")) == ["Say thanks", "Ann", "$80"]
+    expect not ann.open_tab("/donors/{ruth}").is_visible("Change: Gave $30, Mar 1, 2027")
+
+    tab.click("Change: Gave $30, Mar 1, 2027")
+    tab.click("Strike out")
+    tab.click("Strike it out")
+    expect tab.texts(css(".next-step h2, .facts dd")) == ["Ready to ask", "Ann", "$50"]
+    expect says(tab, "struck out by Cora")
+  })
+}
