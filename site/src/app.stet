@@ -2,11 +2,12 @@
 // import that file here.
 import calls { CallError }
 import site
-import ./layout { Layout, Shell }
+import ./layout { Layout }
 import ./account_screen
 import ./donor_screen
 import ./donors_screen
 import ./gifts_screen
+import ./next_steps_screen
 import ./people_screen
 import ./reset_screens
 import ./settings_screen
@@ -27,8 +28,4 @@ view ErrorPage(error: CallError) at else in Layout {
       <a href="/">"Back to the book"</a>
     </main>
   }
-}
-
-view Home() at "/" in Shell {
-  <main class="flow"><a href="/donors">"See the donors"</a></main>
 }

@@ -38,6 +38,7 @@ pub view Shell(children: view()) in Layout {
         <Icon name={icons.book_heart}/><span>{@ours.settings.name}</span>
       </a>
       <nav>
+        <NavLink href="/" section="" icon={icons.list_checks} label="Next steps"/>
         <NavLink href="/donors" section="donors" icon={icons.book_user} label="Donors"/>
         if @me.role is :coordinator {
           <NavLink href="/gifts" section="gifts" icon={icons.gift} label="Gifts"/>
