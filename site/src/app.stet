@@ -8,6 +8,7 @@ import ./donor_screen
 import ./donors_screen
 import ./gifts_screen
 import ./next_steps_screen
+import ./overview_screen
 import ./people_screen
 import ./reset_screens
 import ./settings_screen

@@ -8,6 +8,7 @@ import ../../src/summary { Summary }
 import ./errands { Errand, ErrandDialog }
 import ./lane { Lane }
 import ./layout { Shell }
+import ./overview_screen { OwedBanner }
 
 const to_do: List<Step> = [:thank, :update, :ask]
 const to_wait_for: List<Step> = [:await_answer, :wait]
@@ -29,6 +30,7 @@ view NextStepsScreen(edit volunteer: Text = "all") at "/" in Shell {
         <VolunteerChoice everyone={@everyone} chosen={edit @volunteer}/>
       }
     </header>
+    if @me.role is :coordinator and @volunteer == "all" { <OwedBanner ours={@ours}/> }
     if not @everyone.is_empty() {
       for i, steps in [to_do, to_wait_for] key i {
         <div class="lanes">
