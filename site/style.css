@@ -41,3 +41,5 @@ h2 { font-size: 1.1875rem }
 .pair { display: grid; grid-template-columns: repeat(auto-fit, minmax(11rem, 1fr)); gap: 1rem; align-items: start }
 .form-dialog { width: 32rem }
 .form-dialog > h2 { margin-bottom: 1rem; overflow-wrap: anywhere }
+.form-dialog form > p { margin: 0 }
+.field input[role=combobox] { width: 100% }

@@ -7,7 +7,7 @@ import ../../src/charity
 import ../../src/timeline
 import ./donor_facts { DonorFacts }
 import ./errands { Errand, ErrandDialog }
-import ./gift_forms { GiftDialog }
+import ./gift_forms { RecordGiftButton }
 import ./history_list { HistoryList }
 import ./layout { Shell }
 import ./next_step_card { NextStepCard }
@@ -19,7 +19,6 @@ view DonorScreen(id: Text) at "/donors/{id}" in Shell {
   live donor = @profile.summary
   live is_coordinator = @me.role is :coordinator
   var errand: Errand? = none
-  var is_recording = false
 
   <title>{@donor.name}</title>
   <main class="flow">
@@ -27,7 +26,7 @@ view DonorScreen(id: Text) at "/donors/{id}" in Shell {
       <Avatar name={@donor.name}/>
       <h1>{@donor.name}</h1>
       if @is_coordinator {
-        <button on.click={@is_recording = true}><Icon name={icons.gift}/>"Record a gift"</button>
+        <RecordGiftButton key={id} donor={@donor} ours={@ours}/>
       }
     </header>
     <NextStepCard donor={@donor} ours={@ours} on.start={@errand = value}/>
@@ -46,9 +45,6 @@ view DonorScreen(id: Text) at "/donors/{id}" in Shell {
       <DonorFacts profile={@profile} ours={@ours} is_coordinator={@is_coordinator}/>
     </div>
   </main>
-  if @is_recording {
-    <GiftDialog key={id} donor={@donor} ours={@ours} on.close={@is_recording = false}/>
-  }
   if @errand is some(errand) {
     <ErrandDialog
       key={@donor.id}

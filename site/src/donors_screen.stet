@@ -82,10 +82,16 @@ fn columns(is_coordinator: Bool) -> List<data_table.Column> {
   [
     column("name", "Donor", cell_class: "wrap", also_shows: ["phone", "email"]),
     column("step", "Next step", options: steps, cell_class: "card-top"),
-    column("welcome_day", "Request welcome"),
+    column("welcome_day", "Request welcome", cell_class: "wrap"),
     column("follow_up.gave", "Latest gift"),
     column("latest_amount", "Amount"),
-    column("volunteer", "Volunteer", filter: is_coordinator, hidden: not is_coordinator),
+    column(
+      "volunteer",
+      "Volunteer",
+      filter: is_coordinator,
+      hidden: not is_coordinator,
+      cell_class: "wrap",
+    ),
   ]
 }
 

@@ -1,5 +1,6 @@
 // The forms that record a gift and correct one.
 import editing { Draft }
+import icons { Icon }
 import text_search
 import widgets/combobox
 import widgets/toasts
@@ -12,7 +13,16 @@ import ./form_dialog { Buttons, DayField, FormDialog }
 import ./layout { Field }
 
 // With no `donor`, this asks who the gift is from.
-pub view GiftDialog(donor: Summary? = none, ours: Charity, on.close) {
+pub view RecordGiftButton(donor: Summary? = none, ours: Charity, ...button) {
+  var is_open = false
+
+  <button on.click={@is_open = true} ...><Icon name={icons.gift}/>"Record a gift"</button>
+  if @is_open {
+    <GiftDialog donor={donor} ours={ours} on.close={@is_open = false}/>
+  }
+}
+
+view GiftDialog(donor: Summary?, ours: Charity, on.close) {
   <FormDialog
     title={donor.map(it => "Record a gift from {it.name}") else "Record a new gift"}
     on.close={on.close()}

@@ -1,11 +1,10 @@
 // A coordinator's ledger of one year's gifts.
-import icons { Icon }
 import locale
 import router
 import extra/data_table { column, DataTable }
 import ../../src/charity
 import ../../src/gifts
-import ./gift_forms { GiftDialog }
+import ./gift_forms { RecordGiftButton }
 import ./layout { Shell }
 import ./words { money }
 
@@ -23,7 +22,6 @@ view GiftsScreen(year: Int? = none) at "/gifts" in Shell {
     ],
     default_sort: "-day",
   )
-  var is_recording = false
 
   <title>"Gifts"</title>
   <main class="flow">
@@ -32,9 +30,7 @@ view GiftsScreen(year: Int? = none) at "/gifts" in Shell {
         <h1>"Gifts in {@ledger.year}"</h1>
         <p>"{money(@ours, @ledger.total)} from {@ledger.gifts.size.with_noun("gift", "gifts")}"</p>
       </hgroup>
-      <button class="primary" on.click={@is_recording = true}>
-        <Icon name={icons.gift}/>"Record a gift"
-      </button>
+      <RecordGiftButton ours={@ours} class="primary"/>
     </header>
     <DataTable table={@table} label="Gifts" empty="No gifts are recorded for {@ledger.year}.">
       view filters() {
@@ -57,7 +53,4 @@ view GiftsScreen(year: Int? = none) at "/gifts" in Shell {
       }
     </DataTable>
   </main>
-  if @is_recording {
-    <GiftDialog ours={@ours} on.close={@is_recording = false}/>
-  }
 }

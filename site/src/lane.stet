@@ -6,7 +6,7 @@ import ../../src/charity { Charity }
 import ../../src/standing { Step }
 import ../../src/summary { Summary }
 import ./errands { Errand, ErrandButton }
-import ./words { money, step_icon, step_label, step_tone, welcome_text }
+import ./words { money, step_icon, step_label, step_tone }
 
 const cards_at_first = 5
 const more_cards = 20
@@ -41,7 +41,7 @@ pub view Lane(step: Step, everyone: List<Summary>, ours: Charity, on.start: (Tex
 }
 
 view DonorCard(donor: Summary, ours: Charity, on.start: Errand) {
-  <article class="card">
+  <div class="card">
     <div class="who">
       <a href="/donors/{donor.id}">{donor.name}</a>
       if donor.latest_amount is some(amount) {
@@ -53,7 +53,13 @@ view DonorCard(donor: Summary, ours: Charity, on.start: Errand) {
       if not donor.is_mine { " · {donor.volunteer}" }
     </small>
     if donor.step is :thank | :update {
-      <small class="muted">"Ask {welcome_text(donor, ours.today)}"</small>
+      <small class="muted soonest">
+        if donor.welcome_day is some(day) {
+          "No request before {locale.date(day)}"
+        } else {
+          "Never to be asked"
+        }
+      </small>
     }
     <div class="row">
       <ErrandButton donor={donor} class="small" on.start={on.start(value)}/>
@@ -61,7 +67,7 @@ view DonorCard(donor: Summary, ours: Charity, on.start: Errand) {
         <a class="phone end" href="tel:{donor.phone}">{donor.phone}</a>
       }
     </div>
-  </article>
+  </div>
 }
 
 // The day that matters most at a donor's step.

@@ -1,7 +1,7 @@
-.next-step { display: grid; gap: 1.5rem; padding: 1.5rem }
+.next-step { display: grid; gap: 1.5rem; margin-bottom: 1.75rem; padding: 1.5rem }
 .lead { display: flex; flex-wrap: wrap; align-items: center; justify-content: space-between; gap: 1rem }
 .lead small { color: var(--muted-foreground); font-weight: 600 }
-.lead h2 { margin-bottom: 0.25rem; color: var(--tone); font-family: var(--font-heading); font-size: 1.625rem }
+.lead h2 { margin-block: 0.125rem; color: var(--tone); font-family: var(--font-heading); font-size: 1.625rem }
 
 .path { display: grid; grid-template-columns: repeat(4, 1fr); margin: 0; padding: 0 }
 .path li { position: relative; display: grid; align-content: start; margin: 0 }

@@ -6,6 +6,7 @@ import ../../src/donors
 import ../../src/standing { Step }
 import ../../src/summary { Summary }
 import ./errands { Errand, ErrandDialog }
+import ./gift_forms { RecordGiftButton }
 import ./lane { Lane }
 import ./layout { Shell }
 import ./overview_screen { OwedBanner }
@@ -28,6 +29,7 @@ view NextStepsScreen(edit volunteer: Text = "all") at "/" in Shell {
       <hgroup><h1>"Next steps"</h1><p>{locale.date(@ours.today, :full)}</p></hgroup>
       if @me.role is :coordinator and not @everyone.is_empty() {
         <VolunteerChoice everyone={@everyone} chosen={edit @volunteer}/>
+        <RecordGiftButton ours={@ours} class="primary"/>
       }
     </header>
     if @me.role is :coordinator and @volunteer == "all" { <OwedBanner ours={@ours}/> }

@@ -30,6 +30,8 @@ test "each donor is in the lane of their next step, with the oldest first" {
       "Ask from Mar 6, 2027 · Bo",
     ]
 
+    expect tab.texts(css(".soonest")) == List.filled(4, Text("No request before Mar 15, 2027"))
+
     tab.type("Whose donors", "Bo")
     expect counts(tab) == "0 0 0 1 1" and says(tab, "Every gift has been acknowledged.")
     tab.type("Whose donors", "Unassigned")
