@@ -41,3 +41,4 @@ What the book keeps:
 - No entry is dated before 1900.
 - A volunteer can strike out only what they logged, and never a gift. A coordinator can strike out anything. Nothing is brought back, but it can be logged again.
 - A coordinator can correct a gift's amount or purpose in place, and its thanks stand. To change its date, they strike it out and record it again.
+- Disabling an account or withdrawing an invitation unassigns that person's donors. Enabling the account doesn't give them back.

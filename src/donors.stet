@@ -48,10 +48,21 @@ export mutation assign(
   volunteer_id: Text,
 ) {
   check_can_take_donors(tx, volunteer_id)
+  hand_over(edit db, User.of_staff(staff), ids, volunteer_id)
+}
+
+// Unassigns the donors of someone who has left, so that nobody thinks that they're looked after.
+pub fn release(edit db: State, staff: Staff, volunteer_id: Str) {
+  user = User.of_staff(staff)
+  theirs = access.cards(db, user).filter(card => card.volunteer_id == volunteer_id)
+  hand_over(edit db, user, theirs.map(card => card.id), nobody)
+}
+
+fn hand_over(edit db: State, user: User, ids: [Text], volunteer_id: Str) {
   for id in ids {
     invariant db.has_same_donors(old db)
 
-    card = access.card(db, User.of_staff(staff), id)
+    card = access.card(db, user, id)
     access.save(edit db, Card { ..card, volunteer_id })
   }
 }

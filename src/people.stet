@@ -6,10 +6,9 @@
 import server/backend { After, Staff, Tx }
 import server/members
 import server/password_reset
-import ./account
 import ./account { UserName }
 import ./account_mail
-import ./roles
+import ./donors
 import ./roles { Role }
 import ./state { database, State }
 
@@ -69,22 +68,24 @@ Invitation is backend.Change {
 export mutation withdraw(staff: Staff, edit db: State, edit tx: Tx, id: Text) {
   members.withdraw_invitation(edit tx, id, members.as_staff(staff), database)
   db.names.remove(id)
+  donors.release(edit db, staff, id)
 }
 
 export mutation set_role(staff: Staff, edit _db: State, edit tx: Tx, id: Text, role: Role) {
   members.set_role(edit tx, id, role.rank(), members.as_staff(staff), database)
 }
 
-// For someone who has left. They're signed out and can't sign in, and their rows stay.
+// For someone who has left. They're signed out and can't sign in, and what they logged stays.
 export mutation set_disabled(
   staff: Staff,
-  edit _db: State,
+  edit db: State,
   edit tx: Tx,
   id: Text,
   is_disabled: Bool,
 ) {
   if is_disabled {
     members.disable(edit tx, id, members.as_staff(staff), database)
+    donors.release(edit db, staff, id)
   } else {
     members.enable(edit tx, id, members.as_staff(staff), database)
   }

@@ -1,6 +1,8 @@
-import test_tabs { open_tab }
+import test_tabs { css }
 import server/scenarios { TestClient, anonymous, checkpoint }
 import ./account { mailed_code, signed_in }
+import ./busy_book { busy_book }
+import ./donors { add_donor, summary_of }
 import ./main { play }
 import ./people
 import ./reset
@@ -23,6 +25,7 @@ test "a coordinator invites another, demotes them, and disables them" with scena
   play(() => {
     (office, since) = (signed_in("admin").open_tab("/account"), checkpoint())
     office.click("Team")
+    office.click("Invite someone")
     office.type("Their name", "ann")
     office.type("Their email", "ann@example.com")
     office.type("Their role", "coordinator")
@@ -31,9 +34,12 @@ test "a coordinator invites another, demotes them, and disables them" with scena
 
     ann = signed_in("ann")
     expect ann.send(Server.people.list()).size == 2
-    office.click("Make ann@example.com volunteer")
+    office.click("Change ann@example.com")
+    office.click("Make a volunteer")
     expect ann.send(Server.people.list()) fails e and e.kind is :forbidden
-    office.click("Disable ann@example.com")
+    office.click("Change ann@example.com")
+    office.click("Disable their account")
+    office.click("Disable")
     expect ann.send(Server.people.list()) fails e and e.kind is :signed_out
   })
 }
@@ -57,5 +63,39 @@ test "a coordinator can disable another, even the first, but not themselves" wit
     ann.send(Server.people.set_disabled(id_of(ann, "admin"), true))
     expect first.send(Server.people.list()) fails e and e.kind is :signed_out
     expect ann.send(Server.people.set_disabled(ann_id, true)) fails e and e.kind is :forbidden
+  })
+}
+
+test "the donors of a volunteer who leaves need a new one" with scenarios, test_tabs {
+  play(() => {
+    cora = busy_book().0
+    tab = cora.open_tab("/people")
+    expect tab.texts(css("li .number")) == ["0 donors", "4 donors", "3 donors"]
+    tab.click("Change Bo@example.com")
+    tab.click("Disable their account")
+    tab.click("Disable")
+    expect tab.texts(css("li .number")) == ["0 donors", "4 donors", "0 donors"]
+    expect tab.has_text(css(".alert"), "4 donors have no volunteer.")
+    tab.click("Assign them")
+    expect tab.texts(css(".row-link")) == ["Uma", "Vic", "Wes", "Yuri"]
+  })
+}
+
+test "an invitation is sent again, and withdrawing it frees the invitee's donors"
+    with scenarios, test_tabs {
+  play(() => {
+    (cora, at_first) = (signed_in("admin"), checkpoint())
+    cora.send(Server.people.invite("cy", "cy@example.com", :volunteer))
+    first_code = mailed_code("cy", at_first)
+    sam = add_donor(cora, "Sam", id_of(cora, "cy"))
+
+    (tab, since) = (cora.open_tab("/people"), checkpoint())
+    tab.click("Change cy@example.com")
+    tab.click("Send a new link")
+    expect mailed_code("cy", since) != first_code
+    tab.click("Change cy@example.com")
+    tab.click("Withdraw the invitation")
+    tab.click("Withdraw")
+    expect summary_of(cora, sam).volunteer == "Unassigned"
   })
 }
