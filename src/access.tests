@@ -42,6 +42,7 @@ fn set_up_users(name: Str) -> Customer {
   ((user, user_id), signed_out, cora) = (invited(name), volunteer("old-{name}"), coordinator())
   expect signed_out.post("/_calls/sign_out", "").status() == 204
   (leaver, leaver_id) = invited("left-{name}", :coordinator)
+  _ = user.send(Server.account.rename(Edit.of(name, "Dear {name}")))
   look_after_a_donor(cora, user, user_id, name)
   Customer {
     people: [user],

@@ -1,5 +1,5 @@
 // The list of donors, and changes to who they are and who looks after them.
-import calls { Edit }
+import calls { Edit, Seen }
 import unicode
 import server/backend { Now, Staff, Tx, User }
 import server/private_rows { Private }
@@ -40,15 +40,26 @@ export mutation change(user: User, edit db: State, id: Text, typed: Edit<Details
   details
 }
 
+pub data Assignment { donor_id: Text, volunteer_id: Text }
+
+// `seen` is who had each donor on the coordinator's screen.
 export mutation assign(
   staff: Staff,
   edit db: State,
   edit tx: Tx,
-  ids: List<Text>,
+  seen: Seen<List<Assignment>>,
   volunteer_id: Text,
 ) {
+  (user, ids) = (User.of_staff(staff), seen.value.map(it => it.donor_id))
+  seen.check_unchanged(
+    ids.map(id => Assignment {
+      donor_id: id,
+      volunteer_id: access.card(db, user, id).volunteer_id,
+    }),
+    message: "Another coordinator has just changed this assignment. Check it, and try again.",
+  )
   check_can_take_donors(tx, volunteer_id)
-  hand_over(edit db, User.of_staff(staff), ids, volunteer_id)
+  hand_over(edit db, user, ids, volunteer_id)
 }
 
 // Unassigns the donors of someone who has left, so that nobody thinks that they're looked after.

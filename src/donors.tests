@@ -13,13 +13,18 @@ pub fn add_donor(cora: TestClient, name: Str, volunteer_id: Str = nobody) -> Tex
 // Most scenes start with Cora the coordinator, Ann the volunteer, and the id of Ann's donor Ruth.
 pub fn small_charity() -> (TestClient, TestClient, Text) {
   (cora, (ann, ann_id)) = (coordinator(), invited("Ann"))
-  cora.send(Server.account.rename("Cora"))
+  _ = cora.send(Server.account.rename(Edit.of("Coordinator", "Cora")))
   ruth = add_donor(cora, "Ruth", ann_id)
   (cora, ann, ruth)
 }
 
 pub fn summary_of(client: TestClient, id: Str) -> Summary {
   client.send(Server.donors.list()).first_where(it => it.id == id) else panic("they aren't listed")
+}
+
+pub fn assign_to(cora: TestClient, ids: List<Text>, volunteer_id: Str) {
+  seen = ids.map(id => Assignment { donor_id: id, volunteer_id: summary_of(cora, id).volunteer_id })
+  cora.send(Server.donors.assign(Seen.of(seen), volunteer_id))
 }
 
 fn names(client: TestClient) -> List<Text> { client.send(Server.donors.list()).map(it => it.name) }
@@ -31,8 +36,9 @@ test "a volunteer sees only their own donors, and a visitor sees none" {
     expect names(cora) == ["Ruth", "Sam"] and names(ann) == ["Ruth"] and names(bo).is_empty()
     expect names(anonymous()) fails e and e.kind is :signed_out
 
-    expect bo.send(Server.donors.assign([ruth], bo_id)) fails e and e.kind is :forbidden
-    cora.send(Server.donors.assign([ruth, sam], bo_id))
+    seen: List<Assignment> = [Assignment { donor_id: sam, volunteer_id: nobody }]
+    expect bo.send(Server.donors.assign(Seen.of(seen), bo_id)) fails e and e.kind is :forbidden
+    assign_to(cora, [ruth, sam], bo_id)
     expect names(ann).is_empty() and names(bo) == ["Ruth", "Sam"]
   })
 }
@@ -75,8 +81,7 @@ test "a donor can't be given to someone who has left or doesn't exist" {
     ((cora, _, ruth), (_, bo_id)) = (small_charity(), invited("Bo"))
     cora.send(Server.people.set_disabled(bo_id, true))
     for id in [bo_id, "made-up"] {
-      expect cora.send(Server.donors.assign([ruth], id)) fails e
-        and e.message.contains("no longer on the team")
+      expect assign_to(cora, [ruth], id) fails e and e.message.contains("no longer on the team")
       expect add_donor(cora, "Sam", id) fails e and e.message.contains("no longer on the team")
     }
   })
@@ -90,5 +95,17 @@ test "only a coordinator adds or removes a donor" {
       and e.message == "You don't have permission to do that."
     cora.send(Server.donors.remove(ruth))
     expect names(cora).is_empty()
+  })
+}
+
+test "an assignment from an old screen doesn't undo a newer one" {
+  play(() => {
+    (cora, (_, ann_id), (_, bo_id)) = (coordinator(), invited("Ann"), invited("Bo"))
+    sam = add_donor(cora, "Sam")
+    seen: List<Assignment> = [Assignment { donor_id: sam, volunteer_id: nobody }]
+    cora.send(Server.donors.assign(Seen.of(seen), ann_id))
+    expect cora.send(Server.donors.assign(Seen.of(seen), bo_id)) fails e
+      and e.message.contains("has just changed this assignment")
+    expect summary_of(cora, sam).volunteer == "Ann"
   })
 }

@@ -4,7 +4,7 @@ import server/scenarios { TestClient, anonymous, kill, start, wait }
 import ./charity { change_settings, Settings }
 import ./contacts { tell, thank }
 import ./donor { Details, Wishes }
-import ./donors { small_charity, summary_of }
+import ./donors { assign_to, small_charity, summary_of }
 import ./gifts { give }
 import ./history { date }
 import ./main { play }
@@ -71,7 +71,7 @@ test "only the volunteer who has the donor now can open a request" {
     expect bo.send(asking(ruth)) fails e and e.kind is :not_found
     expect refusal(cora, ruth) == "Only the donor's own volunteer can open a request."
 
-    cora.send(Server.donors.assign([ruth], bo_id))
+    assign_to(cora, [ruth], bo_id)
     expect ann.send(asking(ruth)) fails e and e.message.contains("may have been reassigned")
     bo.send(asking(ruth))
   })

@@ -1,16 +1,20 @@
 // A user's own account.
+import editing { Draft }
 import widgets/toasts
 import ../../src/account
 import ./layout { Field, Shell }
 
 view AccountScreen() at "/account" in Shell {
   live me = await Server.account.me()
+  var name = Draft.of(@me.name)
 
   <title>"Your account"</title>
   <main class="flow narrow">
     <h1>"Your account"</h1>
     <form
       class="card"
+      edits={edit @name}
+      key="name"
       on.submit={
         await Server.account.rename(form)
         toasts.show("Your name is saved.", kind: :success)
@@ -19,8 +23,7 @@ view AccountScreen() at "/account" in Shell {
       <Field
         label="Your name"
         hint="It's shown beside all that you log."
-        name="name"
-        value={@me.name}
+        value={edit @name}
         required
       />
       <footer><button>"Save name"</button></footer>

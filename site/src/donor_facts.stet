@@ -61,12 +61,7 @@ pub view DonorFacts(profile: Profile, ours: Charity, is_coordinator: Bool) {
     />
   }
   if @is_assigning {
-    <AssignDialog
-      ids={[@donor.id]}
-      who={@donor.name}
-      current={@donor.volunteer_id}
-      on.close={@is_assigning = false}
-    />
+    <AssignDialog chosen={[@donor]} on.close={@is_assigning = false}/>
   }
 }
 

@@ -1,10 +1,12 @@
 // The forms for who a donor is, and who looks after them.
+import calls
 import editing { Draft }
 import router
 import widgets/toasts
 import ../../src/donor { Details }
-import ../../src/donors
+import ../../src/donors { Assignment }
 import ../../src/people
+import ../../src/summary { Summary }
 import ./form_dialog { Buttons, FormDialog }
 import ./layout { Field }
 
@@ -76,18 +78,24 @@ view DetailsFields(edit details: Draft<Details>, may_rename: Bool) {
   </label>
 }
 
-// `who` describes the donors, and `current` is the volunteer to start from. `on.close` says whether
-// they were assigned.
-pub view AssignDialog(ids: List<Text>, who: Str, current: Str = "", on.close: Bool) {
-  <FormDialog title="Assign {who}" on.close={on.close(false)}>
+// `on.close` says whether the donors were assigned.
+pub view AssignDialog(chosen: List<Summary>, on.close: Bool) {
+  live only = if chosen.size == 1 { chosen.first() } else { none }
+  live who = @only?.name else "{chosen.size} donors"
+  live decision = calls.deciding_on(chosen.map(it => Assignment {
+    donor_id: it.id,
+    volunteer_id: it.volunteer_id,
+  }))
+
+  <FormDialog title="Assign {@who}" on.close={on.close(false)}>
     <form
       on.submit={
-        await Server.donors.assign(ids, form)
+        await Server.donors.assign(@decision.seen, form)
         toasts.show("The assignment is saved.", kind: :success)
         on.close(true)
       }
     >
-      <VolunteerField current={current}/>
+      <VolunteerField current={@only?.volunteer_id else ""}/>
       <p class="muted">
         "Only their own volunteer can open a request. Other volunteers won't see them."
       </p>

@@ -67,8 +67,7 @@ view DonorsScreen(
   if @is_adding { <NewDonorDialog on.close={@is_adding = false}/> }
   if @is_assigning {
     <AssignDialog
-      ids={@table.selected_rows().map(donor => donor.id)}
-      who={@selected_text}
+      chosen={@table.selected_rows()}
       on.close={
         @is_assigning = false
         if value { @table.clear_selection() }

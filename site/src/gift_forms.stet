@@ -29,6 +29,7 @@ view GiftDialog(donor: Summary?, ours: Charity, on.close) {
   >
     <form
       on.submit={
+        // allow(unchecked-edit): this adds a gift, and replaces nothing.
         await Server.gifts.record(form)
         toasts.show("The gift is recorded. A thank-you comes next.", kind: :success)
         on.close()

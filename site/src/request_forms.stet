@@ -49,6 +49,7 @@ pub view AnswerForm(donor: Summary, on.close) {
   <form
     key="answer {donor.id}"
     on.submit={
+      // allow(unchecked-edit): this adds an answer, and replaces nothing.
       await Server.requests.close(donor.id, day, form)
       toasts.show("The request is closed.", kind: :success)
       on.close()
