@@ -42,6 +42,8 @@ export query profile(user: User, db: State, now: Now, id: Text) -> Profile {
 }
 
 fn line_at(db: State, user: User, entries: [Entry], position: Int) -> Line {
+  require 0 <= position < entries.size
+
   entry = entries[position]
   Line {
     position,
@@ -57,6 +59,8 @@ fn line_at(db: State, user: User, entries: [Entry], position: Int) -> Line {
 
 // Whether a thank-you or an update left the donor still without one that counts.
 fn is_out_of_turn(entries: [Entry], position: Int) -> Bool {
+  require 0 <= position < entries.size
+
   (entry, so_far) = (entries[position], follow_up(entries[..position + 1]))
   (entry.counts_as(:thanks) and so_far.thanked is none)
     or (entry.counts_as(:update) and so_far.updated is none)

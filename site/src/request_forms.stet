@@ -16,6 +16,7 @@ pub view RequestForm(donor: Summary, ours: Charity, on.close) {
   <form
     key="request {donor.id}"
     on.submit={
+      // allow(unchecked-edit): no refresh changes gifts_seen.
       await Server.requests.open(donor.id, Seen.of(@gifts_seen), form)
       toasts.show("The request is open. Go ahead and ask.", kind: :success)
       on.close()
