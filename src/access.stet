@@ -71,3 +71,7 @@ pub fn check_may_rename(user: User) {
 pub fn may_strike(user: User, entry: Entry) -> Bool {
   is_coordinator(user.role) or (entry.author_id == user.id and entry.event is not :gift(_))
 }
+
+pub fn check_may_import(user: User) {
+  if not is_coordinator(user.role) { fail calls.forbidden("Only a coordinator can import gifts.") }
+}

@@ -72,6 +72,7 @@ const only_for_coordinators: List<Text> = [
   "/_calls/donors/add",
   "/_calls/donors/assign",
   "/_calls/donors/remove",
+  "/_calls/gift_import/*",
   "/_calls/gifts/*",
   "/_calls/giving/*",
   "/_calls/people/*",

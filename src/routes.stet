@@ -6,6 +6,7 @@ import ./account_mail
 import ./charity
 import ./contacts
 import ./donors
+import ./gift_import
 import ./gifts
 import ./giving
 import ./people
@@ -27,6 +28,7 @@ pub fn add(edit router: backend.Router) {
   charity.add_routes(edit router)
   contacts.add_routes(edit router)
   donors.add_routes(edit router)
+  gift_import.add_routes(edit router)
   gifts.add_routes(edit router)
   giving.add_routes(edit router)
   people.add_routes(edit router)

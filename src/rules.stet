@@ -89,3 +89,30 @@ pub fn Change.adds_nothing_after(self, today: Date) -> Bool {
 }
 
 pub fn Change.keeps_name(self) -> Bool { @before?.details.name == @after?.details.name }
+
+// ## For the proof that an import keeps the rules, though it may change a donor many times
+
+pub spec fn Change.only_adds_gifts(self, user_id: Text, today: Date) -> Bool {
+  claim if result { not @opens_request() and @keeps_history() }
+  claim if result { @is_signed_by(user_id) and @adds_nothing_after(today) }
+
+  (was, now) = (history_of(@before), history_of(@after))
+  (@before is none or @after is not none)
+    and was.size <= now.size
+    and (every at in 0..was.size { identical(now[at], was[at]) })
+    and every at in was.size..now.size {
+      now[at].counts_as(:gift) and now[at].author_id == user_id and now[at].day <= today
+    }
+}
+
+pub proof fn gifts_accumulate(
+  first: Donor?,
+  second: Donor?,
+  third: Donor?,
+  user_id: Text,
+  today: Date,
+) {
+  require Change { before: first, after: second }.only_adds_gifts(user_id, today)
+  require Change { before: second, after: third }.only_adds_gifts(user_id, today)
+  claim Change { before: first, after: third }.only_adds_gifts(user_id, today)
+}

@@ -1,5 +1,6 @@
 // What the server saves, and the rules that it follows. Rows are held in memory, and each change is
 // synced to a log on disk before the reply is sent.
+import time { Date }
 import server/members
 import server/private_rows { Private }
 import server/saved_state
@@ -134,4 +135,37 @@ pub spec fn State.saved_donor(self, id: Text) -> Donor? { contents(@donors.row(i
 // Says that no donor differs, except in who they're assigned to.
 pub spec fn State.has_same_donors(self, other: State) -> Bool {
   every id: Text { identical(@saved_donor(id), other.saved_donor(id)) }
+}
+
+spec fn State.change_since(self, earlier: State, id: Text) -> Change {
+  Change { before: earlier.saved_donor(id), after: @saved_donor(id) }
+}
+
+// Says that the only differences are new donors, and new gifts that this user has recorded.
+pub spec fn State.only_adds_gifts(self, earlier: State, user_id: Text, today: Date) -> Bool {
+  every id: Text { @change_since(earlier, id).only_adds_gifts(user_id, today) }
+}
+
+pub proof fn gifts_accumulate(
+  first: State,
+  second: State,
+  third: State,
+  user_id: Text,
+  today: Date,
+) {
+  require second.only_adds_gifts(first, user_id, today)
+    and third.only_adds_gifts(second, user_id, today)
+  claim third.only_adds_gifts(first, user_id, today)
+
+  prove every id: Text {
+    third.change_since(first, id).only_adds_gifts(user_id, today)
+  } by {
+    rules.gifts_accumulate(
+      first.saved_donor(id),
+      second.saved_donor(id),
+      third.saved_donor(id),
+      user_id,
+      today,
+    )
+  }
 }

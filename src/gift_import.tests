@@ -1,0 +1,48 @@
+import server/scenarios { TestClient }
+import ./donors { small_charity, summary_of }
+import ./gifts { give }
+import ./main { play }
+import ./requests { ready_to_ask }
+import ./timeline { strike_out }
+
+with scenarios
+
+const sheet = """
+  Donor,Date,Amount,Phone
+  ruth,2027-01-05,50,
+  Sam,2026-04-01,10,555 0101
+  SAM,2026-04-01,10,
+  Ruth,2026-02-01,0.25,
+  """
+
+fn import_sheet(cora: TestClient, text: Str) -> Preview {
+  shown = cora.send(Server.gift_import.preview(text))
+  cora.send(Server.gift_import.save(text, Seen.of(shown)))
+  shown
+}
+
+test "a sheet adds the gifts and donors that the book lacks, and nothing the second time" {
+  play(() => {
+    (cora, ann, ruth) = ready_to_ask()
+    expect import_sheet(cora, sheet)
+      == Preview { gift_count: 3, total: 20.25, skipped_count: 1, new_donors: ["Sam"] }
+    expect cora.send(Server.donors.list()).map(it => "{it.name} {it.gifts_recorded} {it.phone}")
+      == ["Ruth 2 ", "Sam 2 555 0101"]
+    expect summary_of(ann, ruth).step is :thank
+
+    strike_out(cora, ruth, 3)
+    expect import_sheet(cora, sheet)
+      == Preview { gift_count: 0, total: 0, skipped_count: 4, new_donors: [] }
+    expect summary_of(ann, ruth).step is :ask
+  })
+}
+
+test "an import is refused for a volunteer, or if it would no longer do what was shown" {
+  play(() => {
+    (cora, ann, ruth) = small_charity()
+    saving = Server.gift_import.save(sheet, Seen.of(cora.send(Server.gift_import.preview(sheet))))
+    expect ann.send(saving) fails e and e.kind is :forbidden
+    give(cora, ruth, "2027-01-05")
+    expect cora.send(saving) fails e and e.code == "changed_elsewhere"
+  })
+}

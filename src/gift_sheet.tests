@@ -1,0 +1,26 @@
+import ./history { date }
+
+fn problem(text: Str) -> Text {
+  _ = read_sheet(text, date("2027-03-01")) catch refusal { return refusal.message }
+  "none"
+}
+
+test "columns are found by their headings, and blank rows are skipped" {
+  text = "\u{feff}Amount, DATE ,Bank,Donor\r\n12.5,2026-05-01,Acme,\"Diaz, Ruth\"\r\n,,,\r\n"
+  expect read_sheet(text, date("2027-03-01"))
+    == [SheetRow { donor: "Diaz, Ruth", date: date("2026-05-01"), amount: 12.50 }]
+}
+
+test "a mistake is refused, with its line" {
+  start = "Donor,Date,Amount\nRuth,2026-05-01,5\n"
+  expect problem("{start}Sam,2027-03-02,5")
+    == "Line 3 has the date 2027-03-02. That day hasn't come yet."
+  expect problem("{start}Sam,3/2/26,5")
+    == "Check the date on line 3: must be a date, such as 2026-01-02"
+  expect problem("{start}Sam,2026-05-01,{each("-5", "$5", "5.001")}")
+    .starts_with("Check the amount on line 3")
+  expect problem("{start} ,2026-05-01,5").starts_with("Check the donor on line 3")
+  expect problem("{start}Sam,5").starts_with("That file can't be read")
+  expect problem(each("", "Name,Date,Amount\nRuth,2026-05-01,5"))
+    == "The first row needs the headings Donor, Date and Amount, separated by commas."
+}
