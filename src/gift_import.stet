@@ -21,7 +21,10 @@ export mutation save(user: User, edit db: State, edit tx: Tx, sheet: Text, seen:
   access.check_may_import(user)
   today = db.settings.today(tx.now)
   (cards, rows) = (access.cards(db, user), read_sheet(sheet, today))
-  seen.check_unchanged(preview_of(cards, rows))
+  seen.check_unchanged(
+    preview_of(cards, rows),
+    message: "The book has changed since this file was checked. Choose it again.",
+  )
 
   record_all(edit db, edit tx, user, ids_by_name(cards), new_rows(cards, rows), today)
 }

@@ -1,4 +1,5 @@
 // The gifts that a coordinator records.
+import csv
 import fields
 import time { Date }
 import server/backend { Now, Staff, Tx, User }
@@ -32,7 +33,7 @@ pub data Ledger { year: Int, years: List<Int>, gifts: List<Gift>, total: Money }
 export query ledger(staff: Staff, db: State, now: Now, chosen_year: Int?) -> Ledger {
   this_year: Int = db.settings.today(now).year
   year = chosen_year else this_year
-  every_gift = access.cards(db, User.of_staff(staff)).flat_map(gifts_of)
+  every_gift = all_gifts(db, staff)
   gifts = every_gift.filter(gift => gift.day.year == year)
 
   var years = List<Int>()
@@ -41,6 +42,22 @@ export query ledger(staff: Staff, db: State, now: Now, chosen_year: Int?) -> Led
   }
 
   Ledger { year, years: years.sorted().reversed(), gifts, total: gifts.sum(gift => gift.amount) }
+}
+
+// A year's gifts as CSV, with the headings that an import reads.
+export query sheet(staff: Staff, db: State, year: Int) -> Text {
+  var writer = csv.Writer.for_people(',', [:words, :general, :general, :words])
+  writer.write_row(["Donor", "Date", "Amount", "Purpose"])
+  for gift in all_gifts(db, staff).filter(it => it.day.year == year).sorted_by(it => it.day) {
+    writer.write_row([gift.donor, "{gift.day}", "{gift.amount}", gift.purpose])
+  }
+
+  // Excel needs the byte-order mark to show accents.
+  "\u{feff}{writer.take_text()}"
+}
+
+fn all_gifts(db: State, staff: Staff) -> List<Gift> {
+  access.cards(db, User.of_staff(staff)).flat_map(gifts_of)
 }
 
 fn gifts_of(card: access.Card) -> List<Gift> {

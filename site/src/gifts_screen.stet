@@ -1,10 +1,13 @@
 // A coordinator's ledger of one year's gifts.
+import browser
+import icons { Icon }
 import locale
 import router
 import extra/data_table { column, DataTable }
 import ../../src/charity
 import ../../src/gifts
 import ./gift_forms { RecordGiftButton }
+import ./import_dialog { ImportDialog }
 import ./layout { Shell }
 import ./words { money }
 
@@ -22,6 +25,12 @@ view GiftsScreen(year: Int? = none) at "/gifts" in Shell {
     ],
     default_sort: "-day",
   )
+  var is_importing = false
+
+  fn download(shown_year: Int) {
+    sheet = await Server.gifts.sheet(shown_year)
+    Files.download(File([sheet], "gifts-{shown_year}.csv"))
+  }
 
   <title>"Gifts"</title>
   <main class="flow">
@@ -30,6 +39,12 @@ view GiftsScreen(year: Int? = none) at "/gifts" in Shell {
         <h1>"Gifts in {@ledger.year}"</h1>
         <p>"{money(@ours, @ledger.total)} from {@ledger.gifts.size.with_noun("gift", "gifts")}"</p>
       </hgroup>
+      <button class="ghost" on.click={@is_importing = true}>
+        <Icon name={icons.upload}/>"Import"
+      </button>
+      <button class="ghost" on.click={await download(@ledger.year)}>
+        <Icon name={icons.download}/>"Download"
+      </button>
       <RecordGiftButton ours={@ours} class="primary"/>
     </header>
     <DataTable table={@table} label="Gifts" empty="No gifts are recorded for {@ledger.year}.">
@@ -53,4 +68,7 @@ view GiftsScreen(year: Int? = none) at "/gifts" in Shell {
       }
     </DataTable>
   </main>
+  if @is_importing {
+    <ImportDialog ours={@ours} on.close={@is_importing = false}/>
+  }
 }

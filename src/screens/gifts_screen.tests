@@ -60,3 +60,31 @@ test "on a donor's screen, a gift is recorded, corrected and struck out" {
     expect says(tab, "struck out by Cora")
   })
 }
+
+test "a sheet is refused, mended, checked, imported and downloaded again" {
+  play(() => {
+    tab = ready_to_ask().0.open_tab("/gifts")
+    start = "Donor,Date,Amount\nRuth,2027-01-05,50\n"
+    tab.add_file("wrong.csv", "text/csv", "{start}Sam,2072-01-02,7.5")
+    tab.add_file("right.csv", "text/csv", "{start}=Sam,2027-01-02,7.5")
+    tab.click("Import")
+    tab.type("Choose a file", "wrong.csv")
+    expect says(tab, "Line 3 has the date 2072-01-02.") and tab.is_disabled("Import these gifts")
+
+    tab.type("Choose a file", "right.csv")
+    expect says(tab, "This adds 1 gift, worth $7.50.") and says(tab, "1 row is in the book already")
+    expect says(tab, "Check the spelling of 1 new donor")
+    tab.click("Import these gifts")
+    expect rows(tab) == ["Ruth | Jan 5, 2027 | $50", "=Sam | Jan 2, 2027 | $7.50"]
+
+    // The apostrophe keeps a spreadsheet from running that name as a formula.
+    tab.click("Download")
+    expect tab.downloads()[0].text()
+      == [
+        "\u{feff}Donor,Date,Amount,Purpose",
+        `"'=Sam","2027-01-02","7.50",""`,
+        "Ruth,2027-01-05,50.00,",
+        "",
+      ].join("\r\n")
+  })
+}

@@ -1,0 +1,84 @@
+// Choosing a spreadsheet of gifts, and checking what it would add.
+import calls
+import uploads
+import widgets/toasts
+import ../../src/charity { Charity }
+import ../../src/gift_import { Preview }
+import ./form_dialog { FormDialog }
+import ./words { money }
+
+pub view ImportDialog(ours: Charity, on.close) {
+  var chosen: (Text, Preview)? = none
+  var problem = ""
+
+  action read(files: List<File>) {
+    restart if running
+
+    file = files.first() else return
+    (@chosen, @problem) = (none, "")
+    sheet = await Files.read_text(file) else {
+      @problem = "That isn't a CSV file. In your spreadsheet, save it as “CSV UTF-8”."
+      return
+    }
+
+    preview = await Server.gift_import.preview(sheet) catch refusal {
+      @problem = refusal.message
+      return
+    }
+
+    @chosen = (sheet, preview)
+  }
+
+  fn save() {
+    (sheet, preview) = copy (@chosen else return)
+
+    // allow(unchecked-edit): no refresh changes the preview.
+    await Server.gift_import.save(sheet, calls.Seen.of(preview))
+    toasts.show("Imported {preview.gift_count.with_noun("gift", "gifts")}.", kind: :success)
+    await on.close()
+  }
+
+  <FormDialog title="Import gifts" on.close={on.close()}>
+    <form on.submit={await save()}>
+      <p class="muted">
+        "Use a CSV file with the headings Donor, Date and Amount, and if you like Purpose, Phone and Email. Write a date as 2026-03-14, and an amount as 1250.50."
+      </p>
+      <uploads.DropZone class="empty" on.files={read(value)}>
+        <uploads.FileButton accept=".csv,text/csv" multiple={false} on.files={read(value)}>
+          "Choose a file"
+        </uploads.FileButton>
+        <small>"or drop one here"</small>
+      </uploads.DropZone>
+      if not @problem.is_empty() { <p class="alert danger" role="alert">{@problem}</p> }
+      if @chosen is some((_, preview)) { <PreviewText preview={preview} ours={ours}/> }
+      <footer>
+        <button type="button" on.click={on.close()}>"Cancel"</button>
+        <button class="primary" disabled={(@chosen.map(it => it.1.gift_count) else 0) == 0}>
+          "Import these gifts"
+        </button>
+      </footer>
+    </form>
+  </FormDialog>
+}
+
+view PreviewText(preview: Preview, ours: Charity) {
+  <p role="status">
+    <strong>
+      "This adds {preview.gift_count.with_noun("gift", "gifts")}, worth {money(ours, preview.total)}."
+    </strong>
+    if preview.gift_count > 0 { " Their donors will be owed thanks." }
+  </p>
+  if preview.skipped_count > 0 {
+    <p>
+      "{preview.skipped_count.with_noun("row is", "rows are")} in the book already, and will be skipped."
+    </p>
+  }
+  if not preview.new_donors.is_empty() {
+    <details>
+      <summary>
+        "Check the spelling of {preview.new_donors.size.with_noun("new donor", "new donors")}"
+      </summary>
+      <p>{preview.new_donors.sorted().join(" · ")}</p>
+    </details>
+  }
+}
