@@ -25,6 +25,9 @@ fn own_name(db: State, user: User) -> UserName {
   db.names.get(user.id) else panic("an account is given a name when it's added")
 }
 
+// Nobody can sign in to a new server until its settings name a coordinator.
+export query is_set_up(_: User?, db: State) -> Bool by anyone { db.names.size() > 0 }
+
 export mutation sign_in(edit session: Session, email: Text, password: Password) by anyone {
   safe to repeat
 

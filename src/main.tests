@@ -1,8 +1,9 @@
 // Scenes run the real main on a simulated network, disk and clock.
+import test_tabs { open_tab }
 import server/scenarios
-import ./account { volunteer }  // so that stet eval has it
+import ./busy_book { busy_book }  // This is for use in `stet eval`.
 
-// Starts the server and runs a scene. Put any settings that the server needs here, as in "LIMIT=5".
+// Starts the server and runs a scene.
 pub fn play(scene: fn()) {
   settings: [Str] = [
     "ADMIN_EMAIL=admin@example.com",
@@ -13,4 +14,11 @@ pub fn play(scene: fn()) {
   ]
 
   scenarios.run(main, settings: settings, scene)
+}
+
+test "a server with no settings starts, and says how to add a coordinator"
+    with scenarios, test_tabs {
+  scenarios.run(main, () => {
+    expect open_tab("/").is_visible("This book has no coordinator yet")
+  })
 }

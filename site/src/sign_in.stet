@@ -4,6 +4,8 @@ import ../../src/account
 import ./layout { Field }
 
 pub view Welcome() {
+  live is_set_up = Server.account.is_set_up()
+
   <main class="welcome">
     <div class="stack">
       <h1>"Thank before you ask"</h1>
@@ -21,7 +23,16 @@ pub view Welcome() {
         </li>
       </ol>
     </div>
-    <SignInForm/>
+    if @is_set_up == false {
+      <div class="card sign-in">
+        <h2>"This book has no coordinator yet"</h2>
+        <p>
+          "To add the first one, start the server again with the settings ADMIN_EMAIL and ADMIN_PASSWORD."
+        </p>
+      </div>
+    } else {
+      <SignInForm/>
+    }
   </main>
 }
 
