@@ -1,4 +1,4 @@
-import calls { Edit }
+import calls { Edit, Seen }
 import server/access_test { Customer }
 import server/scenarios { TestClient, anonymous }
 import server/two_worlds
@@ -6,11 +6,12 @@ import ./account { volunteer, coordinator }
 import ./contacts { tell, thank }
 import ./donor { Details }
 import ./donors { add_donor }
+import ./gift_import { Preview }
 import ./gifts { give }
 import ./history { date }
 import ./main { play }
 import ./people { invited }
-import ./requests { ask }
+import ./requests { ask, ready_to_ask, Request }
 import ./timeline { strike_out }
 
 // This fails if a user can see or change what's another's, or use what's only for coordinators. It
@@ -34,7 +35,33 @@ test "only a coordinator can tell what a volunteer's email address is" with scen
       () => cora.post_call(Server.people.invite("Ann", "ann@example.com", :volunteer)),
       () => cora.post_call(Server.people.invite("Ann", "amy@example.com", :volunteer)),
     )
+
+    for outsider in [bo, anonymous()] { pry(outsider, "made-up") }
   })
+}
+
+test "a volunteer can't tell that someone else's donor has given" with scenarios {
+  set_time_limit(5m)
+  two_worlds.run(play, worlds => {
+    ((cora, _, ruth), bo) = (ready_to_ask(), volunteer("bo"))
+    _ = worlds.secretly(owner: cora, outsiders: [copy bo, anonymous()], () => {
+      cora.post_call(Server.gifts.record(ruth, 777, date("2027-02-01"), "In memory of Al"))
+    })
+
+    for outsider in [bo, anonymous()] { pry(outsider, ruth) }
+  })
+}
+
+// These are the calls that two_worlds can't make up by itself.
+fn pry(outsider: TestClient, donor_id: Str) {
+  nothing_new = Preview { gift_count: 0, total: 0, skipped_count: 1, new_donors: [] }
+  for call in [
+    Server.requests.open(donor_id, Seen.of(1), Request { amount: none, note: "" }),
+    Server.requests.close(donor_id, date("2027-03-01"), :declined, ""),
+    Server.gift_import.save("Donor,Date,Amount\nRuth,2027-02-01,777", Seen.of(nothing_new)),
+  ] {
+    expect outsider.send(call) fails e and e.kind is :signed_out | :not_found | :forbidden
+  }
 }
 
 // This is called for each of two volunteers, on one server.

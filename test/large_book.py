@@ -1,0 +1,60 @@
+#!/usr/bin/env python3
+"""Imports 5,000 donors and 50,000 gifts into the built server, and reads the totals back.
+
+That sheet is close to the largest request that the server takes.
+"""
+import datetime
+import json
+import os
+import subprocess
+import time
+import urllib.request
+
+DONORS, GIFTS_EACH = 5000, 10
+ACCOUNT = {"email": "cora@example.com", "password": "only-for-this-test"}
+browser = urllib.request.build_opener(
+    urllib.request.HTTPCookieProcessor(), urllib.request.ProxyHandler({})
+)
+
+
+def call(name, **arguments):
+    request = urllib.request.Request(
+        f"{os.environ['URL']}/_calls/{name}",
+        json.dumps(arguments).encode(),
+        {"content-type": "application/json", "origin": os.environ["URL"]},
+    )
+    began = time.monotonic()
+    with browser.open(request, timeout=60) as reply:
+        body = reply.read()
+    print(f"{name} took {time.monotonic() - began:.2f} s")
+    return json.loads(body or "null")
+
+
+def check_large_book():
+    call("account/sign_in", **ACCOUNT)
+    last_year = datetime.date.fromisoformat(call("charity/current")["today"]).year - 1
+    sheet = "Donor,Date,Amount\n" + "".join(
+        f"Donor number {donor},{last_year}-{month:02}-15,12.50\n"
+        for month in range(1, GIFTS_EACH + 1)
+        for donor in range(DONORS)
+    )
+    call("gift_import/save", sheet=sheet, seen=call("gift_import/preview", sheet=sheet))
+
+    assert len(call("donors/list")) == DONORS
+    split = call("giving/overview", period="last_year")["split"]
+    assert float(split["owed_thanks"]) == DONORS * GIFTS_EACH * 12.5, split
+    assert call("gift_import/preview", sheet=sheet)["gift_count"] == 0
+
+
+settings = {"ADMIN_EMAIL": ACCOUNT["email"], "ADMIN_PASSWORD": ACCOUNT["password"]}
+with subprocess.Popen([os.environ["PROGRAM"]], env=os.environ | settings) as server:
+    try:
+        for _ in range(300):
+            try:
+                browser.open(f"{os.environ['URL']}/healthz", timeout=5).close()
+                break
+            except OSError:
+                time.sleep(0.1)
+        check_large_book()
+    finally:
+        server.terminate()
