@@ -43,3 +43,8 @@ h2 { font-size: 1.1875rem }
 .form-dialog > h2 { margin-bottom: 1rem; overflow-wrap: anywhere }
 .form-dialog form > p { margin: 0 }
 .field input[role=combobox] { width: 100% }
+
+/* On a phone, toasts stay clear of the nav. */
+@media (width < 48rem) {
+  .toasts { --toasts-inset: auto 1rem 4.5rem auto }
+}

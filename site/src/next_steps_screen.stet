@@ -6,6 +6,7 @@ import ../../src/donors
 import ../../src/standing { Step }
 import ../../src/summary { Summary }
 import ./errands { Errand, ErrandDialog }
+import ./form_dialog { FormDialog }
 import ./gift_forms { RecordGiftButton }
 import ./lane { Lane }
 import ./layout { Shell }
@@ -18,7 +19,10 @@ view NextStepsScreen(edit volunteer: Text = "all") at "/" in Shell {
   live me = await Server.account.me()
   live ours = await Server.charity.current()
   live everyone = await Server.donors.list()
-  live shown = @everyone.filter(donor => @volunteer == "all" or donor.volunteer_id == @volunteer)
+  live theirs = @everyone.filter(donor => donor.volunteer_id == @volunteer)
+
+  // If the chosen volunteer has no donors left, empty lanes would suggest that nobody is owed.
+  live shown = if @theirs.is_empty() { @everyone } else { @theirs }
 
   // The dialog belongs to the screen, since a donor's card goes when they change lanes.
   var started: (Text, Errand)? = none
@@ -32,7 +36,7 @@ view NextStepsScreen(edit volunteer: Text = "all") at "/" in Shell {
         <RecordGiftButton ours={@ours} class="primary"/>
       }
     </header>
-    if @me.role is :coordinator and @volunteer == "all" { <OwedBanner ours={@ours}/> }
+    if @me.role is :coordinator and @theirs.is_empty() { <OwedBanner ours={@ours}/> }
     if not @everyone.is_empty() {
       for i, steps in [to_do, to_wait_for] key i {
         <div class="lanes">
@@ -49,8 +53,14 @@ view NextStepsScreen(edit volunteer: Text = "all") at "/" in Shell {
       </p>
     }
   </main>
-  if @started is some((id, errand)) and @everyone.first_where(it => it.id == id) is some(donor) {
-    <ErrandDialog key={id} errand={errand} donor={donor} ours={@ours} on.close={@started = none}/>
+  if @started is some((id, errand)) {
+    if @everyone.first_where(it => it.id == id) is some(donor) {
+      <ErrandDialog key={id} errand={errand} donor={donor} ours={@ours} on.close={@started = none}/>
+    } else {
+      <FormDialog title="That donor has just been taken off your list" on.close={@started = none}>
+        <button on.click={@started = none}>"Close"</button>
+      </FormDialog>
+    }
   }
 }
 

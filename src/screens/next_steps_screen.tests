@@ -2,7 +2,7 @@ import test_tabs { BrowserTab, css }
 import server/scenarios { becomes_true }
 import ../account { coordinator, volunteer }
 import ../busy_book { busy_book }
-import ../donors { add_donor }
+import ../donors { add_donor, assign_to }
 import ../gifts { give }
 import ../main { play }
 import ../requests { ready_to_ask }
@@ -37,6 +37,8 @@ test "each donor is in the lane of their next step, with the oldest first" {
     tab.type("Whose donors", "Unassigned")
     tab.reload()
     expect counts(tab) == "1 0 0 0 0"
+    tab.visit("/?volunteer=someone-who-left")
+    expect counts(tab) == "3 1 1 1 1"
   })
 }
 
@@ -77,5 +79,15 @@ test "an empty book tells each person what happens first" {
   play(() => {
     expect says(coordinator().open_tab("/"), "Here's how to begin.")
     expect says(volunteer("ann").open_tab("/"), "You have no donors yet.")
+  })
+}
+
+test "a volunteer is told if a donor is reassigned while their form is open" {
+  play(() => {
+    (cora, ann, ruth) = ready_to_ask()
+    tab = ann.open_tab("/")
+    tab.click("Open a request for Ruth")
+    assign_to(cora, [ruth], "")
+    expect becomes_true(15s, () => says(tab, "That donor has just been taken off your list"))
   })
 }
