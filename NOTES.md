@@ -40,6 +40,6 @@ What the book keeps:
 - A gift that's recorded meanwhile also stops a thank-you or an update from an old screen, once, so that its author can check.
 - No entry is dated before 1900.
 - A volunteer can strike out only what they logged, and never a gift. A coordinator can strike out anything. Nothing is brought back, but it can be logged again.
-- A coordinator can correct a gift's amount or purpose in place, and its thanks stand. To change its date, they strike it out and record it again.
+- A coordinator can correct a gift's amount or purpose in place, and its thanks stand. The first amount stays on view. To change its date, they strike it out and record it again.
 - Disabling an account or withdrawing an invitation unassigns that person's donors. Enabling the account doesn't give them back.
-- An import saves all of its sheet or none of it. It matches donors by name, and adds the rest unassigned. It skips a row whose donor, day and amount are in the book already, even as a gift that's struck out. An imported gift is owed thanks like any other.
+- An import saves all of its sheet or none of it. It matches donors by name, and adds the rest unassigned. It skips a row whose donor, day and amount are in the book already, even as a gift that has since been struck out or corrected. An imported gift is owed thanks like any other.

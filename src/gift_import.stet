@@ -88,22 +88,23 @@ fn preview_of(cards: [Card], rows: [SheetRow]) -> Preview {
 }
 
 // Each gift in the book accounts for one row with the same donor, day and amount, so a sheet can be
-// imported again as it grows. That includes a gift that's struck out, which mustn't come back.
+// imported again as it grows.
 fn new_rows(cards: [Card], rows: [SheetRow]) -> List<SheetRow> {
-  var unmatched = Map<(Text, Date, Int), Int>(), added = List<SheetRow>()
-  for card in cards {
-    key = name_key(card.donor.details.name)
-    for entry in card.donor.history {
-      if entry.event is :gift(amount) {
-        unmatched.get_or_insert((key, entry.day, amount.units), 0) += 1
-      }
+  var unmatched = Map.of(cards, card => (name_key(card.donor.details.name), card.donor.history))
+  var added = List<SheetRow>()
+  for row in rows {
+    edit entries = unmatched.get_or_insert(name_key(row.donor), [])
+    if entries.find_where(entry => is_same_gift(entry, row)) is some(at) {
+      _ = entries.swap_remove(at)
+    } else {
+      added.push(row)
     }
   }
 
-  for row in rows {
-    edit count = unmatched.get_or_insert((name_key(row.donor), row.date, row.amount.units), 0)
-    if count > 0 { count -= 1 } else { added.push(row) }
-  }
-
   added
+}
+
+// A gift still matches once it's struck out or corrected, or the mistake would come back.
+fn is_same_gift(entry: Entry, row: SheetRow) -> Bool {
+  entry.day == row.date and (entry.event == :gift(row.amount) or entry.first_amount == row.amount)
 }

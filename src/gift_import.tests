@@ -1,9 +1,10 @@
+import calls { Edit }
 import server/scenarios { TestClient }
 import ./donors { small_charity, summary_of }
 import ./gifts { give }
 import ./main { play }
 import ./requests { ready_to_ask }
-import ./timeline { strike_out }
+import ./timeline { Correction, strike_out }
 
 with scenarios
 
@@ -31,6 +32,8 @@ test "a sheet adds the gifts and donors that the book lacks, and nothing the sec
     expect summary_of(ann, ruth).step is :thank
 
     strike_out(cora, ruth, 3)
+    typed = Edit.of(Correction { amount: 50, note: "" }, Correction { amount: 5, note: "" })
+    _ = cora.send(Server.timeline.correct_gift(ruth, 0, typed))
     expect import_sheet(cora, sheet)
       == Preview { gift_count: 0, total: 0, skipped_count: 4, new_donors: [] }
     expect summary_of(ann, ruth).step is :ask

@@ -33,13 +33,15 @@ pub table Event.kind(self) -> Kind {
   :answer(_)  => :answer
 }
 
-// `struck_by` is the id of whoever struck the entry out as a mistake.
+// `struck_by` is the id of whoever struck the entry out as a mistake. `first_amount` is what a gift
+// was recorded as, if that has been corrected since.
 pub data Entry {
   event: Event,
   day: Date,
   note: Note = "",
   author_id: Text,
   struck_by: Text? = none,
+  first_amount: Amount? = none,
 }
 
 // An entry that's struck out counts as nothing.

@@ -18,6 +18,7 @@ pub data Line {
   note: Note,
   author: Text,
   struck_by: Text?,
+  first_amount: Amount?,
   is_out_of_turn: Bool,
   may_strike: Bool,
 }
@@ -52,6 +53,7 @@ fn line_at(db: State, user: User, entries: [Entry], position: Int) -> Line {
     note: entry.note,
     author: account.name_of(db, entry.author_id),
     struck_by: entry.struck_by.map(id => account.name_of(db, id)),
+    first_amount: entry.first_amount,
     is_out_of_turn: is_out_of_turn(entries, position),
     may_strike: entry.struck_by is none and access.may_strike(user, entry),
   }
@@ -93,7 +95,14 @@ export mutation correct_gift(
   entry = standing_entry(card.donor.history, position)
   :gift(amount) = entry.event else fail calls.invalid("Only a gift can be corrected.")
   right = typed.over(Correction { amount, note: entry.note })
-  card.donor.history[position] = Entry { ..entry, event: :gift(right.amount), note: right.note }
+  original = entry.first_amount else amount
+  card.donor.history[position] = Entry {
+    ..entry,
+    event: :gift(right.amount),
+    note: right.note,
+    first_amount: if original == right.amount { none } else { original },
+  }
+
   access.save(edit db, card)
   right
 }

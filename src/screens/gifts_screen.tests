@@ -51,6 +51,7 @@ test "on a donor's screen, a gift is recorded, corrected and struck out" {
     tab.type("Amount in USD", "30")
     tab.click("Save")
     expect tab.texts(css(".next-step h2, .facts dd")) == ["Say thanks", "Ann", "$80"]
+    expect says(tab, "first recorded as $300")
     expect not ann.open_tab("/donors/{ruth}").is_visible("Change: Gave $30, Mar 1, 2027")
 
     tab.click("Change: Gave $30, Mar 1, 2027")
