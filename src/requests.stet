@@ -21,11 +21,6 @@ export mutation open(
   gifts_seen: Seen<Int>,
   request: Request,
 ) {
-  claim if succeeds {
-    (old db).saved_donor(donor_id) is some(asked)
-      and gifts_seen.value == gifts_recorded(asked.history)
-  }
-
   var card = access.card_to_ask(db, user, donor_id)
   today = db.settings.today(now)
   gifts_seen.check_unchanged(
@@ -78,4 +73,21 @@ export mutation close(
   today = db.settings.today(now)
   card.donor.history.push(Entry { event: :answer(outcome), day: today, note, author_id: user.id })
   access.save(edit db, card)
+}
+
+// Nothing calls this. It proves that `open` refuses any screen that has missed a gift.
+pub fn refuses_old_screen(
+  user: User,
+  edit db: State,
+  now: Now,
+  donor_id: Text,
+  gifts_seen: Seen<Int>,
+  request: Request,
+) {
+  claim if succeeds {
+    (old db).saved_donor(donor_id) is some(asked)
+      and gifts_seen.value == asked.history.count(entry => entry.event is :gift(_))
+  }
+
+  open(user, edit db, now, donor_id, gifts_seen, request)
 }

@@ -22,21 +22,6 @@ pub fn next_step(donor: Donor, pacing: Pacing, today: Date) -> Step {
     == (has_given(history) and was_thanked(history) and not was_updated(history))
   claim if result is :ask { has_given(history) and was_updated(history) }
 
-  // Nobody is asked against their wishes, or pestered.
-  claim if result is :ask { not donor.details.wishes.never_ask }
-  claim if result is :ask and donor.details.wishes.not_before is some(day) { day <= today }
-  claim if result is :ask {
-    every entry in history {
-      if entry.counts_as(:request) { days_between(entry.day, today) >= pacing.between_requests }
-    }
-  }
-
-  claim if result is :ask {
-    every entry in history {
-      if entry.counts_as(:gift) { days_between(entry.day, today) >= pacing.after_update }
-    }
-  }
-
   FollowUp { gave, thanked, updated } = follow_up(donor.history)
   if gave is none { return :await_gift }
   if thanked is none { return :thank }
@@ -70,4 +55,27 @@ pub fn open_request(history: [Entry]) -> Entry? {
   })
 
   if is_answered { none } else { request }
+}
+
+pub proof fn nobody_is_pestered(donor: Donor, pacing: Pacing, today: Date) {
+  require next_step(donor, pacing, today) is :ask
+  claim not donor.details.wishes.never_ask
+  claim if donor.details.wishes.not_before is some(day) { day <= today }
+  claim follow_up(donor.history).updated is some(told)
+    and days_between(told, today) >= pacing.after_update
+  claim every entry in donor.history {
+    if entry.counts_as(:request) { days_between(entry.day, today) >= pacing.between_requests }
+  }
+
+  claim every entry in donor.history {
+    if entry.counts_as(:gift) { days_between(entry.day, today) >= pacing.after_update }
+  }
+}
+
+// The day that's shown is the day that's enforced, and nobody is held back past it.
+pub proof fn welcome_day_decides(donor: Donor, pacing: Pacing, today: Date) {
+  require has_given(donor.history) and was_updated(donor.history)
+  require open_request(donor.history) is none
+  claim (next_step(donor, pacing, today) is :ask)
+    == (welcome_day(donor, pacing, today) is some(day) and day <= today)
 }
