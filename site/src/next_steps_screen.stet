@@ -67,7 +67,12 @@ view NextStepsScreen(edit volunteer: Text = "all") at "/" in Shell {
 view VolunteerChoice(everyone: List<Summary>, edit chosen: Text) {
   live names = Map.of(everyone.sorted_by(it => it.volunteer), it => (it.volunteer_id, it.volunteer))
 
-  <select aria-label="Whose donors" style.width="auto" value={edit @chosen}>
+  <select
+    aria-label="Whose donors"
+    style.width="auto"
+    value={if @names.has(@chosen) { @chosen } else { "all" }}
+    on.change={@chosen = value}
+  >
     <option value="all">"All volunteers"</option>
     for id, name in @names key id { <option value={id}>{name}</option> }
   </select>
