@@ -1,6 +1,7 @@
-import server/scenarios
+import server/scenarios { kill, start, wait }
 import ./account { coordinator }
 import ./busy_book { busy_book }
+import ./charity { change_settings, Settings }
 import ./main { play }
 
 with scenarios
@@ -31,5 +32,18 @@ test "an empty book has no giving" {
   play(() => {
     last_year = coordinator().send(Server.giving.overview(:last_year))
     expect last_year.split.total == 0 and last_year.shares.is_empty()
+  })
+}
+
+test "the year turns at midnight in the charity's own time zone" {
+  play(() => {
+    change_settings(coordinator(), Settings { time_zone: "Pacific/Auckland" })
+    kill()
+    wait(24h * 305 + 1h)  // It's then 11 at night on December 31 in Auckland.
+    start([])
+    cora = coordinator()
+    expect cora.send(Server.giving.overview(:last_year)).year == 2026
+    wait(1h)
+    expect cora.send(Server.giving.overview(:last_year)).year == 2027
   })
 }

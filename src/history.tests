@@ -18,3 +18,8 @@ test "the latest day goes by the date, and leaves out what's struck out" {
   expect latest_day(entries, :gift) == date("2027-02-01")
   expect latest_day(entries, :request) is none
 }
+
+test "the latest gift has the latest date, and of two on that day it's the one recorded last" {
+  entries = [gift("2027-02-01", 1), gift("2027-02-01", 2), gift("2026-05-01", 3)]
+  expect latest_gift(entries) == entries[1]
+}

@@ -6,7 +6,7 @@ import ../../src/charity { Charity }
 import ../../src/donors
 import ../../src/timeline { Profile }
 import ./donor_forms { AssignDialog, EditDonorDialog }
-import ./words { money }
+import ./words { money, PhoneLink }
 
 pub view DonorFacts(profile: Profile, ours: Charity, is_coordinator: Bool) {
   live donor = profile.summary
@@ -28,7 +28,7 @@ pub view DonorFacts(profile: Profile, ours: Charity, is_coordinator: Bool) {
   <aside class="card stack">
     <dl class="facts">
       if not @details.phone.is_blank() {
-        <Fact label="Phone"><a href="tel:{@details.phone}">{@details.phone}</a></Fact>
+        <Fact label="Phone"><PhoneLink phone={@details.phone}/></Fact>
       }
       if not @details.email.is_blank() {
         <Fact label="Email"><a href="mailto:{@details.email}">{@details.email}</a></Fact>

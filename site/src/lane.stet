@@ -6,7 +6,7 @@ import ../../src/charity { Charity }
 import ../../src/standing { Step }
 import ../../src/summary { Summary }
 import ./errands { Errand, ErrandButton }
-import ./words { money, step_icon, step_label, step_tone }
+import ./words { money, PhoneLink, step_icon, step_label, step_tone }
 
 const cards_at_first = 5
 const more_cards = 20
@@ -64,7 +64,7 @@ view DonorCard(donor: Summary, ours: Charity, on.start: Errand) {
     <div class="row">
       <ErrandButton donor={donor} class="small" on.start={on.start(value)}/>
       if donor.step is :thank | :update and not donor.phone.is_blank() {
-        <a class="phone end" href="tel:{donor.phone}">{donor.phone}</a>
+        <PhoneLink class="phone end" phone={donor.phone}/>
       }
     </div>
   </div>

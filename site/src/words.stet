@@ -72,3 +72,10 @@ pub fn welcome_text(donor: Summary, today: Date) -> Text {
     else => "{locale.date(day)} at the soonest"
   }
 }
+
+// A link that dials has to leave out the spaces and brackets that people write.
+pub view PhoneLink(phone: Str, ...a) {
+  live digits = phone.bytes.filter(c => c is '0'..='9' | '+').utf8_lossy()
+
+  <a href="tel:{@digits}" ...>{phone}</a>
+}

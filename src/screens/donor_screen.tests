@@ -51,7 +51,20 @@ test "a volunteer notes a donor's wishes, which move the welcome day" {
     tab = ann.open_tab("/donors/{ruth}")
     tab.click("Edit details")
     tab.type("No request before", "2027-09-01")
+    tab.type("Phone", "555 0101")
+    tab.type("Email", "ruth@example.org")
+    tab.type("Good to know", "Call early.")
     tab.click("Save")
+    expect tab.texts(css(".facts dd")) == [
+      "555 0101",
+      "ruth@example.org",
+      "Call early.",
+      "No request before Sep 1, 2027",
+      "Ann",
+      "$50",
+    ]
+    expect tab.attribute("555 0101", "href") == "tel:5550101"
+    expect tab.attribute("ruth@example.org", "href") == "mailto:ruth@example.org"
     expect tab.texts(css(".path .when"))[3] == "Sep 1, 2027"
 
     tab.click("Edit details")

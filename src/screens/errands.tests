@@ -9,18 +9,21 @@ import ./reading { says }
 with scenarios, test_tabs
 
 fn next_step(tab: BrowserTab) -> Text { tab.texts(css(".next-step h2")).join("") }
+fn current_stage(tab: BrowserTab) -> Text { tab.texts(css(".path [aria-current] strong")).join("") }
 
 test "a volunteer thanks, updates, waits, asks and logs the answer" {
   play(() => {
     (cora, ann, ruth) = small_charity()
     give(cora, ruth, "2027-02-01", 25, "Winter coats")
     tab = ann.open_tab("/donors/{ruth}")
+    expect current_stage(tab) == "Thank-you"
     tab.click("Log a thank-you for Ruth")
     expect says(tab, "Their latest gift was $25 on Feb 1, 2027 (Winter coats).")
     expect tab.value("When") == "2027-03-01"
     tab.type("When", "2027-02-02")
     tab.click("Save")
 
+    expect current_stage(tab) == "Update"
     tab.click("Log an update for Ruth")
     tab.type("How", "Letter or card")
     tab.type("When", "2027-02-16")
@@ -31,6 +34,7 @@ test "a volunteer thanks, updates, waits, asks and logs the answer" {
     tab.hide()
     wait(15h)
     tab.show()
+    expect current_stage(tab) == "Request welcome"
     tab.click("Open a request for Ruth")
     tab.type("Amount to ask for", "40")
     tab.click("Open the request")
@@ -123,5 +127,20 @@ test "a coordinator is told whose turn it is to ask" {
     (cora, _, ruth) = ready_to_ask()
     tab = cora.open_tab("/donors/{ruth}")
     expect says(tab, "Only Ann can ask.") and not tab.is_visible("Open a request for Ruth")
+  })
+}
+
+test "an update that comes before the thank-you is kept, with a warning" {
+  play(() => {
+    (cora, ann, ruth) = small_charity()
+    give(cora, ruth, "2027-02-01")
+    tab = ann.open_tab("/donors/{ruth}")
+    tab.click("Log a contact")
+    tab.click("An update")
+    expect says(tab, "this update will be kept but won't count")
+    tab.type("What did their gift do?", "It mended the roof.")
+    tab.click("Save")
+    expect says(tab, "an update is still owed") and next_step(tab) == "Say thanks"
+    expect tab.texts(css(".entry p")) == ["It mended the roof."]
   })
 }

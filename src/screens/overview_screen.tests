@@ -27,6 +27,9 @@ test "the overview has last year's figure, its parts, and who is owed" {
       "Unassigned | 1 of 1 | $30 | $30",
       "Bo | 0 of 2 | $0 | $6,000",
     ]
+    bars =
+      [1, 2, 3].map(row => tab.attribute(css("tr:nth-child({row}) .bar"), "aria-label") else "")
+    expect bars == [34, 100, 0].map(percent => "{percent}% is from people who are owed")
     expect rows(tab, "#owed") == [
       "Sam | Share an update | Ann | $400",
       "Ruth | Say thanks | Ann | $120.50",
