@@ -5,6 +5,7 @@ The brief leaves these open. Each has the answer that the app gives today.
 
 - **How soon is another request welcome?** 14 days after the update, and 90 days after the last request. A coordinator can change both, down to 0. The day is enforced, and isn't just advice.
 - **Does a gift that's recorded late need its own thanks?** Yes, even if it's dated long ago. A thank-you that was logged before a gift was in the book can't have been for it.
+- **What about someone who gives every month?** Each gift starts the steps again, so they're seldom ready to be asked.
 - **May someone who has never given be asked?** No. The book is for asking again.
 - **What is "last year"?** The previous calendar year, in the charity's time zone.
 - **Whose giving counts as owed?** All that a donor gave last year, if they're owed thanks or an update today, even when that's for a gift of this year.
@@ -27,7 +28,7 @@ When a donor may be asked:
 
 What the book keeps:
 
-- An entry is never removed from a donor's history, moved or redated. A mistake is struck out, and stays on view.
+- While a donor is in the book, no entry of theirs is removed, moved or redated. A mistake is struck out, and stays on view.
 - Every entry has the name of whoever logged it, and none is dated in the future.
 - Each gift counts once in its year's giving, unless it's struck out.
 
@@ -43,3 +44,6 @@ What the book keeps:
 - A coordinator can correct a gift's amount or purpose in place, and its thanks stand. The first amount stays on view. To change its date, they strike it out and record it again.
 - Disabling an account or withdrawing an invitation unassigns that person's donors. Enabling the account doesn't give them back.
 - An import saves all of its sheet or none of it. It matches donors by name, and adds the rest unassigned. It skips a row whose donor, day and amount are in the book already, even as a gift that has since been struck out or corrected. An imported gift is owed thanks like any other.
+- A request and its answer are dated the day that they're logged. The app sends donors nothing.
+- A donor's volunteer or a coordinator records their wishes: never to be asked, or not before a day. They're still owed thanks and updates.
+- The book has one currency, and changing it converts nothing.

@@ -1,4 +1,5 @@
-// A book with a donor at each step, for tests that read back what's shown. Today is 2027-03-01.
+// A book with donors at different steps, for tests that read back what's shown. Today is
+// 2027-03-01.
 //
 //   Donor  Volunteer  Gave in 2026  Gave in 2027  Next step
 //   Ruth   Ann        100 + 20.50                 thank
