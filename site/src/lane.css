@@ -1,5 +1,6 @@
 .lane {
   display: grid;
+  flex: 1 1 13rem;
   gap: 0.625rem;
   align-content: start;
   padding: 0.75rem;
