@@ -1,15 +1,7 @@
 # Notes
 
 ## Open questions
-The brief leaves these open. Each has the answer that the app gives today.
-
-- **How soon is another request welcome?** 14 days after the update, and 90 days after the last request. A coordinator can change both, down to 0. The day is enforced, and isn't just advice.
-- **Does a gift that's recorded late need its own thanks?** Yes, even if it's dated long ago. A thank-you that was logged before a gift was in the book can't have been for it.
-- **What about someone who gives every month?** Each gift starts the steps again, so they're seldom ready to be asked.
-- **May someone who has never given be asked?** No. The book is for asking again.
-- **What is "last year"?** The previous calendar year, in the charity's time zone.
-- **Whose giving counts as owed?** All that a donor gave last year, if they're owed thanks or an update today, even when that's for a gift of this year.
-- **May a coordinator ask?** Only a donor who is assigned to them, as any volunteer may.
+None.
 
 ## Rules that always hold
 Who may see and do what:
@@ -33,6 +25,13 @@ What the book keeps:
 - Each gift counts once in its year's giving, unless it's struck out.
 
 ## Other rules
+- Another request is welcome 14 days after the update, and 90 days after the last request. A coordinator can change both, down to 0. The day is enforced, and isn't just advice.
+- A gift that's recorded late needs its own thanks, even if it's dated long ago. A thank-you that was logged before a gift was in the book can't have been for it.
+- Each gift starts the steps again, so someone who gives every month is seldom ready to be asked.
+- Someone who has never given can't be asked. The book is for asking again.
+- "Last year" is the previous calendar year, in the charity's time zone.
+- All that a donor gave last year counts as owed if they're owed thanks or an update today, even when that's for a gift of this year.
+- A coordinator may ask only a donor who is assigned to them, as any volunteer may.
 - No two donors have the same name, ignoring case and spacing. A namesake needs a town or an initial.
 - A donor can be removed only once every entry in their history is struck out.
 - A request stays open until an answer is logged, or a gift that's dated on or after it is recorded.
