@@ -3,6 +3,7 @@ import ./account { coordinator }
 import ./donor { Wishes }
 import ./main { play }
 import ./people { invited }
+import ./timeline
 
 with scenarios
 
@@ -27,7 +28,12 @@ pub fn assign_to(cora: TestClient, ids: List<Text>, volunteer_id: Str) {
   cora.send(Server.donors.assign(Seen.of(seen), volunteer_id))
 }
 
-fn names(client: TestClient) -> List<Text> { client.send(Server.donors.list()).map(it => it.name) }
+pub fn rename(cora: TestClient, id: Str, name: Str) {
+  was = copy cora.send(Server.timeline.profile(id)).details
+  _ = cora.send(Server.donors.change(id, Edit.of(was, Details { ..was, name })))
+}
+
+pub fn names(client: TestClient) -> List<Text> { client.send(Server.donors.list()).map(it => it.name) }
 
 test "a volunteer sees only their own donors, and a visitor sees none" {
   play(() => {

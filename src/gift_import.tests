@@ -16,7 +16,7 @@ const sheet = """
   Ruth,2026-02-01,0.25,
   """
 
-fn import_sheet(cora: TestClient, text: Str) -> Preview {
+pub fn import_sheet(cora: TestClient, text: Str) -> Preview {
   shown = cora.send(Server.gift_import.preview(text))
   cora.send(Server.gift_import.save(text, Seen.of(shown)))
   shown

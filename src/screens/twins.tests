@@ -1,0 +1,110 @@
+// An older book may have twins: two donors whose names differ only in their spacing.
+import calls { Seen }
+import test_tabs
+import server/http
+import server/private_rows { Private }
+import server/saved_state
+import server/scenarios { TestClient, kill, run_command, start }
+import ../donor { Details, Donor }
+import ../donors { add_donor, assign_to, names, rename, summary_of }
+import ../gift_import { import_sheet }
+import ../gifts { give }
+import ../history { Entry, gift }
+import ../main { play }
+import ../roles { Role }
+import ../state { database, nobody, store_options }
+import ./spacing { ruth_millers_book }
+import ./reading { rows, says }
+
+with scenarios, test_tabs
+
+const twin = "twin"
+
+// No mutation would save her, so this writes to the store while the server is stopped.
+fn save_twin() {
+  details = Details { name: "Ruth  Miller" }
+  with saved_state.Store = database.open(store_options) {
+    http.as_staff(Role.coordinator.rank(), staff => {
+      database.change(staff, (book, tx) => {
+        entry = Entry { ..gift("2026-12-20", 50), author_id: tx.user_id }
+        book.donors.put(twin, Private(nobody, Donor { details, history: [entry] }))
+      })
+    })
+
+    database.close()
+  }
+}
+
+// This is `ruth_millers_book`, with her twin.
+fn book_with_twins() -> (TestClient, TestClient, Text) {
+  book = ruth_millers_book()
+  kill()
+  scenarios.main_host().run_function(() => save_twin() catch e { panic("{e}") })
+  start([])
+  book
+}
+
+test "twins keep their histories, and each can be edited" {
+  play(() => {
+    (cora, ann, ruth) = book_with_twins()
+    tab = cora.open_tab("/donors")
+    expect rows(tab).sorted() == [
+      "Ruth Miller | Ready to ask | Now | Jun 1, 2026 | $100 | Ann",
+      "Ruth Miller | Say thanks | Mar 15, 2027 at the soonest | Dec 20, 2026 | $50 | Unassigned",
+    ]
+
+    for (id, phone) in [(ruth[..], "555 0101"), (twin, "555 0102")] {
+      tab.visit("/donors/{id}")
+      tab.click("Edit details")
+      tab.type("Phone", phone)
+      tab.click("Save")
+      give(cora, id, "2027-01-01")
+    }
+
+    assign_to(cora, [twin], summary_of(cora, ruth).volunteer_id)
+    expect ann.send(Server.donors.list()).map(it => "{it.name} {it.phone} {it.gifts_recorded}")
+      == ["Ruth Miller 555 0101 2", "Ruth  Miller 555 0102 2"]
+  })
+}
+
+test "a twin's name can be retyped, but not as the other's, and nobody else can take it" {
+  play(() => {
+    (cora, _, ruth) = book_with_twins()
+    rename(cora, ruth, "ruth miller")
+    rename(cora, twin, "RUTH   MILLER")
+    expect rename(cora, twin, "Ruth Miller") fails e and e.message.contains("in the book already")
+    expect add_donor(cora, "Ruth\tMiller") fails e and e.message.contains("in the book already")
+    expect names(cora) == ["ruth miller", "RUTH   MILLER"]
+
+    rename(cora, twin, "Ruth Miller (Leeds)")
+    expect rename(cora, twin, "Ruth  Miller") fails e and e.message.contains("in the book already")
+  })
+}
+
+test "a sheet with a row that matches both twins is refused whole, until one is renamed" {
+  play(() => {
+    (cora, _, _) = book_with_twins()
+    only_sam = "Donor,Date,Amount\nSam Lee,2027-02-01,5\n"
+    sheet = "{only_sam}Ruth Miller,2027-02-01,5"
+    advice = "Line 3 matches more than one donor called Ruth Miller. Rename one of them, and choose the file again."
+    tab = cora.open_tab("/gifts")
+    tab.add_file("gifts.csv", "text/csv", sheet)
+    tab.click("Import")
+    tab.type("Choose a file", "gifts.csv")
+    expect says(tab, advice) and tab.is_disabled("Import these gifts")
+
+    // Saving refuses it too, even if one of the twins has that gift already.
+    seen = Seen.of(cora.send(Server.gift_import.preview(only_sam)))
+    for refused in [sheet, "{only_sam}Ruth Miller,2026-06-01,100"] {
+      expect cora.send(Server.gift_import.save(refused, seen)) fails e and e.message == advice
+    }
+
+    expect names(cora) == ["Ruth Miller", "Ruth  Miller"]
+
+    rename(cora, twin, "Ruth Miller (Leeds)")
+    expect import_sheet(cora, sheet).gift_count == 2
+    expect cora.send(Server.donors.list())
+        .map(it => "{it.name}, {it.volunteer}, {it.gifts_recorded}")
+      == ["Ruth Miller, Ann, 2", "Sam Lee, Unassigned, 1", "Ruth Miller (Leeds), Unassigned, 1"]
+  })
+}
