@@ -5,6 +5,7 @@ import server/backend { Now, Staff, Tx, User }
 import server/private_rows { Private }
 import ./access { Card }
 import ./donor { Details, Donor }
+import ./roles { is_coordinator }
 import ./state { nobody, State }
 import ./summary { summarize, Summary }
 
@@ -38,6 +39,25 @@ export mutation change(user: User, edit db: State, id: Text, typed: Edit<Details
   card.donor.details = details
   access.save(edit db, card)
   details
+}
+
+// Nothing calls these two. They prove that `add` and `change` never give two donors one name.
+pub fn add_makes_no_twin(
+  staff: Staff,
+  edit db: State,
+  edit tx: Tx,
+  details: Details,
+  volunteer_id: Text,
+) {
+  claim if succeeds and is_coordinator(User.of_staff(staff).role) { db.has_no_new_twins(old db) }
+
+  _ = add(staff, edit db, edit tx, details, volunteer_id)
+}
+
+pub fn change_makes_no_twin(user: User, edit db: State, id: Text, typed: Edit<Details>) {
+  claim if succeeds { db.has_no_new_twins(old db) }
+
+  _ = change(user, edit db, id, typed)
 }
 
 pub data Assignment { donor_id: Text, volunteer_id: Text }

@@ -33,7 +33,9 @@ pub fn rename(cora: TestClient, id: Str, name: Str) {
   _ = cora.send(Server.donors.change(id, Edit.of(was, Details { ..was, name })))
 }
 
-pub fn names(client: TestClient) -> List<Text> { client.send(Server.donors.list()).map(it => it.name) }
+pub fn names(client: TestClient) -> List<Text> {
+  client.send(Server.donors.list()).map(it => it.name)
+}
 
 test "a volunteer sees only their own donors, and a visitor sees none" {
   play(() => {

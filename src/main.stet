@@ -4,6 +4,7 @@
 import cores
 import settings
 import system
+import unicode
 import server/backend
 import server/built_page
 import server/compression
@@ -13,12 +14,16 @@ import server/http
 import server/private_rows
 import server/saved_state
 import ./access
+import ./donor_names
 import ./people
 import ./routes
 import ./state { database }
 
 // Only access.read and the rules can look inside a saved donor. This doesn't cover a copy of one.
 claim never uses private_rows.read_as except [access.read, state.State.rules]
+
+// That key keeps the spacing inside a name, so comparing donors by it would let one in twice.
+claim never uses unicode.name_key except [donor_names.name_key]
 
 fn main() {
   system.private_file_modes()  // so that this machine's other users can't read what it saves

@@ -7,6 +7,7 @@ import server/saved_state
 import server/store
 import ./charity { Settings }
 import ./donor { Donor }
+import ./donor_names { name_key }
 import ./roles { is_coordinator, Role }
 import ./rules { Change }
 
@@ -135,6 +136,20 @@ pub spec fn State.saved_donor(self, id: Text) -> Donor? { contents(@donors.row(i
 // Says that no donor differs, except in who they're assigned to.
 pub spec fn State.has_same_donors(self, other: State) -> Bool {
   every id: Text { identical(@saved_donor(id), other.saved_donor(id)) }
+}
+
+pub spec fn State.saved_key(self, id: Text) -> Text? { key_of(@saved_donor(id)?.details.name) }
+
+// A proof doesn't know that `name_key` returns, but can use it through an optional result.
+fn key_of(name: Text?) -> Text? { name_key(try name) }
+
+spec fn State.has_twin(self, id: Text) -> Bool {
+  @saved_key(id) is some(key) and any other: Text { other != id and @saved_key(other) == key }
+}
+
+// Says that a donor shares a name only if they had it already, as they may in an older book.
+pub spec fn State.has_no_new_twins(self, earlier: State) -> Bool {
+  every id: Text { @saved_key(id) == earlier.saved_key(id) or not @has_twin(id) }
 }
 
 spec fn State.change_since(self, earlier: State, id: Text) -> Change {

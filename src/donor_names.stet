@@ -1,0 +1,5 @@
+// When two names are the same donor's.
+import unicode
+
+// Ignores case and the white space at either end, and takes any run of it inside as one space.
+pub fn name_key(name: Str) -> Text { unicode.name_key(unicode.words(name).join(" ")) }
