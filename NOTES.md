@@ -23,6 +23,8 @@ What the book keeps:
 - While a donor is in the book, no entry of theirs is removed, moved or redated. A mistake is struck out, and stays on view.
 - Every entry has the name of whoever logged it, and none is dated in the future.
 - Each gift counts once in its year's giving, unless it's struck out.
+- Adding, renaming and importing never give two donors the same name.
+- Importing a sheet again, with only the case or the runs of white space in its names changed, adds nothing.
 
 ## Other rules
 - Another request is welcome 14 days after the update, and 90 days after the last request. A coordinator can change both, down to 0. The day is enforced, and isn't just advice.
@@ -32,7 +34,10 @@ What the book keeps:
 - "Last year" is the previous calendar year, in the charity's time zone.
 - All that a donor gave last year counts as owed if they're owed thanks or an update today, even when that's for a gift of this year.
 - A coordinator may ask only a donor who is assigned to them, as any volunteer may.
-- No two donors have the same name, ignoring case and spacing. A namesake needs a town or an initial.
+- Wherever names are compared, any run of white space inside a name counts as one space, including tabs, line breaks and no-break spaces. Case and the white space at either end are ignored. "Jo Ann Lee" and "Joann Lee" are two people, as are "José" and "Jose", though a search ignores accents. A name is saved as it was typed, and a namesake needs a town or an initial.
+- Case goes by Unicode's default rules, which pair i with I, so the Turkish "Işık" and "IŞIK" are two names.
+- An older book may have twins, whose names differ only in their spacing. Both keep their histories, and can be used and edited. A twin's name can be retyped, so long as it isn't spaced as the other's is.
+- A sheet with a row that matches both twins is refused whole, with the row's line and advice to rename one of them, even if that gift is in the book already.
 - A donor can be removed only once every entry in their history is struck out.
 - A request stays open until an answer is logged, or a gift that's dated on or after it is recorded.
 - More thanks or more updates never put the welcome day back. While either is owed, the day shown supposes that they're given today.

@@ -23,8 +23,17 @@ pub fn read(user: User, stored: Private<Donor>) -> Donor? {
 
 // Every donor that the user may see.
 pub fn cards(db: State, user: User) -> List<Card> {
+  claim if is_coordinator(user.role) { is_whole_book(db, result) }
+
   var found = List<Card>()
   for row in db.donors.all() {
+    invariant every card in found { identical(db.saved_donor(card.id), some(card.donor)) }
+    invariant every id: Text {
+      if is_coordinator(user.role) and db.saved_donor(id) is not none {
+        _rest.rows_left().has(id) or any card in found { card.id == id }
+      }
+    }
+
     stored = row.value()
     if read(user, stored) is some(contents) {
       found.push(Card { id: row.key(), volunteer_id: stored.owner, donor: contents })
@@ -32,6 +41,12 @@ pub fn cards(db: State, user: User) -> List<Card> {
   }
 
   found
+}
+
+pub spec fn is_whole_book(db: State, found: [Card]) -> Bool {
+  (every it in found { identical(db.saved_donor(it.id), some(it.donor)) }) and every id: Text {
+    db.saved_donor(id) is none or any it in found { it.id == id }
+  }
 }
 
 // The refusal is the same for someone else's donor as for one who doesn't exist.

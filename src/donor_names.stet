@@ -3,3 +3,8 @@ import unicode
 
 // Ignores case and the white space at either end, and takes any run of it inside as one space.
 pub fn name_key(name: Str) -> Text { unicode.name_key(unicode.words(name).join(" ")) }
+
+// Returns whether two names are the same, even in the white space inside them.
+pub fn are_spaced_alike(one: Str, other: Str) -> Bool {
+  unicode.name_key(one) == unicode.name_key(other)
+}

@@ -1,10 +1,10 @@
 // The list of donors, and changes to who they are and who looks after them.
 import calls { Edit, Seen }
-import unicode
 import server/backend { Now, Staff, Tx, User }
 import server/private_rows { Private }
 import ./access { Card }
 import ./donor { Details, Donor }
+import ./donor_names { are_spaced_alike, name_key }
 import ./roles { is_coordinator }
 import ./state { nobody, State }
 import ./summary { summarize, Summary }
@@ -57,7 +57,13 @@ pub fn add_makes_no_twin(
 pub fn change_makes_no_twin(user: User, edit db: State, id: Text, typed: Edit<Details>) {
   claim if succeeds { db.has_no_new_twins(old db) }
 
-  _ = change(user, edit db, id, typed)
+  details = change(user, edit db, id, typed)
+  prove every other: Text {
+    other == id or db.saved_key(other) == (old db).saved_key(other)
+  }
+
+  prove db.saved_donor(id)?.details.name == details.name
+  prove (old db).is_free_for(id, details.name)
 }
 
 pub data Assignment { donor_id: Text, volunteer_id: Text }
@@ -109,10 +115,17 @@ export mutation remove(staff: Staff, edit db: State, id: Text) {
 }
 
 // If a donor were in the book twice, one of them could be asked while the other was owed thanks.
-fn check_name_is_free(db: State, user: User, name: Str, own_id: Str = "") {
-  key = unicode.name_key(name)
+fn check_name_is_free(db: State, user: User, name: Str, own_id: Text? = none) {
+  claim if succeeds and is_coordinator(user.role) { db.is_free_for(own_id, name) }
+
+  key = name_key(name)
+  is_retyped = own_id is some(id) and name_key(access.card(db, user, id).donor.details.name) == key
   for card in access.cards(db, user) {
-    if card.id != own_id and unicode.name_key(card.donor.details.name) == key {
+    other = card.donor.details.name
+    if card.id == own_id or name_key(other) != key { continue }
+
+    // A twin in an older book can have their name retyped, if its spacing still tells them apart.
+    if not is_retyped or are_spaced_alike(other, name) {
       fail calls.invalid(
         "That name is in the book already. If this is someone else, add their town or an initial.",
         field: "name",

@@ -1,11 +1,11 @@
 // Records a whole spreadsheet of gifts, after showing the coordinator what that would do.
 import calls { Seen }
 import time { Date }
-import unicode { name_key }
 import server/backend { Now, Staff, Tx, User }
 import server/private_rows { Private }
 import ./access { Card }
 import ./donor { Details, Donor }
+import ./donor_names { name_key }
 import ./gift_sheet { read_sheet, SheetRow }
 import ./history { check_has_happened, Entry, Money }
 import ./state { nobody, State }
@@ -14,13 +14,14 @@ pub data Preview { gift_count: Int, total: Money, skipped_count: Int, new_donors
 
 export query preview(staff: Staff, db: State, now: Now, sheet: Text) -> Preview {
   cards = access.cards(db, User.of_staff(staff))
-  preview_of(cards, read_sheet(sheet, db.settings.today(now)))
+  preview_of(cards, read_sheet(sheet, db.settings.today(now), twin_keys(cards)))
 }
 
 export mutation save(user: User, edit db: State, edit tx: Tx, sheet: Text, seen: Seen<Preview>) {
   access.check_may_import(user)
   today = db.settings.today(tx.now)
-  (cards, rows) = (access.cards(db, user), read_sheet(sheet, today))
+  cards = access.cards(db, user)
+  rows = read_sheet(sheet, today, twin_keys(cards))
   seen.check_unchanged(
     preview_of(cards, rows),
     message: "The book has changed since this file was checked. Choose it again.",
@@ -50,15 +51,33 @@ fn record_all(
   rows: [SheetRow],
   today: Date,
 ) {
+  proved require has_every_name(ids, db)
   claim if succeeds { db.only_adds_gifts(old db, user.id, today) }
+  claim if succeeds { db.has_no_new_twins(old db) }
 
   for row in rows {
     invariant db.only_adds_gifts(old db, user.id, today)
+    invariant has_every_name(ids, db)
+    invariant db.has_no_new_twins(old db)
 
     spec so_far = db
     key = name_key(row.donor)
     id = ids.get(key) else tx.new_id()
     record(edit db, user, id, row, today)
+    prove every other: Text {
+      other == id or db.saved_key(other) == so_far.saved_key(other)
+    }
+
+    prove db.saved_donor(id) is not none
+    prove if so_far.saved_donor(id) is not none { db.saved_key(id) == so_far.saved_key(id) }
+    prove if so_far.saved_donor(id) is none { not ids.has(key) }
+    prove if so_far.saved_donor(id) is none and db.saved_key(id) is some(saved) { saved == key }
+    prove if so_far.saved_donor(id) is none {
+      every other: Text { so_far.saved_key(other) != key }
+    }
+
+    prove db.has_no_new_twins(so_far)
+    prove db.has_no_new_twins(old db)
     ids[key] = id
     proof state.gifts_accumulate(old db, so_far, db, user.id, today)
   }
@@ -67,6 +86,13 @@ fn record_all(
 // This adds the donor too, if they're new.
 fn record(edit db: State, user: User, id: Str, row: SheetRow, today: Date) {
   claim if succeeds { db.only_adds_gifts(old db, user.id, today) }
+  claim if succeeds {
+    db.saved_donor(id)?.details.name == ((old db).saved_donor(id)?.details.name else row.donor)
+  }
+
+  claim every other: Text {
+    other == id or identical(db.saved_donor(other), (old db).saved_donor(other))
+  }
 
   check_has_happened(row.date, today)
   gift = Entry { event: :gift(row.amount), day: row.date, note: row.purpose, author_id: user.id }
@@ -80,8 +106,26 @@ fn record(edit db: State, user: User, id: Str, row: SheetRow, today: Date) {
   }
 }
 
+// Says that `ids` has each name that's in the book, and only the ids of donors who are there.
+spec fn has_every_name(ids: Map<Text, Text>, db: State) -> Bool {
+  (every _, id in ids { db.saved_donor(id) is not none }) and every id: Text {
+    if db.saved_key(id) is some(key) { ids.has(key) }
+  }
+}
+
 fn ids_by_name(cards: [Card]) -> Map<Text, Text> {
   Map.of(cards, card => (name_key(card.donor.details.name), card.id))
+}
+
+// The keys of the names that several donors have, as they may in an older book.
+fn twin_keys(cards: [Card]) -> Set<Text> {
+  var seen = Set<Text>(), twins = Set<Text>()
+  for card in cards {
+    key = name_key(card.donor.details.name)
+    if not seen.add(key) { twins.add(key) }
+  }
+
+  twins
 }
 
 fn preview_of(cards: [Card], rows: [SheetRow]) -> Preview {

@@ -23,7 +23,7 @@ import ./state { database }
 claim never uses private_rows.read_as except [access.read, state.State.rules]
 
 // That key keeps the spacing inside a name, so comparing donors by it would let one in twice.
-claim never uses unicode.name_key except [donor_names.name_key]
+claim never uses unicode.name_key except [donor_names.name_key, donor_names.are_spaced_alike]
 
 fn main() {
   system.private_file_modes()  // so that this machine's other users can't read what it saves

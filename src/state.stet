@@ -143,6 +143,12 @@ pub spec fn State.saved_key(self, id: Text) -> Text? { key_of(@saved_donor(id)?.
 // A proof doesn't know that `name_key` returns, but can use it through an optional result.
 fn key_of(name: Text?) -> Text? { name_key(try name) }
 
+// Says that the donor has this name already, or else that nobody has it.
+pub spec fn State.is_free_for(self, own_id: Text?, name: Text) -> Bool {
+  (own_id is some(id) and @saved_key(id) == key_of(name))
+    or every other: Text { @saved_key(other) != key_of(name) }
+}
+
 spec fn State.has_twin(self, id: Text) -> Bool {
   @saved_key(id) is some(key) and any other: Text { other != id and @saved_key(other) == key }
 }

@@ -2,6 +2,7 @@
 import editing { Draft }
 import icons { Icon }
 import text_search
+import unicode
 import widgets/combobox
 import widgets/toasts
 import ../../src/charity { Charity }
@@ -78,11 +79,14 @@ view DonorField() {
 }
 
 fn suggestions(everyone: [Summary], typed: Str) -> List<combobox.Option> {
-  var found = everyone.filter(donor => text_search.contains(donor.name, typed))
+  wanted = single_spaced(typed)
+  var found = everyone.filter(donor => text_search.contains(single_spaced(donor.name), wanted))
   found.sort_by(donor => donor.name)
   found.truncate(max_suggestions)
   found.map(donor => combobox.Option { value: donor.id, label: donor.name })
 }
+
+fn single_spaced(name: Str) -> Text { unicode.words(name).join(" ") }
 
 pub view CorrectionDialog(
   donor_id: Text,
