@@ -58,12 +58,7 @@ pub fn change_makes_no_twin(user: User, edit db: State, id: Text, typed: Edit<De
   claim if succeeds { db.has_no_new_twins(old db) }
 
   details = change(user, edit db, id, typed)
-  prove every other: Text {
-    other == id or db.saved_key(other) == (old db).saved_key(other)
-  }
-
   prove db.saved_donor(id)?.details.name == details.name
-  prove (old db).is_free_for(id, details.name)
 }
 
 pub data Assignment { donor_id: Text, volunteer_id: Text }

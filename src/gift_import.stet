@@ -56,6 +56,7 @@ fn record_all(
   claim if succeeds { db.has_no_new_twins(old db) }
 
   for row in rows {
+    // Both claims hold of the rows so far, since a name joins `ids` as soon as it's in the book.
     invariant db.only_adds_gifts(old db, user.id, today)
     invariant has_every_name(ids, db)
     invariant db.has_no_new_twins(old db)
@@ -69,13 +70,7 @@ fn record_all(
     }
 
     prove db.saved_donor(id) is not none
-    prove if so_far.saved_donor(id) is not none { db.saved_key(id) == so_far.saved_key(id) }
-    prove if so_far.saved_donor(id) is none { not ids.has(key) }
     prove if so_far.saved_donor(id) is none and db.saved_key(id) is some(saved) { saved == key }
-    prove if so_far.saved_donor(id) is none {
-      every other: Text { so_far.saved_key(other) != key }
-    }
-
     prove db.has_no_new_twins(so_far)
     prove db.has_no_new_twins(old db)
     ids[key] = id
