@@ -49,3 +49,23 @@ test "an import is refused for a volunteer, or if it would no longer do what was
     expect cora.send(saving) fails e and e.code == "changed_elsewhere"
   })
 }
+
+test "a sheet adds nothing the second time, though a corrected gift matches two of its rows" {
+  play(() => {
+    (cora, _, ruth) = small_charity()
+    give(cora, ruth, "2026-01-01", 1)
+    give(cora, ruth, "2026-06-01", 50)
+    give(cora, ruth, "2026-06-01", 5)
+    typed = Edit.of(Correction { amount: 50, note: "" }, Correction { amount: 5, note: "" })
+    _ = cora.send(Server.timeline.correct_gift(ruth, 1, typed))
+    text = """
+      Donor,Date,Amount
+      Ruth,2026-01-01,1
+      Ruth,2026-06-01,5
+      Ruth,2026-06-01,50
+      Ruth,2026-12-01,9
+      """
+    expect import_sheet(cora, text).total == 9
+    expect import_sheet(cora, text).gift_count == 0
+  })
+}
