@@ -2,6 +2,7 @@ import calls { Edit }
 import server/scenarios { TestClient }
 import ./donors { small_charity, summary_of }
 import ./gifts { give }
+import ./history { Amount, date, gift }
 import ./main { play }
 import ./requests { ready_to_ask }
 import ./timeline { Correction, strike_out }
@@ -68,4 +69,50 @@ test "a sheet adds nothing the second time, though a corrected gift matches two 
     expect import_sheet(cora, text).total == 9
     expect import_sheet(cora, text).gift_count == 0
   })
+}
+
+// Returns the amounts that a sheet would add to Ruth's history, when all are for one day.
+fn added_amounts(history: List<Entry>, amounts: [Amount]) -> List<Amount> {
+  card = Card {
+    id: "ruth",
+    volunteer_id: nobody,
+    donor: Donor { details: Details { name: "Ruth" }, history },
+  }
+
+  rows = amounts.map(amount => SheetRow { donor: "Ruth", date: date("2026-06-01"), amount })
+  new_rows([card], rows).map(row => row.amount)
+}
+
+fn triples<T: Copy + Owned>(choices: [T]) -> List<List<T>> {
+  var found = List<List<T>>()
+  for first in choices {
+    for second in choices {
+      for third in choices { found.push([first, second, third]) }
+    }
+  }
+
+  found
+}
+
+test "however three gifts were corrected, a sheet adds neither them nor its own rows again" {
+  amounts: List<Amount> = [1, 2, 3]
+  entries = amounts.flat_map(first => amounts.map(now => Entry {
+    ..gift("2026-06-01", now),
+    first_amount: if first == now { none } else { some(first) },
+  }))
+
+  for book in triples(entries) {
+    for sheet_amounts in [
+      book.map(it => it.given()),
+      book.map(it => it.first_amount else it.given()),
+    ] {
+      expect added_amounts(book, sheet_amounts.reversed().filter_map(it => Amount.of(it)))
+        .is_empty()
+    }
+
+    for rows in triples(amounts) {
+      imported = added_amounts(book, rows).map(amount => gift("2026-06-01", amount))
+      expect added_amounts(book + imported, rows).is_empty()
+    }
+  }
 }
