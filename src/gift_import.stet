@@ -142,18 +142,44 @@ fn preview_of(cards: [Card], rows: [SheetRow]) -> Preview {
 // Each gift in the book accounts for one row with the same donor, day and amount, so a sheet can be
 // imported again as it grows.
 fn new_rows(cards: [Card], rows: [SheetRow]) -> List<SheetRow> {
-  var unmatched = Map.of(cards, card => (name_key(card.donor.details.name), card.donor.history))
+  var pairings = Map.of(
+    cards,
+    card => (name_key(card.donor.details.name), Pairing { unmatched: card.donor.history }),
+  )
   var added = List<SheetRow>()
   for row in rows {
-    edit entries = unmatched.get_or_insert(name_key(row.donor), [])
-    if entries.find_where(entry => is_same_gift(entry, row)) is some(at) {
-      _ = entries.swap_remove(at)
-    } else {
-      added.push(row)
-    }
+    edit pairing = pairings.get_or_insert(name_key(row.donor), Pairing {})
+    var tried = Set<Int>()
+    if not pairing.account_for(row, edit tried) { added.push(row) }
   }
 
   added
+}
+
+// One donor's entries that have no row yet, and their corrected gifts that have one.
+type Pairing { unmatched: List<Entry> = [], corrected: List<(Entry, SheetRow)> = [] }
+
+// Returns whether a gift was found for the row. `tried` has positions in `corrected`.
+fn Pairing.account_for(edit self, row: SheetRow, edit tried: Set<Int>) -> Bool {
+  if @unmatched.find_where(entry => is_same_gift(entry, row)) is some(at) {
+    entry = @unmatched.swap_remove(at)
+    if entry.first_amount is not none { @corrected.push((entry, row)) }
+    return true
+  }
+
+  // A corrected gift matches two amounts, so its row may be able to make way for this one.
+  for at in 0..@corrected.size {
+    if not is_same_gift(@corrected[at].0, row) or not tried.add(at) { continue }
+    displaced = copy @corrected[at].1
+
+    // allow(may-not-terminate): each call has tried one more of that day's corrected gifts.
+    if @account_for(displaced, edit tried) {
+      @corrected[at].1 = row
+      return true
+    }
+  }
+
+  false
 }
 
 // A gift still matches once it's struck out or corrected, or the mistake would come back.
