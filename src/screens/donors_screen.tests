@@ -1,9 +1,11 @@
-import test_tabs
+import test_tabs { BrowserTab, css }
 import server/scenarios
 import ../busy_book { busy_book }
-import ../donors { small_charity }
+import ../donors { add_donor, small_charity }
+import ../gifts { give }
 import ../main { play }
 import ./reading { rows, says }
+import ./spacing { ruth_millers_book }
 
 with scenarios, test_tabs
 
@@ -54,5 +56,23 @@ test "a coordinator adds a donor, after being told that the name is taken" {
     tab.type("Name", "Ruth B.")
     tab.click("Add to the book")
     expect ann.send(Server.donors.list()).map(it => it.phone) == ["", "555 0101"]
+  })
+}
+
+// Returns whether each match lies within the page's margins.
+fn is_in_view(tab: BrowserTab, target: Str) -> Bool {
+  page = tab.bounding_box(css("main > header"))
+  tab.bounding_boxes(target)
+    .all(box => page.x <= box.x and box.x + box.width <= page.x + page.width)
+}
+
+test "in a window 1024 px wide, a coordinator sees whose each donor is" {
+  play(() => {
+    cora = ruth_millers_book().0
+    give(cora, add_donor(cora, "Sam Lee"), "2027-02-01")
+    tab = cora.open_tab("/donors")
+    tab.resize(1024, 800)
+    expect is_in_view(tab, css("td span", text: "Ann"))
+    expect is_in_view(tab, css("td span", text: "Unassigned"))
   })
 }
