@@ -4,6 +4,7 @@ import ../busy_book { busy_book }
 import ../donors { add_donor, small_charity }
 import ../gifts { give }
 import ../main { play }
+import ../people { invited }
 import ./reading { rows, says }
 import ./spacing { ruth_millers_book }
 
@@ -74,5 +75,23 @@ test "in a window 1024 px wide, a coordinator sees whose each donor is" {
     tab.resize(1024, 800)
     expect is_in_view(tab, css("td span", text: "Ann"))
     expect is_in_view(tab, css("td span", text: "Unassigned"))
+  })
+}
+
+test "from 1024 px up, the whole table is in view, with every step and the widest cells" {
+  play(() => {
+    cora = busy_book().0
+    volunteer_id = invited("W".repeat(60)).1
+    for name in ["W".repeat(100), "Featherstonehaugh ".repeat(5)] {
+      give(cora, add_donor(cora, name, volunteer_id), "2026-12-28", 999_999_999.99)
+    }
+
+    // The first width is what a scroll bar leaves of 1024 px. A sorted column's heading is wider.
+    tab = cora.open_tab("/donors?sort={each("name", "volunteer")}")
+    for width in [1007, 1024, 1100, 1200, 1279, 1280, 1440, 1920] {
+      tab.resize(width, 800)
+      expect is_in_view(tab, css("tbody :is(a, span)"))
+      expect not tab.overflows_horizontally(css("html, div:has(> table)"))
+    }
   })
 }
