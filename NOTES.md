@@ -51,3 +51,4 @@ What the book keeps:
 - A request and its answer are dated the day that they're logged. The app sends donors nothing.
 - A donor's volunteer or a coordinator records their wishes: never to be asked, or not before a day. They're still owed thanks and updates.
 - The book has one currency, and changing it converts nothing.
+- In a window 1024 px wide or more, the donor table shows every column without scrolling sideways.

@@ -44,6 +44,16 @@ h2 { font-size: 1.1875rem }
 .form-dialog form > p { margin: 0 }
 .field input[role=combobox] { width: 100% }
 
+/* The donor table wraps, and in a narrow window tightens, so that its last column stays in view. */
+.donor-table .wrap { overflow-wrap: anywhere }
+
+@media (48rem <= width < 80rem) {
+  .donor-table :is(th, td) { padding-inline: 0.5rem }
+  .donor-table .wrap { min-width: 6rem }
+  .donor-table :is(thead button, .badge) { line-height: 1.25; text-align: start; white-space: normal }
+  .donor-table .badge { padding-block: 0.1875rem }
+}
+
 /* On a phone, toasts stay clear of the nav. */
 @media (width < 48rem) {
   .toasts { --toasts-inset: auto 1rem 4.5rem auto }
