@@ -44,6 +44,7 @@ def check_large_book():
     split = call("giving/overview", period="last_year")["split"]
     assert float(split["owed_thanks"]) == DONORS * GIFTS_EACH * 12.5, split
     assert call("gift_import/preview", sheet=sheet)["gift_count"] == 0
+    assert call("gift_import/preview", sheet=sheet.upper().replace(" ", "\t"))["gift_count"] == 0
 
 
 settings = {"ADMIN_EMAIL": ACCOUNT["email"], "ADMIN_PASSWORD": ACCOUNT["password"]}
