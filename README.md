@@ -2,7 +2,7 @@
 
 A donor book for a small charity. It opens the next request only after the last gift has been acknowledged, and the donor has heard what it did.
 
-Volunteers see their own donors sorted by next step, with the earliest day that a request is welcome, and log thank-yous, updates and requests. A coordinator records or imports gifts, assigns donors, and sees how much of last year's giving came from people who are still owed thanks or an update. NOTES.md has the rules, and the questions that the brief left open.
+Volunteers see their own donors sorted by next step, with the earliest day that a request is welcome, and log thank-yous, updates and requests. A coordinator records or imports gifts, assigns donors, and sees how much of last year's giving came from people who are still owed thanks or an update. NOTES.md has the rules.
 
 ## Starting it
 
@@ -23,14 +23,16 @@ These are proved of single functions:
 - A request is refused if the screen knew of a different number of gifts than the book has. That the page sends the number that it showed is only tested.
 - The next step is to thank, or to update, exactly when that's owed. Once nothing is owed and no request is open, it's to ask exactly when the welcome day has come. That this day is no later than it has to be is only tested, and so is whether a request is still open.
 - A query can look inside a saved donor only through one function, which lets in just their volunteer and coordinators. That nothing leaks in another way, as by a count, is only tested.
+- When a coordinator adds, renames or imports, no donor is given a name that another has. Twins in an older book keep theirs. Which spellings count as one name is only tested, and so is that a free name is accepted.
 - The parts of a year's giving add up to its total. Which gifts fall in that year, and which part each donor's go in, is only tested.
 
 ## What's only tested
-Everything else, including the whole page, signing in, time zones and reading a spreadsheet. `stet test --scripts` reads each screen back against answers that were worked out by hand. It also tries old screens, people acting at once, lost replies, crashes, strangers who call the server directly, and a book of 50,000 gifts.
+Everything else, including the whole page, signing in, time zones, reading a spreadsheet, which donor a row's gift goes to, and that a sheet adds nothing the second time. `stet test --scripts` reads each screen back against answers that were worked out by hand. It also tries old screens, people acting at once, lost replies, crashes, strangers who call the server directly, and a book of 50,000 gifts. It checks generated spellings of names against a model, and measures the donor table in Chromium, which the tests therefore need.
 
 ## Reading the code
 - Start with src/history.stet, src/follow_up.stet and src/standing.stet, which go from a donor's entries to their next step.
 - src/state.stet and src/rules.stet say how saved data may change, and src/access.stet says who may see it. Most other files in src/ export what the page calls.
+- src/donor_names.stet says when two names are the same.
 - site/src/ is the page, and src/screens/ has most of its tests.
 
 The page uses Stet's look, data table, dialogs, menus, toasts, combobox, icons, and the file button and drop zone from uploads. It leaves out the upload queue, since a sheet is checked before anything is saved, and tabs, since the choice of year filters one panel.
