@@ -55,7 +55,12 @@ view DonorsScreen(
         </button>
       }
     </header>
-    <DataTable class="donor-table" table={@table} label="Donors" empty="There are no donors here yet.">
+    <DataTable
+      class="donor-table"
+      table={@table}
+      label="Donors"
+      empty="There are no donors here yet."
+    >
       view cell(donor, field) { <DonorCell donor={donor} field={field} ours={@ours}/> }
       view buttons() {
         if @table.selected.size > 0 {
