@@ -74,3 +74,17 @@ spec fn is_earliest(day: Date?, history: [Entry], size: Int, counts: fn(Int) -> 
       if counts(at) { day is some(first) and first <= history[at].day }
     }
 }
+
+// Whatever is logged, unless it's a gift, an update that counted still does.
+pub proof fn update_still_counts(was: [Entry], now: [Entry], added: Entry) {
+  require now == was + [added] and not added.counts_as(:gift)
+  claim has_given(now) == has_given(was)
+  claim match follow_up(was).updated {
+    some(told) => follow_up(now).updated is some(day) and day <= told
+    none => (follow_up(now).updated else added.day) == added.day
+  }
+
+  prove every at in 0..was.size { identical(now[at], was[at]) }
+  prove every at in 0..was.size { is_due_thanks(now, at) == is_due_thanks(was, at) }
+  prove every at in 0..was.size { is_due_update(now, at) == is_due_update(was, at) }
+}

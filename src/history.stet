@@ -47,6 +47,16 @@ pub data Entry {
 // An entry that's struck out counts as nothing.
 pub fn Entry.counts_as(self, kind: Kind) -> Bool { @struck_by is none and @event.kind() == kind }
 
+// Most claims share `counts_as` with the code, so a slip in it would otherwise leave them true.
+pub proof fn entry_counts_as_what_it_is(entry: Entry) {
+  spec stands = entry.struck_by is none
+  claim entry.counts_as(:gift) == (stands and entry.event is :gift(_))
+  claim entry.counts_as(:thanks) == (stands and entry.event is :thanks(_))
+  claim entry.counts_as(:update) == (stands and entry.event is :update(_))
+  claim entry.counts_as(:request) == (stands and entry.event is :request(_))
+  claim entry.counts_as(:answer) == (stands and entry.event is :answer(_))
+}
+
 pub fn Entry.given(self) -> Money {
   if @struck_by is none and @event is :gift(amount) { amount } else { 0 }
 }

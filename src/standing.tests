@@ -48,3 +48,13 @@ test "a donor's own date can put a request off, but can't bring it forward" {
   expect standing(cared_for, "2027-06-01", late) == (:wait, "9999-12-31")
   expect standing(cared_for, "2027-01-12", early) == (:wait, "2027-01-24")
 }
+
+test "the quiet time runs from the request with the latest date, wherever it is in the history" {
+  asked = cared_for + [request("2027-02-10"), request("2027-02-01"), answer("2027-02-11")]
+  expect standing(asked, "2027-05-10") == (:wait, "2027-05-11")
+}
+
+test "nobody is asked if their quiet time would outlast the calendar" {
+  expect standing(cared_for[..2] + [update("9999-12-17")], "9999-12-31") == (:ask, "9999-12-31")
+  expect standing(cared_for[..2] + [update("9999-12-18")], "9999-12-31") == (:never_ask, "no day")
+}
