@@ -3,7 +3,7 @@
 import time { Date }
 import ./donor { Donor }
 import ./follow_up { has_given, was_updated }
-import ./history { Entry }
+import ./history { Amount, Entry }
 import ./standing { next_step, Pacing }
 
 // One donor, before and after a change. They're none before they're added, and once they're
@@ -14,17 +14,13 @@ fn history_of(donor: Donor?) -> List<Entry> { donor?.history else [] }
 
 fn Change.all_added(self, rule: fn(Entry) -> Bool) -> Bool {
   (was, now) = (history_of(@before), history_of(@after))
-  now.size <= was.size or now[was.size..].all(rule)
+  every at in was.size..now.size { rule(now[at]) }
 }
 
 // Compares each entry that was there before with the one that's in its place now.
 fn Change.all_kept(self, rule: fn(Entry, Entry) -> Bool) -> Bool {
   (was, now) = (history_of(@before), history_of(@after))
-  for at in 0..min(was.size, now.size) {
-    if not rule(was[at], now[at]) { return false }
-  }
-
-  true
+  every at in 0..min(was.size, now.size) { rule(was[at], now[at]) }
 }
 
 pub fn Change.opens_request(self) -> Bool {
@@ -63,6 +59,10 @@ pub fn Change.leaves_gifts_alone(self) -> Bool {
     and @all_kept((was, now) => was.event.kind() is not :gift or now == was)
 }
 
+pub fn Change.leaves_others_entries_alone(self, user_id: Str) -> Bool {
+  @all_kept((was, now) => was.author_id == user_id or now == was)
+}
+
 // A donor can only be removed once all of their entries are struck out.
 pub fn Change.keeps_history(self) -> Bool {
   history = history_of(@before)
@@ -79,6 +79,17 @@ fn is_same_entry(was: Entry, now: Entry) -> Bool {
     and (is_gift or (now.event == was.event and now.note == was.note))
 }
 
+// However often a gift is corrected, the book still says what it was recorded as.
+pub fn Change.keeps_first_amounts(self) -> Bool {
+  @all_added(entry => entry.first_amount is none)
+    and @all_kept((was, now) => recorded_as(now) == recorded_as(was))
+}
+
+fn recorded_as(entry: Entry) -> Amount? {
+  if entry.first_amount is none and entry.event is :gift(amount) { return amount }
+  entry.first_amount
+}
+
 pub fn Change.is_signed_by(self, user_id: Str) -> Bool {
   @all_added(entry => entry.author_id == user_id and entry.struck_by is none)
     and @all_kept((was, now) => now.struck_by == was.struck_by or now.struck_by == user_id)
@@ -93,7 +104,10 @@ pub fn Change.keeps_name(self) -> Bool { @before?.details.name == @after?.detail
 // ## For the proof that an import keeps the rules, though it may change a donor many times
 
 pub spec fn Change.only_adds_gifts(self, user_id: Text, today: Date) -> Bool {
-  claim if result { not @opens_request() and @keeps_history() }
+  claim if result {
+    not @opens_request() and @keeps_history() and @keeps_first_amounts()
+  }
+
   claim if result { @is_signed_by(user_id) and @adds_nothing_after(today) }
 
   (was, now) = (history_of(@before), history_of(@after))
@@ -101,7 +115,10 @@ pub spec fn Change.only_adds_gifts(self, user_id: Text, today: Date) -> Bool {
     and was.size <= now.size
     and (every at in 0..was.size { identical(now[at], was[at]) })
     and every at in was.size..now.size {
-      now[at].counts_as(:gift) and now[at].author_id == user_id and now[at].day <= today
+      now[at].counts_as(:gift)
+        and now[at].author_id == user_id
+        and now[at].day <= today
+        and now[at].first_amount is none
     }
 }
 

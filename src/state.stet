@@ -80,6 +80,13 @@ pub State is saved_state.Stored {
     )
     proved require kept_own_donors
 
+    kept_own_entries = tx.keeps_rule(
+      "a volunteer strikes out only what they logged",
+      by_coordinator
+        or all_donors(before, after, (_, change) => change.leaves_others_entries_alone(user_id)),
+    )
+    proved require kept_own_entries
+
     kept_asker = tx.keeps_rule(
       "only the donor's own volunteer opens a request",
       all_donors(before, after, (volunteer_id, change) => {
@@ -101,6 +108,12 @@ pub State is saved_state.Stored {
       all_donors(before, after, (_, change) => change.keeps_history()),
     )
     proved require kept_history
+
+    kept_first_amounts = tx.keeps_rule(
+      "a corrected gift keeps its first amount",
+      all_donors(before, after, (_, change) => change.keeps_first_amounts()),
+    )
+    proved require kept_first_amounts
 
     kept_authors = tx.keeps_rule(
       "an entry is signed by whoever logs it or strikes it out",

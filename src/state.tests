@@ -1,7 +1,7 @@
 // These tests break each rule in `State.rules` on purpose. The mutations never do, so nothing else
 // would notice if a rule were weakened or removed.
 import ./donor { Details }
-import ./history { date, Entry, gift, request, struck, thanks, update }
+import ./history { Amount, answer, date, Entry, gift, request, struck, thanks, update }
 
 const cared_for: List<Entry> = [gift("2027-01-05"), thanks("2027-01-06"), update("2027-01-10")]
 const today = "2027-03-01"
@@ -51,10 +51,21 @@ test "a volunteer changes only their own donors, and never a name or a gift" {
   expect may_add(each("ann", "cora"), [update(today)])
   expect not may_add(each("bo", ""), [update(today)])
   expect may_add("cora", [gift(today)]) and not may_add("ann", [gift(today)])
-  expect not may_rewrite("ann", [gift(today)], [each(struck(gift(today)), gift(today, 5))])
+  expect not may_rewrite(
+    "ann",
+    [gift(today)],
+    [each(struck(gift(today)), gift(today, 5), corrected(50, 5))],
+  )
 
   renamed = Donor { details: Details { name: "Rue" }, history: cared_for }
   expect not is_allowed("ann", book => book.donors.put("ruth", Private("ann", renamed)))
+}
+
+test "a volunteer strikes out only what they logged, and a coordinator anything" {
+  (user_id, author_id) = (each("ann", "cora"), each("ann", "bo", "cora"))
+  entry = Entry { ..each(thanks(today), update(today), request(today), answer(today)), author_id }
+  expect may_rewrite(user_id, [entry], [Entry { ..entry, struck_by: user_id }])
+    == (user_id == "cora" or author_id == "ann")
 }
 
 test "only the donor's own volunteer opens a request" {
@@ -78,12 +89,29 @@ test "a request can't be doubled, backdated or saved along with another change" 
 test "an entry is never removed, redated, turned into another or brought back" {
   thanked = thanks("2027-01-06")
   expect may_rewrite("ann", [thanked], [struck(thanked)])
-  expect may_rewrite("cora", [gift(today)], [gift(today, 5)])
+  expect may_rewrite("cora", [gift(today)], [corrected(50, 5)])
   expect not may_rewrite("cora", [thanked], [])
   expect not may_rewrite("cora", [thanked], [each(thanks("2027-01-07"), request("2027-01-06"))])
   expect not may_rewrite("cora", [struck(thanked)], [thanked])
   expect not is_allowed("cora", book => book.donors.remove("ruth"))
   expect is_allowed("cora", [struck(thanked)], book => book.donors.remove("ruth"))
+}
+
+fn corrected(first: Amount, now: Amount) -> Entry {
+  Entry { ..gift(today, now), first_amount: first }
+}
+
+test "a gift keeps its first amount, however often it's corrected" {
+  expect may_rewrite("cora", [gift(today, 50)], [corrected(50, 5)])
+  expect may_rewrite("cora", [corrected(50, 5)], [each(corrected(50, 7), gift(today, 50))])
+  expect not may_rewrite(
+    "cora",
+    [gift(today, 50)],
+    [each(gift(today, 5), corrected(9, 5), corrected(9, 50))],
+  )
+  expect not may_rewrite("cora", [corrected(50, 5)], [each(gift(today, 5), corrected(5, 7))])
+  expect not may_rewrite("cora", [thanks(today)], [Entry { ..thanks(today), first_amount: 5 }])
+  expect not may_add("cora", [corrected(50, 5)])
 }
 
 test "an entry is signed by whoever logs it or strikes it out, and isn't dated in the future" {

@@ -67,3 +67,19 @@ test "a coordinator corrects a gift, and its thanks stand" {
       and e.code == "changed_elsewhere"
   })
 }
+
+test "the first amount stays on view through a second correction, until it's put back" {
+  play(() => {
+    (cora, ann, ruth) = ready_to_ask()
+    amounts: List<Amount> = [50, 500, 5, 50]
+    var shown = List<Amount?>()
+    for at in 1..amounts.size {
+      (was, now) = (amounts[at - 1], amounts[at])
+      typed = Edit.of(Correction { amount: was, note: "" }, Correction { amount: now, note: "" })
+      _ = cora.send(Server.timeline.correct_gift(ruth, 0, typed))
+      shown.push(line_of(ann, ruth, 0).first_amount)
+    }
+
+    expect shown == [some(50), some(50), none]
+  })
+}
