@@ -23,7 +23,7 @@ What the book keeps:
 - While a donor is in the book, no entry of theirs is removed, moved or redated. A mistake is struck out, and stays on view.
 - Every entry has the name of whoever logged it, and none is dated in the future.
 - Each gift counts once in its year's giving, unless it's struck out.
-- Adding, renaming and importing never give two donors the same name.
+- No change gives two donors the same name.
 - Importing a sheet again, with only the case or the runs of white space in its names changed, adds nothing.
 
 ## Other rules

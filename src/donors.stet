@@ -41,26 +41,6 @@ export mutation change(user: User, edit db: State, id: Text, typed: Edit<Details
   details
 }
 
-// Nothing calls these two. They prove that `add` and `change` never give two donors one name.
-pub fn add_makes_no_twin(
-  staff: Staff,
-  edit db: State,
-  edit tx: Tx,
-  details: Details,
-  volunteer_id: Text,
-) {
-  claim if succeeds and is_coordinator(User.of_staff(staff).role) { db.has_no_new_twins(old db) }
-
-  _ = add(staff, edit db, edit tx, details, volunteer_id)
-}
-
-pub fn change_makes_no_twin(user: User, edit db: State, id: Text, typed: Edit<Details>) {
-  claim if succeeds { db.has_no_new_twins(old db) }
-
-  details = change(user, edit db, id, typed)
-  prove db.saved_donor(id)?.details.name == details.name
-}
-
 pub data Assignment { donor_id: Text, volunteer_id: Text }
 
 // `seen` is who had each donor on the coordinator's screen.

@@ -30,19 +30,6 @@ export mutation save(user: User, edit db: State, edit tx: Tx, sheet: Text, seen:
   record_all(edit db, edit tx, user, ids_by_name(cards), new_rows(cards, rows), today)
 }
 
-// Nothing calls this. It proves that `save` never gives two donors one name.
-pub fn save_makes_no_twin(
-  user: User,
-  edit db: State,
-  edit tx: Tx,
-  sheet: Text,
-  seen: Seen<Preview>,
-) {
-  claim if succeeds { db.has_no_new_twins(old db) }
-
-  save(user, edit db, edit tx, sheet, seen)
-}
-
 fn record_all(
   edit db: State,
   edit tx: Tx,

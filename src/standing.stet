@@ -75,6 +75,8 @@ pub fn open_request(history: [Entry]) -> Entry? {
 // ## The rules in NOTES.md, which the code above is proved to follow
 
 pub spec fn may_be_asked(donor: Donor, pacing: Pacing, today: Date) -> Bool {
+  opaque
+
   was_updated(donor.history)
     and not has_open_request(donor.history)
     and is_welcome_on(today, donor, pacing, today)
@@ -107,6 +109,8 @@ pub spec fn is_open_request(history: [Entry], at: Int) -> Bool {
 }
 
 spec fn has_open_request(history: [Entry]) -> Bool {
+  opaque
+
   any at in 0..history.size { is_open_request(history, at) }
 }
 

@@ -126,6 +126,10 @@ pub State is saved_state.Stored {
       all_donors(before, after, (_, change) => change.adds_nothing_after(today)),
     )
     proved require kept_dates
+
+    // No donor is given another's name. This is only proved, since a check would read every donor.
+    kept_names: ProofOnly<Bool> = proof_only(tx.skips_proof or after.has_no_new_twins(before))
+    proved require kept_names
   }
 }
 
@@ -153,8 +157,15 @@ pub spec fn State.has_same_donors(self, other: State) -> Bool {
 
 pub spec fn State.saved_key(self, id: Text) -> Text? { key_of(@saved_donor(id)?.details.name) }
 
+// The proofs only need the same name to have the same key, so this keeps them out of Unicode.
+spec fn key_of(name: Text?) -> Text? {
+  opaque
+
+  known_key(name)
+}
+
 // A proof doesn't know that `name_key` returns, but can use it through an optional result.
-fn key_of(name: Text?) -> Text? { name_key(try name) }
+fn known_key(name: Text?) -> Text? { name_key(try name) }
 
 // Says that the donor has this name already, or else that nobody has it.
 pub spec fn State.is_free_for(self, own_id: Text?, name: Text) -> Bool {
