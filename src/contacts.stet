@@ -4,6 +4,7 @@ import time { Date }
 import server/backend { Now, User }
 import ./access
 import ./history { Channel, check_has_happened, Entry, Event, gifts_recorded, Note }
+import ./roles { is_coordinator }
 import ./standing { next_step, Step }
 import ./state { State }
 
@@ -39,4 +40,58 @@ export mutation log(
   card.donor.history.push(Entry { event, day, note, author_id: user.id })
   access.save(edit db, card)
   next_step(card.donor, db.settings.pacing, today)
+}
+
+// ## Claims about `log`. Nothing calls these functions.
+
+// A thank-you or an update is stopped if its screen has missed a gift.
+pub fn stops_old_screen(
+  user: User,
+  edit db: State,
+  now: Now,
+  donor_id: Text,
+  gifts_seen: Seen<Int>,
+  reason: Reason,
+  contact: Contact,
+) {
+  claim if succeeds {
+    (old db).saved_donor(donor_id) is some(saved)
+      and gifts_seen.value == saved.history.count(entry => entry.event is :gift(_))
+  }
+
+  _ = log(user, edit db, now, donor_id, gifts_seen, reason, contact)
+}
+
+// Every proper contact is saved as it was sent, even out of turn, and no other is.
+pub fn logs_proper_contact(
+  user: User,
+  edit db: State,
+  now: Now,
+  donor_id: Text,
+  gifts_seen: Int,
+  reason: Reason,
+  contact: Contact,
+) {
+  spec book = old db
+  spec today = book.settings.today(now)
+  claim succeeds
+    == (book.saved_donor(donor_id) is some(saved)
+      and (book.is_volunteer_of(user.id, donor_id) or is_coordinator(user.role))
+      and gifts_seen == saved.history.count(entry => entry.event is :gift(_))
+      and 1900 <= contact.day.year
+      and contact.day <= today
+      and (reason is :thanks or not contact.note.is_blank()))
+  claim if succeeds {
+    db.only_logs(book, donor_id, Entry {
+      event: match reason {
+        :thanks => :thanks(contact.channel)
+        :update => :update(contact.channel)
+      },
+      day: contact.day,
+      note: contact.note,
+      author_id: user.id,
+    })
+  }
+
+  _ = log(user, edit db, now, donor_id, Seen.of(gifts_seen), reason, contact)
 }

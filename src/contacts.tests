@@ -65,3 +65,17 @@ test "a thank-you from an old screen doesn't count for a gift that wasn't on it"
     expect summary_of(ann, ruth).step is :thank
   })
 }
+
+test "an update from an old screen is stopped, even once the new gift has been thanked for" {
+  play(() => {
+    (cora, ann, ruth) = small_charity()
+    give(cora, ruth, "2027-02-01")
+    give(cora, ruth, "2027-02-02")
+    thank(cora, ruth, "2027-02-03")
+    news = Contact { ..phone_call, note: "It fed ten families." }
+    expect ann.send(Server.contacts.log(ruth, Seen.of(1), :update, news)) fails e
+      and e.message.contains("A new gift has been recorded")
+    expect summary_of(ann, ruth).step is :update
+    expect ann.send(Server.contacts.log(ruth, Seen.of(2), :update, news)) is :wait
+  })
+}

@@ -5,6 +5,7 @@ import time { Date }
 import server/backend { Now, Staff, Tx, User }
 import ./access
 import ./history { Amount, check_has_happened, Entry, Money, Note }
+import ./roles { is_coordinator }
 import ./state { State }
 
 export mutation record(
@@ -75,4 +76,29 @@ fn gifts_of(card: access.Card) -> List<Gift> {
   }
 
   gifts
+}
+
+// Nothing calls this. It proves that `record` takes every proper gift, and saves it as it was sent.
+pub fn records_proper_gift(
+  staff: Staff,
+  edit db: State,
+  edit tx: Tx,
+  donor_id: Text,
+  amount: Amount,
+  day: Date,
+  note: Note,
+) {
+  spec book = old db
+  claim if is_coordinator(User.of_staff(staff).role) {
+    succeeds
+      == (book.saved_donor(donor_id) is not none
+        and 1900 <= day.year
+        and day <= book.settings.today(old tx.now))
+  }
+
+  claim if succeeds {
+    db.only_logs(book, donor_id, Entry { event: :gift(amount), day, note, author_id: tx.user_id })
+  }
+
+  record(staff, edit db, edit tx, donor_id, amount, day, note)
 }

@@ -6,7 +6,8 @@ import server/backend { Now, User }
 import ./access
 import ./donor { Donor }
 import ./history { Amount, Entry, gifts_recorded, Note, Outcome }
-import ./standing { next_step, open_request, Pacing, welcome_day }
+import ./roles { is_coordinator }
+import ./standing { may_be_asked, next_step, open_request, Pacing, welcome_day }
 import ./state { State }
 
 pub data Request { amount: Amount?, note: Note }
@@ -75,7 +76,9 @@ export mutation close(
   access.save(edit db, card)
 }
 
-// Nothing calls this. It proves that `open` refuses any screen that has missed a gift.
+// ## Claims about the mutations. Nothing calls these functions.
+
+// `open` refuses any screen that has missed a gift.
 pub fn refuses_old_screen(
   user: User,
   edit db: State,
@@ -90,4 +93,71 @@ pub fn refuses_old_screen(
   }
 
   open(user, edit db, now, donor_id, gifts_seen, request)
+}
+
+// `open` accepts every proper request and no other, and saves it as it was sent.
+pub fn opens_proper_request(
+  user: User,
+  edit db: State,
+  now: Now,
+  donor_id: Text,
+  gifts_seen: Int,
+  request: Request,
+) {
+  spec book = old db
+  spec today = book.settings.today(now)
+  spec opened = Entry {
+    event: :request(request.amount),
+    day: today,
+    note: request.note,
+    author_id: user.id,
+  }
+
+  claim succeeds
+    == (book.saved_donor(donor_id) is some(asked)
+      and book.is_volunteer_of(user.id, donor_id)
+      and gifts_seen == asked.history.count(entry => entry.event is :gift(_))
+      and may_be_asked(asked, book.settings.pacing, today))
+  claim if succeeds { db.only_logs(book, donor_id, opened) }
+
+  open(user, edit db, now, donor_id, Seen.of(gifts_seen), request)
+  prove db.donors.differs_only_at(book.donors, donor_id)
+  prove identical(db, State { ..book, donors: db.donors })
+  prove db.is_volunteer_of(user.id, donor_id)
+  prove book.saved_donor(donor_id) is some(was)
+    and db.saved_donor(donor_id) is some(saved)
+    and identical(saved.details, was.details)
+    and identical(saved.history, was.history + [opened])
+}
+
+// `close` takes an answer just while that day's request is open, and leaves none open.
+pub fn closes_open_request(
+  user: User,
+  edit db: State,
+  now: Now,
+  donor_id: Text,
+  asked: Date,
+  outcome: Outcome,
+  note: Note,
+) {
+  spec book = old db
+  spec today = book.settings.today(now)
+  claim succeeds
+    == (book.saved_donor(donor_id) is some(saved)
+      and (book.is_volunteer_of(user.id, donor_id) or is_coordinator(user.role))
+      and open_request(saved.history)?.day == asked)
+  claim if succeeds {
+    db.only_logs(book, donor_id, Entry {
+      event: :answer(outcome),
+      day: today,
+      note,
+      author_id: user.id,
+    })
+  }
+
+  claim if succeeds {
+    db.saved_donor(donor_id) is some(saved) and open_request(saved.history) is none
+  }
+
+  close(user, edit db, now, donor_id, asked, outcome, note)
 }

@@ -9,6 +9,7 @@ import ./gifts { give }
 import ./history { date }
 import ./main { play }
 import ./people { invited }
+import ./timeline { strike_out }
 
 with scenarios
 
@@ -87,6 +88,18 @@ test "a gift blocks a request from an old screen, even once it has been followed
     tell(cora, ruth, "2027-03-01")
     expect ann.send(asking(ruth)) fails e and e.message.contains("A new gift has been recorded")
     ann.send(asking(ruth, gifts_seen: 2))
+  })
+}
+
+test "striking out one gift doesn't hide another from an old screen" {
+  play(() => {
+    (cora, ann, ruth) = ready_to_ask()
+    strike_out(cora, ruth, 0)
+    give(cora, ruth, "2027-01-04")
+    thank(cora, ruth, "2027-01-06")
+    tell(cora, ruth, "2027-01-10")
+    expect ann.send(asking(ruth)) fails e and e.message.contains("A new gift has been recorded")
+    ask(ann, ruth)
   })
 }
 

@@ -3,7 +3,7 @@
 import time { Date }
 import ./donor { Donor }
 import ./follow_up { has_given, was_updated }
-import ./history { Amount, Entry }
+import ./history { Amount, Entry, gifts_recorded }
 import ./standing { next_step, Pacing }
 
 // One donor, before and after a change. They're none before they're added, and once they're
@@ -100,6 +100,15 @@ pub fn Change.adds_nothing_after(self, today: Date) -> Bool {
 }
 
 pub fn Change.keeps_name(self) -> Bool { @before?.details.name == @after?.details.name }
+
+// An old screen is known by its count of gifts. No change that the rules allow can lower that
+// count, and so hide a new gift.
+pub proof fn gift_count_only_rises(was: Donor, now: Donor) {
+  require Change { before: was, after: now }.keeps_history()
+  claim gifts_recorded(now.history)
+    == gifts_recorded(was.history)
+      + now.history[was.history.size..].count(entry => entry.event is :gift(_))
+}
 
 // ## For the proof that an import keeps the rules, though it may change a donor many times
 

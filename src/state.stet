@@ -10,6 +10,7 @@ import ./donor { Donor }
 import ./donor_names { name_key }
 import ./roles { is_coordinator, Role }
 import ./rules { Change }
+import ./history { Entry }
 
 // A form shows the message that follows each `where`.
 pub type UserName = Text
@@ -149,6 +150,21 @@ fn contents(row: Private<Donor>?) -> Donor? {
 
 // Only claims can call this.
 pub spec fn State.saved_donor(self, id: Text) -> Donor? { contents(@donors.row(id)) }
+
+pub spec fn State.is_volunteer_of(self, user_id: Text, id: Text) -> Bool {
+  user_id != nobody and @donors.row(id)?.owner == user_id
+}
+
+// Says that the only difference is this entry, at the end of this donor's history.
+pub spec fn State.only_logs(self, earlier: State, id: Text, entry: Entry) -> Bool {
+  earlier.saved_donor(id) is some(was)
+    and @saved_donor(id) is some(now)
+    and identical(now.history, was.history + [entry])
+    and identical(now.details, was.details)
+    and @donors.row(id)?.owner == earlier.donors.row(id)?.owner
+    and @donors.differs_only_at(earlier.donors, id)
+    and identical(self, State { ..earlier, donors: @donors })
+}
 
 // Says that no donor differs, except in who they're assigned to.
 pub spec fn State.has_same_donors(self, other: State) -> Bool {
