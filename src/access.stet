@@ -24,23 +24,46 @@ pub fn read(user: User, stored: Private<Donor>) -> Donor? {
 // Every donor that the user may see.
 pub fn cards(db: State, user: User) -> List<Card> {
   claim if is_coordinator(user.role) { is_whole_book(db, result) }
+  claim identical(result, cards_for(user, db.donors.entries()))
 
   var found = List<Card>()
+  spec rows = db.donors.entries()
+  prove every later in 0..rows.size {
+    every it in 0..later { rows[it].0 < rows[later].0 }
+  }
+
+  spec var at = 0
   for row in db.donors.all() {
-    invariant every card in found { identical(db.saved_donor(card.id), some(card.donor)) }
-    invariant every id: Text {
-      if is_coordinator(user.role) and db.saved_donor(id) is not none {
-        _rest.rows_left().has(id) or any card in found { card.id == id }
-      }
+    invariant 0 <= at <= rows.size
+    invariant every it in 0..rows.size { _rest.rows_left().has(rows[it].0) == (at <= it) }
+    invariant identical(found, cards_for(user, rows[..at]))
+
+    (id, stored) = (row.key(), row.value())
+    prove db.donors.row(id) is not none
+    prove any it in 0..rows.size { rows[it].0 == id }
+    prove any it in at..rows.size { rows[it].0 == id }
+    prove at < rows.size
+    prove db.donors.row(rows[at].0) is not none
+    prove not (rows[at].0 < id)
+    prove id == rows[at].0
+    prove identical(stored, rows[at].1)
+    if read(user, stored) is some(contents) {
+      found.push(Card { id, volunteer_id: stored.owner, donor: contents })
     }
 
-    stored = row.value()
-    if read(user, stored) is some(contents) {
-      found.push(Card { id: row.key(), volunteer_id: stored.owner, donor: contents })
-    }
+    spec at += 1
   }
 
   found
+}
+
+pub spec fn cards_for(user: User, rows: [(Text, Private<Donor>)]) -> List<Card> {
+  rows.flat_map(row => card_for(user, row))
+}
+
+pub spec fn card_for(user: User, row: (Text, Private<Donor>)) -> List<Card> {
+  contents = read(user, row.1) else return []
+  [Card { id: row.0, volunteer_id: row.1.owner, donor: contents }]
 }
 
 pub spec fn is_whole_book(db: State, found: [Card]) -> Bool {

@@ -52,6 +52,20 @@ test "a volunteer can't tell that someone else's donor has given" with scenarios
   })
 }
 
+// privacy.stet proves this of today's exports, and this test finds any that are added.
+test "a volunteer can't tell that someone else's donor is in the book" with scenarios {
+  set_time_limit(5m)
+  two_worlds.run(play, worlds => {
+    ((cora, ann, _), (_, bo_id)) = (ready_to_ask(), invited("bo"))
+    _ = worlds.secretly(owner: cora, outsiders: [copy ann, anonymous()], () => {
+      _ = add_donor(cora, "Tess")
+      cora.post_call(Server.donors.add(Details { name: "Sam" }, bo_id))
+    })
+
+    for outsider in [ann, anonymous()] { pry(outsider, "made-up") }
+  })
+}
+
 // These are the calls that two_worlds can't make up by itself.
 fn pry(outsider: TestClient, donor_id: Str) {
   nothing_new = Preview { gift_count: 0, total: 0, skipped_count: 1, new_donors: [] }

@@ -16,6 +16,7 @@ import server/saved_state
 import ./access
 import ./donor_names
 import ./people
+import ./privacy  // This has only proofs.
 import ./routes
 import ./state { database }
 
