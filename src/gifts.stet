@@ -4,7 +4,7 @@ import fields
 import time { Date }
 import server/backend { Now, Staff, Tx, User }
 import ./access
-import ./history { Amount, check_has_happened, Entry, Money, Note }
+import ./history { Amount, cents_given, check_has_happened, Entry, Money, Note }
 import ./roles { is_coordinator }
 import ./state { State }
 
@@ -32,6 +32,11 @@ pub data Ledger { year: Int, years: List<Int>, gifts: List<Gift>, total: Money }
 
 // With no year, this gives the present one.
 export query ledger(staff: Staff, db: State, now: Now, chosen_year: Int?) -> Ledger {
+  spec book = access.cards_for(User.of_staff(staff), db.donors.entries())
+  claim if succeeds {
+    result.total.units == book.sum(card => cents_given(card.donor.history, result.year))
+  }
+
   this_year: Int = db.settings.today(now).year
   year = chosen_year else this_year
   every_gift = all_gifts(db, staff)
@@ -58,10 +63,28 @@ export query sheet(staff: Staff, db: State, year: Int) -> Text {
 }
 
 fn all_gifts(db: State, staff: Staff) -> List<Gift> {
-  access.cards(db, User.of_staff(staff)).flat_map(gifts_of)
+  spec book = access.cards_for(User.of_staff(staff), db.donors.entries())
+  claim every year: Int {
+    cents_listed(result, year) == book.sum(card => cents_given(card.donor.history, year))
+  }
+
+  var gifts = List<Gift>()
+  for at, card in access.cards(db, User.of_staff(staff)) {
+    invariant every year: Int {
+      cents_listed(gifts, year) == book[..at].sum(it => cents_given(it.donor.history, year))
+    }
+
+    gifts.append(gifts_of(card))
+  }
+
+  gifts
 }
 
 fn gifts_of(card: access.Card) -> List<Gift> {
+  claim every year: Int {
+    cents_listed(result, year) == cents_given(card.donor.history, year)
+  }
+
   var gifts = List<Gift>()
   for position, entry in card.donor.history {
     if not entry.counts_as(:gift) { continue }
@@ -76,6 +99,10 @@ fn gifts_of(card: access.Card) -> List<Gift> {
   }
 
   gifts
+}
+
+spec fn cents_listed(gifts: [Gift], year: Int) -> Int {
+  gifts.sum(gift => if gift.day.year == year { gift.amount.units } else { 0 })
 }
 
 // Nothing calls this. It proves that `record` takes every proper gift, and saves it as it was sent.

@@ -61,6 +61,14 @@ pub fn Entry.given(self) -> Money {
   if @struck_by is none and @event is :gift(amount) { amount } else { 0 }
 }
 
+// Each gift counts once in its own year, unless it's struck out.
+pub spec fn cents_given(entries: [Entry], year: Int) -> Int {
+  entries.sum(entry => match entry.event {
+    :gift(amount) if entry.struck_by is none and entry.day.year == year => amount.units
+    else => 0
+  })
+}
+
 // Of two gifts on one day, this is the one that was recorded last.
 pub fn latest_gift(history: [Entry]) -> Entry? {
   day = try latest_day(history, :gift)

@@ -29,6 +29,12 @@ pub data Summary {
 pub Summary is fields.Fields
 
 pub fn summarize(db: State, user: User, card: Card, today: Date) -> Summary {
+  claim result.id == card.id and result.volunteer_id == card.volunteer_id
+  claim result.step == next_step(card.donor, db.settings.pacing, today)
+  claim result.welcome_day == welcome_day(card.donor, db.settings.pacing, today)
+  claim result.asked == open_request(card.donor.history)?.day
+  claim result.gifts_recorded == card.donor.history.count(entry => entry.event is :gift(_))
+
   (details, entries) = (card.donor.details, card.donor.history)
   latest = history.latest_gift(entries)
   Summary {
