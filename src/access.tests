@@ -5,7 +5,7 @@ import server/two_worlds
 import ./account { volunteer, coordinator }
 import ./contacts { tell, thank }
 import ./donor { Details }
-import ./donors { add_donor }
+import ./donors { add_donor, summary_of }
 import ./gift_import { Preview }
 import ./gifts { give }
 import ./history { date }
@@ -56,12 +56,13 @@ test "a volunteer can't tell that someone else's donor has given" with scenarios
 test "a volunteer can't tell that someone else's donor is in the book" with scenarios {
   set_time_limit(5m)
   two_worlds.run(play, worlds => {
-    ((cora, ann, _), (_, bo_id)) = (ready_to_ask(), invited("bo"))
+    ((cora, ann, ruth), (_, bo_id)) = (ready_to_ask(), invited("bo"))
     _ = worlds.secretly(owner: cora, outsiders: [copy ann, anonymous()], () => {
       _ = add_donor(cora, "Tess")
       cora.post_call(Server.donors.add(Details { name: "Sam" }, bo_id))
     })
 
+    _ = add_donor(cora, "Uma", summary_of(cora, ruth).volunteer_id)
     for outsider in [ann, anonymous()] { pry(outsider, "made-up") }
   })
 }

@@ -27,14 +27,31 @@ export mutation save(user: User, edit db: State, edit tx: Tx, sheet: Text, seen:
     message: "The book has changed since this file was checked. Choose it again.",
   )
 
-  record_all(edit db, edit tx, user, ids_by_name(cards), new_rows(cards, rows), today)
+  spare_ids = new_ids(edit tx, seen.value.new_donors.size)
+  record_all(edit db, user, ids_by_name(cards), spare_ids, new_rows(cards, rows), today)
+}
+
+// An id from `tx.new_id` has this many digits of the time, and then random ones.
+const time_digits = 14
+
+// Within one change, each id's time is one more than the last's. A volunteer could subtract two of
+// those and count other people's donors, so these all get the first time. The greatest comes first.
+fn new_ids(edit tx: Tx, count: Size) -> List<Text> {
+  first = tx.new_id()
+  var ids = List<Text>()
+  for _ in 0..count {
+    id = tx.new_id()
+    ids.push("{first[..time_digits]}{id[time_digits..]}")
+  }
+
+  ids.sorted().reversed()
 }
 
 fn record_all(
   edit db: State,
-  edit tx: Tx,
   user: User,
   take ids: Map<Text, Text>,
+  take spare_ids: List<Text>,
   rows: [SheetRow],
   today: Date,
 ) {
@@ -50,7 +67,7 @@ fn record_all(
 
     spec so_far = db
     key = name_key(row.donor)
-    id = ids.get(key) else tx.new_id()
+    id = ids.get(key) else spare_ids.pop() else panic("the preview lists each new donor")
     record(edit db, user, id, row, today)
     prove every other: Text {
       other == id or db.saved_key(other) == so_far.saved_key(other)

@@ -1,5 +1,6 @@
 import calls { Edit }
 import server/scenarios { TestClient }
+import ./account { coordinator }
 import ./donors { small_charity, summary_of }
 import ./gifts { give }
 import ./history { Amount, date, gift }
@@ -38,6 +39,19 @@ test "a sheet adds the gifts and donors that the book lacks, and nothing the sec
     expect import_sheet(cora, sheet)
       == Preview { gift_count: 0, total: 0, skipped_count: 4, new_donors: [] }
     expect summary_of(ann, ruth).step is :ask
+  })
+}
+
+test "the ids of a sheet's donors keep its order, but don't count the rows between them" {
+  play(() => {
+    cora = coordinator()
+    names = "Zoe Al Max Bea Yan Cy".words().list()
+    _ = import_sheet(cora, "Donor,Date,Amount\n" + names.map(it => "{it},2026-06-01,5\n").join(""))
+    added = cora.send(Server.donors.list())
+    expect added.map(it => it.name).join(" ") == names.join(" ")
+
+    // The rest of an id is random.
+    expect added.all(it => it.id.first_bytes(14) == added[0].id.first_bytes(14))
   })
 }
 
