@@ -157,9 +157,30 @@ pub spec fn State.is_volunteer_of(self, user_id: Text, id: Text) -> Bool {
 
 // Says that the only difference is this entry, at the end of this donor's history.
 pub spec fn State.only_logs(self, earlier: State, id: Text, entry: Entry) -> Bool {
+  earlier.saved_donor(id) is some(was) and @only_sets_history(earlier, id, was.history + [entry])
+}
+
+pub spec fn State.saved_entry(self, id: Text, position: Int) -> Entry? {
+  (try @saved_donor(id)).history.get(position)
+}
+
+// Says that the only difference is this entry, in place of the one that was at this position.
+pub spec fn State.only_replaces(
+  self,
+  earlier: State,
+  id: Text,
+  position: Int,
+  entry: Entry,
+) -> Bool {
+  earlier.saved_donor(id) is some(was)
+    and 0 <= position < was.history.size
+    and @only_sets_history(earlier, id, was.history.with_item_at(position, entry))
+}
+
+spec fn State.only_sets_history(self, earlier: State, id: Text, entries: [Entry]) -> Bool {
   earlier.saved_donor(id) is some(was)
     and @saved_donor(id) is some(now)
-    and identical(now.history, was.history + [entry])
+    and identical(now.history, entries)
     and identical(now.details, was.details)
     and @donors.row(id)?.owner == earlier.donors.row(id)?.owner
     and @donors.differs_only_at(earlier.donors, id)

@@ -7,6 +7,7 @@ import ./account
 import ./donor { Details }
 import ./follow_up { follow_up }
 import ./history { Amount, Entry, Event, Money, Note }
+import ./roles { is_coordinator }
 import ./state { State }
 import ./summary { summarize, Summary }
 
@@ -114,4 +115,57 @@ fn standing_entry(entries: [Entry], position: Int) -> Entry {
   }
 
   entry
+}
+
+// ## Claims about the mutations. Nothing calls these functions.
+
+// From a screen that's up to date, `strike` takes just the entries that the user may strike out.
+pub fn strikes_proper_entry(user: User, edit db: State, donor_id: Text, position: Int) {
+  spec book = old db
+  spec was = book.saved_entry(donor_id, position)
+  claim succeeds
+    == (was is some(entry)
+      and entry.struck_by is none
+      and (is_coordinator(user.role)
+        or (book.is_volunteer_of(user.id, donor_id)
+          and entry.author_id == user.id
+          and entry.event is not :gift(_))))
+  claim if succeeds and was is some(entry) {
+    db.only_replaces(book, donor_id, position, Entry { ..entry, struck_by: user.id })
+  }
+
+  entries = access.card(db, user, donor_id).donor.history
+  if not (0 <= position < entries.size) { fail calls.not_found() }
+  seen = Seen.of(line_at(db, user, entries, position))
+  strike(user, edit db, donor_id, seen)
+}
+
+// `correct_gift` saves what was typed, if the gift stands and is as the form found it.
+pub fn corrects_proper_gift(
+  staff: Staff,
+  edit db: State,
+  donor_id: Text,
+  position: Int,
+  shown: Correction,
+  typed: Correction,
+) {
+  spec book = old db
+  spec was = book.saved_entry(donor_id, position)
+  claim if is_coordinator(User.of_staff(staff).role) {
+    succeeds
+      == (was is some(gift)
+        and gift.struck_by is none
+        and gift.event == :gift(shown.amount)
+        and gift.note == shown.note)
+  }
+
+  claim if succeeds {
+    db.saved_entry(donor_id, position) is some(gift)
+      and gift.event == :gift(typed.amount)
+      and gift.note == typed.note
+      and gift.struck_by is none
+      and db.only_replaces(book, donor_id, position, gift)
+  }
+
+  _ = correct_gift(staff, edit db, donor_id, position, Edit.of(shown, typed))
 }
