@@ -55,6 +55,17 @@ test "the ids of a sheet's donors keep its order, but don't count the rows betwe
   })
 }
 
+test "a sheet is saved whole or not at all, even if the server crashes or its disk fails" {
+  play(() => {
+    cora = small_charity().0
+    saving = Server.gift_import.save(sheet, Seen.of(cora.send(Server.gift_import.preview(sheet))))
+    reply = simulate(() => cora.post_call(saving))
+    book = cora.send(Server.donors.list()).map(it => "{it.name} {it.gifts_recorded}")
+    is_confirmed = not reply.is_closed() and reply.status() == 200
+    expect book == ["Ruth 2", "Sam 2"] or (not is_confirmed and book == ["Ruth 0"])
+  })
+}
+
 test "an import is refused for a volunteer, or if it would no longer do what was shown" {
   play(() => {
     (cora, ann, ruth) = small_charity()

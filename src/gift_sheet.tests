@@ -15,6 +15,8 @@ test "a mistake is refused, with its line" {
   start = "Donor,Date,Amount\nRuth,2026-05-01,5\n"
   expect problem("{start}Sam,2027-03-02,5")
     == "Line 3 has the date 2027-03-02. That day hasn't come yet."
+  expect problem("{start}Sam,1899-12-31,5") == "Line 3 has the date 1899-12-31. Check the year."
+  expect problem("{start}Sam,{each("1900-01-01", "2027-03-01")},5") == "none"
   expect problem("{start}Sam,3/2/26,5")
     == "Check the date on line 3: must be a date, such as 2026-01-02"
   expect problem("{start}Sam,2026-05-01,{each("-5", "$5", "5.001")}")

@@ -1,12 +1,15 @@
+import calls { Seen }
+import tasks
 import test_tabs { css }
-import server/scenarios { TestClient, anonymous, checkpoint }
+import server/scenarios { TestClient, anonymous, checkpoint, wait }
 import ./account { mailed_code, signed_in }
 import ./busy_book { busy_book }
-import ./donors { add_donor, summary_of }
+import ./donors { add_donor, Assignment, summary_of }
 import ./main { play }
 import ./people
 import ./reset
 import ./roles { Role }
+import ./state { nobody }
 
 // Returns someone whom the admin has invited, and their account's id.
 pub fn invited(name: Str, role: Role = :volunteer) -> (TestClient, Text) {
@@ -78,6 +81,46 @@ test "the donors of a volunteer who leaves need a new one" with scenarios, test_
     expect tab.has_text(css(".alert"), "4 donors have no volunteer.")
     tab.click("Assign them")
     expect tab.texts(css(".row-link")) == ["Uma", "Vic", "Wes", "Yuri"]
+  })
+}
+
+test "enabling an account doesn't give its donors back" with scenarios {
+  play(() => {
+    (cora, (_, bo_id)) = (signed_in("admin"), invited("bo"))
+    sam = add_donor(cora, "Sam", bo_id)
+    for is_disabled in [true, false] { cora.send(Server.people.set_disabled(bo_id, is_disabled)) }
+    expect signed_in("bo").send(Server.donors.list()).is_empty()
+    expect summary_of(cora, sam).volunteer == "Unassigned"
+  })
+}
+
+test "a donor isn't left with someone who is disabled just as they're assigned" with scenarios {
+  play(() => {
+    (cora, (_, bo_id)) = (signed_in("admin"), invited("bo"))
+    sam = add_donor(cora, "Sam")
+    seen: List<Assignment> = [Assignment { donor_id: sam, volunteer_id: nobody }]
+    racers = [Server.donors.assign(Seen.of(seen), bo_id), Server.people.set_disabled(bo_id, true)]
+    simulate(only: [], () => {
+      _ = tasks.map_index(2, at => cora.post_call(racers[at]))
+      expect summary_of(cora, sam).volunteer == "Unassigned"
+    })
+  })
+}
+
+test "nobody joins by a withdrawn invitation, or by asking for a password" with scenarios {
+  play(() => {
+    (cora, at_first) = (signed_in("admin"), checkpoint())
+    cora.send(Server.people.invite("cy", "cy@example.com", :volunteer))
+    code = mailed_code("cy", at_first)
+    cora.send(Server.people.withdraw(id_of(cora, "cy")))
+    expect anonymous().send(Server.reset.set_password(code, "a-password")) fails e
+      and e.kind is :invalid
+
+    since = checkpoint()
+    anonymous().send(Server.reset.send_link("cy@example.com"))
+    wait(1m)
+    expect since.outgoing_calls("MAIL cy@example.com").is_empty()
+    expect cora.send(Server.people.list()).size == 1
   })
 }
 

@@ -4,7 +4,7 @@ import time { Date }
 import ./donor { Donor }
 import ./follow_up { has_given, was_updated }
 import ./history { Amount, Entry, gifts_recorded }
-import ./standing { next_step, Pacing }
+import ./standing { may_be_asked, next_step, Pacing }
 
 // One donor, before and after a change. They're none before they're added, and once they're
 // removed.
@@ -32,6 +32,10 @@ pub fn Change.opens_request(self) -> Bool {
 pub fn Change.is_welcome_request(self, pacing: Pacing, today: Date) -> Bool {
   claim if result {
     @before is some(asked) and has_given(asked.history) and was_updated(asked.history)
+  }
+
+  claim if result {
+    @before is some(asked) and may_be_asked(asked, pacing, today)
   }
 
   // No request that's welcome is turned away.

@@ -4,6 +4,7 @@ import ./donor { Details }
 import ./history { Amount, answer, date, Entry, gift, request, struck, thanks, update }
 
 const cared_for: List<Entry> = [gift("2027-01-05"), thanks("2027-01-06"), update("2027-01-10")]
+const long_ago: List<Entry> = [gift("2026-01-05"), thanks("2026-01-06"), update("2026-01-10")]
 const today = "2027-03-01"
 
 fn ruth(history: List<Entry>) -> Donor { Donor { details: Details { name: "Ruth" }, history } }
@@ -78,6 +79,12 @@ test "a request opens only after thanks and an update, once it's welcome" {
   expect not may_add("ann", [request(today)], to: cared_for + [gift("2026-01-01")])
   expect not may_add("ann", [request(today)], to: cared_for[..2] + [update("2027-02-16")])
   expect may_add("ann", [request(today)], to: cared_for[..2] + [update("2027-02-15")])
+}
+
+test "no request opens while one is open, or too soon after it" {
+  expect not may_add("ann", [request(today)], to: long_ago + [request("2026-02-01")])
+  expect not may_add("ann", [request(today)], to: long_ago + [request("2026-12-02"), answer(today)])
+  expect may_add("ann", [request(today)], to: long_ago + [request("2026-12-01"), answer(today)])
 }
 
 test "a request can't be doubled, backdated or saved along with another change" {

@@ -1,6 +1,6 @@
 import server/scenarios { TestClient }
 import ./contacts { tell, thank }
-import ./donors { small_charity, summary_of }
+import ./donors { assign_to, small_charity, summary_of }
 import ./gifts { give }
 import ./main { play }
 import ./people { invited }
@@ -39,6 +39,17 @@ test "a volunteer strikes out only what they logged, which is just what they're 
 
     for at in 0..3 { strike_out(cora, ruth, at) }
     cora.send(Server.donors.remove(ruth))
+  })
+}
+
+test "someone who is no longer a coordinator can't strike out a gift that they recorded" {
+  play(() => {
+    ((cora, _, ruth), (bo, bo_id)) = (small_charity(), invited("Bo", :coordinator))
+    assign_to(cora, [ruth], bo_id)
+    give(bo, ruth, "2027-02-01")
+    cora.send(Server.people.set_role(bo_id, :volunteer))
+    expect not line_of(bo, ruth, 0).may_strike
+    expect strike_out(bo, ruth, 0) fails e and e.kind is :forbidden
   })
 }
 
