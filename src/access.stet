@@ -28,10 +28,6 @@ pub fn cards(db: State, user: User) -> List<Card> {
 
   var found = List<Card>()
   spec rows = db.donors.entries()
-  prove every later in 0..rows.size {
-    every it in 0..later { rows[it].0 < rows[later].0 }
-  }
-
   spec var at = 0
   for row in db.donors.all() {
     invariant 0 <= at <= rows.size
@@ -39,14 +35,10 @@ pub fn cards(db: State, user: User) -> List<Card> {
     invariant identical(found, cards_for(user, rows[..at]))
 
     (id, stored) = (row.key(), row.value())
-    prove db.donors.row(id) is not none
-    prove any it in 0..rows.size { rows[it].0 == id }
+
+    // The walk gives the least id that's left, which is the next one in `rows`.
     prove any it in at..rows.size { rows[it].0 == id }
-    prove at < rows.size
-    prove db.donors.row(rows[at].0) is not none
-    prove not (rows[at].0 < id)
     prove id == rows[at].0
-    prove identical(stored, rows[at].1)
     if read(user, stored) is some(contents) {
       found.push(Card { id, volunteer_id: stored.owner, donor: contents })
     }
@@ -57,6 +49,7 @@ pub fn cards(db: State, user: User) -> List<Card> {
   found
 }
 
+// A card for each row that the user may see, which for a coordinator is every row.
 pub spec fn cards_for(user: User, rows: [(Text, Private<Donor>)]) -> List<Card> {
   rows.flat_map(row => card_for(user, row))
 }

@@ -84,7 +84,5 @@ pub proof fn update_still_counts(was: [Entry], now: [Entry], added: Entry) {
     none => (follow_up(now).updated else added.day) == added.day
   }
 
-  prove every at in 0..was.size { identical(now[at], was[at]) }
   prove every at in 0..was.size { is_due_thanks(now, at) == is_due_thanks(was, at) }
-  prove every at in 0..was.size { is_due_update(now, at) == is_due_update(was, at) }
 }

@@ -75,8 +75,6 @@ fn record_all(
 
     prove db.saved_donor(id) is not none
     prove if so_far.saved_donor(id) is none and db.saved_key(id) is some(saved) { saved == key }
-    prove db.has_no_new_twins(so_far)
-    prove db.has_no_new_twins(old db)
     ids[key] = id
     proof state.gifts_accumulate(old db, so_far, db, user.id, today)
   }

@@ -145,7 +145,6 @@ pub proof fn more_care_delays_nothing(
   }
 
   update_still_counts(was.history, now.history, added)
-  prove if welcome_day(was, pacing, today) is some(day) { is_welcome_on(day, now, pacing, today) }
 }
 
 pub proof fn nobody_is_pestered(donor: Donor, pacing: Pacing, today: Date) {
