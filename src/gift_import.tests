@@ -61,7 +61,7 @@ test "a sheet is saved whole or not at all, even if the server crashes or its di
     saving = Server.gift_import.save(sheet, Seen.of(cora.send(Server.gift_import.preview(sheet))))
     reply = simulate(() => cora.post_call(saving))
     book = cora.send(Server.donors.list()).map(it => "{it.name} {it.gifts_recorded}")
-    is_confirmed = not reply.is_closed() and reply.status() == 200
+    is_confirmed = reply.end is :status(200)
     expect book == ["Ruth 2", "Sam 2"] or (not is_confirmed and book == ["Ruth 0"])
   })
 }
