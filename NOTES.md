@@ -7,7 +7,7 @@ None.
 Who may see and do what:
 
 - A visitor sees nothing, and nobody joins without a coordinator's invitation.
-- A volunteer sees and changes only the donors who are assigned to them. A coordinator sees them all.
+- A volunteer sees and changes only the donors who are assigned to them, and no count or refusal tells them of any other. A coordinator sees them all.
 - Only a coordinator adds, renames, removes or assigns a donor, records or corrects a gift, sees the charity's totals, or changes the settings.
 - A donor's volunteer or a coordinator logs a thank-you, an update or an answer.
 - Only the donor's own volunteer opens a request.

@@ -11,28 +11,38 @@ Volunteers see their own donors sorted by next step, with the earliest day that 
 Open http://127.0.0.1:8081 and sign in with those, as the first coordinator. The empty book says what to do next. Volunteers join by invitation, and `stet run` prints each mail in place of sending it. Any coordinator can demote or disable another. This and the tests need Node 22.15 or later.
 
 ## What's proved
-`stet prove` shows that no mutation, including one that's added later, can break these. They're also checked as each change is saved.
+### For every mutation
+`stet prove` shows that no mutation, including one that's added later, can break these. All but the last are also checked as each change is saved.
 
 - A request opens only after a thank-you and then an update have followed every gift, and only the donor's own volunteer opens it.
-- Nobody is asked against their recorded wishes, or in the quiet time after their update or an earlier request.
-- Only a coordinator records or changes a gift, changes the settings, or adds, renames, assigns or removes a donor. A volunteer changes only their own donors.
-- While a donor is in the book, none of their entries is removed, moved or redated. Each is signed by whoever logged it, and isn't dated in the future.
+- Nobody is asked against their recorded wishes, while their last request is open, or in the quiet time after their update or an earlier request.
+- Only a coordinator records or changes a gift, changes the settings, or adds, renames, assigns or removes a donor. A volunteer changes only their own donors, and strikes out only what they logged.
+- While a donor is in the book, none of their entries is removed, moved or redated, and a corrected gift keeps its first amount. Each entry is signed by whoever logged it, and isn't dated in the future.
+- No donor is given a name that another has. Twins in an older book keep theirs. Which spellings count as one name is only tested, and so is that a free name is accepted.
 
-These are proved of single functions:
+### For today's code
+- **The next step** is to thank, to update, to await an answer or to ask exactly when NOTES.md says so. A donor's last request is open exactly until an answer, or a gift that isn't dated before it, is logged after it.
+- **The welcome day** is the earliest that the quiet times and the donor's wishes allow. More thanks or updates never put it back.
+- **A proper call is accepted.** That's proved of recording or correcting a gift, logging a thank-you, an update or an answer, opening a request and striking out an entry. Each is saved as it was sent, and changes nothing else. That the other mutations accept a proper call is only tested.
+- **An old screen is stopped.** A request, a thank-you or an update is refused if the screen knew of a different number of gifts than the book has, and a donor's number never falls. That the page sends the number that it showed is only tested.
+- **A year's giving** counts each gift of that year once, unless it's struck out. The overview has the right year, and puts each donor's giving in the part for what they're owed, both overall and in their volunteer's share. Its list of who is owed is proved too, and so is the ledger's total. The names in the overview, the ledger's rows and the downloaded sheet are only tested.
+- **A volunteer learns nothing of other people's donors from a reply,** even by a count, an order or a refusal. Each call that they can make on the book gets the same reply, whatever other donors it has. That covers the exports in src/privacy.stet, and a later one is only tested until it's added there. Any query can look inside a saved donor only through one function, which lets in just their volunteer and coordinators.
 
-- A request is refused if the screen knew of a different number of gifts than the book has. That the page sends the number that it showed is only tested.
-- The next step is to thank, or to update, exactly when that's owed. Once nothing is owed and no request is open, it's to ask exactly when the welcome day has come. That this day is no later than it has to be is only tested, and so is whether a request is still open.
-- A query can look inside a saved donor only through one function, which lets in just their volunteer and coordinators. That nothing leaks in another way, as by a count, is only tested.
-- When a coordinator adds, renames or imports, no donor is given a name that another has. Twins in an older book keep theirs. Which spellings count as one name is only tested, and so is that a free name is accepted.
-- The parts of a year's giving add up to its total. Which gifts fall in that year, and which part each donor's go in, is only tested.
+### Where the proofs stop
+- They trust Stet's store and sign-in, including that only a coordinator can call an export that takes `Staff`. They say nothing of a call that panics.
+- The rules are about changes, and don't look again at what an older release saved.
+- They take today's date from the same function as the code does. That it's right in the charity's time zone is only tested.
+- The privacy proof leaves out how long a reply takes, and that an open page hears when something has been saved. It also takes the ids of a volunteer's own donors as given. An id shows when its donor was added, and it's only tested that it doesn't count other donors. Two that an older release imported together still show how many were added between them.
 
-## What's only tested
-Everything else, including the whole page, signing in, time zones, reading a spreadsheet, which donor a row's gift goes to, and that a sheet adds nothing the second time. `stet test --scripts` reads each screen back against answers that were worked out by hand. It also tries old screens, people acting at once, lost replies, crashes, strangers who call the server directly, and a book of 50,000 gifts. It checks generated spellings of names against a model, and measures the donor table in Chromium, which the tests therefore need.
+## What's only checked or tested
+That only a coordinator sets another user's name is checked as each change is saved, and isn't proved.
+
+Everything else is only tested, including the whole page, signing in, invitations, unassigning a leaver's donors, reading a spreadsheet, which donor a row's gift goes to, and that a sheet adds nothing the second time. `stet test --scripts` reads each screen back against answers that were worked out by hand. It also tries old screens, people acting at once, lost replies, crashes, strangers who call the server directly, changes that break the checked rules, and a book of 50,000 gifts. It checks generated spellings of names against a model, and measures the donor table in Chromium, which the tests therefore need.
 
 ## Reading the code
 - Start with src/history.stet, src/follow_up.stet and src/standing.stet, which go from a donor's entries to their next step.
 - src/state.stet and src/rules.stet say how saved data may change, and src/access.stet says who may see it. Most other files in src/ export what the page calls.
-- src/donor_names.stet says when two names are the same.
+- src/donor_names.stet says when two names are the same, and src/privacy.stet has the proofs that nothing leaks.
 - site/src/ is the page, and src/screens/ has most of its tests.
 
 The page uses Stet's look, data table, dialogs, menus, toasts, combobox, icons, and the file button and drop zone from uploads. It leaves out the upload queue, since a sheet is checked before anything is saved, and tabs, since the choice of year filters one panel.
