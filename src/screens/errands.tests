@@ -3,7 +3,7 @@ import server/scenarios { becomes_true, wait }
 import ../donors { small_charity, summary_of }
 import ../gifts { give }
 import ../main { play }
-import ../requests { ready_to_ask }
+import ../requests { ask, ready_to_ask }
 import ./reading { says }
 
 with scenarios, test_tabs
@@ -142,5 +142,18 @@ test "an update that comes before the thank-you is kept, with a warning" {
     tab.click("Save")
     expect says(tab, "an update is still owed") and next_step(tab) == "Say thanks"
     expect tab.texts(css(".entry p")) == ["It mended the roof."]
+  })
+}
+
+test "an answer can be logged while a gift that was recorded late is owed its thanks" {
+  play(() => {
+    (cora, ann, ruth) = ready_to_ask()
+    ask(ann, ruth)
+    give(cora, ruth, "2026-01-01")
+    tab = ann.open_tab("/donors/{ruth}")
+    tab.click("Log a contact")
+    tab.click("An answer")
+    tab.click("Close the request")
+    expect summary_of(ann, ruth).asked is none and next_step(tab) == "Say thanks"
   })
 }
