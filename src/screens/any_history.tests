@@ -1,0 +1,83 @@
+// What a donor's screen has to get right, whatever has happened to them.
+import calls { Edit, Seen }
+import test_tabs { BrowserTab }
+import server/scenarios { TestClient }
+import ../contacts { tell, thank }
+import ../donor { Details, Wishes }
+import ../donors { summary_of }
+import ../gifts { give }
+import ../history { date }
+import ../main { play }
+import ../requests { ask, ready_to_ask, Request }
+import ../timeline { strike_out }
+
+with scenarios, test_tabs
+
+// The first is before Ruth's gift, and the last is today.
+table Day  | text: Str {
+  long_ago | "2026-01-01"
+  lately   | "2027-02-01"
+  today    | "2027-03-01"
+}
+
+type Twist = gift(Day) | thanks(Day) | update(Day) | strike(u8) | never_ask
+type Twists = List<Twist> where 1 <= it.size <= 3
+data Story { was_asked: Bool, twists: Twists, is_coordinator: Bool }
+
+// Returns the user who is to look at Ruth once the story is over, and her id.
+fn act_out(story: Story) -> (TestClient, Text) {
+  (cora, ann, ruth) = ready_to_ask()
+  if story.was_asked { ask(ann, ruth) }
+  for twist in story.twists {
+    shown = cora.send(Server.timeline.profile(ruth))
+    match twist {
+      :gift(day) => give(cora, ruth, day.text)
+      :thanks(day) => thank(ann, ruth, day.text)
+      :update(day) => tell(ann, ruth, day.text)
+      :strike(choice) => {
+        line = shown.lines[Int(choice) % shown.lines.size]
+        if line.may_strike { strike_out(cora, ruth, line.position) }
+      }
+      :never_ask => {
+        noted = Details { ..shown.details, wishes: Wishes { never_ask: true } }
+        _ = ann.send(Server.donors.change(ruth, Edit.of(shown.details, noted)))
+      }
+    }
+  }
+
+  (if story.is_coordinator { cora } else { ann }, ruth)
+}
+
+// Returns what can be logged, by the next step's button or from the menu.
+fn offers(tab: BrowserTab) -> List<Text> {
+  has_request = tab.is_visible("Open a request for Ruth")
+  has_answer = tab.is_visible("Log an answer for Ruth")
+  tab.click("Log a contact")
+  [
+    ("thanks", tab.is_visible("A thank-you")),
+    ("update", tab.is_visible("An update")),
+    ("request", has_request),
+    ("answer", has_answer or tab.is_visible("An answer")),
+  ]
+    .filter(it => it.1)
+    .map(it => Text(it.0))
+}
+
+test "the screen offers to log just what the server would take" (story: Story) {
+  play(() => {
+    (user, ruth) = act_out(story)
+    (offered, shown) = (offers(user.open_tab("/donors/{ruth}")), summary_of(user, ruth))
+    asking =
+      Server.requests.open(ruth, Seen.of(shown.gifts_recorded), Request { amount: none, note: "" })
+
+    answering = Server.requests.close(ruth, date(Day.today.text), :declined, "")
+    var taken: List<Text> = ["thanks", "update"]
+    if user.post_call(asking).status() < 300 {
+      taken.push("request")
+    } else if user.post_call(answering).status() < 300 {
+      taken.push("answer")
+    }
+
+    expect offered == taken
+  })
+}
