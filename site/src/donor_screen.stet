@@ -38,6 +38,9 @@ view DonorScreen(id: Text) at "/donors/{id}" in Shell {
             view label() { <Icon name={icons.plus}/>"Log a contact" }
             <menus.MenuItem on.click={@errand = :thanks}>"A thank-you"</menus.MenuItem>
             <menus.MenuItem on.click={@errand = :update}>"An update"</menus.MenuItem>
+            if @donor.asked is not none {
+              <menus.MenuItem on.click={@errand = :answer}>"An answer"</menus.MenuItem>
+            }
           </menus.Menu>
         </div>
         <HistoryList donor_id={id} lines={@profile.lines} ours={@ours}/>
