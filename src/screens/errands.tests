@@ -157,3 +157,15 @@ test "an answer can be logged while a gift that was recorded late is owed its th
     expect summary_of(ann, ruth).asked is none and next_step(tab) == "Say thanks"
   })
 }
+
+test "a thank-you for a gift that isn't in the book yet is kept, with a warning" {
+  play(() => {
+    (_, ann, ruth) = small_charity()
+    tab = ann.open_tab("/donors/{ruth}")
+    tab.click("Log a contact")
+    tab.click("A thank-you")
+    tab.click("Save")
+    expect says(tab, "Saved, but no gift of theirs is recorded yet, so it won't count.")
+    expect tab.texts(css(".entry strong")) == ["Thanked by phone"]
+  })
+}
