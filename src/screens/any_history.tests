@@ -1,6 +1,6 @@
 // What a donor's screen has to get right, whatever has happened to them.
 import calls { Edit, Seen }
-import test_tabs { BrowserTab }
+import test_tabs { BrowserTab, css }
 import server/scenarios { TestClient }
 import ../contacts { tell, thank }
 import ../donor { Details, Wishes }
@@ -9,7 +9,9 @@ import ../gifts { give }
 import ../history { date }
 import ../main { play }
 import ../requests { ask, ready_to_ask, Request }
+import ../standing { Step }
 import ../timeline { strike_out }
+import ./reading { says }
 
 with scenarios, test_tabs
 
@@ -20,6 +22,7 @@ table Day  | text: Str {
   today    | "2027-03-01"
 }
 
+// A strike counts its entry from the newest.
 type Twist = gift(Day) | thanks(Day) | update(Day) | strike(u8) | never_ask
 type Twists = List<Twist> where 1 <= it.size <= 3
 data Story { was_asked: Bool, twists: Twists, is_coordinator: Bool }
@@ -79,5 +82,37 @@ test "the screen offers to log just what the server would take" (story: Story) {
     }
 
     expect offered == taken
+  })
+}
+
+fn story_that_leads_to(step: Step) -> Story {
+  twists: Twists = match step {
+    :thank => [:gift(:lately)]
+    :update => [:strike(0)]
+    :ask | :await_answer => [:thanks(:today)]
+    :wait => [:strike(0), :update(:today)]
+    :never_ask => [:never_ask]
+    :await_gift => [:strike(2)]
+  }
+
+  Story { was_asked: step is :await_answer, twists, is_coordinator: false }
+}
+
+test "at every step, whoever logs a contact is warned just if the history says it doesn't count" {
+  set_time_limit(2m)
+  step = each(Step.all)
+  play(() => {
+    (ann, ruth) = act_out(story_that_leads_to(step))
+    expect summary_of(ann, ruth).step == step
+    tab = ann.open_tab("/donors/{ruth}")
+    tab.click("Log a contact")
+    tab.click(each("A thank-you", "An update"))
+    tab.type("When", each(Day.long_ago, Day.today).text)
+    tab.type(css("textarea"), "It mended the roof.")
+    tab.click("Save")
+
+    logged = ann.send(Server.timeline.profile(ruth)).lines.max_by(line => line.position)
+    expect logged?.is_out_of_turn == says(tab, "Saved, but")
+    expect logged?.is_out_of_turn != says(tab, "is logged.")
   })
 }
