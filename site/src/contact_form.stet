@@ -53,6 +53,11 @@ pub view ContactForm(reason: Reason, donor: Summary, ours: Charity, on.close) {
 // Someone who logs a contact out of turn mustn't go away thinking that it counted.
 fn announce(reason: Reason, next: Step) {
   match (reason, next) {
+    (_, :await_gift) => toasts.show(
+      "Saved, but no gift of theirs is recorded yet, so it won't count. Log it again once one is.",
+      kind: :warning,
+      duration: 15s,
+    )
     (:thanks, :thank) => toasts.show(
       "Saved, but it's dated before their latest gift, so thanks are still owed.",
       kind: :warning,
