@@ -142,3 +142,19 @@ test "an invitation is sent again, and withdrawing it frees the invitee's donors
     expect summary_of(cora, sam).volunteer == "Unassigned"
   })
 }
+
+test "a new link from an old screen doesn't bring back a withdrawn invitation"
+    with scenarios, test_tabs {
+  play(() => {
+    cora = signed_in("admin")
+    cora.send(Server.people.invite("cy", "cy@example.com", :coordinator))
+    tab = cora.open_tab("/people")
+    tab.click("Change cy@example.com")
+    tab.set_network(:late_request(5s))
+    tab.click("Send a new link")
+    cora.send(Server.people.withdraw(id_of(cora, "cy")))
+    wait(20s)
+    expect cora.send(Server.people.list()).map(it => it.email) == ["admin@example.com"]
+    expect tab.has_text(css("body"), "That invitation has been accepted or withdrawn.")
+  })
+}
