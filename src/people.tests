@@ -158,3 +158,44 @@ test "a new link from an old screen doesn't bring back a withdrawn invitation"
     expect tab.has_text(css("body"), "That invitation has been accepted or withdrawn.")
   })
 }
+
+// Returns the highest rank with which someone can get in, or could by their link.
+fn rank_of(staff: TestClient, name: Str) -> Int {
+  listed = staff.send(Server.people.list()).first_where(it => it.email == "{name}@example.com")
+  if listed is some(person) and not person.is_disabled { person.role.rank() } else { -1 }
+}
+
+test "no late press on a coordinator's row gives back access that they've lost since"
+    with scenarios, test_tabs {
+  set_time_limit(2m)
+  play(() => {
+    (cora, has_joined) = (signed_in("admin"), each(false, true))
+    if has_joined {
+      _ = invited("cy", :coordinator)
+    } else {
+      cora.send(Server.people.invite("cy", "cy@example.com", :coordinator))
+    }
+
+    (id, tab) = (id_of(cora, "cy"), cora.open_tab("/people"))
+    tab.click("Change cy@example.com")
+    labels = tab.texts(css("[role=menuitem]"))
+    expect labels.size == if has_joined { 2 } else { 3 }
+
+    tab.set_network(:late_request(5s))
+    tab.click(labels[each(0..labels.size)])
+    for verb in ["Withdraw", "Disable"] {
+      if tab.is_visible(verb) { tab.click(verb) }
+    }
+
+    leaving = if has_joined {
+      Server.people.set_disabled(id, true)
+    } else {
+      Server.people.withdraw(id)
+    }
+
+    cora.send(each(leaving, Server.people.set_role(id, :volunteer)))
+    rank = rank_of(cora, "cy")
+    wait(20s)
+    expect rank_of(cora, "cy") <= rank
+  })
+}
