@@ -74,6 +74,7 @@ fn pry(outsider: TestClient, donor_id: Str) {
     Server.requests.open(donor_id, Seen.of(1), Request { amount: none, note: "" }),
     Server.requests.close(donor_id, date("2027-03-01"), :declined, ""),
     Server.gift_import.save("Donor,Date,Amount\nRuth,2027-02-01,777", Seen.of(nothing_new)),
+    Server.people.invite_again("made-up"),
   ] {
     expect outsider.send(call) fails e and e.kind is :signed_out | :not_found | :forbidden
   }

@@ -67,7 +67,7 @@ view PersonMenu(person: Person) {
   }
 
   fn invite_again() {
-    await Server.people.invite(person.name, person.email, person.role)
+    await Server.people.invite_again(person.id)
     toasts.show("A new link is on its way.", kind: :success)
   }
 
