@@ -1,7 +1,8 @@
 #!/usr/bin/env python3
-"""Imports 5,000 donors and 50,000 gifts into the built server, and reads the totals back.
+"""Imports sheets of 50,000 gifts into the built server, and reads them back.
 
-That sheet is close to the largest request that the server takes.
+Each is close to the largest request that the server takes. The server stops a call after 10 s of
+work, so one whose work grows with the square of the book fails here.
 """
 import datetime
 import json
@@ -11,6 +12,7 @@ import time
 import urllib.request
 
 DONORS, GIFTS_EACH = 5000, 10
+GIFTS = DONORS * GIFTS_EACH
 ACCOUNT = {"email": "cora@example.com", "password": "only-for-this-test"}
 browser = urllib.request.build_opener(
     urllib.request.HTTPCookieProcessor(), urllib.request.ProxyHandler({})
@@ -30,21 +32,32 @@ def call(name, **arguments):
     return json.loads(body or "null")
 
 
+def import_sheet(sheet):
+    preview = call("gift_import/preview", sheet=sheet)
+    call("gift_import/save", sheet=sheet, seen=preview)
+    return preview
+
+
 def check_large_book():
-    call("account/sign_in", **ACCOUNT)
     last_year = datetime.date.fromisoformat(call("charity/current")["today"]).year - 1
     sheet = "Donor,Date,Amount\n" + "".join(
         f"Donor number {donor},{last_year}-{month:02}-15,12.50\n"
         for month in range(1, GIFTS_EACH + 1)
         for donor in range(DONORS)
     )
-    call("gift_import/save", sheet=sheet, seen=call("gift_import/preview", sheet=sheet))
+    import_sheet(sheet)
 
     assert len(call("donors/list")) == DONORS
     split = call("giving/overview", period="last_year")["split"]
     assert float(split["owed_thanks"]) == DONORS * GIFTS_EACH * 12.5, split
     assert call("gift_import/preview", sheet=sheet)["gift_count"] == 0
     assert call("gift_import/preview", sheet=sheet.upper().replace(" ", "\t"))["gift_count"] == 0
+
+
+def check_long_history():
+    """Many charities enter all of their unnamed gifts under one donor."""
+    sheet = "Donor,Date,Amount\n" + "Anonymous,2020-06-01,5\n" * GIFTS
+    assert import_sheet(sheet)["gift_count"] == GIFTS
 
 
 settings = {"ADMIN_EMAIL": ACCOUNT["email"], "ADMIN_PASSWORD": ACCOUNT["password"]}
@@ -56,6 +69,8 @@ with subprocess.Popen([os.environ["PROGRAM"]], env=os.environ | settings) as ser
                 break
             except OSError:
                 time.sleep(0.1)
+        call("account/sign_in", **ACCOUNT)
         check_large_book()
+        check_long_history()
     finally:
         server.terminate()
