@@ -5,6 +5,7 @@ Each is close to the largest request that the server takes. The server stops a c
 work, so one whose work grows with the square of the book fails here.
 """
 import datetime
+import itertools
 import json
 import os
 import subprocess
@@ -54,10 +55,17 @@ def check_large_book():
     assert call("gift_import/preview", sheet=sheet.upper().replace(" ", "\t"))["gift_count"] == 0
 
 
-def check_long_history():
+def check_long_history(name, day_count, amount_count):
     """Many charities enter all of their unnamed gifts under one donor."""
-    sheet = "Donor,Date,Amount\n" + "Anonymous,2020-06-01,5\n" * GIFTS
-    assert import_sheet(sheet)["gift_count"] == GIFTS
+    days = [datetime.date(2000, 1, 1) + datetime.timedelta(n) for n in range(day_count)]
+
+    def rows(cents):
+        return [
+            f"{name},{days[n % day_count]},{1 + n % amount_count}.{cents}\n" for n in range(GIFTS)
+        ]
+
+    for gifts, new_count in [(rows("25"), GIFTS), (rows("25")[::-1], 0), (rows("75"), GIFTS)]:
+        assert import_sheet("Donor,Date,Amount\n" + "".join(gifts))["gift_count"] == new_count
 
 
 settings = {"ADMIN_EMAIL": ACCOUNT["email"], "ADMIN_PASSWORD": ACCOUNT["password"]}
@@ -71,6 +79,7 @@ with subprocess.Popen([os.environ["PROGRAM"]], env=os.environ | settings) as ser
                 time.sleep(0.1)
         call("account/sign_in", **ACCOUNT)
         check_large_book()
-        check_long_history()
+        for day_count, amount_count in itertools.product([1, 9000], [1, GIFTS]):
+            check_long_history(f"A {day_count} {amount_count}", day_count, amount_count)
     finally:
         server.terminate()
