@@ -7,7 +7,7 @@ import ./access { Card }
 import ./donor { Details, Donor }
 import ./donor_names { name_key }
 import ./gift_sheet { read_sheet, SheetRow }
-import ./history { check_has_happened, Entry, Money }
+import ./history { Amount, check_has_happened, Entry, Money }
 import ./state { nobody, State }
 
 pub data Preview { gift_count: Int, total: Money, skipped_count: Int, new_donors: List<Text> }
@@ -59,16 +59,16 @@ fn record_all(
   claim if succeeds { db.only_adds_gifts(old db, user.id, today) }
   claim if succeeds { db.has_no_new_twins(old db) }
 
-  for row in rows {
-    // Both claims hold of the rows so far, since a name joins `ids` as soon as it's in the book.
+  for theirs in by_donor(rows) {
+    // Both claims hold of the donors so far, since a name joins `ids` as soon as it's in the book.
     invariant db.only_adds_gifts(old db, user.id, today)
     invariant has_every_name(ids, db)
     invariant db.has_no_new_twins(old db)
 
     spec so_far = db
-    key = name_key(row.donor)
+    key = name_key(theirs[0].donor)
     id = ids.get(key) else spare_ids.pop() else panic("the preview lists each new donor")
-    record(edit db, user, id, row, today)
+    record(edit db, user, id, theirs, today)
     prove every other: Text {
       other == id or db.saved_key(other) == so_far.saved_key(other)
     }
@@ -80,26 +80,40 @@ fn record_all(
   }
 }
 
-// This adds the donor too, if they're new.
-fn record(edit db: State, user: User, id: Str, row: SheetRow, today: Date) {
+// Saving a donor copies their whole history, so each is saved once, with all of their rows.
+fn by_donor(rows: [SheetRow]) -> List<List<SheetRow>> {
+  var groups = Map<Text, List<SheetRow>>()
+  for row in rows { groups.get_or_insert(name_key(row.donor), []).push(row) }
+  groups.values()
+}
+
+// This adds the donor too, if they're new, with the details in their first row.
+fn record(edit db: State, user: User, id: Str, rows: [SheetRow], today: Date) {
+  require not rows.is_empty()
   claim if succeeds { db.only_adds_gifts(old db, user.id, today) }
   claim if succeeds {
-    db.saved_donor(id)?.details.name == ((old db).saved_donor(id)?.details.name else row.donor)
+    db.saved_donor(id)?.details.name == ((old db).saved_donor(id)?.details.name else rows[0].donor)
   }
 
   claim every other: Text {
     other == id or identical(db.saved_donor(other), (old db).saved_donor(other))
   }
 
-  check_has_happened(row.date, today)
-  gift = Entry { event: :gift(row.amount), day: row.date, note: row.purpose, author_id: user.id }
+  for row in rows { check_has_happened(row.date, today) }
+  gifts = rows.map(row => Entry {
+    event: :gift(row.amount),
+    day: row.date,
+    note: row.purpose,
+    author_id: user.id,
+  })
+
   if db.donors.has(id) {
     var card = access.card(db, user, id)
-    card.donor.history.push(gift)
+    card.donor.history.append(gifts)
     access.save(edit db, card)
   } else {
-    details = Details { name: row.donor, phone: row.phone, email: row.email }
-    db.donors.insert(id, Private(nobody, Donor { details, history: [gift] }))
+    details = Details { name: rows[0].donor, phone: rows[0].phone, email: rows[0].email }
+    db.donors.insert(id, Private(nobody, Donor { details, history: gifts }))
   }
 }
 
@@ -144,47 +158,57 @@ fn preview_of(cards: [Card], rows: [SheetRow]) -> Preview {
 // Each gift in the book accounts for one row with the same donor, day and amount, so a sheet can be
 // imported again as it grows.
 fn new_rows(cards: [Card], rows: [SheetRow]) -> List<SheetRow> {
-  var pairings = Map.of(
-    cards,
-    card => (name_key(card.donor.details.name), Pairing { unmatched: card.donor.history }),
-  )
+  var pairings = Map<(Text, Date), Pairing>()
+  for card in cards {
+    key = name_key(card.donor.details.name)
+    for entry in card.donor.history {
+      pairings.get_or_insert((key, entry.day), Pairing {}).add(entry)
+    }
+  }
+
   var added = List<SheetRow>()
   for row in rows {
-    edit pairing = pairings.get_or_insert(name_key(row.donor), Pairing {})
+    edit pairing = pairings.get_or_insert((name_key(row.donor), row.date), Pairing {})
     var tried = Set<Int>()
-    if not pairing.account_for(row, edit tried) { added.push(row) }
+    if not pairing.account_for(row.amount, edit tried) { added.push(row) }
   }
 
   added
 }
 
-// One donor's entries that have no row yet, and their corrected gifts that have one.
-type Pairing { unmatched: List<Entry> = [], corrected: List<(Entry, SheetRow)> = [] }
+// One donor's gifts of one day. `spare` counts those that were never corrected and have no row yet.
+type Pairing { spare: Map<Amount, Int> = Map(), corrected: List<Corrected> = [] }
 
-// Returns whether a gift was found for the row. `tried` has positions in `corrected`.
-fn Pairing.account_for(edit self, row: SheetRow, edit tried: Set<Int>) -> Bool {
-  if @unmatched.find_where(entry => is_same_gift(entry, row)) is some(at) {
-    entry = @unmatched.swap_remove(at)
-    if entry.first_amount is not none { @corrected.push((entry, row)) }
+// `row` is the amount in the row that the gift accounts for.
+data Corrected { first: Amount, now: Amount, row: Amount? = none }
+
+// A gift still matches once it's struck out or corrected, or the mistake would come back.
+fn Pairing.add(edit self, entry: Entry) {
+  :gift(now) = entry.event else return
+  match entry.first_amount {
+    some(first) => @corrected.push(Corrected { first, now })
+    none => @spare.get_or_insert(now, 0) += 1
+  }
+}
+
+// Returns whether a gift was found for a row with this amount. `tried` has positions in
+// `corrected`.
+fn Pairing.account_for(edit self, amount: Amount, edit tried: Set<Int>) -> Bool {
+  if edit @spare.get(amount) is some(count) and count > 0 {
+    count -= 1
     return true
   }
 
   // A corrected gift matches two amounts, so its row may be able to make way for this one.
   for at in 0..@corrected.size {
-    if not is_same_gift(@corrected[at].0, row) or not tried.add(at) { continue }
-    displaced = copy @corrected[at].1
+    Corrected { first, now, row } = copy @corrected[at]
+    if (amount != first and amount != now) or not tried.add(at) { continue }
 
     // allow(may-not-terminate): each call has tried one more of that day's corrected gifts.
-    if @account_for(displaced, edit tried) {
-      @corrected[at].1 = row
-      return true
-    }
+    if row is some(displaced) and not @account_for(displaced, edit tried) { continue }
+    @corrected[at].row = amount
+    return true
   }
 
   false
-}
-
-// A gift still matches once it's struck out or corrected, or the mistake would come back.
-fn is_same_gift(entry: Entry, row: SheetRow) -> Bool {
-  entry.day == row.date and (entry.event == :gift(row.amount) or entry.first_amount == row.amount)
 }
