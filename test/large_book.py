@@ -67,6 +67,9 @@ def check_long_history(name, day_count, amount_count):
     for gifts, new_count in [(rows("25"), GIFTS), (rows("25")[::-1], 0), (rows("75"), GIFTS)]:
         assert import_sheet("Donor,Date,Amount\n" + "".join(gifts))["gift_count"] == new_count
 
+    donor_id = next(donor["id"] for donor in call("donors/list") if donor["name"] == name)
+    assert len(call("timeline/profile", id=donor_id)["lines"]) == 2 * GIFTS
+
 
 settings = {"ADMIN_EMAIL": ACCOUNT["email"], "ADMIN_PASSWORD": ACCOUNT["password"]}
 with subprocess.Popen([os.environ["PROGRAM"]], env=os.environ | settings) as server:
