@@ -68,7 +68,30 @@ def check_long_history(name, day_count, amount_count):
         assert import_sheet("Donor,Date,Amount\n" + "".join(gifts))["gift_count"] == new_count
 
     donor_id = next(donor["id"] for donor in call("donors/list") if donor["name"] == name)
-    assert len(call("timeline/profile", id=donor_id)["lines"]) == 2 * GIFTS
+    check_each_call(donor_id, 2 * GIFTS)
+
+
+def check_each_call(donor_id, gift_count):
+    """Takes a donor from their thank-you to their answer, and reads each screen that shows them."""
+    me, today = call("people/list")[0]["id"], call("charity/current")["today"]
+    call("donors/assign", seen=[{"donor_id": donor_id, "volunteer_id": ""}], volunteer_id=me)
+    donor = {"donor_id": donor_id, "gifts_seen": gift_count}
+    contact = {"channel": "call", "day": "2025-01-01", "note": "It mended the roof."}
+    for reason in ["update", "thanks", "update"]:
+        call("contacts/log", **donor, reason=reason, contact=contact)
+    call("requests/open", **donor, request={"amount": None, "note": ""})
+    call("requests/close", donor_id=donor_id, asked=today, outcome="declined", note="")
+
+    lines = call("timeline/profile", id=donor_id)["lines"]
+    assert len(lines) == gift_count + 5
+    assert [line["position"] for line in lines if line["is_out_of_turn"]] == [gift_count]
+    call("timeline/strike", donor_id=donor_id, seen=lines[0])
+
+
+def check_first_year():
+    gifts = call("gifts/ledger", chosen_year=2000)["gifts"]
+    assert len(gifts) > 4 * GIFTS
+    assert len(call("gifts/sheet", year=2000).splitlines()) == 1 + len(gifts)
 
 
 settings = {"ADMIN_EMAIL": ACCOUNT["email"], "ADMIN_PASSWORD": ACCOUNT["password"]}
@@ -84,5 +107,6 @@ with subprocess.Popen([os.environ["PROGRAM"]], env=os.environ | settings) as ser
         check_large_book()
         for day_count, amount_count in itertools.product([1, 9000], [1, GIFTS]):
             check_long_history(f"A {day_count} {amount_count}", day_count, amount_count)
+        check_first_year()
     finally:
         server.terminate()
