@@ -10,25 +10,48 @@ pub fn follow_up(history: [Entry]) -> FollowUp {
   claim (result.thanked is not none) == (has_given(history) and was_thanked(history))
   claim (result.updated is not none) == (has_given(history) and was_updated(history))
   claim if has_given(history) {
-    is_earliest(result.updated, history, history.size, it => is_due_update(history, it))
+    is_earliest(result.updated, history, it => is_due_update(history, it))
   }
 
-  last_gift = history.find_last_where(entry => entry.counts_as(:gift)) else return FollowUp {}
-  gave = latest_day(history, :gift) else return FollowUp {}
-  var thanked: Date? = none, updated: Date? = none
-  for at in last_gift + 1..history.size {
-    invariant is_earliest(thanked, history, at, it => is_due_thanks(history, it))
-    invariant is_earliest(updated, history, at, it => is_due_update(history, it))
+  var so_far = FollowUp {}
+  for at, entry in history {
+    invariant so_far.describes(history[..at])
 
-    entry = history[at]
-    if entry.counts_as(:thanks) and gave <= entry.day {
-      thanked = earlier(thanked, entry.day)
-    } else if entry.counts_as(:update) and thanked is some(day) and day <= entry.day {
-      updated = earlier(updated, entry.day)
-    }
+    proof after_is_right(so_far, history[..at], history[..at + 1], entry)
+    so_far = so_far.after(entry)
   }
 
-  FollowUp { gave, thanked, updated }
+  so_far
+}
+
+// How things stood just after each entry was logged.
+pub fn follow_ups(history: [Entry]) -> List<FollowUp> {
+  claim result.size == history.size
+  claim every at in 0..history.size { result[at].describes(history[..at + 1]) }
+
+  var so_far = FollowUp {}, stages = List<FollowUp>()
+  for at, entry in history {
+    invariant so_far.describes(history[..at]) and stages.size == at
+    invariant every it in 0..at { stages[it].describes(history[..it + 1]) }
+
+    proof after_is_right(so_far, history[..at], history[..at + 1], entry)
+    so_far = so_far.after(entry)
+    stages.push(so_far)
+  }
+
+  stages
+}
+
+fn FollowUp.after(self, entry: Entry) -> FollowUp {
+  if entry.counts_as(:gift) {
+    FollowUp { gave: max(entry.day, @gave else entry.day) }
+  } else if entry.counts_as(:thanks) and @gave is some(day) and day <= entry.day {
+    FollowUp { ..self, thanked: earlier(@thanked, entry.day) }
+  } else if entry.counts_as(:update) and @thanked is some(day) and day <= entry.day {
+    FollowUp { ..self, updated: earlier(@updated, entry.day) }
+  } else {
+    self
+  }
 }
 
 fn earlier(known: Date?, day: Date) -> Date {
@@ -67,12 +90,32 @@ pub spec fn was_updated(history: [Entry]) -> Bool {
   any at in 0..history.size { is_due_update(history, at) }
 }
 
-// Says that `day` is the earliest among the first `size` entries that count, or none if none do.
-spec fn is_earliest(day: Date?, history: [Entry], size: Int, counts: fn(Int) -> Bool) -> Bool {
-  (day is none or any at in 0..size { counts(at) and day == history[at].day })
-    and every at in 0..size {
+// Says that `day` is the earliest among the entries that count, or none if none do.
+spec fn is_earliest(day: Date?, history: [Entry], counts: fn(Int) -> Bool) -> Bool {
+  (day is none or any at in 0..history.size { counts(at) and day == history[at].day })
+    and every at in 0..history.size {
       if counts(at) { day is some(first) and first <= history[at].day }
     }
+}
+
+spec fn FollowUp.describes(self, history: [Entry]) -> Bool {
+  @gave == latest_day(history, :gift)
+    and if has_given(history) {
+      is_earliest(@thanked, history, it => is_due_thanks(history, it))
+        and is_earliest(@updated, history, it => is_due_update(history, it))
+    } else {
+      @thanked is none and @updated is none
+    }
+}
+
+proof fn after_is_right(so_far: FollowUp, was: [Entry], now: [Entry], added: Entry) {
+  require so_far.describes(was) and now == was + [added]
+  claim so_far.after(added).describes(now)
+
+  if not added.counts_as(:gift) {
+    prove every at in 0..was.size { is_due_thanks(now, at) == is_due_thanks(was, at) }
+    prove every at in 0..was.size { is_due_update(now, at) == is_due_update(was, at) }
+  }
 }
 
 // Whatever is logged, unless it's a gift, an update that counted still does.

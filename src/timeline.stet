@@ -5,7 +5,7 @@ import server/backend { Now, Staff, User }
 import ./access
 import ./account
 import ./donor { Details }
-import ./follow_up { follow_up }
+import ./follow_up { follow_ups, FollowUp }
 import ./history { Amount, Entry, Event, Money, Note }
 import ./roles { is_coordinator }
 import ./state { State }
@@ -34,39 +34,36 @@ pub data Profile {
 export query profile(user: User, db: State, now: Now, id: Text) -> Profile {
   card = access.card(db, user, id)
   entries = card.donor.history
-  lines = List.filled_by(entries.size, position => line_at(db, user, entries, position))
   Profile {
     summary: summarize(db, user, card, db.settings.today(now)),
     details: card.donor.details,
-    lines: lines.sorted_by(line => line.day).reversed(),
+    lines: lines_of(db, user, entries).sorted_by(line => line.day).reversed(),
     total_given: entries.sum(entry => entry.given()),
   }
 }
 
-fn line_at(db: State, user: User, entries: [Entry], position: Int) -> Line {
-  require 0 <= position < entries.size
-
-  entry = entries[position]
-  Line {
-    position,
-    event: entry.event,
-    day: entry.day,
-    note: entry.note,
-    author: account.name_of(db, entry.author_id),
-    struck_by: entry.struck_by.map(id => account.name_of(db, id)),
-    first_amount: entry.first_amount,
-    is_out_of_turn: is_out_of_turn(entries, position),
-    may_strike: entry.struck_by is none and access.may_strike(user, entry),
-  }
+fn lines_of(db: State, user: User, entries: [Entry]) -> List<Line> {
+  stages = follow_ups(entries)
+  List.filled_by(entries.size, position => {
+    entry = entries[position]
+    Line {
+      position,
+      event: entry.event,
+      day: entry.day,
+      note: entry.note,
+      author: account.name_of(db, entry.author_id),
+      struck_by: entry.struck_by.map(id => account.name_of(db, id)),
+      first_amount: entry.first_amount,
+      is_out_of_turn: is_out_of_turn(entry, stages[position]),
+      may_strike: entry.struck_by is none and access.may_strike(user, entry),
+    }
+  })
 }
 
 // Whether a thank-you or an update left the donor still without one that counts.
-fn is_out_of_turn(entries: [Entry], position: Int) -> Bool {
-  require 0 <= position < entries.size
-
-  (entry, so_far) = (entries[position], follow_up(entries[..position + 1]))
-  (entry.counts_as(:thanks) and so_far.thanked is none)
-    or (entry.counts_as(:update) and so_far.updated is none)
+fn is_out_of_turn(entry: Entry, afterwards: FollowUp) -> Bool {
+  (entry.counts_as(:thanks) and afterwards.thanked is none)
+    or (entry.counts_as(:update) and afterwards.updated is none)
 }
 
 export mutation strike(user: User, edit db: State, donor_id: Text, seen: Seen<Line>) {
@@ -77,7 +74,7 @@ export mutation strike(user: User, edit db: State, donor_id: Text, seen: Seen<Li
     fail calls.forbidden("Only a coordinator can strike out a gift, or what someone else logged.")
   }
 
-  seen.check_unchanged(line_at(db, user, card.donor.history, position))
+  seen.check_unchanged(lines_of(db, user, card.donor.history)[position])
   card.donor.history[position] = Entry { ..entry, struck_by: user.id }
   access.save(edit db, card)
 }
@@ -136,7 +133,7 @@ pub fn strikes_proper_entry(user: User, edit db: State, donor_id: Text, position
 
   entries = access.card(db, user, donor_id).donor.history
   if not (0 <= position < entries.size) { fail calls.not_found() }
-  seen = Seen.of(line_at(db, user, entries, position))
+  seen = Seen.of(lines_of(db, user, entries)[position])
   strike(user, edit db, donor_id, seen)
 }
 
