@@ -29,3 +29,32 @@ test "a volunteer's list takes no more work for other people's donors" {
   expect sim.bytes_allocated(() => { _ = donors.list(ann, large, now) })
     == sim.bytes_allocated(() => { _ = donors.list(ann, small, now) })
 }
+
+// A save copies a little more in a larger table, but far less than a byte for each donor.
+test "no call of a volunteer's does, whether it's about their own donor or another's" {
+  (ann, id, call) = (backend.fake_user("ann"), each("ruth", "other 2", "made-up"), each(0..7))
+  var costs = List<Int>()
+  for other_count in [2, 5_000] {
+    var book = book_with(other_count)
+    costs.push(sim.bytes_allocated(() => make_call(call, ann, edit book, id) catch _ {}))
+  }
+
+  expect costs[1] - costs[0] < 5_000
+}
+
+fn make_call(call: Int, user: User, edit book: State, id: Text) {
+  (today, was) = (date("2027-03-01"), Details { name: id })
+  contact = Contact { channel: :call, day: today, note: "" }
+  match call {
+    0 => _ = donors.list(user, book, now)
+    1 => _ = donors.change(user, edit book, id, Edit.of(was, Details { ..was, phone: "555" }))
+    2 => _ = donors.change(user, edit book, id, Edit.of(was, Details { name: "other 1" }))
+    3 => _ = contacts.log(user, edit book, now, id, Seen.of(1), :thanks, contact)
+    4 => requests.open(user, edit book, now, id, Seen.of(1), Request { amount: none, note: "" })
+    5 => requests.close(user, edit book, now, id, today, :declined, "")
+    else => {
+      lines = timeline.profile(user, book, now, id).lines
+      timeline.strike(user, edit book, id, Seen.of(lines[0]))
+    }
+  }
+}
