@@ -27,26 +27,28 @@ pub fn cards(db: State, user: User) -> List<Card> {
   claim identical(result, cards_for(user, db.donors.entries()))
 
   var found = List<Card>()
-  spec rows = db.donors.entries()
-  spec var at = 0
-  for row in db.donors.all() {
-    invariant 0 <= at <= rows.size
-    invariant every it in 0..rows.size { _rest.rows_left().has(rows[it].0) == (at <= it) }
+  rows = rows_to_read(db, user)
+  for at, (id, stored) in rows {
     invariant identical(found, cards_for(user, rows[..at]))
 
-    (id, stored) = (row.key(), row.value())
-
-    // The walk gives the least id that's left, which is the next one in `rows`.
-    prove any it in at..rows.size { rows[it].0 == id }
-    prove id == rows[at].0
     if read(user, stored) is some(contents) {
       found.push(Card { id, volunteer_id: stored.owner, donor: contents })
     }
-
-    spec at += 1
   }
 
   found
+}
+
+// If a volunteer's list went through the whole book, its time would tell them how large that is.
+fn rows_to_read(db: State, user: User) -> List<(Text, Private<Donor>)> {
+  claim if is_coordinator(user.role) { identical(result, db.donors.entries()) }
+  claim identical(cards_for(user, result), cards_for(user, db.donors.entries()))
+
+  if is_coordinator(user.role) { return db.donors.all().to_list() }
+  rows = db.donors.all_with_key(it => it.volunteer, user.id).to_list()
+  proof same_members_sorted(rows, db.donors.entries().filter(row => row.1.owner == user.id), (a, b) => a.0 < b.0)
+  proof filter_flat_map(db.donors.entries(), row => row.1.owner == user.id, row => card_for(user, row))
+  rows
 }
 
 // A card for each row that the user may see, which for a coordinator is every row.

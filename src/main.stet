@@ -23,6 +23,9 @@ import ./state { database }
 // Only access.read and the rules can look inside a saved donor. This doesn't cover a copy of one.
 claim never uses private_rows.read_as except [access.read, state.State.rules]
 
+// An index's keys aren't private, so none may be made from what's inside a donor.
+claim never uses private_rows.Private.read_for_index
+
 // That key keeps the spacing inside a name, so comparing donors by it would let one in twice.
 claim never uses unicode.name_key except [donor_names.name_key, donor_names.are_spaced_alike]
 

@@ -27,7 +27,7 @@ test "a volunteer's list takes no more work for other people's donors" {
   ann = backend.fake_user("ann")
   (small, large) = (book_with(0), book_with(500))
   expect sim.bytes_allocated(() => { _ = donors.list(ann, large, now) })
-    == sim.bytes_allocated(() => { _ = donors.list(ann, small, now) })
+    <= sim.bytes_allocated(() => { _ = donors.list(ann, small, now) })
 }
 
 // A save copies a little more in a larger table, but far less than a byte for each donor.

@@ -26,10 +26,16 @@ pub type State {
   pub names: store.Table<Text, UserName> = store.Table(),
 
   // By id. A row's owner is the volunteer that the donor is assigned to.
-  pub donors: store.Table<Text, Private<Donor>> = store.Table(),
+  pub donors: store.Table<Text, Private<Donor>, store.InMemory, DonorIndexes> = store.Table(),
 }
 
 pub State is store.Tables
+
+pub data DonorIndexes { volunteer: store.Index<Text> }
+
+pub DonorIndexes is store.Indexes<Text, Private<Donor>> {
+  fn add_keys(edit self, _id: Text, stored: Private<Donor>) { @volunteer.add(stored.owner) }
+}
 
 pub const database = saved_state.Database<State>.new()
 
