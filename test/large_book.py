@@ -6,37 +6,13 @@ work, so one whose work grows with the square of the book fails here.
 """
 import datetime
 import itertools
-import json
-import os
-import subprocess
-import time
-import urllib.request
+
+from built_server import Browser, serve
 
 DONORS, GIFTS_EACH = 5000, 10
 GIFTS = DONORS * GIFTS_EACH
-ACCOUNT = {"email": "cora@example.com", "password": "only-for-this-test"}
-browser = urllib.request.build_opener(
-    urllib.request.HTTPCookieProcessor(), urllib.request.ProxyHandler({})
-)
-
-
-def call(name, **arguments):
-    request = urllib.request.Request(
-        f"{os.environ['URL']}/_calls/{name}",
-        json.dumps(arguments).encode(),
-        {"content-type": "application/json", "origin": os.environ["URL"]},
-    )
-    began = time.monotonic()
-    with browser.open(request, timeout=60) as reply:
-        body = reply.read()
-    print(f"{name} took {time.monotonic() - began:.2f} s")
-    return json.loads(body or "null")
-
-
-def import_sheet(sheet):
-    preview = call("gift_import/preview", sheet=sheet)
-    call("gift_import/save", sheet=sheet, seen=preview)
-    return preview
+cora = Browser()
+call, import_sheet = cora.call, cora.import_sheet
 
 
 def check_large_book():
@@ -94,19 +70,8 @@ def check_first_year():
     assert len(call("gifts/sheet", year=2000).splitlines()) == 1 + len(gifts)
 
 
-settings = {"ADMIN_EMAIL": ACCOUNT["email"], "ADMIN_PASSWORD": ACCOUNT["password"]}
-with subprocess.Popen([os.environ["PROGRAM"]], env=os.environ | settings) as server:
-    try:
-        for _ in range(300):
-            try:
-                browser.open(f"{os.environ['URL']}/healthz", timeout=5).close()
-                break
-            except OSError:
-                time.sleep(0.1)
-        call("account/sign_in", **ACCOUNT)
-        check_large_book()
-        for day_count, amount_count in itertools.product([1, 9000], [1, GIFTS]):
-            check_long_history(f"A {day_count} {amount_count}", day_count, amount_count)
-        check_first_year()
-    finally:
-        server.terminate()
+with serve(cora):
+    check_large_book()
+    for day_count, amount_count in itertools.product([1, 9000], [1, GIFTS]):
+        check_long_history(f"A {day_count} {amount_count}", day_count, amount_count)
+    check_first_year()
