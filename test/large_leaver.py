@@ -1,0 +1,70 @@
+#!/usr/bin/env python3
+"""Checks that someone can be shut out, though their donors don't fit in one change of 64 MiB."""
+import re
+import time
+import urllib.error
+
+from built_server import PASSWORD, Browser, serve
+
+cora = Browser()
+
+
+def mailed_codes():
+    with open("server.log") as log:
+        return re.findall(r"/reset#([\w.-]+)", log.read())
+
+
+def invite(name):
+    """Returns their id, and the code in their link."""
+    earlier = len(mailed_codes())
+    cora.call("people/invite", name=name, email=f"{name}@example.com", role="volunteer")
+    for _ in range(300):
+        if len(mailed_codes()) > earlier:
+            break
+        time.sleep(0.1)
+    return cora.call("people/list")[-1]["id"], mailed_codes()[earlier]
+
+
+def join(name, code):
+    browser = Browser()
+    browser.call("reset/set_password", code=code, password=PASSWORD)
+    browser.call("account/sign_in", email=f"{name}@example.com", password=PASSWORD)
+    return browser
+
+
+def donors_of(volunteer_id):
+    return [it["id"] for it in cora.call("donors/list") if it["volunteer_id"] == volunteer_id]
+
+
+def assign(ids, was, now):
+    seen = [{"donor_id": it, "volunteer_id": was} for it in ids]
+    cora.call("donors/assign", seen=seen, volunteer_id=now)
+
+
+def fill(name, volunteer_id):
+    """A volunteer can do this with their own notes in three minutes, but importing is quicker."""
+    for n in range(40):
+        cora.import_sheet(
+            "Donor,Date,Amount,Purpose\n" + f"{name} {n},2026-01-01,5,{'x' * 1000}\n" * 1800
+        )
+        assign([cora.call("donors/list")[-1]["id"]], "", volunteer_id)
+
+
+def status_of(attempt):
+    try:
+        attempt()
+    except urllib.error.HTTPError as refusal:
+        return refusal.code
+    return 200
+
+
+def check_disabling():
+    ann_id, code = invite("ann")
+    ann = join("ann", code)
+    fill("ann", ann_id)
+    cora.call("people/set_disabled", id=ann_id, is_disabled=True)
+    assert status_of(lambda: ann.call("donors/list")) == 401
+
+
+with open("server.log", "w") as log, serve(cora, log):
+    check_disabling()
