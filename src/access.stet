@@ -46,8 +46,16 @@ fn rows_to_read(db: State, user: User) -> List<(Text, Private<Donor>)> {
 
   if is_coordinator(user.role) { return db.donors.all().to_list() }
   rows = db.donors.all_with_key(it => it.volunteer, user.id).to_list()
-  proof same_members_sorted(rows, db.donors.entries().filter(row => row.1.owner == user.id), (a, b) => a.0 < b.0)
-  proof filter_flat_map(db.donors.entries(), row => row.1.owner == user.id, row => card_for(user, row))
+  proof same_members_sorted(
+    rows,
+    db.donors.entries().filter(row => row.1.owner == user.id),
+    (a, b) => a.0 < b.0,
+  )
+  proof filter_flat_map(
+    db.donors.entries(),
+    row => row.1.owner == user.id,
+    row => card_for(user, row),
+  )
   rows
 }
 
