@@ -1,7 +1,7 @@
 import calls { Seen }
 import tasks
 import test_tabs { css }
-import server/scenarios { TestClient, anonymous, checkpoint, wait }
+import server/scenarios { TestClient, anonymous, becomes_true, checkpoint, wait }
 import ./account { mailed_code, signed_in }
 import ./busy_book { busy_book }
 import ./donors { add_donor, Assignment, summary_of }
@@ -197,5 +197,24 @@ test "no late press on a coordinator's row gives back access that they've lost s
     rank = rank_of(cora, "cy")
     wait(20s)
     expect rank_of(cora, "cy") <= rank
+  })
+}
+
+// test/large_leaver.py has the real reasons why that change can fail.
+test "someone is shut out, even if the change that unassigns their donors can't be saved"
+    with scenarios, test_tabs {
+  play(() => {
+    (cora, _, bo) = busy_book()
+    tab = cora.open_tab("/people")
+    tab.click("Change Bo@example.com")
+    tab.click("Disable their account")
+    tab.set_network(:lost_request(1_000), only: "set_disabled")
+    tab.click("Disable")
+    expect becomes_true(1m, () => tab.has_text(css("body"), "Reassign any that they still have."))
+    expect bo.send(Server.donors.list()) fails e and e.kind is :signed_out
+    expect tab.texts(css("li .number")) == ["0 donors", "4 donors", "3 donors"]
+
+    cora.send(Server.people.set_disabled(id_of(cora, "Bo"), false))
+    expect signed_in("Bo").send(Server.donors.list()).is_empty()
   })
 }

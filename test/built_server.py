@@ -24,7 +24,9 @@ class Browser:
         began = time.monotonic()
         with self.opener.open(request, timeout=60) as reply:
             body = reply.read()
-        print(f"{export} took {time.monotonic() - began:.2f} s")
+        took = time.monotonic() - began
+        if took > 0.05:
+            print(f"{export} took {took:.2f} s")
         return json.loads(body or "null")
 
     def import_sheet(self, sheet):
@@ -34,10 +36,10 @@ class Browser:
 
 
 @contextlib.contextmanager
-def serve(coordinator, log=None):
+def serve(coordinator, log=None, **settings):
     """Signs `coordinator` in to a new server, which prints its mail to `log`."""
     email = "cora@example.com"
-    settings = {"ADMIN_EMAIL": email, "ADMIN_PASSWORD": PASSWORD, "SMTP": "log"}
+    settings |= {"ADMIN_EMAIL": email, "ADMIN_PASSWORD": PASSWORD, "SMTP": "log"}
     with subprocess.Popen(
         [os.environ["PROGRAM"]], env=os.environ | settings, stdout=log, stderr=log
     ) as server:

@@ -1,5 +1,5 @@
 #!/usr/bin/env python3
-"""Checks that someone can be shut out, though their donors don't fit in one change of 64 MiB."""
+"""Checks that someone can be shut out, however much they've saved."""
 import re
 import time
 import urllib.error
@@ -58,13 +58,51 @@ def status_of(attempt):
     return 200
 
 
-def check_disabling():
+def disable(person_id):
+    cora.call("people/set_disabled", id=person_id, is_disabled=True)
+
+
+def check_donors_too_large_for_one_change():
     ann_id, code = invite("ann")
     ann = join("ann", code)
     fill("ann", ann_id)
-    cora.call("people/set_disabled", id=ann_id, is_disabled=True)
+    ids = donors_of(ann_id)
+
+    def enable():
+        cora.call("people/set_disabled", id=ann_id, is_disabled=False)
+
+    enable()  # An old screen may do this, and it mustn't cost her any donors.
+    assert donors_of(ann_id) == ids
+    disable(ann_id)
     assert status_of(lambda: ann.call("donors/list")) == 401
+
+    # She can't come back until her donors fit in one change, and then they're taken from her.
+    assert status_of(enable) == 413
+    assign(ids[:20], ann_id, "")
+    enable()
+    assert donors_of("") == ids
+
+
+def check_full_memory():
+    ann_id, code = invite("ann")
+    ann = join("ann", code)
+    cora.import_sheet("Donor,Date,Amount\n" + "".join(f"{n},2026-01-01,5\n" for n in range(1000)))
+    ids = donors_of("")
+    assign(ids, "", ann_id)
+    contact = {"channel": "call", "day": "2026-01-01", "note": "🌻" * 1000}
+
+    def write_notes():
+        for donor_id in ids * 20:
+            ann.call(
+                "contacts/log", donor_id=donor_id, gifts_seen=1, reason="thanks", contact=contact
+            )
+
+    assert status_of(write_notes) == 507
+    disable(ann_id)
+    assert status_of(lambda: ann.call("account/me")) == 401
 
 
 with open("server.log", "w") as log, serve(cora, log):
-    check_disabling()
+    check_donors_too_large_for_one_change()
+with open("server.log", "w") as log, serve(cora, log, DATA="small", STET_MEMORY="48M"):
+    check_full_memory()
