@@ -106,6 +106,15 @@ export mutation set_disabled(
     members.disable(edit tx, id, members.as_staff(staff), database)
     donors.release(edit db, staff, id)
   } else {
+    // They still have their donors if they were only shut out.
+    if tx.members.get(id)?.disabled == true { donors.release(edit db, staff, id) }
     members.enable(edit tx, id, members.as_staff(staff), database)
   }
+}
+
+// For when `set_disabled` fails. That writes each of their donors again, which may be more than the
+// store will take, and a volunteer could see to it that it is.
+export mutation shut_out(staff: Staff, edit _db: State, edit tx: Tx, id: Text) {
+  tx.allow_when_full()
+  members.disable(edit tx, id, members.as_staff(staff), database)
 }

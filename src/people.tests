@@ -54,6 +54,7 @@ test "a volunteer can't invite anyone, give a role or disable an account" with s
       Server.people.invite("cy", "cy@example.com", :volunteer),
       Server.people.set_role(ann_id, :coordinator),
       Server.people.set_disabled(bo_id, true),
+      Server.people.shut_out(bo_id),
     ] {
       expect ann.send(call) fails e and e.kind is :forbidden
     }
@@ -66,6 +67,7 @@ test "a coordinator can disable another, even the first, but not themselves" wit
     ann.send(Server.people.set_disabled(id_of(ann, "admin"), true))
     expect first.send(Server.people.list()) fails e and e.kind is :signed_out
     expect ann.send(Server.people.set_disabled(ann_id, true)) fails e and e.kind is :forbidden
+    expect ann.send(Server.people.shut_out(ann_id)) fails e and e.kind is :forbidden
   })
 }
 
@@ -216,5 +218,22 @@ test "someone is shut out, even if the change that unassigns their donors can't 
 
     cora.send(Server.people.set_disabled(id_of(cora, "Bo"), false))
     expect signed_in("Bo").send(Server.donors.list()).is_empty()
+  })
+}
+
+test "of two coordinators who remove each other at once, one is left" with scenarios {
+  play(() => {
+    ((ann, ann_id), cora) = (invited("ann", :coordinator), signed_in("admin"))
+    (pair, targets) = ([cora, copy ann], [ann_id, id_of(ann, "admin")])
+    way = each(0..3)
+    simulate(only: [], () => {
+      replies = tasks.map_index(2, at => pair[at].post_call(match way {
+        0 => Server.people.set_role(targets[at], :volunteer)
+        1 => Server.people.set_disabled(targets[at], true)
+        else => Server.people.shut_out(targets[at])
+      }))
+
+      expect replies.count(reply => reply.status() < 300) == 1
+    })
   })
 }

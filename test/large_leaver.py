@@ -59,7 +59,11 @@ def status_of(attempt):
 
 
 def disable(person_id):
-    cora.call("people/set_disabled", id=person_id, is_disabled=True)
+    """Makes the calls that the Team screen does."""
+    try:
+        cora.call("people/set_disabled", id=person_id, is_disabled=True)
+    except urllib.error.HTTPError:
+        cora.call("people/shut_out", id=person_id)
 
 
 def check_donors_too_large_for_one_change():

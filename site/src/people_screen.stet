@@ -79,7 +79,14 @@ view PersonMenu(person: Person) {
 
   fn disable() {
     if await is_sure("Disable {person.name}'s account?", "Disable") {
-      await Server.people.set_disabled(person.id, true)
+      _ = await Server.people.set_disabled(person.id, true) catch _ {
+        await Server.people.shut_out(person.id)
+        toasts.show(
+          "{person.name} is disabled, but unassigning their donors failed. Reassign any that they still have.",
+          kind: :warning,
+          duration: 1m,
+        )
+      }
     }
   }
 
