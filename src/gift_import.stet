@@ -57,11 +57,12 @@ fn record_all(
 ) {
   proved require has_every_name(ids, db)
   claim if succeeds { db.only_adds_gifts(old db, user.id, today) }
-  claim if succeeds { db.has_no_new_twins(old db) }
+  claim if succeeds { db.keeps_volunteers(old db) and db.has_no_new_twins(old db) }
 
   for theirs in by_donor(rows) {
-    // Both claims hold of the donors so far, since a name joins `ids` as soon as it's in the book.
+    // The claims hold of the donors so far, since a name joins `ids` as soon as it's in the book.
     invariant db.only_adds_gifts(old db, user.id, today)
+    invariant db.keeps_volunteers(old db)
     invariant has_every_name(ids, db)
     invariant db.has_no_new_twins(old db)
 
@@ -90,7 +91,10 @@ fn by_donor(rows: [SheetRow]) -> List<List<SheetRow>> {
 // This adds the donor too, if they're new, with the details in their first row.
 fn record(edit db: State, user: User, id: Str, rows: [SheetRow], today: Date) {
   require not rows.is_empty()
-  claim if succeeds { db.only_adds_gifts(old db, user.id, today) }
+  claim if succeeds {
+    db.only_adds_gifts(old db, user.id, today) and db.keeps_volunteers(old db)
+  }
+
   claim if succeeds {
     db.saved_donor(id)?.details.name == ((old db).saved_donor(id)?.details.name else rows[0].donor)
   }
@@ -211,4 +215,23 @@ fn Pairing.account_for(edit self, amount: Amount, edit tried: Set<Int>) -> Bool 
   }
 
   false
+}
+
+// Nothing calls this. It proves that an import only adds gifts, and donors who have no volunteer,
+// so nobody loses their wishes or their volunteer by one.
+pub fn changes_nothing_else(
+  user: User,
+  edit db: State,
+  edit tx: Tx,
+  sheet: Text,
+  seen: Seen<Preview>,
+) {
+  spec book = old db
+  claim if succeeds {
+    db.only_adds_gifts(book, user.id, book.settings.today(old tx.now))
+  }
+
+  claim if succeeds { db.keeps_volunteers(book) }
+
+  save(user, edit db, edit tx, sheet, seen)
 }

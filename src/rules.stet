@@ -124,7 +124,7 @@ pub spec fn Change.only_adds_gifts(self, user_id: Text, today: Date) -> Bool {
   claim if result { @is_signed_by(user_id) and @adds_nothing_after(today) }
 
   (was, now) = (history_of(@before), history_of(@after))
-  (@before is none or @after is not none)
+  (@before is none or identical(@after?.details, @before?.details))
     and was.size <= now.size
     and (every at in 0..was.size { identical(now[at], was[at]) })
     and every at in was.size..now.size {

@@ -229,7 +229,14 @@ spec fn State.change_since(self, earlier: State, id: Text) -> Change {
   Change { before: earlier.saved_donor(id), after: @saved_donor(id) }
 }
 
-// Says that the only differences are new donors, and new gifts that this user has recorded.
+// Says that each donor has the volunteer that they had, and that a new one has none.
+pub spec fn State.keeps_volunteers(self, earlier: State) -> Bool {
+  every id: Text {
+    (@donors.row(id)?.owner else nobody) == (earlier.donors.row(id)?.owner else nobody)
+  }
+}
+
+// Says that donors may have been added, and differ only by new gifts that this user has recorded.
 pub spec fn State.only_adds_gifts(self, earlier: State, user_id: Text, today: Date) -> Bool {
   every id: Text { @change_since(earlier, id).only_adds_gifts(user_id, today) }
 }
