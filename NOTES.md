@@ -1,7 +1,18 @@
 # Notes
 
 ## Open questions
-None.
+The spec is silent on these. Each says what the book does today, and then the alternative. Please settle the first three before a release, since they let a donor be asked when they wouldn't expect it.
+
+1. **Should a no start a quiet time?** The 90 days count from the request, so a donor who declines on day 91 is ready to ask that same day. They could count from the answer.
+2. **May a volunteer undo what holds a request back?** They can strike out their own request, even after a no, and ask again at once. They can also clear "never ask", which leaves no trace. Both could be left to coordinators.
+3. **Are names that differ only by an invisible character the same?** "Ruth" with a pasted zero-width space, soft hyphen or direction mark is a second donor, so one Ruth can be asked while the other is owed thanks. Ignoring those would make twins in a book that has such a pair.
+4. **Should an import remember earlier names and amounts?** After a donor is renamed or removed, an old sheet adds them again with their gifts, and the preview lists them as new. A gift that was corrected twice doesn't match its middle amount. The book could keep both.
+5. **Should a coordinator's invitations end when they're disabled or demoted?** Their links still work for the week, even to join as a coordinator, until someone withdraws them on the Team screen.
+6. **Should there be a limit on what one person logs?** There's none, so a volunteer with a script can fill the server's memory. Most saves are then refused, and sign-ins may be, until it's given more. A daily quota would slow that.
+7. **May two people on the team have one name?** A volunteer can take a coordinator's, and their entries then show it. Names could be unique, or set only by coordinators.
+8. **Which gift should a thank-you's form name?** It names the one with the latest date, even if it's an older one, recorded late, that's owed the thanks. It could list all that are owed.
+9. **Should an answer name its request exactly?** It goes by the day, so an old form can close a second request of that day. That takes a struck-out request, or 0 days between requests.
+10. **Should donors whom an older release imported get new ids?** A volunteer who has two from one sheet can subtract their ids, and count the donors between them. New ids would break saved links.
 
 ## Rules that always hold
 Who may see and do what:
@@ -39,14 +50,16 @@ What the book keeps:
 - An older book may have twins, whose names differ only in their spacing. Both keep their histories, and can be used and edited. A twin's name can be retyped, so long as it isn't spaced as the other's is.
 - A sheet with a row that matches both twins is refused whole, with the row's line and advice to rename one of them, even if that gift is in the book already.
 - A donor can be removed only once every entry in their history is struck out.
-- A request stays open until an answer is logged, or a gift that's dated on or after it is recorded.
+- A request stays open until an answer is logged, or a gift that's dated on or after it is recorded. The answer can be logged even while thanks or an update are owed.
 - More thanks or more updates never put the welcome day back. While either is owed, the day shown supposes that they're given today.
-- A thank-you or an update that's out of turn is kept in the history, but doesn't count. An update has to say what the gift did.
+- A thank-you or an update that's out of turn is kept in the history, but doesn't count, and its author is told so. One for a donor with no gift yet is out of turn. An update has to say what the gift did.
 - A gift that's recorded meanwhile also stops a thank-you or an update from an old screen, once, so that its author can check.
 - No entry is dated before 1900.
 - A volunteer can strike out only what they logged, and never a gift. A coordinator can strike out anything. Nothing is brought back, but it can be logged again.
 - A coordinator can correct a gift's amount or purpose in place, and its thanks stand. The first amount stays on view. To change its date, they strike it out and record it again.
 - Disabling an account or withdrawing an invitation unassigns that person's donors. Enabling the account doesn't give them back.
+- If the server can't save that unassigning, the account is still disabled, and the coordinator is told to reassign the donors.
+- A new link goes only to someone who is still invited, and doesn't change their role.
 - An import saves all of its sheet or none of it. It matches donors by name, and adds the rest unassigned. It skips a row whose donor, day and amount are in the book already, even as a gift that has since been struck out or corrected. An imported gift is owed thanks like any other.
 - A request and its answer are dated the day that they're logged. The app sends donors nothing.
 - A donor's volunteer or a coordinator records their wishes: never to be asked, or not before a day. They're still owed thanks and updates.

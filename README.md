@@ -24,20 +24,21 @@ Open http://127.0.0.1:8081 and sign in with those, as the first coordinator. The
 - **The next step** is to thank, to update, to await an answer or to ask exactly when NOTES.md says so. A donor's last request is open exactly until an answer, or a gift that isn't dated before it, is logged after it.
 - **The welcome day** is the earliest that the quiet times and the donor's wishes allow. More thanks or updates never put it back.
 - **A proper call is accepted.** That's proved of recording or correcting a gift, logging a thank-you, an update or an answer, opening a request and striking out an entry. Each is saved as it was sent, and changes nothing else. That the other mutations accept a proper call is only tested.
+- **An import only adds** gifts, and donors who have no volunteer. Every other donor keeps their details, wishes and volunteer. That it adds each gift that the book lacks is only tested.
 - **An old screen is stopped.** A request, a thank-you or an update is refused if the screen knew of a different number of gifts than the book has, and a donor's number never falls. That the page sends the number that it showed is only tested.
 - **A year's giving** counts each gift of that year once, unless it's struck out. The overview has the right year, and puts each donor's giving in the part for what they're owed, both overall and in their volunteer's share. Its list of who is owed is proved too, and so is the ledger's total. The names in the overview, the ledger's rows and the downloaded sheet are only tested.
-- **A volunteer learns nothing of other people's donors from a reply,** even by a count, an order or a refusal. Each call that they can make on the book gets the same reply, whatever other donors it has. That covers the exports in src/privacy.stet, and a later one is only tested until it's added there. Any query can look inside a saved donor only through one function, which lets in just their volunteer and coordinators.
+- **A volunteer learns nothing of other people's donors from a reply,** even by a count, an order or a refusal. Each call that they can make on the book gets the same reply, whatever other donors it has. That covers the exports in src/privacy.stet, and a script fails if a later one that they can call is missing there. Any query can look inside a saved donor only through one function, which lets in just their volunteer and coordinators.
 
 ### Where the proofs stop
-- They trust Stet's store and sign-in, including that only a coordinator can call an export that takes `Staff`. They say nothing of a call that panics.
+- They trust Stet's store and sign-in, including that only a coordinator can call an export that takes `Staff`. They say nothing of a call that panics, or that the server refuses for lack of room or time.
 - The rules are about changes, and don't look again at what an older release saved.
 - They take today's date from the same function as the code does. That it's right in the charity's time zone is only tested.
-- The privacy proof leaves out how long a reply takes, and that an open page hears when something has been saved. It also takes the ids of a volunteer's own donors as given. An id shows when its donor was added, and it's only tested that it doesn't count other donors. Two that an older release imported together still show how many were added between them.
+- The privacy proof leaves out how long a reply takes. It's only tested that a volunteer's calls do no more work in a larger book, and a call can still be held up by someone else's. It trusts Stet to send an open page only the results that have changed. It also takes the ids of a volunteer's own donors as given. An id shows when its donor was added, and it's only tested that it doesn't count other donors. Two that an older release imported together still show how many were added between them.
 
 ## What's only checked or tested
 That only a coordinator sets another user's name is checked as each change is saved, and isn't proved.
 
-Everything else is only tested, including the whole page, signing in, invitations, unassigning a leaver's donors, reading a spreadsheet, which donor a row's gift goes to, and that a sheet adds nothing the second time. `stet test --scripts` reads each screen back against answers that were worked out by hand. It also tries old screens, people acting at once, lost replies, crashes, strangers who call the server directly, changes that break the checked rules, and a book of 50,000 gifts. It checks generated spellings of names against a model, and measures the donor table in Chromium, which the tests therefore need.
+Everything else is only tested, including the whole page, signing in, invitations, unassigning a leaver's donors, reading a spreadsheet, which donor a row's gift goes to, and that a sheet adds nothing the second time. `stet test --scripts` reads each screen back against answers that were worked out by hand. It also tries old screens, people acting at once, lost replies, crashes, strangers who call the server directly, changes that break the checked rules, a book of 50,000 gifts, donors with 100,000 each, and shutting out someone whose notes have filled the server. It checks generated spellings of names against a model, and measures the donor table in Chromium, which the tests therefore need.
 
 ## Reading the code
 - Start with src/history.stet, src/follow_up.stet and src/standing.stet, which go from a donor's entries to their next step.
