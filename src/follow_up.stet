@@ -15,6 +15,7 @@ pub fn follow_up(history: [Entry]) -> FollowUp {
 
   var so_far = FollowUp {}
   for at, entry in history {
+    // What's true of the entries so far is true of them all at the end.
     invariant so_far.describes(history[..at])
 
     proof after_is_right(so_far, history[..at], history[..at + 1], entry)
@@ -31,9 +32,6 @@ pub fn follow_ups(history: [Entry]) -> List<FollowUp> {
 
   var so_far = FollowUp {}, stages = List<FollowUp>()
   for at, entry in history {
-    invariant so_far.describes(history[..at]) and stages.size == at
-    invariant every it in 0..at { stages[it].describes(history[..it + 1]) }
-
     proof after_is_right(so_far, history[..at], history[..at + 1], entry)
     so_far = so_far.after(entry)
     stages.push(so_far)

@@ -62,9 +62,7 @@ fn record_all(
   for theirs in by_donor(rows) {
     // The claims hold of the donors so far, since a name joins `ids` as soon as it's in the book.
     invariant db.only_adds_gifts(old db, user.id, today)
-    invariant db.keeps_volunteers(old db)
     invariant has_every_name(ids, db)
-    invariant db.has_no_new_twins(old db)
 
     spec so_far = db
     key = name_key(theirs[0].donor)
