@@ -89,7 +89,9 @@ spec fn is_welcome_on(day: Date, donor: Donor, pacing: Pacing, today: Date) -> B
     and (wishes.not_before else day) <= day
     and days_between(told, day) >= pacing.after_update
     and every entry in donor.history {
-      if entry.counts_as(:request) { days_between(entry.day, day) >= pacing.between_requests }
+      if entry.struck_by is none and entry.event is :request(_) | :answer(:declined) {
+        days_between(entry.day, day) >= pacing.between_requests
+      }
     }
 }
 
@@ -159,6 +161,19 @@ pub proof fn nobody_is_pestered(donor: Donor, pacing: Pacing, today: Date) {
 
   claim every entry in donor.history {
     if entry.counts_as(:gift) { days_between(entry.day, today) >= pacing.after_update }
+  }
+}
+
+// A no that stands is respected, whatever else the history has, and even if its request is struck
+// out. So nothing that's logged later can shorten the wait.
+pub proof fn a_no_buys_peace(donor: Donor, pacing: Pacing, today: Date, no: Entry) {
+  require donor.history.has(no) and no.event == :answer(:declined) and no.struck_by is none
+  claim if days_between(no.day, today) < pacing.between_requests {
+    next_step(donor, pacing, today) is not :ask
+  }
+
+  claim if welcome_day(donor, pacing, today) is some(shown) {
+    days_between(no.day, shown) >= pacing.between_requests
   }
 }
 
