@@ -3,7 +3,6 @@
 ## Open questions
 The spec is silent on these. Each says what the book does today, and then the alternative. Please settle the first three before a release, since they let a donor be asked when they wouldn't expect it.
 
-1. **Should a no start a quiet time?** The 90 days count from the request, so a donor who declines on day 91 is ready to ask that same day. They could count from the answer.
 2. **May a volunteer undo what holds a request back?** They can strike out their own request, even after a no, and ask again at once. They can also clear "never ask", which leaves no trace. Both could be left to coordinators.
 3. **Are names that differ only by an invisible character the same?** "Ruth" with a pasted zero-width space, soft hyphen or direction mark is a second donor, so one Ruth can be asked while the other is owed thanks. Ignoring those would make twins in a book that has such a pair.
 4. **Should an import remember earlier names and amounts?** After a donor is renamed or removed, an old sheet adds them again with their gifts, and the preview lists them as new. A gift that was corrected twice doesn't match its middle amount. The book could keep both.
@@ -28,6 +27,7 @@ When a donor may be asked:
 - Nobody is asked until a thank-you, and then an update, have both followed their latest gift. One entry follows another if it was logged later and isn't dated earlier.
 - A gift that was recorded after a screen was drawn blocks a request from that screen.
 - Nobody is asked before their welcome day, while an earlier request is open, or if they've said not to ask.
+- Nobody is asked in the quiet time after their no.
 
 What the book keeps:
 
@@ -38,7 +38,8 @@ What the book keeps:
 - Importing a sheet again, with only the case or the runs of white space in its names changed, adds nothing.
 
 ## Other rules
-- Another request is welcome 14 days after the update, and 90 days after the last request. A coordinator can change both, down to 0. The day is enforced, and isn't just advice.
+- Another request is welcome 14 days after the update, and 90 days after each request and each no. A coordinator can change both numbers, down to 0. The day is enforced, and isn't just advice.
+- A no counts until it's struck out, even if an older release logged it. Neither a later gift nor striking out its request shortens the wait. "No reply" starts nothing.
 - A gift that's recorded late needs its own thanks, even if it's dated long ago. A thank-you that was logged before a gift was in the book can't have been for it.
 - Each gift starts the steps again, so someone who gives every month is seldom ready to be asked.
 - Someone who has never given can't be asked. The book is for asking again.

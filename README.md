@@ -15,7 +15,7 @@ Open http://127.0.0.1:8081 and sign in with those, as the first coordinator. The
 `stet prove` shows that no mutation, including one that's added later, can break these. All but the last are also checked as each change is saved.
 
 - A request opens only after a thank-you and then an update have followed every gift, and only the donor's own volunteer opens it.
-- Nobody is asked against their recorded wishes, while their last request is open, or in the quiet time after their update or an earlier request.
+- Nobody is asked against their recorded wishes, while their last request is open, or in the quiet time after their update, an earlier request or their no.
 - Only a coordinator records or changes a gift, changes the settings, or adds, renames, assigns or removes a donor. A volunteer changes only their own donors, and strikes out only what they logged.
 - While a donor is in the book, none of their entries is removed, moved or redated, and a corrected gift keeps its first amount. Each entry is signed by whoever logged it, and isn't dated in the future.
 - No donor is given a name that another has. Twins in an older book keep theirs. Which spellings count as one name is only tested, and so is that a free name is accepted.

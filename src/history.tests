@@ -8,7 +8,7 @@ pub fn gift(day: Str, amount: Amount = 50) -> Entry { on(day, :gift(amount)) }
 pub fn thanks(day: Str) -> Entry { on(day, :thanks(:call)) }
 pub fn update(day: Str) -> Entry { on(day, :update(:letter)) }
 pub fn request(day: Str) -> Entry { on(day, :request(none)) }
-pub fn answer(day: Str) -> Entry { on(day, :answer(:declined)) }
+pub fn answer(day: Str, outcome: Outcome = :no_reply) -> Entry { on(day, :answer(outcome)) }
 pub fn struck(entry: Entry) -> Entry { Entry { ..entry, struck_by: "ann" } }
 
 test "the latest day goes by the date, and leaves out what's struck out" {

@@ -2,7 +2,7 @@
 import time { Date, days_between }
 import ./donor { Donor }
 import ./follow_up { follow_up, FollowUp, has_given, update_still_counts, was_thanked, was_updated }
-import ./history { Entry, latest_day }
+import ./history { Entry }
 
 pub type Days = Int where 0 <= it <= 3_650, "Enter a number of days from 0 to 3,650."
 
@@ -48,11 +48,16 @@ pub fn welcome_day(donor: Donor, pacing: Pacing, today: Date) -> Date? {
   if wishes.never_ask or progress.gave is none { return none }
 
   var day = try (progress.updated else today).plus_days(pacing.after_update)
-  if latest_day(donor.history, :request) is some(asked) {
-    day = max(day, try asked.plus_days(pacing.between_requests))
+  if donor.history.filter(starts_quiet_time).map(entry => entry.day).max() is some(start) {
+    day = max(day, try start.plus_days(pacing.between_requests))
   }
 
   max(day, wishes.not_before else day)
+}
+
+// The days between requests count from each request, and from each no.
+fn starts_quiet_time(entry: Entry) -> Bool {
+  entry.counts_as(:request) or (entry.counts_as(:answer) and entry.event is :answer(:declined))
 }
 
 // A request stays open until it's answered. A gift is an answer, unless it came before the request

@@ -24,6 +24,22 @@ test "a request stays open until it's answered, and the next one waits 90 days" 
   expect standing(asked + [answer("2027-02-10")], "2027-05-02") == (:ask, "2027-05-02")
 }
 
+test "a no starts the 90 days again, until it's struck out itself" {
+  (asked, no) = (request("2027-03-01"), answer("2027-05-31", :declined))
+  given_since: List<Entry> = [gift("2027-06-01"), thanks("2027-06-02"), update("2027-06-03")]
+  for history in [
+    cared_for + [asked, no],
+    cared_for + [struck(asked), no],
+    cared_for + [asked, no] + given_since,
+    cared_for + [asked, no, request("2027-03-02"), answer("2027-03-03", :declined)],
+  ] {
+    expect standing(history, "2027-08-28") == (:wait, "2027-08-29")
+    expect standing(history, "2027-08-29") == (:ask, "2027-08-29")
+  }
+
+  expect standing(cared_for + [struck(asked), struck(no)], "2027-05-31") == (:ask, "2027-01-24")
+}
+
 test "a gift answers a request, unless it was made before it" {
   asked = cared_for + [request("2027-02-01")]
   expect open_request(asked + [gift("2027-02-01")]) is none

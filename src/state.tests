@@ -87,6 +87,12 @@ test "no request opens while one is open, or too soon after it" {
   expect may_add("ann", [request(today)], to: long_ago + [request("2026-12-01"), answer(today)])
 }
 
+test "no request opens too soon after a no" {
+  asked = long_ago + [request("2026-02-01")]
+  expect not may_add("ann", [request(today)], to: asked + [answer("2026-12-02", :declined)])
+  expect may_add("ann", [request(today)], to: asked + [answer("2026-12-01", :declined)])
+}
+
 test "a request can't be doubled, backdated or saved along with another change" {
   expect not may_add("ann", [request(today), request(today)])
   expect not may_add("ann", [request("2027-02-28")])

@@ -48,7 +48,7 @@ view SettingsScreen() at "/settings" in Shell {
         />
         <Field
           label="Days between requests"
-          hint="They count from the day that one was opened."
+          hint="They count from each request, and from each no."
           inputmode="numeric"
           value={edit @draft.pacing.between_requests}
           required
