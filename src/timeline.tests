@@ -8,7 +8,7 @@ import ./requests { ready_to_ask }
 
 with scenarios
 
-fn line_of(client: TestClient, id: Str, position: Int) -> Line {
+pub fn line_of(client: TestClient, id: Str, position: Int) -> Line {
   lines = client.send(Server.timeline.profile(id)).lines
   lines.first_where(line => line.position == position) else panic("there's no such entry")
 }

@@ -17,7 +17,7 @@ fn wait_until(day: Str) -> (TestClient, TestClient) {
 }
 
 // This is `ready_to_ask`, once Ruth has been asked on March 1, and her answer is logged on May 31.
-fn answered_late(outcome: Outcome) -> (TestClient, TestClient, Text) {
+pub fn answered_late(outcome: Outcome) -> (TestClient, TestClient, Text) {
   (_, asker, ruth) = ready_to_ask()
   ask(asker, ruth)
   (cora, ann) = wait_until("2027-05-31")
