@@ -12,6 +12,19 @@ pub type About = Text where it.char_count() <= 1_000, "Keep this to 1,000 charac
 // What a donor has said about being asked for money.
 pub data Wishes { never_ask: Bool = false, not_before: Date? = none }
 
+// Returns whether these hold a request back for as long as the `earlier` ones would have.
+pub fn Wishes.keep(self, earlier: Wishes, today: Date) -> Bool {
+  claim if result {
+    every day: Date { if day >= today and earlier.forbid(day) { @forbid(day) } }
+  }
+
+  if earlier.never_ask and not @never_ask { return false }
+  earliest = earlier.not_before else return true
+  earliest <= today or (@not_before is some(day) and earliest <= day)
+}
+
+spec fn Wishes.forbid(self, day: Date) -> Bool { @never_ask or day < (@not_before else day) }
+
 pub data Details {
   name: DonorName,
   phone: ContactLine = "",

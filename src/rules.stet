@@ -4,7 +4,7 @@ import time { Date }
 import ./donor { Donor }
 import ./follow_up { has_given, was_updated }
 import ./history { Amount, Entry, gifts_recorded }
-import ./standing { may_be_asked, next_step, Pacing }
+import ./standing { may_be_asked, next_step, open_position, Pacing }
 
 // One donor, before and after a change. They're none before they're added, and once they're
 // removed.
@@ -65,6 +65,25 @@ pub fn Change.leaves_gifts_alone(self) -> Bool {
 
 pub fn Change.leaves_others_entries_alone(self, user_id: Str) -> Bool {
   @all_kept((was, now) => was.author_id == user_id or now == was)
+}
+
+pub fn Change.leaves_answers_alone(self) -> Bool {
+  @all_kept((was, now) => was.event.kind() is not :answer or now == was)
+}
+
+// The one request that may change is the one that's open, if it's from today.
+pub fn Change.leaves_past_requests_alone(self, today: Date) -> Bool {
+  (was, now) = (history_of(@before), history_of(@after))
+  every at in 0..min(was.size, now.size) {
+    was[at].event.kind() is not :request
+      or now[at] == was[at]
+      or (was[at].day == today and open_position(was) == at)
+  }
+}
+
+pub fn Change.keeps_wishes(self, today: Date) -> Bool {
+  (some(was), some(now)) = (@before, @after) else return true
+  now.details.wishes.keep(was.details.wishes, today)
 }
 
 // A donor can only be removed once all of their entries are struck out.

@@ -60,12 +60,21 @@ fn starts_quiet_time(entry: Entry) -> Bool {
   entry.counts_as(:request) or (entry.counts_as(:answer) and entry.event is :answer(:declined))
 }
 
-// A request stays open until it's answered. A gift is an answer, unless it came before the request
-// and was only recorded after.
 pub fn open_request(history: [Entry]) -> Entry? {
   claim (result is not none) == has_open_request(history)
   claim every it in 0..history.size {
     if is_open_request(history, it) { result == history[it] }
+  }
+
+  history[try open_position(history)]
+}
+
+// A request stays open until it's answered. A gift is an answer, unless it came before the request
+// and was only recorded after.
+pub fn open_position(history: [Entry]) -> Int? {
+  claim if result is some(it) { is_open_request(history, it) }
+  claim every it in 0..history.size {
+    if is_open_request(history, it) { result == it }
   }
 
   at = try history.find_last_where(entry => entry.counts_as(:request))
@@ -74,7 +83,7 @@ pub fn open_request(history: [Entry]) -> Entry? {
     entry.counts_as(:answer) or (entry.counts_as(:gift) and request.day <= entry.day)
   })
 
-  if is_answered { none } else { request }
+  if is_answered { none } else { at }
 }
 
 // ## The rules in NOTES.md, which the code above is proved to follow

@@ -94,6 +94,16 @@ pub State is saved_state.Stored {
     )
     proved require kept_own_entries
 
+    kept_holds = tx.keeps_rule(
+      "only a coordinator takes back an answer, a past request or a wish that's in force",
+      by_coordinator or all_donors(before, after, (_, change) => {
+        change.leaves_answers_alone()
+          and change.leaves_past_requests_alone(today)
+          and change.keeps_wishes(today)
+      }),
+    )
+    proved require kept_holds
+
     kept_asker = tx.keeps_rule(
       "only the donor's own volunteer opens a request",
       all_donors(before, after, (volunteer_id, change) => {

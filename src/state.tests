@@ -1,6 +1,6 @@
 // These tests break each rule in `State.rules` on purpose. The mutations never do, so nothing else
 // would notice if a rule were weakened or removed.
-import ./donor { Details }
+import ./donor { Details, Wishes }
 import ./history { Amount, answer, date, Entry, gift, request, struck, thanks, update }
 
 const cared_for: List<Entry> = [gift("2027-01-05"), thanks("2027-01-06"), update("2027-01-10")]
@@ -12,12 +12,16 @@ fn ruth(history: List<Entry>) -> Donor { Donor { details: Details { name: "Ruth"
 // Returns whether the rules let `user_id` make this edit. Cora is the coordinator, and the book has
 // one donor, Ruth, who is assigned to Ann.
 fn is_allowed(user_id: Str, history: List<Entry> = cared_for, make_edit: fn(edit State)) -> Bool {
-  role: Role = if user_id == "cora" { :coordinator } else { :volunteer }
   var before = State {}
   before.donors.insert("ruth", Private("ann", ruth(history)))
   var after = copy before
-  var tx = saved_state.fake_tx(user_id, date(today).start_of_day(), role.rank())
   make_edit(edit after)
+  passes_rules(user_id, before, after)
+}
+
+fn passes_rules(user_id: Str, before: State, after: State) -> Bool {
+  role: Role = if user_id == "cora" { :coordinator } else { :volunteer }
+  var tx = saved_state.fake_tx(user_id, date(today).start_of_day(), role.rank())
   saved_state.run_rules(before, after, edit tx)
   tx.broken_rule is none
 }
@@ -66,7 +70,54 @@ test "a volunteer strikes out only what they logged, and a coordinator anything"
   (user_id, author_id) = (each("ann", "cora"), each("ann", "bo", "cora"))
   entry = Entry { ..each(thanks(today), update(today), request(today), answer(today)), author_id }
   expect may_rewrite(user_id, [entry], [Entry { ..entry, struck_by: user_id }])
-    == (user_id == "cora" or author_id == "ann")
+    == (user_id == "cora" or (author_id == "ann" and entry.event is not :answer(_)))
+}
+
+fn may_strike(user_id: Str, history: List<Entry>, at: Int) -> Bool {
+  var changed = copy history
+  changed[at].struck_by = user_id
+  may_rewrite(user_id, history, changed)
+}
+
+test "only a coordinator strikes out a request that's closed, or from an earlier day" {
+  asked = request(today)
+  for past in [
+    [request("2027-02-28")].list(),
+    [asked, answer(today, each(:declined, :no_reply))],
+    [asked, gift(today)],
+    [asked, answer(today), asked],
+  ] {
+    expect may_strike("cora", past, 0) and not may_strike("ann", past, 0)
+  }
+
+  expect may_strike("ann", [asked, answer(today), asked], 2)
+  expect may_strike("ann", [asked, gift("2027-02-28")], 0)
+}
+
+fn may_change_wishes(user_id: Str, was: Wishes, now: Wishes) -> Bool {
+  var before = State {}
+  before.donors.insert("ruth", wishing(was))
+  var after = copy before
+  after.donors.put("ruth", wishing(now))
+  passes_rules(user_id, before, after)
+}
+
+fn wishing(wishes: Wishes) -> Private<Donor> {
+  Private("ann", Donor { details: Details { name: "Ruth", wishes } })
+}
+
+test "only a coordinator takes back a wish that's in force" {
+  (no_wish, never_ask) = (Wishes {}, Wishes { never_ask: true })
+  (soon, later) =
+    (Wishes { not_before: date("2027-03-02") }, Wishes { not_before: date("2027-03-03") })
+  for (weaker, stronger) in [(no_wish, never_ask), (no_wish, soon), (soon, later)] {
+    expect may_change_wishes("ann", weaker, stronger)
+    expect may_change_wishes("cora", stronger, weaker)
+    expect not may_change_wishes("ann", stronger, weaker)
+  }
+
+  expect not may_change_wishes("ann", soon, never_ask)
+  expect may_change_wishes("ann", Wishes { not_before: date(today) }, no_wish)
 }
 
 test "only the donor's own volunteer opens a request" {
