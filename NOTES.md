@@ -3,7 +3,6 @@
 ## Open questions
 The spec is silent on these. Each says what the book does today, and then the alternative. Please settle the first three before a release, since they let a donor be asked when they wouldn't expect it.
 
-2. **May a volunteer undo what holds a request back?** They can strike out their own request, even after a no, and ask again at once. They can also clear "never ask", which leaves no trace. Both could be left to coordinators.
 3. **Are names that differ only by an invisible character the same?** "Ruth" with a pasted zero-width space, soft hyphen or direction mark is a second donor, so one Ruth can be asked while the other is owed thanks. Ignoring those would make twins in a book that has such a pair.
 4. **Should an import remember earlier names and amounts?** After a donor is renamed or removed, an old sheet adds them again with their gifts, and the preview lists them as new. A gift that was corrected twice doesn't match its middle amount. The book could keep both.
 5. **Should a coordinator's invitations end when they're disabled or demoted?** Their links still work for the week, even to join as a coordinator, until someone withdraws them on the Team screen.
@@ -21,6 +20,7 @@ Who may see and do what:
 - Only a coordinator adds, renames, removes or assigns a donor, records or corrects a gift, sees the charity's totals, or changes the settings.
 - A donor's volunteer or a coordinator logs a thank-you, an update or an answer.
 - Only the donor's own volunteer opens a request.
+- Only a coordinator can take back an answer, a request from an earlier day, or a wish that's still in force.
 
 When a donor may be asked:
 
@@ -56,7 +56,7 @@ What the book keeps:
 - A thank-you or an update that's out of turn is kept in the history, but doesn't count, and its author is told so. One for a donor with no gift yet is out of turn. An update has to say what the gift did.
 - A gift that's recorded meanwhile also stops a thank-you or an update from an old screen, once, so that its author can check.
 - No entry is dated before 1900.
-- A volunteer can strike out only what they logged, and never a gift. A coordinator can strike out anything. Nothing is brought back, but it can be logged again.
+- A volunteer can strike out their own thank-yous and updates, and their own request while it's open, on the day that they opened it. A coordinator can strike out anything. Nothing is brought back, but it can be logged again.
 - A coordinator can correct a gift's amount or purpose in place, and its thanks stand. The first amount stays on view. To change its date, they strike it out and record it again.
 - Disabling an account or withdrawing an invitation unassigns that person's donors. Enabling the account doesn't give them back.
 - If the server can't save that unassigning, the account is still disabled, and the coordinator is told to reassign the donors.
@@ -64,5 +64,7 @@ What the book keeps:
 - An import saves all of its sheet or none of it. It matches donors by name, and adds the rest unassigned. It skips a row whose donor, day and amount are in the book already, even as a gift that has since been struck out or corrected. An imported gift is owed thanks like any other.
 - A request and its answer are dated the day that they're logged. The app sends donors nothing.
 - A donor's volunteer or a coordinator records their wishes: never to be asked, or not before a day. They're still owed thanks and updates.
+- A volunteer can set "never ask", and set or postpone the day. Only a coordinator clears "never ask", or clears or brings forward a day that's after today, even while "never ask" is set.
+- A volunteer who is refused a strike or a change of wishes is told to ask a coordinator, and nothing of it is saved. The page offers only the strikes that would be accepted, and catches up within a minute of midnight.
 - The book has one currency, and changing it converts nothing.
 - In a window 1024 px wide or more, the donor table shows every column without scrolling sideways.

@@ -17,13 +17,14 @@ Open http://127.0.0.1:8081 and sign in with those, as the first coordinator. The
 - A request opens only after a thank-you and then an update have followed every gift, and only the donor's own volunteer opens it.
 - Nobody is asked against their recorded wishes, while their last request is open, or in the quiet time after their update, an earlier request or their no.
 - Only a coordinator records or changes a gift, changes the settings, or adds, renames, assigns or removes a donor. A volunteer changes only their own donors, and strikes out only what they logged.
+- Only a coordinator strikes out an answer, or a request that's closed or from an earlier day. Only a coordinator clears "never ask", or clears or brings forward a day that's still to come.
 - While a donor is in the book, none of their entries is removed, moved or redated, and a corrected gift keeps its first amount. Each entry is signed by whoever logged it, and isn't dated in the future.
 - No donor is given a name that another has. Twins in an older book keep theirs. Which spellings count as one name is only tested, and so is that a free name is accepted.
 
 ### For today's code
 - **The next step** is to thank, to update, to await an answer or to ask exactly when NOTES.md says so. A donor's last request is open exactly until an answer, or a gift that isn't dated before it, is logged after it.
 - **The welcome day** is the earliest that the quiet times and the donor's wishes allow. More thanks or updates never put it back.
-- **A proper call is accepted.** That's proved of recording or correcting a gift, logging a thank-you, an update or an answer, opening a request and striking out an entry. Each is saved as it was sent, and changes nothing else. That the other mutations accept a proper call is only tested.
+- **A proper call is accepted.** That's proved of recording or correcting a gift, logging a thank-you, an update or an answer, opening a request and striking out an entry. Each is saved as it was sent, and changes nothing else. Any wishes that the user may record are saved too. That the other mutations accept a proper call is only tested.
 - **An import only adds** gifts, and donors who have no volunteer. Every other donor keeps their details, wishes and volunteer. That it adds each gift that the book lacks is only tested.
 - **An old screen is stopped.** A request, a thank-you or an update is refused if the screen knew of a different number of gifts than the book has, and a donor's number never falls. That the page sends the number that it showed is only tested.
 - **A year's giving** counts each gift of that year once, unless it's struck out. The overview has the right year, and puts each donor's giving in the part for what they're owed, both overall and in their volunteer's share. Its list of who is owed is proved too, and so is the ledger's total. The names in the overview, the ledger's rows and the downloaded sheet are only tested.

@@ -1,9 +1,10 @@
 // Who may see and do what. Queries and mutations get their donors from these functions, and don't
 // test the user themselves.
 import calls
+import time { Date }
 import server/backend { User }
 import server/private_rows { Private }
-import ./donor { Donor }
+import ./donor { Donor, Wishes }
 import ./history { Entry }
 import ./roles { is_coordinator }
 import ./state { nobody, State }
@@ -109,8 +110,20 @@ pub fn check_may_rename(user: User) {
   }
 }
 
-pub fn may_strike(user: User, entry: Entry) -> Bool {
-  is_coordinator(user.role) or (entry.author_id == user.id and entry.event is not :gift(_))
+pub fn check_may_change_wishes(user: User, was: Wishes, now: Wishes, today: Date) {
+  if not is_coordinator(user.role) and not now.keep(was, today) {
+    fail calls.forbidden("Ask a coordinator to clear a donor's wish, or to bring its day forward.")
+  }
+}
+
+// `is_open` says whether the entry is the donor's open request.
+pub fn may_strike(user: User, entry: Entry, is_open: Bool, today: Date) -> Bool {
+  if is_coordinator(user.role) { return true }
+  entry.author_id == user.id and match entry.event {
+    :thanks(_) | :update(_) => true
+    :request(_) => is_open and entry.day == today
+    :gift(_) | :answer(_) => false
+  }
 }
 
 pub fn check_may_import(user: User) {

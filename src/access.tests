@@ -105,8 +105,10 @@ fn look_after_a_donor(cora: TestClient, user: TestClient, user_id: Str, name: St
   thank(user, id, "2026-12-02")
   tell(user, id, "2026-12-03", "News from {name}")
   ask(user, id)
+  strike_out(user, id, 3)
+  ask(user, id)
   user.send(Server.requests.close(id, date("2027-03-01"), :declined, ""))
-  strike_out(user, id, 4)
+  strike_out(cora, id, 5)
 }
 
 const only_for_coordinators: List<Text> = [

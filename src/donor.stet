@@ -15,7 +15,9 @@ pub data Wishes { never_ask: Bool = false, not_before: Date? = none }
 // Returns whether these hold a request back for as long as the `earlier` ones would have.
 pub fn Wishes.keep(self, earlier: Wishes, today: Date) -> Bool {
   claim if result {
-    every day: Date { if day >= today and earlier.forbid(day) { @forbid(day) } }
+    every day: Date {
+      if day >= today and earlier.forbid(day) { @forbid(day) }
+    }
   }
 
   if earlier.never_ask and not @never_ask { return false }

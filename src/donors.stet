@@ -3,7 +3,7 @@ import calls { Edit, Seen }
 import server/backend { Now, Staff, Tx, User }
 import server/private_rows { Private }
 import ./access { Card }
-import ./donor { Details, Donor }
+import ./donor { Details, Donor, Wishes }
 import ./donor_names { are_spaced_alike, name_key }
 import ./roles { is_coordinator }
 import ./state { nobody, State }
@@ -28,9 +28,21 @@ export mutation add(
   id
 }
 
-export mutation change(user: User, edit db: State, id: Text, typed: Edit<Details>) -> Details {
+export mutation change(
+  user: User,
+  edit db: State,
+  now: Now,
+  id: Text,
+  typed: Edit<Details>,
+) -> Details {
   var card = access.card(db, user, id)
   details = typed.over(card.donor.details)
+  access.check_may_change_wishes(
+    user,
+    card.donor.details.wishes,
+    details.wishes,
+    db.settings.today(now),
+  )
   if details.name != card.donor.details.name {
     access.check_may_rename(user)
     check_name_is_free(db, user, details.name, own_id: id)
@@ -113,4 +125,21 @@ fn check_can_take_donors(tx: Tx, volunteer_id: Str) {
   if volunteer_id != nobody and tx.members.get(volunteer_id)?.disabled != false {
     fail calls.invalid("That volunteer is no longer on the team. Choose another.")
   }
+}
+
+// Nothing calls this. It proves that `change` takes just the wishes that the user may record.
+pub fn records_proper_wishes(user: User, edit db: State, now: Now, id: Text, wishes: Wishes) {
+  spec book = old db
+  spec today = book.settings.today(now)
+  claim succeeds
+    == (book.saved_donor(id)?.details.wishes is some(was)
+      and (is_coordinator(user.role)
+        or (book.is_volunteer_of(user.id, id)
+          and (wishes.never_ask or not was.never_ask)
+          and ((was.not_before else today) <= today
+            or (was.not_before else today) <= (wishes.not_before else today)))))
+  claim if succeeds { db.saved_donor(id)?.details.wishes == wishes }
+
+  shown = access.card(db, user, id).donor.details
+  _ = change(user, edit db, now, id, Edit.of(shown, Details { ..shown, wishes }))
 }

@@ -1,6 +1,5 @@
 import server/scenarios { TestClient, anonymous }
 import ./account { coordinator }
-import ./donor { Wishes }
 import ./main { play }
 import ./people { invited }
 import ./timeline

@@ -105,14 +105,15 @@ pub fn change_leaks_nothing(
   user: User,
   edit one: State,
   edit other: State,
+  now: Now,
   id: Text,
   typed: Edit<Details>,
 ) -> ProofOnly<Bool> fails nothing {
   proved require are_alike_for(user, one, other)
   claim result
 
-  first = reply(() => donors.change(user, edit one, id, typed))
-  second = reply(() => donors.change(user, edit other, id, typed))
+  first = reply(() => donors.change(user, edit one, now, id, typed))
+  second = reply(() => donors.change(user, edit other, now, id, typed))
   proof_only(identical(first, second) and are_alike_for(user, one, other))
 }
 
@@ -173,14 +174,15 @@ pub fn strike_leaks_nothing(
   user: User,
   edit one: State,
   edit other: State,
+  now: Now,
   id: Text,
   seen: Seen<Line>,
 ) -> ProofOnly<Bool> fails nothing {
   proved require are_alike_for(user, one, other)
   claim result
 
-  first = reply(() => timeline.strike(user, edit one, id, seen))
-  second = reply(() => timeline.strike(user, edit other, id, seen))
+  first = reply(() => timeline.strike(user, edit one, now, id, seen))
+  second = reply(() => timeline.strike(user, edit other, now, id, seen))
   proof_only(identical(first, second) and are_alike_for(user, one, other))
 }
 

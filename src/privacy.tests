@@ -47,14 +47,14 @@ fn make_call(call: Int, user: User, edit book: State, id: Text) {
   contact = Contact { channel: :call, day: today, note: "" }
   match call {
     0 => _ = donors.list(user, book, now)
-    1 => _ = donors.change(user, edit book, id, Edit.of(was, Details { ..was, phone: "555" }))
-    2 => _ = donors.change(user, edit book, id, Edit.of(was, Details { name: "other 1" }))
+    1 => _ = donors.change(user, edit book, now, id, Edit.of(was, Details { ..was, phone: "555" }))
+    2 => _ = donors.change(user, edit book, now, id, Edit.of(was, Details { name: "other 1" }))
     3 => _ = contacts.log(user, edit book, now, id, Seen.of(1), :thanks, contact)
     4 => requests.open(user, edit book, now, id, Seen.of(1), Request { amount: none, note: "" })
     5 => requests.close(user, edit book, now, id, today, :declined, "")
     else => {
       lines = timeline.profile(user, book, now, id).lines
-      timeline.strike(user, edit book, id, Seen.of(lines[0]))
+      timeline.strike(user, edit book, now, id, Seen.of(lines[0]))
     }
   }
 }

@@ -8,6 +8,7 @@ import ./donor { Details }
 import ./follow_up { follow_ups, FollowUp }
 import ./history { Amount, Entry, Event, Money, Note }
 import ./roles { is_coordinator }
+import ./standing { is_open_request, open_position }
 import ./state { State }
 import ./summary { summarize, Summary }
 
@@ -33,17 +34,17 @@ pub data Profile {
 
 export query profile(user: User, db: State, now: Now, id: Text) -> Profile {
   card = access.card(db, user, id)
-  entries = card.donor.history
+  (entries, today) = (card.donor.history, db.settings.today(now))
   Profile {
-    summary: summarize(db, user, card, db.settings.today(now)),
+    summary: summarize(db, user, card, today),
     details: card.donor.details,
-    lines: lines_of(db, user, entries).sorted_by(line => line.day).reversed(),
+    lines: lines_of(db, user, entries, today).sorted_by(line => line.day).reversed(),
     total_given: entries.sum(entry => entry.given()),
   }
 }
 
-fn lines_of(db: State, user: User, entries: [Entry]) -> List<Line> {
-  stages = follow_ups(entries)
+fn lines_of(db: State, user: User, entries: [Entry], today: Date) -> List<Line> {
+  (stages, open_at) = (follow_ups(entries), open_position(entries))
   List.filled_by(entries.size, position => {
     entry = entries[position]
     Line {
@@ -55,7 +56,8 @@ fn lines_of(db: State, user: User, entries: [Entry]) -> List<Line> {
       struck_by: entry.struck_by.map(id => account.name_of(db, id)),
       first_amount: entry.first_amount,
       is_out_of_turn: is_out_of_turn(entry, stages[position]),
-      may_strike: entry.struck_by is none and access.may_strike(user, entry),
+      may_strike: entry.struck_by is none
+        and access.may_strike(user, entry, open_at == position, today),
     }
   })
 }
@@ -66,15 +68,17 @@ fn is_out_of_turn(entry: Entry, afterwards: FollowUp) -> Bool {
     or (entry.counts_as(:update) and afterwards.updated is none)
 }
 
-export mutation strike(user: User, edit db: State, donor_id: Text, seen: Seen<Line>) {
+export mutation strike(user: User, edit db: State, now: Now, donor_id: Text, seen: Seen<Line>) {
   var card = access.card(db, user, donor_id)
-  position = seen.value.position
+  (position, today) = (seen.value.position, db.settings.today(now))
   entry = standing_entry(card.donor.history, position)
-  if not access.may_strike(user, entry) {
-    fail calls.forbidden("Only a coordinator can strike out a gift, or what someone else logged.")
+  if not access.may_strike(user, entry, open_position(card.donor.history) == position, today) {
+    fail calls.forbidden(
+      "Ask a coordinator to strike this out. You can strike out only your own thank-yous and updates, and an open request that you made today."
+    )
   }
 
-  seen.check_unchanged(lines_of(db, user, card.donor.history)[position])
+  seen.check_unchanged(lines_of(db, user, card.donor.history, today)[position])
   card.donor.history[position] = Entry { ..entry, struck_by: user.id }
   access.save(edit db, card)
 }
@@ -117,8 +121,10 @@ fn standing_entry(entries: [Entry], position: Int) -> Entry {
 // ## Claims about the mutations. Nothing calls these functions.
 
 // From a screen that's up to date, `strike` takes just the entries that the user may strike out.
-pub fn strikes_proper_entry(user: User, edit db: State, donor_id: Text, position: Int) {
+pub fn strikes_proper_entry(user: User, edit db: State, now: Now, donor_id: Text, position: Int) {
   spec book = old db
+  spec is_open =
+    book.saved_donor(donor_id) is some(saved) and is_open_request(saved.history, position)
   spec was = book.saved_entry(donor_id, position)
   claim succeeds
     == (was is some(entry)
@@ -126,15 +132,16 @@ pub fn strikes_proper_entry(user: User, edit db: State, donor_id: Text, position
       and (is_coordinator(user.role)
         or (book.is_volunteer_of(user.id, donor_id)
           and entry.author_id == user.id
-          and entry.event is not :gift(_))))
+          and (entry.event is :thanks(_) | :update(_)
+            or (is_open and entry.day == book.settings.today(now))))))
   claim if succeeds and was is some(entry) {
     db.only_replaces(book, donor_id, position, Entry { ..entry, struck_by: user.id })
   }
 
   entries = access.card(db, user, donor_id).donor.history
   if not (0 <= position < entries.size) { fail calls.not_found() }
-  seen = Seen.of(lines_of(db, user, entries)[position])
-  strike(user, edit db, donor_id, seen)
+  seen = Seen.of(lines_of(db, user, entries, db.settings.today(now))[position])
+  strike(user, edit db, now, donor_id, seen)
 }
 
 // `correct_gift` saves what was typed, if the gift stands and is as the form found it.
