@@ -1,6 +1,6 @@
 import calls { Edit, Seen }
 import tasks
-import server/scenarios
+import server/scenarios { TestClient }
 import ./account { coordinator }
 import ./donor { Details }
 import ./donors { add_donor, rename }
@@ -51,10 +51,40 @@ data Row { person: Person, first: Spelling, again: Spelling }
 type Rows = List<Row> where it.size <= 4
 type Action = add(Person, Spelling) | rename(u8, Person, Spelling) | import_twice(Rows)
 type Actions = List<Action> where 12 <= it.size <= 16  // Fewer seldom name a person twice.
-data Known { person: Person, gift_count: Int = 0 }
 
-fn sheet_of(names: [Text], amount: Int) -> Text {
-  "Donor,Date,Amount\n" + names.map(name => "\"{name}\",2026-06-01,{amount}\n").join("")
+// `gifts` has the name and the amount in each row that was imported for them.
+data Known { person: Person, former: List<Person> = [], gifts: List<(Person, Int)> = [] }
+
+// Returns the position of each donor whom a row for this person could mean.
+fn candidates(model: [Known], person: Person) -> List<Int> {
+  if model.find_where(it => it.person == person) is some(at) { return [at] }
+  List.filled_by(model.size, at => at).filter(at => model[at].former.has(person))
+}
+
+fn sheet_of(rows: [(Text, Int)]) -> Text {
+  "Donor,Date,Amount\n" + rows.map(((name, amount)) => "\"{name}\",2026-06-01,{amount}\n").join("")
+}
+
+fn expect_adds_nothing(cora: TestClient, rows: [(Text, Int)]) {
+  expect import_sheet(cora, sheet_of(rows))
+    == Preview { gift_count: 0, total: 0, skipped_count: rows.size, new_donors: [] }
+}
+
+fn import_twice(cora: TestClient, edit model: List<Known>, rows: [Row], amount: Int) {
+  sheet = sheet_of(rows.map(row => (spell(row.person, row.first), amount)))
+  if rows.any(row => candidates(model, row.person).size > 1) {
+    expect import_sheet(cora, sheet) fails e and e.message.contains("used to have")
+    return
+  }
+
+  _ = import_sheet(cora, sheet)
+  expect_adds_nothing(cora, rows.map(row => (spell(row.person, row.again), amount)))
+  for row in rows {
+    match candidates(model, row.person).first() {
+      some(at) => model[at].gifts.push((row.person, amount))
+      none => model.push(Known { person: row.person, gifts: [(row.person, amount)] })
+    }
+  }
 }
 
 fn is_taken(attempt: fn() fails calls.CallError) -> Bool {
@@ -66,7 +96,7 @@ fn is_taken(attempt: fn() fails calls.CallError) -> Bool {
   false
 }
 
-test "each person is one donor with all of their gifts, however their name is written" (
+test "each person is one donor with all of their gifts, however their name is written or changed" (
   actions: Actions,
 ) with scenarios {
   play(() => {
@@ -85,24 +115,25 @@ test "each person is one donor with all of their gifts, however their name is wr
           id = copy cora.send(Server.donors.list())[at].id
           is_another = model[at].person != person and model.any(it => it.person == person)
           expect is_taken(() => rename(cora, id, spell(person, how))) == is_another
-          if not is_another { model[at].person = person }
-        }
-        :import_twice(rows) => {
-          amount = turn + 1  // so that no earlier sheet had these gifts
-          _ = import_sheet(cora, sheet_of(rows.map(row => spell(row.person, row.first)), amount))
-          expect import_sheet(cora, sheet_of(rows.map(row => spell(row.person, row.again)), amount))
-            == Preview { gift_count: 0, total: 0, skipped_count: rows.size, new_donors: [] }
-          for row in rows {
-            match model.find_where(it => it.person == row.person) {
-              some(at) => model[at].gift_count += 1
-              none => model.push(Known { person: row.person, gift_count: 1 })
-            }
+          if not is_another {
+            model[at].former.push(model[at].person)
+            model[at].person = person
           }
+
+          // Their old rows add nothing, unless someone else has or had that name.
+          theirs_alone = model[at].gifts.filter(((named, _)) => {
+            model.count(it => it.person == named or it.former.has(named)) == 1
+          })
+
+          expect_adds_nothing(cora, theirs_alone.map(row => (spell(row.0, how), row.1)))
         }
+
+        // The amount is one that no earlier sheet had.
+        :import_twice(rows) => import_twice(cora, edit model, rows, turn + 1)
       }
 
       expect cora.send(Server.donors.list()).map(it => it.gifts_recorded)
-        == model.map(it => it.gift_count)
+        == model.map(it => it.gifts.size)
     }
   })
 }
@@ -110,7 +141,7 @@ test "each person is one donor with all of their gifts, however their name is wr
 test "of an add, a rename and an import that race for one name, just one gets it" with scenarios {
   play(() => {
     cora = coordinator()
-    (sam, sheet) = (add_donor(cora, "Sam"), sheet_of(["Jo\tLee"], 5))
+    (sam, sheet) = (add_donor(cora, "Sam"), sheet_of([("Jo\tLee", 5)]))
     seen = Seen.of(cora.send(Server.gift_import.preview(sheet)))
     renaming = Edit.of(Details { name: "Sam" }, Details { name: "Jo  Lee" })
     simulate(only: [], () => {
