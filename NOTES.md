@@ -4,7 +4,6 @@
 The spec is silent on these. Each says what the book does today, and then the alternative. Please settle the first three before a release, since they let a donor be asked when they wouldn't expect it.
 
 3. **Are names that differ only by an invisible character the same?** "Ruth" with a pasted zero-width space, soft hyphen or direction mark is a second donor, so one Ruth can be asked while the other is owed thanks. Ignoring those would make twins in a book that has such a pair.
-4. **Should an import remember earlier names and amounts?** After a donor is renamed or removed, an old sheet adds them again with their gifts, and the preview lists them as new. A gift that was corrected twice doesn't match its middle amount. The book could keep both.
 5. **Should a coordinator's invitations end when they're disabled or demoted?** Their links still work for the week, even to join as a coordinator, until someone withdraws them on the Team screen.
 6. **Should there be a limit on what one person logs?** There's none, so a volunteer with a script can fill the server's memory. Most saves are then refused, and sign-ins may be, until it's given more. A daily quota would slow that.
 7. **May two people on the team have one name?** A volunteer can take a coordinator's, and their entries then show it. Names could be unique, or set only by coordinators.
@@ -36,6 +35,7 @@ What the book keeps:
 - Each gift counts once in its year's giving, unless it's struck out.
 - No change gives two donors the same name.
 - Importing a sheet again, with only the case or the runs of white space in its names changed, adds nothing.
+- Importing a sheet again after a donor's rename adds nothing, unless someone else has or had that name.
 
 ## Other rules
 - Another request is welcome 14 days after the update, and 90 days after each request and each no. A coordinator can change both numbers, down to 0. The day is enforced, and isn't just advice.
@@ -62,6 +62,7 @@ What the book keeps:
 - If the server can't save that unassigning, the account is still disabled, and the coordinator is told to reassign the donors.
 - A new link goes only to someone who is still invited, and doesn't change their role.
 - An import saves all of its sheet or none of it. It matches donors by name, and adds the rest unassigned. It skips a row whose donor, day and amount are in the book already, even as a gift that has since been struck out or corrected. An imported gift is owed thanks like any other.
+- A row goes to the donor who has its name today, or failing that to the one who had it before. If several had it and nobody does today, the sheet is refused whole, with the row's line. A former name stays free for a new donor.
 - A request and its answer are dated the day that they're logged. The app sends donors nothing.
 - A donor's volunteer or a coordinator records their wishes: never to be asked, or not before a day. They're still owed thanks and updates.
 - A volunteer can set "never ask", and set or postpone the day. Only a coordinator clears "never ask", or clears or brings forward a day that's after today, even while "never ask" is set.

@@ -10,6 +10,12 @@ Volunteers see their own donors sorted by next step, with the earliest day that 
 
 Open http://127.0.0.1:8081 and sign in with those, as the first coordinator. The empty book says what to do next. Volunteers join by invitation, and `stet run` prints each mail in place of sending it. Any coordinator can demote or disable another. This and the tests need Node 22.15 or later.
 
+## Limits
+An import knows each donor's former names, and a corrected gift's first and present amounts. It doesn't remember these, so an old sheet would add their gifts again:
+- A donor who has been removed. The preview lists them as new.
+- A name that was changed before the book began to keep former names. The preview lists that as new too.
+- The middle amount of a gift that was corrected twice.
+
 ## What's proved
 ### For every mutation
 `stet prove` shows that no mutation, including one that's added later, can break these. All but the last are also checked as each change is saved.
@@ -19,6 +25,7 @@ Open http://127.0.0.1:8081 and sign in with those, as the first coordinator. The
 - Only a coordinator records or changes a gift, changes the settings, or adds, renames, assigns or removes a donor. A volunteer changes only their own donors, and strikes out only what they logged.
 - Only a coordinator strikes out an answer, or a request that's closed or from an earlier day. Only a coordinator clears "never ask", or clears or brings forward a day that's still to come.
 - While a donor is in the book, none of their entries is removed, moved or redated, and a corrected gift keeps its first amount. Each entry is signed by whoever logged it, and isn't dated in the future.
+- A donor's name is remembered when they're renamed, for as long as they're in the book, and no former name is made up. That a sheet's row then finds them is only tested.
 - No donor is given a name that another has. Twins in an older book keep theirs. Which spellings count as one name is only tested, and so is that a free name is accepted.
 
 ### For today's code
@@ -44,13 +51,13 @@ Everything else is only tested, including the whole page, signing in, invitation
 ## Reading the code
 - Start with src/history.stet, src/follow_up.stet and src/standing.stet, which go from a donor's entries to their next step.
 - src/state.stet and src/rules.stet say how saved data may change, and src/access.stet says who may see it. Most other files in src/ export what the page calls.
-- src/donor_names.stet says when two names are the same, and src/privacy.stet has the proofs that nothing leaks.
+- src/donor_names.stet says when two names are the same, src/directory.stet says whom a sheet's name means, and src/privacy.stet has the proofs that nothing leaks.
 - site/src/ is the page, and src/screens/ has most of its tests.
 
 The page uses Stet's look, data table, dialogs, menus, toasts, combobox, icons, and the file button and drop zone from uploads. It leaves out the upload queue, since a sheet is checked before anything is saved, and tabs, since the choice of year filters one panel.
 
 ## Putting it online
-Stet's pages are experimental. After a change to a saved type, run `stet accept` and commit saved/.
+Stet's pages are experimental. After a change to a saved type, run `stet accept` and commit saved/. An older book opens as it is, but back it up first: a release from before former names were kept refuses a book that this one has saved donors in.
 
 For a hosting service, run `stet release --verify --target x86_64-linux-gnu` and then `stet deploy docker`, which adds a Dockerfile and out/backup. Ship everything in out/, and give it these settings. `stet doc DEPLOY BACKUPS` has the rest.
 - HOST=0.0.0.0 serves other machines, and PORT is 8080 by default. HOSTS lists the names that people call it by, separated by commas, such as notes.example.com or a router's nas.lan or nas.fritz.box. The server refuses any other, apart from an address or a local name such as localhost.

@@ -35,4 +35,5 @@ pub data Details {
   wishes: Wishes = Wishes {},
 }
 
-pub data Donor { details: Details, history: List<Entry> = [] }
+// `former_names` has the name that they had before each rename, so that an old sheet finds them.
+pub data Donor { details: Details, history: List<Entry> = [], former_names: List<DonorName> = [] }

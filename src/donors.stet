@@ -46,6 +46,7 @@ export mutation change(
   if details.name != card.donor.details.name {
     access.check_may_rename(user)
     check_name_is_free(db, user, details.name, own_id: id)
+    card.donor.former_names.push(card.donor.details.name)
   }
 
   card.donor.details = details

@@ -4,6 +4,7 @@ import time { Date }
 import server/backend { Now, Staff, Tx, User }
 import server/private_rows { Private }
 import ./access { Card }
+import ./directory { Directory }
 import ./donor { Details, Donor }
 import ./donor_names { name_key }
 import ./gift_sheet { read_sheet, SheetRow }
@@ -14,14 +15,14 @@ pub data Preview { gift_count: Int, total: Money, skipped_count: Int, new_donors
 
 export query preview(staff: Staff, db: State, now: Now, sheet: Text) -> Preview {
   cards = access.cards(db, User.of_staff(staff))
-  preview_of(cards, read_sheet(sheet, db.settings.today(now), twin_keys(cards)))
+  preview_of(cards, read_sheet(sheet, db.settings.today(now), Directory(cards)))
 }
 
 export mutation save(user: User, edit db: State, edit tx: Tx, sheet: Text, seen: Seen<Preview>) {
   access.check_may_import(user)
   today = db.settings.today(tx.now)
   cards = access.cards(db, user)
-  rows = read_sheet(sheet, today, twin_keys(cards))
+  rows = read_sheet(sheet, today, Directory(cards))
   seen.check_unchanged(
     preview_of(cards, rows),
     message: "The book has changed since this file was checked. Choose it again.",
@@ -128,17 +129,6 @@ spec fn has_every_name(ids: Map<Text, Text>, db: State) -> Bool {
 
 fn ids_by_name(cards: [Card]) -> Map<Text, Text> {
   Map.of(cards, card => (name_key(card.donor.details.name), card.id))
-}
-
-// The keys of the names that several donors have, as they may in an older book.
-fn twin_keys(cards: [Card]) -> Set<Text> {
-  var seen = Set<Text>(), twins = Set<Text>()
-  for card in cards {
-    key = name_key(card.donor.details.name)
-    if not seen.add(key) { twins.add(key) }
-  }
-
-  twins
 }
 
 fn preview_of(cards: [Card], rows: [SheetRow]) -> Preview {

@@ -2,8 +2,8 @@
 import calls
 import csv
 import time { Date }
+import ./directory { Directory }
 import ./donor { ContactLine, DonorName }
-import ./donor_names { name_key }
 import ./history { Amount, check_has_happened, Note }
 
 pub data SheetRow {
@@ -25,10 +25,10 @@ const cell_options = csv.RecordOptions {
   unescape_formulas: true,
 }
 
-// A refusal says which line to mend. `twin_keys` has the `name_key` of each name that several
-// donors have.
-pub fn read_sheet(text: Str, today: Date, twin_keys: Set<Text>) -> List<SheetRow> {
-  read_rows(text, today, twin_keys) catch problem {
+// A row that has a donor's former name is given their name today. A refusal says which line to
+// mend.
+pub fn read_sheet(text: Str, today: Date, directory: Directory) -> List<SheetRow> {
+  read_rows(text, today, directory) catch problem {
     match problem {
       calls.CallError(refusal) => fail refusal
       csv.RecordError(cell) =>
@@ -38,7 +38,7 @@ pub fn read_sheet(text: Str, today: Date, twin_keys: Set<Text>) -> List<SheetRow
   }
 }
 
-fn read_rows(text: Str, today: Date, twin_keys: Set<Text>) -> List<SheetRow> {
+fn read_rows(text: Str, today: Date, directory: Directory) -> List<SheetRow> {
   var reader = csv.named_reader(text, ',', max_cells: max_columns), rows = List<SheetRow>()
   reader.rename_columns(name => name.trim().lower_ascii())
   if not ["donor", "date", "amount"].all(name => reader.names.has(name)) {
@@ -49,14 +49,19 @@ fn read_rows(text: Str, today: Date, twin_keys: Set<Text>) -> List<SheetRow> {
 
   while reader.next() {
     if reader.row.all(cell => cell.is_blank()) { continue }
-    row = reader.decode<SheetRow>(cell_options)
+    var row = reader.decode<SheetRow>(cell_options)
     check_has_happened(row.date, today) catch refusal {
       fail calls.invalid("Line {reader.line} has the date {row.date}. {refusal.message}")
     }
 
-    if twin_keys.has(name_key(row.donor)) {
-      fail calls.invalid(
+    match directory.look_up(row.donor) {
+      none | some(:one_has_it) => {}
+      some(:one_had_it(name)) => row.donor = name
+      some(:several_have_it) => fail calls.invalid(
         "Line {reader.line} matches more than one donor called {row.donor}. Rename one of them, and choose the file again."
+      )
+      some(:several_had_it) => fail calls.invalid(
+        "Line {reader.line} has the name {row.donor}, which more than one donor used to have. Change it to the name that its donor has now, and choose the file again."
       )
     }
 

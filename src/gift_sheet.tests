@@ -1,13 +1,15 @@
+import ./access { Card }
+import ./donor { Details, Donor }
 import ./history { date }
 
 fn problem(text: Str) -> Text {
-  _ = read_sheet(text, date("2027-03-01"), Set()) catch refusal { return refusal.message }
+  _ = read_sheet(text, date("2027-03-01"), Directory([])) catch refusal { return refusal.message }
   "none"
 }
 
 test "columns are found by their headings, and blank rows are skipped" {
   text = "\u{feff}Amount, DATE ,Bank,Donor\r\n12.5,2026-05-01,Acme,\"Diaz, Ruth\"\r\n,,,\r\n"
-  expect read_sheet(text, date("2027-03-01"), Set())
+  expect read_sheet(text, date("2027-03-01"), Directory([]))
     == [SheetRow { donor: "Diaz, Ruth", date: date("2026-05-01"), amount: 12.50 }]
 }
 
@@ -29,6 +31,12 @@ test "a mistake is refused, with its line" {
 
 test "a twin's row is refused with its own line, after blank rows and names that span lines" {
   text = "Donor,Date,Amount\n,,\n\"Sam\nLee\",2026-05-01,5\n\"RUTH\nMILLER\",2026-05-01,5"
-  expect read_sheet(text, date("2027-03-01"), Set.of([name_key("Ruth Miller")])) fails e
+  twins = ["Ruth Miller", "Ruth  Miller"].map(name => Card {
+    id: name,
+    volunteer_id: "",
+    donor: Donor { details: Details { name } },
+  })
+
+  expect read_sheet(text, date("2027-03-01"), Directory(twins)) fails e
     and e.message.starts_with("Line 5 matches more than one donor")
 }

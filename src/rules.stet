@@ -124,6 +124,14 @@ pub fn Change.adds_nothing_after(self, today: Date) -> Bool {
 
 pub fn Change.keeps_name(self) -> Bool { @before?.details.name == @after?.details.name }
 
+// A rename adds the old name to the donor's former names, and nothing else changes those.
+pub fn Change.remembers_names(self) -> Bool {
+  now = @after else return true
+  was = @before else return now.former_names.is_empty()
+  if now.details.name == was.details.name { return now.former_names == was.former_names }
+  now.former_names == was.former_names + [was.details.name]
+}
+
 // An old screen is known by its count of gifts. No change that the rules allow can lower that
 // count, and so hide a new gift.
 pub proof fn gift_count_only_rises(was: Donor, now: Donor) {
@@ -140,10 +148,13 @@ pub spec fn Change.only_adds_gifts(self, user_id: Text, today: Date) -> Bool {
     not @opens_request() and @keeps_history() and @keeps_first_amounts()
   }
 
-  claim if result { @is_signed_by(user_id) and @adds_nothing_after(today) }
+  claim if result {
+    @is_signed_by(user_id) and @adds_nothing_after(today) and @remembers_names()
+  }
 
   (was, now) = (history_of(@before), history_of(@after))
   (@before is none or identical(@after?.details, @before?.details))
+    and (@after?.former_names else []) == (@before?.former_names else [])
     and was.size <= now.size
     and (every at in 0..was.size { identical(now[at], was[at]) })
     and every at in was.size..now.size {

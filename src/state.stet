@@ -144,6 +144,12 @@ pub State is saved_state.Stored {
     )
     proved require kept_dates
 
+    kept_former_names = tx.keeps_rule(
+      "a donor's former names are remembered",
+      all_donors(before, after, (_, change) => change.remembers_names()),
+    )
+    proved require kept_former_names
+
     // No donor is given another's name. This is only proved, since a check would read every donor.
     kept_names: ProofOnly<Bool> = proof_only(tx.skips_proof or after.has_no_new_twins(before))
     proved require kept_names
@@ -198,6 +204,7 @@ spec fn State.only_sets_history(self, earlier: State, id: Text, entries: [Entry]
     and @saved_donor(id) is some(now)
     and identical(now.history, entries)
     and identical(now.details, was.details)
+    and identical(now.former_names, was.former_names)
     and @donors.row(id)?.owner == earlier.donors.row(id)?.owner
     and @donors.differs_only_at(earlier.donors, id)
     and identical(self, State { ..earlier, donors: @donors })

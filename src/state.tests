@@ -1,6 +1,6 @@
 // These tests break each rule in `State.rules` on purpose. The mutations never do, so nothing else
 // would notice if a rule were weakened or removed.
-import ./donor { Details, Wishes }
+import ./donor { Details, DonorName, Wishes }
 import ./history { Amount, answer, date, Entry, gift, request, struck, thanks, update }
 
 const cared_for: List<Entry> = [gift("2027-01-05"), thanks("2027-01-06"), update("2027-01-10")]
@@ -62,8 +62,21 @@ test "a volunteer changes only their own donors, and never a name or a gift" {
     [each(struck(gift(today)), gift(today, 5), corrected(50, 5))],
   )
 
-  renamed = Donor { details: Details { name: "Rue" }, history: cared_for }
-  expect not is_allowed("ann", book => book.donors.put("ruth", Private("ann", renamed)))
+  expect not may_rename("ann", "Rue", ["Ruth"])
+}
+
+fn may_rename(user_id: Str, name: Text, former_names: List<DonorName>) -> Bool {
+  renamed = Donor { details: Details { name }, history: cared_for, former_names }
+  is_allowed(user_id, book => book.donors.put("ruth", Private("ann", renamed)))
+}
+
+test "a donor's former names are remembered, and none is made up" {
+  expect may_rename("cora", "Rue", ["Ruth"])
+  expect not may_rename("cora", "Rue", []) and not may_rename("cora", "Rue", ["Sam"])
+  expect not may_rename(each("ann", "cora"), "Ruth", ["Sam"])
+
+  newcomer = Private("ann", Donor { details: Details { name: "Sam" }, former_names: ["Tess"] })
+  expect not is_allowed("cora", book => book.donors.put("sam", newcomer))
 }
 
 test "a volunteer strikes out only what they logged, and a coordinator anything" {

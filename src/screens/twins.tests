@@ -81,6 +81,16 @@ test "a twin's name can be retyped, but not as the other's, and nobody else can 
   })
 }
 
+test "a sheet can't go by the name that twins had, once both are renamed" {
+  play(() => {
+    (cora, _, ruth) = book_with_twins()
+    rename(cora, ruth, "Ruth Miller (York)")
+    rename(cora, twin, "Ruth Miller (Leeds)")
+    expect import_sheet(cora, "Donor,Date,Amount\nRuth Miller,2026-06-01,100") fails e
+      and e.message.starts_with("Line 2 has the name Ruth Miller, which more than one donor used")
+  })
+}
+
 test "a sheet with a row that matches both twins is refused whole, until one is renamed" {
   play(() => {
     (cora, _, _) = book_with_twins()
