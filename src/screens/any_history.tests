@@ -4,9 +4,9 @@ import test_tabs { BrowserTab, css }
 import server/scenarios { TestClient }
 import ../contacts { tell, thank }
 import ../donor { Details, Wishes }
-import ../donors { summary_of }
+import ../donors { small_charity, summary_of }
 import ../gifts { give }
-import ../history { date }
+import ../history { Amount, date, Money }
 import ../main { play }
 import ../requests { ask, ready_to_ask, Request }
 import ../standing { Step }
@@ -16,10 +16,10 @@ import ./reading { says }
 with scenarios, test_tabs
 
 // The first is before Ruth's gift, and the last is today.
-table Day  | text: Str {
-  long_ago | "2026-01-01"
-  lately   | "2027-02-01"
-  today    | "2027-03-01"
+table Day  | text: Str    | shown: Str {
+  long_ago | "2026-01-01" | "Jan 1, 2026"
+  lately   | "2027-02-01" | "Feb 1, 2027"
+  today    | "2027-03-01" | "Mar 1, 2027"
 }
 
 // A strike counts its entry from the newest.
@@ -82,6 +82,35 @@ test "the screen offers to log just what the server would take" (story: Story) {
     }
 
     expect offered == taken
+  })
+}
+
+data Deed { is_gift: Bool, day: Day, is_struck: Bool }
+type Deeds = List<Deed> where 4 <= it.size <= 12
+
+test "a thank-you's form lists just the gifts that no thank-you has followed" (deeds: Deeds) {
+  play(() => {
+    (cora, ann, ruth) = small_charity()
+    var owed = List<(Day, Int)>()  // A gift's amount is its place in the history.
+    for at, Deed { is_gift, day, is_struck } in deeds {
+      amount = Amount.of(Money.units(100 * (at + 1))) else panic("there are only a few")
+      if is_gift { give(cora, ruth, day.text, amount) } else { thank(ann, ruth, day.text) }
+      if is_struck {
+        strike_out(cora, ruth, at)
+      } else if is_gift {
+        owed.push((day, at + 1))
+      } else {
+        owed.retain(it => Int(it.0) > Int(day))
+      }
+    }
+
+    tab = ann.open_tab("/donors/{ruth}")
+    tab.click("Log a contact")
+    tab.click("A thank-you")
+    owed.sort_by(it => (-Int(it.0), -it.1))
+    expect tab.texts(css("form li"))
+      == owed[..min(5, owed.size)].map(it => "${it.1} on {it.0.shown}")
+    expect tab.has_text(css("form"), "And {owed.size - 5} more") == (owed.size > 5)
   })
 }
 
