@@ -7,7 +7,6 @@ The spec is silent on these. Each says what the book does today, and then the al
 5. **Should a coordinator's invitations end when they're disabled or demoted?** Their links still work for the week, even to join as a coordinator, until someone withdraws them on the Team screen.
 6. **Should there be a limit on what one person logs?** There's none, so a volunteer with a script can fill the server's memory. Most saves are then refused, and sign-ins may be, until it's given more. A daily quota would slow that.
 7. **May two people on the team have one name?** A volunteer can take a coordinator's, and their entries then show it. Names could be unique, or set only by coordinators.
-8. **Which gift should a thank-you's form name?** It names the one with the latest date, even if it's an older one, recorded late, that's owed the thanks. It could list all that are owed.
 9. **Should an answer name its request exactly?** It goes by the day, so an old form can close a second request of that day. That takes a struck-out request, or 0 days between requests.
 10. **Should donors whom an older release imported get new ids?** A volunteer who has two from one sheet can subtract their ids, and count the donors between them. New ids would break saved links.
 
@@ -54,6 +53,8 @@ What the book keeps:
 - A request stays open until an answer is logged, or a gift that's dated on or after it is recorded. The answer can be logged even while thanks or an update are owed.
 - More thanks or more updates never put the welcome day back. While either is owed, the day shown supposes that they're given today.
 - A thank-you or an update that's out of turn is kept in the history, but doesn't count, and its author is told so. One for a donor with no gift yet is out of turn. An update has to say what the gift did.
+- A thank-you's form lists the gifts that no thank-you has followed, leaving out those that are struck out, each with its amount, day and any purpose. It shows the five with the latest days, latest first, and counts the rest. Of two on one day, the one recorded later comes first. With none, it names the latest gift.
+- That list goes gift by gift, so a thank-you that's out of turn still takes off it any gift that it follows.
 - A gift that's recorded meanwhile also stops a thank-you or an update from an old screen, once, so that its author can check.
 - No entry is dated before 1900.
 - A volunteer can strike out their own thank-yous and updates, and their own request while it's open, on the day that they opened it. A coordinator can strike out anything. Nothing is brought back, but it can be logged again.

@@ -31,6 +31,7 @@ An import knows each donor's former names, and a corrected gift's first and pres
 ### For today's code
 - **The next step** is to thank, to update, to await an answer or to ask exactly when NOTES.md says so. A donor's last request is open exactly until an answer, or a gift that isn't dated before it, is logged after it.
 - **The welcome day** is the earliest that the quiet times and the donor's wishes allow. More thanks or updates never put it back.
+- **The gifts that are still to be thanked for** are just those that stand, and that no thank-you has followed. That the thank-you's form shows the latest five, and counts the rest, is only tested.
 - **A proper call is accepted.** That's proved of recording or correcting a gift, logging a thank-you, an update or an answer, opening a request and striking out an entry. Each is saved as it was sent, and changes nothing else. Any wishes that the user may record are saved too. That the other mutations accept a proper call is only tested.
 - **An import only adds** gifts, and donors who have no volunteer. Every other donor keeps their details, wishes and volunteer. That it adds each gift that the book lacks is only tested.
 - **An old screen is stopped.** A request, a thank-you or an update is refused if the screen knew of a different number of gifts than the book has, and a donor's number never falls. That the page sends the number that it showed is only tested.

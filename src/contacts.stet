@@ -3,7 +3,8 @@ import calls { Seen }
 import time { Date }
 import server/backend { Now, User }
 import ./access
-import ./history { Channel, check_has_happened, Entry, Event, gifts_recorded, Note }
+import ./follow_up { unthanked_gifts }
+import ./history { Channel, check_has_happened, Entry, Event, gifts_recorded, Money, Note }
 import ./roles { is_coordinator }
 import ./standing { next_step, Step }
 import ./state { State }
@@ -40,6 +41,24 @@ export mutation log(
   card.donor.history.push(Entry { event, day, note, author_id: user.id })
   access.save(edit db, card)
   next_step(card.donor, db.settings.pacing, today)
+}
+
+const max_listed = 5
+
+pub data ListedGift { key position: Int, amount: Money, day: Date, purpose: Note }
+pub data Unthanked { listed: List<ListedGift>, more_count: Int }
+
+// The gifts that a thank-you would be for, latest first. They aren't in a `Summary`, since every
+// list of donors would then have to carry them.
+export query unthanked(user: User, db: State, donor_id: Text) -> Unthanked {
+  entries = access.card(db, user, donor_id).donor.history
+  positions = unthanked_gifts(entries).sorted_by(at => (entries[at].day, at)).reversed()
+  listed = positions[..min(max_listed, positions.size)].map(position => {
+    gift = entries[position]
+    ListedGift { position, amount: gift.given(), day: gift.day, purpose: gift.note }
+  })
+
+  Unthanked { more_count: positions.size - listed.size, listed }
 }
 
 // ## Claims about `log`. Nothing calls these functions.

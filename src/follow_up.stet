@@ -56,6 +56,26 @@ fn earlier(known: Date?, day: Date) -> Date {
   if known is some(other) and other < day { other } else { day }
 }
 
+// Returns the position of each gift that no thank-you has followed.
+pub fn unthanked_gifts(history: [Entry]) -> List<Int> {
+  claim every it: Int { result.has(it) == is_unthanked_gift(history, it) }
+
+  var found = List<Int>()
+  var thanked: Date? = none
+  for at, entry in reverse history {
+    invariant thanked == latest_day(history[at..], :thanks)
+    invariant every it: Int { found.has(it) == (it >= at and is_unthanked_gift(history, it)) }
+
+    if entry.counts_as(:thanks) {
+      thanked = max(entry.day, thanked else entry.day)
+    } else if entry.counts_as(:gift) and not (thanked is some(day) and entry.day <= day) {
+      found.push(at)
+    }
+  }
+
+  found
+}
+
 // ## The brief's rule, which the code above is proved to follow
 
 spec fn follows(history: [Entry], later: Int, first: Int) -> Bool {
@@ -64,6 +84,12 @@ spec fn follows(history: [Entry], later: Int, first: Int) -> Bool {
 
 pub spec fn has_given(history: [Entry]) -> Bool {
   any gift in 0..history.size { history[gift].counts_as(:gift) }
+}
+
+spec fn is_unthanked_gift(history: [Entry], at: Int) -> Bool {
+  0 <= at < history.size and history[at].counts_as(:gift) and every later in 0..history.size {
+    not (history[later].counts_as(:thanks) and follows(history, later, at))
+  }
 }
 
 // A thank-you has to follow every gift, since the one that was recorded last may not be the one

@@ -67,6 +67,16 @@ pub fn profile_leaks_nothing(
   proof_only(identical(first, second))
 }
 
+pub fn unthanked_leaks_nothing(user: User, one: State, other: State, id: Text) -> ProofOnly<Bool>
+    fails nothing {
+  proved require are_alike_for(user, one, other)
+  claim result
+
+  first = reply(() => contacts.unthanked(user, one, id))
+  second = reply(() => contacts.unthanked(user, other, id))
+  proof_only(identical(first, second))
+}
+
 pub fn other_queries_leak_nothing(user: User, one: State, other: State, now: Now) -> ProofOnly<Bool>
     fails nothing {
   proved require are_alike_for(user, one, other)

@@ -32,7 +32,7 @@ test "a volunteer's list takes no more work for other people's donors" {
 
 // A save copies a little more in a larger table, but far less than a byte for each donor.
 test "no call of a volunteer's does, whether it's about their own donor or another's" {
-  (ann, id, call) = (backend.fake_user("ann"), each("ruth", "other 2", "made-up"), each(0..7))
+  (ann, id, call) = (backend.fake_user("ann"), each("ruth", "other 2", "made-up"), each(0..8))
   var costs = List<Int>()
   for other_count in [2, 5_000] {
     var book = book_with(other_count)
@@ -52,6 +52,7 @@ fn make_call(call: Int, user: User, edit book: State, id: Text) {
     3 => _ = contacts.log(user, edit book, now, id, Seen.of(1), :thanks, contact)
     4 => requests.open(user, edit book, now, id, Seen.of(1), Request { amount: none, note: "" })
     5 => requests.close(user, edit book, now, id, today, :declined, "")
+    6 => _ = contacts.unthanked(user, book, id)
     else => {
       lines = timeline.profile(user, book, now, id).lines
       timeline.strike(user, edit book, now, id, Seen.of(lines[0]))

@@ -51,6 +51,7 @@ def check_each_call(donor_id, gift_count):
     """Takes a donor from their thank-you to their answer, and reads each screen that shows them."""
     me, today = call("people/list")[0]["id"], call("charity/current")["today"]
     call("donors/assign", seen=[{"donor_id": donor_id, "volunteer_id": ""}], volunteer_id=me)
+    assert call("contacts/unthanked", donor_id=donor_id)["more_count"] == gift_count - 5
     donor = {"donor_id": donor_id, "gifts_seen": gift_count}
     contact = {"channel": "call", "day": "2025-01-01", "note": "It mended the roof."}
     for reason in ["update", "thanks", "update"]:

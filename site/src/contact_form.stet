@@ -6,7 +6,7 @@ import ../../src/contacts { Reason }
 import ../../src/standing { Step }
 import ../../src/summary { Summary }
 import ./form_dialog { Buttons, DayField }
-import ./words { latest_gift_text }
+import ./words { gift_text, latest_gift_text }
 
 pub view ContactForm(reason: Reason, donor: Summary, ours: Charity, on.close) {
   live decision = calls.deciding_on(donor.gifts_recorded)
@@ -20,7 +20,11 @@ pub view ContactForm(reason: Reason, donor: Summary, ours: Charity, on.close) {
       on.close()
     }
   >
-    <p class="muted">{latest_gift_text(donor, ours)}</p>
+    if reason is :thanks {
+      <GiftsToThankFor donor={donor} ours={ours}/>
+    } else {
+      <p class="muted">{latest_gift_text(donor, ours)}</p>
+    }
     if donor.gifts_recorded != @gifts_at_first {
       <p class="alert warning" role="alert">
         "Another gift has just been recorded. Does this cover it too?"
@@ -48,6 +52,26 @@ pub view ContactForm(reason: Reason, donor: Summary, ours: Charity, on.close) {
     </label>
     <Buttons submit="Save" on.cancel={on.close()}/>
   </form>
+}
+
+view GiftsToThankFor(donor: Summary, ours: Charity) {
+  live unthanked = Server.contacts.unthanked(donor.id)
+
+  match @unthanked {
+    none => <p class="muted">{@unthanked.failure?.message else "Looking up their gifts…"}</p>
+    some(gifts) if gifts.listed.is_empty() => <p class="muted">{latest_gift_text(donor, ours)}</p>
+    some(gifts) => <div class="unthanked">
+      <p class="muted">"They haven't been thanked for:"</p>
+      <ul>
+        for gift in gifts.listed {
+          <li>{gift_text(ours, gift.amount, gift.day, gift.purpose)}</li>
+        }
+      </ul>
+      if gifts.more_count > 0 {
+        <p class="muted">"And {gifts.more_count.with_noun("more gift", "more gifts")}."</p>
+      }
+    </div>
+  }
 }
 
 // Someone who logs a contact out of turn mustn't go away thinking that it counted.

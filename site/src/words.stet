@@ -19,8 +19,12 @@ pub fn money(ours: Charity, amount: Money) -> Text {
 pub fn latest_gift_text(donor: Summary, ours: Charity) -> Text {
   (some(amount), some(day)) =
     (donor.latest_amount, donor.follow_up.gave) else return "They haven't given yet."
-  purpose: Text = if donor.latest_purpose.is_blank() { "" } else { " ({donor.latest_purpose})" }
-  "Their latest gift was {money(ours, amount)} on {locale.date(day)}{purpose}."
+  "Their latest gift was {gift_text(ours, amount, day, donor.latest_purpose)}."
+}
+
+pub fn gift_text(ours: Charity, amount: Money, day: Date, purpose: Str) -> Text {
+  aside: Text = if purpose.is_blank() { "" } else { " ({purpose})" }
+  "{money(ours, amount)} on {locale.date(day)}{aside}"
 }
 
 pub table step_label(step: Step) -> Str {

@@ -18,13 +18,14 @@ test "a volunteer thanks, updates, waits, asks and logs the answer" {
     tab = ann.open_tab("/donors/{ruth}")
     expect current_stage(tab) == "Thank-you"
     tab.click("Log a thank-you for Ruth")
-    expect says(tab, "Their latest gift was $25 on Feb 1, 2027 (Winter coats).")
+    expect tab.texts(css("form li")) == ["$25 on Feb 1, 2027 (Winter coats)"]
     expect tab.value("When") == "2027-03-01"
     tab.type("When", "2027-02-02")
     tab.click("Save")
 
     expect current_stage(tab) == "Update"
     tab.click("Log an update for Ruth")
+    expect says(tab, "Their latest gift was $25 on Feb 1, 2027 (Winter coats).")
     tab.type("How", "Letter or card")
     tab.type("When", "2027-02-16")
     tab.type("What did their gift do?", "It bought two coats.")
