@@ -67,6 +67,6 @@ What the book keeps:
 - A request and its answer are dated the day that they're logged. The app sends donors nothing.
 - A donor's volunteer or a coordinator records their wishes: never to be asked, or not before a day. They're still owed thanks and updates.
 - A volunteer can set "never ask", and set or postpone the day. Only a coordinator clears "never ask", or clears or brings forward a day that's after today, even while "never ask" is set.
-- A volunteer who is refused a strike or a change of wishes is told to ask a coordinator, and nothing of it is saved. The page offers only the strikes that would be accepted, and catches up within a minute of midnight.
+- A volunteer who is refused a strike or a change of wishes is told to ask a coordinator, and nothing of it is saved. The page offers only the strikes that would be accepted, even if it stays open overnight.
 - The book has one currency, and changing it converts nothing.
 - In a window 1024 px wide or more, the donor table shows every column without scrolling sideways.

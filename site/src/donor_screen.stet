@@ -1,7 +1,6 @@
 // One donor: what to do next, how to reach them, and all that has happened.
 import avatar { Avatar }
 import icons { Icon }
-import locale
 import widgets/menus
 import ../../src/account
 import ../../src/charity
@@ -20,17 +19,6 @@ view DonorScreen(id: Text) at "/donors/{id}" in Shell {
   live donor = @profile.summary
   live is_coordinator = @me.role is :coordinator
   var errand: Errand? = none
-
-  // A volunteer's time to strike out their request ends at midnight, with no save to refresh this.
-  task notice_midnight {
-    run while @donor.asked == @ours.today
-
-    loop {
-      await sleep(1m)
-      today = locale.local_date(Clock.now(), zone: @ours.settings.time_zone) else return
-      if today != @ours.today { Server.refresh() }
-    }
-  }
 
   <title>{@donor.name}</title>
   <main class="flow">

@@ -58,7 +58,7 @@ test "a volunteer strikes out their open request only on the day that they opene
 
     // The screen stays open past midnight, and nobody saves anything.
     wait(1h)
-    expect becomes_true(1m, () => strikes_offered(tab) == contacts)
+    expect becomes_true(5s, () => strikes_offered(tab) == contacts)
     expect is_left_to_a_coordinator(() => strike_out(ann, ruth, 4))
     strike_out(cora, ruth, 4)
     expect summary_of(ann, ruth).step is :ask
