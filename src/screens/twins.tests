@@ -21,8 +21,8 @@ with scenarios, test_tabs
 const twin = "twin"
 
 // No mutation would save her, so this writes to the store while the server is stopped.
-fn save_twin() {
-  details = Details { name: "Ruth  Miller" }
+fn save_twin(name: Str) {
+  details = Details { name }
   with saved_state.Store = database.open(store_options) {
     http.as_staff(Role.coordinator.rank(), staff => {
       database.change(staff, (book, tx) => {
@@ -36,10 +36,10 @@ fn save_twin() {
 }
 
 // This is `ruth_millers_book`, with her twin.
-fn book_with_twins() -> (TestClient, TestClient, Text) {
+pub fn book_with_twins(name: Str = "Ruth  Miller") -> (TestClient, TestClient, Text) {
   book = ruth_millers_book()
   kill()
-  scenarios.main_host().run_function(() => save_twin() catch e { panic("{e}") })
+  scenarios.main_host().run_function(() => save_twin(name) catch e { panic("{e}") })
   start([])
   book
 }
