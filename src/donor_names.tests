@@ -21,6 +21,27 @@ test "any run of white space is one space inside a name, and nothing at its ends
   }
 }
 
+// These are the ranges of Unicode's Default_Ignorable_Code_Point.
+const ignorable: List<(Int, Int)> = [
+  (0xad, 0xad), (0x34f, 0x34f), (0x61c, 0x61c), (0x115f, 0x1160), (0x17b4, 0x17b5),
+  (0x180b, 0x180f), (0x200b, 0x200f), (0x202a, 0x202e), (0x2060, 0x206f), (0x3164, 0x3164),
+  (0xfe00, 0xfe0f), (0xfeff, 0xfeff), (0xffa0, 0xffa0), (0xfff0, 0xfff8), (0x1bca0, 0x1bca3),
+  (0x1d173, 0x1d17a), (0xe0000, 0xe0fff),
+]
+
+test "no default-ignorable character counts, wherever it is in a name" {
+  name = " Jose\u{301}  Li "
+  for (first, last) in ignorable {
+    for code in first..=last {
+      hidden = Char.of(code) else panic("each of them is a character")
+      for (at, _) in unicode.char_indices(name) {
+        pasted = "{name[..at]}{hidden}{name[at..]}"
+        expect name_key(pasted) == "josé li" and are_spaced_alike(pasted, name)
+      }
+    }
+  }
+}
+
 // The model knows who each spelling means, so it never compares names.
 table Person | spelled: Str {
   jo_ann     | "Jo Ann Lee"
@@ -38,11 +59,19 @@ table Gap    | text: Str {
   mixed      | " \u{202f}\n\u{3000}"
 }
 
-data Spelling { is_upper: Bool, inside: Gap, around: Gap? }
+table Hidden  | text: Str {
+  zero_width  | "\u{200b}"
+  soft_hyphen | "\u{ad}"
+  direction   | "\u{200e}"
+  byte_order  | "\u{feff}"
+}
+
+data Spelling { is_upper: Bool, inside: Gap, around: Gap?, hidden: Hidden? }
 
 fn spell(person: Person, how: Spelling) -> Text {
   around = how.around?.text else ""
-  name = "{around}{person.spelled.replace(" ", how.inside.text)}{around}"
+  letters = person.spelled.replace("o", "o{how.hidden?.text else ""}")
+  name = "{around}{letters.replace(" ", how.inside.text)}{around}"
   if how.is_upper { unicode.upper(name) } else { name }
 }
 
