@@ -3,7 +3,6 @@
 ## Open questions
 The spec is silent on these. Each says what the book does today, and then the alternative. Please settle the first three before a release, since they let a donor be asked when they wouldn't expect it.
 
-3. **Are names that differ only by an invisible character the same?** "Ruth" with a pasted zero-width space, soft hyphen or direction mark is a second donor, so one Ruth can be asked while the other is owed thanks. Ignoring those would make twins in a book that has such a pair.
 5. **Should a coordinator's invitations end when they're disabled or demoted?** Their links still work for the week, even to join as a coordinator, until someone withdraws them on the Team screen.
 6. **Should there be a limit on what one person logs?** There's none, so a volunteer with a script can fill the server's memory. Most saves are then refused, and sign-ins may be, until it's given more. A daily quota would slow that.
 7. **May two people on the team have one name?** A volunteer can take a coordinator's, and their entries then show it. Names could be unique, or set only by coordinators.
@@ -46,8 +45,9 @@ What the book keeps:
 - All that a donor gave last year counts as owed if they're owed thanks or an update today, even when that's for a gift of this year.
 - A coordinator may ask only a donor who is assigned to them, as any volunteer may.
 - Wherever names are compared, any run of white space inside a name counts as one space, including tabs, line breaks and no-break spaces. Case and the white space at either end are ignored. "Jo Ann Lee" and "Joann Lee" are two people, as are "José" and "Jose", though a search ignores accents. A name is saved as it was typed, and a namesake needs a town or an initial.
+- Wherever names are compared or searched, the characters that Unicode calls default-ignorable are ignored, such as a zero-width space, a soft hyphen or a direction mark. None of them counts as a space, not even a byte-order mark.
 - Case goes by Unicode's default rules, which pair i with I, so the Turkish "Işık" and "IŞIK" are two names.
-- An older book may have twins, whose names differ only in their spacing. Both keep their histories, and can be used and edited. A twin's name can be retyped, so long as it isn't spaced as the other's is.
+- An older book may have twins, whose names differ only in their spacing or in invisible characters. Both keep their histories, and can be used and edited. A twin's name can be retyped, so long as it isn't spaced as the other's is. An invisible character isn't spacing, so it doesn't tell them apart there.
 - A sheet with a row that matches both twins is refused whole, with the row's line and advice to rename one of them, even if that gift is in the book already.
 - A donor can be removed only once every entry in their history is struck out.
 - A request stays open until an answer is logged, or a gift that's dated on or after it is recorded. The answer can be logged even while thanks or an update are owed.

@@ -15,3 +15,4 @@ limits site
   may connect to self
 
 ui site/
+shared share/

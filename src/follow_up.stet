@@ -64,7 +64,9 @@ pub fn unthanked_gifts(history: [Entry]) -> List<Int> {
   var thanked: Date? = none
   for at, entry in reverse history {
     invariant thanked == latest_day(history[at..], :thanks)
-    invariant every it: Int { found.has(it) == (it >= at and is_unthanked_gift(history, it)) }
+    invariant every it: Int {
+      found.has(it) == (it >= at and is_unthanked_gift(history, it))
+    }
 
     if entry.counts_as(:thanks) {
       thanked = max(entry.day, thanked else entry.day)

@@ -3,6 +3,7 @@ import csv
 import fields
 import time { Date }
 import server/backend { Now, Staff, Tx, User }
+import ../share/invisible
 import ./access
 import ./history { Amount, cents_given, check_has_happened, Entry, Money, Note }
 import ./roles { is_coordinator }
@@ -23,7 +24,15 @@ export mutation record(
   access.save(edit db, card)
 }
 
-pub data Gift { key id: Text, donor_id: Text, donor: Text, day: Date, amount: Money, purpose: Text }
+pub data Gift {
+  key id: Text,
+  donor_id: Text,
+  donor: Text,
+  day: Date,
+  amount: Money,
+  purpose: Text,
+  search_alias: Text?,
+}
 
 pub Gift is fields.Fields
 
@@ -95,6 +104,7 @@ fn gifts_of(card: access.Card) -> List<Gift> {
       day: entry.day,
       amount: entry.given(),
       purpose: entry.note,
+      search_alias: invisible.search_alias([card.donor.details.name, entry.note]),
     })
   }
 

@@ -2,6 +2,7 @@
 import fields
 import time { Date }
 import server/backend { User }
+import ../share/invisible
 import ./access { Card }
 import ./account
 import ./follow_up { follow_up, FollowUp }
@@ -24,6 +25,7 @@ pub data Summary {
   latest_purpose: Text,
   gifts_recorded: Int,
   is_mine: Bool,
+  search_alias: Text?,
 }
 
 pub Summary is fields.Fields
@@ -37,17 +39,19 @@ pub fn summarize(db: State, user: User, card: Card, today: Date) -> Summary {
 
   (details, entries) = (card.donor.details, card.donor.history)
   latest = history.latest_gift(entries)
+  volunteer: Text = if card.volunteer_id == nobody {
+    "Unassigned"
+  } else {
+    account.name_of(db, card.volunteer_id)
+  }
+
   Summary {
     id: card.id,
     name: details.name,
     phone: details.phone,
     email: details.email,
     volunteer_id: card.volunteer_id,
-    volunteer: if card.volunteer_id == nobody {
-      "Unassigned"
-    } else {
-      account.name_of(db, card.volunteer_id)
-    },
+    volunteer,
     step: next_step(card.donor, db.settings.pacing, today),
     welcome_day: welcome_day(card.donor, db.settings.pacing, today),
     follow_up: follow_up(entries),
@@ -56,5 +60,6 @@ pub fn summarize(db: State, user: User, card: Card, today: Date) -> Summary {
     latest_purpose: latest?.note else "",
     gifts_recorded: history.gifts_recorded(entries),
     is_mine: access.is_assigned(user, card),
+    search_alias: invisible.search_alias([details.name, details.phone, details.email, volunteer]),
   }
 }

@@ -2,6 +2,7 @@
 import icons { Icon }
 import locale
 import extra/data_table { column, DataTable, FilterOption, Query }
+import ../../share/invisible
 import ../../src/account
 import ../../src/charity { Charity }
 import ../../src/donors
@@ -23,7 +24,7 @@ view DonorsScreen(
   live everyone = await Server.donors.list()
   live is_coordinator = @me.role is :coordinator
   live query = Query {
-    search: @search,
+    search: invisible.strip(@search),
     filter: @filter,
     sort: @sort,
     page: @page,
@@ -84,7 +85,7 @@ view DonorsScreen(
 fn columns(is_coordinator: Bool) -> List<data_table.Column> {
   steps = Step.all.map(step => FilterOption { value: step.name, label: step_label(step) })
   [
-    column("name", "Donor", cell_class: "wrap", also_shows: ["phone", "email"]),
+    column("name", "Donor", cell_class: "wrap", also_shows: ["search_alias", "phone", "email"]),
     column("step", "Next step", options: steps, cell_class: "card-top"),
     column("welcome_day", "Request welcome", cell_class: "wrap"),
     column("follow_up.gave", "Latest gift"),

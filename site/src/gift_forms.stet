@@ -5,6 +5,7 @@ import text_search
 import unicode
 import widgets/combobox
 import widgets/toasts
+import ../../share/invisible
 import ../../src/charity { Charity }
 import ../../src/donors
 import ../../src/gifts
@@ -79,14 +80,14 @@ view DonorField() {
 }
 
 fn suggestions(everyone: [Summary], typed: Str) -> List<combobox.Option> {
-  wanted = single_spaced(typed)
-  var found = everyone.filter(donor => text_search.contains(single_spaced(donor.name), wanted))
+  wanted = searchable(typed)
+  var found = everyone.filter(donor => text_search.contains(searchable(donor.name), wanted))
   found.sort_by(donor => donor.name)
   found.truncate(max_suggestions)
   found.map(donor => combobox.Option { value: donor.id, label: donor.name })
 }
 
-fn single_spaced(name: Str) -> Text { unicode.words(name).join(" ") }
+fn searchable(name: Str) -> Text { unicode.words(invisible.strip(name)).join(" ") }
 
 pub view CorrectionDialog(
   donor_id: Text,

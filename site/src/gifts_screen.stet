@@ -3,7 +3,8 @@ import browser
 import icons { Icon }
 import locale
 import router
-import extra/data_table { column, DataTable }
+import extra/data_table { column, DataTable, Query }
+import ../../share/invisible
 import ../../src/charity
 import ../../src/gifts
 import ./gift_forms { RecordGiftButton }
@@ -14,16 +15,19 @@ import ./words { money }
 view GiftsScreen(year: Int? = none) at "/gifts" in Shell {
   live ours = await Server.charity.current()
   live ledger = await Server.gifts.ledger(year)
+  var query = Query {}
   live table = data_table.table(
     @ledger.gifts,
     gift => gift.id,
     [
-      column("donor", "Donor", cell_class: "wrap"),
+      column("donor", "Donor", cell_class: "wrap", also_shows: ["search_alias"]),
       column("day", "Received"),
       column("purpose", "Purpose", cell_class: "wrap"),
       column("amount", "Amount", cell_class: "card-top"),
     ],
+    @query,
     default_sort: "-day",
+    on.query: @query = Query { ..value, search: invisible.strip(value.search) },
   )
   var is_importing = false
 

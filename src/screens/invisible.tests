@@ -3,6 +3,7 @@ import test_tabs { css }
 import server/scenarios
 import ../donors { add_donor, names, rename }
 import ../gift_import { import_sheet, Preview }
+import ../gifts { give }
 import ../main { play }
 import ./spacing { ruth_millers_book }
 import ./twins { book_with_twins }
@@ -66,5 +67,16 @@ test "each search ignores an invisible character, in the name or in what's typed
     tab.click("Record a gift")
     tab.type("From", typed)
     expect tab.texts(css("[role=option]")) == [saved]
+  })
+}
+
+test "a gift is still found by a purpose that has one" {
+  play(() => {
+    (cora, _, ruth) = ruth_millers_book()
+    give(cora, ruth, "2027-01-01", 5, "Winter\u{200c}coats")
+    give(cora, ruth, "2027-01-02", 7, "Roof")
+    tab = cora.open_tab("/gifts")
+    tab.type(css("input[type=search]"), "Winter\u{200c}coats")
+    expect tab.count(css(".row-link")) == 1
   })
 }

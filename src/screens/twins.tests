@@ -1,4 +1,5 @@
-// An older book may have twins: two donors whose names differ only in their spacing.
+// An older book may have twins: two donors whose names differ only in their spacing, or in
+// invisible characters.
 import calls { Seen }
 import test_tabs
 import server/http
