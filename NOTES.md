@@ -64,6 +64,8 @@ What the book keeps:
 - A new link goes only to someone who is still invited, and doesn't change their role.
 - An import saves all of its sheet or none of it. It matches donors by name, and adds the rest unassigned. It skips a row whose donor, day and amount are in the book already, even as a gift that has since been struck out or corrected. An imported gift is owed thanks like any other.
 - A row goes to the donor who has its name today, or failing that to the one who had it before. If several had it and nobody does today, the sheet is refused whole, with the row's line. A former name stays free for a new donor.
+- A new donor's phone and email each come from the first of their rows that has one.
+- A phone link dials only what comes before the first letter, comma, semicolon or # that has a digit somewhere before it. The number is still shown whole.
 - A request and its answer are dated the day that they're logged. The app sends donors nothing.
 - A donor's volunteer or a coordinator records their wishes: never to be asked, or not before a day. They're still owed thanks and updates.
 - A volunteer can set "never ask", and set or postpone the day. Only a coordinator clears "never ask", or clears or brings forward a day that's after today, even while "never ask" is set.

@@ -87,7 +87,7 @@ fn by_donor(rows: [SheetRow]) -> List<List<SheetRow>> {
   groups.values()
 }
 
-// This adds the donor too, if they're new, with the details in their first row.
+// This adds the donor too, if they're new, with the first phone and email that their rows have.
 fn record(edit db: State, user: User, id: Str, rows: [SheetRow], today: Date) {
   require not rows.is_empty()
   claim if succeeds {
@@ -115,7 +115,12 @@ fn record(edit db: State, user: User, id: Str, rows: [SheetRow], today: Date) {
     card.donor.history.append(gifts)
     access.save(edit db, card)
   } else {
-    details = Details { name: rows[0].donor, phone: rows[0].phone, email: rows[0].email }
+    details = Details {
+      name: rows[0].donor,
+      phone: rows.first_where(row => not row.phone.is_blank())?.phone else "",
+      email: rows.first_where(row => not row.email.is_blank())?.email else "",
+    }
+
     db.donors.insert(id, Private(nobody, Donor { details, history: gifts }))
   }
 }

@@ -2,6 +2,7 @@
 import icons { Icon }
 import locale
 import time { Date, days_between }
+import unicode
 import ../../src/charity { Charity }
 import ../../src/history { Money }
 import ../../src/standing { Step }
@@ -77,9 +78,19 @@ pub fn welcome_text(donor: Summary, today: Date) -> Text {
   }
 }
 
-// A link that dials has to leave out the spaces and brackets that people write.
 pub view PhoneLink(phone: Str, ...a) {
-  live digits = phone.bytes.filter(c => c is '0'..='9' | '+').utf8_lossy()
+  <a href="tel:{dialed(phone)}" ...>{phone}</a>
+}
 
-  <a href="tel:{@digits}" ...>{phone}</a>
+// A link that dials has to leave out the spaces and brackets that people write, and whatever comes
+// after the number, such as an extension.
+fn dialed(phone: Str) -> Text {
+  var digits = "", has_begun = false
+  for char in phone.chars {
+    if has_begun and (unicode.is_letter(char) or char is ',' | ';' | '#') { break }
+    if unicode.is_digit(char) { has_begun = true }
+    if char is '0'..='9' | '+' { digits.push_char(char) }
+  }
+
+  digits
 }

@@ -68,9 +68,10 @@ table Label | text: Str {
   marks     | "#, home; "
 }
 
+// An address has its plus sign escaped.
 table Number | text: Str           | dialed: Str {
   local      | "555 0101"          | "5550101"
-  abroad     | "+1 (555) 010-0199" | "+15550100199"
+  abroad     | "+1 (555) 010-0199" | "%2B15550100199"
   dotted     | "030/555.01"        | "03055501"
 }
 
