@@ -1,13 +1,7 @@
 # Notes
 
 ## Open questions
-The spec is silent on these. Each says what the book does today, and then the alternative. Please settle the first three before a release, since they let a donor be asked when they wouldn't expect it.
-
-5. **Should a coordinator's invitations end when they're disabled or demoted?** Their links still work for the week, even to join as a coordinator, until someone withdraws them on the Team screen.
-6. **Should there be a limit on what one person logs?** There's none, so a volunteer with a script can fill the server's memory. Most saves are then refused, and sign-ins may be, until it's given more. A daily quota would slow that.
-7. **May two people on the team have one name?** A volunteer can take a coordinator's, and their entries then show it. Names could be unique, or set only by coordinators.
-9. **Should an answer name its request exactly?** It goes by the day, so an old form can close a second request of that day. That takes a struck-out request, or 0 days between requests.
-10. **Should donors whom an older release imported get new ids?** A volunteer who has two from one sheet can subtract their ids, and count the donors between them. New ids would break saved links.
+There are none.
 
 ## Rules that always hold
 Who may see and do what:
@@ -51,6 +45,7 @@ What the book keeps:
 - A sheet with a row that matches both twins is refused whole, with the row's line and advice to rename one of them, even if that gift is in the book already.
 - A donor can be removed only once every entry in their history is struck out.
 - A request stays open until an answer is logged, or a gift that's dated on or after it is recorded. The answer can be logged even while thanks or an update are owed.
+- An answer names its request by the day, so an old form can close a second request of that day. That takes a struck-out request, or 0 days between requests.
 - More thanks or more updates never put the welcome day back. While either is owed, the day shown supposes that they're given today.
 - A thank-you or an update that's out of turn is kept in the history, but doesn't count, and its author is told so. One for a donor with no gift yet is out of turn. An update has to say what the gift did.
 - A thank-you's form lists the gifts that no thank-you has followed, leaving out those that are struck out, each with its amount, day and any purpose. It shows the five with the latest days, latest first, and counts the rest. Of two on one day, the one recorded later comes first. With none, it names the latest gift.
@@ -62,6 +57,8 @@ What the book keeps:
 - Disabling an account or withdrawing an invitation unassigns that person's donors. Enabling the account doesn't give them back.
 - If the server can't save that unassigning, the account is still disabled, and the coordinator is told to reassign the donors.
 - A new link goes only to someone who is still invited, and doesn't change their role.
+- A coordinator's invitations outlast their being disabled or demoted. Each link works for its week, even to join as a coordinator, unless someone withdraws it on the Team screen.
+- Two people on the team may have one name. A volunteer can take a coordinator's, and their entries then show it.
 - An import saves all of its sheet or none of it. It matches donors by name, and adds the rest unassigned. It skips a row whose donor, day and amount are in the book already, even as a gift that has since been struck out or corrected. An imported gift is owed thanks like any other.
 - A row goes to the donor who has its name today, or failing that to the one who had it before. If several had it and nobody does today, the sheet is refused whole, with the row's line. A former name stays free for a new donor.
 - A new donor's phone and email each come from the first of their rows that has one.

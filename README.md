@@ -16,6 +16,10 @@ An import knows each donor's former names, and a corrected gift's first and pres
 - A name that was changed before the book began to keep former names. The preview lists that as new too.
 - The middle amount of a gift that was corrected twice.
 
+There's no limit on what one person logs, so a volunteer with a script can fill the server's memory. Most saves are then refused, and sign-ins may be, until it's given more.
+
+Donors whom an older release imported keep their ids, so that saved links still work. A volunteer who has two from one sheet can subtract their ids, and count the donors between them.
+
 ## What's proved
 ### For every mutation
 `stet prove` shows that no mutation, including one that's added later, can break these. All but the last are also checked as each change is saved.
