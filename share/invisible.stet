@@ -3,6 +3,8 @@
 import unicode
 
 pub fn strip(text: Str) -> Text {
+  if not has_any(text) { return text }
+
   var visible = ""
   for char in text.chars {
     if not unicode.is_default_ignorable(char) { visible.push_char(char) }
