@@ -30,6 +30,12 @@ def check_large_book():
     assert call("gift_import/preview", sheet=sheet)["gift_count"] == 0
     assert call("gift_import/preview", sheet=sheet.upper().replace(" ", "\t"))["gift_count"] == 0
 
+    for donor in call("donors/list")[::500]:
+        was = call("timeline/profile", id=donor["id"])["details"]
+        renamed = was | {"name": f"{was['name']} (Leeds)"}
+        call("donors/change", id=donor["id"], typed={"was": was, "now": renamed})
+    assert call("gift_import/preview", sheet=sheet)["gift_count"] == 0
+
 
 def check_long_history(name, day_count, amount_count):
     """Many charities enter all of their unnamed gifts under one donor."""

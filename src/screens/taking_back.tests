@@ -1,5 +1,6 @@
 // A volunteer can't undo what holds a request back.
-import calls { Edit }
+import calls { Edit, Seen }
+import tasks
 import test_tabs { BrowserTab, css }
 import server/scenarios { TestClient, becomes_true, wait }
 import ../donor { Details, Wishes }
@@ -7,7 +8,8 @@ import ../donors { summary_of }
 import ../history { date }
 import ../main { play }
 import ../requests { ask, ready_to_ask }
-import ../timeline { strike_out }
+import ../standing { Step }
+import ../timeline { line_of, strike_out }
 import ./after_a_no { answered_late }
 import ./reading { says }
 
@@ -62,6 +64,23 @@ test "a volunteer strikes out their open request only on the day that they opene
     expect is_left_to_a_coordinator(() => strike_out(ann, ruth, 4))
     strike_out(cora, ruth, 4)
     expect summary_of(ann, ruth).step is :ask
+  })
+}
+
+test "of a volunteer's strike and an answer that race for one request, just one is saved" {
+  play(() => {
+    (cora, ann, ruth) = ready_to_ask()
+    ask(ann, ruth)
+    striking = Server.timeline.strike(ruth, Seen.of(line_of(ann, ruth, 3)))
+    racers = [
+      (copy ann, striking),
+      (cora, Server.requests.close(ruth, date("2027-03-01"), :declined, "")),
+    ]
+    simulate(only: [], () => {
+      saved = tasks.map_index(2, i => racers[i].0.post_call(racers[i].1).status() < 300)
+      expect saved[0] != saved[1]
+      expect summary_of(ann, ruth).step == if saved[0] { Step.ask } else { :wait }
+    })
   })
 }
 
