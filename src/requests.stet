@@ -33,6 +33,13 @@ export mutation open(
   event = history.Event.request(request.amount)
   card.donor.history.push(Entry { event, day: today, note: request.note, author_id: user.id })
   access.save(edit db, card)
+
+  // These are for the proof of `State.rules`: no detail, earlier entry or name has changed.
+  prove (old db).saved_donor(donor_id) is some(was)
+    and db.saved_donor(donor_id) is some(saved)
+    and identical(saved.details, was.details)
+    and every at in 0..was.history.size { identical(saved.history[at], was.history[at]) }
+  prove every id: Text { db.saved_key(id) == (old db).saved_key(id) }
 }
 
 fn check_is_welcome(donor: Donor, pacing: Pacing, today: Date) {

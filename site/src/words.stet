@@ -78,9 +78,7 @@ pub fn welcome_text(donor: Summary, today: Date) -> Text {
   }
 }
 
-pub view PhoneLink(phone: Str, ...a) {
-  <a href="tel:{dialed(phone)}" ...>{phone}</a>
-}
+pub view PhoneLink(phone: Str, ...a) {<a href="tel:{dialed(phone)}" ...>{phone}</a>}
 
 // A link that dials has to leave out the spaces and brackets that people write, and whatever comes
 // after the number, such as an extension.
