@@ -51,13 +51,13 @@ Donors whom an older release imported keep their ids, so that saved links still 
 ## What's only checked or tested
 That only a coordinator sets another user's name is checked as each change is saved, and isn't proved.
 
-Everything else is only tested, including the whole page, signing in, invitations, unassigning a leaver's donors, reading a spreadsheet, which donor a row's gift goes to, and that a sheet adds nothing the second time. `stet test --scripts` reads each screen back against answers that were worked out by hand. It also tries old screens, people acting at once, lost replies, crashes, strangers who call the server directly, changes that break the checked rules, a book of 50,000 gifts, donors with 100,000 each, and shutting out someone whose notes have filled the server. It checks generated spellings of names against a model, and measures the donor table in Chromium, which the tests therefore need.
+Everything else is only tested, including the whole page, signing in, invitations, unassigning a leaver's donors, reading a spreadsheet, which donor a row's gift goes to, and that a sheet adds nothing the second time. `stet test --scripts` reads each screen back against answers that were worked out by hand. It also tries old screens, people acting at once, lost replies, crashes, strangers who call the server directly, changes that break the checked rules, a book of 50,000 gifts, donors with 100,000 each, and shutting out someone whose notes have filled the server. It checks generated spellings, renames, sheets and thank-you forms against models, and measures the donor table in Chromium, which the tests therefore need.
 
 ## Reading the code
 - Start with src/history.stet, src/follow_up.stet and src/standing.stet, which go from a donor's entries to their next step.
 - src/state.stet and src/rules.stet say how saved data may change, and src/access.stet says who may see it. Most other files in src/ export what the page calls.
 - src/donor_names.stet says when two names are the same, src/directory.stet says whom a sheet's name means, and src/privacy.stet has the proofs that nothing leaks.
-- site/src/ is the page, and src/screens/ has most of its tests.
+- site/src/ is the page, and src/screens/ has most of its tests. share/ has the code that the page and the server both use.
 
 The page uses Stet's look, data table, dialogs, menus, toasts, combobox, icons, and the file button and drop zone from uploads. It leaves out the upload queue, since a sheet is checked before anything is saved, and tabs, since the choice of year filters one panel.
 
