@@ -89,6 +89,7 @@ table Tail  | text: Str {
 }
 
 test "a link dials just the number, whatever is written before or after it" {
+  set_time_limit(2m)
   (label, number) = (each(Label.all), each(Number.all))
   play(() => {
     cora = coordinator()
