@@ -12,6 +12,7 @@ Who may see and do what:
 - A donor's volunteer or a coordinator logs a thank-you, an update or an answer.
 - Only the donor's own volunteer opens a request.
 - Only a coordinator can take back an answer, a request from an earlier day, or a wish that's still in force.
+- Only a coordinator sees or changes a mailing. A volunteer sees one only as an entry in their own donors' histories.
 
 When a donor may be asked:
 
@@ -28,6 +29,8 @@ What the book keeps:
 - No change gives two donors the same name.
 - Importing a sheet again, with only the case or the runs of white space in its names changed, adds nothing.
 - Importing a sheet again after a donor's rename adds nothing, unless someone else has or had that name.
+- A mailing never counts for a gift that was recorded after its list was drawn up.
+- A mailing is logged at most once, whole or not at all, and only for donors on its list.
 
 ## Other rules
 - Another request is welcome 14 days after the update, and 90 days after each request and each no. A coordinator can change both numbers, down to 0. The day is enforced, and isn't just advice.
@@ -61,7 +64,8 @@ What the book keeps:
 - Two people on the team may have one name. A volunteer can take a coordinator's, and their entries then show it.
 - An import saves all of its sheet or none of it. It matches donors by name, and adds the rest unassigned. It skips a row whose donor, day and amount are in the book already, even as a gift that has since been struck out or corrected. An imported gift is owed thanks like any other.
 - A row goes to the donor who has its name today, or failing that to the one who had it before. If several had it and nobody does today, the sheet is refused whole, with the row's line. A former name stays free for a new donor.
-- A new donor's phone and email each come from the first of their rows that has one.
+- A new donor's phone, email and postal address each come from the first of their rows that has one. An import doesn't fill them in for a donor who is in the book already.
+- A postal address has up to 254 characters, on any number of lines. It's shown on the donor's page, and whoever may edit their phone may edit it.
 - A phone link dials only what comes before the first letter, comma, semicolon or # that has a digit somewhere before it. The number is still shown whole.
 - A request and its answer are dated the day that they're logged. The app sends donors nothing.
 - A donor's volunteer or a coordinator records their wishes: never to be asked, or not before a day. They're still owed thanks and updates.
@@ -69,3 +73,19 @@ What the book keeps:
 - A volunteer who is refused a strike or a change of wishes is told to ask a coordinator, and nothing of it is saved. The page offers only the strikes that would be accepted, even if it stays open overnight.
 - The book has one currency, and changing it converts nothing.
 - In a window 1024 px wide or more, the donor table shows every column without scrolling sideways.
+
+Mailings:
+
+- A mailing has a title of 1 to 100 characters that isn't blank, and is a thank-you or an update, by letter or by email.
+- Its draft lists every donor whose next step is that one, whatever their volunteer or wishes. It leaves off, and counts, anyone who's on another draft for that step, and anyone with no email if it's by email. A letter lists donors who have no address. An empty list is refused.
+- A draft changes nobody's step. Any coordinator can take donors off it, even the last, or discard it. Nobody joins it later.
+- The list downloads as CSV, in the donor table's order of names. Donor, Email and Address are as they stand today, and Gifts, Total, Latest and Purpose are fixed at the drawing up. A past mailing's list still has those who were skipped.
+- For a thank-you, those four are the number and total of the gifts that no thank-you has followed, and the day and purpose of the one that the thank-you's form lists first. For an update, or with no such gifts, they describe the latest gift alone.
+- A mailing is logged with a day and a note, under the rules for a single thank-you or update. The day may be before the drawing up. Each listed donor gets an ordinary entry, which is signed by that coordinator and shows the title.
+- A donor is skipped if a gift of theirs has been recorded since the drawing up, even one that's dated earlier or struck out, or else if the entry would be out of turn. Correcting a gift doesn't count.
+- "Out of turn" means what it does in a history: the donor would still have no thank-you, or no update, that counts. So someone who has been thanked or updated meanwhile gets the entry, whatever its day.
+- The form shows who would be skipped, but the book at the moment of saving decides. If nobody would get an entry, it's refused and stays a draft.
+- Drafts come first, the latest drawn up on top. Past mailings go by the day that they were sent, latest first, and of two on one day the one logged later comes first.
+- A coordinator can strike out one donor's entry, or the whole mailing, which strikes out each of its entries that still stands. It stays on view, and can't be logged again.
+- A coordinator who is made a volunteer can still strike out the entries of a mailing that they logged, one at a time and for their own donors, as they can any thank-you or update of theirs.
+- A donor who is removed from the book drops off every mailing.
