@@ -31,6 +31,7 @@ pub data Details {
   name: DonorName,
   phone: ContactLine = "",
   email: ContactLine = "",
+  address: ContactLine = "",  // This is postal, and may have several lines.
   about: About = "",
   wishes: Wishes = Wishes {},
 }

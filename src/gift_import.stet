@@ -87,7 +87,7 @@ fn by_donor(rows: [SheetRow]) -> List<List<SheetRow>> {
   groups.values()
 }
 
-// This adds the donor too, if they're new, with the first phone and email that their rows have.
+// This adds the donor too, if they're new, with the first phone, email and address in their rows.
 fn record(edit db: State, user: User, id: Str, rows: [SheetRow], today: Date) {
   require not rows.is_empty()
   claim if succeeds {
@@ -119,6 +119,7 @@ fn record(edit db: State, user: User, id: Str, rows: [SheetRow], today: Date) {
       name: rows[0].donor,
       phone: rows.first_where(row => not row.phone.is_blank())?.phone else "",
       email: rows.first_where(row => not row.email.is_blank())?.email else "",
+      address: rows.first_where(row => not row.address.is_blank())?.address else "",
     }
 
     db.donors.insert(id, Private(nobody, Donor { details, history: gifts }))

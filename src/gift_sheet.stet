@@ -13,6 +13,7 @@ pub data SheetRow {
   purpose: Note = "",
   phone: ContactLine = "",
   email: ContactLine = "",
+  address: ContactLine = "",
 }
 
 SheetRow is csv.Csv
@@ -20,7 +21,7 @@ SheetRow is csv.Csv
 const max_columns = 200
 
 const cell_options = csv.RecordOptions {
-  allow_missing: ["purpose", "phone", "email"],
+  allow_missing: ["purpose", "phone", "email", "address"],
   trim_cells: true,
   unescape_formulas: true,
 }

@@ -33,6 +33,7 @@ pub view DonorFacts(profile: Profile, ours: Charity, is_coordinator: Bool) {
       if not @details.email.is_blank() {
         <Fact label="Email"><a href="mailto:{@details.email}">{@details.email}</a></Fact>
       }
+      if not @details.address.is_blank() { <Fact label="Address">{@details.address}</Fact> }
       if not @details.about.is_blank() { <Fact label="Good to know">{@details.about}</Fact> }
       if @details.wishes.never_ask {
         <Fact label="Their wish">"Never to be asked"</Fact>

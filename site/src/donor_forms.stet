@@ -70,6 +70,10 @@ view DetailsFields(edit details: Draft<Details>, may_rename: Bool) {
     <Field label="Email" type="email" value={edit @details.email} autocomplete="off"/>
   </div>
   <label>
+    "Address"
+    <textarea value={edit @details.address} autocomplete="off"></textarea>
+  </label>
+  <label>
     "Good to know"
     <textarea
       value={edit @details.about}

@@ -41,7 +41,7 @@ pub view ImportDialog(ours: Charity, on.close) {
   <FormDialog title="Import gifts" on.close={on.close()}>
     <form on.submit={await save()}>
       <p class="muted">
-        "Use a CSV file with the headings Donor, Date and Amount, and if you like Purpose, Phone and Email. Write a date as 2026-03-14, and an amount as 1250.50."
+        "Use a CSV file with the headings Donor, Date and Amount, and if you like Purpose, Phone, Email and Address. Write a date as 2026-03-14, and an amount as 1250.50."
       </p>
       <uploads.DropZone class="empty" on.files={read(value)}>
         <uploads.FileButton accept=".csv,text/csv" multiple={false} on.files={read(value)}>
