@@ -52,13 +52,18 @@ pub data Unthanked { listed: List<ListedGift>, more_count: Int }
 // list of donors would then have to carry them.
 export query unthanked(user: User, db: State, donor_id: Text) -> Unthanked {
   entries = access.card(db, user, donor_id).donor.history
-  positions = unthanked_gifts(entries).sorted_by(at => (entries[at].day, at)).reversed()
+  positions = unthanked_latest_first(entries)
   listed = positions[..min(max_listed, positions.size)].map(position => {
     gift = entries[position]
     ListedGift { position, amount: gift.given(), day: gift.day, purpose: gift.note }
   })
 
   Unthanked { more_count: positions.size - listed.size, listed }
+}
+
+// Returns their positions. Of two on one day, the one that was recorded later comes first.
+pub fn unthanked_latest_first(entries: [Entry]) -> List<Int> {
+  unthanked_gifts(entries).sorted_by(at => (entries[at].day, at)).reversed()
 }
 
 // ## Claims about `log`. Nothing calls these functions.

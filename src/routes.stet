@@ -9,6 +9,8 @@ import ./donors
 import ./gift_import
 import ./gifts
 import ./giving
+import ./mailing_lists
+import ./mailings
 import ./people
 import ./requests
 import ./reset
@@ -31,6 +33,8 @@ pub fn add(edit router: backend.Router) {
   gift_import.add_routes(edit router)
   gifts.add_routes(edit router)
   giving.add_routes(edit router)
+  mailing_lists.add_routes(edit router)
+  mailings.add_routes(edit router)
   people.add_routes(edit router)
   requests.add_routes(edit router)
   reset.add_routes(edit router)

@@ -8,6 +8,7 @@ import server/store
 import ./charity { Settings }
 import ./donor { Donor }
 import ./donor_names { name_key }
+import ./mailing { Listing, Mailing }
 import ./roles { is_coordinator, Role }
 import ./rules { Change }
 import ./history { Entry }
@@ -27,6 +28,11 @@ pub type State {
 
   // By id. A row's owner is the volunteer that the donor is assigned to.
   pub donors: store.Table<Text, Private<Donor>, store.InMemory, DonorIndexes> = store.Table(),
+
+  pub mailings: store.Table<Text, Mailing> = store.Table(),  // by id
+
+  // By the mailing's id, and then the donor's.
+  pub listings: store.Table<(Text, Text), Listing> = store.Table(),
 }
 
 pub State is store.Tables
@@ -57,7 +63,7 @@ pub State is saved_state.Stored {
   // This runs after every change, whichever mutation, job or sign-up made it. If a rule is broken,
   // nothing is saved.
   fn rules(before: State, after: State, edit tx: saved_state.Tx) {
-    State { settings, names, donors: _ } = after
+    State { settings, names, donors: _, mailings, listings } = after
     (user_id, by_coordinator) = (tx.user_id, is_coordinator(tx.role))
     (pacing, today) = (before.settings.pacing, before.settings.today(tx.now))
 
@@ -149,6 +155,14 @@ pub State is saved_state.Stored {
       all_donors(before, after, (_, change) => change.remembers_names()),
     )
     proved require kept_former_names
+
+    kept_mailings = tx.keeps_rule(
+      "only a coordinator changes a mailing",
+      by_coordinator
+        or (mailings.all_changes(before.mailings, (_, _, _) => false)
+          and listings.all_changes(before.listings, (_, _, _) => false)),
+    )
+    proved require kept_mailings
 
     // No donor is given another's name. This is only proved, since a check would read every donor.
     kept_names: ProofOnly<Bool> = proof_only(tx.skips_proof or after.has_no_new_twins(before))

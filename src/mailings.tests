@@ -1,0 +1,144 @@
+// The book that the mailings' tests start from. Today is 2027-03-01.
+//
+//   Donor  Volunteer  Reached by  Gave                                            Next step
+//   Ruth   Ann        email       50, thanked. Then 500 was recorded, dated 2026  thank
+//   Sam    Ann        post        10 and 20.50                                    thank
+//   Tess   Bo         email       100 in 2026, and is never to be asked           thank
+//   Uma    Bo         email       40 in 2026, thanked                             update
+import calls { Edit }
+import csv
+import server/scenarios { TestClient }
+import ./account { coordinator }
+import ./contacts { thank }
+import ./donor { Details, Wishes }
+import ./donors { add_donor, summary_of }
+import ./gifts { give }
+import ./mailing_lists
+import ./main { play }
+import ./people { invited }
+
+with scenarios
+
+pub data Book {
+  cora: TestClient,
+  ann: TestClient,
+  bo: TestClient,
+  ruth: Text,
+  sam: Text,
+  tess: Text,
+  uma: Text,
+}
+
+pub fn winter_book() -> Book {
+  (cora, (ann, ann_id), (bo, bo_id)) = (coordinator(), invited("Ann"), invited("Bo"))
+  _ = cora.send(Server.account.rename(Edit.of("Coordinator", "Cora")))
+  wishes = Wishes { never_ask: true }
+
+  // They're added out of order, so that a list has to be sorted.
+  [uma, tess, sam, ruth] = [
+    (Details { name: "Uma", email: "uma@example.org" }, bo_id),
+    (Details { name: "Tess", email: "tess@example.org", wishes }, bo_id),
+    (Details { name: "Sam", address: "1 Elm St" }, ann_id),
+    (Details { name: "Ruth", email: "ruth@example.org" }, ann_id),
+  ].map(it => cora.send(Server.donors.add(it.0, it.1))) else panic("there are four")
+
+  give(cora, ruth, "2027-01-05", 50)
+  thank(ann, ruth, "2027-01-06")
+  give(cora, ruth, "2026-11-01", 500, "Roof")
+  give(cora, sam, "2027-02-01", 10)
+  give(cora, sam, "2027-02-20", 20.50, "Meals")
+  give(cora, tess, "2026-06-01", 100)
+  give(cora, uma, "2026-12-01", 40)
+  thank(bo, uma, "2027-02-10")
+  Book { cora, ann, bo, ruth, sam, tess, uma }
+}
+
+pub fn draft(
+  cora: TestClient,
+  reason: Reason,
+  medium: Medium,
+  title: Title = "Winter thanks",
+) -> Text {
+  cora.send(Server.mailings.draw_up(title, reason, medium))
+}
+
+// Returns the download's rows after its headings, without the quotes that a cell may have.
+pub fn sheet_rows(cora: TestClient, id: Str) -> List<Text> {
+  sheet = cora.send(Server.mailing_lists.sheet(id))
+  var reader = csv.named_reader(sheet, ',', max_cells: 7), rows = List<Text>()
+  while reader.next() { rows.push(reader.row.join(",")) }
+  rows
+}
+
+pub fn listed_names(cora: TestClient, id: Str) -> List<Text> {
+  cora.send(Server.mailing_lists.detail(id)).recipients.map(it => it.name)
+}
+
+// Returns the next steps of Ruth, Sam, Tess and Uma.
+pub fn steps(book: Book) -> List<Step> {
+  [book.ruth, book.sam, book.tess, book.uma].map(id => summary_of(book.cora, id).step)
+}
+
+fn left_off(cora: TestClient, id: Str) -> Int {
+  cora.send(Server.mailing_lists.detail(id)).heading.left_off_count
+}
+
+test "a draft lists whoever is owed, leaving off those on another draft or with no email" {
+  play(() => {
+    book = winter_book()
+    by_email = draft(book.cora, :thanks, :email)
+    expect left_off(book.cora, by_email) == 1
+    expect sheet_rows(book.cora, by_email) == [
+      "Ruth,ruth@example.org,,1,500.00,2026-11-01,Roof",
+      "Tess,tess@example.org,,1,100.00,2026-06-01,",
+    ]
+    expect draft(book.cora, :thanks, :email) fails e
+      and e.message
+        == "The list would be empty. It leaves off 3 donors for being on another draft, or having no email."
+
+    by_letter = draft(book.cora, :thanks, :letter)
+    expect left_off(book.cora, by_letter) == 2
+    expect book.cora.send(Server.mailing_lists.sheet(by_letter))
+      == "\u{feff}Donor,Email,Address,Gifts,Total,Latest,Purpose\r\nSam,,1 Elm St,2,30.50,2027-02-20,Meals\r\n"
+
+    expect draft(book.cora, :thanks, :letter) fails e
+      and e.message.starts_with("The list would be empty")
+    expect steps(book) == [:thank, :thank, :thank, :update]
+    expect book.cora.send(Server.mailing_lists.all()).map(it => it.id) == [by_letter, by_email]
+  })
+}
+
+test "a draft of thanks keeps nobody off an update, whose row has the latest gift alone" {
+  play(() => {
+    Book { cora, ann, sam, .. } = winter_book()
+    _ = draft(cora, :thanks, :letter)
+    thank(ann, sam, "2027-03-01")
+    expect sheet_rows(cora, draft(cora, :update, :letter))
+      == ["Sam,,1 Elm St,1,20.50,2027-02-20,Meals", "Uma,uma@example.org,,1,40.00,2026-12-01,"]
+  })
+}
+
+test "a thank-you's row has every unthanked gift, or with none of those the latest gift" {
+  play(() => {
+    cora = coordinator()
+    expect draft(cora, :thanks, :letter) fails e and e.message.contains("nobody's next step")
+
+    many = add_donor(cora, "Many")
+    for purpose in ["a", "b", "c", "d", "e", "f"] { give(cora, many, "2027-02-01", 1.25, purpose) }
+    give(cora, many, "2026-02-01", 2, "Earlier")
+
+    // Each gift has a thank-you, but none follows both.
+    none_left = add_donor(cora, "None left")
+    give(cora, none_left, "2027-02-01", 7, "Latest")
+    thank(cora, none_left, "2027-02-01")
+    give(cora, none_left, "2026-02-01", 9)
+    thank(cora, none_left, "2026-02-01")
+    expect sheet_rows(cora, draft(cora, :thanks, :letter))
+      == ["Many,,,7,9.50,2027-02-01,f", "None left,,,1,7.00,2027-02-01,Latest"]
+  })
+}
+
+test "a title has 1 to 100 characters" {
+  expect Title.of(each("", " ", "é".repeat(101))) is none
+  expect Title.of(each("a", "é".repeat(100))) is not none
+}
