@@ -100,6 +100,7 @@ export mutation remove(staff: Staff, edit db: State, id: Text) {
   }
 
   db.donors.remove(id)
+  for mailing_id in db.mailings.all().keys() { db.listings.remove((mailing_id, id)) }
 }
 
 // If a donor were in the book twice, one of them could be asked while the other was owed thanks.

@@ -76,3 +76,15 @@ fn figures_for(entries: [Entry], reason: Reason) -> Figures {
     purpose: gifts[0].note,
   }
 }
+
+// Someone who is off the list already is no reason to refuse the rest.
+export mutation take_off(_: Staff, edit db: State, id: Text, donor_ids: List<Text>) {
+  _ = find(db, id)
+  for donor_id in donor_ids { db.listings.remove((id, donor_id)) }
+}
+
+export mutation discard(_: Staff, edit db: State, id: Text) {
+  _ = find(db, id)
+  for key in db.listings.keys_in(:under(id)) { db.listings.remove(key) }
+  db.mailings.remove(id)
+}

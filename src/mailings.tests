@@ -7,6 +7,7 @@
 //   Uma    Bo         email       40 in 2026, thanked                             update
 import calls { Edit }
 import csv
+import tasks
 import server/scenarios { TestClient }
 import ./account { coordinator }
 import ./contacts { thank }
@@ -16,6 +17,7 @@ import ./gifts { give }
 import ./mailing_lists
 import ./main { play }
 import ./people { invited }
+import ./timeline { strike_out }
 
 with scenarios
 
@@ -141,4 +143,47 @@ test "a thank-you's row has every unthanked gift, or with none of those the late
 test "a title has 1 to 100 characters" {
   expect Title.of(each("", " ", "é".repeat(101))) is none
   expect Title.of(each("a", "é".repeat(100))) is not none
+}
+
+test "any coordinator takes donors off a draft, which frees them for another" {
+  play(() => {
+    (book, (dee, _)) = (winter_book(), invited("Dee", :coordinator))
+    first = draft(book.cora, :thanks, :letter)
+    dee.send(Server.mailings.take_off(first, [book.tess, book.uma, book.ruth]))
+    expect listed_names(dee, first) == ["Sam"]
+    expect listed_names(dee, draft(dee, :thanks, :letter)) == ["Ruth", "Tess"]
+
+    // Uma is owed thanks from now on, but nobody joins a draft.
+    give(dee, book.uma, "2027-03-01")
+    dee.send(Server.mailings.take_off(first, [book.sam]))
+    expect listed_names(dee, first).is_empty()
+  })
+}
+
+test "a removed donor drops off a draft, and discarding it frees the rest" {
+  play(() => {
+    Book { cora, tess, .. } = winter_book()
+    id = draft(cora, :thanks, :email)
+    strike_out(cora, tess, 0)
+    cora.send(Server.donors.remove(tess))
+    expect listed_names(cora, id) == ["Ruth"]
+    expect sheet_rows(cora, id) == ["Ruth,ruth@example.org,,1,500.00,2026-11-01,Roof"]
+    expect cora.send(Server.mailing_lists.all()).map(it => it.listed_count) == [1]
+
+    cora.send(Server.mailings.discard(id))
+    expect cora.send(Server.mailing_lists.all()).is_empty()
+    expect cora.send(Server.mailings.discard(id)) fails e and e.kind is :not_found
+    expect listed_names(cora, draft(cora, :thanks, :letter)) == ["Ruth", "Sam"]
+  })
+}
+
+test "of two drafts that are drawn up at once, only one gets the donors" {
+  play(() => {
+    cora = winter_book().cora
+    simulate(only: [], () => {
+      drawing_up = Server.mailings.draw_up("Winter thanks", :thanks, :letter)
+      _ = tasks.map_index(2, _ => cora.post_call(drawing_up))
+      expect cora.send(Server.mailing_lists.all()).map(it => it.listed_count) == [3]
+    })
+  })
 }
