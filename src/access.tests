@@ -120,6 +120,7 @@ const only_for_coordinators: List<Text> = [
   "/_calls/gift_import/*",
   "/_calls/gifts/*",
   "/_calls/giving/*",
+  "/_calls/mailing_entries/*",
   "/_calls/mailing_lists/*",
   "/_calls/mailings/*",
   "/_calls/people/*",

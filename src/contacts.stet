@@ -32,15 +32,22 @@ export mutation log(
     gifts_recorded(card.donor.history),
     message: "A new gift has been recorded since you opened this. Check that what you're logging covers it too.",
   )
+  check_contact(reason, day, note, today)
+
+  card.donor.history.push(Entry { event: reason.event(channel), day, note, author_id: user.id })
+  access.save(edit db, card)
+  next_step(card.donor, db.settings.pacing, today)
+}
+
+pub fn check_contact(reason: Reason, day: Date, note: Str, today: Date) {
   check_has_happened(day, today)
   if reason is :update and note.is_blank() {
     fail calls.invalid("Say what you told them that their gift did.", field: "note")
   }
+}
 
-  event: Event = if reason is :thanks { :thanks(channel) } else { :update(channel) }
-  card.donor.history.push(Entry { event, day, note, author_id: user.id })
-  access.save(edit db, card)
-  next_step(card.donor, db.settings.pacing, today)
+pub fn Reason.event(self, channel: Channel) -> Event {
+  if self is :thanks { :thanks(channel) } else { :update(channel) }
 }
 
 const max_listed = 5

@@ -56,6 +56,12 @@ fn earlier(known: Date?, day: Date) -> Date {
   if known is some(other) and other < day { other } else { day }
 }
 
+// Whether a thank-you or an update left the donor still without one that counts.
+pub fn is_out_of_turn(entry: Entry, afterwards: FollowUp) -> Bool {
+  (entry.counts_as(:thanks) and afterwards.thanked is none)
+    or (entry.counts_as(:update) and afterwards.updated is none)
+}
+
 // Returns the position of each gift that no thank-you has followed.
 pub fn unthanked_gifts(history: [Entry]) -> List<Int> {
   claim every it: Int { result.has(it) == is_unthanked_gift(history, it) }

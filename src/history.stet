@@ -33,6 +33,9 @@ pub table Event.kind(self) -> Kind {
   :answer(_)  => :answer
 }
 
+// The mailing that an entry came from.
+pub data Stamp { id: Text, title: Text }
+
 // `struck_by` is the id of whoever struck the entry out as a mistake. `first_amount` is what a gift
 // was recorded as, if that has been corrected since.
 pub data Entry {
@@ -42,6 +45,7 @@ pub data Entry {
   author_id: Text,
   struck_by: Text? = none,
   first_amount: Amount? = none,
+  mailing: Stamp? = none,
 }
 
 // An entry that's struck out counts as nothing.

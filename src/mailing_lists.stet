@@ -6,8 +6,9 @@ import extra/text_order
 import server/backend { Staff, User }
 import ../share/invisible
 import ./access
+import ./account
 import ./contacts { Reason }
-import ./mailing { Figures, Mailing, Medium }
+import ./mailing { Figures, Listing, Mailing, Medium, Sent }
 import ./mailings
 import ./state { State }
 
@@ -19,13 +20,24 @@ pub data Heading {
   drawn_up: Date,
   left_off_count: Int,
   listed_count: Int,
+  sent: Date?,  // This is none for a draft.
+  author: Text,
 }
 
 pub Heading is fields.Fields
 
-// Ids sort by when they were made, so the newest comes first.
+// Drafts come first, and then past mailings, each newest first.
 export query all(_: Staff, db: State) -> List<Heading> {
-  db.mailings.all().reversed().to_list().map(((id, saved)) => heading_of(db, id, saved))
+  var drafts = List<Heading>(), past = List<(Sent, Heading)>()
+
+  // Ids are in the order that the mailings were drawn up in.
+  for (id, saved) in db.mailings.all().to_list() {
+    heading = heading_of(db, id, saved)
+    if saved.sent is some(sent) { past.push((sent, heading)) } else { drafts.push(heading) }
+  }
+
+  past.sort_by(((sent, _)) => (sent.day, sent.logged_at))
+  drafts.reversed() + past.reversed().map(it => it.1)
 }
 
 fn heading_of(db: State, id: Str, saved: Mailing) -> Heading {
@@ -37,8 +49,13 @@ fn heading_of(db: State, id: Str, saved: Mailing) -> Heading {
     drawn_up: saved.drawn_up,
     left_off_count: saved.left_off_count,
     listed_count: db.listings.count_under(id),
+    sent: saved.sent?.day,
+    author: saved.sent.map(it => account.name_of(db, it.author_id)) else "",
   }
 }
+
+// What became of a donor on the list. On a draft, they're all just listed.
+pub type Fate = listed | entered | new_gift | out_of_turn
 
 pub data Recipient {
   key id: Text,
@@ -46,6 +63,7 @@ pub data Recipient {
   email: Text,
   address: Text,
   figures: Figures,
+  fate: Fate,
   search_alias: Text?,
 }
 
@@ -63,12 +81,21 @@ export query detail(staff: Staff, db: State, id: Text) -> Detail {
       email: details.email,
       address: details.address,
       figures: listing.figures,
+      fate: if heading.sent is none { :listed } else { fate_of(listing) },
       search_alias: invisible.search_alias([details.name, details.email, details.address]),
     }
   })
 
   text_order.sort_by(edit recipients, it => it.name)
   Detail { heading, recipients }
+}
+
+fn fate_of(listing: Listing) -> Fate {
+  match listing.skipped {
+    some(:new_gift) => :new_gift
+    some(:out_of_turn) => :out_of_turn
+    none => :entered
+  }
 }
 
 // The list as CSV, for a mail merge.

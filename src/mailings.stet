@@ -13,6 +13,12 @@ pub fn find(db: State, id: Str) -> Mailing {
     else fail calls.not_found("That mailing isn't in the book. It may have been discarded.")
 }
 
+pub fn find_draft(db: State, id: Str) -> Mailing {
+  found = find(db, id)
+  if found.sent is not none { fail calls.invalid("This mailing has been logged already.") }
+  found
+}
+
 export mutation draw_up(
   staff: Staff,
   edit db: State,
@@ -25,7 +31,7 @@ export mutation draw_up(
   step: Step = if reason is :thanks { :thank } else { :update }
   owed = access.cards(db, User.of_staff(staff))
     .filter(card => next_step(card.donor, db.settings.pacing, today) == step)
-  drafts = db.mailings.all().to_list().filter(((_, other)) => other.reason == reason)
+  drafts = db.mailings.all().to_list().filter(((_, other)) => other.sent is none and other.reason == reason)
   listed = owed.filter(card => {
     (medium is :letter or not card.donor.details.email.is_blank())
       and not drafts.any(((draft_id, _)) => db.listings.has((draft_id, card.id)))
@@ -79,12 +85,12 @@ fn figures_for(entries: [Entry], reason: Reason) -> Figures {
 
 // Someone who is off the list already is no reason to refuse the rest.
 export mutation take_off(_: Staff, edit db: State, id: Text, donor_ids: List<Text>) {
-  _ = find(db, id)
+  _ = find_draft(db, id)
   for donor_id in donor_ids { db.listings.remove((id, donor_id)) }
 }
 
 export mutation discard(_: Staff, edit db: State, id: Text) {
-  _ = find(db, id)
+  _ = find_draft(db, id)
   for key in db.listings.keys_in(:under(id)) { db.listings.remove(key) }
   db.mailings.remove(id)
 }

@@ -9,6 +9,7 @@ import ./donors
 import ./gift_import
 import ./gifts
 import ./giving
+import ./mailing_entries
 import ./mailing_lists
 import ./mailings
 import ./people
@@ -33,6 +34,7 @@ pub fn add(edit router: backend.Router) {
   gift_import.add_routes(edit router)
   gifts.add_routes(edit router)
   giving.add_routes(edit router)
+  mailing_entries.add_routes(edit router)
   mailing_lists.add_routes(edit router)
   mailings.add_routes(edit router)
   people.add_routes(edit router)

@@ -5,7 +5,7 @@ import server/backend { Now, Staff, User }
 import ./access
 import ./account
 import ./donor { Details }
-import ./follow_up { follow_ups, FollowUp }
+import ./follow_up { follow_ups, is_out_of_turn }
 import ./history { Amount, Entry, Event, Money, Note }
 import ./roles { is_coordinator }
 import ./standing { is_open_request, open_position }
@@ -21,6 +21,7 @@ pub data Line {
   author: Text,
   struck_by: Text?,
   first_amount: Amount?,
+  mailing: Text?,  // This is the title of the one that it came from.
   is_out_of_turn: Bool,
   may_strike: Bool,
 }
@@ -55,17 +56,12 @@ fn lines_of(db: State, user: User, entries: [Entry], today: Date) -> List<Line> 
       author: account.name_of(db, entry.author_id),
       struck_by: entry.struck_by.map(id => account.name_of(db, id)),
       first_amount: entry.first_amount,
+      mailing: entry.mailing?.title,
       is_out_of_turn: is_out_of_turn(entry, stages[position]),
       may_strike: entry.struck_by is none
         and access.may_strike(user, entry, open_at == position, today),
     }
   })
-}
-
-// Whether a thank-you or an update left the donor still without one that counts.
-fn is_out_of_turn(entry: Entry, afterwards: FollowUp) -> Bool {
-  (entry.counts_as(:thanks) and afterwards.thanked is none)
-    or (entry.counts_as(:update) and afterwards.updated is none)
 }
 
 export mutation strike(user: User, edit db: State, now: Now, donor_id: Text, seen: Seen<Line>) {

@@ -29,6 +29,7 @@ view HistoryRow(donor_id: Text, line: Line, ours: Charity) {
       <strong>{@title}</strong>
       <small class="muted">
         "{locale.date(line.day)} · {line.author}"
+        if line.mailing is some(mailing) { " · in the mailing “{mailing}”" }
         if line.first_amount is some(amount) { " · first recorded as {money(ours, amount)}" }
         if line.struck_by is some(name) { " · struck out by {name}" }
       </small>

@@ -1,0 +1,89 @@
+// Logging a mailing as sent, which gives its donors their entries.
+import calls
+import time { Date }
+import extra/text_order
+import server/backend { Now, Staff, Tx, User }
+import ./access
+import ./contacts { check_contact, Contact }
+import ./follow_up { follow_up, is_out_of_turn }
+import ./history { check_has_happened, Entry, gifts_recorded, Note, Stamp }
+import ./mailing { Listing, Mailing, Sent, Skip }
+import ./mailings { find_draft }
+import ./state { State }
+
+pub data Tally { entered_count: Int, skipped_count: Int }
+
+// This takes no `Seen`, since the book at the moment of saving decides who is skipped.
+export mutation log(
+  staff: Staff,
+  edit db: State,
+  edit tx: Tx,
+  id: Text,
+  day: Date,
+  note: Note,
+) -> Tally {
+  draft = find_draft(db, id)
+  check_contact(draft.reason, day, note, db.settings.today(tx.now))
+  entry = Entry { ..entry_for(id, draft, day, tx.user_id), note }
+  tally = enter_all(edit db, User.of_staff(staff), id, entry)
+  if tally.entered_count == 0 {
+    fail calls.invalid("Nobody would get an entry, so this is still a draft.")
+  }
+
+  db.mailings.put(id, Mailing {
+    ..draft,
+    sent: Sent { day, author_id: tx.user_id, logged_at: tx.now },
+  })
+
+  tally
+}
+
+fn entry_for(id: Str, draft: Mailing, day: Date, author_id: Str) -> Entry {
+  Entry {
+    event: draft.reason.event(draft.medium.channel()),
+    day,
+    author_id,
+    mailing: Stamp { id, title: draft.title },
+  }
+}
+
+fn enter_all(edit db: State, user: User, id: Str, entry: Entry) -> Tally {
+  var tally = Tally { entered_count: 0, skipped_count: 0 }
+  for (key, listing) in db.listings.all().under(id).to_list() {
+    var card = access.card(db, user, key.1)
+    skipped = why_skipped(listing, card.donor.history, entry)
+    db.listings.put(key, Listing { ..listing, skipped })
+    if skipped is none {
+      card.donor.history.push(entry)
+      access.save(edit db, card)
+      tally.entered_count += 1
+    } else {
+      tally.skipped_count += 1
+    }
+  }
+
+  tally
+}
+
+// Returns none if the donor gets the entry.
+fn why_skipped(listing: Listing, entries: [Entry], entry: Entry) -> Skip? {
+  if gifts_recorded(entries) != listing.gifts_recorded { return :new_gift }
+  if is_out_of_turn(entry, follow_up(entries + [entry])) { :out_of_turn } else { none }
+}
+
+pub data Skipped { name: Text, why: Skip }
+pub data Forecast { entered_count: Int, skipped: List<Skipped> }
+
+// What logging the draft for this day would do, as the book stands.
+export query forecast(staff: Staff, db: State, now: Now, id: Text, day: Date) -> Forecast {
+  (draft, user) = (find_draft(db, id), User.of_staff(staff))
+  check_has_happened(day, db.settings.today(now))
+  (entry, listings) = (entry_for(id, draft, day, user.id), db.listings.all().under(id).to_list())
+  var skipped = listings.filter_map(((key, listing)) => {
+    donor = access.card(db, user, key.1).donor
+    why_skipped(listing, donor.history, entry).map(why => Skipped { name: donor.details.name, why })
+  })
+
+  text_order.sort_by(edit skipped, it => it.name)
+  Forecast { entered_count: listings.size - skipped.size, skipped }
+}
