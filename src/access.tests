@@ -9,6 +9,8 @@ import ./donors { add_donor, summary_of }
 import ./gift_import { Preview }
 import ./gifts { give }
 import ./history { date }
+import ./mailing_entries
+import ./mailings { draft }
 import ./main { play }
 import ./people { invited }
 import ./requests { ask, ready_to_ask, Request }
@@ -75,9 +77,13 @@ fn pry(outsider: TestClient, donor_id: Str) {
     Server.requests.close(donor_id, date("2027-03-01"), :declined, ""),
     Server.gift_import.save("Donor,Date,Amount\nRuth,2027-02-01,777", Seen.of(nothing_new)),
     Server.people.invite_again("made-up"),
+    Server.mailing_entries.strike("made-up"),
   ] {
     expect outsider.send(call) fails e and e.kind is :signed_out | :not_found | :forbidden
   }
+
+  expect outsider.send(Server.mailing_entries.forecast("made-up", date("2027-03-01"))) fails e
+    and e.kind is :signed_out | :forbidden
 }
 
 // This is called for each of two volunteers, on one server.
@@ -87,6 +93,7 @@ fn set_up_users(name: Str) -> Customer {
   (leaver, leaver_id) = invited("left-{name}", :coordinator)
   _ = user.send(Server.account.rename(Edit.of(name, "Dear {name}")))
   look_after_a_donor(cora, user, user_id, name)
+  draft_a_mailing(cora, name)
   Customer {
     people: [user],
     staff: [copy cora],  // They may see every user's data.
@@ -109,6 +116,14 @@ fn look_after_a_donor(cora: TestClient, user: TestClient, user_id: Str, name: St
   ask(user, id)
   user.send(Server.requests.close(id, date("2027-03-01"), :declined, ""))
   strike_out(cora, id, 5)
+}
+
+fn draft_a_mailing(cora: TestClient, name: Str) {
+  details = Details { name: "Reader for {name}", email: "reader@example.org" }
+  id = cora.send(Server.donors.add(details, ""))
+  give(cora, id, "2026-12-01")
+  thank(cora, id, "2026-12-02")
+  _ = draft(cora, :update, :email)
 }
 
 const only_for_coordinators: List<Text> = [

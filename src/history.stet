@@ -61,6 +61,10 @@ pub proof fn entry_counts_as_what_it_is(entry: Entry) {
   claim entry.counts_as(:answer) == (stands and entry.event is :answer(_))
 }
 
+pub fn Entry.stands_from(self, mailing_id: Str) -> Bool {
+  @struck_by is none and @mailing?.id == mailing_id
+}
+
 pub fn Entry.given(self) -> Money {
   if @struck_by is none and @event is :gift(amount) { amount } else { 0 }
 }

@@ -23,7 +23,8 @@ pub data Mailing {
   sent: Sent? = none,  // This is none for a draft.
 }
 
-pub data Sent { day: Date, author_id: Text, logged_at: Moment }
+// `struck_by` is the id of whoever struck out the whole mailing.
+pub data Sent { day: Date, author_id: Text, logged_at: Moment, struck_by: Text? = none }
 
 // Why a donor got no entry when a mailing was logged.
 pub type Skip = new_gift | out_of_turn

@@ -1,4 +1,4 @@
-// Logging a mailing as sent, which gives its donors their entries.
+// Logging a mailing as sent, which gives its donors their entries, and striking those out.
 import calls
 import time { Date }
 import extra/text_order
@@ -86,4 +86,41 @@ export query forecast(staff: Staff, db: State, now: Now, id: Text, day: Date) ->
 
   text_order.sort_by(edit skipped, it => it.name)
   Forecast { entered_count: listings.size - skipped.size, skipped }
+}
+
+// The mailing stays on view, and can't be logged again.
+export mutation strike(staff: Staff, edit db: State, edit tx: Tx, id: Text) {
+  saved = mailings.find(db, id)
+  sent = saved.sent else fail calls.invalid("This is still a draft. Discard it instead.")
+  if sent.struck_by is not none {
+    fail calls.invalid("This mailing has been struck out already.")
+  }
+
+  strike_all(edit db, User.of_staff(staff), id)
+  db.mailings.put(id, Mailing { ..saved, sent: Sent { ..sent, struck_by: tx.user_id } })
+}
+
+fn strike_all(edit db: State, user: User, id: Str) {
+  for (_, donor_id) in db.listings.keys_in(:under(id)) {
+    _ = strike_for(edit db, user, id, donor_id)
+  }
+}
+
+// This is for one donor's entry, as when their email has bounced.
+export mutation strike_one(staff: Staff, edit db: State, id: Text, donor_id: Text) {
+  if not strike_for(edit db, User.of_staff(staff), id, donor_id) {
+    fail calls.invalid("That donor has no entry from this mailing that still stands.")
+  }
+}
+
+// Returns whether the donor had an entry to strike out.
+fn strike_for(edit db: State, user: User, id: Str, donor_id: Str) -> Bool {
+  var card = access.card(db, user, donor_id)
+  if not card.donor.history.any(entry => entry.stands_from(id)) { return false }
+  card.donor.history = card.donor.history.map(entry => {
+    if entry.stands_from(id) { Entry { ..entry, struck_by: user.id } } else { entry }
+  })
+
+  access.save(edit db, card)
+  true
 }

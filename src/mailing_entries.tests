@@ -7,9 +7,10 @@ import ./gifts { give }
 import ./giving
 import ./history { date }
 import ./mailing_lists { Fate }
-import ./mailings { Book, draft, sheet_rows, steps, winter_book }
+import ./mailings { Book, draft, listed_names, sheet_rows, steps, winter_book }
 import ./main { play }
 import ./people { invited }
+import ./requests { ask }
 import ./timeline { Correction, Line, line_of, strike_out }
 
 with scenarios
@@ -170,5 +171,86 @@ test "drafts come first, and then past mailings by their day, each newest first"
     _ = post(cora, first, "2027-02-20")
     expect cora.send(Server.mailing_lists.all()).map(it => it.title)
       == ["Newer draft", "Older draft", "Tess's", "Ruth's", "Sam's"]
+  })
+}
+
+test "striking out a mailing leaves its update owed again, and a later request standing" {
+  play(() => {
+    Book { cora, bo, uma, .. } = winter_book()
+    id = draft(cora, :update, :email)
+    striking = Server.mailing_entries.strike(id)
+    expect cora.send(striking) fails e and e.message.starts_with("This is still a draft")
+    _ = post(cora, id, "2027-02-15", "The roof is on")
+    ask(bo, uma)
+    cora.send(striking)
+    expect [0, 1, 2, 3].map(at => line_of(bo, uma, at).struck_by)
+      == [none, none, some("Cora"), none]
+    expect summary_of(bo, uma).step is :update and summary_of(bo, uma).asked == date("2027-03-01")
+
+    expect cora.send(Server.mailing_lists.all()).map(it => it.struck_by) == [some("Cora")]
+    expect fates(cora, id) == [:struck_out]
+    expect cora.send(striking) fails e and e.message.contains("struck out already")
+    expect post(cora, id, "2027-03-01", "Again") fails e and e.message.contains("logged already")
+  })
+}
+
+test "a coordinator strikes out one entry and then the rest, and a volunteer's own call stands" {
+  play(() => {
+    (book, (dee, _)) = (winter_book(), invited("Dee", :coordinator))
+    Book { cora, ann, bo, ruth, sam, tess, .. } = book
+    id = draft(cora, :thanks, :letter)
+    thank(ann, ruth, "2027-03-01")
+    assign_to(cora, [sam], summary_of(bo, tess).volunteer_id)
+    _ = post(cora, id)
+    expect strike_out(bo, sam, 2) fails e and e.kind is :forbidden
+
+    // That can be done from the donor's history, or from the mailing.
+    striking = Server.mailing_entries.strike_one(id, sam)
+    if each(true, false) { strike_out(cora, sam, 2) } else { cora.send(striking) }
+    expect fates(cora, id) == [:entered, :struck_out, :entered]
+    expect cora.send(striking) fails e and e.kind is :invalid
+
+    dee.send(Server.mailing_entries.strike(id))
+    expect [ruth, sam, tess].map(it => mailed(cora, it)[0].struck_by else "")
+      == ["Dee", "Cora", "Dee"]
+    expect steps(book) == [:update, :thank, :thank, :update]
+  })
+}
+
+test "striking out a mailing spares another of the same title, and a removed donor drops off both" {
+  play(() => {
+    Book { cora, tess, .. } = winter_book()
+    thanks = draft(cora, :thanks, :email, "Winter")
+    _ = post(cora, thanks)
+    news = draft(cora, :update, :email, "Winter")
+    _ = post(cora, news, note: "The roof is on")
+    cora.send(Server.mailing_entries.strike(thanks))
+    expect fates(cora, news) == [:entered, :entered, :entered]
+
+    for at in [0, 2] { strike_out(cora, tess, at) }
+    cora.send(Server.donors.remove(tess))
+    expect listed_names(cora, thanks) == ["Ruth"] and listed_names(cora, news) == ["Ruth", "Uma"]
+  })
+}
+
+test "the server refuses a volunteer every call about a mailing" {
+  play(() => {
+    Book { cora, ann, ruth, .. } = winter_book()
+    (past, today) = (draft(cora, :thanks, :email), date("2027-03-01"))
+    _ = post(cora, past)
+    id = draft(cora, :update, :letter)
+    replies = [
+      ann.post_call(Server.mailing_lists.all()),
+      ann.post_call(Server.mailing_lists.detail(id)),
+      ann.post_call(Server.mailing_lists.sheet(id)),
+      ann.post_call(Server.mailings.draw_up("Mine", :thanks, :letter)),
+      ann.post_call(Server.mailings.take_off(id, [ruth])),
+      ann.post_call(Server.mailings.discard(id)),
+      ann.post_call(Server.mailing_entries.forecast(id, today)),
+      ann.post_call(Server.mailing_entries.log(id, today, "News")),
+      ann.post_call(Server.mailing_entries.strike(past)),
+      ann.post_call(Server.mailing_entries.strike_one(past, ruth)),
+    ]
+    expect replies.all(reply => reply.status() == 403)
   })
 }

@@ -8,6 +8,8 @@ import ../share/invisible
 import ./access
 import ./account
 import ./contacts { Reason }
+import ./donor { Donor }
+import ./history { Entry }
 import ./mailing { Figures, Listing, Mailing, Medium, Sent }
 import ./mailings
 import ./state { State }
@@ -22,6 +24,7 @@ pub data Heading {
   listed_count: Int,
   sent: Date?,  // This is none for a draft.
   author: Text,
+  struck_by: Text?,
 }
 
 pub Heading is fields.Fields
@@ -51,11 +54,12 @@ fn heading_of(db: State, id: Str, saved: Mailing) -> Heading {
     listed_count: db.listings.count_under(id),
     sent: saved.sent?.day,
     author: saved.sent.map(it => account.name_of(db, it.author_id)) else "",
+    struck_by: saved.sent?.struck_by.map(user_id => account.name_of(db, user_id)),
   }
 }
 
 // What became of a donor on the list. On a draft, they're all just listed.
-pub type Fate = listed | entered | new_gift | out_of_turn
+pub type Fate = listed | entered | struck_out | new_gift | out_of_turn
 
 pub data Recipient {
   key id: Text,
@@ -74,14 +78,14 @@ pub data Detail { heading: Heading, recipients: List<Recipient> }
 export query detail(staff: Staff, db: State, id: Text) -> Detail {
   heading = heading_of(db, id, mailings.find(db, id))
   var recipients = db.listings.all().under(id).to_list().map((((_, donor_id), listing)) => {
-    details = access.card(db, User.of_staff(staff), donor_id).donor.details
+    Donor { details, history, .. } = access.card(db, User.of_staff(staff), donor_id).donor
     Recipient {
       id: donor_id,
       name: details.name,
       email: details.email,
       address: details.address,
       figures: listing.figures,
-      fate: if heading.sent is none { :listed } else { fate_of(listing) },
+      fate: if heading.sent is none { :listed } else { fate_of(id, listing, history) },
       search_alias: invisible.search_alias([details.name, details.email, details.address]),
     }
   })
@@ -90,11 +94,11 @@ export query detail(staff: Staff, db: State, id: Text) -> Detail {
   Detail { heading, recipients }
 }
 
-fn fate_of(listing: Listing) -> Fate {
+fn fate_of(id: Str, listing: Listing, entries: [Entry]) -> Fate {
   match listing.skipped {
     some(:new_gift) => :new_gift
     some(:out_of_turn) => :out_of_turn
-    none => :entered
+    none => if entries.any(entry => entry.stands_from(id)) { :entered } else { :struck_out }
   }
 }
 
