@@ -11,7 +11,7 @@ pub type Medium = letter | email
 
 pub table Medium.channel(self) -> Channel {
   :letter => :letter
-  :email => :email
+  :email  => :email
 }
 
 pub data Mailing {

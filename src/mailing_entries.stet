@@ -1,7 +1,6 @@
 // Logging a mailing as sent, which gives its donors their entries, and striking those out.
 import calls
 import time { Date }
-import extra/text_order
 import server/backend { Now, Staff, Tx, User }
 import ./access
 import ./contacts { check_contact, Contact }
@@ -79,12 +78,11 @@ export query forecast(staff: Staff, db: State, now: Now, id: Text, day: Date) ->
   (draft, user) = (find_draft(db, id), User.of_staff(staff))
   check_has_happened(day, db.settings.today(now))
   (entry, listings) = (entry_for(id, draft, day, user.id), db.listings.all().under(id).to_list())
-  var skipped = listings.filter_map(((key, listing)) => {
+  skipped = listings.filter_map(((key, listing)) => {
     donor = access.card(db, user, key.1).donor
     why_skipped(listing, donor.history, entry).map(why => Skipped { name: donor.details.name, why })
   })
 
-  text_order.sort_by(edit skipped, it => it.name)
   Forecast { entered_count: listings.size - skipped.size, skipped }
 }
 

@@ -1,5 +1,6 @@
 import calls { Edit }
 import tasks
+import test_tabs
 import server/scenarios { TestClient, kill, start }
 import ./contacts { tell, thank }
 import ./donors { assign_to, rename, summary_of }
@@ -13,14 +14,15 @@ import ./people { invited }
 import ./requests { ask }
 import ./timeline { Correction, Line, line_of, strike_out }
 
-with scenarios
+with scenarios, test_tabs
 
 pub fn post(cora: TestClient, id: Str, day: Str = "2027-03-01", note: Note = "") -> Tally {
   cora.send(Server.mailing_entries.log(id, date(day), note))
 }
 
 fn fates(cora: TestClient, id: Str) -> List<Fate> {
-  cora.send(Server.mailing_lists.detail(id)).recipients.map(it => it.fate)
+  recipients = cora.send(Server.mailing_lists.detail(id)).recipients
+  recipients.sorted_by(it => it.name).map(it => it.fate)
 }
 
 // Returns the entries that the donor has had from mailings.
@@ -242,7 +244,6 @@ test "the server refuses a volunteer every call about a mailing" {
     replies = [
       ann.post_call(Server.mailing_lists.all()),
       ann.post_call(Server.mailing_lists.detail(id)),
-      ann.post_call(Server.mailing_lists.sheet(id)),
       ann.post_call(Server.mailings.draw_up("Mine", :thanks, :letter)),
       ann.post_call(Server.mailings.take_off(id, [ruth])),
       ann.post_call(Server.mailings.discard(id)),

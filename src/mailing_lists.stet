@@ -1,8 +1,6 @@
-// The mailings, and each one's list, as a coordinator sees and downloads them.
-import csv
+// The mailings, and each one's list, as a coordinator sees them.
 import fields
 import time { Date }
-import extra/text_order
 import server/backend { Staff, User }
 import ../share/invisible
 import ./access
@@ -77,7 +75,7 @@ pub data Detail { heading: Heading, recipients: List<Recipient> }
 
 export query detail(staff: Staff, db: State, id: Text) -> Detail {
   heading = heading_of(db, id, mailings.find(db, id))
-  var recipients = db.listings.all().under(id).to_list().map((((_, donor_id), listing)) => {
+  recipients = db.listings.all().under(id).to_list().map((((_, donor_id), listing)) => {
     Donor { details, history, .. } = access.card(db, User.of_staff(staff), donor_id).donor
     Recipient {
       id: donor_id,
@@ -90,7 +88,6 @@ export query detail(staff: Staff, db: State, id: Text) -> Detail {
     }
   })
 
-  text_order.sort_by(edit recipients, it => it.name)
   Detail { heading, recipients }
 }
 
@@ -100,18 +97,4 @@ fn fate_of(id: Str, listing: Listing, entries: [Entry]) -> Fate {
     some(:out_of_turn) => :out_of_turn
     none => if entries.any(entry => entry.stands_from(id)) { :entered } else { :struck_out }
   }
-}
-
-// The list as CSV, for a mail merge.
-export query sheet(staff: Staff, db: State, id: Text) -> Text {
-  var writer =
-    csv.Writer.for_people(',', [:words, :words, :words, :general, :general, :general, :words])
-  writer.write_row(["Donor", "Email", "Address", "Gifts", "Total", "Latest", "Purpose"])
-  for it in detail(staff, db, id).recipients {
-    Figures { count, total, latest, purpose } = it.figures
-    writer.write_row([it.name, it.email, it.address, "{count}", "{total}", "{latest}", purpose])
-  }
-
-  // Excel needs the byte-order mark to show accents.
-  "\u{feff}{writer.take_text()}"
 }

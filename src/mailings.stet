@@ -31,7 +31,9 @@ export mutation draw_up(
   step: Step = if reason is :thanks { :thank } else { :update }
   owed = access.cards(db, User.of_staff(staff))
     .filter(card => next_step(card.donor, db.settings.pacing, today) == step)
-  drafts = db.mailings.all().to_list().filter(((_, other)) => other.sent is none and other.reason == reason)
+  drafts = db.mailings.all()
+    .to_list()
+    .filter(((_, other)) => other.sent is none and other.reason == reason)
   listed = owed.filter(card => {
     (medium is :letter or not card.donor.details.email.is_blank())
       and not drafts.any(((draft_id, _)) => db.listings.has((draft_id, card.id)))

@@ -8,6 +8,7 @@
 import calls { Edit }
 import csv
 import tasks
+import test_tabs
 import server/scenarios { TestClient }
 import ./account { coordinator }
 import ./contacts { thank }
@@ -19,7 +20,7 @@ import ./main { play }
 import ./people { invited }
 import ./timeline { strike_out }
 
-with scenarios
+with scenarios, test_tabs
 
 pub data Book {
   cora: TestClient,
@@ -64,16 +65,24 @@ pub fn draft(
   cora.send(Server.mailings.draw_up(title, reason, medium))
 }
 
+pub fn download(cora: TestClient, id: Str) -> Text {
+  tab = cora.open_tab("/mailings/{id}")
+  tab.click("Download")
+  sheet = tab.downloads().last()?.text() else panic("nothing was downloaded")
+  tab.close()
+  sheet
+}
+
 // Returns the download's rows after its headings, without the quotes that a cell may have.
 pub fn sheet_rows(cora: TestClient, id: Str) -> List<Text> {
-  sheet = cora.send(Server.mailing_lists.sheet(id))
+  sheet = download(cora, id)
   var reader = csv.named_reader(sheet, ',', max_cells: 7), rows = List<Text>()
   while reader.next() { rows.push(reader.row.join(",")) }
   rows
 }
 
 pub fn listed_names(cora: TestClient, id: Str) -> List<Text> {
-  cora.send(Server.mailing_lists.detail(id)).recipients.map(it => it.name)
+  cora.send(Server.mailing_lists.detail(id)).recipients.map(it => it.name).sorted()
 }
 
 // Returns the next steps of Ruth, Sam, Tess and Uma.
@@ -100,7 +109,7 @@ test "a draft lists whoever is owed, leaving off those on another draft or with 
 
     by_letter = draft(book.cora, :thanks, :letter)
     expect left_off(book.cora, by_letter) == 2
-    expect book.cora.send(Server.mailing_lists.sheet(by_letter))
+    expect download(book.cora, by_letter)
       == "\u{feff}Donor,Email,Address,Gifts,Total,Latest,Purpose\r\nSam,,1 Elm St,2,30.50,2027-02-20,Meals\r\n"
 
     expect draft(book.cora, :thanks, :letter) fails e

@@ -7,6 +7,8 @@ import ./account_screen
 import ./donor_screen
 import ./donors_screen
 import ./gifts_screen
+import ./mailing_screen
+import ./mailings_screen
 import ./next_steps_screen
 import ./overview_screen
 import ./people_screen

@@ -42,6 +42,7 @@ pub view Shell(children: view()) in Layout {
         <NavLink href="/donors" section="donors" icon={icons.book_user} label="Donors"/>
         if @me.role is :coordinator {
           <NavLink href="/gifts" section="gifts" icon={icons.gift} label="Gifts"/>
+          <NavLink href="/mailings" section="mailings" icon={icons.mails} label="Mailings"/>
           <NavLink href="/overview" section="overview" icon={icons.chart_pie} label="What we owe"/>
           <NavLink href="/people" section="people" icon={icons.users} label="Team"/>
           <NavLink href="/settings" section="settings" icon={icons.settings} label="Settings"/>

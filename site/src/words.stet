@@ -5,6 +5,7 @@ import time { Date, days_between }
 import unicode
 import ../../src/charity { Charity }
 import ../../src/history { Money }
+import ../../src/mailing_lists { Heading }
 import ../../src/standing { Step }
 import ../../src/summary { Summary }
 
@@ -75,6 +76,21 @@ pub fn welcome_text(donor: Summary, today: Date) -> Text {
     :wait => locale.date(day)
     :await_answer if day <= today => "Once they've answered"
     else => "{locale.date(day)} at the soonest"
+  }
+}
+
+pub fn mailing_kind(heading: Heading) -> Text {
+  what: Str = if heading.reason is :thanks { "Thank-you" } else { "Update" }
+  "{what} by {heading.medium.name}"
+}
+
+pub view MailingBadge(heading: Heading) {
+  if heading.sent is none {
+    <span class="badge warning">"Draft"</span>
+  } else if heading.struck_by is none {
+    <span class="badge success">"Sent"</span>
+  } else {
+    <span class="badge">"Struck out"</span>
   }
 }
 

@@ -1,0 +1,100 @@
+import test_tabs { BrowserTab, css }
+import server/scenarios
+import ../account { coordinator }
+import ../gift_import { import_sheet }
+import ../mailings { draft, sheet_rows, winter_book }
+import ../main { play }
+import ./reading { rows, says }
+
+with scenarios, test_tabs
+
+fn draw_up(tab: BrowserTab, title: Str, what: Str, how: Str) {
+  tab.visit("/mailings")
+  tab.click("Draw up a mailing")
+  tab.type("Title", title)
+  tab.type("What", what)
+  tab.type("How", how)
+  tab.click("Draw up the list")
+}
+
+test "a coordinator draws up two drafts and downloads one, and a third is refused as empty" {
+  play(() => {
+    tab = winter_book().cora.open_tab("/")
+    tab.click("Mailings")
+    expect says(tab, "There are no mailings yet.")
+
+    draw_up(tab, "Winter thanks", "A thank-you", "By email")
+    expect says(tab, "This lists 2 donors. It left off 1 donor for")
+    expect rows(tab) == [
+      "Ruth | ruth@example.org | 1 | $500 | Nov 1, 2026 | Roof",
+      "Tess | tess@example.org | 1 | $100 | Jun 1, 2026",
+    ]
+
+    // As in the gifts' download, a row is quoted if it has a sign that could start a formula.
+    tab.click("Download")
+    expect tab.downloads()[0].text()
+      == [
+        "\u{feff}Donor,Email,Address,Gifts,Total,Latest,Purpose",
+        `"Ruth","ruth@example.org","","1","500.00","2026-11-01","Roof"`,
+        `"Tess","tess@example.org","","1","100.00","2026-06-01",""`,
+        "",
+      ].join("\r\n")
+
+    draw_up(tab, "Winter letter", "A thank-you", "By letter")
+    expect says(tab, "This lists 1 donor. It left off 2 donors for being on another draft.")
+    expect rows(tab) == ["Sam | 1 Elm St | 2 | $30.50 | Feb 20, 2027 | Meals"]
+
+    draw_up(tab, "One more", "A thank-you", "By letter")
+    expect says(tab, "The list would be empty.")
+    tab.click("Cancel")
+    expect rows(tab) == [
+      "Winter letter | Draft | Thank-you by letter | Drawn up Mar 1, 2027 | 1",
+      "Winter thanks | Draft | Thank-you by email | Drawn up Mar 1, 2027 | 2",
+    ]
+  })
+}
+
+test "a coordinator takes donors off a draft, and then discards it" {
+  play(() => {
+    cora = winter_book().cora
+    tab = cora.open_tab("/mailings/{draft(cora, :thanks, :letter)}")
+    tab.click("Select Sam")
+    tab.click("Select Tess")
+    tab.click("Take off 2 donors")
+    tab.click("Take them off")
+    expect rows(tab) == ["Ruth | No address | 1 | $500 | Nov 1, 2026 | Roof"]
+    expect says(tab, "This lists 1 donor. It left nobody off.") and not says(tab, "Take off")
+
+    tab.click("Discard")
+    tab.click("Discard it")
+    expect says(tab, "There are no mailings yet.")
+  })
+}
+
+test "a volunteer has no Mailings screen" {
+  play(() => {
+    book = winter_book()
+    id = draft(book.cora, :thanks, :letter)
+    expect not book.ann.open_tab("/").is_visible("Mailings")
+    tab = book.ann.open_tab(each("/mailings", "/mailings/{id}"))
+    expect says(tab, "You don't have permission to do that.")
+  })
+}
+
+test "the download is in the donor table's order, and the list's search ignores what's invisible" {
+  play(() => {
+    cora = coordinator()
+    names = [
+      "Zoë|ada|Émile|Flat 10|Flat 9|José|Jose|de Witt|Dean|O'Neil|O’Day|Oak|Øst|Łuk|Mo|(Anon)",
+      "Åsa|B\u{2060}ob|Bill|Boz|Юлия|3 Friends|Jo Ann|Joan",
+    ].flat_map(line => line.split('|').list())
+    _ = import_sheet(cora, "Donor,Date,Amount\n" + names.map(it => "{it},2026-06-01,10\n").join(""))
+    id = draft(cora, :thanks, :letter)
+    tab = cora.open_tab("/donors")
+    expect sheet_rows(cora, id).map(row => Text(row.cut(',').0)) == tab.texts(css("tbody a"))
+
+    tab.visit("/mailings/{id}")
+    tab.type(css("input[type=search]"), each("bob", "bo\u{2060}b"))
+    expect tab.texts(css("tbody a")) == ["B\u{2060}ob"]
+  })
+}
