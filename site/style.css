@@ -43,6 +43,8 @@ h2 { font-size: 1.1875rem }
 .form-dialog > h2 { margin-bottom: 1rem; overflow-wrap: anywhere }
 .form-dialog form > p { margin: 0 }
 .unthanked > * { margin-block: 0.25rem; overflow-wrap: anywhere }
+.skipped { display: grid; gap: 0.25rem }
+.skipped p { max-height: 6rem; margin: 0; overflow-y: auto; overflow-wrap: anywhere }
 .field input[role=combobox] { width: 100% }
 
 /* The donor table wraps, and in a narrow window tightens, so that its last column stays in view. */

@@ -1,5 +1,6 @@
 // What the forms that open in a dialog share.
 import locale
+import time { Date }
 import widgets/dialog
 import ../../src/charity { Charity }
 import ./layout { Field }
@@ -21,8 +22,12 @@ pub view Buttons(submit: Str, on.cancel) {
 
 // A field named `day`, which starts as today.
 pub view DayField(label: Str, ours: Charity) {
-  // The server's answer may be from yesterday, if the screen has been open overnight.
-  var today = locale.local_date(Clock.now(), zone: ours.settings.time_zone) else ours.today
+  var today = today_for(ours)
 
   <Field label={label} name="day" type="date" value={@today} required/>
+}
+
+// The server's answer may be from yesterday, if the screen has been open overnight.
+pub fn today_for(ours: Charity) -> Date {
+  locale.local_date(Clock.now(), zone: ours.settings.time_zone) else ours.today
 }

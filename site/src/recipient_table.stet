@@ -1,10 +1,11 @@
 // The donors on a mailing's list.
 import locale
-import extra/data_table { column, DataTable, Query }
+import extra/data_table { column, DataTable, FilterOption, Query }
 import widgets/dialog
 import ../../share/invisible
 import ../../src/charity { Charity }
-import ../../src/mailing_lists { Heading, Recipient }
+import ../../src/mailing_entries
+import ../../src/mailing_lists { Fate, Heading, Recipient }
 import ../../src/mailings
 import ./words { money }
 
@@ -36,7 +37,7 @@ pub view RecipientTable(heading: Heading, recipients: List<Recipient>, ours: Cha
 
   <DataTable class="donor-table" table={@table} label="Donors" empty="Nobody is left on this list.">
     view cell(recipient, field) {
-      <RecipientCell recipient={recipient} field={field} ours={ours}/>
+      <RecipientCell mailing_id={heading.id} recipient={recipient} field={field} ours={ours}/>
     }
     view buttons() {
       if @is_draft and @table.selected.size > 0 {
@@ -47,20 +48,64 @@ pub view RecipientTable(heading: Heading, recipients: List<Recipient>, ours: Cha
 }
 
 fn columns(heading: Heading) -> List<data_table.Column> {
-  [
+  is_past = heading.sent is not none
+  var all: List<data_table.Column> = [
     column("name", "Donor", cell_class: "wrap", also_shows: ["search_alias"]),
     column("email", "Email", hidden: heading.medium is not :email, cell_class: "wrap"),
     column("address", "Address", hidden: heading.medium is not :letter, cell_class: "wrap"),
-    column("figures.count", "Gifts"),
+    column("figures.count", "Gifts", hidden: is_past),
     column("figures.total", "Total"),
-    column("figures.latest", "Latest"),
-    column("figures.purpose", "Purpose", cell_class: "wrap"),
+    column("figures.latest", "Latest", hidden: is_past),
+    column("figures.purpose", "Purpose", hidden: is_past, cell_class: "wrap"),
   ]
+  if is_past {
+    fates = Fate.all.filter(fate => fate is not :listed)
+    options = fates.map(fate => FilterOption { value: fate.name, label: fate_label(fate) })
+    all.insert(1, column("fate", "Outcome", options: options, cell_class: "card-top"))
+    all.push(data_table.actions_column("Mend", width: 112))
+  }
+
+  all
 }
 
-view RecipientCell(recipient: Recipient, field: Str, ours: Charity) {
+table fate_label(fate: Fate) -> Str {
+  :listed      => "On the list"
+  :entered     => "Got an entry"
+  :struck_out  => "Entry struck out"
+  :new_gift    => "Skipped for a new gift"
+  :out_of_turn => "Skipped as out of turn"
+}
+
+view RecipientCell(mailing_id: Text, recipient: Recipient, field: Str, ours: Charity) {
+  fn strike() {
+    if await dialog.confirm(
+      "Strike out the entry for {recipient.name}?",
+      detail: "It will stay in their history, but will no longer count.",
+      accept: "Strike it out",
+      is_destructive: true,
+    ) {
+      await Server.mailing_entries.strike_one(mailing_id, recipient.id)
+    }
+  }
+
   match field {
     "name" => <a href="/donors/{recipient.id}">{recipient.name}</a>
+    "fate" => <span
+      class="badge"
+      class.success={recipient.fate is :entered}
+      class.warning={recipient.fate is :new_gift | :out_of_turn}
+    >
+      {fate_label(recipient.fate)}
+    </span>
+    "actions" => if recipient.fate is :entered {
+      <button
+        class="ghost small"
+        aria-label="Strike out the entry for {recipient.name}"
+        on.click={await strike()}
+      >
+        "Strike out"
+      </button>
+    }
     "email" => "{recipient.email}"
     "address" if recipient.address.is_blank() => <span class="warning">"No address"</span>
     "address" => <span style.white-space="pre-line">{recipient.address}</span>

@@ -84,6 +84,12 @@ pub fn mailing_kind(heading: Heading) -> Text {
   "{what} by {heading.medium.name}"
 }
 
+pub fn tally_text(entered_count: Int, skipped_count: Int) -> Text {
+  entered = "{entered_count.with_noun("donor", "donors")} got an entry"
+  if skipped_count == 0 { return "{entered}." }
+  "{entered}, and {skipped_count.with_noun("was", "were")} skipped."
+}
+
 pub view MailingBadge(heading: Heading) {
   if heading.sent is none {
     <span class="badge warning">"Draft"</span>

@@ -1,8 +1,10 @@
 import test_tabs { BrowserTab, css }
-import server/scenarios
+import server/scenarios { becomes_true, wait }
 import ../account { coordinator }
 import ../gift_import { import_sheet }
-import ../mailings { draft, sheet_rows, winter_book }
+import ../gifts { give }
+import ../mailing_entries { post }
+import ../mailings { Book, draft, sheet_rows, winter_book }
 import ../main { play }
 import ./reading { rows, says }
 
@@ -96,5 +98,85 @@ test "the download is in the donor table's order, and the list's search ignores 
     tab.visit("/mailings/{id}")
     tab.type(css("input[type=search]"), each("bob", "bo\u{2060}b"))
     expect tab.texts(css("tbody a")) == ["B\u{2060}ob"]
+  })
+}
+
+test "the form shows who would be skipped on the day that's typed, and the past mailing who was" {
+  play(() => {
+    Book { cora, ann, ruth, tess, .. } = winter_book()
+    tab = cora.open_tab("/mailings/{draft(cora, :thanks, :letter)}")
+    tab.click("Log as sent")
+    expect says(tab, "3 donors would get an entry.") and not says(tab, "would be skipped")
+
+    tab.type("Sent on", "2027-03-02")
+    expect says(tab, "That day hasn't come yet.")
+    tab.type("Sent on", "2026-05-31")
+    expect tab.texts(css(".skipped p")) == ["Ruth · Sam · Tess"]
+    tab.click("Log the mailing")
+    expect says(tab, "Nobody would get an entry, so this is still a draft.")
+
+    tab.type("Sent on", "2027-02-10")
+    give(cora, tess, "2026-01-02", 5)
+    expect becomes_true(15s, () => says(tab, "1 donor would get an entry."))
+    expect tab.texts(css(".skipped > *")) == [
+      "1 would be skipped, since a gift of theirs was recorded after the drawing up:",
+      "Tess",
+      "1 would be skipped, since the entry would be out of turn:",
+      "Sam",
+    ]
+
+    tab.set_network(each(:ok, :lost_reply(1)))
+    tab.click("Log the mailing")
+    expect becomes_true(45s, () => says(tab, "The mailing is logged."))
+    expect tab.texts(css("#story"))
+      == ["Sent on Feb 10, 2027, and logged by Cora. 1 donor got an entry, and 2 were skipped."]
+    expect rows(tab) == [
+      "Ruth | Got an entry | No address | $500 | Strike out",
+      "Sam | Skipped as out of turn | 1 Elm St | $30.50",
+      "Tess | Skipped for a new gift | No address | $100",
+    ]
+    expect not tab.is_visible("Log as sent") and not tab.is_visible("Discard")
+    expect not tab.is_visible("Select Ruth")
+
+    tab.click("Mailings")
+    expect rows(tab)
+      == ["Winter thanks | Sent | Thank-you by letter | Feb 10, 2027, logged by Cora | 3"]
+    expect ann.open_tab("/donors/{ruth}").texts(css(".history li:first-child :is(strong, small)"))
+      == ["Thanked by letter", "Feb 10, 2027 · Cora · in the mailing “Winter thanks”"]
+  })
+}
+
+test "a form that another coordinator has beaten to it says so, and logs nothing more" {
+  play(() => {
+    Book { cora, bo, uma, .. } = winter_book()
+    id = draft(cora, :update, :email)
+    tab = cora.open_tab("/mailings/{id}")
+    tab.click("Log as sent")
+    tab.type("What did their gifts do?", "The walls are up")
+    _ = post(cora, id, note: "The roof is on")
+    wait(15s)
+    tab.click("Log the mailing")
+    expect says(tab, "This mailing has been logged already.")
+    expect bo.open_tab("/donors/{uma}").texts(css(".history p")) == ["The roof is on"]
+  })
+}
+
+test "after confirming, a coordinator strikes out one entry and then the whole mailing" {
+  play(() => {
+    cora = winter_book().cora
+    id = draft(cora, :thanks, :email)
+    _ = post(cora, id)
+    tab = cora.open_tab("/mailings/{id}")
+    tab.click("Strike out the entry for Tess")
+    tab.click("Strike it out")
+    tab.click("Strike out the mailing")
+    tab.click("Cancel")
+    expect tab.texts(css("tbody .badge")) == ["Got an entry", "Entry struck out"]
+
+    tab.click("Strike out the mailing")
+    tab.click("Strike it out")
+    expect tab.texts(css("main .badge")) == ["Struck out", "Entry struck out", "Entry struck out"]
+    expect says(tab, "Cora struck it out.")
+      and tab.texts(css("main > header button")) == ["Download"]
   })
 }
