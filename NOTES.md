@@ -79,7 +79,7 @@ Mailings:
 - A mailing has a title of 1 to 100 characters that isn't blank, and is a thank-you or an update, by letter or by email.
 - Its draft lists every donor whose next step is that one, whatever their volunteer or wishes. It leaves off, and counts, anyone who's on another draft for that step, and anyone with no email if it's by email. A letter lists donors who have no address. An empty list is refused.
 - A draft changes nobody's step. Any coordinator can take donors off it, even the last, or discard it. Nobody joins it later.
-- The list downloads as CSV, in the donor table's order of names. As in the gifts' download, a row with a sign such as @ has every cell in quotes. Donor, Email and Address are as they stand today, and Gifts, Total, Latest and Purpose are fixed at the drawing up. A past mailing's list still has those who were skipped.
+- The list downloads as CSV, in the donor table's order of names. As in the gifts' download, a row that has an @ or a line break has every cell in quotes. Donor, Email and Address are as they stand today, and Gifts, Total, Latest and Purpose are fixed at the drawing up. A past mailing's list still has those who were skipped.
 - For a thank-you, those four are the number and total of the gifts that no thank-you has followed, and the day and purpose of the one that the thank-you's form lists first. For an update, or with no such gifts, they describe the latest gift alone.
 - A mailing is logged with a day and a note, under the rules for a single thank-you or update. The day may be before the drawing up. Each listed donor gets an ordinary entry, which is signed by that coordinator and shows the title.
 - A donor is skipped if a gift of theirs has been recorded since the drawing up, even one that's dated earlier or struck out, or else if the entry would be out of turn. Correcting a gift doesn't count.

@@ -1,8 +1,11 @@
 import test_tabs { BrowserTab, css }
 import server/scenarios { becomes_true, wait }
 import ../account { coordinator }
+import ../donors
 import ../gift_import { import_sheet }
 import ../gifts { give }
+import ../giving
+import ../history { date }
 import ../mailing_entries { post }
 import ../mailings { Book, draft, sheet_rows, winter_book }
 import ../main { play }
@@ -178,5 +181,34 @@ test "after confirming, a coordinator strikes out one entry and then the whole m
     expect tab.texts(css("main .badge")) == ["Struck out", "Entry struck out", "Entry struck out"]
     expect says(tab, "Cora struck it out.")
       and tab.texts(css("main > header button")) == ["Download"]
+  })
+}
+
+test "5,000 imported donors are thanked and updated by two letters" {
+  set_time_limit(3m)
+  play(() => {
+    cora = coordinator()
+    var sheet = "Donor,Date,Amount,Address\nDonor 1,2026-06-01,10,\"Flat 2, Elm House\nLeeds\"\n"
+    for n in 2..=5_000 { sheet.add("Donor {n},2026-06-01,10,\n") }
+    _ = import_sheet(cora, sheet)
+
+    tab = cora.open_tab("/mailings")
+    for (what, note) in [("A thank-you", ""), ("An update", "The roof is on")] {
+      draw_up(tab, "Spring letter", what, "By letter")
+      tab.click("Download")
+      tab.click("Log as sent")
+      tab.type(css("textarea"), note)
+      tab.click("Log the mailing")
+      expect says(tab, "5,000 donors got an entry.")
+    }
+
+    lines = tab.downloads()[0].text().split_text("\r\n").list()
+    expect lines[1]
+      == `"Donor 1","","Flat 2, Elm House` + "\n" + `Leeds","1","10.00","2026-06-01",""`
+    expect lines[5_000..] == ["Donor 5000,,,1,10.00,2026-06-01,", ""]
+    split = cora.send(Server.giving.overview(:last_year)).split
+    expect split.total == 50_000 and split.owed == 0
+    expect cora.send(Server.donors.list()).count(it => it.welcome_day == date("2027-03-15"))
+      == 5_000
   })
 }
