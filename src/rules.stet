@@ -99,6 +99,7 @@ fn is_same_entry(was: Entry, now: Entry) -> Bool {
   is_gift = was.event.kind() is :gift and now.event.kind() is :gift
   now.day == was.day
     and now.author_id == was.author_id
+    and now.mailing == was.mailing
     and (is_gift or (now.event == was.event and now.note == was.note))
 }
 
@@ -132,6 +133,15 @@ pub fn Change.remembers_names(self) -> Bool {
   now.former_names == was.former_names + [was.details.name]
 }
 
+pub fn Change.adds_from_mailing(self) -> Bool { not @all_added(entry => entry.mailing is none) }
+
+// Returns the id of a mailing, if its entry is the only one that's added.
+pub fn Change.only_mailing(self) -> Text? {
+  (was, now) = (history_of(@before), history_of(@after))
+  if now.size != was.size + 1 { return none }
+  now[was.size].mailing?.id
+}
+
 // An old screen is known by its count of gifts. No change that the rules allow can lower that
 // count, and so hide a new gift.
 pub proof fn gift_count_only_rises(was: Donor, now: Donor) {
@@ -152,6 +162,8 @@ pub spec fn Change.only_adds_gifts(self, user_id: Text, today: Date) -> Bool {
     @is_signed_by(user_id) and @adds_nothing_after(today) and @remembers_names()
   }
 
+  claim if result { not @adds_from_mailing() }
+
   (was, now) = (history_of(@before), history_of(@after))
   (@before is none or identical(@after?.details, @before?.details))
     and (@after?.former_names else []) == (@before?.former_names else [])
@@ -162,6 +174,7 @@ pub spec fn Change.only_adds_gifts(self, user_id: Text, today: Date) -> Bool {
         and now[at].author_id == user_id
         and now[at].day <= today
         and now[at].first_amount is none
+        and now[at].mailing is none
     }
 }
 

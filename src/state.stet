@@ -11,7 +11,7 @@ import ./donor_names { name_key }
 import ./mailing { Listing, Mailing }
 import ./roles { is_coordinator, Role }
 import ./rules { Change }
-import ./history { Entry }
+import ./history { Entry, gifts_recorded }
 
 // A form shows the message that follows each `where`.
 pub type UserName = Text
@@ -164,6 +164,39 @@ pub State is saved_state.Stored {
     )
     proved require kept_mailings
 
+    kept_one_logging = tx.keeps_rule(
+      "a mailing is logged at most once, and then stays on view",
+      mailings.all_changes(before.mailings, (_, was, now) => mailing.may_become(was, now)),
+    )
+    proved require kept_one_logging
+
+    kept_lists = tx.keeps_rule(
+      "a mailing's list is fixed when it's drawn up, with each donor's count of gifts",
+      listings.all_changes(
+        before.listings,
+        (key, was, now) => after.keeps_list(before, key, was, now),
+      ),
+    )
+    proved require kept_lists
+
+    kept_to_list = tx.keeps_rule(
+      "a mailing gives an entry only as it's logged, to a donor on its list who has no new gift",
+      after.donors.all_changes(before.donors, (id, was, now) => {
+        change = Change { before: contents(was), after: contents(now) }
+        not change.adds_from_mailing() or after.is_due_mailing(before, id, change)
+      }),
+    )
+    proved require kept_to_list
+
+    kept_whole = tx.keeps_rule(
+      "a mailing is logged whole",
+      mailings.all_changes(before.mailings, (id, _, _) => {
+        not after.logs_mailing(before, id)
+          or before.listings.keys_in(:under(id)).all(key => after.enters_or_skips(before, key))
+      }),
+    )
+    proved require kept_whole
+
     // No donor is given another's name. This is only proved, since a check would read every donor.
     kept_names: ProofOnly<Bool> = proof_only(tx.skips_proof or after.has_no_new_twins(before))
     proved require kept_names
@@ -182,6 +215,41 @@ fn all_donors(before: State, after: State, rule: fn(Text?, Change) -> Bool) -> B
 fn contents(row: Private<Donor>?) -> Donor? {
   stored = try row
   stored.read(private_rows.read_as(stored.owner))
+}
+
+fn State.is_draft(self, mailing_id: Text) -> Bool {
+  @mailings.get(mailing_id) is some(found) and found.sent is none
+}
+
+fn State.logs_mailing(self, earlier: State, id: Text) -> Bool {
+  earlier.is_draft(id) and @mailings.get(id)?.sent is not none
+}
+
+fn State.gift_count(self, donor_id: Text) -> Int? {
+  gifts_recorded((try contents(@donors.get(donor_id))).history)
+}
+
+fn State.keeps_list(self, earlier: State, key: (Text, Text), was: Listing?, now: Listing?) -> Bool {
+  (mailing_id, donor_id) = key
+  listing = now else return earlier.is_draft(mailing_id) or not @donors.has(donor_id)
+  if not earlier.mailings.has(mailing_id) { return @gift_count(donor_id) == listing.gifts_recorded }
+  @logs_mailing(earlier, mailing_id)
+    and was is some(fixed)
+    and listing == Listing { ..fixed, skipped: listing.skipped }
+}
+
+fn State.is_due_mailing(self, earlier: State, donor_id: Text, change: Change) -> Bool {
+  mailing_id = change.only_mailing() else return false
+  listing = earlier.listings.get((mailing_id, donor_id)) else return false
+  @logs_mailing(earlier, mailing_id) and @gift_count(donor_id) == listing.gifts_recorded
+}
+
+// Says that a listed donor has either got the mailing's entry, or been marked as skipped.
+fn State.enters_or_skips(self, earlier: State, key: (Text, Text)) -> Bool {
+  (mailing_id, id) = key
+  listing = @listings.get(key) else return false
+  change = Change { before: contents(earlier.donors.get(id)), after: contents(@donors.get(id)) }
+  (change.only_mailing() == mailing_id) == (listing.skipped is none)
 }
 
 // Only claims can call this.
