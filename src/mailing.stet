@@ -23,12 +23,14 @@ pub data Mailing {
   sent: Sent? = none,  // This is none for a draft.
 }
 
-// A mailing starts as a draft, which may be discarded or logged. After that it can only be struck out.
+// A mailing starts as a draft, which may be discarded or logged. After that it can only be struck
+// out.
 pub fn may_become(before: Mailing?, after: Mailing?) -> Bool {
   was = before else return after?.sent is none
   now = after else return was.sent is none
   sent = was.sent else return now == Mailing { ..was, sent: now.sent }
-  now == Mailing { ..was, sent: Sent { ..sent, struck_by: sent.struck_by else now.sent?.struck_by } }
+  now
+    == Mailing { ..was, sent: Sent { ..sent, struck_by: sent.struck_by else now.sent?.struck_by } }
 }
 
 // `struck_by` is the id of whoever struck out the whole mailing.

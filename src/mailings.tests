@@ -18,6 +18,7 @@ import ./gifts { give }
 import ./mailing_lists
 import ./main { play }
 import ./people { invited }
+import ./standing { Step }
 import ./timeline { strike_out }
 
 with scenarios, test_tabs

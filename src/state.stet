@@ -282,14 +282,19 @@ pub spec fn State.only_replaces(
 }
 
 spec fn State.only_sets_history(self, earlier: State, id: Text, entries: [Entry]) -> Bool {
+  @gives_history(earlier, id, entries)
+    and @donors.differs_only_at(earlier.donors, id)
+    and identical(self, State { ..earlier, donors: @donors })
+}
+
+// Says that this donor has these entries, and is otherwise as they were.
+pub spec fn State.gives_history(self, earlier: State, id: Text, entries: [Entry]) -> Bool {
   earlier.saved_donor(id) is some(was)
     and @saved_donor(id) is some(now)
     and identical(now.history, entries)
     and identical(now.details, was.details)
     and identical(now.former_names, was.former_names)
     and @donors.row(id)?.owner == earlier.donors.row(id)?.owner
-    and @donors.differs_only_at(earlier.donors, id)
-    and identical(self, State { ..earlier, donors: @donors })
 }
 
 // Says that no donor differs, except in who they're assigned to.
