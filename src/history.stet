@@ -45,7 +45,7 @@ pub data Entry {
   author_id: Text,
   struck_by: Text? = none,
   first_amount: Amount? = none,
-  mailing: Stamp? = none,
+  mailing: Frozen<Stamp>? = none,  // A pointer keeps every other entry small.
 }
 
 // An entry that's struck out counts as nothing.

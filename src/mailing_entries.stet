@@ -42,7 +42,7 @@ fn entry_for(id: Str, draft: Mailing, day: Date, author_id: Str) -> Entry {
     event: draft.reason.event(draft.medium.channel()),
     day,
     author_id,
-    mailing: Stamp { id, title: draft.title },
+    mailing: Frozen.of(Stamp { id, title: draft.title }),
   }
 }
 
@@ -226,7 +226,7 @@ pub fn logs_proper_mailing(
     day,
     note,
     author_id: old tx.user_id,
-    mailing: Stamp { id, title: draft.title },
+    mailing: Frozen.of(Stamp { id, title: draft.title }),
   })
 
   claim if succeeds {

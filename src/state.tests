@@ -218,7 +218,7 @@ const ruths_listing = Listing {
 const mailed = Entry {
   ..thanks(today),
   author_id: "cora",
-  mailing: Stamp { id: "winter", title: "Winter" },
+  mailing: Frozen.of(Stamp { id: "winter", title: "Winter" }),
 }
 
 // Ruth and Sam each have one gift. With `has_draft`, Ruth is on the draft "winter".
