@@ -2,7 +2,7 @@ import calls { Edit }
 import tasks
 import test_tabs
 import server/scenarios { TestClient, kill, start }
-import ./contacts { tell, thank }
+import ./contacts { thank }
 import ./donors { assign_to, rename, summary_of }
 import ./gifts { give }
 import ./giving
@@ -85,6 +85,20 @@ test "a new gift is the reason even if it's struck out, or the entry is out of t
     strike_out(cora, tess, 1)
     _ = post(cora, id, "2027-02-10")
     expect fates(cora, id) == [:entered, :new_gift, :new_gift]
+  })
+}
+
+test "a donor who was thanked meanwhile gets the entry, and one whose gifts are struck out doesn't" {
+  play(() => {
+    Book { cora, ann, sam, tess, .. } = winter_book()
+    id = draft(cora, :thanks, :letter)
+    thank(ann, sam, "2027-02-25")
+    strike_out(cora, tess, 0)
+
+    // That's before Sam's latest gift, but his history doesn't call it out of turn.
+    _ = post(cora, id, "2027-02-10")
+    expect fates(cora, id) == [:entered, :entered, :out_of_turn]
+    expect mailed(ann, sam).map(it => it.is_out_of_turn) == [false]
   })
 }
 
