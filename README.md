@@ -2,7 +2,7 @@
 
 A donor book for a small charity. It opens the next request only after the last gift has been acknowledged, and the donor has heard what it did.
 
-Volunteers see their own donors sorted by next step, with the earliest day that a request is welcome, and log thank-yous, updates and requests. A coordinator records or imports gifts, assigns donors, and sees how much of last year's giving came from people who are still owed thanks or an update. NOTES.md has the rules.
+Volunteers see their own donors sorted by next step, with the earliest day that a request is welcome, and log thank-yous, updates and requests. A coordinator records or imports gifts, assigns donors, and sees how much of last year's giving came from people who are still owed thanks or an update. They can also draw up a mailing, download its list for a mail merge, and log it for all of its donors at once. NOTES.md has the rules.
 
 ## Starting it
 
@@ -15,6 +15,8 @@ An import knows each donor's former names, and a corrected gift's first and pres
 - A donor who has been removed. The preview lists them as new.
 - A name that was changed before the book began to keep former names. The preview lists that as new too.
 - The middle amount of a gift that was corrected twice.
+
+A mailing is logged or struck out in one change, which rewrites its donors' histories, and the server refuses a change of over 64 MiB. For 5,000 donors, that took 27 gifts each, with a thank-you and a 200-character update for every one, and longer notes reach it sooner. The draft then stays as it was, and can be logged once some donors are taken off it. A past mailing that has grown that large can only be struck out a donor at a time.
 
 There's no limit on what one person logs, so a volunteer with a script can fill the server's memory. Most saves are then refused, and sign-ins may be, until it's given more.
 
@@ -30,6 +32,9 @@ Donors whom an older release imported keep their ids, so that saved links still 
 - Only a coordinator strikes out an answer, or a request that's closed or from an earlier day. Only a coordinator clears "never ask", or clears or brings forward a day that's still to come.
 - While a donor is in the book, none of their entries is removed, moved or redated, and a corrected gift keeps its first amount. Each entry is signed by whoever logged it, and isn't dated in the future.
 - A donor's name is remembered when they're renamed, for as long as they're in the book, and no former name is made up. That a sheet's row then finds them is only tested.
+- Only a coordinator changes a mailing. Its list is fixed when it's drawn up, with each donor's true count of gifts, and nobody joins it later.
+- A mailing is logged at most once, and then stays in the book. It's logged whole: each donor on its list gets one entry from it or is marked as skipped, and nobody else gets one.
+- A mailing gives no entry to a donor who has had a gift recorded since its list was drawn up.
 - No donor is given a name that another has. Twins in an older book keep theirs. Which spellings count as one name is only tested, and so is that a free name is accepted.
 
 ### For today's code
@@ -38,9 +43,12 @@ Donors whom an older release imported keep their ids, so that saved links still 
 - **The gifts that are still to be thanked for** are just those that stand, and that no thank-you has followed. That the thank-you's form shows the latest five, and counts the rest, is only tested.
 - **A proper call is accepted.** That's proved of recording or correcting a gift, logging a thank-you, an update or an answer, opening a request and striking out an entry. Each is saved as it was sent, and changes nothing else. Any wishes that the user may record are saved too. That the other mutations accept a proper call is only tested.
 - **An import only adds** gifts, and donors who have no volunteer. Every other donor keeps their details, wishes and volunteer. That it adds each gift that the book lacks is only tested.
+- **A new draft lists** just the donors who are owed its step, are on no other draft for that step, and have an email if it's by email. It changes no donor. The figures in its rows, and its count of who was left off, are only tested.
+- **Logging a mailing** gives each listed donor just the entry that was asked for, or skips them for the first reason that applies, and changes no other donor. It's refused if nobody would get an entry. That the form shows the same skips is only tested.
+- **Striking out a mailing** strikes out each listed donor's entry from it that still stands, and changes no other entry.
 - **An old screen is stopped.** A request, a thank-you or an update is refused if the screen knew of a different number of gifts than the book has, and a donor's number never falls. That the page sends the number that it showed is only tested.
 - **A year's giving** counts each gift of that year once, unless it's struck out. The overview has the right year, and puts each donor's giving in the part for what they're owed, both overall and in their volunteer's share. Its list of who is owed is proved too, and so is the ledger's total. The names in the overview, the ledger's rows and the downloaded sheet are only tested.
-- **A volunteer learns nothing of other people's donors from a reply,** even by a count, an order or a refusal. Each call that they can make on the book gets the same reply, whatever other donors it has. That covers the exports in src/privacy.stet, and a script fails if a later one that they can call is missing there. Any query can look inside a saved donor only through one function, which lets in just their volunteer and coordinators.
+- **A volunteer learns nothing of other people's donors from a reply,** even by a count, an order or a refusal. Each call that they can make on the book gets the same reply, whatever other donors and mailings it has. That covers the exports in src/privacy.stet, and a script fails if a later one that they can call is missing there. Any query can look inside a saved donor only through one function, which lets in just their volunteer and coordinators.
 
 ### Where the proofs stop
 - They trust Stet's store and sign-in, including that only a coordinator can call an export that takes `Staff`. They say nothing of a call that panics, or that the server refuses for lack of room or time.
@@ -51,18 +59,19 @@ Donors whom an older release imported keep their ids, so that saved links still 
 ## What's only checked or tested
 That only a coordinator sets another user's name is checked as each change is saved, and isn't proved.
 
-Everything else is only tested, including the whole page, signing in, invitations, unassigning a leaver's donors, reading a spreadsheet, which donor a row's gift goes to, and that a sheet adds nothing the second time. `stet test --scripts` reads each screen back against answers that were worked out by hand. It also tries old screens, people acting at once, lost replies, crashes, strangers who call the server directly, changes that break the checked rules, a book of 50,000 gifts, donors with 100,000 each, and shutting out someone whose notes have filled the server. It checks generated spellings, renames, sheets and thank-you forms against models, and measures the donor table in Chromium, which the tests therefore need.
+Everything else is only tested, including the whole page, signing in, invitations, unassigning a leaver's donors, a mailing's download, that a removed donor drops off every mailing, reading a spreadsheet, which donor a row's gift goes to, and that a sheet adds nothing the second time. `stet test --scripts` reads each screen back against answers that were worked out by hand. It also tries old screens, people acting at once, lost replies, crashes, strangers who call the server directly, changes that break the checked rules, a book of 50,000 gifts, mailings to 5,000 donors, donors with 100,000 each, and shutting out someone whose notes have filled the server. It checks generated spellings, renames, sheets and thank-you forms against models, and measures the donor table in Chromium, which the tests therefore need.
 
 ## Reading the code
 - Start with src/history.stet, src/follow_up.stet and src/standing.stet, which go from a donor's entries to their next step.
 - src/state.stet and src/rules.stet say how saved data may change, and src/access.stet says who may see it. Most other files in src/ export what the page calls.
 - src/donor_names.stet says when two names are the same, src/directory.stet says whom a sheet's name means, and src/privacy.stet has the proofs that nothing leaks.
+- src/mailing.stet has a mailing's saved types, src/mailings.stet draws one up, and src/mailing_entries.stet logs it and strikes it out.
 - site/src/ is the page, and src/screens/ has most of its tests. share/ has the code that the page and the server both use.
 
 The page uses Stet's look, data table, dialogs, menus, toasts, combobox, icons, and the file button and drop zone from uploads. It leaves out the upload queue, since a sheet is checked before anything is saved, and tabs, since the choice of year filters one panel.
 
 ## Putting it online
-Stet's pages are experimental. After a change to a saved type, run `stet accept` and commit saved/. An older book opens as it is, but back it up first: a release from before former names were kept refuses a book that this one has saved donors in.
+Stet's pages are experimental. After a change to a saved type, run `stet accept` and commit saved/. An older book opens as it is, but back it up first: a release from before mailings refuses a book that this one has saved donors or mailings in.
 
 For a hosting service, run `stet release --verify --target x86_64-linux-gnu` and then `stet deploy docker`, which adds a Dockerfile and out/backup. Ship everything in out/, and give it these settings. `stet doc DEPLOY BACKUPS` has the rest.
 - HOST=0.0.0.0 serves other machines, and PORT is 8080 by default. HOSTS lists the names that people call it by, separated by commas, such as notes.example.com or a router's nas.lan or nas.fritz.box. The server refuses any other, apart from an address or a local name such as localhost.
