@@ -32,7 +32,7 @@ Donors whom an older release imported keep their ids, so that saved links still 
 - Only a coordinator strikes out an answer, or a request that's closed or from an earlier day. Only a coordinator clears "never ask", or clears or brings forward a day that's still to come.
 - While a donor is in the book, none of their entries is removed, moved or redated, and a corrected gift keeps its first amount. Each entry is signed by whoever logged it, and isn't dated in the future.
 - A donor's name is remembered when they're renamed, for as long as they're in the book, and no former name is made up. That a sheet's row then finds them is only tested.
-- Only a coordinator changes a mailing. Its list is fixed when it's drawn up, with each donor's true count of gifts, and nobody joins it later.
+- Only a coordinator changes a mailing. Each row of its list is fixed when it's drawn up, with the donor's true count of gifts, and nobody joins it later.
 - A mailing is logged at most once, and then stays in the book. It's logged whole: each donor on its list gets one entry from it or is marked as skipped, and nobody else gets one.
 - A mailing gives no entry to a donor who has had a gift recorded since its list was drawn up.
 - No donor is given a name that another has. Twins in an older book keep theirs. Which spellings count as one name is only tested, and so is that a free name is accepted.
