@@ -9,6 +9,7 @@ li:not(:last-child)::before {
 }
 
 .entry { display: grid; flex: 1; justify-items: start; min-width: 0 }
+.entry small { overflow-wrap: anywhere }
 .entry p { margin-block: 0.25rem; overflow-wrap: anywhere; white-space: pre-line }
 .struck .medal { --tone: var(--muted-foreground) }
 .struck :is(strong, p) { color: var(--muted-foreground); text-decoration: line-through }
