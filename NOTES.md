@@ -29,6 +29,8 @@ What the book keeps:
 - No change gives two donors the same name.
 - Importing a sheet again, with only the case or the runs of white space in its names changed, adds nothing.
 - Importing a sheet again after a donor's rename adds nothing, unless someone else has or had that name.
+- An import never replaces or clears a phone, email or address, and changes no other detail of a donor who is in the book.
+- Filling in changes nobody's next step or welcome day.
 - A mailing never counts for a gift that was recorded after its list was drawn up.
 - A mailing is logged at most once, whole or not at all, and only for donors on its list.
 
@@ -62,9 +64,12 @@ What the book keeps:
 - A new link goes only to someone who is still invited, and doesn't change their role.
 - A coordinator's invitations outlast their being disabled or demoted. Each link works for its week, even to join as a coordinator, unless someone withdraws it on the Team screen.
 - Two people on the team may have one name. A volunteer can take a coordinator's, and their entries then show it.
-- An import saves all of its sheet or none of it. It matches donors by name, and adds the rest unassigned. It skips a row whose donor, day and amount are in the book already, even as a gift that has since been struck out or corrected. An imported gift is owed thanks like any other.
+- An import saves all of its sheet or none of it. It matches donors by name, and adds the rest unassigned. It skips a row's gift if its donor, day and amount are in the book already, even as a gift that has since been struck out or corrected. An imported gift is owed thanks like any other.
 - A row goes to the donor who has its name today, or failing that to the one who had it before. If several had it and nobody does today, the sheet is refused whole, with the row's line. A former name stays free for a new donor.
-- A new donor's phone, email and postal address each come from the first of their rows that has one. An import doesn't fill them in for a donor who is in the book already.
+- An import fills in a blank phone, email or postal address, for a new donor or one who is in the book. Each comes from the first of their rows that has one, even a row whose gift is skipped. Filling in makes no entry in a history.
+- A detail that's only white space is blank, in the book or in a sheet. A detail that someone has cleared is blank too, so an old sheet fills it in again.
+- The preview and the message afterwards count the donors who have something filled in, leaving out new ones. A sheet that adds no gift can be imported if it fills something in.
+- An import is refused if its preview's counts are no longer true. If they still are, it fills in whatever is blank at the moment of saving.
 - A postal address has up to 254 characters, on any number of lines. It's shown on the donor's page, and whoever may edit their phone may edit it.
 - A phone link dials only what comes before the first letter, comma, semicolon or # that has a digit somewhere before it. The number is still shown whole.
 - A request and its answer are dated the day that they're logged. The app sends donors nothing.
@@ -85,6 +90,7 @@ Mailings:
 - A donor is skipped if a gift of theirs has been recorded since the drawing up, even one that's dated earlier or struck out, or else if the entry would be out of turn. Correcting a gift doesn't count.
 - "Out of turn" means what it does in a history: the donor would still have no thank-you, or no update, that counts. So someone who has been thanked or updated meanwhile gets the entry, whatever its day.
 - The form shows who would be skipped, but the book at the moment of saving decides. If nobody would get an entry, it's refused and stays a draft.
+- For a letter, the form also says how many of those who would get an entry have no address, if any. They still get their entries.
 - Drafts come first, the latest drawn up on top. Past mailings go by the day that they were sent, latest first, and of two on one day the one logged later comes first.
 - A coordinator can strike out one donor's entry, or the whole mailing, which strikes out each of its entries that still stands. It stays on view, and can't be logged again.
 - A coordinator who is made a volunteer can still strike out the entries of a mailing that they logged, one at a time and for their own donors, as they can any thank-you or update of theirs.
