@@ -71,7 +71,14 @@ test "a volunteer can't tell that someone else's donor is in the book" with scen
 
 // These are the calls that two_worlds can't make up by itself.
 fn pry(outsider: TestClient, donor_id: Str) {
-  nothing_new = Preview { gift_count: 0, total: 0, skipped_count: 1, new_donors: [] }
+  nothing_new = Preview {
+    gift_count: 0,
+    total: 0,
+    skipped_count: 1,
+    new_donors: [],
+    filled_count: 0,
+  }
+
   for call in [
     Server.requests.open(donor_id, Seen.of(1), Request { amount: none, note: "" }),
     Server.requests.close(donor_id, date("2027-03-01"), :declined, ""),

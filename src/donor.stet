@@ -36,5 +36,18 @@ pub data Details {
   wishes: Wishes = Wishes {},
 }
 
+// Says that these differ from the `earlier` ones only where a blank phone, email or address has
+// been filled in.
+pub spec fn Details.only_fill_in(self, earlier: Details) -> Bool {
+  identical(self, Details { ..earlier, phone: @phone, email: @email, address: @address })
+    and is_kept_or_filled(earlier.phone, @phone)
+    and is_kept_or_filled(earlier.email, @email)
+    and is_kept_or_filled(earlier.address, @address)
+}
+
+spec fn is_kept_or_filled(was: Text, now: Text) -> Bool {
+  identical(now, was) or (was.is_blank() and not now.is_blank())
+}
+
 // `former_names` has the name that they had before each rename, so that an old sheet finds them.
 pub data Donor { details: Details, history: List<Entry> = [], former_names: List<DonorName> = [] }

@@ -95,8 +95,13 @@ fn sheet_of(rows: [(Text, Int)]) -> Text {
 }
 
 fn expect_adds_nothing(cora: TestClient, rows: [(Text, Int)]) {
-  expect import_sheet(cora, sheet_of(rows))
-    == Preview { gift_count: 0, total: 0, skipped_count: rows.size, new_donors: [] }
+  expect import_sheet(cora, sheet_of(rows)) == Preview {
+    gift_count: 0,
+    total: 0,
+    skipped_count: rows.size,
+    new_donors: [],
+    filled_count: 0,
+  }
 }
 
 fn import_twice(cora: TestClient, edit model: List<Known>, rows: [Row], amount: Int) {

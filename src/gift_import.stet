@@ -1,35 +1,43 @@
-// Records a whole spreadsheet of gifts, after showing the coordinator what that would do.
+// Records a whole spreadsheet of gifts, and fills in its donors' missing details, after showing the
+// coordinator what that would do.
 import calls { Seen }
 import time { Date }
 import server/backend { Now, Staff, Tx, User }
 import server/private_rows { Private }
 import ./access { Card }
 import ./directory { Directory }
-import ./donor { Details, Donor }
+import ./donor { ContactLine, Details, Donor }
 import ./donor_names { name_key }
 import ./gift_sheet { read_sheet, SheetRow }
 import ./history { Amount, check_has_happened, Entry, Money }
 import ./state { nobody, State }
 
-pub data Preview { gift_count: Int, total: Money, skipped_count: Int, new_donors: List<Text> }
+// `filled_count` is how many donors in the book would have a phone, email or address filled in.
+pub data Preview {
+  gift_count: Int,
+  total: Money,
+  skipped_count: Int,
+  new_donors: List<Text>,
+  filled_count: Int,
+}
 
 export query preview(staff: Staff, db: State, now: Now, sheet: Text) -> Preview {
   cards = access.cards(db, User.of_staff(staff))
-  preview_of(cards, read_sheet(sheet, db.settings.today(now), Directory(cards)))
+  preview_of(by_donor(cards, read_sheet(sheet, db.settings.today(now), Directory(cards))))
 }
 
 export mutation save(user: User, edit db: State, edit tx: Tx, sheet: Text, seen: Seen<Preview>) {
   access.check_may_import(user)
   today = db.settings.today(tx.now)
   cards = access.cards(db, user)
-  rows = read_sheet(sheet, today, Directory(cards))
+  batches = by_donor(cards, read_sheet(sheet, today, Directory(cards)))
   seen.check_unchanged(
-    preview_of(cards, rows),
+    preview_of(batches),
     message: "The book has changed since this file was checked. Choose it again.",
   )
 
   spare_ids = new_ids(edit tx, seen.value.new_donors.size)
-  record_all(edit db, user, ids_by_name(cards), spare_ids, new_rows(cards, rows), today)
+  record_all(edit db, user, ids_by_name(cards), spare_ids, batches, today)
 }
 
 // An id from `tx.new_id` has this many digits of the time, and then random ones.
@@ -53,20 +61,23 @@ fn record_all(
   user: User,
   take ids: Map<Text, Text>,
   take spare_ids: List<Text>,
-  rows: [SheetRow],
+  batches: [Batch],
   today: Date,
 ) {
   proved require has_every_name(ids, db)
-  claim if succeeds { db.only_adds_gifts(old db, user.id, today) }
+  claim if succeeds { db.only_imports(old db, user.id, today) }
   claim if succeeds { db.keeps_volunteers(old db) and db.has_no_new_twins(old db) }
 
-  for theirs in by_donor(rows) {
+  for theirs in batches {
     // The claims hold of the donors so far, since a name joins `ids` as soon as it's in the book.
-    invariant db.only_adds_gifts(old db, user.id, today)
+    invariant db.only_imports(old db, user.id, today)
     invariant has_every_name(ids, db)
 
+    // Saving a donor copies their whole history, so each is saved once, and only if they change.
+    if theirs.added.is_empty() and not theirs.fills_in() { continue }
+
     spec so_far = db
-    key = name_key(theirs[0].donor)
+    key = name_key(theirs.rows[0].donor)
     id = ids.get(key) else spare_ids.pop() else panic("the preview lists each new donor")
     record(edit db, user, id, theirs, today)
     prove every other: Text {
@@ -76,34 +87,28 @@ fn record_all(
     prove db.saved_donor(id) is not none
     prove if so_far.saved_donor(id) is none and db.saved_key(id) is some(saved) { saved == key }
     ids[key] = id
-    proof state.gifts_accumulate(old db, so_far, db, user.id, today)
+    proof state.imports_accumulate(old db, so_far, db, user.id, today)
   }
 }
 
-// Saving a donor copies their whole history, so each is saved once, with all of their rows.
-fn by_donor(rows: [SheetRow]) -> List<List<SheetRow>> {
-  var groups = Map<Text, List<SheetRow>>()
-  for row in rows { groups.get_or_insert(name_key(row.donor), []).push(row) }
-  groups.values()
-}
-
-// This adds the donor too, if they're new, with the first phone, email and address in their rows.
-fn record(edit db: State, user: User, id: Str, rows: [SheetRow], today: Date) {
-  require not rows.is_empty()
+// This adds the donor too, if they're new.
+fn record(edit db: State, user: User, id: Str, batch: Batch, today: Date) {
+  require not batch.rows.is_empty()
   claim if succeeds {
-    db.only_adds_gifts(old db, user.id, today) and db.keeps_volunteers(old db)
+    db.only_imports(old db, user.id, today) and db.keeps_volunteers(old db)
   }
 
   claim if succeeds {
-    db.saved_donor(id)?.details.name == ((old db).saved_donor(id)?.details.name else rows[0].donor)
+    db.saved_donor(id)?.details.name
+      == ((old db).saved_donor(id)?.details.name else batch.rows[0].donor)
   }
 
   claim every other: Text {
     other == id or identical(db.saved_donor(other), (old db).saved_donor(other))
   }
 
-  for row in rows { check_has_happened(row.date, today) }
-  gifts = rows.map(row => Entry {
+  for row in batch.added { check_has_happened(row.date, today) }
+  gifts = batch.added.map(row => Entry {
     event: :gift(row.amount),
     day: row.date,
     note: row.purpose,
@@ -112,18 +117,27 @@ fn record(edit db: State, user: User, id: Str, rows: [SheetRow], today: Date) {
 
   if db.donors.has(id) {
     var card = access.card(db, user, id)
+    card.donor.details = filled_in(card.donor.details, batch.rows)
     card.donor.history.append(gifts)
     access.save(edit db, card)
   } else {
-    details = Details {
-      name: rows[0].donor,
-      phone: rows.first_where(row => not row.phone.is_blank())?.phone else "",
-      email: rows.first_where(row => not row.email.is_blank())?.email else "",
-      address: rows.first_where(row => not row.address.is_blank())?.address else "",
-    }
-
+    details = filled_in(Details { name: batch.rows[0].donor }, batch.rows)
     db.donors.insert(id, Private(nobody, Donor { details, history: gifts }))
   }
+}
+
+// A blank phone, email or address comes from the first of these rows that has one.
+fn filled_in(details: Details, rows: [SheetRow]) -> Details {
+  Details {
+    ..details,
+    phone: if_blank(details.phone, rows.first_where(it => not it.phone.is_blank())?.phone),
+    email: if_blank(details.email, rows.first_where(it => not it.email.is_blank())?.email),
+    address: if_blank(details.address, rows.first_where(it => not it.address.is_blank())?.address),
+  }
+}
+
+fn if_blank(saved: ContactLine, offered: ContactLine?) -> ContactLine {
+  if saved.is_blank() { offered else saved } else { saved }
 }
 
 // Says that `ids` has each name that's in the book, and only the ids of donors who are there.
@@ -137,19 +151,42 @@ fn ids_by_name(cards: [Card]) -> Map<Text, Text> {
   Map.of(cards, card => (name_key(card.donor.details.name), card.id))
 }
 
-fn preview_of(cards: [Card], rows: [SheetRow]) -> Preview {
-  (known, added) = (ids_by_name(cards), new_rows(cards, rows))
-  var new_donors = Map<Text, Text>()
-  for row in added {
-    key = name_key(row.donor)
-    if not known.has(key) and not new_donors.has(key) { new_donors[key] = row.donor }
+// One donor's part of a sheet.
+data Batch {
+  rows: List<SheetRow> = [],
+  added: List<SheetRow> = [],  // These are the rows whose gifts the book lacks.
+  saved: Details? = none,      // This is none for a new donor.
+}
+
+fn Batch.fills_in(self) -> Bool { @saved is some(saved) and filled_in(saved, @rows) != saved }
+
+// The donors are in the order of their first rows.
+fn by_donor(cards: [Card], take rows: List<SheetRow>) -> List<Batch> {
+  added = new_rows(cards, rows)
+  var batches = Map<Text, Batch>()
+  for row in take rows {
+    batches.get_or_insert(name_key(row.donor), Batch {}).rows.push(row)
   }
 
+  for row in take added {
+    batches.get_or_insert(name_key(row.donor), Batch {}).added.push(row)
+  }
+
+  for card in cards {
+    details = card.donor.details
+    if edit batches.get(name_key(details.name)) is some(batch) { batch.saved = details }
+  }
+
+  batches.values()
+}
+
+fn preview_of(batches: [Batch]) -> Preview {
   Preview {
-    gift_count: added.size,
-    total: added.sum(row => row.amount),
-    skipped_count: rows.size - added.size,
-    new_donors: new_donors.values(),
+    gift_count: batches.sum(it => it.added.size),
+    total: batches.sum(it => it.added.sum(row => row.amount)),
+    skipped_count: batches.sum(it => it.rows.size - it.added.size),
+    new_donors: batches.filter(it => it.saved is none).map(it => it.rows[0].donor),
+    filled_count: batches.count(it => it.fills_in()),
   }
 }
 
@@ -211,8 +248,8 @@ fn Pairing.account_for(edit self, amount: Amount, edit tried: Set<Int>) -> Bool 
   false
 }
 
-// Nothing calls this. It proves that an import only adds gifts, and donors who have no volunteer,
-// so nobody loses their wishes or their volunteer by one.
+// Nothing calls this. It proves that an import only adds gifts and donors who have no volunteer,
+// and fills in blanks, so nobody loses a detail, their wishes or their volunteer by one.
 pub fn changes_nothing_else(
   user: User,
   edit db: State,
@@ -222,7 +259,7 @@ pub fn changes_nothing_else(
 ) {
   spec book = old db
   claim if succeeds {
-    db.only_adds_gifts(book, user.id, book.settings.today(old tx.now))
+    db.only_imports(book, user.id, book.settings.today(old tx.now))
   }
 
   claim if succeeds { db.keeps_volunteers(book) }

@@ -27,8 +27,14 @@ pub fn import_sheet(cora: TestClient, text: Str) -> Preview {
 test "a sheet adds the gifts and donors that the book lacks, and nothing the second time" {
   play(() => {
     (cora, ann, ruth) = ready_to_ask()
-    expect import_sheet(cora, sheet)
-      == Preview { gift_count: 3, total: 20.25, skipped_count: 1, new_donors: ["Sam"] }
+    expect import_sheet(cora, sheet) == Preview {
+      gift_count: 3,
+      total: 20.25,
+      skipped_count: 1,
+      new_donors: ["Sam"],
+      filled_count: 0,
+    }
+
     expect cora.send(Server.donors.list()).map(it => "{it.name} {it.gifts_recorded} {it.phone}")
       == ["Ruth 2 ", "Sam 2 555 0101"]
     expect summary_of(ann, ruth).step is :thank
@@ -37,7 +43,7 @@ test "a sheet adds the gifts and donors that the book lacks, and nothing the sec
     typed = Edit.of(Correction { amount: 50, note: "" }, Correction { amount: 5, note: "" })
     _ = cora.send(Server.timeline.correct_gift(ruth, 0, typed))
     expect import_sheet(cora, sheet)
-      == Preview { gift_count: 0, total: 0, skipped_count: 4, new_donors: [] }
+      == Preview { gift_count: 0, total: 0, skipped_count: 4, new_donors: [], filled_count: 0 }
     expect summary_of(ann, ruth).step is :ask
   })
 }

@@ -153,7 +153,7 @@ pub proof fn gift_count_only_rises(was: Donor, now: Donor) {
 
 // ## For the proof that an import keeps the rules, though it may change a donor many times
 
-pub spec fn Change.only_adds_gifts(self, user_id: Text, today: Date) -> Bool {
+pub spec fn Change.only_imports(self, user_id: Text, today: Date) -> Bool {
   claim if result {
     not @opens_request() and @keeps_history() and @keeps_first_amounts()
   }
@@ -165,7 +165,9 @@ pub spec fn Change.only_adds_gifts(self, user_id: Text, today: Date) -> Bool {
   claim if result { not @adds_from_mailing() }
 
   (was, now) = (history_of(@before), history_of(@after))
-  (@before is none or identical(@after?.details, @before?.details))
+  (if @before is some(saved) {
+    @after is some(it) and it.details.only_fill_in(saved.details)
+  })
     and (@after?.former_names else []) == (@before?.former_names else [])
     and was.size <= now.size
     and (every at in 0..was.size { identical(now[at], was[at]) })
@@ -178,14 +180,14 @@ pub spec fn Change.only_adds_gifts(self, user_id: Text, today: Date) -> Bool {
     }
 }
 
-pub proof fn gifts_accumulate(
+pub proof fn imports_accumulate(
   first: Donor?,
   second: Donor?,
   third: Donor?,
   user_id: Text,
   today: Date,
 ) {
-  require Change { before: first, after: second }.only_adds_gifts(user_id, today)
-  require Change { before: second, after: third }.only_adds_gifts(user_id, today)
-  claim Change { before: first, after: third }.only_adds_gifts(user_id, today)
+  require Change { before: first, after: second }.only_imports(user_id, today)
+  require Change { before: second, after: third }.only_imports(user_id, today)
+  claim Change { before: first, after: third }.only_imports(user_id, today)
 }

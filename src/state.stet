@@ -340,26 +340,24 @@ pub spec fn State.keeps_volunteers(self, earlier: State) -> Bool {
   }
 }
 
-// Says that donors may have been added, and differ only by new gifts that this user has recorded.
-pub spec fn State.only_adds_gifts(self, earlier: State, user_id: Text, today: Date) -> Bool {
-  every id: Text { @change_since(earlier, id).only_adds_gifts(user_id, today) }
+// Says that donors may have been added, and differ only by new gifts that this user has recorded,
+// and by blanks that have been filled in.
+pub spec fn State.only_imports(self, earlier: State, user_id: Text, today: Date) -> Bool {
+  every id: Text { @change_since(earlier, id).only_imports(user_id, today) }
 }
 
-pub proof fn gifts_accumulate(
+pub proof fn imports_accumulate(
   first: State,
   second: State,
   third: State,
   user_id: Text,
   today: Date,
 ) {
-  require second.only_adds_gifts(first, user_id, today)
-    and third.only_adds_gifts(second, user_id, today)
-  claim third.only_adds_gifts(first, user_id, today)
+  require second.only_imports(first, user_id, today) and third.only_imports(second, user_id, today)
+  claim third.only_imports(first, user_id, today)
 
-  prove every id: Text {
-    third.change_since(first, id).only_adds_gifts(user_id, today)
-  } by {
-    rules.gifts_accumulate(
+  prove every id: Text { third.change_since(first, id).only_imports(user_id, today) } by {
+    rules.imports_accumulate(
       first.saved_donor(id),
       second.saved_donor(id),
       third.saved_donor(id),

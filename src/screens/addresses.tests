@@ -40,7 +40,7 @@ test "a volunteer types an address of up to 254 characters, and each of its line
   })
 }
 
-test "an import gives a new donor the first address in their rows, and changes no other's" {
+test "an import gives each donor who has no address the first in their rows" {
   play(() => {
     cora = small_charity().0
     sheet = """
@@ -52,7 +52,7 @@ test "an import gives a new donor the first address in their rows, and changes n
       Sam,2026-05-01,10,1 Elm St
       """
     _ = import_sheet(cora, sheet)
-    expect addresses(cora) == ["", "Flat 2, Elm House\nLeeds"]
+    expect addresses(cora) == ["9 Oak St", "Flat 2, Elm House\nLeeds"]
     expect import_sheet(cora, "{sheet}\nTess,2026-05-01,10,{"x".repeat(255)}") fails e
       and e.message.starts_with("Check the address on line 7")
   })

@@ -35,9 +35,9 @@ test "a row goes to the donor who used to have its name, even after a restart" {
     kill()
     start([])
     expect import_sheet(cora, sheet)
-      == Preview { gift_count: 0, total: 0, skipped_count: 2, new_donors: [] }
+      == Preview { gift_count: 0, total: 0, skipped_count: 2, new_donors: [], filled_count: 0 }
     expect import_sheet(cora, "{sheet}SAM LEA,2026-05-01,20,")
-      == Preview { gift_count: 1, total: 20, skipped_count: 2, new_donors: [] }
+      == Preview { gift_count: 1, total: 20, skipped_count: 2, new_donors: [], filled_count: 0 }
     expect totals(cora) == ["Samuel Lea 40.00"]
   })
 }
@@ -71,7 +71,7 @@ test "a gift accounts for one row, whichever of its donor's names the rows have"
     rename(cora, sam, "Samuel Lea")
     both = "Donor,Date,Amount\nSam Lee,2026-03-01,10\nSamuel Lea,2026-03-01,10"
     expect import_sheet(cora, both)
-      == Preview { gift_count: 1, total: 10, skipped_count: 1, new_donors: [] }
+      == Preview { gift_count: 1, total: 10, skipped_count: 1, new_donors: [], filled_count: 0 }
     expect import_sheet(cora, both).gift_count == 0
   })
 }

@@ -20,7 +20,7 @@ test "a name with an invisible character is taken, and its row goes to the donor
       expect add_donor(cora, name) fails e and e.message.contains("in the book already")
       sheet = "Donor,Date,Amount\n{name},2026-06-01,100\n{name},2026-07-0{at + 1},5"
       expect import_sheet(cora, sheet)
-        == Preview { gift_count: 1, total: 5, skipped_count: 1, new_donors: [] }
+        == Preview { gift_count: 1, total: 5, skipped_count: 1, new_donors: [], filled_count: 0 }
     }
 
     _ = add_donor(cora, "Ruth\u{200b}Miller")

@@ -71,10 +71,11 @@ test "a sheet's own rows are matched with each other, but a missing space makes 
       total: 70,
       skipped_count: 0,
       new_donors: ["Jo Ann Lee", "Joann Lee"],
+      filled_count: 0,
     }
 
     expect import_sheet(cora, sheet.replace(" ", "\u{a0}"))
-      == Preview { gift_count: 0, total: 0, skipped_count: 3, new_donors: [] }
+      == Preview { gift_count: 0, total: 0, skipped_count: 3, new_donors: [], filled_count: 0 }
     expect rows(cora.open_tab("/overview"), "#owed")
       == ["Joann Lee | Say thanks | Unassigned | $40", "Jo Ann Lee | Say thanks | Unassigned | $30"]
   })

@@ -1,0 +1,148 @@
+// An import fills in a donor's blank phone, email or address. Today is 2027-03-01.
+//
+//   Donor  Volunteer  Has only  Gave                                     Next step
+//   Ruth   Ann        an email  500 on 2026-11-01                        thank
+//   Sam    Ann        1 Elm St  10 on 2027-02-01, 20.50 on 2027-02-20    thank
+//   Uma    Bo                   40 on 2026-12-01, thanked and updated    ask
+import calls { Edit, Seen }
+import test_tabs
+import server/scenarios { TestClient }
+import ../account { coordinator }
+import ../contacts { tell, thank }
+import ../donor { Details }
+import ../donors { rename, summary_of }
+import ../gift_import { import_sheet, Preview }
+import ../gifts { give }
+import ../main { play }
+import ../people { invited }
+import ../summary { Summary }
+import ../timeline
+import ./reading { says }
+
+with scenarios, test_tabs
+
+data Book { cora: TestClient, ann: TestClient, bo: TestClient, ruth: Text, sam: Text, uma: Text }
+
+fn typed_book() -> Book {
+  (cora, (ann, ann_id), (bo, bo_id)) = (coordinator(), invited("Ann"), invited("Bo"))
+  ruth = cora.send(Server.donors.add(Details { name: "Ruth", email: "ruth@example.org" }, ann_id))
+  sam = cora.send(Server.donors.add(Details { name: "Sam", address: "1 Elm St" }, ann_id))
+  uma = cora.send(Server.donors.add(Details { name: "Uma" }, bo_id))
+  give(cora, ruth, "2026-11-01", 500)
+  give(cora, sam, "2027-02-01", 10)
+  give(cora, sam, "2027-02-20", 20.50)
+  give(cora, uma, "2026-12-01", 40)
+  thank(bo, uma, "2027-02-10")
+  tell(bo, uma, "2027-02-12")
+  Book { cora, ann, bo, ruth, sam, uma }
+}
+
+const ruths_row = "Ruth,2026-11-01,500,555 0101,other@example.org,2 Oak Rd"
+
+fn sheet_of(rows: [Str]) -> Text { "Donor,Date,Amount,Phone,Email,Address\n{rows.join("\n")}" }
+
+fn details_of(client: TestClient, id: Str) -> Details {
+  client.send(Server.timeline.profile(id)).details
+}
+
+// Returns each donor's name, phone, email and address.
+fn contact_lines(cora: TestClient) -> List<Text> {
+  cora.send(Server.donors.list()).map(donor => {
+    it = details_of(cora, donor.id)
+    "{it.name}|{it.phone}|{it.email}|{it.address}"
+  })
+}
+
+const as_typed: List<Text> = ["Ruth||ruth@example.org|", "Sam|||1 Elm St", "Uma|||"]
+
+fn type_address(client: TestClient, id: Str, address: Str) {
+  was = details_of(client, id)
+  _ = client.send(Server.donors.change(id, Edit.of(was, Details { ..was, address })))
+}
+
+test "a skipped row fills in what's blank, replaces nothing and makes no entry" {
+  play(() => {
+    Book { cora, ruth, .. } = typed_book()
+    history = copy cora.send(Server.timeline.profile(ruth)).lines
+    expect import_sheet(cora, sheet_of([ruths_row]))
+      == Preview { gift_count: 0, total: 0, skipped_count: 1, new_donors: [], filled_count: 1 }
+    expect contact_lines(cora)
+      == ["Ruth|555 0101|ruth@example.org|2 Oak Rd", "Sam|||1 Elm St", "Uma|||"]
+    expect cora.send(Server.timeline.profile(ruth)).lines == history
+    expect import_sheet(cora, sheet_of([ruths_row])).filled_count == 0
+  })
+}
+
+const sam_and_vic: [Str] = [
+  "Sam,2027-02-01,10,,,9 New St",
+  "sam,2027-02-20,20.50,555 0102,,",
+  "SAM,2027-02-28,5,555 0199,sam@example.org,",
+  "Vic,2027-02-28,7,,,4 Ash Ln",
+]
+
+test "each detail comes from the first row that has one, and a new donor isn't counted" {
+  play(() => {
+    cora = typed_book().cora
+    expect import_sheet(cora, sheet_of(sam_and_vic)) == Preview {
+      gift_count: 2,
+      total: 12,
+      skipped_count: 2,
+      new_donors: ["Vic"],
+      filled_count: 1,
+    }
+
+    expect contact_lines(cora) == [
+      "Ruth||ruth@example.org|",
+      "Sam|555 0102|sam@example.org|1 Elm St",
+      "Uma|||",
+      "Vic|||4 Ash Ln",
+    ]
+  })
+}
+
+test "a row with a former name fills in its donor, and doesn't block a request" {
+  play(() => {
+    Book { cora, bo, uma, .. } = typed_book()
+    rename(cora, uma, "Uma Rao")
+    before = summary_of(bo, uma)
+    tab = bo.open_tab("/donors/{uma}")
+    tab.click("Open a request for Uma Rao")
+    _ = import_sheet(cora, sheet_of(["Uma,2026-12-01,40,,uma@example.org,"]))
+    expect details_of(bo, uma) == Details { name: "Uma Rao", email: "uma@example.org" }
+    expect summary_of(bo, uma) == Summary { ..before, email: "uma@example.org" }
+
+    tab.click("Open the request")
+    expect says(tab, "The request is open.") and summary_of(bo, uma).step is :await_answer
+  })
+}
+
+test "a sheet that's refused for a later row fills in nothing" {
+  play(() => {
+    cora = typed_book().cora
+    refused = sheet_of([ruths_row, "Sam,2027-03-02,5,,sam@example.org,"])
+    why = "Line 3 has the date 2027-03-02. That day hasn't come yet."
+    expect import_sheet(cora, refused) fails e and e.message == why
+
+    seen = Seen.of(cora.send(Server.gift_import.preview(sheet_of([ruths_row]))))
+    expect cora.send(Server.gift_import.save(refused, seen)) fails e and e.message == why
+    expect contact_lines(cora) == as_typed
+  })
+}
+
+test "what's typed after the preview is kept, and the import is refused if its count has changed" {
+  play(() => {
+    Book { cora, ann, ruth, sam, .. } = typed_book()
+    sheet = sheet_of([ruths_row, sam_and_vic[0]])
+    saving = Server.gift_import.save(sheet, Seen.of(cora.send(Server.gift_import.preview(sheet))))
+    type_address(ann, sam, "")
+    expect cora.send(saving) fails e and e.code == "changed_elsewhere"
+    expect contact_lines(cora) == ["Ruth||ruth@example.org|", "Sam|||", "Uma|||"]
+
+    // Ruth still lacks a phone, so there's one donor to fill in.
+    type_address(ann, sam, "1 Elm St")
+    type_address(ann, ruth, "3 Yew Ct")
+    cora.send(saving)
+    expect contact_lines(cora)
+      == ["Ruth|555 0101|ruth@example.org|3 Yew Ct", "Sam|||1 Elm St", "Uma|||"]
+  })
+}
