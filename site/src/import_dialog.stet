@@ -1,4 +1,4 @@
-// Choosing a spreadsheet of gifts, and checking what it would add.
+// Choosing a spreadsheet of gifts, and checking what it would add or fill in.
 import calls
 import uploads
 import widgets/toasts
@@ -10,6 +10,8 @@ import ./words { money }
 pub view ImportDialog(ours: Charity, on.close) {
   var chosen: (Text, Preview)? = none
   var problem = ""
+  live adds_gifts = @chosen is some((_, it)) and it.gift_count > 0
+  live fills_in = @chosen is some((_, it)) and it.filled_count > 0
 
   action read(files: List<File>) {
     restart if running
@@ -34,7 +36,9 @@ pub view ImportDialog(ours: Charity, on.close) {
 
     // allow(unchecked-edit): no refresh changes the preview.
     await Server.gift_import.save(sheet, calls.Seen.of(preview))
-    toasts.show("Imported {preview.gift_count.with_noun("gift", "gifts")}.", kind: :success)
+    gifts = preview.gift_count.with_noun("gift", "gifts")
+    donors = preview.filled_count.with_noun("donor", "donors")
+    toasts.show("Imported {gifts}. Filled in missing details for {donors}.", kind: :success)
     await on.close()
   }
 
@@ -53,8 +57,8 @@ pub view ImportDialog(ours: Charity, on.close) {
       if @chosen is some((_, preview)) { <PreviewText preview={preview} ours={ours}/> }
       <footer>
         <button type="button" on.click={on.close()}>"Cancel"</button>
-        <button class="primary" disabled={(@chosen.map(it => it.1.gift_count) else 0) == 0}>
-          "Import these gifts"
+        <button class="primary" disabled={not @adds_gifts and not @fills_in}>
+          if @fills_in and not @adds_gifts { "Fill in these details" } else { "Import these gifts" }
         </button>
       </footer>
     </form>
@@ -67,10 +71,12 @@ view PreviewText(preview: Preview, ours: Charity) {
       "This adds {preview.gift_count.with_noun("gift", "gifts")}, worth {money(ours, preview.total)}."
     </strong>
     if preview.gift_count > 0 { " Their donors will be owed thanks." }
+    " It fills in a missing phone, email or address for {preview.filled_count.with_noun("donor who is", "donors who are")} in the book already."
   </p>
   if preview.skipped_count > 0 {
     <p>
       "{preview.skipped_count.with_noun("row is", "rows are")} in the book already, and will be skipped."
+      if preview.filled_count > 0 { " A skipped row still fills in what's missing." }
     </p>
   }
   if not preview.new_donors.is_empty() {

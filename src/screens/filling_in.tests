@@ -5,7 +5,7 @@
 //   Sam    Ann        1 Elm St  10 on 2027-02-01, 20.50 on 2027-02-20    thank
 //   Uma    Bo                   40 on 2026-12-01, thanked and updated    ask
 import calls { Edit, Seen }
-import test_tabs
+import test_tabs { BrowserTab, css }
 import server/scenarios { TestClient }
 import ../account { coordinator }
 import ../contacts { tell, thank }
@@ -13,6 +13,9 @@ import ../donor { Details }
 import ../donors { rename, summary_of }
 import ../gift_import { import_sheet, Preview }
 import ../gifts { give }
+import ../giving
+import ../mailing_lists
+import ../mailings { draft }
 import ../main { play }
 import ../people { invited }
 import ../summary { Summary }
@@ -58,6 +61,15 @@ const as_typed: List<Text> = ["Ruth||ruth@example.org|", "Sam|||1 Elm St", "Uma|
 fn type_address(client: TestClient, id: Str, address: Str) {
   was = details_of(client, id)
   _ = client.send(Server.donors.change(id, Edit.of(was, Details { ..was, address })))
+}
+
+// Opens the import's dialog, and chooses this sheet.
+fn choose(cora: TestClient, sheet: Str) -> BrowserTab {
+  tab = cora.open_tab("/gifts")
+  tab.add_file("gifts.csv", "text/csv", sheet)
+  tab.click("Import")
+  tab.type("Choose a file", "gifts.csv")
+  tab
 }
 
 test "a skipped row fills in what's blank, replaces nothing and makes no entry" {
@@ -144,5 +156,70 @@ test "what's typed after the preview is kept, and the import is refused if its c
     cora.send(saving)
     expect contact_lines(cora)
       == ["Ruth|555 0101|ruth@example.org|3 Yew Ct", "Sam|||1 Elm St", "Uma|||"]
+  })
+}
+
+test "a sheet that adds no gift can be imported, and the page counts whom it fills in" {
+  play(() => {
+    Book { cora, ann, ruth, .. } = typed_book()
+    tab = choose(cora, sheet_of([ruths_row]))
+    expect tab.texts(css("dialog p:not(.muted)")) == [
+      "This adds 0 gifts, worth $0. It fills in a missing phone, email or address for 1 donor who is in the book already.",
+      "1 row is in the book already, and will be skipped. A skipped row still fills in what's missing.",
+    ]
+
+    tab.click("Fill in these details")
+    expect says(tab, "Imported 0 gifts. Filled in missing details for 1 donor.")
+    expect ann.open_tab("/donors/{ruth}").texts(css(".facts dd"))
+      == ["555 0101", "ruth@example.org", "2 Oak Rd", "Ann", "$500"]
+  })
+}
+
+test "the page counts gifts, new donors and those who are filled in separately" {
+  play(() => {
+    tab = choose(typed_book().cora, sheet_of(sam_and_vic))
+    expect says(tab, "This adds 2 gifts, worth $12.") and says(tab, "2 rows are in the book")
+    expect says(tab, "for 1 donor who is in the book") and says(tab, "spelling of 1 new donor")
+    tab.click("Import these gifts")
+    expect says(tab, "Imported 2 gifts. Filled in missing details for 1 donor.")
+  })
+}
+
+test "once the address has been typed, the sheet is refused, and then has nothing to import" {
+  play(() => {
+    Book { cora, ann, ruth, .. } = typed_book()
+    tab = choose(cora, sheet_of(["Ruth,2026-11-01,500,,,2 Oak Rd"]))
+    type_address(ann, ruth, "3 Yew Ct")
+    tab.click("Fill in these details")
+    expect says(tab, "The book has changed since this file was checked. Choose it again.")
+
+    tab.type("Choose a file", "gifts.csv")
+    expect says(tab, "This adds 0 gifts") and says(tab, "for 0 donors who are in the book")
+    expect tab.is_disabled("Import these gifts")
+    expect details_of(ann, ruth).address == "3 Yew Ct"
+  })
+}
+
+test "an Address column gives 5,000 imported donors their addresses, and adds no gift" {
+  set_time_limit(3m)
+  play(() => {
+    cora = coordinator()
+    var first = "Donor,Date,Amount\n", again = "Donor,Date,Amount,Address\n"
+    for n in 1..=5_000 {
+      first.add("Donor {n},2026-06-01,10\n")
+      again.add("Donor {n},2026-06-01,10,{n} Elm St\n")
+    }
+
+    _ = import_sheet(cora, first)
+    tab = choose(cora, again)
+    expect says(tab, "This adds 0 gifts") and says(tab, "for 5,000 donors who are in the book")
+    tab.click("Fill in these details")
+    expect says(tab, "Imported 0 gifts. Filled in missing details for 5,000 donors.")
+
+    // A letter's list has everyone's address in one reply.
+    listed = cora.send(Server.mailing_lists.detail(draft(cora, :thanks, :letter))).recipients
+    expect listed.map(it => "{it.name}: {it.address}")
+      == List.filled_by(5_000, at => "Donor {at + 1}: {at + 1} Elm St")
+    expect cora.send(Server.giving.overview(:last_year)).split.total == 50_000
   })
 }
