@@ -124,19 +124,26 @@ fn why_skipped(listing: Listing, entries: [Entry], entry: Entry) -> Skip? {
 }
 
 pub data Skipped { name: Text, why: Skip }
-pub data Forecast { entered_count: Int, skipped: List<Skipped> }
+
+// `no_address_count` is how many would get an entry for a letter, though they have no address.
+pub data Forecast { entered_count: Int, no_address_count: Int, skipped: List<Skipped> }
 
 // What logging the draft for this day would do, as the book stands.
 export query forecast(staff: Staff, db: State, now: Now, id: Text, day: Date) -> Forecast {
   (draft, user) = (find_draft(db, id), User.of_staff(staff))
   check_has_happened(day, db.settings.today(now))
   (entry, listings) = (entry_for(id, draft, day, user.id), db.listings.all().under(id).to_list())
-  skipped = listings.filter_map(((key, listing)) => {
+  var skipped = List<Skipped>(), no_address_count = 0
+  for (key, listing) in listings {
     donor = access.card(db, user, key.1).donor
-    why_skipped(listing, donor.history, entry).map(why => Skipped { name: donor.details.name, why })
-  })
+    if why_skipped(listing, donor.history, entry) is some(why) {
+      skipped.push(Skipped { name: donor.details.name, why })
+    } else if draft.medium is :letter and donor.details.address.is_blank() {
+      no_address_count += 1
+    }
+  }
 
-  Forecast { entered_count: listings.size - skipped.size, skipped }
+  Forecast { entered_count: listings.size - skipped.size, no_address_count, skipped }
 }
 
 // The mailing stays on view, and can't be logged again.

@@ -67,8 +67,12 @@ test "a mailing skips whoever it's out of turn for, and stays a draft if that's 
       and e.message.starts_with("Nobody would get an entry")
     expect fates(cora, id) == [:listed, :listed]
 
-    expect cora.send(Server.mailing_entries.forecast(id, date("2027-02-10")))
-      == Forecast { entered_count: 1, skipped: [Skipped { name: "Sam", why: :out_of_turn }] }
+    expect cora.send(Server.mailing_entries.forecast(id, date("2027-02-10"))) == Forecast {
+      entered_count: 1,
+      no_address_count: 1,
+      skipped: [Skipped { name: "Sam", why: :out_of_turn }],
+    }
+
     _ = post(cora, id, "2027-02-10")
     expect fates(cora, id) == [:entered, :out_of_turn]
     expect steps(book) == [:update, :thank, :thank, :update]

@@ -41,6 +41,11 @@ view ForecastText(id: Text, day: Date) {
     none => <p class="muted">{@forecast.failure?.message else "Checking the list…"}</p>
     some(it) => {
       <p role="status">"{it.entered_count.with_noun("donor", "donors")} would get an entry."</p>
+      if it.no_address_count > 0 {
+        <p class="alert warning">
+          "{it.no_address_count.with_noun("of them has", "of them have")} no address, but would still get an entry."
+        </p>
+      }
       for why in Skip.all { <SkippedNames why={why} skipped={it.skipped}/> }
     }
   }

@@ -6,7 +6,7 @@
 //   Uma    Bo                   40 on 2026-12-01, thanked and updated    ask
 import calls { Edit, Seen }
 import test_tabs { BrowserTab, css }
-import server/scenarios { TestClient }
+import server/scenarios { becomes_true, TestClient }
 import ../account { coordinator }
 import ../contacts { tell, thank }
 import ../donor { Details }
@@ -15,12 +15,12 @@ import ../gift_import { import_sheet, Preview }
 import ../gifts { give }
 import ../giving
 import ../mailing_lists
-import ../mailings { draft }
+import ../mailings { draft, listed_names, sheet_rows }
 import ../main { play }
 import ../people { invited }
 import ../summary { Summary }
 import ../timeline
-import ./reading { says }
+import ./reading { rows, says }
 
 with scenarios, test_tabs
 
@@ -42,7 +42,7 @@ fn typed_book() -> Book {
 
 const ruths_row = "Ruth,2026-11-01,500,555 0101,other@example.org,2 Oak Rd"
 
-fn sheet_of(rows: [Str]) -> Text { "Donor,Date,Amount,Phone,Email,Address\n{rows.join("\n")}" }
+fn sheet_of(lines: [Str]) -> Text { "Donor,Date,Amount,Phone,Email,Address\n{lines.join("\n")}" }
 
 fn details_of(client: TestClient, id: Str) -> Details {
   client.send(Server.timeline.profile(id)).details
@@ -58,7 +58,7 @@ fn contact_lines(cora: TestClient) -> List<Text> {
 
 const as_typed: List<Text> = ["Ruth||ruth@example.org|", "Sam|||1 Elm St", "Uma|||"]
 
-fn type_address(client: TestClient, id: Str, address: Str) {
+pub fn type_address(client: TestClient, id: Str, address: Str) {
   was = details_of(client, id)
   _ = client.send(Server.donors.change(id, Edit.of(was, Details { ..was, address })))
 }
@@ -197,6 +197,34 @@ test "once the address has been typed, the sheet is refused, and then has nothin
     expect says(tab, "This adds 0 gifts") and says(tab, "for 0 donors who are in the book")
     expect tab.is_disabled("Import these gifts")
     expect details_of(ann, ruth).address == "3 Yew Ct"
+  })
+}
+
+test "a draft shows an address that's filled in, and its form stops speaking of addresses" {
+  play(() => {
+    cora = typed_book().cora
+    id = draft(cora, :thanks, :letter)
+    tab = cora.open_tab("/mailings/{id}")
+    tab.click("Log as sent")
+    expect tab.texts(css("dialog p"))
+      == ["2 donors would get an entry.", "1 of them has no address, but would still get an entry."]
+
+    _ = import_sheet(cora, sheet_of([ruths_row]))
+    expect becomes_true(15s, () => tab.texts(css("dialog p")) == ["2 donors would get an entry."])
+    expect rows(tab)[0] == "Ruth | 2 Oak Rd | 1 | $500 | Nov 1, 2026"
+    expect sheet_rows(cora, id)[0] == "Ruth,ruth@example.org,2 Oak Rd,1,500.00,2026-11-01,"
+    tab.click("Log the mailing")
+    expect says(tab, "Sent on Mar 1, 2027") and says(tab, "2 donors got an entry.")
+  })
+}
+
+test "a donor whose email is filled in doesn't join the draft that left them off" {
+  play(() => {
+    cora = typed_book().cora
+    id = draft(cora, :thanks, :email)
+    expect import_sheet(cora, sheet_of(["Sam,2027-02-01,10,,sam@example.org,"])).filled_count == 1
+    expect listed_names(cora, id) == ["Ruth"]
+    expect listed_names(cora, draft(cora, :thanks, :email)) == ["Sam"]
   })
 }
 

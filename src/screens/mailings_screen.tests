@@ -9,6 +9,7 @@ import ../history { date }
 import ../mailing_entries { post }
 import ../mailings { Book, draft, sheet_rows, winter_book }
 import ../main { play }
+import ./filling_in { type_address }
 import ./reading { rows, says }
 
 with scenarios, test_tabs
@@ -146,6 +147,33 @@ test "the form shows who would be skipped on the day that's typed, and the past 
       == ["Winter thanks | Sent | Thank-you by letter | Feb 10, 2027, logged by Cora | 3"]
     expect ann.open_tab("/donors/{ruth}").texts(css(".history li:first-child :is(strong, small)"))
       == ["Thanked by letter", "Feb 10, 2027 · Cora · in the mailing “Winter thanks”"]
+  })
+}
+
+test "a letter's form counts who has no address, leaving out the skipped, and they get entries" {
+  play(() => {
+    Book { cora, ruth, .. } = winter_book()
+    type_address(cora, ruth, " \n\u{a0}")
+    tab = cora.open_tab("/mailings/{draft(cora, :thanks, :letter)}")
+    tab.click("Log as sent")
+    expect says(tab, "3 donors would get an entry.") and says(tab, "2 of them have no address")
+
+    // That day is out of turn for Ruth, who has no address, and for Sam, who has one.
+    tab.type("Sent on", "2027-01-04")
+    expect says(tab, "1 donor would get an entry.") and says(tab, "1 of them has no address")
+
+    tab.type("Sent on", "2027-03-01")
+    tab.click("Log the mailing")
+    expect says(tab, "3 donors got an entry.")
+  })
+}
+
+test "an email's form doesn't speak of addresses" {
+  play(() => {
+    cora = winter_book().cora
+    tab = cora.open_tab("/mailings/{draft(cora, :thanks, :email)}")
+    tab.click("Log as sent")
+    expect tab.texts(css("dialog p")) == ["2 donors would get an entry."]
   })
 }
 
