@@ -5,11 +5,12 @@
 //   Sam    Ann        1 Elm St  10 on 2027-02-01, 20.50 on 2027-02-20    thank
 //   Uma    Bo                   40 on 2026-12-01, thanked and updated    ask
 import calls { Edit, Seen }
+import tasks
 import test_tabs { BrowserTab, css }
 import server/scenarios { becomes_true, TestClient }
 import ../account { coordinator }
 import ../contacts { tell, thank }
-import ../donor { Details }
+import ../donor { Details, Wishes }
 import ../donors { rename, summary_of }
 import ../gift_import { import_sheet, Preview }
 import ../gifts { give }
@@ -18,6 +19,7 @@ import ../mailing_lists
 import ../mailings { draft, listed_names, sheet_rows }
 import ../main { play }
 import ../people { invited }
+import ../state { nobody }
 import ../summary { Summary }
 import ../timeline
 import ./reading { rows, says }
@@ -249,5 +251,105 @@ test "an Address column gives 5,000 imported donors their addresses, and adds no
     expect listed.map(it => "{it.name}: {it.address}")
       == List.filled_by(5_000, at => "Donor {at + 1}: {at + 1} Elm St")
     expect cora.send(Server.giving.overview(:last_year)).split.total == 50_000
+  })
+}
+
+test "of two imports and an edit that race for one blank, just one fills it" {
+  play(() => {
+    Book { cora, bo, uma, .. } = typed_book()
+    addresses: List<Text> = ["1 Ash Ln", "2 Oak Rd", "3 Yew Ct"]
+    imports = addresses[..2].map(address => {
+      sheet = sheet_of(["Uma,2026-12-01,40,,,{address}"])
+      Server.gift_import.save(sheet, Seen.of(cora.send(Server.gift_import.preview(sheet))))
+    })
+
+    typed = Edit.of(Details { name: "Uma" }, Details { name: "Uma", address: addresses[2] })
+    simulate(only: [], () => {
+      replies = tasks.map_index(3, racer => match racer {
+        2 => bo.post_call(Server.donors.change(uma, typed))
+        else => cora.post_call(imports[racer])
+      })
+
+      saved = details_of(bo, uma).address
+      expect replies.map(reply => reply.status() < 300) == addresses.map(it => it == saved)
+      expect addresses.has(saved)
+    })
+  })
+}
+
+test "a sheet fills in everyone or nobody, even if the server crashes or its disk fails" {
+  play(() => {
+    cora = typed_book().cora
+    sheet = sheet_of([ruths_row, "Uma,2026-12-01,40,,uma@example.org,"])
+    saving = Server.gift_import.save(sheet, Seen.of(cora.send(Server.gift_import.preview(sheet))))
+    is_confirmed = simulate(() => cora.post_call(saving)).end is :status(200)
+    book = contact_lines(cora)
+    expect book
+        == ["Ruth|555 0101|ruth@example.org|2 Oak Rd", "Sam|||1 Elm St", "Uma||uma@example.org|"]
+      or (not is_confirmed and book == as_typed)
+  })
+}
+
+// ## Generated books and sheets, against the ticket's words
+
+const spaces = " \u{a0}\u{3000} "
+
+type Cell = empty | spaces | written
+data Cells { phone: Cell, email: Cell, address: Cell }
+
+// `origin` tells one written cell from another.
+fn Cells.texts(self, origin: Str) -> List<Text> {
+  [("phone", @phone), ("email", @email), ("address", @address)].map(((column, cell)) => match cell {
+    :empty => ""
+    :spaces => spaces
+    :written => "{origin} {column}"
+  })
+}
+
+// Ruth and Sam are in the book, with a gift of 10 each, and Vic is new.
+type Person = ruth | sam | vic
+data Row { person: Person, is_upper: Bool, is_for_ten: Bool, cells: Cells }
+type Rows = List<Row> where 2 <= it.size <= 7
+
+test "however details and rows are mixed, just the blanks are filled, each from its first row" (
+  ruths: Cells,
+  sams: Cells,
+  lines: Rows,
+) {
+  play(() => {
+    cora = coordinator()
+    (about, wishes) = (Text("Calls on Mondays"), Wishes { never_ask: true })
+    var model = Map<Text, List<Text>>()
+    for (name, cells) in [("ruth", ruths), ("sam", sams)] {
+      [phone, email, address] = cells.texts("typed") else panic("there are three")
+      details = Details { name, phone, email, address, about, wishes }
+      give(cora, cora.send(Server.donors.add(details, nobody)), "2026-06-01", 10)
+      model[name] = cells.texts("typed")
+    }
+
+    var sheet = sheet_of([]), filled = Set<Person>()
+    for at, row in lines {
+      offered = row.cells.texts("row {at}")
+      is_upper = row.is_upper and row.person is not :vic
+      name: Text = if is_upper { row.person.name.upper_ascii() } else { row.person.name }
+      sheet.add("{name},2026-06-01,{if row.is_for_ten { 10 } else { 5 }},{offered.join(",")}\n")
+      edit known = model.get_or_insert(row.person.name, ["", "", ""])
+      for column, cell in [row.cells.phone, row.cells.email, row.cells.address] {
+        if cell is :written and ["", spaces].has(known[column]) {
+          known[column] = offered[column]
+          if row.person is not :vic { _ = filled.add(row.person) }
+        }
+      }
+    }
+
+    expect import_sheet(cora, sheet).filled_count == filled.size
+    expect contact_lines(cora) == model.map((name, known) => "{name}|{known.join("|")}")
+    for donor in cora.send(Server.donors.list())[..2] {
+      kept = details_of(cora, donor.id)
+      expect kept.about == about and kept.wishes == wishes
+    }
+
+    again = import_sheet(cora, sheet)
+    expect again.gift_count == 0 and again.filled_count == 0
   })
 }
