@@ -35,6 +35,26 @@ def check_large_book():
         renamed = was | {"name": f"{was['name']} (Leeds)"}
         call("donors/change", id=donor["id"], typed={"was": was, "now": renamed})
     assert call("gift_import/preview", sheet=sheet)["gift_count"] == 0
+    check_filling_in(last_year)
+
+
+def check_filling_in(last_year):
+    """Every row's gift is skipped, and each sheet is close to the largest request."""
+    for column, length, months in [("Phone", 1, 9), ("Email", 20, 6), ("Address", 254, 1)]:
+        preview = import_sheet(
+            f"Donor,Date,Amount,{column}\n"
+            + "".join(
+                f"Donor number {donor},{last_year}-{month:02}-15,12.50,{month:x>{length}}\n"
+                for month in range(1, months + 1)
+                for donor in range(DONORS)
+            )
+        )
+        assert (preview["gift_count"], preview["filled_count"]) == (0, DONORS), preview
+
+    donors = call("donors/list")
+    assert {(it["phone"], it["email"]) for it in donors} == {("1", "x" * 19 + "1")}
+    assert {it["gifts_recorded"] for it in donors} == {GIFTS_EACH}
+    assert call("timeline/profile", id=donors[-1]["id"])["details"]["address"] == "x" * 253 + "1"
 
 
 def check_long_history(name, day_count, amount_count):
@@ -48,6 +68,9 @@ def check_long_history(name, day_count, amount_count):
 
     for gifts, new_count in [(rows("25"), GIFTS), (rows("25")[::-1], 0), (rows("75"), GIFTS)]:
         assert import_sheet("Donor,Date,Amount\n" + "".join(gifts))["gift_count"] == new_count
+
+    old_row = f"{name},{days[0]},1.25,1 Elm St\n"
+    assert import_sheet("Donor,Date,Amount,Address\n" + old_row)["filled_count"] == 1
 
     donor_id = next(donor["id"] for donor in call("donors/list") if donor["name"] == name)
     check_each_call(donor_id, 2 * GIFTS)
