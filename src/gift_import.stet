@@ -10,6 +10,7 @@ import ./donor { ContactLine, Details, Donor }
 import ./donor_names { name_key }
 import ./gift_sheet { read_sheet, SheetRow }
 import ./history { Amount, check_has_happened, Entry, Money }
+import ./standing { next_step, welcome_day }
 import ./state { nobody, State }
 
 // `filled_count` is how many donors in the book would have a phone, email or address filled in.
@@ -67,11 +68,15 @@ fn record_all(
   proved require has_every_name(ids, db)
   claim if succeeds { db.only_imports(old db, user.id, today) }
   claim if succeeds { db.keeps_volunteers(old db) and db.has_no_new_twins(old db) }
+  claim if succeeds { identical(db, State { ..old db, donors: db.donors }) }
+  claim if succeeds and batches.all(it => it.added.is_empty()) { keeps_histories(db, old db) }
 
   for theirs in batches {
     // The claims hold of the donors so far, since a name joins `ids` as soon as it's in the book.
     invariant db.only_imports(old db, user.id, today)
     invariant has_every_name(ids, db)
+    invariant identical(db, State { ..old db, donors: db.donors })
+    invariant if batches.all(it => it.added.is_empty()) { keeps_histories(db, old db) }
 
     // Saving a donor copies their whole history, so each is saved once, and only if they change.
     if theirs.added.is_empty() and not theirs.fills_in() { continue }
@@ -106,6 +111,9 @@ fn record(edit db: State, user: User, id: Str, batch: Batch, today: Date) {
   claim every other: Text {
     other == id or identical(db.saved_donor(other), (old db).saved_donor(other))
   }
+
+  claim if succeeds { identical(db, State { ..old db, donors: db.donors }) }
+  claim if succeeds and batch.added.is_empty() { keeps_histories(db, old db) }
 
   for row in batch.added { check_has_happened(row.date, today) }
   gifts = batch.added.map(row => Entry {
@@ -144,6 +152,14 @@ fn if_blank(saved: ContactLine, offered: ContactLine?) -> ContactLine {
 spec fn has_every_name(ids: Map<Text, Text>, db: State) -> Bool {
   (every _, id in ids { db.saved_donor(id) is not none }) and every id: Text {
     if db.saved_key(id) is some(key) { ids.has(key) }
+  }
+}
+
+spec fn keeps_histories(db: State, book: State) -> Bool {
+  every id: Text {
+    if book.saved_donor(id) is some(was) {
+      db.saved_donor(id) is some(now) and identical(now.history, was.history)
+    }
   }
 }
 
@@ -263,6 +279,41 @@ pub fn changes_nothing_else(
   }
 
   claim if succeeds { db.keeps_volunteers(book) }
+
+  // No mailing's list changes, and filling in makes no entry.
+  claim if succeeds { identical(db, State { ..book, donors: db.donors }) }
+  claim if succeeds and seen.value.gift_count == 0 { keeps_histories(db, book) }
+
+  save(user, edit db, edit tx, sheet, seen)
+}
+
+// Nothing calls this. It proves that whatever a sheet says, a donor keeps what was known of them,
+// and that only a new gift can change their next step or their welcome day.
+pub fn harms_no_donor(
+  user: User,
+  edit db: State,
+  edit tx: Tx,
+  sheet: Text,
+  seen: Seen<Preview>,
+  id: Text,
+  day: Date,
+) {
+  spec book = old db
+  claim if succeeds and book.saved_donor(id)?.details is some(was) {
+    db.saved_donor(id)?.details is some(now)
+      and (now.name, now.about, now.wishes) == (was.name, was.about, was.wishes)
+      and (was.phone.is_blank() or now.phone == was.phone)
+      and (was.email.is_blank() or now.email == was.email)
+      and (was.address.is_blank() or now.address == was.address)
+  }
+
+  claim if succeeds
+      and book.saved_donor(id) is some(was)
+      and db.saved_donor(id) is some(now)
+      and now.history.size == was.history.size {
+    next_step(now, db.settings.pacing, day) == next_step(was, book.settings.pacing, day)
+      and welcome_day(now, db.settings.pacing, day) == welcome_day(was, book.settings.pacing, day)
+  }
 
   save(user, edit db, edit tx, sheet, seen)
 }
