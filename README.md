@@ -2,7 +2,7 @@
 
 A donor book for a small charity. It opens the next request only after the last gift has been acknowledged, and the donor has heard what it did.
 
-Volunteers see their own donors sorted by next step, with the earliest day that a request is welcome, and log thank-yous, updates and requests. A coordinator records or imports gifts, assigns donors, and sees how much of last year's giving came from people who are still owed thanks or an update. They can also draw up a mailing, download its list for a mail merge, and log it for all of its donors at once. NOTES.md has the rules.
+Volunteers see their own donors sorted by next step, with the earliest day that a request is welcome, and log thank-yous, updates and requests. A coordinator records or imports gifts, assigns donors, and sees how much of last year's giving came from people who are still owed thanks or an update. An import also fills in any phones, emails and addresses that the book lacks. A coordinator can draw up a mailing, download its list for a mail merge, and log it for all of its donors at once. NOTES.md has the rules.
 
 ## Starting it
 
@@ -17,6 +17,8 @@ An import knows each donor's former names, and a corrected gift's first and pres
 - The middle amount of a gift that was corrected twice.
 
 A mailing is logged or struck out in one change, which rewrites its donors' histories, and the server refuses a change of over 64 MiB. For 5,000 donors, that took 27 gifts each, with a thank-you and a 200-character update for every one, and longer notes reach it sooner. The draft then stays as it was, and can be logged once some donors are taken off it. A past mailing that has grown that large can only be struck out a donor at a time.
+
+An import is one change too, and rewrites the history of each donor whom it gives a gift or fills in. If those come to over 64 MiB, it saves nothing, and the sheet can be imported a part at a time.
 
 There's no limit on what one person logs, so a volunteer with a script can fill the server's memory. Most saves are then refused, and sign-ins may be, until it's given more.
 
@@ -42,9 +44,10 @@ Donors whom an older release imported keep their ids, so that saved links still 
 - **The welcome day** is the earliest that the quiet times and the donor's wishes allow. More thanks or updates never put it back.
 - **The gifts that are still to be thanked for** are just those that stand, and that no thank-you has followed. That the thank-you's form shows the latest five, and counts the rest, is only tested.
 - **A proper call is accepted.** That's proved of recording or correcting a gift, logging a thank-you, an update or an answer, opening a request and striking out an entry. Each is saved as it was sent, and changes nothing else. Any wishes that the user may record are saved too. That the other mutations accept a proper call is only tested.
-- **An import only adds** gifts, and donors who have no volunteer. Every other donor keeps their details, wishes and volunteer. That it adds each gift that the book lacks is only tested.
+- **An import only adds** gifts and donors who have no volunteer, and fills in blanks. It never replaces or clears a phone, email or address, and a donor who is in the book keeps their other details, wishes and volunteer. It changes no mailing's list. That it adds each gift that the book lacks, that it fills each blank from its donor's first row that has one, and its count of who is filled in, are only tested.
+- **Filling in moves nobody's step.** An import adds no entry but a gift, and if its preview has no gifts, it changes no donor's history. A donor who gets no gift from it keeps their next step and welcome day.
 - **A new draft lists** just the donors who are owed its step, are on no other draft for that step, and have an email if it's by email. It changes no donor. The figures in its rows, and its count of who was left off, are only tested.
-- **Logging a mailing** gives each listed donor just the entry that was asked for, or skips them for the first reason that applies, and changes no other donor. It's refused if nobody would get an entry. That the form shows the same skips is only tested.
+- **Logging a mailing** gives each listed donor just the entry that was asked for, or skips them for the first reason that applies, and changes no other donor. It's refused if nobody would get an entry. That the form shows the same skips, and its count of who has no address, are only tested.
 - **Striking out a mailing** strikes out each listed donor's entry from it that still stands, and changes no other entry.
 - **An old screen is stopped.** A request, a thank-you or an update is refused if the screen knew of a different number of gifts than the book has, and a donor's number never falls. That the page sends the number that it showed is only tested.
 - **A year's giving** counts each gift of that year once, unless it's struck out. The overview has the right year, and puts each donor's giving in the part for what they're owed, both overall and in their volunteer's share. Its list of who is owed is proved too, and so is the ledger's total. The names in the overview, the ledger's rows and the downloaded sheet are only tested.
@@ -59,7 +62,7 @@ Donors whom an older release imported keep their ids, so that saved links still 
 ## What's only checked or tested
 That only a coordinator sets another user's name is checked as each change is saved, and isn't proved.
 
-Everything else is only tested, including the whole page, signing in, invitations, unassigning a leaver's donors, a mailing's download, that a removed donor drops off every mailing, reading a spreadsheet, which donor a row's gift goes to, and that a sheet adds nothing the second time. `stet test --scripts` reads each screen back against answers that were worked out by hand. It also tries old screens, people acting at once, lost replies, crashes, strangers who call the server directly, changes that break the checked rules, a book of 50,000 gifts, mailings to 5,000 donors, donors with 100,000 each, and shutting out someone whose notes have filled the server. It checks generated spellings, renames, sheets and thank-you forms against models, and measures the donor table in Chromium, which the tests therefore need.
+Everything else is only tested, including the whole page, signing in, invitations, unassigning a leaver's donors, a mailing's download, that a removed donor drops off every mailing, reading a spreadsheet, which donor a row's gift goes to, and that a sheet adds nothing the second time. `stet test --scripts` reads each screen back against answers that were worked out by hand. It also tries old screens, people acting at once, lost replies, crashes, strangers who call the server directly, changes that break the checked rules, a book of 50,000 gifts, filling in and mailing 5,000 donors, donors with 100,000 each, and shutting out someone whose notes have filled the server. It checks generated spellings, renames, sheets and thank-you forms against models, and measures the donor table in Chromium, which the tests therefore need.
 
 ## Reading the code
 - Start with src/history.stet, src/follow_up.stet and src/standing.stet, which go from a donor's entries to their next step.
