@@ -67,7 +67,7 @@ What the book keeps:
 - An import saves all of its sheet or none of it. It matches donors by name, and adds the rest unassigned. It skips a row's gift if its donor, day and amount are in the book already, even as a gift that has since been struck out or corrected. An imported gift is owed thanks like any other.
 - A row goes to the donor who has its name today, or failing that to the one who had it before. If several had it and nobody does today, the sheet is refused whole, with the row's line. A former name stays free for a new donor.
 - An import fills in a blank phone, email or postal address, for a new donor or one who is in the book. Each comes from the first of their rows that has one, even a row whose gift is skipped. Filling in makes no entry in a history.
-- A detail that's only white space is blank, in the book or in a sheet. A detail that someone has cleared is blank too, so an old sheet fills it in again.
+- A detail that's only white space is blank, in the book or in a sheet. A detail that someone has cleared is blank too, so importing an old sheet again fills it in, though that adds no gift or donor.
 - The preview and the message afterwards count the donors who have something filled in, leaving out new ones. A sheet that adds no gift can be imported if it fills something in.
 - An import is refused if its preview's counts are no longer true. If they still are, it fills in whatever is blank at the moment of saving.
 - A postal address has up to 254 characters, on any number of lines. It's shown on the donor's page, and whoever may edit their phone may edit it.
