@@ -25,33 +25,33 @@ There's no limit on what one person logs, so a volunteer with a script can fill 
 Donors whom an older release imported keep their ids, so that saved links still work. A volunteer who has two from one sheet can subtract their ids, and count the donors between them.
 
 ## What's proved
-### For every mutation
-`stet prove` shows that no mutation, including one that's added later, can break these. All but the last are also checked as each change is saved.
+### For every change to the book
+`stet prove` shows that no code that changes the book, including any that's added later, can break these. All but the last are also checked as each change is saved.
 
 - A request opens only after a thank-you and then an update have followed every gift, and only the donor's own volunteer opens it.
 - Nobody is asked against their recorded wishes, while their last request is open, or in the quiet time after their update, an earlier request or their no.
 - Only a coordinator records or changes a gift, changes the settings, or adds, renames, assigns or removes a donor. A volunteer changes only their own donors, and strikes out only what they logged.
 - Only a coordinator strikes out an answer, or a request that's closed or from an earlier day. Only a coordinator clears "never ask", or clears or brings forward a day that's still to come.
-- While a donor is in the book, none of their entries is removed, moved or redated, and a corrected gift keeps its first amount. Each entry is signed by whoever logged it, and isn't dated in the future.
+- While a donor is in the book, none of their entries is removed, moved or redated, and a corrected gift keeps its first amount. Each entry is signed by the account that logged it, and isn't dated after the day that it was logged.
 - A donor's name is remembered when they're renamed, for as long as they're in the book, and no former name is made up. That a sheet's row then finds them is only tested.
-- Only a coordinator changes a mailing. Each row of its list is fixed when it's drawn up, with the donor's true count of gifts, and nobody joins it later.
+- Only a coordinator changes a mailing. Once its list is drawn up, nobody joins it, and its figures for a donor's gifts never change. That those figures are right is only tested.
 - A mailing is logged at most once, and then stays in the book. It's logged whole: each donor on its list gets one entry from it or is marked as skipped, and nobody else gets one.
 - A mailing gives no entry to a donor who has had a gift recorded since its list was drawn up.
-- No donor is given a name that another has. Twins in an older book keep theirs. Which spellings count as one name is only tested, and so is that a free name is accepted.
+- No donor is given a name that another has. Two who already share one, in an older book, may keep it. Which spellings count as one name is only tested, and so is that a free name is accepted.
 
 ### For today's code
-- **The next step** is to thank, to update, to await an answer or to ask exactly when NOTES.md says so. A donor's last request is open exactly until an answer, or a gift that isn't dated before it, is logged after it.
+- **The next step** is to thank, to update, to await an answer or to ask exactly when NOTES.md says so. A donor's last request stays open until an answer is logged, or a gift that's dated on or after it is recorded. Entries that are struck out don't count.
 - **The welcome day** is the earliest that the quiet times and the donor's wishes allow. More thanks or updates never put it back.
-- **The gifts that are still to be thanked for** are just those that stand, and that no thank-you has followed. That the thank-you's form shows the latest five, and counts the rest, is only tested.
-- **A proper call is accepted.** That's proved of recording or correcting a gift, logging a thank-you, an update or an answer, opening a request and striking out an entry. Each is saved as it was sent, and changes nothing else. Any wishes that the user may record are saved too. That the other mutations accept a proper call is only tested.
-- **An import only adds** gifts and donors who have no volunteer, and fills in blanks. It never replaces or clears a phone, email or address, and a donor who is in the book keeps their other details, wishes and volunteer. It changes no mailing's list. That it adds each gift that the book lacks, that it fills each blank from its donor's first row that has one, and its count of who is filled in, are only tested.
+- **The gifts that are still to be thanked for** are just those that aren't struck out, and that no thank-you has followed. That the thank-you's form shows the latest five, and counts the rest, is only tested.
+- **What the rules allow is accepted.** That's proved of recording or correcting a gift, logging a thank-you, an update or an answer, opening a request and striking out an entry. Each is saved as it was sent, and changes nothing else. Any wishes that the user may record are saved too. That anything else is accepted, including an import or a mailing, is only tested.
+- **An import only adds** gifts and unassigned donors, and fills in blanks. It never replaces or clears a phone, email or address, and a donor who is in the book keeps their other details, wishes and volunteer. It changes no mailing's list. What it adds is only tested: that each row goes to the right donor with the right day and amount, that no gift is missed or added twice, that a blank is filled from the donor's first row that has one, and that the preview's figures are right.
 - **Filling in moves nobody's step.** An import adds no entry but a gift, and if its preview has no gifts, it changes no donor's history. A donor who gets no gift from it keeps their next step and welcome day.
-- **A new draft lists** just the donors who are owed its step, are on no other draft for that step, and have an email if it's by email. It changes no donor. The figures in its rows, and its count of who was left off, are only tested.
+- **A new draft lists** just the donors whose next step is that thank-you or update, who are on no other draft for it, and whose email isn't blank if it's by email. It changes no donor. Its count of who was left off is only tested.
 - **Logging a mailing** gives each listed donor just the entry that was asked for, or skips them for the first reason that applies, and changes no other donor. It's refused if nobody would get an entry. That the form shows the same skips, and its count of who has no address, are only tested.
-- **Striking out a mailing** strikes out each listed donor's entry from it that still stands, and changes no other entry.
-- **An old screen is stopped.** A request, a thank-you or an update is refused if the screen knew of a different number of gifts than the book has, and a donor's number never falls. That the page sends the number that it showed is only tested.
+- **Striking out a mailing** strikes out each listed donor's entry from it, and changes no other entry.
+- **An old screen is stopped.** A request, a thank-you or an update is refused if the screen knew of a different number of gifts than the book has, and a donor's number of gifts never falls, even when one is struck out. That the page sends the number that it showed is only tested.
 - **A year's giving** counts each gift of that year once, unless it's struck out. The overview has the right year, and puts each donor's giving in the part for what they're owed, both overall and in their volunteer's share. Its list of who is owed is proved too, and so is the ledger's total. The names in the overview, the ledger's rows and the downloaded sheet are only tested.
-- **A volunteer learns nothing of other people's donors from a reply,** even by a count, an order or a refusal. Each call that they can make on the book gets the same reply, whatever other donors and mailings it has. That covers the exports in src/privacy.stet, and a script fails if a later one that they can call is missing there. Any query can look inside a saved donor only through one function, which lets in just their volunteer and coordinators.
+- **A volunteer learns nothing of other people's donors from a reply,** even by a count, an order or a refusal. Each call that they can make on the book gets the same reply, whatever other donors and mailings it has. That covers the exports in src/privacy.stet, and a script fails if a later one that they can call is missing there. A query can look inside a saved donor only through one function, which lets in just their volunteer and coordinators. That function doesn't guard the figures that a mailing's list has copied.
 
 ### Where the proofs stop
 - They trust Stet's store and sign-in, including that only a coordinator can call an export that takes `Staff`. They say nothing of a call that panics, or that the server refuses for lack of room or time.
@@ -62,7 +62,7 @@ Donors whom an older release imported keep their ids, so that saved links still 
 ## What's only checked or tested
 That only a coordinator sets another user's name is checked as each change is saved, and isn't proved.
 
-Everything else is only tested, including the whole page, signing in, invitations, unassigning a leaver's donors, a mailing's download, that a removed donor drops off every mailing, reading a spreadsheet, which donor a row's gift goes to, and that a sheet adds nothing the second time. `stet test --scripts` reads each screen back against answers that were worked out by hand. It also tries old screens, people acting at once, lost replies, crashes, strangers who call the server directly, changes that break the checked rules, a book of 50,000 gifts, filling in and mailing 5,000 donors, donors with 100,000 each, and shutting out someone whose notes have filled the server. It checks generated spellings, renames, sheets and thank-you forms against models, and measures the donor table in Chromium, which the tests therefore need.
+Everything else is only tested, including the whole page, signing in, invitations, unassigning a leaver's donors, a mailing's download, that a removed donor drops off every mailing, and reading a spreadsheet. `stet test --scripts` reads each screen back against answers that were worked out by hand. It also tries old screens, people acting at once, lost replies, crashes, strangers who call the server directly, changes that break the checked rules, a book of 50,000 gifts, filling in and mailing 5,000 donors, donors with 100,000 each, and shutting out someone whose notes have filled the server. It checks generated spellings, renames, sheets and thank-you forms against models, and measures the donor table in Chromium, which the tests therefore need.
 
 ## Reading the code
 - Start with src/history.stet, src/follow_up.stet and src/standing.stet, which go from a donor's entries to their next step.
