@@ -44,7 +44,7 @@ fn typed_book() -> Book {
 
 const ruths_row = "Ruth,2026-11-01,500,555 0101,other@example.org,2 Oak Rd"
 
-fn sheet_of(lines: [Str]) -> Text { "Donor,Date,Amount,Phone,Email,Address\n{lines.join("\n")}" }
+pub fn sheet_of(lines: [Str]) -> Text { "Donor,Date,Amount,Phone,Email,Address\n{lines.join("\n")}" }
 
 fn details_of(client: TestClient, id: Str) -> Details {
   client.send(Server.timeline.profile(id)).details
@@ -66,7 +66,7 @@ pub fn type_address(client: TestClient, id: Str, address: Str) {
 }
 
 // Opens the import's dialog, and chooses this sheet.
-fn choose(cora: TestClient, sheet: Str) -> BrowserTab {
+pub fn choose(cora: TestClient, sheet: Str) -> BrowserTab {
   tab = cora.open_tab("/gifts")
   tab.add_file("gifts.csv", "text/csv", sheet)
   tab.click("Import")

@@ -1,5 +1,5 @@
-// An older book may have twins: two donors whose names differ only in their spacing, or in
-// invisible characters.
+// An older book may have twins: two donors whose names differ only in their spacing, in invisible
+// characters, or in the style of an apostrophe, a quote or a dash.
 import calls { Seen }
 import test_tabs
 import server/http
@@ -22,12 +22,12 @@ with scenarios, test_tabs
 const twin = "twin"
 
 // No mutation would save her, so this writes to the store while the server is stopped.
-fn save_twin(name: Str) {
+fn save_twin(name: Str, given: Entry) {
   details = Details { name }
   with saved_state.Store = database.open(store_options) {
     http.as_staff(Role.coordinator.rank(), staff => {
       database.change(staff, (book, tx) => {
-        entry = Entry { ..gift("2026-12-20", 50), author_id: tx.user_id }
+        entry = Entry { ..given, author_id: tx.user_id }
         book.donors.put(twin, Private(nobody, Donor { details, history: [entry] }))
       })
     })
@@ -36,12 +36,16 @@ fn save_twin(name: Str) {
   }
 }
 
+pub fn add_twin(name: Str, given: Entry) {
+  kill()
+  scenarios.main_host().run_function(() => save_twin(name, given) catch e { panic("{e}") })
+  start([])
+}
+
 // This is `ruth_millers_book`, with her twin.
 pub fn book_with_twins(name: Str = "Ruth  Miller") -> (TestClient, TestClient, Text) {
   book = ruth_millers_book()
-  kill()
-  scenarios.main_host().run_function(() => save_twin(name) catch e { panic("{e}") })
-  start([])
+  add_twin(name, gift("2026-12-20", 50))
   book
 }
 
