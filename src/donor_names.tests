@@ -42,12 +42,33 @@ test "no default-ignorable character counts, wherever it is in a name" {
   }
 }
 
+// The apostrophes, the quotes and the dashes.
+const marks: List<Text> = ["'‘’ʼ", "\"“”", "-\u{2010}\u{2011}\u{2012}\u{2013}\u{2014}\u{2015}"]
+
+test "a mark is the same as each of its own styles, and as no other character" {
+  set_time_limit(2m)
+  styles = each(0..marks.size)
+  for first in marks[styles].chars {
+    for second in marks[styles].chars { expect are_spaced_alike("O{first}Lee", "O{second}Lee") }
+  }
+
+  key = name_key("O{marks[styles].first_bytes(1)}Lee")
+  for code in 0..=0xffff {
+    char = Char.of(code) else continue
+    expect (name_key("O{char}Lee") == key) == marks[styles].contains("{char}")
+  }
+}
+
+test "an apostrophe that comes from ignoring case is the same mark" {
+  expect name_key("\u{149}") == name_key(each("ʼN", "'n"))
+}
+
 // The model knows who each spelling means, so it never compares names.
 table Person | spelled: Str {
-  jo_ann     | "Jo Ann Lee"
-  joann      | "Joann Lee"
-  accented   | "José Díaz"
-  plain      | "Jose Díaz"
+  jo_ann     | "Jo Ann O'Lee"
+  joann      | "Joann O'Lee"
+  accented   | `José "Pepe" Díaz-Ruiz`
+  plain      | `Jose "Pepe" Díaz-Ruiz`
 }
 
 table Gap    | text: Str {
@@ -66,11 +87,15 @@ table Hidden  | text: Str {
   byte_order  | "\u{feff}"
 }
 
-data Spelling { is_upper: Bool, inside: Gap, around: Gap?, hidden: Hidden? }
+data Spelling { is_upper: Bool, inside: Gap, around: Gap?, hidden: Hidden?, style: u8 }
 
 fn spell(person: Person, how: Spelling) -> Text {
   around = how.around?.text else ""
-  letters = person.spelled.replace("o", "o{how.hidden?.text else ""}")
+  var letters = person.spelled.replace("o", "o{how.hidden?.text else ""}")
+  for styles in marks.map(it => unicode.char_indices(it).list().map(((_, char)) => "{char}")) {
+    letters = letters.replace(styles[0], styles[Int(how.style) % styles.size])
+  }
+
   name = "{around}{letters.replace(" ", how.inside.text)}{around}"
   if how.is_upper { unicode.upper(name) } else { name }
 }
@@ -91,7 +116,8 @@ fn candidates(model: [Known], person: Person) -> List<Int> {
 }
 
 fn sheet_of(rows: [(Text, Int)]) -> Text {
-  "Donor,Date,Amount\n" + rows.map(((name, amount)) => "\"{name}\",2026-06-01,{amount}\n").join("")
+  lines = rows.map(((name, amount)) => "\"{name.replace(`"`, `""`)}\",2026-06-01,{amount}\n")
+  "Donor,Date,Amount\n" + lines.join("")
 }
 
 fn expect_adds_nothing(cora: TestClient, rows: [(Text, Int)]) {
