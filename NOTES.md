@@ -27,6 +27,7 @@ What the book keeps:
 - Every entry has the name of whoever logged it, and none is dated in the future.
 - Each gift counts once in its year's giving, unless it's struck out.
 - No change gives two donors the same name.
+- Names that differ only in the style of an apostrophe, quote or dash never make a second donor.
 - Importing a sheet again, with only the case or the runs of white space in its names changed, adds nothing.
 - Importing a sheet again after a donor's rename adds nothing, unless someone else has or had that name.
 - An import never replaces or clears a phone, email or address, and changes no other detail of a donor who is in the book.
@@ -45,9 +46,10 @@ What the book keeps:
 - A coordinator may ask only a donor who is assigned to them, as any volunteer may.
 - Wherever names are compared, any run of white space inside a name counts as one space, including tabs, line breaks and no-break spaces. Case and the white space at either end are ignored. "Jo Ann Lee" and "Joann Lee" are two people, as are "José" and "Jose", though a search ignores accents. A name is saved as it was typed, and a namesake needs a town or an initial.
 - Wherever names are compared or searched, the characters that Unicode calls default-ignorable are ignored, such as a zero-width space, a soft hyphen or a direction mark. None of them counts as a space, not even a byte-order mark.
+- Wherever names are compared or searched, former names included, the apostrophes `'` `‘` `’` `ʼ` are one mark. So are the quotes `"` `“` `”`, and so are `-` and the dashes U+2010 to U+2015. "O'Brien" and "OBrien" are two names.
 - Case goes by Unicode's default rules, which pair i with I, so the Turkish "Işık" and "IŞIK" are two names.
-- An older book may have twins, whose names differ only in their spacing or in invisible characters. Both keep their histories, and can be used and edited. A twin's name can be retyped, so long as it isn't spaced as the other's is. An invisible character isn't spacing, so it doesn't tell them apart there.
-- A sheet with a row that matches both twins is refused whole, with the row's line and advice to rename one of them, even if that gift is in the book already.
+- An older book may have twins, whose names differ only in their spacing, in invisible characters or in the style of a mark. Both keep their histories, and can be used and edited. A twin's name can be retyped, so long as it isn't spaced as the other's is. Neither an invisible character nor a mark's style is spacing, so they don't tell twins apart there.
+- A sheet with a row that matches both twins is refused whole, even if that gift is in the book already. The refusal gives the row's line, and says to rename one of them and to change that donor's rows in the sheet.
 - A donor can be removed only once every entry in their history is struck out.
 - A request stays open until an answer is logged, or a gift that's dated on or after it is recorded. The answer can be logged even while thanks or an update are owed.
 - An answer names its request by the day, so an old form can close a second request of that day. That takes a struck-out request, or 0 days between requests.

@@ -13,14 +13,7 @@ pub fn strip(text: Str) -> Text {
   visible
 }
 
-// A table's search doesn't ignore them all. So they're stripped from what's typed, and a row whose
-// texts have any also carries this, for the search to find.
-pub fn search_alias(texts: [Str]) -> Text? {
-  if not texts.any(has_any) { return none }
-  strip(texts.join(" "))
-}
-
-fn has_any(text: Str) -> Bool {
+pub fn has_any(text: Str) -> Bool {
   for char in text.chars {
     if unicode.is_default_ignorable(char) { return true }
   }

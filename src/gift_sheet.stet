@@ -59,7 +59,7 @@ fn read_rows(text: Str, today: Date, directory: Directory) -> List<SheetRow> {
       none | some(:one_has_it) => {}
       some(:one_had_it(name)) => row.donor = name
       some(:several_have_it) => fail calls.invalid(
-        "Line {reader.line} matches more than one donor called {row.donor}. Rename one of them, and choose the file again."
+        "Line {reader.line} matches more than one donor called {row.donor}. Rename one of them, change that donor's rows in the sheet to the new name, and choose the file again."
       )
       some(:several_had_it) => fail calls.invalid(
         "Line {reader.line} has the name {row.donor}, which more than one donor used to have. Change it to the name that its donor has now, and choose the file again."

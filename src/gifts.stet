@@ -3,7 +3,7 @@ import csv
 import fields
 import time { Date }
 import server/backend { Now, Staff, Tx, User }
-import ../share/invisible
+import ../share/searching
 import ./access
 import ./history { Amount, cents_given, check_has_happened, Entry, Money, Note }
 import ./roles { is_coordinator }
@@ -104,7 +104,7 @@ fn gifts_of(card: access.Card) -> List<Gift> {
       day: entry.day,
       amount: entry.given(),
       purpose: entry.note,
-      search_alias: invisible.search_alias([card.donor.details.name, entry.note]),
+      search_alias: searching.alias([card.donor.details.name, entry.note]),
     })
   }
 

@@ -2,7 +2,7 @@
 import fields
 import time { Date }
 import server/backend { Staff, User }
-import ../share/invisible
+import ../share/searching
 import ./access
 import ./account
 import ./contacts { Reason }
@@ -84,7 +84,7 @@ export query detail(staff: Staff, db: State, id: Text) -> Detail {
       address: details.address,
       figures: listing.figures,
       fate: if heading.sent is none { :listed } else { fate_of(id, listing, history) },
-      search_alias: invisible.search_alias([details.name, details.email, details.address]),
+      search_alias: searching.alias([details.name, details.email, details.address]),
     }
   })
 

@@ -2,7 +2,7 @@
 import fields
 import time { Date }
 import server/backend { User }
-import ../share/invisible
+import ../share/searching
 import ./access { Card }
 import ./account
 import ./follow_up { follow_up, FollowUp }
@@ -60,6 +60,6 @@ pub fn summarize(db: State, user: User, card: Card, today: Date) -> Summary {
     latest_purpose: latest?.note else "",
     gifts_recorded: history.gifts_recorded(entries),
     is_mine: access.is_assigned(user, card),
-    search_alias: invisible.search_alias([details.name, details.phone, details.email, volunteer]),
+    search_alias: searching.alias([details.name, details.phone, details.email, volunteer]),
   }
 }

@@ -2,7 +2,7 @@
 import icons { Icon }
 import locale
 import extra/data_table { column, DataTable, FilterOption, Query }
-import ../../share/invisible
+import ../../share/searching
 import ../../src/account
 import ../../src/charity { Charity }
 import ../../src/donors
@@ -24,7 +24,7 @@ view DonorsScreen(
   live everyone = await Server.donors.list()
   live is_coordinator = @me.role is :coordinator
   live query = Query {
-    search: invisible.strip(@search),
+    search: searching.plain(@search),
     filter: @filter,
     sort: @sort,
     page: @page,

@@ -5,7 +5,7 @@ import text_search
 import unicode
 import widgets/combobox
 import widgets/toasts
-import ../../share/invisible
+import ../../share/searching
 import ../../src/charity { Charity }
 import ../../src/donors
 import ../../src/gifts
@@ -87,7 +87,7 @@ fn suggestions(everyone: [Summary], typed: Str) -> List<combobox.Option> {
   found.map(donor => combobox.Option { value: donor.id, label: donor.name })
 }
 
-fn searchable(name: Str) -> Text { unicode.words(invisible.strip(name)).join(" ") }
+fn searchable(name: Str) -> Text { unicode.words(searching.plain(name)).join(" ") }
 
 pub view CorrectionDialog(
   donor_id: Text,

@@ -4,7 +4,7 @@ import icons { Icon }
 import locale
 import router
 import extra/data_table { column, DataTable, Query }
-import ../../share/invisible
+import ../../share/searching
 import ../../src/charity
 import ../../src/gifts
 import ./gift_forms { RecordGiftButton }
@@ -27,7 +27,7 @@ view GiftsScreen(year: Int? = none) at "/gifts" in Shell {
     ],
     @query,
     default_sort: "-day",
-    on.query: @query = Query { ..value, search: invisible.strip(value.search) },
+    on.query: @query = Query { ..value, search: searching.plain(value.search) },
   )
   var is_importing = false
 

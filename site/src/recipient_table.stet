@@ -2,7 +2,7 @@
 import locale
 import extra/data_table { column, DataTable, FilterOption, Query }
 import widgets/dialog
-import ../../share/invisible
+import ../../share/searching
 import ../../src/charity { Charity }
 import ../../src/mailing_entries
 import ../../src/mailing_lists { Fate, Heading, Recipient }
@@ -19,7 +19,7 @@ pub view RecipientTable(heading: Heading, recipients: List<Recipient>, ours: Cha
     @query,
     default_sort: "name",
     selectable: @is_draft,
-    on.query: @query = Query { ..value, search: invisible.strip(value.search) },
+    on.query: @query = Query { ..value, search: searching.plain(value.search) },
   )
   live selected_text = @table.selected.size.with_noun("donor", "donors")
 

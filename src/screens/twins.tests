@@ -101,7 +101,7 @@ test "a sheet with a row that matches both twins is refused whole, until one is 
     (cora, _, _) = book_with_twins()
     only_sam = "Donor,Date,Amount\nSam Lee,2027-02-01,5\n"
     sheet = "{only_sam}Ruth Miller,2027-02-01,5"
-    advice = "Line 3 matches more than one donor called Ruth Miller. Rename one of them, and choose the file again."
+    advice = "Line 3 matches more than one donor called Ruth Miller. Rename one of them, change that donor's rows in the sheet to the new name, and choose the file again."
     tab = cora.open_tab("/gifts")
     tab.add_file("gifts.csv", "text/csv", sheet)
     tab.click("Import")
