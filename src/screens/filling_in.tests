@@ -46,12 +46,12 @@ const ruths_row = "Ruth,2026-11-01,500,555 0101,other@example.org,2 Oak Rd"
 
 pub fn sheet_of(lines: [Str]) -> Text { "Donor,Date,Amount,Phone,Email,Address\n{lines.join("\n")}" }
 
-fn details_of(client: TestClient, id: Str) -> Details {
+pub fn details_of(client: TestClient, id: Str) -> Details {
   client.send(Server.timeline.profile(id)).details
 }
 
 // Returns each donor's name, phone, email and address.
-fn contact_lines(cora: TestClient) -> List<Text> {
+pub fn contact_lines(cora: TestClient) -> List<Text> {
   cora.send(Server.donors.list()).map(donor => {
     it = details_of(cora, donor.id)
     "{it.name}|{it.phone}|{it.email}|{it.address}"

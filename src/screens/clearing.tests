@@ -1,0 +1,72 @@
+// No import fills in a phone, email or address that someone has cleared. Today is 2027-03-01.
+import calls { Edit, Seen }
+import test_tabs
+import server/scenarios { kill, start, TestClient }
+import ../account { coordinator }
+import ../donor { Details }
+import ../donors { assign_to, rename }
+import ../gift_import { import_sheet, Preview }
+import ../main { play }
+import ../people { invited }
+import ../state { nobody }
+import ./filling_in { choose, contact_lines, sheet_of, type_address }
+import ./reading { says }
+
+with scenarios, test_tabs
+
+fn retype(client: TestClient, id: Str, label: Str, text: Str) {
+  tab = client.open_tab("/donors/{id}")
+  tab.click("Edit details")
+  tab.type(label, text)
+  tab.click("Save")
+  tab.close()
+}
+
+test "a cleared email stays blank through a restart and a rename, until someone types one" {
+  play(() => {
+    (cora, (ann, ann_id)) = (coordinator(), invited("Ann"))
+    sheet = sheet_of(["Ruth,2026-11-01,500,,bounced@example.org,"])
+    _ = import_sheet(cora, sheet)
+    ruth = copy cora.send(Server.donors.list())[0].id
+    assign_to(cora, [ruth], ann_id)
+    retype(ann, ruth, "Email", "")
+
+    tab = choose(cora, sheet)
+    expect says(tab, "This adds 0 gifts") and says(tab, "for 0 donors who are in the book")
+    expect tab.is_disabled("Import these gifts")
+    tab.close()
+
+    kill()
+    start([])
+    rename(cora, ruth, "Ruth Cole")
+    expect import_sheet(cora, sheet_of(["ruth,2026-11-01,500,555 0101,new@example.org,"]))
+      == Preview { gift_count: 0, total: 0, skipped_count: 1, new_donors: [], filled_count: 1 }
+    expect contact_lines(cora) == ["Ruth Cole|555 0101||"]
+
+    retype(ann, ruth, "Email", "new@example.org")
+    expect contact_lines(cora) == ["Ruth Cole|555 0101|new@example.org|"]
+  })
+}
+
+test "an address that's replaced with a space is cleared, and the other blanks are filled in" {
+  play(() => {
+    cora = coordinator()
+    sam = cora.send(Server.donors.add(Details { name: "Sam", address: "1 Elm St" }, nobody))
+    retype(cora, sam, "Address", " ")
+    expect import_sheet(cora, sheet_of(["Sam,2027-02-01,10,555 0102,sam@example.org,9 New St"]))
+      == Preview { gift_count: 1, total: 10, skipped_count: 0, new_donors: [], filled_count: 1 }
+    expect contact_lines(cora) == ["Sam|555 0102|sam@example.org| "]
+  })
+}
+
+test "a detail that's typed and cleared after the preview isn't filled in" {
+  play(() => {
+    cora = coordinator()
+    sam = cora.send(Server.donors.add(Details { name: "Sam" }, nobody))
+    sheet = sheet_of(["Sam,2027-02-01,10,555 0102,,9 New St"])
+    seen = Seen.of(cora.send(Server.gift_import.preview(sheet)))
+    for address in ["9 New St", ""] { type_address(cora, sam, address) }
+    cora.send(Server.gift_import.save(sheet, seen))
+    expect contact_lines(cora) == ["Sam|555 0102||"]
+  })
+}
