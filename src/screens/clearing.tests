@@ -9,7 +9,7 @@ import ../gift_import { import_sheet, Preview }
 import ../main { play }
 import ../people { invited }
 import ../state { nobody }
-import ./filling_in { choose, contact_lines, sheet_of, type_address }
+import ./filling_in { Cells, choose, contact_lines, sheet_of, type_address }
 import ./reading { says }
 
 with scenarios, test_tabs
@@ -69,4 +69,47 @@ test "a detail that's typed and cleared after the preview isn't filled in" {
     cora.send(Server.gift_import.save(sheet, seen))
     expect contact_lines(cora) == ["Sam|555 0102||"]
   })
+}
+
+// ## Generated edits and sheets, against the ticket's words
+
+type Action = edit_all(Cells) | edit_one(u8, Cells) | import_row(Cells)
+type Actions = List<Action> where 6 <= it.size <= 10
+
+test "however edits and imports are mixed, a sheet fills in just what has always been blank" (
+  first: Cells,
+  actions: Actions,
+) {
+  play(() => {
+    cora = coordinator()
+    var model = first.texts("first")
+    var ever_written = model.map(it => it.contains("first"))
+    id = cora.send(Server.donors.add(sam_with(model), nobody))
+    for turn, action in actions {
+      (was, origin) = (copy model, "turn {turn}")
+      match action {
+        :edit_all(cells) => model = cells.texts(origin)
+        :edit_one(choice, cells) => model[Int(choice) % 3] = cells.texts(origin)[Int(choice) % 3]
+        :import_row(cells) => for at, offered in cells.texts(origin) {
+          if offered.contains(origin) and not ever_written[at] { model[at] = offered }
+        }
+      }
+
+      if action is :import_row(cells) {
+        sheet = sheet_of(["Sam,2026-06-01,10,{cells.texts(origin).join(",")}"])
+        expect import_sheet(cora, sheet).filled_count == if model == was { 0 } else { 1 }
+      } else {
+        _ = cora.send(Server.donors.change(id, Edit.of(sam_with(was), sam_with(model))))
+      }
+
+      expect contact_lines(cora) == ["Sam|{model.join("|")}"]
+      for at, text in model {
+        if text.contains(origin) { ever_written[at] = true }
+      }
+    }
+  })
+}
+
+fn sam_with(texts: [Text]) -> Details {
+  Details { name: "Sam", phone: texts[0], email: texts[1], address: texts[2] }
 }

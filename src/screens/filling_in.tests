@@ -46,7 +46,7 @@ const ruths_row = "Ruth,2026-11-01,500,555 0101,other@example.org,2 Oak Rd"
 
 pub fn sheet_of(lines: [Str]) -> Text { "Donor,Date,Amount,Phone,Email,Address\n{lines.join("\n")}" }
 
-pub fn details_of(client: TestClient, id: Str) -> Details {
+fn details_of(client: TestClient, id: Str) -> Details {
   client.send(Server.timeline.profile(id)).details
 }
 
@@ -294,11 +294,11 @@ test "a sheet fills in everyone or nobody, even if the server crashes or its dis
 
 const spaces = " \u{a0}\u{3000} "
 
-type Cell = empty | spaces | written
-data Cells { phone: Cell, email: Cell, address: Cell }
+pub type Cell = empty | spaces | written
+pub data Cells { phone: Cell, email: Cell, address: Cell }
 
 // `origin` tells one written cell from another.
-fn Cells.texts(self, origin: Str) -> List<Text> {
+pub fn Cells.texts(self, origin: Str) -> List<Text> {
   [("phone", @phone), ("email", @email), ("address", @address)].map(((column, cell)) => match cell {
     :empty => ""
     :spaces => spaces
