@@ -31,6 +31,7 @@ What the book keeps:
 - Importing a sheet again, with only the case or the runs of white space in its names changed, adds nothing.
 - Importing a sheet again after a donor's rename adds nothing, unless someone else has or had that name.
 - An import never replaces or clears a phone, email or address, and changes no other detail of a donor who is in the book.
+- An import never fills in a detail that someone has cleared.
 - Filling in changes nobody's next step or welcome day.
 - A mailing never counts for a gift that was recorded after its list was drawn up.
 - A mailing is logged at most once, whole or not at all, and only for donors on its list.
@@ -69,9 +70,10 @@ What the book keeps:
 - An import saves all of its sheet or none of it. It matches donors by name, and adds the rest unassigned. It skips a row's gift if its donor, day and amount are in the book already, even as a gift that has since been struck out or corrected. An imported gift is owed thanks like any other.
 - A row goes to the donor who has its name today, or failing that to the one who had it before. If several had it and nobody does today, the sheet is refused whole, with the row's line. A former name stays free for a new donor.
 - An import fills in a blank phone, email or postal address, for a new donor or one who is in the book. Each comes from the first of their rows that has one, even a row whose gift is skipped. Filling in makes no entry in a history.
-- A detail that's only white space is blank, in the book or in a sheet. A detail that someone has cleared is blank too, so importing an old sheet again fills it in, though that adds no gift or donor.
+- A detail that's only white space is blank, in the book or in a sheet.
+- Clearing is changing a phone, email or address that isn't blank to one that is. From then on no import fills in that detail, whatever the value, and no preview counts it. Typing one in still works, and the donor's other blanks are still filled in.
 - The preview and the message afterwards count the donors who have something filled in, leaving out new ones. A sheet that adds no gift can be imported if it fills something in.
-- An import is refused if its preview's counts are no longer true. If they still are, it fills in whatever is blank at the moment of saving.
+- An import is refused if its preview's counts are no longer true. If they still are, it fills in whatever is blank, and not cleared, at the moment of saving.
 - A postal address has up to 254 characters, on any number of lines. It's shown on the donor's page, and whoever may edit their phone may edit it.
 - A phone link dials only what comes before the first letter, comma, semicolon or # that has a digit somewhere before it. The number is still shown whole.
 - A request and its answer are dated the day that they're logged. The app sends donors nothing.

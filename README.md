@@ -2,7 +2,7 @@
 
 A donor book for a small charity. It opens the next request only after the last gift has been acknowledged, and the donor has heard what it did.
 
-Volunteers see their own donors sorted by next step, with the earliest day that a request is welcome, and log thank-yous, updates and requests. A coordinator records or imports gifts, assigns donors, and sees how much of last year's giving came from people who are still owed thanks or an update. An import also fills in any phones, emails and addresses that the book lacks. A coordinator can draw up a mailing, download its list for a mail merge, and log it for all of its donors at once. NOTES.md has the rules.
+Volunteers see their own donors sorted by next step, with the earliest day that a request is welcome, and log thank-yous, updates and requests. A coordinator records or imports gifts, assigns donors, and sees how much of last year's giving came from people who are still owed thanks or an update. An import also fills in any phones, emails and addresses that the book lacks, apart from those that someone has cleared. A coordinator can draw up a mailing, download its list for a mail merge, and log it for all of its donors at once. NOTES.md has the rules.
 
 ## Starting it
 
@@ -15,6 +15,8 @@ An import knows each donor's former names, and a corrected gift's first and pres
 - A donor who has been removed. The preview lists them as new.
 - A name that was changed before the book began to keep former names. The preview lists that as new too.
 - The middle amount of a gift that was corrected twice.
+
+No import fills in a phone, email or address that someone has cleared. But the book doesn't know what was cleared before it began to keep track, in January 2027, so a sheet can still bring one of those back. Clearing it again makes that last.
 
 A mailing is logged or struck out in one change, which rewrites its donors' histories, and the server refuses a change of over 64 MiB. For 5,000 donors, that took 27 gifts each, with a thank-you and a 200-character update for every one, and longer notes reach it sooner. The draft then stays as it was, and can be logged once some donors are taken off it. A past mailing that has grown that large can only be struck out a donor at a time.
 

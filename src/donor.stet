@@ -36,18 +36,37 @@ pub data Details {
   wishes: Wishes = Wishes {},
 }
 
-// Says that these differ from the `earlier` ones only where a blank phone, email or address has
-// been filled in.
-pub spec fn Details.only_fill_in(self, earlier: Details) -> Bool {
-  identical(self, Details { ..earlier, phone: @phone, email: @email, address: @address })
-    and is_kept_or_filled(earlier.phone, @phone)
-    and is_kept_or_filled(earlier.email, @email)
-    and is_kept_or_filled(earlier.address, @address)
+// Which details someone has ever cleared. No import fills those in, since the donor may have asked
+// us to drop them.
+pub data Cleared { phone: Bool = false, email: Bool = false, address: Bool = false }
+
+pub fn Cleared.after(self, was: Details, now: Details) -> Cleared {
+  Cleared {
+    phone: @phone or is_clearing(was.phone, now.phone),
+    email: @email or is_clearing(was.email, now.email),
+    address: @address or is_clearing(was.address, now.address),
+  }
 }
 
-spec fn is_kept_or_filled(was: Text, now: Text) -> Bool {
-  identical(now, was) or (was.is_blank() and not now.is_blank())
+fn is_clearing(was: Str, now: Str) -> Bool { not was.is_blank() and now.is_blank() }
+
+// Says that these differ from the `earlier` ones only where a phone, email or address has been
+// filled in that was blank, and hadn't been cleared.
+pub spec fn Details.only_fill_in(self, earlier: Details, cleared: Cleared) -> Bool {
+  identical(self, Details { ..earlier, phone: @phone, email: @email, address: @address })
+    and is_kept_or_filled(earlier.phone, @phone, cleared.phone)
+    and is_kept_or_filled(earlier.email, @email, cleared.email)
+    and is_kept_or_filled(earlier.address, @address, cleared.address)
+}
+
+spec fn is_kept_or_filled(was: Text, now: Text, is_cleared: Bool) -> Bool {
+  identical(now, was) or (was.is_blank() and not is_cleared and not now.is_blank())
 }
 
 // `former_names` has the name that they had before each rename, so that an old sheet finds them.
-pub data Donor { details: Details, history: List<Entry> = [], former_names: List<DonorName> = [] }
+pub data Donor {
+  details: Details,
+  history: List<Entry> = [],
+  former_names: List<DonorName> = [],
+  cleared: Cleared = Cleared {},
+}

@@ -49,6 +49,7 @@ export mutation change(
     card.donor.former_names.push(card.donor.details.name)
   }
 
+  card.donor.cleared = card.donor.cleared.after(card.donor.details, details)
   card.donor.details = details
   access.save(edit db, card)
   details

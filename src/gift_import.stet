@@ -1,12 +1,13 @@
 // Records a whole spreadsheet of gifts, and fills in its donors' missing details, after showing the
 // coordinator what that would do.
-import calls { Seen }
+import calls { Edit, Seen }
 import time { Date }
 import server/backend { Now, Staff, Tx, User }
 import server/private_rows { Private }
 import ./access { Card }
 import ./directory { Directory }
-import ./donor { ContactLine, Details, Donor }
+import ./donor { Cleared, ContactLine, Details, Donor }
+import ./donors
 import ./donor_names { name_key }
 import ./gift_sheet { read_sheet, SheetRow }
 import ./history { Amount, check_has_happened, Entry, Money }
@@ -125,27 +126,31 @@ fn record(edit db: State, user: User, id: Str, batch: Batch, today: Date) {
 
   if db.donors.has(id) {
     var card = access.card(db, user, id)
-    card.donor.details = filled_in(card.donor.details, batch.rows)
+    card.donor.details = filled_in(card.donor.details, card.donor.cleared, batch.rows)
     card.donor.history.append(gifts)
     access.save(edit db, card)
   } else {
-    details = filled_in(Details { name: batch.rows[0].donor }, batch.rows)
+    details = filled_in(Details { name: batch.rows[0].donor }, Cleared {}, batch.rows)
     db.donors.insert(id, Private(nobody, Donor { details, history: gifts }))
   }
 }
 
-// A blank phone, email or address comes from the first of these rows that has one.
-fn filled_in(details: Details, rows: [SheetRow]) -> Details {
+// A blank phone, email or address comes from the first of these rows that has one, unless someone
+// has cleared it.
+fn filled_in(details: Details, cleared: Cleared, rows: [SheetRow]) -> Details {
+  phone = rows.first_where(it => not it.phone.is_blank())?.phone
+  email = rows.first_where(it => not it.email.is_blank())?.email
+  address = rows.first_where(it => not it.address.is_blank())?.address
   Details {
     ..details,
-    phone: if_blank(details.phone, rows.first_where(it => not it.phone.is_blank())?.phone),
-    email: if_blank(details.email, rows.first_where(it => not it.email.is_blank())?.email),
-    address: if_blank(details.address, rows.first_where(it => not it.address.is_blank())?.address),
+    phone: if_missing(details.phone, cleared.phone, phone),
+    email: if_missing(details.email, cleared.email, email),
+    address: if_missing(details.address, cleared.address, address),
   }
 }
 
-fn if_blank(saved: ContactLine, offered: ContactLine?) -> ContactLine {
-  if saved.is_blank() { offered else saved } else { saved }
+fn if_missing(saved: ContactLine, is_cleared: Bool, offered: ContactLine?) -> ContactLine {
+  if saved.is_blank() and not is_cleared { offered else saved } else { saved }
 }
 
 // Says that `ids` has each name that's in the book, and only the ids of donors who are there.
@@ -172,9 +177,12 @@ data Batch {
   rows: List<SheetRow> = [],
   added: List<SheetRow> = [],  // These are the rows whose gifts the book lacks.
   saved: Details? = none,      // This is none for a new donor.
+  cleared: Cleared = Cleared {},
 }
 
-fn Batch.fills_in(self) -> Bool { @saved is some(saved) and filled_in(saved, @rows) != saved }
+fn Batch.fills_in(self) -> Bool {
+  @saved is some(saved) and filled_in(saved, @cleared, @rows) != saved
+}
 
 // The donors are in the order of their first rows.
 fn by_donor(cards: [Card], take rows: List<SheetRow>) -> List<Batch> {
@@ -190,7 +198,10 @@ fn by_donor(cards: [Card], take rows: List<SheetRow>) -> List<Batch> {
 
   for card in cards {
     details = card.donor.details
-    if edit batches.get(name_key(details.name)) is some(batch) { batch.saved = details }
+    if edit batches.get(name_key(details.name)) is some(batch) {
+      batch.saved = details
+      batch.cleared = card.donor.cleared
+    }
   }
 
   batches.values()
@@ -316,4 +327,32 @@ pub fn harms_no_donor(
   }
 
   save(user, edit db, edit tx, sheet, seen)
+}
+
+// Nothing calls this. It proves that no sheet fills in a detail that an edit has just cleared, or
+// that was cleared before it. The edit and the import may be by different people.
+pub fn brings_back_nothing(
+  editor: User,
+  importer: User,
+  edit db: State,
+  edit tx: Tx,
+  id: Text,
+  typed: Edit<Details>,
+  sheet: Text,
+  seen: Seen<Preview>,
+) -> Details {
+  claim if succeeds and (old db).saved_donor(id) is some(was) {
+    db.saved_donor(id) is some(now)
+      and stays_blank(was.details.phone, was.cleared.phone, result.phone, now.details.phone)
+      and stays_blank(was.details.email, was.cleared.email, result.email, now.details.email)
+      and stays_blank(was.details.address, was.cleared.address, result.address, now.details.address)
+  }
+
+  edited = donors.change(editor, edit db, tx.now, id, typed)
+  save(importer, edit db, edit tx, sheet, seen)
+  edited
+}
+
+spec fn stays_blank(first: Text, was_cleared: Bool, edited: Text, imported: Text) -> Bool {
+  if edited.is_blank() and (was_cleared or not first.is_blank()) { imported.is_blank() }
 }

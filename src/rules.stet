@@ -1,7 +1,7 @@
 // How a donor may change. `State.rules` asks each of these about every donor that a change touches,
 // whichever mutation made it.
 import time { Date }
-import ./donor { Donor }
+import ./donor { Cleared, Donor }
 import ./follow_up { has_given, was_updated }
 import ./history { Amount, Entry, gifts_recorded }
 import ./standing { may_be_asked, next_step, open_position, Pacing }
@@ -133,6 +133,13 @@ pub fn Change.remembers_names(self) -> Bool {
   now.former_names == was.former_names + [was.details.name]
 }
 
+// Clearing a detail marks it for good, and nothing else does.
+pub fn Change.remembers_clearing(self) -> Bool {
+  now = @after else return true
+  was = @before else return now.cleared == Cleared {}
+  now.cleared == was.cleared.after(was.details, now.details)
+}
+
 pub fn Change.adds_from_mailing(self) -> Bool { not @all_added(entry => entry.mailing is none) }
 
 // Returns the id of a mailing, if its entry is the only one that's added.
@@ -162,13 +169,14 @@ pub spec fn Change.only_imports(self, user_id: Text, today: Date) -> Bool {
     @is_signed_by(user_id) and @adds_nothing_after(today) and @remembers_names()
   }
 
-  claim if result { not @adds_from_mailing() }
+  claim if result { not @adds_from_mailing() and @remembers_clearing() }
 
   (was, now) = (history_of(@before), history_of(@after))
   (if @before is some(saved) {
-    @after is some(it) and it.details.only_fill_in(saved.details)
+    @after is some(it) and it.details.only_fill_in(saved.details, saved.cleared)
   })
     and (@after?.former_names else []) == (@before?.former_names else [])
+    and (@after?.cleared else Cleared {}) == (@before?.cleared else Cleared {})
     and was.size <= now.size
     and (every at in 0..was.size { identical(now[at], was[at]) })
     and every at in was.size..now.size {

@@ -156,6 +156,12 @@ pub State is saved_state.Stored {
     )
     proved require kept_former_names
 
+    kept_clearing = tx.keeps_rule(
+      "a detail that's cleared is remembered as cleared",
+      all_donors(before, after, (_, change) => change.remembers_clearing()),
+    )
+    proved require kept_clearing
+
     kept_mailings = tx.keeps_rule(
       "only a coordinator changes a mailing",
       by_coordinator
@@ -294,6 +300,7 @@ pub spec fn State.gives_history(self, earlier: State, id: Text, entries: [Entry]
     and identical(now.history, entries)
     and identical(now.details, was.details)
     and identical(now.former_names, was.former_names)
+    and now.cleared == was.cleared
     and @donors.row(id)?.owner == earlier.donors.row(id)?.owner
 }
 

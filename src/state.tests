@@ -1,6 +1,6 @@
 // These tests break each rule in `State.rules` on purpose. The mutations never do, so nothing else
 // would notice if a rule were weakened or removed.
-import ./donor { Details, DonorName, Wishes }
+import ./donor { Cleared, Details, DonorName, Wishes }
 import ./history { Amount, answer, date, Entry, gift, request, Stamp, struck, thanks, update }
 import ./mailing { Figures, Sent }
 
@@ -78,6 +78,28 @@ test "a donor's former names are remembered, and none is made up" {
 
   newcomer = Private("ann", Donor { details: Details { name: "Sam" }, former_names: ["Tess"] })
   expect not is_allowed("cora", book => book.donors.put("sam", newcomer))
+}
+
+fn may_become(was: Donor, now: Donor) -> Bool {
+  var before = State {}
+  before.donors.insert("ruth", Private("ann", was))
+  may_edit(before, book => book.donors.put("ruth", Private("ann", now)))
+}
+
+test "a detail that's cleared is remembered, and no other is" {
+  blank = Details { name: "Ruth" }
+  (typed, cleared) = each(
+    (Details { ..blank, phone: "555 0101" }, Cleared { phone: true }),
+    (Details { ..blank, email: "ruth@example.org" }, Cleared { email: true }),
+    (Details { ..blank, address: "2 Oak Rd" }, Cleared { address: true }),
+  )
+  marked = Donor { details: blank, cleared }
+  expect may_become(Donor { details: typed }, marked)
+  expect may_become(marked, Donor { details: typed, cleared })
+  expect not may_become(Donor { details: typed }, Donor { details: blank })
+  expect not may_become(Donor { details: blank }, marked)
+  expect not may_become(marked, Donor { details: each(blank, typed) })
+  expect not may_edit(State {}, book => book.donors.put("ruth", Private("ann", marked)))
 }
 
 test "a volunteer strikes out only what they logged, and a coordinator anything" {

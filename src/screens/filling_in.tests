@@ -44,7 +44,9 @@ fn typed_book() -> Book {
 
 const ruths_row = "Ruth,2026-11-01,500,555 0101,other@example.org,2 Oak Rd"
 
-pub fn sheet_of(lines: [Str]) -> Text { "Donor,Date,Amount,Phone,Email,Address\n{lines.join("\n")}" }
+pub fn sheet_of(lines: [Str]) -> Text {
+  "Donor,Date,Amount,Phone,Email,Address\n{lines.join("\n")}"
+}
 
 fn details_of(client: TestClient, id: Str) -> Details {
   client.send(Server.timeline.profile(id)).details
@@ -145,19 +147,19 @@ test "a sheet that's refused for a later row fills in nothing" {
 
 test "what's typed after the preview is kept, and the import is refused if its count has changed" {
   play(() => {
-    Book { cora, ann, ruth, sam, .. } = typed_book()
-    sheet = sheet_of([ruths_row, sam_and_vic[0]])
+    Book { cora, ann, bo, ruth, uma, .. } = typed_book()
+    sheet = sheet_of([ruths_row, "Uma,2026-12-01,40,,,9 New St"])
     saving = Server.gift_import.save(sheet, Seen.of(cora.send(Server.gift_import.preview(sheet))))
-    type_address(ann, sam, "")
+    type_address(bo, uma, "4 Ash Ln")
     expect cora.send(saving) fails e and e.code == "changed_elsewhere"
-    expect contact_lines(cora) == ["Ruth||ruth@example.org|", "Sam|||", "Uma|||"]
+    expect contact_lines(cora) == ["Ruth||ruth@example.org|", "Sam|||1 Elm St", "Uma|||4 Ash Ln"]
 
-    // Ruth still lacks a phone, so there's one donor to fill in.
-    type_address(ann, sam, "1 Elm St")
+    // Ruth still lacks a phone, so there's still one donor to fill in.
+    again = Server.gift_import.save(sheet, Seen.of(cora.send(Server.gift_import.preview(sheet))))
     type_address(ann, ruth, "3 Yew Ct")
-    cora.send(saving)
+    cora.send(again)
     expect contact_lines(cora)
-      == ["Ruth|555 0101|ruth@example.org|3 Yew Ct", "Sam|||1 Elm St", "Uma|||"]
+      == ["Ruth|555 0101|ruth@example.org|3 Yew Ct", "Sam|||1 Elm St", "Uma|||4 Ash Ln"]
   })
 }
 
