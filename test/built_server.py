@@ -2,8 +2,10 @@
 import contextlib
 import json
 import os
+import re
 import subprocess
 import time
+import urllib.error
 import urllib.request
 
 URL, PASSWORD = os.environ["URL"], "only-for-this-test"
@@ -29,6 +31,12 @@ class Browser:
             print(f"{export} took {took:.2f} s")
         return json.loads(body or "null")
 
+    def visit(self, path):
+        """Returns a screen's HTML, as the server draws it."""
+        request = urllib.request.Request(f"{URL}{path}", headers={"accept": "text/html"})
+        with self.opener.open(request, timeout=60) as reply:
+            return reply.read().decode()
+
     def import_sheet(self, sheet):
         preview = self.call("gift_import/preview", sheet=sheet)
         self.call("gift_import/save", sheet=sheet, seen=preview)
@@ -44,7 +52,7 @@ def serve(coordinator, log=None, **settings):
         [os.environ["PROGRAM"]], env=os.environ | settings, stdout=log, stderr=log
     ) as server:
         try:
-            for _ in range(300):
+            for _ in range(600):
                 try:
                     coordinator.opener.open(f"{URL}/healthz", timeout=5).close()
                     break
@@ -54,3 +62,51 @@ def serve(coordinator, log=None, **settings):
             yield
         finally:
             server.terminate()
+
+
+def mailed_codes():
+    with open("server.log") as log:
+        return re.findall(r"/reset#([\w.-]+)", log.read())
+
+
+def invite(cora, name):
+    """Returns their id, and the code in their link."""
+    earlier = len(mailed_codes())
+    cora.call("people/invite", name=name, email=f"{name}@example.com", role="volunteer")
+    for _ in range(300):
+        if len(mailed_codes()) > earlier:
+            break
+        time.sleep(0.1)
+    return cora.call("people/list")[-1]["id"], mailed_codes()[earlier]
+
+
+def join(name, code):
+    browser = Browser()
+    browser.call("reset/set_password", code=code, password=PASSWORD)
+    browser.call("account/sign_in", email=f"{name}@example.com", password=PASSWORD)
+    return browser
+
+
+def donors_of(cora, volunteer_id):
+    return [it["id"] for it in cora.call("donors/list") if it["volunteer_id"] == volunteer_id]
+
+
+def assign(cora, ids, was, now):
+    seen = [{"donor_id": it, "volunteer_id": was} for it in ids]
+    cora.call("donors/assign", seen=seen, volunteer_id=now)
+
+
+def status_of(attempt):
+    try:
+        attempt()
+    except urllib.error.HTTPError as refusal:
+        return refusal.code
+    return 200
+
+
+def disable(cora, person_id):
+    """Makes the calls that the Team screen does."""
+    try:
+        cora.call("people/set_disabled", id=person_id, is_disabled=True)
+    except urllib.error.HTTPError:
+        cora.call("people/shut_out", id=person_id)
