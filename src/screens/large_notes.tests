@@ -1,0 +1,94 @@
+// Nothing that a volunteer saves makes a coordinator's screens ask for more memory, which a request
+// has only so much of. slow/large_notes.py has a book that's as large as that limit.
+import calls { Edit, Seen }
+import sim
+import test_tabs
+import server/scenarios { TestClient }
+import ../account { coordinator, UserName }
+import ../contacts { Contact, thank }
+import ../donors { add_donor }
+import ../gift_import { import_sheet }
+import ../gifts { give }
+import ../giving
+import ../history { date }
+import ../mailing_entries
+import ../mailing_lists
+import ../mailings { draft }
+import ../main { play }
+import ../people { invited }
+
+with scenarios, test_tabs
+
+const longest_note = "🌻".repeat(1_000)
+const note_count = 50
+
+fn write_notes(ann: TestClient, id: Str) {
+  contact = Contact { channel: :call, day: date("2026-07-01"), note: longest_note }
+  for _ in 0..note_count {
+    _ = ann.send(Server.contacts.log(id, Seen.of(1), :thanks, contact))
+  }
+}
+
+type Errand =
+  | team
+  | list
+  | overview
+  | ledger
+  | download
+  | add
+  | preview
+  | import
+  | draw_up
+  | forecast
+
+// Returns how many bytes the errand asks for, with the client's and the simulation's own.
+fn cost_of(errand: Errand, cora: TestClient, newcomer: Str) -> Int {
+  sheet = "Donor,Date,Amount\n{newcomer},2026-06-01,5"
+  id = if errand is :forecast { draft(cora, :update, :letter) } else { "" }
+  cost = sim.bytes_allocated(() => match errand {
+    :team => cora.open_tab("/people").close()
+    :list => _ = cora.send(Server.donors.list())
+    :overview => _ = cora.send(Server.giving.overview(:last_year))
+    :ledger => _ = cora.send(Server.gifts.ledger(2026))
+    :download => _ = cora.send(Server.gifts.sheet(2026))
+    :add => _ = add_donor(cora, newcomer)
+    :preview => _ = cora.send(Server.gift_import.preview(sheet))
+    :import => _ = import_sheet(cora, sheet)
+    :draw_up => _ = cora.send(Server.mailing_lists.detail(draft(cora, :update, :letter)))
+    :forecast => _ = cora.send(Server.mailing_entries.forecast(id, date("2027-03-01")))
+  })
+
+  for it in cora.send(Server.mailing_lists.all()) { cora.send(Server.mailings.discard(it.id)) }
+  cost
+}
+
+test "no errand of a coordinator's on the whole book copies a volunteer's notes" {
+  set_time_limit(2m)
+  play(() => {
+    (cora, (ann, ann_id)) = (coordinator(), invited("Ann"))
+    ruth = add_donor(cora, "Ruth", ann_id)
+    give(cora, ruth, "2026-06-01")
+    thank(ann, ruth, "2026-06-02")
+    before = Errand.all.map(errand => cost_of(errand, cora, "Al {errand.name}"))
+    write_notes(ann, ruth)
+    after = Errand.all.map(errand => cost_of(errand, cora, "Bo {errand.name}"))
+    copying = Errand.all.filter(errand => {
+      after[Int(errand)] - before[Int(errand)] >= note_count * longest_note.size / 2
+    })
+
+    expect copying == []
+  })
+}
+
+// Her name is the one thing of hers that Team shows.
+test "Team can disable a volunteer, whatever she calls herself" (name: UserName) {
+  play(() => {
+    (cora, (ann, _)) = (coordinator(), invited("Ann"))
+    _ = ann.send(Server.account.rename(Edit.of("Ann", name)))
+    tab = cora.open_tab("/people")
+    tab.click("Change Ann@example.com")
+    tab.click("Disable their account")
+    tab.click("Disable")
+    expect ann.send(Server.account.me()) fails e and e.kind is :signed_out
+  })
+}
