@@ -12,6 +12,7 @@ Who may see and do what:
 - A donor's volunteer or a coordinator logs a thank-you, an update or an answer.
 - Only the donor's own volunteer opens a request.
 - Only a coordinator can take back an answer, a request from an earlier day, or a wish that's still in force.
+- Nothing that a volunteer saves can stop a signed-in coordinator from disabling them on the Team screen.
 - Only a coordinator sees or changes a mailing. A volunteer sees one only as an entry in their own donors' histories.
 
 When a donor may be asked:

@@ -7,11 +7,12 @@ import calls
 import server/backend { After, Staff, Tx }
 import server/members
 import server/password_reset
+import ./access
 import ./account { UserName }
 import ./account_mail
 import ./donors
 import ./roles { Role }
-import ./state { database, State }
+import ./state { database, nobody, State }
 
 // If the role went to whoever came first, a stranger could take over a new server. If no
 // coordinator can sign in, a new ADMIN_EMAIL adds another, who can then disable the old ones.
@@ -45,6 +46,16 @@ export query list(staff: Staff) -> List<Person> {
     is_disabled: member.disabled,
     may_change: member.id != staff.id,
   })
+}
+
+// By each person's id, and `nobody` for those who are unassigned.
+export query donor_counts(_: Staff, db: State) -> Map<Text, Int> {
+  // Team is where a volunteer is disabled, so it mustn't depend on what they've saved.
+  claim never uses access.read
+
+  var ids = db.names.all().keys()
+  ids.push(nobody)
+  Map.of(ids, id => (id, db.donors.count_by(it => it.volunteer, id)))
 }
 
 // Adds a member, and mails them a link. Until they've used it, inviting them again sends a new one.

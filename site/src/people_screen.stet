@@ -4,7 +4,6 @@ import icons { Icon }
 import widgets/dialog
 import widgets/menus { MenuItem }
 import widgets/toasts
-import ../../src/donors
 import ../../src/people { Person }
 import ../../src/roles { Role }
 import ./form_dialog { Buttons, FormDialog }
@@ -12,8 +11,8 @@ import ./layout { Field, Shell }
 
 view PeopleScreen() at "/people" in Shell {
   live team = await Server.people.list()
-  live everyone = await Server.donors.list()
-  live unassigned = @everyone.count(donor => donor.volunteer_id.is_empty())
+  live donor_counts = await Server.people.donor_counts()
+  live unassigned = @donor_counts.get("") else 0
   var is_inviting = false
 
   <title>"Team"</title>
@@ -34,10 +33,7 @@ view PeopleScreen() at "/people" in Shell {
     }
     <ul class="list">
       for person in @team {
-        <PersonRow
-          person={person}
-          donor_count={@everyone.count(it => it.volunteer_id == person.id)}
-        />
+        <PersonRow person={person} donor_count={@donor_counts.get(person.id) else 0}/>
       }
     </ul>
   </main>
