@@ -22,7 +22,10 @@ A mailing is logged or struck out in one change, which rewrites its donors' hist
 
 An import is one change too, and rewrites the history of each donor whom it gives a gift or fills in. If those come to over 64 MiB, it saves nothing, and the sheet can be imported a part at a time.
 
-There's no limit on what one person logs, so a volunteer with a script can fill the server's memory. Most saves are then refused, and sign-ins may be, until it's given more.
+There's no limit on what one person logs. Whatever a volunteer has saved, a coordinator who is signed in can open Team and disable them, and the lists of donors and gifts don't copy their notes. But a volunteer with a script can still reach these limits:
+- **The server's memory.** Once the book fills three quarters of it, most saves are refused, and sign-ins and long lists may be. Restart the server with more, which means raising STET_MEMORY too if that's set. Nothing removes the notes.
+- **64 MiB for all of their donors,** which is about 16,000 of the longest notes. Disabling them then leaves those donors assigned, and says so. Reassign them under Donors, fewer at a time.
+- **64 MiB for one donor.** No more can then be added to that donor's history, not even a gift. There's no remedy for that, short of going back to a backup.
 
 Donors whom an older release imported keep their ids, so that saved links still work. A volunteer who has two from one sheet can subtract their ids, and count the donors between them.
 
@@ -76,7 +79,7 @@ Everything else is only tested, including the whole page, signing in, invitation
 The page uses Stet's look, data table, dialogs, menus, toasts, combobox, icons, and the file button and drop zone from uploads. It leaves out the upload queue, since a sheet is checked before anything is saved, and tabs, since the choice of year filters one panel.
 
 ## Putting it online
-Stet's pages are experimental. After a change to a saved type, run `stet accept` and commit saved/. An older book opens as it is, but back it up first: a release from before mailings refuses a book that this one has saved donors or mailings in.
+Stet's pages are experimental. After a change to a saved type, run `stet accept` and commit saved/. An older book opens as it is, but back it up first: no earlier release can open a book that this one has used. The first start converts its donors, which can take twice the usual memory.
 
 For a hosting service, run `stet release --verify --target x86_64-linux-gnu` and then `stet deploy docker`, which adds a Dockerfile and out/backup. Ship everything in out/, and give it these settings. `stet doc DEPLOY BACKUPS` has the rest.
 - HOST=0.0.0.0 serves other machines, and PORT is 8080 by default. HOSTS lists the names that people call it by, separated by commas, such as notes.example.com or a router's nas.lan or nas.fritz.box. The server refuses any other, apart from an address or a local name such as localhost.

@@ -1,7 +1,7 @@
 #!/usr/bin/env python3
 """One volunteer logs 256 MB of notes, which is as much as a request may hold.
 
-This takes over a minute and needs 2 GB of disk, so the gate doesn't run it. Run `stet build` first.
+This takes about a minute and needs 2 GB of disk, so the gate doesn't run it. Run `stet build` first.
 """
 import concurrent.futures
 import contextlib
@@ -36,16 +36,11 @@ def write_notes(ann, ids, today):
         list(pool.map(write_to, ids))
 
 
-def check_screens(last_year):
-    for path, words in [
-        ("/people", "ann@example.com"),
-        ("/", "Donor 0"),
-        ("/donors", "Donor 0"),
-        (f"/gifts?year={last_year}", "$10,000"),
-        ("/overview", "$10,000"),
-    ]:
-        assert words in cora.visit(path), path
-
+def check_screens(ann_id, last_year):
+    """Makes the queries of Team, Next steps, Donors, Gifts and What we owe."""
+    assert call("people/donor_counts")[ann_id] == DONORS
+    assert [it["step"] for it in call("donors/list")].count("update") == DONORS
+    assert float(call("gifts/ledger", chosen_year=last_year)["total"]) == 10_000
     assert float(call("giving/overview", period="last_year")["split"]["owed_update"]) == 10_000
 
 
@@ -70,13 +65,13 @@ with tempfile.TemporaryDirectory() as data, contextlib.chdir(data), open("server
         assign(cora, ids, "", ann_id)
         write_notes(ann, ids, today)
 
-        check_screens(last_year)
         disable(cora, ann_id)
         assert status_of(lambda: ann.call("account/me")) == 401
+        check_screens(ann_id, last_year)
         check_errands(last_year)
 
     with serve(cora, log):
-        check_screens(last_year)
+        check_screens(ann_id, last_year)
 
         # README.md's remedy for donors who are too large to unassign at once.
         for first in range(0, DONORS, 200):

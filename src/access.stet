@@ -4,22 +4,27 @@ import calls
 import time { Date }
 import server/backend { User }
 import server/private_rows { Private }
-import ./donor { Donor, Wishes }
+import ./donor { Donor, SavedDonor, Wishes }
 import ./history { Entry }
 import ./roles { is_coordinator }
 import ./state { nobody, State }
 
-// A copy of a saved donor, for a user who may see them.
-pub data Card { id: Text, volunteer_id: Text, donor: Donor }
+// A saved donor, for a user who may see them. Editing one makes a copy, which `save` puts back.
+pub data Card { id: Text, volunteer_id: Text, donor: Frozen<Donor> }
+
+pub fn Card.add_entry(edit self, entry: Entry) { @donor.edit_value(it => it.history.push(entry)) }
 
 // Returns none if the user may not see this donor.
-pub fn read(user: User, stored: Private<Donor>) -> Donor? {
+pub fn read(user: User, stored: Private<SavedDonor>) -> Frozen<Donor>? {
   spec is_theirs = stored.owner != nobody and stored.owner == user.id
   claim (result is not none) == (is_theirs or is_coordinator(user.role))
 
-  if is_coordinator(user.role) { return stored.read(private_rows.read_as(stored.owner)) }
+  if is_coordinator(user.role) {
+    return stored.read(private_rows.read_as(stored.owner))?.donor
+  }
+
   if stored.owner == nobody { return none }
-  stored.read(private_rows.read_as(user.id))
+  stored.read(private_rows.read_as(user.id))?.donor
 }
 
 // Every donor that the user may see.
@@ -41,7 +46,7 @@ pub fn cards(db: State, user: User) -> List<Card> {
 }
 
 // If a volunteer's list went through the whole book, its time would tell them how large that is.
-fn rows_to_read(db: State, user: User) -> List<(Text, Private<Donor>)> {
+fn rows_to_read(db: State, user: User) -> List<(Text, Private<SavedDonor>)> {
   claim if is_coordinator(user.role) { identical(result, db.donors.entries()) }
   claim identical(cards_for(user, result), cards_for(user, db.donors.entries()))
 
@@ -61,19 +66,20 @@ fn rows_to_read(db: State, user: User) -> List<(Text, Private<Donor>)> {
 }
 
 // A card for each row that the user may see, which for a coordinator is every row.
-pub spec fn cards_for(user: User, rows: [(Text, Private<Donor>)]) -> List<Card> {
+pub spec fn cards_for(user: User, rows: [(Text, Private<SavedDonor>)]) -> List<Card> {
   rows.flat_map(row => card_for(user, row))
 }
 
-pub spec fn card_for(user: User, row: (Text, Private<Donor>)) -> List<Card> {
+pub spec fn card_for(user: User, row: (Text, Private<SavedDonor>)) -> List<Card> {
   contents = read(user, row.1) else return []
   [Card { id: row.0, volunteer_id: row.1.owner, donor: contents }]
 }
 
 pub spec fn is_whole_book(db: State, found: [Card]) -> Bool {
-  (every it in found { identical(db.saved_donor(it.id), some(it.donor)) }) and every id: Text {
-    db.saved_donor(id) is none or any it in found { it.id == id }
-  }
+  (every it in found { identical(db.saved_donor(it.id), some(it.donor.value)) })
+    and every id: Text {
+      db.saved_donor(id) is none or any it in found { it.id == id }
+    }
 }
 
 // The refusal is the same for someone else's donor as for one who doesn't exist.
@@ -100,7 +106,7 @@ pub fn is_assigned(user: User, found: Card) -> Bool {
 }
 
 pub fn save(edit db: State, changed: Card) {
-  db.donors.put(changed.id, Private(changed.volunteer_id, changed.donor))
+  db.donors.put(changed.id, Private(changed.volunteer_id, SavedDonor { donor: changed.donor }))
 }
 
 // Names are unique, so a volunteer who could try them would learn who else gives.

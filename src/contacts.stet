@@ -34,7 +34,7 @@ export mutation log(
   )
   check_contact(reason, day, note, today)
 
-  card.donor.history.push(Entry { event: reason.event(channel), day, note, author_id: user.id })
+  card.add_entry(Entry { event: reason.event(channel), day, note, author_id: user.id })
   access.save(edit db, card)
   next_step(card.donor, db.settings.pacing, today)
 }

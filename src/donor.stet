@@ -1,5 +1,6 @@
 // What the book keeps about one donor.
 import time { Date }
+import server/store
 import ./history { Entry }
 
 // A form shows the message that follows each `where`.
@@ -69,4 +70,15 @@ pub data Donor {
   history: List<Entry> = [],
   former_names: List<DonorName> = [],
   cleared: Cleared = Cleared {},
+}
+
+// A donor's row. It's a pointer, so that a call can look at every donor without copying their
+// histories, which may be larger than a request's memory.
+pub data SavedDonor { donor: Frozen<Donor> }
+
+pub fn SavedDonor.new(take donor: Donor) -> SavedDonor { SavedDonor { donor: Frozen.of(donor) } }
+
+pub SavedDonor is store.Row {
+  version = 2
+  fn upgrade(take old: Donor) -> SavedDonor { SavedDonor(old) }
 }

@@ -3,7 +3,7 @@ import calls { Edit, Seen }
 import server/backend { Now, Staff, Tx, User }
 import server/private_rows { Private }
 import ./access { Card }
-import ./donor { Details, Donor, Wishes }
+import ./donor { Details, Donor, SavedDonor, Wishes }
 import ./donor_names { are_spaced_alike, name_key }
 import ./roles { is_coordinator }
 import ./state { nobody, State }
@@ -24,7 +24,7 @@ export mutation add(
   check_name_is_free(db, User.of_staff(staff), details.name)
   check_can_take_donors(tx, volunteer_id)
   id = tx.new_id()
-  db.donors.insert(id, Private(volunteer_id, Donor { details }))
+  db.donors.insert(id, Private(volunteer_id, SavedDonor(Donor { details })))
   id
 }
 
@@ -46,11 +46,14 @@ export mutation change(
   if details.name != card.donor.details.name {
     access.check_may_rename(user)
     check_name_is_free(db, user, details.name, own_id: id)
-    card.donor.former_names.push(card.donor.details.name)
+    card.donor.edit_value(it => it.former_names.push(it.details.name))
   }
 
-  card.donor.cleared = card.donor.cleared.after(card.donor.details, details)
-  card.donor.details = details
+  card.donor.edit_value(it => {
+    it.cleared = it.cleared.after(it.details, details)
+    it.details = details
+  })
+
   access.save(edit db, card)
   details
 }

@@ -25,6 +25,17 @@ pub fn follow_up(history: [Entry]) -> FollowUp {
   so_far
 }
 
+// How things would stand if this entry were logged too.
+pub fn follow_up_after(history: [Entry], added: Entry) -> FollowUp {
+  spec longer = history + [added]
+  claim (result.thanked is not none) == (has_given(longer) and was_thanked(longer))
+  claim (result.updated is not none) == (has_given(longer) and was_updated(longer))
+
+  so_far = follow_up(history)
+  proof after_is_right(so_far, history, longer, added)
+  so_far.after(added)
+}
+
 // How things stood just after each entry was logged.
 pub fn follow_ups(history: [Entry]) -> List<FollowUp> {
   claim result.size == history.size

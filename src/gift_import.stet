@@ -6,7 +6,7 @@ import server/backend { Now, Staff, Tx, User }
 import server/private_rows { Private }
 import ./access { Card }
 import ./directory { Directory }
-import ./donor { Cleared, ContactLine, Details, Donor }
+import ./donor { Cleared, ContactLine, Details, Donor, SavedDonor }
 import ./donors
 import ./donor_names { name_key }
 import ./gift_sheet { read_sheet, SheetRow }
@@ -126,12 +126,15 @@ fn record(edit db: State, user: User, id: Str, batch: Batch, today: Date) {
 
   if db.donors.has(id) {
     var card = access.card(db, user, id)
-    card.donor.details = filled_in(card.donor.details, card.donor.cleared, batch.rows)
-    card.donor.history.append(gifts)
+    card.donor.edit_value(it => {
+      it.details = filled_in(it.details, it.cleared, batch.rows)
+      it.history.extend(gifts)
+    })
+
     access.save(edit db, card)
   } else {
     details = filled_in(Details { name: batch.rows[0].donor }, Cleared {}, batch.rows)
-    db.donors.insert(id, Private(nobody, Donor { details, history: gifts }))
+    db.donors.insert(id, Private(nobody, SavedDonor(Donor { details, history: gifts })))
   }
 }
 

@@ -107,7 +107,7 @@ fn added_amounts(history: List<Entry>, amounts: [Amount]) -> List<Amount> {
   card = Card {
     id: "ruth",
     volunteer_id: nobody,
-    donor: Donor { details: Details { name: "Ruth" }, history },
+    donor: Frozen.of(Donor { details: Details { name: "Ruth" }, history }),
   }
 
   rows = amounts.map(amount => SheetRow { donor: "Ruth", date: date("2026-06-01"), amount })

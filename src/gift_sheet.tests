@@ -34,7 +34,7 @@ test "a twin's row is refused with its own line, after blank rows and names that
   twins = ["Ruth Miller", "Ruth  Miller"].map(name => Card {
     id: name,
     volunteer_id: "",
-    donor: Donor { details: Details { name } },
+    donor: Frozen.of(Donor { details: Details { name } }),
   })
 
   expect read_sheet(text, date("2027-03-01"), Directory(twins)) fails e

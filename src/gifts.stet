@@ -20,7 +20,7 @@ export mutation record(
 ) {
   var card = access.card(db, User.of_staff(staff), donor_id)
   check_has_happened(day, db.settings.today(tx.now))
-  card.donor.history.push(Entry { event: :gift(amount), day, note, author_id: tx.user_id })
+  card.add_entry(Entry { event: :gift(amount), day, note, author_id: tx.user_id })
   access.save(edit db, card)
 }
 

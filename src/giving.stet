@@ -80,7 +80,7 @@ fn givers_among(cards: [Card], db: State, user: User, year: Int, today: Date) ->
 fn given_in(entries: [Entry], year: Int) -> Money {
   claim result.units == cents_given(entries, year)
 
-  entries.filter(entry => entry.day.year == year).sum(entry => entry.given())
+  entries.sum(entry => if entry.day.year == year { entry.given() } else { 0 })
 }
 
 fn is_owed(giver: Giver) -> Bool { giver.summary.step.is_owed() }

@@ -4,7 +4,7 @@ import time { Date }
 import server/backend { Now, Staff, Tx, User }
 import ./access
 import ./contacts { check_contact }
-import ./follow_up { follow_up, has_given, is_out_of_turn, was_thanked, was_updated }
+import ./follow_up { follow_up_after, has_given, is_out_of_turn, was_thanked, was_updated }
 import ./history { check_has_happened, Entry, gifts_recorded, Note, Stamp }
 import ./mailing { Listing, Mailing, Sent, Skip }
 import ./mailings { find_draft }
@@ -109,7 +109,7 @@ fn enter(edit db: State, user: User, id: Text, donor_id: Text, entry: Entry) -> 
   skipped = why_skipped(listing, card.donor.history, entry)
   db.listings.put((id, donor_id), Listing { ..listing, skipped })
   if skipped is not none { return false }
-  card.donor.history.push(entry)
+  card.add_entry(entry)
   access.save(edit db, card)
   true
 }
@@ -120,7 +120,7 @@ fn why_skipped(listing: Listing, entries: [Entry], entry: Entry) -> Skip? {
   claim result == proper_skip(listing, entries, entry)
 
   if gifts_recorded(entries) != listing.gifts_recorded { return :new_gift }
-  if is_out_of_turn(entry, follow_up(entries + [entry])) { :out_of_turn } else { none }
+  if is_out_of_turn(entry, follow_up_after(entries, entry)) { :out_of_turn } else { none }
 }
 
 pub data Skipped { name: Text, why: Skip }
@@ -202,10 +202,11 @@ fn strike_for(edit db: State, staff: Staff, user_id: Text, id: Text, donor_id: T
 
   var card = access.card(db, User.of_staff(staff), donor_id)
   if not card.donor.history.any(entry => entry.stands_from(id)) { return false }
-  card.donor.history = card.donor.history.map(entry => {
+  entries = card.donor.history.map(entry => {
     if entry.stands_from(id) { Entry { ..entry, struck_by: user_id } } else { entry }
   })
 
+  card.donor.edit_value(it => { it.history = entries })
   access.save(edit db, card)
   true
 }

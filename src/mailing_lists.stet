@@ -6,7 +6,6 @@ import ../share/searching
 import ./access
 import ./account
 import ./contacts { Reason }
-import ./donor { Donor }
 import ./history { Entry }
 import ./mailing { Figures, Listing, Mailing, Medium, Sent }
 import ./mailings
@@ -76,14 +75,15 @@ pub data Detail { heading: Heading, recipients: List<Recipient> }
 export query detail(staff: Staff, db: State, id: Text) -> Detail {
   heading = heading_of(db, id, mailings.find(db, id))
   recipients = db.listings.all().under(id).to_list().map((((_, donor_id), listing)) => {
-    Donor { details, history, .. } = access.card(db, User.of_staff(staff), donor_id).donor
+    donor = access.card(db, User.of_staff(staff), donor_id).donor
+    details = donor.details
     Recipient {
       id: donor_id,
       name: details.name,
       email: details.email,
       address: details.address,
       figures: listing.figures,
-      fate: if heading.sent is none { :listed } else { fate_of(id, listing, history) },
+      fate: if heading.sent is none { :listed } else { fate_of(id, listing, donor.history) },
       search_alias: searching.alias([details.name, details.email, details.address]),
     }
   })

@@ -12,7 +12,7 @@ import ./access { card_for, cards_for }
 import ./account { UserName }
 import ./charity
 import ./contacts { Contact, Reason }
-import ./donor { Details, Donor }
+import ./donor { Details, SavedDonor }
 import ./donors
 import ./gift_import { Preview }
 import ./history { Note, Outcome }
@@ -214,11 +214,11 @@ pub fn import_leaks_nothing(
 
 // ## Lemmas
 
-spec fn is_own(user: User, stored: Private<Donor>) -> Bool {
+spec fn is_own(user: User, stored: Private<SavedDonor>) -> Bool {
   stored.owner != nobody and stored.owner == user.id
 }
 
-spec fn own_rows(user: User, db: State) -> List<(Text, Private<Donor>)> {
+spec fn own_rows(user: User, db: State) -> List<(Text, Private<SavedDonor>)> {
   db.donors.entries().filter(row => is_own(user, row.1))
 }
 

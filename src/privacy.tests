@@ -2,6 +2,7 @@
 // memory that a call asks for, which grows with each donor that it copies.
 import sim
 import server/backend
+import ./donor { Donor }
 import ./history { date, gift }
 
 const now = date("2027-03-01").start_of_day()
@@ -17,7 +18,7 @@ fn book_with(other_count: Int) -> State {
     }
 
     donor = Donor { details: Details { name: id }, history: [gift("2027-01-05")] }
-    book.donors.insert(id, Private(owner, donor))
+    book.donors.insert(id, Private(owner, SavedDonor(donor)))
   }
 
   book

@@ -31,7 +31,7 @@ export mutation open(
   check_is_welcome(card.donor, db.settings.pacing, today)
 
   event = history.Event.request(request.amount)
-  card.donor.history.push(Entry { event, day: today, note: request.note, author_id: user.id })
+  card.add_entry(Entry { event, day: today, note: request.note, author_id: user.id })
   access.save(edit db, card)
 
   // These are for the proof of `State.rules`: no detail, earlier entry or name has changed.
@@ -79,7 +79,7 @@ export mutation close(
   }
 
   today = db.settings.today(now)
-  card.donor.history.push(Entry { event: :answer(outcome), day: today, note, author_id: user.id })
+  card.add_entry(Entry { event: :answer(outcome), day: today, note, author_id: user.id })
   access.save(edit db, card)
 }
 

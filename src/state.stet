@@ -6,7 +6,7 @@ import server/private_rows { Private }
 import server/saved_state
 import server/store
 import ./charity { Settings }
-import ./donor { Donor }
+import ./donor { Donor, SavedDonor }
 import ./donor_names { name_key }
 import ./mailing { Listing, Mailing }
 import ./roles { is_coordinator, Role }
@@ -27,7 +27,7 @@ pub type State {
   pub names: store.Table<Text, UserName> = store.Table(),
 
   // By id. A row's owner is the volunteer that the donor is assigned to.
-  pub donors: store.Table<Text, Private<Donor>, store.InMemory, DonorIndexes> = store.Table(),
+  pub donors: store.Table<Text, Private<SavedDonor>, store.InMemory, DonorIndexes> = store.Table(),
 
   pub mailings: store.Table<Text, Mailing> = store.Table(),  // by id
 
@@ -39,8 +39,8 @@ pub State is store.Tables
 
 pub data DonorIndexes { volunteer: store.Index<Text> }
 
-pub DonorIndexes is store.Indexes<Text, Private<Donor>> {
-  fn add_keys(edit self, _id: Text, stored: Private<Donor>) { @volunteer.add(stored.owner) }
+pub DonorIndexes is store.Indexes<Text, Private<SavedDonor>> {
+  fn add_keys(edit self, _id: Text, stored: Private<SavedDonor>) { @volunteer.add(stored.owner) }
 }
 
 pub const database = saved_state.Database<State>.new()
@@ -218,10 +218,12 @@ fn all_donors(before: State, after: State, rule: fn(Text?, Change) -> Bool) -> B
   })
 }
 
-fn contents(row: Private<Donor>?) -> Donor? {
+fn pointer_in(row: Private<SavedDonor>?) -> Frozen<Donor>? {
   stored = try row
-  stored.read(private_rows.read_as(stored.owner))
+  stored.read(private_rows.read_as(stored.owner))?.donor
 }
+
+fn contents(row: Private<SavedDonor>?) -> Donor? { (try pointer_in(row)).value }
 
 fn State.is_draft(self, mailing_id: Text) -> Bool {
   @mailings.get(mailing_id) is some(found) and found.sent is none
@@ -232,7 +234,7 @@ fn State.logs_mailing(self, earlier: State, id: Text) -> Bool {
 }
 
 fn State.gift_count(self, donor_id: Text) -> Int? {
-  gifts_recorded((try contents(@donors.get(donor_id))).history)
+  gifts_recorded((try pointer_in(@donors.get(donor_id))).history)
 }
 
 fn State.keeps_list(self, earlier: State, key: (Text, Text), was: Listing?, now: Listing?) -> Bool {

@@ -10,11 +10,13 @@ const today = "2027-03-01"
 
 fn ruth(history: List<Entry>) -> Donor { Donor { details: Details { name: "Ruth" }, history } }
 
+fn row_of(owner: Str, donor: Donor) -> Private<SavedDonor> { Private(owner, SavedDonor(donor)) }
+
 // Returns whether the rules let `user_id` make this edit. Cora is the coordinator, and the book has
 // one donor, Ruth, who is assigned to Ann.
 fn is_allowed(user_id: Str, history: List<Entry> = cared_for, make_edit: fn(edit State)) -> Bool {
   var before = State {}
-  before.donors.insert("ruth", Private("ann", ruth(history)))
+  before.donors.insert("ruth", row_of("ann", ruth(history)))
   var after = copy before
   make_edit(edit after)
   passes_rules(user_id, before, after)
@@ -28,7 +30,7 @@ fn passes_rules(user_id: Str, before: State, after: State) -> Bool {
 }
 
 fn may_rewrite(user_id: Str, was: List<Entry>, now: List<Entry>) -> Bool {
-  is_allowed(user_id, was, book => book.donors.put("ruth", Private("ann", ruth(now))))
+  is_allowed(user_id, was, book => book.donors.put("ruth", row_of("ann", ruth(now))))
 }
 
 fn may_add(user_id: Str, added: List<Entry>, to: List<Entry> = cared_for) -> Bool {
@@ -48,9 +50,9 @@ test "only a coordinator changes the settings" {
 test "only a coordinator adds, removes or assigns a donor" {
   user_id = each("ann", "bo", "cora")
   may = user_id == "cora"
-  expect may == is_allowed(user_id, book => book.donors.put("new", Private(user_id, ruth([]))))
+  expect may == is_allowed(user_id, book => book.donors.put("new", row_of(user_id, ruth([]))))
   expect may == is_allowed(user_id, [], book => book.donors.remove("ruth"))
-  expect may == is_allowed(user_id, book => book.donors.put("ruth", Private("bo", ruth(cared_for))))
+  expect may == is_allowed(user_id, book => book.donors.put("ruth", row_of("bo", ruth(cared_for))))
 }
 
 test "a volunteer changes only their own donors, and never a name or a gift" {
@@ -68,7 +70,7 @@ test "a volunteer changes only their own donors, and never a name or a gift" {
 
 fn may_rename(user_id: Str, name: Text, former_names: List<DonorName>) -> Bool {
   renamed = Donor { details: Details { name }, history: cared_for, former_names }
-  is_allowed(user_id, book => book.donors.put("ruth", Private("ann", renamed)))
+  is_allowed(user_id, book => book.donors.put("ruth", row_of("ann", renamed)))
 }
 
 test "a donor's former names are remembered, and none is made up" {
@@ -76,14 +78,14 @@ test "a donor's former names are remembered, and none is made up" {
   expect not may_rename("cora", "Rue", []) and not may_rename("cora", "Rue", ["Sam"])
   expect not may_rename(each("ann", "cora"), "Ruth", ["Sam"])
 
-  newcomer = Private("ann", Donor { details: Details { name: "Sam" }, former_names: ["Tess"] })
+  newcomer = row_of("ann", Donor { details: Details { name: "Sam" }, former_names: ["Tess"] })
   expect not is_allowed("cora", book => book.donors.put("sam", newcomer))
 }
 
 fn may_become(was: Donor, now: Donor) -> Bool {
   var before = State {}
-  before.donors.insert("ruth", Private("ann", was))
-  may_edit(before, book => book.donors.put("ruth", Private("ann", now)))
+  before.donors.insert("ruth", row_of("ann", was))
+  may_edit(before, book => book.donors.put("ruth", row_of("ann", now)))
 }
 
 test "a detail that's cleared is remembered, and no other is" {
@@ -99,7 +101,7 @@ test "a detail that's cleared is remembered, and no other is" {
   expect not may_become(Donor { details: typed }, Donor { details: blank })
   expect not may_become(Donor { details: blank }, marked)
   expect not may_become(marked, Donor { details: each(blank, typed) })
-  expect not may_edit(State {}, book => book.donors.put("ruth", Private("ann", marked)))
+  expect not may_edit(State {}, book => book.donors.put("ruth", row_of("ann", marked)))
 }
 
 test "a volunteer strikes out only what they logged, and a coordinator anything" {
@@ -138,8 +140,8 @@ fn may_change_wishes(user_id: Str, was: Wishes, now: Wishes) -> Bool {
   passes_rules(user_id, before, after)
 }
 
-fn wishing(wishes: Wishes) -> Private<Donor> {
-  Private("ann", Donor { details: Details { name: "Ruth", wishes } })
+fn wishing(wishes: Wishes) -> Private<SavedDonor> {
+  row_of("ann", Donor { details: Details { name: "Ruth", wishes } })
 }
 
 test "only a coordinator takes back a wish that's in force" {
@@ -247,7 +249,7 @@ const mailed = Entry {
 fn small_book(has_draft: Bool = true) -> State {
   var book = State {}
   for name in ["ruth", "sam"] {
-    book.donors.put(name, Private("ann", Donor {
+    book.donors.put(name, row_of("ann", Donor {
       details: Details { name },
       history: cared_for[..1],
     }))
@@ -264,7 +266,7 @@ fn small_book(has_draft: Bool = true) -> State {
 fn add_entry(edit book: State, id: Text, entry: Entry) {
   var donor = contents(book.donors.get(id)) else panic("they aren't in the book")
   donor.history.push(entry)
-  book.donors.put(id, Private("ann", donor))
+  book.donors.put(id, row_of("ann", donor))
 }
 
 fn mark_sent(edit book: State) { book.mailings.put("winter", Mailing { ..winter, sent }) }

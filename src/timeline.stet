@@ -75,7 +75,7 @@ export mutation strike(user: User, edit db: State, now: Now, donor_id: Text, see
   }
 
   seen.check_unchanged(lines_of(db, user, card.donor.history, today)[position])
-  card.donor.history[position] = Entry { ..entry, struck_by: user.id }
+  card.donor.edit_value(it => { it.history[position] = Entry { ..entry, struck_by: user.id } })
   access.save(edit db, card)
 }
 
@@ -94,13 +94,14 @@ export mutation correct_gift(
   :gift(amount) = entry.event else fail calls.invalid("Only a gift can be corrected.")
   right = typed.over(Correction { amount, note: entry.note })
   original = entry.first_amount else amount
-  card.donor.history[position] = Entry {
+  corrected = Entry {
     ..entry,
     event: :gift(right.amount),
     note: right.note,
     first_amount: if original == right.amount { none } else { original },
   }
 
+  card.donor.edit_value(it => { it.history[position] = corrected })
   access.save(edit db, card)
   right
 }

@@ -31,12 +31,6 @@ class Browser:
             print(f"{export} took {took:.2f} s")
         return json.loads(body or "null")
 
-    def visit(self, path):
-        """Returns a screen's HTML, as the server draws it."""
-        request = urllib.request.Request(f"{URL}{path}", headers={"accept": "text/html"})
-        with self.opener.open(request, timeout=60) as reply:
-            return reply.read().decode()
-
     def import_sheet(self, sheet):
         preview = self.call("gift_import/preview", sheet=sheet)
         self.call("gift_import/save", sheet=sheet, seen=preview)
@@ -52,7 +46,7 @@ def serve(coordinator, log=None, **settings):
         [os.environ["PROGRAM"]], env=os.environ | settings, stdout=log, stderr=log
     ) as server:
         try:
-            for _ in range(600):
+            for _ in range(300):
                 try:
                     coordinator.opener.open(f"{URL}/healthz", timeout=5).close()
                     break
@@ -105,7 +99,9 @@ def status_of(attempt):
 
 
 def disable(cora, person_id):
-    """Makes the calls that the Team screen does."""
+    """Makes the calls that the Team screen does, from opening it to disabling someone."""
+    for query in ["account/me", "charity/current", "people/list", "people/donor_counts"]:
+        cora.call(query)
     try:
         cora.call("people/set_disabled", id=person_id, is_disabled=True)
     except urllib.error.HTTPError:

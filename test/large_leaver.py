@@ -54,7 +54,15 @@ def check_full_memory():
     assert status_of(lambda: ann.call("account/me")) == 401
 
 
+def check_more_memory_helps():
+    donors = cora.call("donors/list")
+    assert len(donors) == 1000
+    cora.call("gifts/record", donor_id=donors[0]["id"], amount="5", day="2026-01-02", note="")
+
+
 with open("server.log", "w") as log, serve(cora, log):
     check_donors_too_large_for_one_change()
 with open("server.log", "w") as log, serve(cora, log, DATA="small", STET_MEMORY="48M"):
     check_full_memory()
+with open("server.log", "w") as log, serve(cora, log, DATA="small", STET_MEMORY="256M"):
+    check_more_memory_helps()

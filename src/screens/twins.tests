@@ -6,7 +6,7 @@ import server/http
 import server/private_rows { Private }
 import server/saved_state
 import server/scenarios { TestClient, kill, run_command, start }
-import ../donor { Details, Donor }
+import ../donor { Details, Donor, SavedDonor }
 import ../donors { add_donor, assign_to, names, rename, summary_of }
 import ../gift_import { import_sheet }
 import ../gifts { give }
@@ -28,7 +28,7 @@ fn save_twin(name: Str, given: Entry) {
     http.as_staff(Role.coordinator.rank(), staff => {
       database.change(staff, (book, tx) => {
         entry = Entry { ..given, author_id: tx.user_id }
-        book.donors.put(twin, Private(nobody, Donor { details, history: [entry] }))
+        book.donors.put(twin, Private(nobody, SavedDonor(Donor { details, history: [entry] })))
       })
     })
 
