@@ -2,6 +2,7 @@
 // import that file here.
 import calls { CallError }
 import site
+import ../../src/account
 import ./layout { Layout }
 import ./account_screen
 import ./donor_screen
@@ -29,6 +30,14 @@ view ErrorPage(error: CallError) at else in Layout {
     <main class="flow narrow">
       <h1>{error.message}</h1>
       <a href="/">"Back to the book"</a>
+      if error.kind is :failed | :unreachable { <TeamLink/> }
     </main>
   }
+}
+
+// If a volunteer has filled the server, Team may be the only screen that opens.
+view TeamLink() {
+  live me = Server.account.me()
+
+  if @me?.role is some(:coordinator) { <p><a href="/people">"Go to Team"</a></p> }
 }

@@ -2,8 +2,8 @@
 // has only so much of. slow/large_notes.py has a book that's as large as that limit.
 import calls { Edit, Seen }
 import sim
-import test_tabs
-import server/scenarios { TestClient }
+import test_tabs { BrowserTab }
+import server/scenarios { becomes_true, TestClient }
 import ../account { coordinator, UserName }
 import ../contacts { Contact, thank }
 import ../donors { add_donor }
@@ -80,15 +80,36 @@ test "no errand of a coordinator's on the whole book copies a volunteer's notes"
   })
 }
 
+fn disable_ann(tab: BrowserTab) {
+  tab.click("Change Ann@example.com")
+  tab.click("Disable their account")
+  tab.click("Disable")
+}
+
 // Her name is the one thing of hers that Team shows.
 test "Team can disable a volunteer, whatever she calls herself" (name: UserName) {
   play(() => {
     (cora, (ann, _)) = (coordinator(), invited("Ann"))
     _ = ann.send(Server.account.rename(Edit.of("Ann", name)))
-    tab = cora.open_tab("/people")
-    tab.click("Change Ann@example.com")
-    tab.click("Disable their account")
-    tab.click("Disable")
+    disable_ann(cora.open_tab("/people"))
+    expect ann.send(Server.account.me()) fails e and e.kind is :signed_out
+  })
+}
+
+// A server whose memory is full may refuse a long list, and the first screen has one.
+test "a coordinator can get to Team from a screen that has failed" {
+  play(() => {
+    (cora, (ann, _)) = (coordinator(), invited("Ann"))
+    is_cora = each(true, false)
+    tab = (if is_cora { cora } else { copy ann }).open_tab("/account")
+    tab.set_network(:lost_request(1_000), only: "donors/list")
+    tab.click("Next steps")
+    expect becomes_true(1m, () => tab.is_visible("Back to the book"))
+    expect tab.is_visible("Go to Team") == is_cora
+    if not is_cora { return }
+
+    tab.click("Go to Team")
+    disable_ann(tab)
     expect ann.send(Server.account.me()) fails e and e.kind is :signed_out
   })
 }
