@@ -64,14 +64,14 @@ test "an apostrophe that comes from ignoring case is the same mark" {
 }
 
 // The model knows who each spelling means, so it never compares names.
-table Person | spelled: Str {
+pub table Person | spelled: Str {
   jo_ann     | "Jo Ann O'Lee"
   joann      | "Joann O'Lee"
   accented   | `José "Pepe" Díaz-Ruiz`
   plain      | `Jose "Pepe" Díaz-Ruiz`
 }
 
-table Gap    | text: Str {
+pub table Gap    | text: Str {
   space      | " "
   spaces     | "   "
   tab        | "\t"
@@ -80,16 +80,16 @@ table Gap    | text: Str {
   mixed      | " \u{202f}\n\u{3000}"
 }
 
-table Hidden  | text: Str {
+pub table Hidden  | text: Str {
   zero_width  | "\u{200b}"
   soft_hyphen | "\u{ad}"
   direction   | "\u{200e}"
   byte_order  | "\u{feff}"
 }
 
-data Spelling { is_upper: Bool, inside: Gap, around: Gap?, hidden: Hidden?, style: u8 }
+pub data Spelling { is_upper: Bool, inside: Gap, around: Gap?, hidden: Hidden?, style: u8 }
 
-fn spell(person: Person, how: Spelling) -> Text {
+pub fn spell(person: Person, how: Spelling) -> Text {
   around = how.around?.text else ""
   var letters = person.spelled.replace("o", "o{how.hidden?.text else ""}")
   for styles in marks.map(it => unicode.char_indices(it).list().map(((_, char)) => "{char}")) {
@@ -115,7 +115,7 @@ fn candidates(model: [Known], person: Person) -> List<Int> {
   List.filled_by(model.size, at => at).filter(at => model[at].former.has(person))
 }
 
-fn sheet_of(rows: [(Text, Int)]) -> Text {
+pub fn sheet_of(rows: [(Text, Int)]) -> Text {
   lines = rows.map(((name, amount)) => "\"{name.replace(`"`, `""`)}\",2026-06-01,{amount}\n")
   "Donor,Date,Amount\n" + lines.join("")
 }

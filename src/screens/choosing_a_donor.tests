@@ -2,6 +2,7 @@
 import test_tabs { BrowserTab, css, role }
 import server/scenarios
 import ../account { coordinator }
+import ../donor_names { Person, sheet_of, spell, Spelling }
 import ../gift_import { import_sheet }
 import ../main { play }
 import ./reading { rows, says }
@@ -12,7 +13,7 @@ const more = "More donors match than the 50 shown. Type more of the name."
 
 fn gift_form_with(names: [Text]) -> BrowserTab {
   cora = coordinator()
-  _ = import_sheet(cora, "Donor,Date,Amount\n" + names.map(it => "{it},2026-06-01,5\n").join(""))
+  _ = import_sheet(cora, sheet_of(names.map(name => (name, 5))))
   tab = cora.open_tab("/gifts")
   tab.click("Record a gift")
   tab
@@ -34,5 +35,33 @@ test "a donor whose whole name is typed comes first, and the form says if more m
     tab.type("Amount in USD", "5")
     tab.click("Record the gift")
     expect rows(tab) == ["Lee | Mar 1, 2027 | $5"]
+  })
+}
+
+type Crowd = Int where 47 <= it <= 51
+
+test "however a whole name is typed, and however many others match, its donor comes first" (
+  person: Person,
+  how: Spelling,
+  crowd: Crowd,
+) {
+  play(() => {
+    name = Text(person.spelled)
+    var others = List.filled_by(crowd, n => "A{n} {name}")
+
+    // A search ignores accents, so it finds both Josés, though they're two names.
+    if person is :accented { others.push(Person.plain.spelled) }
+    if person is :plain { others.push(Person.accented.spelled) }
+
+    tab = gift_form_with(others + [name, "Sam"])
+    expect offered(tab, spell(person, how)) == [name] + others.sorted()[..min(49, others.size)]
+    expect says(tab, more) == (others.size >= 50)
+  })
+}
+
+test "a whole name is offered even where a search wouldn't find it" {
+  play(() => {
+    (saved, typed) = each(("\u{d55c}", "\u{1112}\u{1161}\u{11ab}"), ("Ɫee", "ɫee"))
+    expect offered(gift_form_with([saved, "Sam"]), typed) == [saved]
   })
 }
