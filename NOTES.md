@@ -52,6 +52,7 @@ What the book keeps:
 - Case goes by Unicode's default rules, which pair i with I, so the Turkish "Işık" and "IŞIK" are two names.
 - An older book may have twins, whose names differ only in their spacing, in invisible characters or in the style of a mark. Both keep their histories, and can be used and edited. A twin's name can be retyped, so long as it isn't spaced as the other's is. Neither an invisible character nor a mark's style is spacing, so they don't tell twins apart there.
 - A sheet with a row that matches both twins is refused whole, even if that gift is in the book already. The refusal gives the row's line, and says to rename one of them and to change that donor's rows in the sheet.
+- "Record a gift" offers up to 50 donors who match what's typed, and says if there are more. One whose whole name is typed, as names are compared, comes first, and the rest go by name.
 - A donor can be removed only once every entry in their history is struck out.
 - A request stays open until an answer is logged, or a gift that's dated on or after it is recorded. The answer can be logged even while thanks or an update are owed.
 - An answer names its request by the day, so an old form can close a second request of that day. That takes a struck-out request, or 0 days between requests.

@@ -1,6 +1,8 @@
 import calls { Edit, Seen }
 import tasks
+import unicode
 import server/scenarios { TestClient }
+import ../share/donor_names { are_spaced_alike, name_key }
 import ./account { coordinator }
 import ./donor { Details }
 import ./donors { add_donor, rename }
@@ -65,26 +67,26 @@ test "an apostrophe that comes from ignoring case is the same mark" {
 
 // The model knows who each spelling means, so it never compares names.
 pub table Person | spelled: Str {
-  jo_ann     | "Jo Ann O'Lee"
-  joann      | "Joann O'Lee"
-  accented   | `José "Pepe" Díaz-Ruiz`
-  plain      | `Jose "Pepe" Díaz-Ruiz`
+  jo_ann         | "Jo Ann O'Lee"
+  joann          | "Joann O'Lee"
+  accented       | `José "Pepe" Díaz-Ruiz`
+  plain          | `Jose "Pepe" Díaz-Ruiz`
 }
 
-pub table Gap    | text: Str {
-  space      | " "
-  spaces     | "   "
-  tab        | "\t"
-  line_break | "\r\n"
-  no_break   | "\u{a0}"
-  mixed      | " \u{202f}\n\u{3000}"
+pub table Gap | text: Str {
+  space       | " "
+  spaces      | "   "
+  tab         | "\t"
+  line_break  | "\r\n"
+  no_break    | "\u{a0}"
+  mixed       | " \u{202f}\n\u{3000}"
 }
 
-pub table Hidden  | text: Str {
-  zero_width  | "\u{200b}"
-  soft_hyphen | "\u{ad}"
-  direction   | "\u{200e}"
-  byte_order  | "\u{feff}"
+pub table Hidden | text: Str {
+  zero_width     | "\u{200b}"
+  soft_hyphen    | "\u{ad}"
+  direction      | "\u{200e}"
+  byte_order     | "\u{feff}"
 }
 
 pub data Spelling { is_upper: Bool, inside: Gap, around: Gap?, hidden: Hidden?, style: u8 }

@@ -2,9 +2,9 @@
 import calls { Edit, Seen }
 import server/backend { Now, Staff, Tx, User }
 import server/private_rows { Private }
+import ../share/donor_names { are_spaced_alike, name_key }
 import ./access { Card }
 import ./donor { Details, Donor, SavedDonor, Wishes }
-import ./donor_names { are_spaced_alike, name_key }
 import ./roles { is_coordinator }
 import ./state { nobody, State }
 import ./summary { summarize, Summary }

@@ -4,11 +4,11 @@ import calls { Edit, Seen }
 import time { Date }
 import server/backend { Now, Staff, Tx, User }
 import server/private_rows { Private }
+import ../share/donor_names { name_key }
 import ./access { Card }
 import ./directory { Directory }
 import ./donor { Cleared, ContactLine, Details, Donor, SavedDonor }
 import ./donors
-import ./donor_names { name_key }
 import ./gift_sheet { read_sheet, SheetRow }
 import ./history { Amount, check_has_happened, Entry, Money }
 import ./standing { next_step, welcome_day }

@@ -13,8 +13,8 @@ import server/earlier_pages
 import server/http
 import server/private_rows
 import server/saved_state
+import ../share/donor_names
 import ./access
-import ./donor_names
 import ./people
 import ./privacy  // This has only proofs.
 import ./routes

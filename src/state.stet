@@ -5,9 +5,9 @@ import server/members
 import server/private_rows { Private }
 import server/saved_state
 import server/store
+import ../share/donor_names { name_key }
 import ./charity { Settings }
 import ./donor { Donor, SavedDonor }
-import ./donor_names { name_key }
 import ./mailing { Listing, Mailing }
 import ./roles { is_coordinator, Role }
 import ./rules { Change }

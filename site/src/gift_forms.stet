@@ -5,6 +5,7 @@ import text_search
 import unicode
 import widgets/combobox
 import widgets/toasts
+import ../../share/donor_names { name_key }
 import ../../share/searching
 import ../../src/charity { Charity }
 import ../../src/donors
@@ -63,13 +64,21 @@ const max_suggestions = 50
 view DonorField() {
   var typed = ""
   live everyone = Server.donors.list()
+  live choices = @everyone.map(all => choices_of(all))
+  live found = @choices.map(all => matches(all, @typed))
 
   <div class="field">
+    // This goes above the field, since the open list covers what's below.
+    if (@found?.size else 0) > max_suggestions {
+      <small class="muted" role="status">
+        "More donors match than the {max_suggestions} shown. Type more of the name."
+      </small>
+    }
     <label>
       "From"
       <combobox.SearchableSelect
         name="donor_id"
-        options={@everyone.map(all => suggestions(all, @typed))}
+        options={@found.map(all => all[..min(max_suggestions, all.size)].list())}
         no_options="Nobody has that name. Add them under Donors first."
         placeholder="Start typing a name"
         required
@@ -79,12 +88,23 @@ view DonorField() {
   </div>
 }
 
-fn suggestions(everyone: [Summary], typed: Str) -> List<combobox.Option> {
-  wanted = searchable(typed)
-  var found = everyone.filter(donor => text_search.contains(searchable(donor.name), wanted))
-  found.sort_by(donor => donor.name)
-  found.truncate(max_suggestions)
-  found.map(donor => combobox.Option { value: donor.id, label: donor.name })
+// These are worked out once, and not at each keystroke.
+data Choice { option: combobox.Option, key: Text, searched: Text }
+
+fn choices_of(everyone: [Summary]) -> List<Choice> {
+  everyone.sorted_by(donor => donor.name).map(donor => Choice {
+    option: combobox.Option { value: donor.id, label: donor.name },
+    key: name_key(donor.name),
+    searched: searchable(donor.name),
+  })
+}
+
+// A donor whose whole name is typed comes first, since there's nothing more to type for them.
+fn matches(choices: [Choice], typed: Str) -> List<combobox.Option> {
+  (key, wanted) = (name_key(typed), searchable(typed))
+  named = choices.filter(it => it.key == key)
+  others = choices.filter(it => it.key != key and text_search.contains(it.searched, wanted))
+  (named + others).map(it => it.option)
 }
 
 fn searchable(name: Str) -> Text { unicode.words(searching.plain(name)).join(" ") }

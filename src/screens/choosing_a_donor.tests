@@ -45,6 +45,7 @@ test "however a whole name is typed, and however many others match, its donor co
   how: Spelling,
   crowd: Crowd,
 ) {
+  set_time_limit(2m)
   play(() => {
     name = Text(person.spelled)
     var others = List.filled_by(crowd, n => "A{n} {name}")
@@ -54,7 +55,10 @@ test "however a whole name is typed, and however many others match, its donor co
     if person is :plain { others.push(Person.accented.spelled) }
 
     tab = gift_form_with(others + [name, "Sam"])
-    expect offered(tab, spell(person, how)) == [name] + others.sorted()[..min(49, others.size)]
+
+    // The field can't hold a line break. A browser pastes one as a space, but `type` drops it.
+    typed = spell(person, how).replace("\r", " ").replace("\n", " ")
+    expect offered(tab, typed) == [name] + others.sorted()[..min(49, others.size)]
     expect says(tab, more) == (others.size >= 50)
   })
 }

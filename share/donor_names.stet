@@ -1,6 +1,6 @@
 // When two names are the same donor's.
 import unicode
-import ../share/invisible
+import ./invisible
 
 // Ignores case, invisible characters, the style of an apostrophe, a quote or a dash, and the white
 // space at either end, and takes any run of white space inside as one space.
