@@ -1,6 +1,6 @@
 // An import's refusal goes when a file is chosen. Today is 2027-03-01.
-import test_tabs { BrowserTab }
-import server/scenarios
+import test_tabs { BrowserTab, css }
+import server/scenarios { wait }
 import ../donors { small_charity }
 import ../gifts { give }
 import ../main { play }
@@ -33,5 +33,40 @@ test "a refusal goes when the same file is chosen again, and another then import
     expect says(tab, "This adds 1 gift, worth $5.") and not says(tab, refusal)
     tab.click("Import these gifts")
     expect rows(tab) == ["Ruth | Feb 1, 2027 | $5"]
+  })
+}
+
+// Returns all that the dialog says.
+fn dialog_text(tab: BrowserTab) -> List<Text> { tab.texts(css("dialog")) }
+
+test "whatever went wrong, choosing a file shows just what it would in a new dialog" {
+  set_time_limit(3m)
+  play(() => {
+    tab = old_preview()
+    tab.add_file("future.csv", "text/csv", sheet_of(["Ruth,2072-02-01,5,,,"]))
+    match each("refused", "refused late", "not sent", "bad sheet") {
+      "refused" => tab.click("Fill in these details")
+      "refused late" => {
+        tab.set_network(:late_reply(2s))
+        tab.click("Fill in these details")
+      }
+      "not sent" => {
+        tab.set_network(:offline)
+        tab.click("Fill in these details")
+        wait(1m)
+        tab.set_network(:ok)
+      }
+      else => tab.type("Choose a file", "future.csv")
+    }
+
+    file = each("gifts.csv", "next.csv", "future.csv")
+    tab.type("Choose a file", file)
+    wait(1m)
+    shown = dialog_text(tab)
+
+    tab.click("Cancel")
+    tab.click("Import")
+    tab.type("Choose a file", file)
+    expect shown == dialog_text(tab)
   })
 }
