@@ -76,6 +76,7 @@ What the book keeps:
 - Clearing is changing a phone, email or address that isn't blank to one that is. From then on no import fills in that detail, whatever the value, and no preview counts it. Typing one in still works, and the donor's other blanks are still filled in.
 - The preview and the message afterwards count the donors who have something filled in, leaving out new ones. A sheet that adds no gift can be imported if it fills something in.
 - An import is refused if its preview's counts are no longer true. If they still are, it fills in whatever is blank, and not cleared, at the moment of saving.
+- An import's refusal goes from its dialog whenever a file is chosen, even the same one.
 - A postal address has up to 254 characters, on any number of lines. It's shown on the donor's page, and whoever may edit their phone may edit it.
 - A phone link dials only what comes before the first letter, comma, semicolon or # that has a digit somewhere before it. The number is still shown whole.
 - A request and its answer are dated the day that they're logged. The app sends donors nothing.

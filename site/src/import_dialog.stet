@@ -28,14 +28,21 @@ pub view ImportDialog(ours: Charity, on.close) {
       return
     }
 
-    @chosen = (sheet, preview)
+    // The last file's refusal may have arrived while this one was being checked.
+    (@chosen, @problem) = ((sheet, preview), "")
   }
 
   fn save() {
     (sheet, preview) = copy (@chosen else return)
+    @problem = ""
 
     // allow(unchecked-edit): no refresh changes the preview.
-    await Server.gift_import.save(sheet, calls.Seen.of(preview))
+    _ = await Server.gift_import.save(sheet, calls.Seen.of(preview)) catch refusal {
+      // The form would show this itself, but would keep it when another file is chosen.
+      @problem = refusal.message
+      return
+    }
+
     gifts = preview.gift_count.with_noun("gift", "gifts")
     donors = preview.filled_count.with_noun("donor", "donors")
     toasts.show("Imported {gifts}. Filled in missing details for {donors}.", kind: :success)
