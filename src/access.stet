@@ -12,7 +12,13 @@ import ./state { nobody, State }
 // A saved donor, for a user who may see them. Editing one makes a copy, which `save` puts back.
 pub data Card { id: Text, volunteer_id: Text, donor: Frozen<Donor> }
 
-pub fn Card.add_entry(edit self, entry: Entry) { @donor.edit_value(it => it.history.push(entry)) }
+pub fn Card.add_entry(edit self, entry: Entry) {
+  claim identical(@donor.history, old @donor.history + [entry])
+  claim identical(self, Card { ..old self, donor: @donor })
+  claim identical(@donor.value, Donor { ..old @donor.value, history: @donor.history })
+
+  @donor.edit_value(it => it.history.push(entry))
+}
 
 // Returns none if the user may not see this donor.
 pub fn read(user: User, stored: Private<SavedDonor>) -> Frozen<Donor>? {

@@ -27,6 +27,7 @@ pub fn follow_up(history: [Entry]) -> FollowUp {
 
 // How things would stand if this entry were logged too.
 pub fn follow_up_after(history: [Entry], added: Entry) -> FollowUp {
+  require history.size < Size.max_items()
   spec longer = history + [added]
   claim (result.thanked is not none) == (has_given(longer) and was_thanked(longer))
   claim (result.updated is not none) == (has_given(longer) and was_updated(longer))

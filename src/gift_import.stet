@@ -278,7 +278,7 @@ fn Pairing.account_for(edit self, amount: Amount, edit tried: Set<Int>) -> Bool 
   false
 }
 
-// Nothing calls this. It proves that an import only adds gifts and donors who have no volunteer,
+// Only proofs call this. It proves that an import only adds gifts and donors who have no volunteer,
 // and fills in blanks, so nobody loses a detail, their wishes or their volunteer by one.
 pub fn changes_nothing_else(
   user: User,
@@ -352,7 +352,16 @@ pub fn brings_back_nothing(
   }
 
   edited = donors.change(editor, edit db, tx.now, id, typed)
-  save(importer, edit db, edit tx, sheet, seen)
+  spec between = db
+  prove (old db).saved_donor(id) is some(was)
+    and between.saved_donor(id) is some(saved)
+    and identical(saved.details, edited)
+    and saved.cleared == was.cleared.after(was.details, edited)
+
+  changes_nothing_else(importer, edit db, edit tx, sheet, seen)
+  prove between.saved_donor(id) is some(saved)
+    and db.saved_donor(id) is some(now)
+    and now.details.only_fill_in(saved.details, saved.cleared)
   edited
 }
 
