@@ -141,6 +141,8 @@ fn record(edit db: State, user: User, id: Str, batch: Batch, today: Date) {
 // A blank phone, email or address comes from the first of these rows that has one, unless someone
 // has cleared it.
 fn filled_in(details: Details, cleared: Cleared, rows: [SheetRow]) -> Details {
+  claim result.only_fill_in(details, cleared)
+
   phone = rows.first_where(it => not it.phone.is_blank())?.phone
   email = rows.first_where(it => not it.email.is_blank())?.email
   address = rows.first_where(it => not it.address.is_blank())?.address
@@ -329,7 +331,12 @@ pub fn harms_no_donor(
       and welcome_day(now, db.settings.pacing, day) == welcome_day(was, book.settings.pacing, day)
   }
 
-  save(user, edit db, edit tx, sheet, seen)
+  changes_nothing_else(user, edit db, edit tx, sheet, seen)
+  prove if book.saved_donor(id) is some(was) {
+    db.saved_donor(id) is some(now)
+      and now.details.only_fill_in(was.details, was.cleared)
+      and (now.history.size != was.history.size or identical(now.history, was.history))
+  }
 }
 
 // Nothing calls this. It proves that no sheet fills in a detail that an edit has just cleared, or

@@ -111,6 +111,8 @@ fn enter(edit db: State, user: User, id: Text, donor_id: Text, entry: Entry) -> 
   if skipped is not none { return false }
   card.add_entry(entry)
   access.save(edit db, card)
+  prove book.saved_donor(donor_id) is some(was)
+    and db.gives_history(book, donor_id, was.history + [entry])
   true
 }
 

@@ -167,4 +167,6 @@ pub fn closes_open_request(
   }
 
   close(user, edit db, now, donor_id, asked, outcome, note)
+  prove db.donors.differs_only_at(book.donors, donor_id)
+  prove identical(db, State { ..book, donors: db.donors })
 }

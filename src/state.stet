@@ -302,7 +302,7 @@ pub spec fn State.gives_history(self, earlier: State, id: Text, entries: [Entry]
     and identical(now.history, entries)
     and identical(now.details, was.details)
     and identical(now.former_names, was.former_names)
-    and now.cleared == was.cleared
+    and identical(now.cleared, was.cleared)
     and @donors.row(id)?.owner == earlier.donors.row(id)?.owner
 }
 
