@@ -39,6 +39,7 @@ Donors whom an older release imported keep their ids, so that saved links still 
 - Only a coordinator strikes out an answer, or a request that's closed or from an earlier day. Only a coordinator clears "never ask", or clears or brings forward a day that's still to come.
 - While a donor is in the book, none of their entries is removed, moved or redated, and a corrected gift keeps its first amount. Each entry is signed by the account that logged it, and isn't dated after the day that it was logged.
 - A donor's name is remembered when they're renamed, for as long as they're in the book, and no former name is made up. That a sheet's row then finds them is only tested.
+- A phone, email or address that's cleared is remembered as cleared, for as long as the donor is in the book, and no other is.
 - Only a coordinator changes a mailing. Once its list is drawn up, nobody joins it, and its figures for a donor's gifts never change. That those figures are right is only tested.
 - A mailing is logged at most once, and then stays in the book. It's logged whole: each donor on its list gets one entry from it or is marked as skipped, and nobody else gets one.
 - A mailing gives no entry to a donor who has had a gift recorded since its list was drawn up.
@@ -49,25 +50,26 @@ Donors whom an older release imported keep their ids, so that saved links still 
 - **The welcome day** is the earliest that the quiet times and the donor's wishes allow. More thanks or updates never put it back.
 - **The gifts that are still to be thanked for** are just those that aren't struck out, and that no thank-you has followed. That the thank-you's form shows the latest five, and counts the rest, is only tested.
 - **What the rules allow is accepted.** That's proved of recording or correcting a gift, logging a thank-you, an update or an answer, opening a request and striking out an entry. Each is saved as it was sent, and changes nothing else. Any wishes that the user may record are saved too. That anything else is accepted, including an import or a mailing, is only tested.
-- **An import only adds** gifts and unassigned donors, and fills in blanks. It never replaces or clears a phone, email or address, and a donor who is in the book keeps their other details, wishes and volunteer. It changes no mailing's list. What it adds is only tested: that each row goes to the right donor with the right day and amount, that no gift is missed or added twice, that a blank is filled from the donor's first row that has one, and that the preview's figures are right.
+- **An import only adds** gifts and unassigned donors, and fills in blanks. It never replaces or clears a phone, email or address, or fills in one that someone has cleared, and a donor who is in the book keeps their other details, wishes and volunteer. It changes no mailing's list. What it adds is only tested: that each row goes to the right donor with the right day and amount, that no gift is missed or added twice, that a blank is filled from the donor's first row that has one, and that the preview's figures are right.
 - **Filling in moves nobody's step.** An import adds no entry but a gift, and if its preview has no gifts, it changes no donor's history. A donor who gets no gift from it keeps their next step and welcome day.
 - **A new draft lists** just the donors whose next step is that thank-you or update, who are on no other draft for it, and whose email isn't blank if it's by email. It changes no donor. Its count of who was left off is only tested.
 - **Logging a mailing** gives each listed donor just the entry that was asked for, or skips them for the first reason that applies, and changes no other donor. It's refused if nobody would get an entry. That the form shows the same skips, and its count of who has no address, are only tested.
 - **Striking out a mailing** strikes out each listed donor's entry from it, and changes no other entry.
+- **Team's counts of donors look inside no donor.** That Team opens and can disable someone, whatever they've saved, is only tested.
 - **An old screen is stopped.** A request, a thank-you or an update is refused if the screen knew of a different number of gifts than the book has, and a donor's number of gifts never falls, even when one is struck out. That the page sends the number that it showed is only tested.
 - **A year's giving** counts each gift of that year once, unless it's struck out. The overview has the right year, and puts each donor's giving in the part for what they're owed, both overall and in their volunteer's share. Its list of who is owed is proved too, and so is the ledger's total. The names in the overview, the ledger's rows and the downloaded sheet are only tested.
 - **A volunteer learns nothing of other people's donors from a reply,** even by a count, an order or a refusal. Each call that they can make on the book gets the same reply, whatever other donors and mailings it has. That covers the exports in src/privacy.stet, and a script fails if a later one that they can call is missing there. A query can look inside a saved donor only through one function, which lets in just their volunteer and coordinators. That function doesn't guard the figures that a mailing's list has copied.
 
 ### Where the proofs stop
 - They trust Stet's store and sign-in, including that only a coordinator can call an export that takes `Staff`. They say nothing of a call that panics, or that the server refuses for lack of room or time.
-- The rules are about changes, and don't look again at what an older release saved.
+- The rules are about changes, and don't look again at what an older release saved, or at its conversion.
 - They take today's date from the same function as the code does. That it's right in the charity's time zone is only tested.
 - The privacy proof leaves out how long a reply takes. It's only tested that a volunteer's calls do no more work in a larger book, and a call can still be held up by someone else's. It trusts Stet to send an open page only the results that have changed. It also takes the ids of a volunteer's own donors as given. An id shows when its donor was added, and it's only tested that it doesn't count other donors. Two that an older release imported together still show how many were added between them.
 
 ## What's only checked or tested
 That only a coordinator sets another user's name is checked as each change is saved, and isn't proved.
 
-Everything else is only tested, including the whole page, signing in, invitations, unassigning a leaver's donors, a mailing's download, that a removed donor drops off every mailing, and reading a spreadsheet. `stet test --scripts` reads each screen back against answers that were worked out by hand. It also tries old screens, people acting at once, lost replies, crashes, strangers who call the server directly, changes that break the checked rules, a book of 50,000 gifts, filling in and mailing 5,000 donors, donors with 100,000 each, and shutting out someone whose notes have filled the server. It checks generated spellings, renames, sheets and thank-you forms against models, and measures the donor table in Chromium, which the tests therefore need.
+Everything else is only tested, including the whole page, signing in, invitations, unassigning a leaver's donors, a mailing's download, that a removed donor drops off every mailing, and reading a spreadsheet. `stet test --scripts` reads each screen back against answers that were worked out by hand. It also tries old screens, people acting at once, lost replies, crashes, strangers who call the server directly, changes that break the checked rules, a book of 50,000 gifts, filling in and mailing 5,000 donors, donors with 100,000 each, and shutting out someone whose notes have filled the server. It checks generated spellings, renames, sheets, cleared details, choices of a donor and thank-you forms against models, counts the memory that a coordinator's calls spend on notes, and measures the donor table in Chromium, which the tests therefore need. slow/large_notes.py, which is run by hand, tries a book with 64,000 of the longest notes.
 
 ## Reading the code
 - Start with src/history.stet, src/follow_up.stet and src/standing.stet, which go from a donor's entries to their next step.
