@@ -25,7 +25,8 @@ pub view RecordGiftButton(donor: Summary? = none, ours: Charity, ...button) {
   }
 }
 
-view GiftDialog(donor: Summary?, ours: Charity, on.close) {
+// Comparing names takes Unicode's tables, which the first screen shouldn't wait for.
+lazy view GiftDialog(donor: Summary?, ours: Charity, on.close) {
   <FormDialog
     title={donor.map(it => "Record a gift from {it.name}") else "Record a new gift"}
     on.close={on.close()}
