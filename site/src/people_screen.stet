@@ -73,7 +73,10 @@ view PersonMenu(person: Person) {
     }
   }
 
-  fn disable() {
+  // An action outlasts its menu item. Otherwise the page would show the caught error as well.
+  action disable() {
+    skip if running
+
     if await is_sure("Disable {person.name}'s account?", "Disable") {
       _ = await Server.people.set_disabled(person.id, true) catch _ {
         await Server.people.shut_out(person.id)
@@ -103,7 +106,7 @@ view PersonMenu(person: Person) {
       <MenuItem on.click={await invite_again()}>"Send a new link"</MenuItem>
       <MenuItem on.click={await withdraw()}>"Withdraw the invitation"</MenuItem>
     } else {
-      <MenuItem on.click={await disable()}>"Disable their account"</MenuItem>
+      <MenuItem on.click={disable()}>"Disable their account"</MenuItem>
     }
   </menus.Menu>
 }

@@ -3,10 +3,10 @@
 import calls { Edit, Seen }
 import sim
 import test_tabs { BrowserTab }
-import server/scenarios { becomes_true, TestClient }
+import server/scenarios { becomes_true, TestClient, wait }
 import ../account { coordinator, UserName }
 import ../contacts { Contact, thank }
-import ../donors { add_donor }
+import ../donors { add_donor, small_charity }
 import ../gift_import { import_sheet }
 import ../gifts { give }
 import ../giving
@@ -92,6 +92,23 @@ test "Team can disable a volunteer, whatever she calls herself" (name: UserName)
     (cora, (ann, _)) = (coordinator(), invited("Ann"))
     _ = ann.send(Server.account.rename(Edit.of("Ann", name)))
     disable_ann(cora.open_tab("/people"))
+    expect ann.send(Server.account.me()) fails e and e.kind is :signed_out
+  })
+}
+
+test "she's disabled, though she goes on saving between the coordinator's presses" {
+  play(() => {
+    (cora, ann, ruth) = small_charity()
+    tab = cora.open_tab("/people")
+    var name = "Ann"
+    for label in ["Change Ann@example.com", "Disable their account", "Disable"] {
+      _ = ann.send(Server.account.rename(Edit.of(name, "{name}e")))
+      name.add("e")
+      thank(ann, ruth, "2026-06-02")
+      wait(5s)
+      tab.click(label)
+    }
+
     expect ann.send(Server.account.me()) fails e and e.kind is :signed_out
   })
 }
