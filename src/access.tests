@@ -5,7 +5,7 @@ import server/two_worlds
 import ./account { volunteer, coordinator }
 import ./contacts { tell, thank }
 import ./donor { Details }
-import ./donors { add_donor, summary_of }
+import ./donors { add_donor, Assignment, summary_of }
 import ./gift_import { Preview }
 import ./gifts { give }
 import ./history { date }
@@ -79,17 +79,21 @@ fn pry(outsider: TestClient, donor_id: Str) {
     filled_count: 0,
   }
 
+  assignments: List<Assignment> = [Assignment { donor_id, volunteer_id: "" }]
   for call in [
     Server.requests.open(donor_id, Seen.of(1), Request { amount: none, note: "" }),
     Server.requests.close(donor_id, date("2027-03-01"), :declined, ""),
     Server.gift_import.save("Donor,Date,Amount\nRuth,2027-02-01,777", Seen.of(nothing_new)),
     Server.people.invite_again("made-up"),
     Server.mailing_entries.strike("made-up"),
+    Server.donors.assign(Seen.of(assignments), ""),
   ] {
     expect outsider.send(call) fails e and e.kind is :signed_out | :not_found | :forbidden
   }
 
   expect outsider.send(Server.mailing_entries.forecast("made-up", date("2027-03-01"))) fails e
+    and e.kind is :signed_out | :forbidden
+  expect outsider.send(Server.mailings.draw_up("Winter", :thanks, :letter)) fails e
     and e.kind is :signed_out | :forbidden
 }
 

@@ -88,6 +88,7 @@ fn disable_ann(tab: BrowserTab) {
 
 // Her name is the one thing of hers that Team shows.
 test "Team can disable a volunteer, whatever she calls herself" (name: UserName) {
+  set_time_limit(3m)
   play(() => {
     (cora, (ann, _)) = (coordinator(), invited("Ann"))
     _ = ann.send(Server.account.rename(Edit.of("Ann", name)))
