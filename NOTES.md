@@ -1,5 +1,8 @@
 # Notes
 
+## Open question
+Should a sheet's row with a twin's former name go to that twin? Say that an older book has "Pat O'Brien", who used to be "Pat Smith", and "Pat O’Brien". Today a row for "Pat Smith" is skipped if either of them has its gift, and otherwise goes to whichever was added later, as do its details. That can be the wrong donor, against the rule under Imports.
+
 ## Rules that always hold
 Who may see and do what:
 

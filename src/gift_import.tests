@@ -1,12 +1,11 @@
-import calls { Edit }
 import server/scenarios { TestClient }
 import ./account { coordinator }
-import ./donors { small_charity, summary_of }
+import ./donors { add_donor, small_charity, summary_of }
 import ./gifts { give }
 import ./history { Amount, date, gift }
 import ./main { play }
 import ./requests { ready_to_ask }
-import ./timeline { Correction, strike_out }
+import ./timeline { correct, strike_out }
 
 with scenarios
 
@@ -40,8 +39,7 @@ test "a sheet adds the gifts and donors that the book lacks, and nothing the sec
     expect summary_of(ann, ruth).step is :thank
 
     strike_out(cora, ruth, 3)
-    typed = Edit.of(Correction { amount: 50, note: "" }, Correction { amount: 5, note: "" })
-    _ = cora.send(Server.timeline.correct_gift(ruth, 0, typed))
+    correct(cora, ruth, 0, 50, 5)
     expect import_sheet(cora, sheet)
       == Preview { gift_count: 0, total: 0, skipped_count: 4, new_donors: [], filled_count: 0 }
     expect summary_of(ann, ruth).step is :ask
@@ -58,6 +56,21 @@ test "the ids of a sheet's donors keep its order, but don't count the rows betwe
 
     // The rest of an id is random.
     expect added.all(it => it.id.first_bytes(14) == added[0].id.first_bytes(14))
+  })
+}
+
+test "a sheet's 1.500 is one and a half, and columns with other headings are ignored" {
+  play(() => {
+    cora = coordinator()
+    headings = "Donor,Date,Amount,Address,City,E-mail\n"
+    _ = import_sheet(cora, "{headings}Eva,2027-02-01,1.500,2 Oak Rd,Leeds,eva@example.org")
+    eva = cora.send(Server.timeline.profile(cora.send(Server.donors.list())[0].id))
+    expect eva.total_given == 1.50 and eva.details == Details { name: "Eva", address: "2 Oak Rd" }
+
+    // A refusal counts the file's lines, and not its rows.
+    second = "{headings}Al,2027-02-01,5,\"Flat 2\nElm House\nLeeds\",,\nBo,2027-02-01,x,,,"
+    expect import_sheet(cora, second) fails e
+      and e.message.starts_with("Check the amount on line 5")
   })
 }
 
@@ -88,8 +101,7 @@ test "a sheet adds nothing the second time, though a corrected gift matches two 
     give(cora, ruth, "2026-01-01", 1)
     give(cora, ruth, "2026-06-01", 50)
     give(cora, ruth, "2026-06-01", 5)
-    typed = Edit.of(Correction { amount: 50, note: "" }, Correction { amount: 5, note: "" })
-    _ = cora.send(Server.timeline.correct_gift(ruth, 1, typed))
+    correct(cora, ruth, 1, 50, 5)
     text = """
       Donor,Date,Amount
       Ruth,2026-01-01,1
@@ -99,6 +111,30 @@ test "a sheet adds nothing the second time, though a corrected gift matches two 
       """
     expect import_sheet(cora, text).total == 9
     expect import_sheet(cora, text).gift_count == 0
+  })
+}
+
+test "a struck-out gift accounts for a row, and a corrected one for the first row that fits it" {
+  play(() => {
+    cora = coordinator()
+    (tom, sam) = (add_donor(cora, "Tom"), add_donor(cora, "Sam"))
+    for _ in 0..2 { give(cora, tom, "2026-06-01", 5) }
+    strike_out(cora, tom, 0)
+    expect import_sheet(cora, "Donor,Date,Amount\nTom,2026-06-01,5\nTom,2026-06-01,5")
+      == Preview { gift_count: 0, total: 0, skipped_count: 2, new_donors: [], filled_count: 0 }
+
+    give(cora, sam, "2026-06-01", 500)
+    correct(cora, sam, 0, 500, 50)
+    for (first, second) in [(Amount(500), Amount(50)), (50, 500)] {
+      text = "Donor,Date,Amount\nSam,2026-06-01,{first}\nSam,2026-06-01,{second}"
+      expect cora.send(Server.gift_import.preview(text)) == Preview {
+        gift_count: 1,
+        total: second,
+        skipped_count: 1,
+        new_donors: [],
+        filled_count: 0,
+      }
+    }
   })
 }
 

@@ -2,17 +2,20 @@ import calls { Edit }
 import tasks
 import test_tabs
 import server/scenarios { TestClient, kill, start }
+import ./account { coordinator }
 import ./contacts { thank }
+import ./donor { Details }
 import ./donors { assign_to, rename, summary_of }
+import ./gift_import { import_sheet }
 import ./gifts { give }
 import ./giving
 import ./history { date }
 import ./mailing_lists { Fate }
-import ./mailings { Book, draft, listed_names, sheet_rows, steps, winter_book }
+import ./mailings { Book, download, draft, listed_names, sheet_rows, steps, winter_book }
 import ./main { play }
 import ./people { invited }
 import ./requests { ask }
-import ./timeline { Correction, Line, line_of, strike_out }
+import ./timeline { correct, Line, line_of, strike_out }
 
 with scenarios, test_tabs
 
@@ -127,8 +130,7 @@ test "two coordinators log a mailing at once, after its donors have changed, and
     thank(ann, ruth, "2027-03-01")
     rename(cora, sam, "Samuel")
     assign_to(cora, [sam], summary_of(bo, tess).volunteer_id)
-    typed = Edit.of(Correction { amount: 10, note: "" }, Correction { amount: 15, note: "" })
-    _ = cora.send(Server.timeline.correct_gift(sam, 0, typed))
+    correct(cora, sam, 0, 10, 15)
     expect sheet_rows(cora, id)[1] == "Samuel,,1 Elm St,2,30.50,2027-02-20,Meals"
 
     (racers, logging) = ([copy cora, dee], Server.mailing_entries.log(id, date("2027-03-01"), ""))
@@ -137,6 +139,21 @@ test "two coordinators log a mailing at once, after its donors have changed, and
       expect replies.count(reply => reply.status() < 300) == 1
       expect [ruth, sam, tess].map(it => mailed(cora, it).size) == [1, 1, 1]
     })
+  })
+}
+
+test "a draft by email keeps a donor whose email is cleared, and the amount that it listed" {
+  play(() => {
+    cora = coordinator()
+    _ = import_sheet(cora, "Donor,Date,Amount,Email\nNan,2027-02-01,500,n/a")
+    (nan, id) = (copy cora.send(Server.donors.list())[0].id, draft(cora, :thanks, :email))
+    expect listed_names(cora, id) == ["Nan"]
+
+    was = Details { name: "Nan", email: "n/a" }
+    _ = cora.send(Server.donors.change(nan, Edit.of(was, Details { ..was, email: "" })))
+    correct(cora, nan, 0, 500, 50)
+    expect download(cora, id).lines()[1..] == ["Nan,,,1,500.00,2027-02-01,"]
+    expect post(cora, id).entered_count == 1 and summary_of(cora, nan).step is :update
   })
 }
 

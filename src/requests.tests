@@ -56,6 +56,19 @@ test "a request is refused, with the reason, at each step but its own" {
   })
 }
 
+test "a second update with an earlier date brings the welcome day forward" {
+  play(() => {
+    (cora, ann, ruth) = small_charity()
+    give(cora, ruth, "2026-11-01", 20)
+    thank(ann, ruth, "2026-11-05")
+    tell(ann, ruth, "2027-03-01")
+    expect summary_of(ann, ruth).welcome_day == date("2027-03-15")
+    tell(ann, ruth, "2026-12-01")
+    expect summary_of(ann, ruth).welcome_day == date("2026-12-15")
+    expect refusal(ann, ruth) == "none"
+  })
+}
+
 test "a donor's wish not to be asked is kept" {
   play(() => {
     ((cora, ann, ruth), was) = (ready_to_ask(), Details { name: "Ruth" })

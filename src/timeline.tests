@@ -17,6 +17,12 @@ pub fn strike_out(client: TestClient, id: Str, position: Int) {
   client.send(Server.timeline.strike(id, Seen.of(line_of(client, id, position))))
 }
 
+// Corrects the amount of a gift that has no purpose.
+pub fn correct(cora: TestClient, id: Str, position: Int, was: Amount, now: Amount) {
+  typed = Edit.of(Correction { amount: was, note: "" }, Correction { amount: now, note: "" })
+  _ = cora.send(Server.timeline.correct_gift(id, position, typed))
+}
+
 test "striking out a thank-you leaves the donor owed one again" {
   play(() => {
     (_, ann, ruth) = ready_to_ask()
@@ -85,9 +91,7 @@ test "the first amount stays on view through a second correction, until it's put
     amounts: List<Amount> = [50, 500, 5, 50]
     var shown = List<Amount?>()
     for at in 1..amounts.size {
-      (was, now) = (amounts[at - 1], amounts[at])
-      typed = Edit.of(Correction { amount: was, note: "" }, Correction { amount: now, note: "" })
-      _ = cora.send(Server.timeline.correct_gift(ruth, 0, typed))
+      correct(cora, ruth, 0, amounts[at - 1], amounts[at])
       shown.push(line_of(ann, ruth, 0).first_amount)
     }
 

@@ -6,9 +6,11 @@ import ../account { coordinator }
 import ../donor { Details }
 import ../donors { assign_to, rename }
 import ../gift_import { import_sheet, Preview }
+import ../gifts { give }
 import ../main { play }
 import ../people { invited }
 import ../state { nobody }
+import ../timeline { strike_out }
 import ./filling_in { Cells, choose, contact_lines, sheet_of, type_address }
 import ./reading { says }
 
@@ -56,6 +58,31 @@ test "an address that's replaced with a space is cleared, and the other blanks a
     expect import_sheet(cora, sheet_of(["Sam,2027-02-01,10,555 0102,sam@example.org,9 New St"]))
       == Preview { gift_count: 1, total: 10, skipped_count: 0, new_donors: [], filled_count: 1 }
     expect contact_lines(cora) == ["Sam|555 0102|sam@example.org| "]
+  })
+}
+
+test "what was cleared is forgotten along with a donor who is removed" {
+  play(() => {
+    cora = coordinator()
+    zed = cora.send(Server.donors.add(Details { name: "Zed", phone: "555 0101" }, nobody))
+    give(cora, zed, "2026-06-01", 10)
+    retype(cora, zed, "Phone", "")
+    sheet = "Donor,Date,Amount,Phone\nZed,2026-06-01,10,555 0101"
+    expect import_sheet(cora, sheet)
+      == Preview { gift_count: 0, total: 0, skipped_count: 1, new_donors: [], filled_count: 0 }
+
+    strike_out(cora, zed, 0)
+    cora.send(Server.donors.remove(zed))
+    expect import_sheet(cora, sheet) == Preview {
+      gift_count: 1,
+      total: 10,
+      skipped_count: 0,
+      new_donors: ["Zed"],
+      filled_count: 0,
+    }
+
+    expect cora.send(Server.donors.list()).map(it => "{it.name} {it.phone} {it.gifts_recorded}")
+      == ["Zed 555 0101 1"]
   })
 }
 

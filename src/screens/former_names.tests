@@ -1,12 +1,15 @@
 // A sheet still finds a donor who has been renamed.
 import calls { Seen }
-import test_tabs
+import test_tabs { css }
 import server/scenarios { TestClient, kill, start }
 import ../account { coordinator }
 import ../donors { add_donor, rename }
 import ../gift_import { import_sheet, Preview }
+import ../gifts { give }
+import ../giving
 import ../main { play }
 import ../timeline
+import ./filling_in { contact_lines }
 import ./reading { says }
 
 with scenarios, test_tabs
@@ -73,5 +76,36 @@ test "a gift accounts for one row, whichever of its donor's names the rows have"
     expect import_sheet(cora, both)
       == Preview { gift_count: 1, total: 10, skipped_count: 1, new_donors: [], filled_count: 0 }
     expect import_sheet(cora, both).gift_count == 0
+  })
+}
+
+test "a namesake gets the rows of the donor who used to have the name, and the gift counts twice" {
+  play(() => {
+    cora = coordinator()
+    first = add_donor(cora, "John Smith")
+    give(cora, first, "2026-06-01", 100)
+    rename(cora, first, "John Smith (Leeds)")
+    _ = add_donor(cora, "John Smith")
+    expect import_sheet(cora, "Donor,Date,Amount,Address\nJohn Smith,2026-06-01,100,1 Leeds Rd")
+      == Preview { gift_count: 1, total: 100, skipped_count: 0, new_donors: [], filled_count: 1 }
+    expect totals(cora) == ["John Smith (Leeds) 100.00", "John Smith 100.00"]
+    expect contact_lines(cora) == ["John Smith (Leeds)|||", "John Smith|||1 Leeds Rd"]
+    expect cora.send(Server.giving.overview(:last_year)).split.total == 200
+  })
+}
+
+test "no search finds a donor by a former name" {
+  play(() => {
+    cora = coordinator()
+    rename(cora, add_donor(cora, "Ruth Cole"), "Ruth Diaz")
+    tab = cora.open_tab("/donors")
+    expect tab.texts(css("tbody a")) == ["Ruth Diaz"]
+    tab.type(css("input[type=search]"), "Cole")
+    expect tab.texts(css("tbody a")) == []
+
+    tab.visit("/gifts")
+    tab.click("Record a gift")
+    tab.type("From", "Ruth Cole")
+    expect tab.texts(css("[role=option]")) == [] and says(tab, "Nobody has that name.")
   })
 }

@@ -6,9 +6,10 @@ import server/http
 import server/private_rows { Private }
 import server/saved_state
 import server/scenarios { TestClient, kill, run_command, start }
+import ../account { coordinator }
 import ../donor { Details, Donor, SavedDonor }
 import ../donors { add_donor, assign_to, names, rename, summary_of }
-import ../gift_import { import_sheet }
+import ../gift_import { import_sheet, Preview }
 import ../gifts { give }
 import ../history { Entry, gift }
 import ../main { play }
@@ -93,6 +94,27 @@ test "a sheet can't go by the name that twins had, once both are renamed" {
     rename(cora, twin, "Ruth Miller (Leeds)")
     expect import_sheet(cora, "Donor,Date,Amount\nRuth Miller,2026-06-01,100") fails e
       and e.message.starts_with("Line 2 has the name Ruth Miller, which more than one donor used")
+  })
+}
+
+// This is what the import does today. NOTES.md asks whether it should.
+test "a row with one twin's former name is paired with both twins' gifts, and goes to the later" {
+  play(() => {
+    cora = coordinator()
+    pat = add_donor(cora, "Pat Smith")
+    give(cora, pat, "2026-06-01", 100)
+    rename(cora, pat, "Pat O'Brien")
+    add_twin("Pat O’Brien", gift("2026-07-01", 200))
+    sheet = """
+      Donor,Date,Amount,Phone
+      Pat Smith,2026-06-01,100,555 0101
+      Pat Smith,2026-07-01,200,
+      Pat Smith,2026-08-01,5,
+      """
+    expect import_sheet(cora, sheet)
+      == Preview { gift_count: 1, total: 5, skipped_count: 2, new_donors: [], filled_count: 1 }
+    expect cora.send(Server.donors.list()).map(it => "{it.name}|{it.phone}|{it.gifts_recorded}")
+      == ["Pat O'Brien||1", "Pat O’Brien|555 0101|2"]
   })
 }
 
