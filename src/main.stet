@@ -15,6 +15,7 @@ import server/private_rows
 import server/saved_state
 import ../share/donor_names
 import ./access
+import ./importing/promises  // This has only proofs.
 import ./people
 import ./privacy  // This has only proofs.
 import ./routes

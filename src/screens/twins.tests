@@ -15,8 +15,8 @@ import ../history { Entry, gift }
 import ../main { play }
 import ../roles { Role }
 import ../state { database, nobody, store_options }
-import ./spacing { ruth_millers_book }
 import ./reading { rows, says }
+import ./spacing { ruth_millers_book }
 
 with scenarios, test_tabs
 

@@ -1,6 +1,6 @@
-import ./access { Card }
-import ./donor { Details, Donor }
-import ./history { date }
+import ../access { Card }
+import ../donor { Details, Donor }
+import ../history { date }
 
 fn problem(text: Str) -> Text {
   _ = read_sheet(text, date("2027-03-01"), Directory([])) catch refusal { return refusal.message }

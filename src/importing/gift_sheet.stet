@@ -2,9 +2,9 @@
 import calls
 import csv
 import time { Date }
+import ../donor { ContactLine, DonorName }
+import ../history { Amount, check_has_happened, Note }
 import ./directory { Directory }
-import ./donor { ContactLine, DonorName }
-import ./history { Amount, check_has_happened, Note }
 
 pub data SheetRow {
   donor: DonorName,

@@ -1,7 +1,7 @@
 // Whom a name in a sheet means: the donor who has it today, or failing that the one who had it.
-import ../share/donor_names { name_key }
-import ./access { Card }
-import ./donor { DonorName }
+import ../../share/donor_names { name_key }
+import ../access { Card }
+import ../donor { DonorName }
 
 pub type Match =
   | one_has_it
