@@ -1,5 +1,6 @@
 import server/scenarios { TestClient }
 import ./account { coordinator }
+import ./donor { Details }
 import ./donors { small_charity, summary_of }
 import ./gifts { give }
 import ./main { play }

@@ -314,7 +314,7 @@ pub spec fn State.has_same_donors(self, other: State) -> Bool {
 pub spec fn State.saved_key(self, id: Text) -> Text? { key_of(@saved_donor(id)?.details.name) }
 
 // The proofs only need the same name to have the same key, so this keeps them out of Unicode.
-spec fn key_of(name: Text?) -> Text? {
+pub spec fn key_of(name: Text?) -> Text? {
   opaque
 
   known_key(name)

@@ -4,7 +4,7 @@ import csv
 import time { Date }
 import ../donor { ContactLine, DonorName }
 import ../history { Amount, check_has_happened, Note }
-import ./directory { Directory }
+import ./directory { Directory, Giver }
 
 pub data SheetRow {
   donor: DonorName,
@@ -26,9 +26,12 @@ const cell_options = csv.RecordOptions {
   unescape_formulas: true,
 }
 
-// A row that has a donor's former name is given their name today. A refusal says which line to
-// mend.
-pub fn read_sheet(text: Str, today: Date, directory: Directory) -> List<SheetRow> {
+// Returns each row, and whom it's from. A refusal names the first line to mend.
+pub fn read_sheet(text: Str, today: Date, directory: Directory) -> List<(Giver, SheetRow)> {
+  claim if succeeds {
+    every it in result { directory.may_mean(it.1.donor, it.0) }
+  }
+
   read_rows(text, today, directory) catch problem {
     match problem {
       calls.CallError(refusal) => fail refusal
@@ -39,8 +42,8 @@ pub fn read_sheet(text: Str, today: Date, directory: Directory) -> List<SheetRow
   }
 }
 
-fn read_rows(text: Str, today: Date, directory: Directory) -> List<SheetRow> {
-  var reader = csv.named_reader(text, ',', max_cells: max_columns), rows = List<SheetRow>()
+fn read_rows(text: Str, today: Date, directory: Directory) -> List<(Giver, SheetRow)> {
+  var reader = csv.named_reader(text, ',', max_cells: max_columns), rows = List<(Giver, SheetRow)>()
   reader.rename_columns(name => name.trim().lower_ascii())
   if not ["donor", "date", "amount"].all(name => reader.names.has(name)) {
     fail calls.invalid(
@@ -50,23 +53,20 @@ fn read_rows(text: Str, today: Date, directory: Directory) -> List<SheetRow> {
 
   while reader.next() {
     if reader.row.all(cell => cell.is_blank()) { continue }
-    var row = reader.decode<SheetRow>(cell_options)
+    row = reader.decode<SheetRow>(cell_options)
     check_has_happened(row.date, today) catch refusal {
       fail calls.invalid("Line {reader.line} has the date {row.date}. {refusal.message}")
     }
 
     match directory.look_up(row.donor) {
-      none | some(:one_has_it) => {}
-      some(:one_had_it(name)) => row.donor = name
-      some(:several_have_it) => fail calls.invalid(
+      :one(giver) => rows.push((giver, row))
+      :several_have_it => fail calls.invalid(
         "Line {reader.line} matches more than one donor called {row.donor}. Rename one of them, change that donor's rows in the sheet to the new name, and choose the file again."
       )
-      some(:several_had_it) => fail calls.invalid(
+      :several_had_it => fail calls.invalid(
         "Line {reader.line} has the name {row.donor}, which more than one donor used to have. Change it to the name that its donor has now, and choose the file again."
       )
     }
-
-    rows.push(row)
   }
 
   rows

@@ -9,7 +9,7 @@ fn problem(text: Str) -> Text {
 
 test "columns are found by their headings, and blank rows are skipped" {
   text = "\u{feff}Amount, DATE ,Bank,Donor\r\n12.5,2026-05-01,Acme,\"Diaz, Ruth\"\r\n,,,\r\n"
-  expect read_sheet(text, date("2027-03-01"), Directory([]))
+  expect read_sheet(text, date("2027-03-01"), Directory([])).map(it => it.1)
     == [SheetRow { donor: "Diaz, Ruth", date: date("2026-05-01"), amount: 12.50 }]
 }
 

@@ -1,24 +1,20 @@
 // Which of a sheet's gifts the book has already.
 import time { Date }
-import ../../share/donor_names { name_key }
-import ../access { Card }
+import ../donor { Donor }
 import ../history { Amount, Entry }
 import ./gift_sheet { SheetRow }
 
-// Each gift in the book accounts for one row with the same donor, day and amount, so a sheet can be
-// imported again as it grows.
-pub fn new_rows(cards: [Card], rows: [SheetRow]) -> List<SheetRow> {
-  var pairings = Map<(Text, Date), Pairing>()
-  for card in cards {
-    key = name_key(card.donor.details.name)
-    for entry in card.donor.history {
-      pairings.get_or_insert((key, entry.day), Pairing {}).add(entry)
-    }
+// Returns the rows whose gifts these donors lack. Each gift of theirs accounts for one row with the
+// same day and amount, so a sheet can be imported again as it grows.
+pub fn new_gifts(donors: [Frozen<Donor>], rows: [SheetRow]) -> List<SheetRow> {
+  var pairings = Map<Date, Pairing>()
+  for donor in donors {
+    for entry in donor.history { pairings.get_or_insert(entry.day, Pairing {}).add(entry) }
   }
 
   var added = List<SheetRow>()
   for row in rows {
-    edit pairing = pairings.get_or_insert((name_key(row.donor), row.date), Pairing {})
+    edit pairing = pairings.get_or_insert(row.date, Pairing {})
     var tried = Set<Int>()
     if not pairing.account_for(row.amount, edit tried) { added.push(row) }
   }

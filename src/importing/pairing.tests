@@ -1,12 +1,11 @@
 import server/scenarios
 import ../account { coordinator }
-import ../donor { Details, Donor }
+import ../donor { Details }
 import ../donors { add_donor, small_charity }
 import ../gift_import { import_sheet, Preview }
 import ../gifts { give }
 import ../history { date, gift }
 import ../main { play }
-import ../state { nobody }
 import ../timeline { correct, strike_out }
 
 with scenarios
@@ -56,14 +55,9 @@ test "a struck-out gift accounts for a row, and a corrected one for the first ro
 
 // Returns the amounts that a sheet would add to Ruth's history, when all are for one day.
 fn added_amounts(history: List<Entry>, amounts: [Amount]) -> List<Amount> {
-  card = Card {
-    id: "ruth",
-    volunteer_id: nobody,
-    donor: Frozen.of(Donor { details: Details { name: "Ruth" }, history }),
-  }
-
+  ruth = Frozen.of(Donor { details: Details { name: "Ruth" }, history })
   rows = amounts.map(amount => SheetRow { donor: "Ruth", date: date("2026-06-01"), amount })
-  new_rows([card], rows).map(row => row.amount)
+  new_gifts([ruth], rows).map(row => row.amount)
 }
 
 fn triples<T: Copy + Owned>(choices: [T]) -> List<List<T>> {

@@ -4,9 +4,10 @@ import time { Date }
 import server/backend { Tx, User }
 import ../donor { Details }
 import ../donors
-import ../gift_import { keeps_histories, Preview }
+import ../gift_import { Preview }
 import ../standing { next_step, welcome_day }
 import ../state { State }
+import ./recording { keeps_histories }
 
 // Only proofs call this. It proves that an import only adds gifts and donors who have no volunteer,
 // and fills in blanks, so nobody loses a detail, their wishes or their volunteer by one.

@@ -1,0 +1,117 @@
+// Saves a sheet's batches in the book.
+import time { Date }
+import server/backend { User }
+import server/private_rows { Private }
+import ../access
+import ../donor { Cleared, Details, Donor, SavedDonor }
+import ../history { check_has_happened, Entry }
+import ../state { key_of, nobody, State }
+import ./batches { Batch, have_free_names }
+import ./filling_in { filled_in }
+
+// `spare_ids` has an id for each newcomer, and the first newcomer's comes last.
+pub fn record_all(
+  edit db: State,
+  user: User,
+  take spare_ids: List<Text>,
+  batches: [Batch],
+  today: Date,
+) {
+  proved require have_free_names(batches, db)
+  claim if succeeds { db.only_imports(old db, user.id, today) }
+  claim if succeeds { db.keeps_volunteers(old db) and db.has_no_new_twins(old db) }
+  claim if succeeds { identical(db, State { ..old db, donors: db.donors }) }
+  claim if succeeds and batches.all(it => it.added.is_empty()) { keeps_histories(db, old db) }
+
+  for at, batch in batches {
+    invariant db.only_imports(old db, user.id, today)
+    invariant db.keeps_volunteers(old db) and db.has_no_new_twins(old db)
+    invariant have_free_names(batches[at..], db)
+    invariant identical(db, State { ..old db, donors: db.donors })
+    invariant if batches.all(it => it.added.is_empty()) { keeps_histories(db, old db) }
+
+    // Saving a donor copies their whole history, so each is saved once, and only if they change.
+    if batch.added.is_empty() and not batch.fills_in { continue }
+
+    spec so_far = db
+    match batch.giver {
+      :known(id, _) => update_donor(edit db, user, id, batch, today)
+      :newcomer(_) => {
+        id = spare_ids.pop() else panic("the preview lists each new donor")
+        add_donor(edit db, user, id, batch, today)
+      }
+    }
+
+    proof state.imports_accumulate(old db, so_far, db, user.id, today)
+  }
+}
+
+fn update_donor(edit db: State, user: User, id: Str, batch: Batch, today: Date) {
+  claim if succeeds { imports_one(db, old db, id, user.id, today) }
+  claim if succeeds { db.saved_key(id) == (old db).saved_key(id) }
+  claim if succeeds and batch.added.is_empty() { keeps_histories(db, old db) }
+
+  gifts = gifts_of(batch, user, today)
+  var card = access.card(db, user, id)
+  card.donor.edit_value(it => {
+    it.details = filled_in(it.details, it.cleared, batch.rows)
+    it.history.extend(gifts)
+  })
+
+  access.save(edit db, card)
+  prove (old db).saved_donor(id) is some(was)
+    and db.saved_donor(id) is some(now)
+    and identical(now.history, was.history + gifts)
+}
+
+fn add_donor(edit db: State, user: User, id: Str, batch: Batch, today: Date) {
+  claim if succeeds { imports_one(db, old db, id, user.id, today) }
+  claim if succeeds { db.saved_key(id) == key_of(batch.rows.first()?.donor) }
+  claim if succeeds { keeps_histories(db, old db) }
+
+  donor = Donor {
+    details: filled_in(Details { name: batch.rows[0].donor }, Cleared {}, batch.rows),
+    history: gifts_of(batch, user, today),
+  }
+
+  db.donors.insert(id, Private(nobody, SavedDonor(donor)))
+}
+
+fn gifts_of(batch: Batch, user: User, today: Date) -> List<Entry> {
+  claim if succeeds {
+    result.size == batch.added.size and every gift in result {
+      gift.counts_as(:gift)
+        and gift.author_id == user.id
+        and gift.day <= today
+        and gift.first_amount is none
+        and gift.mailing is none
+    }
+  }
+
+  // Reading the sheet has checked these days too. This check is the one that the proofs see.
+  for row in batch.added { check_has_happened(row.date, today) }
+  batch.added.map(row => Entry {
+    event: :gift(row.amount),
+    day: row.date,
+    note: row.purpose,
+    author_id: user.id,
+  })
+}
+
+// Says that only this donor has changed, and only as an import may change them.
+spec fn imports_one(db: State, book: State, id: Text, user_id: Text, today: Date) -> Bool {
+  db.only_imports(book, user_id, today)
+    and db.keeps_volunteers(book)
+    and identical(db, State { ..book, donors: db.donors })
+    and every other: Text {
+      other == id or identical(db.saved_donor(other), book.saved_donor(other))
+    }
+}
+
+pub spec fn keeps_histories(db: State, book: State) -> Bool {
+  every id: Text {
+    if book.saved_donor(id) is some(was) {
+      db.saved_donor(id) is some(now) and identical(now.history, was.history)
+    }
+  }
+}
