@@ -3,6 +3,7 @@ import server/access_test { Customer }
 import server/scenarios { TestClient, anonymous }
 import server/two_worlds
 import ./account { volunteer, coordinator }
+import ./books { ready_to_ask }
 import ./contacts { tell, thank }
 import ./donor { Details }
 import ./donors { add_donor, Assignment, summary_of }
@@ -13,7 +14,7 @@ import ./mailing_entries
 import ./mailings { draft }
 import ./main { play }
 import ./people { invited }
-import ./requests { ask, ready_to_ask, Request }
+import ./requests { ask, Request }
 import ./timeline { strike_out }
 
 // This fails if a user can see or change what's another's, or use what's only for coordinators. It

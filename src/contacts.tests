@@ -1,5 +1,6 @@
 import server/scenarios { TestClient }
-import ./donors { small_charity, summary_of }
+import ./books { small_charity }
+import ./donors { summary_of }
 import ./gifts { give }
 import ./history { date }
 import ./main { play }

@@ -1,5 +1,6 @@
 import server/scenarios { TestClient, anonymous }
 import ./account { coordinator }
+import ./books { small_charity }
 import ./main { play }
 import ./people { invited }
 import ./timeline
@@ -8,14 +9,6 @@ with scenarios
 
 pub fn add_donor(cora: TestClient, name: Str, volunteer_id: Str = nobody) -> Text {
   cora.send(Server.donors.add(Details { name }, volunteer_id))
-}
-
-// Most scenes start with Cora the coordinator, Ann the volunteer, and the id of Ann's donor Ruth.
-pub fn small_charity() -> (TestClient, TestClient, Text) {
-  (cora, (ann, ann_id)) = (coordinator(), invited("Ann"))
-  _ = cora.send(Server.account.rename(Edit.of("Coordinator", "Cora")))
-  ruth = add_donor(cora, "Ruth", ann_id)
-  (cora, ann, ruth)
 }
 
 pub fn summary_of(client: TestClient, id: Str) -> Summary {

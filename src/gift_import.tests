@@ -1,10 +1,10 @@
 import server/scenarios { TestClient }
 import ./account { coordinator }
+import ./books { ready_to_ask, small_charity }
 import ./donor { Details }
-import ./donors { small_charity, summary_of }
+import ./donors { summary_of }
 import ./gifts { give }
 import ./main { play }
-import ./requests { ready_to_ask }
 import ./timeline { correct, strike_out }
 
 with scenarios

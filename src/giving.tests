@@ -1,6 +1,6 @@
 import server/scenarios { kill, start, wait }
 import ./account { coordinator }
-import ./busy_book { busy_book }
+import ./books { busy_book }
 import ./charity { change_settings, Settings }
 import ./main { play }
 

@@ -3,6 +3,7 @@ import tasks
 import test_tabs
 import server/scenarios { TestClient, kill, start }
 import ./account { coordinator }
+import ./books { steps, winter_book, WinterBook }
 import ./contacts { thank }
 import ./donor { Details }
 import ./donors { assign_to, rename, summary_of }
@@ -11,7 +12,7 @@ import ./gifts { give }
 import ./giving
 import ./history { date }
 import ./mailing_lists { Fate }
-import ./mailings { Book, download, draft, listed_names, sheet_rows, steps, winter_book }
+import ./mailings { download, draft, listed_names, sheet_rows }
 import ./main { play }
 import ./people { invited }
 import ./requests { ask }
@@ -36,7 +37,7 @@ fn mailed(client: TestClient, donor_id: Str) -> List<Line> {
 test "a draft outlasts a restart, and skips a donor whose gift was recorded since" {
   play(() => {
     book = winter_book()
-    Book { cora, ann, ruth, tess, .. } = book
+    WinterBook { cora, ann, ruth, tess, .. } = book
     id = draft(cora, :thanks, :email)
     _ = draft(cora, :thanks, :letter)
     kill()
@@ -60,7 +61,7 @@ test "a draft outlasts a restart, and skips a donor whose gift was recorded sinc
 test "a mailing skips whoever it's out of turn for, and stays a draft if that's everyone" {
   play(() => {
     book = winter_book()
-    Book { cora, sam, tess, .. } = book
+    WinterBook { cora, sam, tess, .. } = book
     id = draft(cora, :thanks, :letter)
     cora.send(Server.mailings.take_off(id, [tess]))
     before = [sam, tess].map(it => cora.send(Server.timeline.profile(it)))
@@ -85,7 +86,7 @@ test "a mailing skips whoever it's out of turn for, and stays a draft if that's 
 
 test "a new gift is the reason even if it's struck out, or the entry is out of turn too" {
   play(() => {
-    Book { cora, sam, tess, .. } = winter_book()
+    WinterBook { cora, sam, tess, .. } = winter_book()
     id = draft(cora, :thanks, :letter)
     give(cora, sam, "2027-03-01")
     give(cora, tess, "2026-01-01")
@@ -97,7 +98,7 @@ test "a new gift is the reason even if it's struck out, or the entry is out of t
 
 test "a donor who was thanked meanwhile gets the entry, and one whose gifts are struck out doesn't" {
   play(() => {
-    Book { cora, ann, sam, tess, .. } = winter_book()
+    WinterBook { cora, ann, sam, tess, .. } = winter_book()
     id = draft(cora, :thanks, :letter)
     thank(ann, sam, "2027-02-25")
     strike_out(cora, tess, 0)
@@ -111,7 +112,7 @@ test "a donor who was thanked meanwhile gets the entry, and one whose gifts are 
 
 test "an update says what the gifts did, and is out of turn before its thank-you" {
   play(() => {
-    Book { cora, bo, uma, .. } = winter_book()
+    WinterBook { cora, bo, uma, .. } = winter_book()
     id = draft(cora, :update, :email)
     expect sheet_rows(cora, id) == ["Uma,uma@example.org,,1,40.00,2026-12-01,"]
     expect post(cora, id, "2027-02-15", " ") fails e and e.message.starts_with("Say what you told")
@@ -124,7 +125,7 @@ test "an update says what the gifts did, and is out of turn before its thank-you
 
 test "two coordinators log a mailing at once, after its donors have changed, and it's logged once" {
   play(() => {
-    (Book { cora, ann, bo, ruth, sam, tess, .. }, (dee, _)) =
+    (WinterBook { cora, ann, bo, ruth, sam, tess, .. }, (dee, _)) =
       (winter_book(), invited("Dee", :coordinator))
     id = draft(cora, :thanks, :letter)
     thank(ann, ruth, "2027-03-01")
@@ -159,7 +160,7 @@ test "a draft by email keeps a donor whose email is cleared, and the amount that
 
 test "whichever of a gift and a mailing comes first, the gift is still owed thanks" {
   play(() => {
-    Book { cora, tess, .. } = winter_book()
+    WinterBook { cora, tess, .. } = winter_book()
     id = draft(cora, :thanks, :letter)
     simulate(only: [], () => {
       _ = tasks.map_index(2, i => match i {
@@ -175,7 +176,7 @@ test "whichever of a gift and a mailing comes first, the gift is still owed than
 
 test "a mailing is logged whole or not at all, even if the server crashes or its disk fails" {
   play(() => {
-    Book { cora, ruth, sam, tess, .. } = winter_book()
+    WinterBook { cora, ruth, sam, tess, .. } = winter_book()
     id = draft(cora, :thanks, :letter)
     logging = Server.mailing_entries.log(id, date("2027-03-01"), "")
     _ = simulate(() => cora.post_call(logging))
@@ -186,7 +187,7 @@ test "a mailing is logged whole or not at all, even if the server crashes or its
 
 test "a past mailing can't be logged again, changed or discarded" {
   play(() => {
-    Book { cora, ruth, .. } = winter_book()
+    WinterBook { cora, ruth, .. } = winter_book()
     id = draft(cora, :thanks, :letter)
     _ = post(cora, id)
     expect post(cora, id) fails e and e.message == "This mailing has been logged already."
@@ -198,7 +199,7 @@ test "a past mailing can't be logged again, changed or discarded" {
 
 test "drafts come first, and then past mailings by their day, each newest first" {
   play(() => {
-    Book { cora, ruth, sam, tess, .. } = winter_book()
+    WinterBook { cora, ruth, sam, tess, .. } = winter_book()
     first = draft(cora, :thanks, :letter, "Ruth's")
     cora.send(Server.mailings.take_off(first, [sam, tess]))
     _ = post(cora, draft(cora, :thanks, :email, "Tess's"), "2027-02-25")
@@ -213,7 +214,7 @@ test "drafts come first, and then past mailings by their day, each newest first"
 
 test "striking out a mailing leaves its update owed again, and a later request standing" {
   play(() => {
-    Book { cora, bo, uma, .. } = winter_book()
+    WinterBook { cora, bo, uma, .. } = winter_book()
     id = draft(cora, :update, :email)
     striking = Server.mailing_entries.strike(id)
     expect cora.send(striking) fails e and e.message.starts_with("This is still a draft")
@@ -234,7 +235,7 @@ test "striking out a mailing leaves its update owed again, and a later request s
 test "a coordinator strikes out one entry and then the rest, and a volunteer's own call stands" {
   play(() => {
     (book, (dee, _)) = (winter_book(), invited("Dee", :coordinator))
-    Book { cora, ann, bo, ruth, sam, tess, .. } = book
+    WinterBook { cora, ann, bo, ruth, sam, tess, .. } = book
     id = draft(cora, :thanks, :letter)
     thank(ann, ruth, "2027-03-01")
     assign_to(cora, [sam], summary_of(bo, tess).volunteer_id)
@@ -256,7 +257,7 @@ test "a coordinator strikes out one entry and then the rest, and a volunteer's o
 
 test "striking out a mailing spares another of the same title, and a removed donor drops off both" {
   play(() => {
-    Book { cora, tess, .. } = winter_book()
+    WinterBook { cora, tess, .. } = winter_book()
     thanks = draft(cora, :thanks, :email, "Winter")
     _ = post(cora, thanks)
     news = draft(cora, :update, :email, "Winter")
@@ -272,7 +273,7 @@ test "striking out a mailing spares another of the same title, and a removed don
 
 test "the server refuses a volunteer every call about a mailing" {
   play(() => {
-    Book { cora, ann, ruth, .. } = winter_book()
+    WinterBook { cora, ann, ruth, .. } = winter_book()
     (past, today) = (draft(cora, :thanks, :email), date("2027-03-01"))
     _ = post(cora, past)
     id = draft(cora, :update, :letter)

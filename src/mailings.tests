@@ -1,61 +1,18 @@
-// The book that the mailings' tests start from. Today is 2027-03-01.
-//
-//   Donor  Volunteer  Reached by  Gave                                            Next step
-//   Ruth   Ann        email       50, thanked. Then 500 was recorded, dated 2026  thank
-//   Sam    Ann        post        10 and 20.50                                    thank
-//   Tess   Bo         email       100 in 2026, and is never to be asked           thank
-//   Uma    Bo         email       40 in 2026, thanked                             update
-import calls { Edit }
 import csv
 import tasks
 import test_tabs
 import server/scenarios { TestClient }
 import ./account { coordinator }
+import ./books { steps, winter_book, WinterBook }
 import ./contacts { thank }
-import ./donor { Details, Wishes }
-import ./donors { add_donor, summary_of }
+import ./donors { add_donor }
 import ./gifts { give }
 import ./mailing_lists
 import ./main { play }
 import ./people { invited }
-import ./standing { Step }
 import ./timeline { strike_out }
 
 with scenarios, test_tabs
-
-pub data Book {
-  cora: TestClient,
-  ann: TestClient,
-  bo: TestClient,
-  ruth: Text,
-  sam: Text,
-  tess: Text,
-  uma: Text,
-}
-
-pub fn winter_book() -> Book {
-  (cora, (ann, ann_id), (bo, bo_id)) = (coordinator(), invited("Ann"), invited("Bo"))
-  _ = cora.send(Server.account.rename(Edit.of("Coordinator", "Cora")))
-  wishes = Wishes { never_ask: true }
-
-  // They're added out of order, so that a list has to be sorted.
-  [uma, tess, sam, ruth] = [
-    (Details { name: "Uma", email: "uma@example.org" }, bo_id),
-    (Details { name: "Tess", email: "tess@example.org", wishes }, bo_id),
-    (Details { name: "Sam", address: "1 Elm St" }, ann_id),
-    (Details { name: "Ruth", email: "ruth@example.org" }, ann_id),
-  ].map(it => cora.send(Server.donors.add(it.0, it.1))) else panic("there are four")
-
-  give(cora, ruth, "2027-01-05", 50)
-  thank(ann, ruth, "2027-01-06")
-  give(cora, ruth, "2026-11-01", 500, "Roof")
-  give(cora, sam, "2027-02-01", 10)
-  give(cora, sam, "2027-02-20", 20.50, "Meals")
-  give(cora, tess, "2026-06-01", 100)
-  give(cora, uma, "2026-12-01", 40)
-  thank(bo, uma, "2027-02-10")
-  Book { cora, ann, bo, ruth, sam, tess, uma }
-}
 
 pub fn draft(
   cora: TestClient,
@@ -84,11 +41,6 @@ pub fn sheet_rows(cora: TestClient, id: Str) -> List<Text> {
 
 pub fn listed_names(cora: TestClient, id: Str) -> List<Text> {
   cora.send(Server.mailing_lists.detail(id)).recipients.map(it => it.name).sorted()
-}
-
-// Returns the next steps of Ruth, Sam, Tess and Uma.
-pub fn steps(book: Book) -> List<Step> {
-  [book.ruth, book.sam, book.tess, book.uma].map(id => summary_of(book.cora, id).step)
 }
 
 fn left_off(cora: TestClient, id: Str) -> Int {
@@ -122,7 +74,7 @@ test "a draft lists whoever is owed, leaving off those on another draft or with 
 
 test "a draft of thanks keeps nobody off an update, whose row has the latest gift alone" {
   play(() => {
-    Book { cora, ann, sam, .. } = winter_book()
+    WinterBook { cora, ann, sam, .. } = winter_book()
     _ = draft(cora, :thanks, :letter)
     thank(ann, sam, "2027-03-01")
     expect sheet_rows(cora, draft(cora, :update, :letter))
@@ -172,7 +124,7 @@ test "any coordinator takes donors off a draft, which frees them for another" {
 
 test "a removed donor drops off a draft, and discarding it frees the rest" {
   play(() => {
-    Book { cora, tess, .. } = winter_book()
+    WinterBook { cora, tess, .. } = winter_book()
     id = draft(cora, :thanks, :email)
     strike_out(cora, tess, 0)
     cora.send(Server.donors.remove(tess))

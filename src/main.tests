@@ -1,7 +1,7 @@
 // Scenes run the real main on a simulated network, disk and clock.
 import test_tabs { open_tab }
 import server/scenarios
-import ./busy_book { busy_book }  // This is for use in `stet eval`.
+import ./books { busy_book }  // This is for use in `stet eval`.
 
 // Starts the server and runs a scene.
 pub fn play(scene: fn()) {

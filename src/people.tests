@@ -3,7 +3,7 @@ import tasks
 import test_tabs { css }
 import server/scenarios { TestClient, anonymous, becomes_true, checkpoint, wait }
 import ./account { mailed_code, signed_in }
-import ./busy_book { busy_book }
+import ./books { busy_book }
 import ./donors { add_donor, Assignment, summary_of }
 import ./main { play }
 import ./people

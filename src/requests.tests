@@ -1,10 +1,11 @@
 import calls { Edit, ExportCall }
 import tasks
 import server/scenarios { TestClient, anonymous, kill, start, wait }
+import ./books { ready_to_ask, small_charity }
 import ./charity { change_settings, Settings }
 import ./contacts { tell, thank }
 import ./donor { Details, Wishes }
-import ./donors { assign_to, small_charity, summary_of }
+import ./donors { assign_to, summary_of }
 import ./gifts { give }
 import ./history { date }
 import ./main { play }
@@ -22,15 +23,6 @@ fn asking(id: Str, gifts_seen: Int = 1) -> ExportCall<()> {
 
 pub fn ask(client: TestClient, id: Str) {
   client.send(asking(id, summary_of(client, id).gifts_recorded))
-}
-
-// This is `small_charity`, once Ruth may be asked.
-pub fn ready_to_ask() -> (TestClient, TestClient, Text) {
-  (cora, ann, ruth) = small_charity()
-  give(cora, ruth, "2027-01-05")
-  thank(ann, ruth, "2027-01-06")
-  tell(ann, ruth, "2027-01-10")
-  (cora, ann, ruth)
 }
 
 fn refusal(client: TestClient, id: Str) -> Text {

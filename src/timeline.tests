@@ -1,10 +1,10 @@
 import server/scenarios { TestClient }
+import ./books { ready_to_ask, small_charity }
 import ./contacts { tell, thank }
-import ./donors { assign_to, small_charity, summary_of }
+import ./donors { assign_to, summary_of }
 import ./gifts { give }
 import ./main { play }
 import ./people { invited }
-import ./requests { ready_to_ask }
 
 with scenarios
 

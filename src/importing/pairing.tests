@@ -1,7 +1,8 @@
 import server/scenarios
 import ../account { coordinator }
+import ../books { small_charity }
 import ../donor { Details }
-import ../donors { add_donor, small_charity }
+import ../donors { add_donor }
 import ../gift_import { import_sheet, Preview }
 import ../gifts { give }
 import ../history { date, gift }

@@ -1,7 +1,8 @@
 // A donor's postal address is typed or imported, and shown on their page.
 import test_tabs { css }
 import server/scenarios { TestClient }
-import ../donors { small_charity }
+import ../books { small_charity }
+import ../donors
 import ../gift_import { import_sheet }
 import ../main { play }
 import ../timeline

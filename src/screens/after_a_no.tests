@@ -1,29 +1,12 @@
 // A donor who says no is left in peace.
 import test_tabs { css }
-import time { days_between }
-import server/scenarios { TestClient, wait }
-import ../account { coordinator, signed_in }
+import server/scenarios
+import ../books { answered_late, wait_until }
 import ../donors { summary_of }
-import ../history { date, Outcome }
 import ../main { play }
-import ../requests { ask, ready_to_ask }
+import ../requests { ask }
 
 with scenarios, test_tabs
-
-// Returns Cora and Ann, who have signed in again.
-fn wait_until(day: Str) -> (TestClient, TestClient) {
-  wait(24h * days_between(time.date(Clock.now()), date(day)))
-  (coordinator(), signed_in("Ann"))
-}
-
-// This is `ready_to_ask`, once Ruth has been asked on March 1, and her answer is logged on May 31.
-pub fn answered_late(outcome: Outcome) -> (TestClient, TestClient, Text) {
-  (_, asker, ruth) = ready_to_ask()
-  ask(asker, ruth)
-  (cora, ann) = wait_until("2027-05-31")
-  ann.send(Server.requests.close(ruth, date("2027-03-01"), outcome, ""))
-  (cora, ann, ruth)
-}
 
 test "the days between requests count from a no" {
   play(() => {

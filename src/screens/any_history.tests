@@ -2,13 +2,14 @@
 import calls { Edit, Seen }
 import test_tabs { BrowserTab, css }
 import server/scenarios { TestClient }
+import ../books { ready_to_ask, small_charity }
 import ../contacts { tell, thank }
 import ../donor { Details, Wishes }
-import ../donors { small_charity, summary_of }
+import ../donors { summary_of }
 import ../gifts { give }
 import ../history { Amount, date, Money }
 import ../main { play }
-import ../requests { ask, ready_to_ask, Request }
+import ../requests { ask, Request }
 import ../standing { Step }
 import ../timeline { strike_out }
 import ./reading { says }

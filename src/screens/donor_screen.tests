@@ -1,12 +1,10 @@
 import test_tabs { css }
 import server/scenarios
-import ../busy_book { busy_book }
+import ../books { busy_book, ready_to_ask, small_charity }
 import ../contacts { tell, thank }
-import ../donors { small_charity }
 import ../gifts { give }
 import ../main { play }
 import ../people { invited }
-import ../requests { ready_to_ask }
 import ./reading { says }
 
 with scenarios, test_tabs

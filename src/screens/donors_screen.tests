@@ -1,12 +1,11 @@
 import test_tabs { BrowserTab, css }
 import server/scenarios
-import ../busy_book { busy_book }
-import ../donors { add_donor, small_charity }
+import ../books { busy_book, ruth_millers_book, small_charity }
+import ../donors { add_donor }
 import ../gifts { give }
 import ../main { play }
 import ../people { invited }
 import ./reading { rows, says }
-import ./spacing { ruth_millers_book }
 
 with scenarios, test_tabs
 

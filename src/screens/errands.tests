@@ -1,9 +1,10 @@
 import test_tabs { BrowserTab, css }
 import server/scenarios { becomes_true, wait }
-import ../donors { small_charity, summary_of }
+import ../books { ready_to_ask, small_charity }
+import ../donors { summary_of }
 import ../gifts { give }
 import ../main { play }
-import ../requests { ask, ready_to_ask }
+import ../requests { ask }
 import ./reading { says }
 
 with scenarios, test_tabs

@@ -1,15 +1,10 @@
 // An import fills in a donor's blank phone, email or address. Today is 2027-03-01.
-//
-//   Donor  Volunteer  Has only  Gave                                     Next step
-//   Ruth   Ann        an email  500 on 2026-11-01                        thank
-//   Sam    Ann        1 Elm St  10 on 2027-02-01, 20.50 on 2027-02-20    thank
-//   Uma    Bo                   40 on 2026-12-01, thanked and updated    ask
 import calls { Edit, Seen }
 import tasks
 import test_tabs { BrowserTab, css }
 import server/scenarios { becomes_true, TestClient }
 import ../account { coordinator }
-import ../contacts { tell, thank }
+import ../books { typed_book, TypedBook }
 import ../donor { Details, Wishes }
 import ../donors { rename, summary_of }
 import ../gift_import { import_sheet, Preview }
@@ -18,29 +13,12 @@ import ../giving
 import ../mailing_lists
 import ../mailings { draft, listed_names, sheet_rows }
 import ../main { play }
-import ../people { invited }
 import ../state { nobody }
 import ../summary { Summary }
 import ../timeline
 import ./reading { rows, says }
 
 with scenarios, test_tabs
-
-data Book { cora: TestClient, ann: TestClient, bo: TestClient, ruth: Text, sam: Text, uma: Text }
-
-fn typed_book() -> Book {
-  (cora, (ann, ann_id), (bo, bo_id)) = (coordinator(), invited("Ann"), invited("Bo"))
-  ruth = cora.send(Server.donors.add(Details { name: "Ruth", email: "ruth@example.org" }, ann_id))
-  sam = cora.send(Server.donors.add(Details { name: "Sam", address: "1 Elm St" }, ann_id))
-  uma = cora.send(Server.donors.add(Details { name: "Uma" }, bo_id))
-  give(cora, ruth, "2026-11-01", 500)
-  give(cora, sam, "2027-02-01", 10)
-  give(cora, sam, "2027-02-20", 20.50)
-  give(cora, uma, "2026-12-01", 40)
-  thank(bo, uma, "2027-02-10")
-  tell(bo, uma, "2027-02-12")
-  Book { cora, ann, bo, ruth, sam, uma }
-}
 
 const ruths_row = "Ruth,2026-11-01,500,555 0101,other@example.org,2 Oak Rd"
 
@@ -78,7 +56,7 @@ pub fn choose(cora: TestClient, sheet: Str) -> BrowserTab {
 
 test "a skipped row fills in what's blank, replaces nothing and makes no entry" {
   play(() => {
-    Book { cora, ruth, .. } = typed_book()
+    TypedBook { cora, ruth, .. } = typed_book()
     history = copy cora.send(Server.timeline.profile(ruth)).lines
     expect import_sheet(cora, sheet_of([ruths_row]))
       == Preview { gift_count: 0, total: 0, skipped_count: 1, new_donors: [], filled_count: 1 }
@@ -118,7 +96,7 @@ test "each detail comes from the first row that has one, and a new donor isn't c
 
 test "a row with a former name fills in its donor, and doesn't block a request" {
   play(() => {
-    Book { cora, bo, uma, .. } = typed_book()
+    TypedBook { cora, bo, uma, .. } = typed_book()
     rename(cora, uma, "Uma Rao")
     before = summary_of(bo, uma)
     tab = bo.open_tab("/donors/{uma}")
@@ -147,7 +125,7 @@ test "a sheet that's refused for a later row fills in nothing" {
 
 test "what's typed after the preview is kept, and the import is refused if its count has changed" {
   play(() => {
-    Book { cora, ann, bo, ruth, uma, .. } = typed_book()
+    TypedBook { cora, ann, bo, ruth, uma, .. } = typed_book()
     sheet = sheet_of([ruths_row, "Uma,2026-12-01,40,,,9 New St"])
     saving = Server.gift_import.save(sheet, Seen.of(cora.send(Server.gift_import.preview(sheet))))
     type_address(bo, uma, "4 Ash Ln")
@@ -165,7 +143,7 @@ test "what's typed after the preview is kept, and the import is refused if its c
 
 test "a sheet that adds no gift can be imported, and the page counts whom it fills in" {
   play(() => {
-    Book { cora, ann, ruth, .. } = typed_book()
+    TypedBook { cora, ann, ruth, .. } = typed_book()
     tab = choose(cora, sheet_of([ruths_row]))
     expect tab.texts(css("dialog p:not(.muted)")) == [
       "This adds 0 gifts, worth $0. It fills in a missing phone, email or address for 1 donor who is in the book already.",
@@ -191,7 +169,7 @@ test "the page counts gifts, new donors and those who are filled in separately" 
 
 test "once the address has been typed, the sheet is refused, and then has nothing to import" {
   play(() => {
-    Book { cora, ann, ruth, .. } = typed_book()
+    TypedBook { cora, ann, ruth, .. } = typed_book()
     tab = choose(cora, sheet_of(["Ruth,2026-11-01,500,,,2 Oak Rd"]))
     type_address(ann, ruth, "3 Yew Ct")
     tab.click("Fill in these details")
@@ -258,7 +236,7 @@ test "an Address column gives 5,000 imported donors their addresses, and adds no
 
 test "of two imports and an edit that race for one blank, just one fills it" {
   play(() => {
-    Book { cora, bo, uma, .. } = typed_book()
+    TypedBook { cora, bo, uma, .. } = typed_book()
     addresses: List<Text> = ["1 Ash Ln", "2 Oak Rd", "3 Yew Ct"]
     imports = addresses[..2].map(address => {
       sheet = sheet_of(["Uma,2026-12-01,40,,,{address}"])

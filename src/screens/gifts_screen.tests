@@ -1,9 +1,7 @@
 import test_tabs { css, role }
 import server/scenarios { wait }
-import ../busy_book { busy_book }
-import ../donors { small_charity }
+import ../books { busy_book, ready_to_ask, small_charity }
 import ../main { play }
-import ../requests { ready_to_ask }
 import ./reading { rows, says }
 
 with scenarios, test_tabs

@@ -1,7 +1,7 @@
 // An import's refusal goes when a file is chosen. Today is 2027-03-01.
 import test_tabs { BrowserTab, css }
 import server/scenarios { wait }
-import ../donors { small_charity }
+import ../books { small_charity }
 import ../gifts { give }
 import ../main { play }
 import ./filling_in { choose, sheet_of, type_address }

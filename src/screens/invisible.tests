@@ -1,11 +1,11 @@
 // A character that can't be seen doesn't make a second donor.
 import test_tabs { css }
 import server/scenarios
+import ../books { ruth_millers_book }
 import ../donors { add_donor, names, rename }
 import ../gift_import { import_sheet, Preview }
 import ../gifts { give }
 import ../main { play }
-import ./spacing { ruth_millers_book }
 import ./twins { book_with_twins }
 
 with scenarios, test_tabs

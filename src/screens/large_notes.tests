@@ -5,8 +5,9 @@ import sim
 import test_tabs { BrowserTab }
 import server/scenarios { becomes_true, TestClient, wait }
 import ../account { coordinator, UserName }
+import ../books { small_charity }
 import ../contacts { Contact, thank }
-import ../donors { add_donor, small_charity }
+import ../donors { add_donor }
 import ../gift_import { import_sheet }
 import ../gifts { give }
 import ../giving

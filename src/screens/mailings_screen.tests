@@ -1,13 +1,14 @@
 import test_tabs { BrowserTab, css }
 import server/scenarios { becomes_true, wait }
 import ../account { coordinator }
+import ../books { winter_book, WinterBook }
 import ../donors
 import ../gift_import { import_sheet }
 import ../gifts { give }
 import ../giving
 import ../history { date }
 import ../mailing_entries { post }
-import ../mailings { Book, draft, sheet_rows, winter_book }
+import ../mailings { draft, sheet_rows }
 import ../main { play }
 import ./filling_in { type_address }
 import ./reading { rows, says }
@@ -107,7 +108,7 @@ test "the download is in the donor table's order, and the list's search ignores 
 
 test "the form shows who would be skipped on the day that's typed, and the past mailing who was" {
   play(() => {
-    Book { cora, ann, ruth, tess, .. } = winter_book()
+    WinterBook { cora, ann, ruth, tess, .. } = winter_book()
     tab = cora.open_tab("/mailings/{draft(cora, :thanks, :letter)}")
     tab.click("Log as sent")
     expect says(tab, "3 donors would get an entry.") and not says(tab, "would be skipped")
@@ -152,7 +153,7 @@ test "the form shows who would be skipped on the day that's typed, and the past 
 
 test "a letter's form counts who has no address, leaving out the skipped, and they get entries" {
   play(() => {
-    Book { cora, ruth, .. } = winter_book()
+    WinterBook { cora, ruth, .. } = winter_book()
     type_address(cora, ruth, " \n\u{a0}")
     tab = cora.open_tab("/mailings/{draft(cora, :thanks, :letter)}")
     tab.click("Log as sent")
@@ -179,7 +180,7 @@ test "an email's form doesn't speak of addresses" {
 
 test "a form that another coordinator has beaten to it says so, and logs nothing more" {
   play(() => {
-    Book { cora, bo, uma, .. } = winter_book()
+    WinterBook { cora, bo, uma, .. } = winter_book()
     id = draft(cora, :update, :email)
     tab = cora.open_tab("/mailings/{id}")
     tab.click("Log as sent")

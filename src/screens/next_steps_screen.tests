@@ -1,11 +1,10 @@
 import test_tabs { BrowserTab, css }
 import server/scenarios { becomes_true }
 import ../account { coordinator, volunteer }
-import ../busy_book { busy_book }
+import ../books { busy_book, ready_to_ask }
 import ../donors { add_donor, assign_to }
 import ../gifts { give }
 import ../main { play }
-import ../requests { ready_to_ask }
 import ./reading { says }
 
 with scenarios, test_tabs

@@ -1,12 +1,11 @@
 import test_tabs { css }
 import server/scenarios { becomes_true }
 import ../account { coordinator }
-import ../busy_book { busy_book }
+import ../books { busy_book, ready_to_ask }
 import ../contacts { tell }
 import ../donors { add_donor }
 import ../gifts { give }
 import ../main { play }
-import ../requests { ready_to_ask }
 import ./reading { rows, says }
 
 with scenarios, test_tabs

@@ -2,8 +2,9 @@
 import test_tabs { css }
 import server/scenarios
 import ../account { coordinator }
+import ../books { small_charity }
 import ../contacts { tell, thank }
-import ../donors { add_donor, names, rename, small_charity, summary_of }
+import ../donors { add_donor, names, rename, summary_of }
 import ../gift_import { import_sheet, Preview }
 import ../gifts { give }
 import ../giving

@@ -1,24 +1,14 @@
 // A donor is one person, however their name is spaced.
 import test_tabs { css, role }
-import server/scenarios { TestClient }
-import ../contacts { tell, thank }
-import ../donors { add_donor, names, rename, small_charity, summary_of }
+import server/scenarios
+import ../books { ruth_millers_book }
+import ../donors { add_donor, names, rename, summary_of }
 import ../gift_import { import_sheet, Preview }
-import ../gifts { give }
+import ../gifts
 import ../main { play }
 import ./reading { rows, says }
 
 with scenarios, test_tabs
-
-// This is `small_charity`, where Ruth Miller gave $100 in 2026 and may be asked again.
-pub fn ruth_millers_book() -> (TestClient, TestClient, Text) {
-  (cora, ann, ruth) = small_charity()
-  rename(cora, ruth, "Ruth Miller")
-  give(cora, ruth, "2026-06-01", 100)
-  thank(ann, ruth, "2026-06-02")
-  tell(ann, ruth, "2026-07-01")
-  (cora, ann, ruth)
-}
 
 test "a gift that's imported with an extra space in the name blocks its donor's request" {
   play(() => {

@@ -3,14 +3,14 @@ import calls { Edit, Seen }
 import tasks
 import test_tabs { BrowserTab, css }
 import server/scenarios { TestClient, becomes_true, wait }
+import ../books { answered_late, ready_to_ask }
 import ../donor { Details, Wishes }
 import ../donors { summary_of }
 import ../history { date }
 import ../main { play }
-import ../requests { ask, ready_to_ask }
+import ../requests { ask }
 import ../standing { Step }
 import ../timeline { line_of, strike_out }
-import ./after_a_no { answered_late }
 import ./reading { says }
 
 with scenarios, test_tabs

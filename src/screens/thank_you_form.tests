@@ -1,9 +1,9 @@
 // A thank-you's form lists the gifts that it's for.
 import test_tabs { BrowserTab, css }
 import server/scenarios { TestClient, becomes_true }
+import ../books { ready_to_ask }
 import ../gifts { give }
 import ../main { play }
-import ../requests { ready_to_ask }
 import ../timeline { strike_out }
 import ./reading { says }
 

@@ -5,8 +5,9 @@ import test_tabs
 import server/http
 import server/private_rows { Private }
 import server/saved_state
-import server/scenarios { TestClient, kill, run_command, start }
+import server/scenarios { TestClient, kill, start }
 import ../account { coordinator }
+import ../books { ruth_millers_book }
 import ../donor { Details, Donor, SavedDonor }
 import ../donors { add_donor, assign_to, names, rename, summary_of }
 import ../gift_import { import_sheet, Preview }
@@ -16,7 +17,6 @@ import ../main { play }
 import ../roles { Role }
 import ../state { database, nobody, store_options }
 import ./reading { rows, says }
-import ./spacing { ruth_millers_book }
 
 with scenarios, test_tabs
 
