@@ -6,7 +6,7 @@ import ./account { volunteer, coordinator }
 import ./books { ready_to_ask }
 import ./contacts { tell, thank }
 import ./donor { Details }
-import ./donors { add_donor, Assignment, summary_of }
+import ./donors { add_donor, Assignment, edit_details, summary_of }
 import ./gift_import { Preview }
 import ./gifts { give }
 import ./history { date }
@@ -116,10 +116,8 @@ fn set_up_users(name: Str) -> Customer {
 }
 
 fn look_after_a_donor(cora: TestClient, user: TestClient, user_id: Str, name: Str) {
-  details = Details { name: "Donor of {name}" }
-  id = add_donor(cora, details.name, user_id)
-  noted = Details { ..details, about: "Knows {name}" }
-  _ = user.send(Server.donors.change(id, Edit.of(details, noted)))
+  id = add_donor(cora, "Donor of {name}", user_id)
+  edit_details(user, id, it => { it.about = "Knows {name}" })
   give(cora, id, "2026-12-01")
   thank(user, id, "2026-12-02")
   tell(user, id, "2026-12-03", "News from {name}")

@@ -1,3 +1,4 @@
+import test_tabs
 import server/scenarios { TestClient, anonymous }
 import ./account { coordinator }
 import ./books { small_charity }
@@ -5,7 +6,7 @@ import ./main { play }
 import ./people { invited }
 import ./timeline
 
-with scenarios
+with scenarios, test_tabs
 
 pub fn add_donor(cora: TestClient, name: Str, volunteer_id: Str = nobody) -> Text {
   cora.send(Server.donors.add(Details { name }, volunteer_id))
@@ -20,13 +21,44 @@ pub fn assign_to(cora: TestClient, ids: List<Text>, volunteer_id: Str) {
   cora.send(Server.donors.assign(Seen.of(seen), volunteer_id))
 }
 
+pub fn details_of(client: TestClient, id: Str) -> Details {
+  client.send(Server.timeline.profile(id)).details
+}
+
+pub fn edit_details(client: TestClient, id: Str, make_edit: fn(edit Details)) {
+  was = details_of(client, id)
+  var now = copy was
+  make_edit(edit now)
+  _ = client.send(Server.donors.change(id, Edit.of(was, now)))
+}
+
 pub fn rename(cora: TestClient, id: Str, name: Str) {
-  was = copy cora.send(Server.timeline.profile(id)).details
-  _ = cora.send(Server.donors.change(id, Edit.of(was, Details { ..was, name })))
+  edit_details(cora, id, it => { it.name = name })
+}
+
+pub fn set_address(client: TestClient, id: Str, address: Str) {
+  edit_details(client, id, it => { it.address = address })
+}
+
+// This edits one field on the donor's screen, as a person would.
+pub fn retype(client: TestClient, id: Str, label: Str, text: Str) {
+  tab = client.open_tab("/donors/{id}")
+  tab.click("Edit details")
+  tab.type(label, text)
+  tab.click("Save")
+  tab.close()
 }
 
 pub fn names(client: TestClient) -> List<Text> {
   client.send(Server.donors.list()).map(it => it.name)
+}
+
+// Returns each donor's name, phone, email and address.
+pub fn contact_lines(cora: TestClient) -> List<Text> {
+  cora.send(Server.donors.list()).map(donor => {
+    it = details_of(cora, donor.id)
+    "{it.name}|{it.phone}|{it.email}|{it.address}"
+  })
 }
 
 test "a volunteer sees only their own donors, and a visitor sees none" {

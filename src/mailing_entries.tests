@@ -1,12 +1,10 @@
-import calls { Edit }
 import tasks
 import test_tabs
 import server/scenarios { TestClient, kill, start }
 import ./account { coordinator }
 import ./books { steps, winter_book, WinterBook }
 import ./contacts { thank }
-import ./donor { Details }
-import ./donors { assign_to, rename, summary_of }
+import ./donors { assign_to, edit_details, rename, summary_of }
 import ./gift_import { import_sheet }
 import ./gifts { give }
 import ./giving
@@ -150,8 +148,7 @@ test "a draft by email keeps a donor whose email is cleared, and the amount that
     (nan, id) = (copy cora.send(Server.donors.list())[0].id, draft(cora, :thanks, :email))
     expect listed_names(cora, id) == ["Nan"]
 
-    was = Details { name: "Nan", email: "n/a" }
-    _ = cora.send(Server.donors.change(nan, Edit.of(was, Details { ..was, email: "" })))
+    edit_details(cora, nan, it => { it.email = "" })
     correct(cora, nan, 0, 500, 50)
     expect download(cora, id).lines()[1..] == ["Nan,,,1,500.00,2027-02-01,"]
     expect post(cora, id).entered_count == 1 and summary_of(cora, nan).step is :update

@@ -1,11 +1,11 @@
-import calls { Edit, ExportCall }
+import calls { ExportCall }
 import tasks
 import server/scenarios { TestClient, anonymous, kill, start, wait }
 import ./books { ready_to_ask, small_charity }
 import ./charity { change_settings, Settings }
 import ./contacts { tell, thank }
-import ./donor { Details, Wishes }
-import ./donors { assign_to, summary_of }
+import ./donor { Wishes }
+import ./donors { assign_to, edit_details, summary_of }
 import ./gifts { give }
 import ./history { date }
 import ./main { play }
@@ -63,9 +63,8 @@ test "a second update with an earlier date brings the welcome day forward" {
 
 test "a donor's wish not to be asked is kept" {
   play(() => {
-    ((cora, ann, ruth), was) = (ready_to_ask(), Details { name: "Ruth" })
-    noted = Details { ..was, wishes: Wishes { never_ask: true } }
-    _ = cora.send(Server.donors.change(ruth, Edit.of(was, noted)))
+    (cora, ann, ruth) = ready_to_ask()
+    edit_details(cora, ruth, it => { it.wishes = Wishes { never_ask: true } })
     expect refusal(ann, ruth) == "Ruth doesn't want to be asked for money."
   })
 }

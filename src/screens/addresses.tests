@@ -2,17 +2,15 @@
 import test_tabs { css }
 import server/scenarios { TestClient }
 import ../books { small_charity }
-import ../donors
+import ../donors { details_of }
 import ../gift_import { import_sheet }
 import ../main { play }
-import ../timeline
 import ./reading { says }
 
 with scenarios, test_tabs
 
 fn addresses(cora: TestClient) -> List<Text> {
-  ids = cora.send(Server.donors.list()).map(it => it.id)
-  ids.map(id => copy cora.send(Server.timeline.profile(id)).details.address)
+  cora.send(Server.donors.list()).map(it => copy details_of(cora, it.id).address)
 }
 
 test "a volunteer types an address of up to 254 characters, and each of its lines is shown" {

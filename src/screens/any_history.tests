@@ -1,11 +1,11 @@
 // What a donor's screen has to get right, whatever has happened to them.
-import calls { Edit, Seen }
+import calls { Seen }
 import test_tabs { BrowserTab, css }
 import server/scenarios { TestClient }
 import ../books { ready_to_ask, small_charity }
 import ../contacts { tell, thank }
-import ../donor { Details, Wishes }
-import ../donors { summary_of }
+import ../donor { Wishes }
+import ../donors { edit_details, summary_of }
 import ../gifts { give }
 import ../history { Amount, date, Money }
 import ../main { play }
@@ -42,10 +42,7 @@ fn act_out(story: Story) -> (TestClient, Text) {
         line = shown.lines[Int(choice) % shown.lines.size]
         if line.may_strike { strike_out(cora, ruth, line.position) }
       }
-      :never_ask => {
-        noted = Details { ..shown.details, wishes: Wishes { never_ask: true } }
-        _ = ann.send(Server.donors.change(ruth, Edit.of(shown.details, noted)))
-      }
+      :never_ask => edit_details(ann, ruth, it => { it.wishes = Wishes { never_ask: true } })
     }
   }
 

@@ -1,28 +1,20 @@
 // No import fills in a phone, email or address that someone has cleared. Today is 2027-03-01.
 import calls { Edit, Seen }
 import test_tabs
-import server/scenarios { kill, start, TestClient }
+import server/scenarios { kill, start }
 import ../account { coordinator }
 import ../donor { Details }
-import ../donors { assign_to, rename }
+import ../donors { assign_to, contact_lines, rename, retype, set_address }
 import ../gift_import { import_sheet, Preview }
 import ../gifts { give }
 import ../main { play }
 import ../people { invited }
 import ../state { nobody }
 import ../timeline { strike_out }
-import ./filling_in { Cells, choose, contact_lines, sheet_of, type_address }
+import ./filling_in { Cells, choose, sheet_of }
 import ./reading { says }
 
 with scenarios, test_tabs
-
-fn retype(client: TestClient, id: Str, label: Str, text: Str) {
-  tab = client.open_tab("/donors/{id}")
-  tab.click("Edit details")
-  tab.type(label, text)
-  tab.click("Save")
-  tab.close()
-}
 
 test "a cleared email stays blank through a restart and a rename, until someone types one" {
   play(() => {
@@ -92,7 +84,7 @@ test "a detail that's typed and cleared after the preview isn't filled in" {
     sam = cora.send(Server.donors.add(Details { name: "Sam" }, nobody))
     sheet = sheet_of(["Sam,2027-02-01,10,555 0102,,9 New St"])
     seen = Seen.of(cora.send(Server.gift_import.preview(sheet)))
-    for address in ["9 New St", ""] { type_address(cora, sam, address) }
+    for address in ["9 New St", ""] { set_address(cora, sam, address) }
     cora.send(Server.gift_import.save(sheet, seen))
     expect contact_lines(cora) == ["Sam|555 0102||"]
   })

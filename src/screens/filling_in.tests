@@ -6,7 +6,7 @@ import server/scenarios { becomes_true, TestClient }
 import ../account { coordinator }
 import ../books { typed_book, TypedBook }
 import ../donor { Details, Wishes }
-import ../donors { rename, summary_of }
+import ../donors { contact_lines, details_of, rename, set_address, summary_of }
 import ../gift_import { import_sheet, Preview }
 import ../gifts { give }
 import ../giving
@@ -26,24 +26,7 @@ pub fn sheet_of(lines: [Str]) -> Text {
   "Donor,Date,Amount,Phone,Email,Address\n{lines.join("\n")}"
 }
 
-fn details_of(client: TestClient, id: Str) -> Details {
-  client.send(Server.timeline.profile(id)).details
-}
-
-// Returns each donor's name, phone, email and address.
-pub fn contact_lines(cora: TestClient) -> List<Text> {
-  cora.send(Server.donors.list()).map(donor => {
-    it = details_of(cora, donor.id)
-    "{it.name}|{it.phone}|{it.email}|{it.address}"
-  })
-}
-
 const as_typed: List<Text> = ["Ruth||ruth@example.org|", "Sam|||1 Elm St", "Uma|||"]
-
-pub fn type_address(client: TestClient, id: Str, address: Str) {
-  was = details_of(client, id)
-  _ = client.send(Server.donors.change(id, Edit.of(was, Details { ..was, address })))
-}
 
 // Opens the import's dialog, and chooses this sheet.
 pub fn choose(cora: TestClient, sheet: Str) -> BrowserTab {
@@ -128,13 +111,13 @@ test "what's typed after the preview is kept, and the import is refused if its c
     TypedBook { cora, ann, bo, ruth, uma, .. } = typed_book()
     sheet = sheet_of([ruths_row, "Uma,2026-12-01,40,,,9 New St"])
     saving = Server.gift_import.save(sheet, Seen.of(cora.send(Server.gift_import.preview(sheet))))
-    type_address(bo, uma, "4 Ash Ln")
+    set_address(bo, uma, "4 Ash Ln")
     expect cora.send(saving) fails e and e.code == "changed_elsewhere"
     expect contact_lines(cora) == ["Ruth||ruth@example.org|", "Sam|||1 Elm St", "Uma|||4 Ash Ln"]
 
     // Ruth still lacks a phone, so there's still one donor to fill in.
     again = Server.gift_import.save(sheet, Seen.of(cora.send(Server.gift_import.preview(sheet))))
-    type_address(ann, ruth, "3 Yew Ct")
+    set_address(ann, ruth, "3 Yew Ct")
     cora.send(again)
     expect contact_lines(cora)
       == ["Ruth|555 0101|ruth@example.org|3 Yew Ct", "Sam|||1 Elm St", "Uma|||4 Ash Ln"]
@@ -171,7 +154,7 @@ test "once the address has been typed, the sheet is refused, and then has nothin
   play(() => {
     TypedBook { cora, ann, ruth, .. } = typed_book()
     tab = choose(cora, sheet_of(["Ruth,2026-11-01,500,,,2 Oak Rd"]))
-    type_address(ann, ruth, "3 Yew Ct")
+    set_address(ann, ruth, "3 Yew Ct")
     tab.click("Fill in these details")
     expect says(tab, "The book has changed since this file was checked. Choose it again.")
 

@@ -3,13 +3,12 @@ import calls { Seen }
 import test_tabs { css }
 import server/scenarios { TestClient, kill, start }
 import ../account { coordinator }
-import ../donors { add_donor, rename }
+import ../donors { add_donor, contact_lines, rename }
 import ../gift_import { import_sheet, Preview }
 import ../gifts { give }
 import ../giving
 import ../main { play }
 import ../timeline
-import ./filling_in { contact_lines }
 import ./reading { says }
 
 with scenarios, test_tabs

@@ -2,9 +2,10 @@
 import test_tabs { BrowserTab, css }
 import server/scenarios { wait }
 import ../books { small_charity }
+import ../donors { set_address }
 import ../gifts { give }
 import ../main { play }
-import ./filling_in { choose, sheet_of, type_address }
+import ./filling_in { choose, sheet_of }
 import ./reading { rows, says }
 
 with scenarios, test_tabs
@@ -17,7 +18,7 @@ fn old_preview() -> BrowserTab {
   give(cora, ruth, "2026-11-01", 500)
   tab = choose(cora, sheet_of(["Ruth,2026-11-01,500,,,2 Oak Rd"]))
   tab.add_file("next.csv", "text/csv", sheet_of(["Ruth,2027-02-01,5,,,"]))
-  type_address(ann, ruth, "3 Yew Ct")
+  set_address(ann, ruth, "3 Yew Ct")
   tab
 }
 

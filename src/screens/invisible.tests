@@ -2,7 +2,7 @@
 import test_tabs { css }
 import server/scenarios
 import ../books { ruth_millers_book }
-import ../donors { add_donor, names, rename }
+import ../donors { add_donor, names, rename, retype }
 import ../gift_import { import_sheet, Preview }
 import ../gifts { give }
 import ../main { play }
@@ -35,10 +35,7 @@ test "such a pair in an older book are twins" {
     expect import_sheet(cora, sheet) fails e
       and e.message.starts_with("Line 2 matches more than one donor")
 
-    tab = cora.open_tab("/donors/twin")
-    tab.click("Edit details")
-    tab.type("Phone", "555 0102")
-    tab.click("Save")
+    retype(cora, "twin", "Phone", "555 0102")
     expect cora.send(Server.donors.list()).map(it => "{it.name} {it.phone}")
       == ["Ruth Miller ", "{pasted[0]} 555 0102"]
 

@@ -2,7 +2,7 @@ import test_tabs { BrowserTab, css }
 import server/scenarios { becomes_true, wait }
 import ../account { coordinator }
 import ../books { winter_book, WinterBook }
-import ../donors
+import ../donors { set_address }
 import ../gift_import { import_sheet }
 import ../gifts { give }
 import ../giving
@@ -10,7 +10,6 @@ import ../history { date }
 import ../mailing_entries { post }
 import ../mailings { draft, sheet_rows }
 import ../main { play }
-import ./filling_in { type_address }
 import ./reading { rows, says }
 
 with scenarios, test_tabs
@@ -154,7 +153,7 @@ test "the form shows who would be skipped on the day that's typed, and the past 
 test "a letter's form counts who has no address, leaving out the skipped, and they get entries" {
   play(() => {
     WinterBook { cora, ruth, .. } = winter_book()
-    type_address(cora, ruth, " \n\u{a0}")
+    set_address(cora, ruth, " \n\u{a0}")
     tab = cora.open_tab("/mailings/{draft(cora, :thanks, :letter)}")
     tab.click("Log as sent")
     expect says(tab, "3 donors would get an entry.") and says(tab, "2 of them have no address")

@@ -4,7 +4,7 @@ import server/scenarios
 import ../account { coordinator }
 import ../books { small_charity }
 import ../contacts { tell, thank }
-import ../donors { add_donor, names, rename, summary_of }
+import ../donors { add_donor, names, rename, retype, summary_of }
 import ../gift_import { import_sheet, Preview }
 import ../gifts { give }
 import ../giving
@@ -62,10 +62,7 @@ test "such a pair in an older book are twins, and the advice about them counts n
     give(cora, pat, "2026-06-01", 100)
     add_twin("Pat O’Brien", gift("2026-07-01", 200))
     for (id, phone) in [(pat[..], "555 0101"), ("twin", "555 0102")] {
-      tab = cora.open_tab("/donors/{id}")
-      tab.click("Edit details")
-      tab.type("Phone", phone)
-      tab.click("Save")
+      retype(cora, id, "Phone", phone)
       expect summary_of(cora, id).phone == phone
     }
 

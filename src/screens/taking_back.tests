@@ -4,8 +4,8 @@ import tasks
 import test_tabs { BrowserTab, css }
 import server/scenarios { TestClient, becomes_true, wait }
 import ../books { answered_late, ready_to_ask }
-import ../donor { Details, Wishes }
-import ../donors { summary_of }
+import ../donor { Wishes }
+import ../donors { edit_details, summary_of }
 import ../history { date }
 import ../main { play }
 import ../requests { ask }
@@ -85,9 +85,8 @@ test "of a volunteer's strike and an answer that race for one request, just one 
 }
 
 fn wish(client: TestClient, id: Str, not_before: Str?, never_ask: Bool = false) {
-  was = copy client.send(Server.timeline.profile(id)).details
   wishes = Wishes { never_ask, not_before: not_before.map(day => date(day)) }
-  _ = client.send(Server.donors.change(id, Edit.of(was, Details { ..was, wishes })))
+  edit_details(client, id, it => { it.wishes = wishes })
 }
 
 test "a volunteer sets a wish or puts its day off, and only a coordinator takes it back" {

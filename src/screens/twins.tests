@@ -9,7 +9,7 @@ import server/scenarios { TestClient, kill, start }
 import ../account { coordinator }
 import ../books { ruth_millers_book }
 import ../donor { Details, Donor, SavedDonor }
-import ../donors { add_donor, assign_to, names, rename, summary_of }
+import ../donors { add_donor, assign_to, names, rename, retype, summary_of }
 import ../gift_import { import_sheet, Preview }
 import ../gifts { give }
 import ../history { Entry, gift }
@@ -53,17 +53,13 @@ pub fn book_with_twins(name: Str = "Ruth  Miller") -> (TestClient, TestClient, T
 test "twins keep their histories, and each can be edited" {
   play(() => {
     (cora, ann, ruth) = book_with_twins()
-    tab = cora.open_tab("/donors")
-    expect rows(tab).sorted() == [
+    expect rows(cora.open_tab("/donors")).sorted() == [
       "Ruth Miller | Ready to ask | Now | Jun 1, 2026 | $100 | Ann",
       "Ruth Miller | Say thanks | Mar 15, 2027 at the soonest | Dec 20, 2026 | $50 | Unassigned",
     ]
 
     for (id, phone) in [(ruth[..], "555 0101"), (twin, "555 0102")] {
-      tab.visit("/donors/{id}")
-      tab.click("Edit details")
-      tab.type("Phone", phone)
-      tab.click("Save")
+      retype(cora, id, "Phone", phone)
       give(cora, id, "2027-01-01")
     }
 
