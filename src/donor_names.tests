@@ -1,4 +1,4 @@
-import calls { Edit, Seen }
+import calls { Edit }
 import tasks
 import unicode
 import server/scenarios { TestClient }
@@ -6,8 +6,9 @@ import ../share/donor_names { are_spaced_alike, name_key }
 import ./account { coordinator }
 import ./donor { Details }
 import ./donors { add_donor, rename }
-import ./gift_import { import_sheet, Preview }
+import ./gift_import { call_to_save, import_sheet, Preview, sheet_of_gifts }
 import ./main { play }
+import ./spellings { marks, Person, spell, Spelling }
 import ./state { nobody }
 
 // These are all of Unicode's White_Space characters.
@@ -44,9 +45,6 @@ test "no default-ignorable character counts, wherever it is in a name" {
   }
 }
 
-// The apostrophes, the quotes and the dashes.
-const marks: List<Text> = ["'‘’ʼ", "\"“”", "-\u{2010}\u{2011}\u{2012}\u{2013}\u{2014}\u{2015}"]
-
 test "a mark is the same as each of its own styles, and as no other character" {
   set_time_limit(2m)
   styles = each(0..marks.size)
@@ -65,43 +63,6 @@ test "an apostrophe that comes from ignoring case is the same mark" {
   expect name_key("\u{149}") == name_key(each("ʼN", "'n"))
 }
 
-// The model knows who each spelling means, so it never compares names.
-pub table Person | spelled: Str {
-  jo_ann         | "Jo Ann O'Lee"
-  joann          | "Joann O'Lee"
-  accented       | `José "Pepe" Díaz-Ruiz`
-  plain          | `Jose "Pepe" Díaz-Ruiz`
-}
-
-pub table Gap | text: Str {
-  space       | " "
-  spaces      | "   "
-  tab         | "\t"
-  line_break  | "\r\n"
-  no_break    | "\u{a0}"
-  mixed       | " \u{202f}\n\u{3000}"
-}
-
-pub table Hidden | text: Str {
-  zero_width     | "\u{200b}"
-  soft_hyphen    | "\u{ad}"
-  direction      | "\u{200e}"
-  byte_order     | "\u{feff}"
-}
-
-pub data Spelling { is_upper: Bool, inside: Gap, around: Gap?, hidden: Hidden?, style: u8 }
-
-pub fn spell(person: Person, how: Spelling) -> Text {
-  around = how.around?.text else ""
-  var letters = person.spelled.replace("o", "o{how.hidden?.text else ""}")
-  for styles in marks.map(it => unicode.char_indices(it).list().map(((_, char)) => "{char}")) {
-    letters = letters.replace(styles[0], styles[Int(how.style) % styles.size])
-  }
-
-  name = "{around}{letters.replace(" ", how.inside.text)}{around}"
-  if how.is_upper { unicode.upper(name) } else { name }
-}
-
 // A sheet is imported twice, with each row's name spelled in two ways.
 data Row { person: Person, first: Spelling, again: Spelling }
 type Rows = List<Row> where it.size <= 4
@@ -117,13 +78,8 @@ fn candidates(model: [Known], person: Person) -> List<Int> {
   List.filled_by(model.size, at => at).filter(at => model[at].former.has(person))
 }
 
-pub fn sheet_of(rows: [(Text, Int)]) -> Text {
-  lines = rows.map(((name, amount)) => "\"{name.replace(`"`, `""`)}\",2026-06-01,{amount}\n")
-  "Donor,Date,Amount\n" + lines.join("")
-}
-
 fn expect_adds_nothing(cora: TestClient, rows: [(Text, Int)]) {
-  expect import_sheet(cora, sheet_of(rows)) == Preview {
+  expect import_sheet(cora, sheet_of_gifts(rows)) == Preview {
     gift_count: 0,
     total: 0,
     skipped_count: rows.size,
@@ -133,7 +89,7 @@ fn expect_adds_nothing(cora: TestClient, rows: [(Text, Int)]) {
 }
 
 fn import_twice(cora: TestClient, edit model: List<Known>, rows: [Row], amount: Int) {
-  sheet = sheet_of(rows.map(row => (spell(row.person, row.first), amount)))
+  sheet = sheet_of_gifts(rows.map(row => (spell(row.person, row.first), amount)))
   if rows.any(row => candidates(model, row.person).size > 1) {
     expect import_sheet(cora, sheet) fails e and e.message.contains("used to have")
     return
@@ -203,14 +159,14 @@ test "each person is one donor with all of their gifts, however their name is wr
 test "of an add, a rename and an import that race for one name, just one gets it" with scenarios {
   play(() => {
     cora = coordinator()
-    (sam, sheet) = (add_donor(cora, "Sam"), sheet_of([("Jo\tLee", 5)]))
-    seen = Seen.of(cora.send(Server.gift_import.preview(sheet)))
+    (sam, sheet) = (add_donor(cora, "Sam"), sheet_of_gifts([("Jo\tLee", 5)]))
+    saving = call_to_save(cora, sheet)
     renaming = Edit.of(Details { name: "Sam" }, Details { name: "Jo  Lee" })
     simulate(only: [], () => {
       replies = tasks.map_index(3, racer => match racer {
         0 => cora.post_call(Server.donors.add(Details { name: "Jo Lee" }, nobody))
         1 => cora.post_call(Server.donors.change(sam, renaming))
-        else => cora.post_call(Server.gift_import.save(sheet, seen))
+        else => cora.post_call(saving)
       })
 
       expect replies.count(reply => reply.status() < 300) == 1

@@ -1,3 +1,5 @@
+import calls { ExportCall }
+import test_tabs { BrowserTab }
 import server/scenarios { TestClient }
 import ./account { coordinator }
 import ./books { ready_to_ask, small_charity }
@@ -7,7 +9,42 @@ import ./gifts { give }
 import ./main { play }
 import ./timeline { correct, strike_out }
 
-with scenarios
+with scenarios, test_tabs
+
+// Each row is a name and an amount, for a gift on 2026-06-01.
+pub fn sheet_of_gifts(rows: [(Text, Int)]) -> Text {
+  lines = rows.map(((name, amount)) => "\"{name.replace(`"`, `""`)}\",2026-06-01,{amount}\n")
+  "Donor,Date,Amount\n" + lines.join("")
+}
+
+pub fn sheet_with_details(lines: [Str]) -> Text {
+  "Donor,Date,Amount,Phone,Email,Address\n{lines.join("\n")}"
+}
+
+// Returns the sheet's preview, as the page would send it back.
+pub fn previewed(cora: TestClient, text: Str) -> Seen<Preview> {
+  Seen.of(cora.send(Server.gift_import.preview(text)))
+}
+
+// Previews the sheet now, and returns the call that saves it, for a test to send later.
+pub fn call_to_save(cora: TestClient, text: Str) -> ExportCall<()> {
+  Server.gift_import.save(text, previewed(cora, text))
+}
+
+pub fn import_sheet(cora: TestClient, text: Str) -> Preview {
+  seen = previewed(cora, text)
+  cora.send(Server.gift_import.save(text, seen))
+  seen.value
+}
+
+// Opens the import's dialog, and chooses this sheet as gifts.csv.
+pub fn choose(cora: TestClient, text: Str) -> BrowserTab {
+  tab = cora.open_tab("/gifts")
+  tab.add_file("gifts.csv", "text/csv", text)
+  tab.click("Import")
+  tab.type("Choose a file", "gifts.csv")
+  tab
+}
 
 const sheet = """
   Donor,Date,Amount,Phone
@@ -16,12 +53,6 @@ const sheet = """
   SAM,2026-04-01,10,
   Ruth,2026-02-01,0.25,
   """
-
-pub fn import_sheet(cora: TestClient, text: Str) -> Preview {
-  shown = cora.send(Server.gift_import.preview(text))
-  cora.send(Server.gift_import.save(text, Seen.of(shown)))
-  shown
-}
 
 test "a sheet adds the gifts and donors that the book lacks, and nothing the second time" {
   play(() => {
@@ -77,7 +108,7 @@ test "a sheet's 1.500 is one and a half, and columns with other headings are ign
 test "a sheet is saved whole or not at all, even if the server crashes or its disk fails" {
   play(() => {
     cora = small_charity().0
-    saving = Server.gift_import.save(sheet, Seen.of(cora.send(Server.gift_import.preview(sheet))))
+    saving = call_to_save(cora, sheet)
     reply = simulate(() => cora.post_call(saving))
     book = cora.send(Server.donors.list()).map(it => "{it.name} {it.gifts_recorded}")
     is_confirmed = reply.end is :status(200)
@@ -88,7 +119,7 @@ test "a sheet is saved whole or not at all, even if the server crashes or its di
 test "an import is refused for a volunteer, or if it would no longer do what was shown" {
   play(() => {
     (cora, ann, ruth) = small_charity()
-    saving = Server.gift_import.save(sheet, Seen.of(cora.send(Server.gift_import.preview(sheet))))
+    saving = call_to_save(cora, sheet)
     expect ann.send(saving) fails e and e.kind is :forbidden
     give(cora, ruth, "2027-01-05")
     expect cora.send(saving) fails e and e.code == "changed_elsewhere"

@@ -2,9 +2,9 @@
 import test_tabs { BrowserTab, css, role }
 import server/scenarios
 import ../account { coordinator }
-import ../donor_names { Person, sheet_of, spell, Spelling }
-import ../gift_import { import_sheet }
+import ../gift_import { import_sheet, sheet_of_gifts }
 import ../main { play }
+import ../spellings { Person, spell, Spelling }
 import ./reading { rows, says }
 
 with scenarios, test_tabs
@@ -13,7 +13,7 @@ const more = "More donors match than the 50 shown. Type more of the name."
 
 fn gift_form_with(names: [Text]) -> BrowserTab {
   cora = coordinator()
-  _ = import_sheet(cora, sheet_of(names.map(name => (name, 5))))
+  _ = import_sheet(cora, sheet_of_gifts(names.map(name => (name, 5))))
   tab = cora.open_tab("/gifts")
   tab.click("Record a gift")
   tab

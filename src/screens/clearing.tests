@@ -1,17 +1,17 @@
 // No import fills in a phone, email or address that someone has cleared. Today is 2027-03-01.
-import calls { Edit, Seen }
+import calls { Edit }
 import test_tabs
 import server/scenarios { kill, start }
 import ../account { coordinator }
 import ../donor { Details }
 import ../donors { assign_to, contact_lines, rename, retype, set_address }
-import ../gift_import { import_sheet, Preview }
+import ../gift_import { call_to_save, choose, import_sheet, Preview, sheet_with_details }
 import ../gifts { give }
+import ../importing/cells { Cells }
 import ../main { play }
 import ../people { invited }
 import ../state { nobody }
 import ../timeline { strike_out }
-import ./filling_in { Cells, choose, sheet_of }
 import ./reading { says }
 
 with scenarios, test_tabs
@@ -19,7 +19,7 @@ with scenarios, test_tabs
 test "a cleared email stays blank through a restart and a rename, until someone types one" {
   play(() => {
     (cora, (ann, ann_id)) = (coordinator(), invited("Ann"))
-    sheet = sheet_of(["Ruth,2026-11-01,500,,bounced@example.org,"])
+    sheet = sheet_with_details(["Ruth,2026-11-01,500,,bounced@example.org,"])
     _ = import_sheet(cora, sheet)
     ruth = copy cora.send(Server.donors.list())[0].id
     assign_to(cora, [ruth], ann_id)
@@ -33,7 +33,7 @@ test "a cleared email stays blank through a restart and a rename, until someone 
     kill()
     start([])
     rename(cora, ruth, "Ruth Cole")
-    expect import_sheet(cora, sheet_of(["ruth,2026-11-01,500,555 0101,new@example.org,"]))
+    expect import_sheet(cora, sheet_with_details(["ruth,2026-11-01,500,555 0101,new@example.org,"]))
       == Preview { gift_count: 0, total: 0, skipped_count: 1, new_donors: [], filled_count: 1 }
     expect contact_lines(cora) == ["Ruth Cole|555 0101||"]
 
@@ -47,8 +47,9 @@ test "an address that's replaced with a space is cleared, and the other blanks a
     cora = coordinator()
     sam = cora.send(Server.donors.add(Details { name: "Sam", address: "1 Elm St" }, nobody))
     retype(cora, sam, "Address", " ")
-    expect import_sheet(cora, sheet_of(["Sam,2027-02-01,10,555 0102,sam@example.org,9 New St"]))
-      == Preview { gift_count: 1, total: 10, skipped_count: 0, new_donors: [], filled_count: 1 }
+    expect import_sheet(cora, sheet_with_details([
+      "Sam,2027-02-01,10,555 0102,sam@example.org,9 New St",
+    ])) == Preview { gift_count: 1, total: 10, skipped_count: 0, new_donors: [], filled_count: 1 }
     expect contact_lines(cora) == ["Sam|555 0102|sam@example.org| "]
   })
 }
@@ -82,10 +83,10 @@ test "a detail that's typed and cleared after the preview isn't filled in" {
   play(() => {
     cora = coordinator()
     sam = cora.send(Server.donors.add(Details { name: "Sam" }, nobody))
-    sheet = sheet_of(["Sam,2027-02-01,10,555 0102,,9 New St"])
-    seen = Seen.of(cora.send(Server.gift_import.preview(sheet)))
+    sheet = sheet_with_details(["Sam,2027-02-01,10,555 0102,,9 New St"])
+    saving = call_to_save(cora, sheet)
     for address in ["9 New St", ""] { set_address(cora, sam, address) }
-    cora.send(Server.gift_import.save(sheet, seen))
+    cora.send(saving)
     expect contact_lines(cora) == ["Sam|555 0102||"]
   })
 }
@@ -115,7 +116,7 @@ test "however edits and imports are mixed, a sheet fills in just what has always
       }
 
       if action is :import_row(cells) {
-        sheet = sheet_of(["Sam,2026-06-01,10,{cells.texts(origin).join(",")}"])
+        sheet = sheet_with_details(["Sam,2026-06-01,10,{cells.texts(origin).join(",")}"])
         expect import_sheet(cora, sheet).filled_count == if model == was { 0 } else { 1 }
       } else {
         _ = cora.send(Server.donors.change(id, Edit.of(sam_with(was), sam_with(model))))

@@ -1,15 +1,16 @@
 // An import fills in a donor's blank phone, email or address. Today is 2027-03-01.
-import calls { Edit, Seen }
+import calls { Edit }
 import tasks
-import test_tabs { BrowserTab, css }
-import server/scenarios { becomes_true, TestClient }
+import test_tabs { css }
+import server/scenarios { becomes_true }
 import ../account { coordinator }
 import ../books { typed_book, TypedBook }
 import ../donor { Details, Wishes }
 import ../donors { contact_lines, details_of, rename, set_address, summary_of }
-import ../gift_import { import_sheet, Preview }
+import ../gift_import { call_to_save, choose, import_sheet, Preview, previewed, sheet_with_details }
 import ../gifts { give }
 import ../giving
+import ../importing/cells { Cells, spaces }
 import ../mailing_lists
 import ../mailings { draft, listed_names, sheet_rows }
 import ../main { play }
@@ -22,31 +23,18 @@ with scenarios, test_tabs
 
 const ruths_row = "Ruth,2026-11-01,500,555 0101,other@example.org,2 Oak Rd"
 
-pub fn sheet_of(lines: [Str]) -> Text {
-  "Donor,Date,Amount,Phone,Email,Address\n{lines.join("\n")}"
-}
-
 const as_typed: List<Text> = ["Ruth||ruth@example.org|", "Sam|||1 Elm St", "Uma|||"]
-
-// Opens the import's dialog, and chooses this sheet.
-pub fn choose(cora: TestClient, sheet: Str) -> BrowserTab {
-  tab = cora.open_tab("/gifts")
-  tab.add_file("gifts.csv", "text/csv", sheet)
-  tab.click("Import")
-  tab.type("Choose a file", "gifts.csv")
-  tab
-}
 
 test "a skipped row fills in what's blank, replaces nothing and makes no entry" {
   play(() => {
     TypedBook { cora, ruth, .. } = typed_book()
     history = copy cora.send(Server.timeline.profile(ruth)).lines
-    expect import_sheet(cora, sheet_of([ruths_row]))
+    expect import_sheet(cora, sheet_with_details([ruths_row]))
       == Preview { gift_count: 0, total: 0, skipped_count: 1, new_donors: [], filled_count: 1 }
     expect contact_lines(cora)
       == ["Ruth|555 0101|ruth@example.org|2 Oak Rd", "Sam|||1 Elm St", "Uma|||"]
     expect cora.send(Server.timeline.profile(ruth)).lines == history
-    expect import_sheet(cora, sheet_of([ruths_row])).filled_count == 0
+    expect import_sheet(cora, sheet_with_details([ruths_row])).filled_count == 0
   })
 }
 
@@ -60,7 +48,7 @@ const sam_and_vic: [Str] = [
 test "each detail comes from the first row that has one, and a new donor isn't counted" {
   play(() => {
     cora = typed_book().cora
-    expect import_sheet(cora, sheet_of(sam_and_vic)) == Preview {
+    expect import_sheet(cora, sheet_with_details(sam_and_vic)) == Preview {
       gift_count: 2,
       total: 12,
       skipped_count: 2,
@@ -84,7 +72,7 @@ test "a row with a former name fills in its donor, and doesn't block a request" 
     before = summary_of(bo, uma)
     tab = bo.open_tab("/donors/{uma}")
     tab.click("Open a request for Uma Rao")
-    _ = import_sheet(cora, sheet_of(["Uma,2026-12-01,40,,uma@example.org,"]))
+    _ = import_sheet(cora, sheet_with_details(["Uma,2026-12-01,40,,uma@example.org,"]))
     expect details_of(bo, uma) == Details { name: "Uma Rao", email: "uma@example.org" }
     expect summary_of(bo, uma) == Summary { ..before, email: "uma@example.org" }
 
@@ -96,11 +84,11 @@ test "a row with a former name fills in its donor, and doesn't block a request" 
 test "a sheet that's refused for a later row fills in nothing" {
   play(() => {
     cora = typed_book().cora
-    refused = sheet_of([ruths_row, "Sam,2027-03-02,5,,sam@example.org,"])
+    refused = sheet_with_details([ruths_row, "Sam,2027-03-02,5,,sam@example.org,"])
     why = "Line 3 has the date 2027-03-02. That day hasn't come yet."
     expect import_sheet(cora, refused) fails e and e.message == why
 
-    seen = Seen.of(cora.send(Server.gift_import.preview(sheet_of([ruths_row]))))
+    seen = previewed(cora, sheet_with_details([ruths_row]))
     expect cora.send(Server.gift_import.save(refused, seen)) fails e and e.message == why
     expect contact_lines(cora) == as_typed
   })
@@ -109,14 +97,14 @@ test "a sheet that's refused for a later row fills in nothing" {
 test "what's typed after the preview is kept, and the import is refused if its count has changed" {
   play(() => {
     TypedBook { cora, ann, bo, ruth, uma, .. } = typed_book()
-    sheet = sheet_of([ruths_row, "Uma,2026-12-01,40,,,9 New St"])
-    saving = Server.gift_import.save(sheet, Seen.of(cora.send(Server.gift_import.preview(sheet))))
+    sheet = sheet_with_details([ruths_row, "Uma,2026-12-01,40,,,9 New St"])
+    saving = call_to_save(cora, sheet)
     set_address(bo, uma, "4 Ash Ln")
     expect cora.send(saving) fails e and e.code == "changed_elsewhere"
     expect contact_lines(cora) == ["Ruth||ruth@example.org|", "Sam|||1 Elm St", "Uma|||4 Ash Ln"]
 
     // Ruth still lacks a phone, so there's still one donor to fill in.
-    again = Server.gift_import.save(sheet, Seen.of(cora.send(Server.gift_import.preview(sheet))))
+    again = call_to_save(cora, sheet)
     set_address(ann, ruth, "3 Yew Ct")
     cora.send(again)
     expect contact_lines(cora)
@@ -127,7 +115,7 @@ test "what's typed after the preview is kept, and the import is refused if its c
 test "a sheet that adds no gift can be imported, and the page counts whom it fills in" {
   play(() => {
     TypedBook { cora, ann, ruth, .. } = typed_book()
-    tab = choose(cora, sheet_of([ruths_row]))
+    tab = choose(cora, sheet_with_details([ruths_row]))
     expect tab.texts(css("dialog p:not(.muted)")) == [
       "This adds 0 gifts, worth $0. It fills in a missing phone, email or address for 1 donor who is in the book already.",
       "1 row is in the book already, and will be skipped. A skipped row still fills in what's missing.",
@@ -142,7 +130,7 @@ test "a sheet that adds no gift can be imported, and the page counts whom it fil
 
 test "the page counts gifts, new donors and those who are filled in separately" {
   play(() => {
-    tab = choose(typed_book().cora, sheet_of(sam_and_vic))
+    tab = choose(typed_book().cora, sheet_with_details(sam_and_vic))
     expect says(tab, "This adds 2 gifts, worth $12.") and says(tab, "2 rows are in the book")
     expect says(tab, "for 1 donor who is in the book") and says(tab, "spelling of 1 new donor")
     tab.click("Import these gifts")
@@ -153,7 +141,7 @@ test "the page counts gifts, new donors and those who are filled in separately" 
 test "once the address has been typed, the sheet is refused, and then has nothing to import" {
   play(() => {
     TypedBook { cora, ann, ruth, .. } = typed_book()
-    tab = choose(cora, sheet_of(["Ruth,2026-11-01,500,,,2 Oak Rd"]))
+    tab = choose(cora, sheet_with_details(["Ruth,2026-11-01,500,,,2 Oak Rd"]))
     set_address(ann, ruth, "3 Yew Ct")
     tab.click("Fill in these details")
     expect says(tab, "The book has changed since this file was checked. Choose it again.")
@@ -174,7 +162,7 @@ test "a draft shows an address that's filled in, and its form stops speaking of 
     expect tab.texts(css("dialog p"))
       == ["2 donors would get an entry.", "1 of them has no address, but would still get an entry."]
 
-    _ = import_sheet(cora, sheet_of([ruths_row]))
+    _ = import_sheet(cora, sheet_with_details([ruths_row]))
     expect becomes_true(15s, () => tab.texts(css("dialog p")) == ["2 donors would get an entry."])
     expect rows(tab)[0] == "Ruth | 2 Oak Rd | 1 | $500 | Nov 1, 2026"
     expect sheet_rows(cora, id)[0] == "Ruth,ruth@example.org,2 Oak Rd,1,500.00,2026-11-01,"
@@ -187,7 +175,9 @@ test "a donor whose email is filled in doesn't join the draft that left them off
   play(() => {
     cora = typed_book().cora
     id = draft(cora, :thanks, :email)
-    expect import_sheet(cora, sheet_of(["Sam,2027-02-01,10,,sam@example.org,"])).filled_count == 1
+    expect import_sheet(cora, sheet_with_details([
+      "Sam,2027-02-01,10,,sam@example.org,",
+    ])).filled_count == 1
     expect listed_names(cora, id) == ["Ruth"]
     expect listed_names(cora, draft(cora, :thanks, :email)) == ["Sam"]
   })
@@ -222,8 +212,7 @@ test "of two imports and an edit that race for one blank, just one fills it" {
     TypedBook { cora, bo, uma, .. } = typed_book()
     addresses: List<Text> = ["1 Ash Ln", "2 Oak Rd", "3 Yew Ct"]
     imports = addresses[..2].map(address => {
-      sheet = sheet_of(["Uma,2026-12-01,40,,,{address}"])
-      Server.gift_import.save(sheet, Seen.of(cora.send(Server.gift_import.preview(sheet))))
+      call_to_save(cora, sheet_with_details(["Uma,2026-12-01,40,,,{address}"]))
     })
 
     typed = Edit.of(Details { name: "Uma" }, Details { name: "Uma", address: addresses[2] })
@@ -243,8 +232,8 @@ test "of two imports and an edit that race for one blank, just one fills it" {
 test "a sheet fills in everyone or nobody, even if the server crashes or its disk fails" {
   play(() => {
     cora = typed_book().cora
-    sheet = sheet_of([ruths_row, "Uma,2026-12-01,40,,uma@example.org,"])
-    saving = Server.gift_import.save(sheet, Seen.of(cora.send(Server.gift_import.preview(sheet))))
+    sheet = sheet_with_details([ruths_row, "Uma,2026-12-01,40,,uma@example.org,"])
+    saving = call_to_save(cora, sheet)
     is_confirmed = simulate(() => cora.post_call(saving)).end is :status(200)
     book = contact_lines(cora)
     expect book
@@ -254,20 +243,6 @@ test "a sheet fills in everyone or nobody, even if the server crashes or its dis
 }
 
 // ## Generated books and sheets, against the ticket's words
-
-const spaces = " \u{a0}\u{3000} "
-
-pub type Cell = empty | spaces | written
-pub data Cells { phone: Cell, email: Cell, address: Cell }
-
-// `origin` tells one written cell from another.
-pub fn Cells.texts(self, origin: Str) -> List<Text> {
-  [("phone", @phone), ("email", @email), ("address", @address)].map(((column, cell)) => match cell {
-    :empty => ""
-    :spaces => spaces
-    :written => "{origin} {column}"
-  })
-}
 
 // Ruth and Sam are in the book, with a gift of 10 each, and Vic is new.
 type Person = ruth | sam | vic
@@ -290,7 +265,7 @@ test "however details and rows are mixed, just the blanks are filled, each from 
       model[name] = cells.texts("typed")
     }
 
-    var sheet = sheet_of([]), filled = Set<Person>()
+    var sheet = sheet_with_details([]), filled = Set<Person>()
     for at, row in lines {
       offered = row.cells.texts("row {at}")
       is_upper = row.is_upper and row.person is not :vic

@@ -1,10 +1,9 @@
 // A sheet still finds a donor who has been renamed.
-import calls { Seen }
 import test_tabs { css }
 import server/scenarios { TestClient, kill, start }
 import ../account { coordinator }
 import ../donors { add_donor, contact_lines, rename }
-import ../gift_import { import_sheet, Preview }
+import ../gift_import { call_to_save, choose, import_sheet, Preview }
 import ../gifts { give }
 import ../giving
 import ../main { play }
@@ -52,15 +51,12 @@ test "a former name is free for a new donor, and a sheet is refused once both ha
     expect totals(cora) == ["Samuel Lea 20.00", "Sam Lee 10.00"]
 
     refused = "Donor,Date,Amount\nSam Lee,2026-06-01,5\nTess,2026-06-01,5"
-    seen = Seen.of(cora.send(Server.gift_import.preview(refused)))
+    saving = call_to_save(cora, refused)
     rename(cora, namesake, "Sam Leigh")
     advice = "Line 2 has the name Sam Lee, which more than one donor used to have. Change it to the name that its donor has now, and choose the file again."
-    expect cora.send(Server.gift_import.save(refused, seen)) fails e and e.message == advice
+    expect cora.send(saving) fails e and e.message == advice
 
-    tab = cora.open_tab("/gifts")
-    tab.add_file("gifts.csv", "text/csv", refused)
-    tab.click("Import")
-    tab.type("Choose a file", "gifts.csv")
+    tab = choose(cora, refused)
     expect says(tab, advice) and tab.is_disabled("Import these gifts")
     expect totals(cora) == ["Samuel Lea 20.00", "Sam Leigh 10.00"]
   })

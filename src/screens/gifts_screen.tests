@@ -1,6 +1,7 @@
 import test_tabs { css, role }
 import server/scenarios { wait }
 import ../books { busy_book, ready_to_ask, small_charity }
+import ../gift_import { choose }
 import ../main { play }
 import ./reading { rows, says }
 
@@ -62,14 +63,11 @@ test "on a donor's screen, a gift is recorded, corrected and struck out" {
 
 test "a sheet is refused, mended, checked, imported and downloaded again" {
   play(() => {
-    tab = ready_to_ask().0.open_tab("/gifts")
     start = "Donor,Date,Amount\nRuth,2027-01-05,50\n"
-    tab.add_file("wrong.csv", "text/csv", "{start}Sam,2072-01-02,7.5")
-    tab.add_file("right.csv", "text/csv", "{start}=Sam,2027-01-02,7.5")
-    tab.click("Import")
-    tab.type("Choose a file", "wrong.csv")
+    tab = choose(ready_to_ask().0, "{start}Sam,2072-01-02,7.5")
     expect says(tab, "Line 3 has the date 2072-01-02.") and tab.is_disabled("Import these gifts")
 
+    tab.add_file("right.csv", "text/csv", "{start}=Sam,2027-01-02,7.5")
     tab.type("Choose a file", "right.csv")
     expect says(tab, "This adds 1 gift, worth $7.50.") and says(tab, "1 row is in the book already")
     expect says(tab, "Check the spelling of 1 new donor")

@@ -3,9 +3,9 @@ import test_tabs { BrowserTab, css }
 import server/scenarios { wait }
 import ../books { small_charity }
 import ../donors { set_address }
+import ../gift_import { choose, sheet_with_details }
 import ../gifts { give }
 import ../main { play }
-import ./filling_in { choose, sheet_of }
 import ./reading { rows, says }
 
 with scenarios, test_tabs
@@ -16,8 +16,8 @@ const refusal = "The book has changed since this file was checked. Choose it aga
 fn old_preview() -> BrowserTab {
   (cora, ann, ruth) = small_charity()
   give(cora, ruth, "2026-11-01", 500)
-  tab = choose(cora, sheet_of(["Ruth,2026-11-01,500,,,2 Oak Rd"]))
-  tab.add_file("next.csv", "text/csv", sheet_of(["Ruth,2027-02-01,5,,,"]))
+  tab = choose(cora, sheet_with_details(["Ruth,2026-11-01,500,,,2 Oak Rd"]))
+  tab.add_file("next.csv", "text/csv", sheet_with_details(["Ruth,2027-02-01,5,,,"]))
   set_address(ann, ruth, "3 Yew Ct")
   tab
 }
@@ -44,7 +44,7 @@ test "whatever went wrong, choosing a file shows just what it would in a new dia
   set_time_limit(3m)
   play(() => {
     tab = old_preview()
-    tab.add_file("future.csv", "text/csv", sheet_of(["Ruth,2072-02-01,5,,,"]))
+    tab.add_file("future.csv", "text/csv", sheet_with_details(["Ruth,2072-02-01,5,,,"]))
     match each("refused", "refused late", "not sent", "bad sheet") {
       "refused" => tab.click("Fill in these details")
       "refused late" => {

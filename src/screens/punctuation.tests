@@ -5,14 +5,13 @@ import ../account { coordinator }
 import ../books { small_charity }
 import ../contacts { tell, thank }
 import ../donors { add_donor, names, rename, retype, summary_of }
-import ../gift_import { import_sheet, Preview }
+import ../gift_import { choose, import_sheet, Preview, sheet_with_details }
 import ../gifts { give }
 import ../giving
 import ../history { gift }
 import ../mailings { draft }
 import ../main { play }
 import ../requests { ask }
-import ./filling_in { choose, sheet_of }
 import ./reading { says }
 import ./twins { add_twin }
 
@@ -27,7 +26,7 @@ test "a gift that's imported with a curly apostrophe goes to its donor, and bloc
     tell(ann, pat, "2026-12-01")
     expect summary_of(ann, pat).step is :ask
 
-    sheet = sheet_of(["Pat O’Brien,2026-11-01,20,,,", "PAT OʼBRIEN,2027-02-28,75,,,"])
+    sheet = sheet_with_details(["Pat O’Brien,2026-11-01,20,,,", "PAT OʼBRIEN,2027-02-28,75,,,"])
     expect import_sheet(cora, sheet)
       == Preview { gift_count: 1, total: 75, skipped_count: 1, new_donors: [], filled_count: 0 }
     expect summary_of(ann, pat).step is :thank
@@ -45,7 +44,7 @@ test "a former name is found with another dash, and a name with other quotes is 
     jo = add_donor(cora, "Jo Smith-Lee")
     give(cora, jo, "2026-06-01", 10)
     rename(cora, jo, "Jo Lee")
-    expect import_sheet(cora, sheet_of(["Jo Smith–Lee,2026-06-01,10,,,"]))
+    expect import_sheet(cora, sheet_with_details(["Jo Smith–Lee,2026-06-01,10,,,"]))
       == Preview { gift_count: 0, total: 0, skipped_count: 1, new_donors: [], filled_count: 0 }
 
     al = add_donor(cora, `Al "Bud" Ray`)
@@ -68,7 +67,7 @@ test "such a pair in an older book are twins, and the advice about them counts n
 
     twins_row = "Pat O’Brien,2026-07-01,200,,,"
     expect says(
-      choose(cora, sheet_of(["Pat O'Brien,2026-06-01,100,,,", twins_row])),
+      choose(cora, sheet_with_details(["Pat O'Brien,2026-06-01,100,,,", twins_row])),
       "Line 2 matches more than one donor called Pat O'Brien. Rename one of them, change that donor's rows in the sheet to the new name, and choose the file again.",
     )
 
@@ -76,8 +75,10 @@ test "such a pair in an older book are twins, and the advice about them counts n
     expect rename(cora, "twin", "Pat OʼBrien") fails e and e.message.contains("in the book already")
 
     rename(cora, pat, "Pat O'Brien (Leeds)")
-    expect import_sheet(cora, sheet_of(["Pat O'Brien (Leeds),2026-06-01,100,,,", twins_row]))
-      == Preview { gift_count: 0, total: 0, skipped_count: 2, new_donors: [], filled_count: 0 }
+    expect import_sheet(cora, sheet_with_details([
+      "Pat O'Brien (Leeds),2026-06-01,100,,,",
+      twins_row,
+    ])) == Preview { gift_count: 0, total: 0, skipped_count: 2, new_donors: [], filled_count: 0 }
     expect cora.send(Server.giving.overview(:last_year)).split.total == 300
   })
 }

@@ -3,8 +3,7 @@ import test_tabs { css, role }
 import server/scenarios
 import ../books { ruth_millers_book }
 import ../donors { add_donor, names, rename, summary_of }
-import ../gift_import { import_sheet, Preview }
-import ../gifts
+import ../gift_import { choose, import_sheet, Preview }
 import ../main { play }
 import ./reading { rows, says }
 
@@ -13,13 +12,11 @@ with scenarios, test_tabs
 test "a gift that's imported with an extra space in the name blocks its donor's request" {
   play(() => {
     (cora, ann, ruth) = ruth_millers_book()
-    (office, home) = (cora.open_tab("/gifts"), ann.open_tab("/donors/{ruth}"))
+    home = ann.open_tab("/donors/{ruth}")
     home.click("Open a request for Ruth Miller")
 
     sheet = "Donor,Date,Amount\nRuth  Miller,2026-06-01,100\nRuth  Miller,2026-12-20,50"
-    office.add_file("gifts.csv", "text/csv", sheet)
-    office.click("Import")
-    office.type("Choose a file", "gifts.csv")
+    office = choose(cora, sheet)
     expect says(office, "This adds 1 gift, worth $50.")
     expect says(office, "1 row is in the book already") and not says(office, "new donor")
     office.click("Import these gifts")

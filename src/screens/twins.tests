@@ -1,6 +1,5 @@
 // An older book may have twins: two donors whose names differ only in their spacing, in invisible
 // characters, or in the style of an apostrophe, a quote or a dash.
-import calls { Seen }
 import test_tabs
 import server/http
 import server/private_rows { Private }
@@ -10,7 +9,7 @@ import ../account { coordinator }
 import ../books { ruth_millers_book }
 import ../donor { Details, Donor, SavedDonor }
 import ../donors { add_donor, assign_to, names, rename, retype, summary_of }
-import ../gift_import { import_sheet, Preview }
+import ../gift_import { choose, import_sheet, Preview, previewed }
 import ../gifts { give }
 import ../history { Entry, gift }
 import ../main { play }
@@ -120,14 +119,11 @@ test "a sheet with a row that matches both twins is refused whole, until one is 
     only_sam = "Donor,Date,Amount\nSam Lee,2027-02-01,5\n"
     sheet = "{only_sam}Ruth Miller,2027-02-01,5"
     advice = "Line 3 matches more than one donor called Ruth Miller. Rename one of them, change that donor's rows in the sheet to the new name, and choose the file again."
-    tab = cora.open_tab("/gifts")
-    tab.add_file("gifts.csv", "text/csv", sheet)
-    tab.click("Import")
-    tab.type("Choose a file", "gifts.csv")
+    tab = choose(cora, sheet)
     expect says(tab, advice) and tab.is_disabled("Import these gifts")
 
     // Saving refuses it too, even if one of the twins has that gift already.
-    seen = Seen.of(cora.send(Server.gift_import.preview(only_sam)))
+    seen = previewed(cora, only_sam)
     for refused in [sheet, "{only_sam}Ruth Miller,2026-06-01,100"] {
       expect cora.send(Server.gift_import.save(refused, seen)) fails e and e.message == advice
     }
