@@ -1,5 +1,13 @@
-// Ways to write one name, for tests to draw from.
+// Names, and ways to write them, for tests to draw from.
 import unicode
+
+// These are easy to sort wrongly, or to find by mistake.
+pub fn assorted_names() -> List<Text> {
+  [
+    "Zoë|ada|Émile|Flat 10|Flat 9|José|Jose|de Witt|Dean|O'Neil|O’Day|Oak|Øst|Łuk|Mo|(Anon)",
+    "Åsa|B\u{2060}ob|Bill|Boz|Юлия|3 Friends|Jo Ann|Joan",
+  ].flat_map(line => line.split('|').list().map(name => copy name))
+}
 
 // The apostrophes, the quotes and the dashes.
 pub const marks: List<Text> = ["'‘’ʼ", "\"“”", "-\u{2010}\u{2011}\u{2012}\u{2013}\u{2014}\u{2015}"]

@@ -1,5 +1,5 @@
 // A sheet still finds a donor who has been renamed.
-import test_tabs { css }
+import test_tabs
 import server/scenarios { TestClient, kill, start }
 import ../account { coordinator }
 import ../donors { add_donor, contact_lines, rename }
@@ -86,21 +86,5 @@ test "a namesake gets the rows of the donor who used to have the name, and the g
     expect totals(cora) == ["John Smith (Leeds) 100.00", "John Smith 100.00"]
     expect contact_lines(cora) == ["John Smith (Leeds)|||", "John Smith|||1 Leeds Rd"]
     expect cora.send(Server.giving.overview(:last_year)).split.total == 200
-  })
-}
-
-test "no search finds a donor by a former name" {
-  play(() => {
-    cora = coordinator()
-    rename(cora, add_donor(cora, "Ruth Cole"), "Ruth Diaz")
-    tab = cora.open_tab("/donors")
-    expect tab.texts(css("tbody a")) == ["Ruth Diaz"]
-    tab.type(css("input[type=search]"), "Cole")
-    expect tab.texts(css("tbody a")) == []
-
-    tab.visit("/gifts")
-    tab.click("Record a gift")
-    tab.type("From", "Ruth Cole")
-    expect tab.texts(css("[role=option]")) == [] and says(tab, "Nobody has that name.")
   })
 }

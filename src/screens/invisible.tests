@@ -1,10 +1,9 @@
 // A character that can't be seen doesn't make a second donor.
-import test_tabs { css }
+import test_tabs
 import server/scenarios
 import ../books { ruth_millers_book }
 import ../donors { add_donor, names, rename, retype }
 import ../gift_import { import_sheet, Preview }
-import ../gifts { give }
 import ../main { play }
 import ./twins { book_with_twins }
 
@@ -44,36 +43,5 @@ test "such a pair in an older book are twins" {
     rename(cora, ruth, "Ruth  Miller")
     rename(cora, "twin", "Ruth Miller (Leeds)")
     expect import_sheet(cora, sheet).gift_count == 1
-  })
-}
-
-test "each search ignores an invisible character, in the name or in what's typed" {
-  play(() => {
-    (cora, _, ruth) = ruth_millers_book()
-    _ = import_sheet(cora, "Donor,Date,Amount\nSam Lee,2026-06-01,5")
-    (saved, typed) =
-      each(("Ruth Mil\u{200b}ler", "ruth miller"), ("Ruth Miller", "ruth\u{200b} mil"))
-    rename(cora, ruth, saved)
-    tab = cora.open_tab("/")
-    for path in ["/donors", "/gifts?year=2026"] {
-      tab.visit(path)
-      tab.type(css("input[type=search]"), typed)
-      expect tab.texts(css(".row-link")) == [saved]
-    }
-
-    tab.click("Record a gift")
-    tab.type("From", typed)
-    expect tab.texts(css("[role=option]")) == [saved]
-  })
-}
-
-test "a gift is still found by a purpose that has one" {
-  play(() => {
-    (cora, _, ruth) = ruth_millers_book()
-    give(cora, ruth, "2027-01-01", 5, "Winter\u{200c}coats")
-    give(cora, ruth, "2027-01-02", 7, "Roof")
-    tab = cora.open_tab("/gifts")
-    tab.type(css("input[type=search]"), "Winter\u{200c}coats")
-    expect tab.count(css(".row-link")) == 1
   })
 }

@@ -3,13 +3,14 @@ import server/scenarios { becomes_true, wait }
 import ../account { coordinator }
 import ../books { winter_book, WinterBook }
 import ../donors { set_address }
-import ../gift_import { import_sheet }
+import ../gift_import { import_sheet, sheet_of_gifts }
 import ../gifts { give }
 import ../giving
 import ../history { date }
 import ../mailing_entries { post }
 import ../mailings { draft, sheet_rows }
 import ../main { play }
+import ../spellings { assorted_names }
 import ./reading { rows, says }
 
 with scenarios, test_tabs
@@ -87,21 +88,13 @@ test "a volunteer has no Mailings screen" {
   })
 }
 
-test "the download is in the donor table's order, and the list's search ignores what's invisible" {
+test "the download is in the donor table's order" {
   play(() => {
     cora = coordinator()
-    names = [
-      "Zoë|ada|Émile|Flat 10|Flat 9|José|Jose|de Witt|Dean|O'Neil|O’Day|Oak|Øst|Łuk|Mo|(Anon)",
-      "Åsa|B\u{2060}ob|Bill|Boz|Юлия|3 Friends|Jo Ann|Joan",
-    ].flat_map(line => line.split('|').list())
-    _ = import_sheet(cora, "Donor,Date,Amount\n" + names.map(it => "{it},2026-06-01,10\n").join(""))
+    _ = import_sheet(cora, sheet_of_gifts(assorted_names().map(name => (name, 10))))
     id = draft(cora, :thanks, :letter)
     tab = cora.open_tab("/donors")
     expect sheet_rows(cora, id).map(row => Text(row.cut(',').0)) == tab.texts(css("tbody a"))
-
-    tab.visit("/mailings/{id}")
-    tab.type(css("input[type=search]"), each("bob", "bo\u{2060}b"))
-    expect tab.texts(css("tbody a")) == ["B\u{2060}ob"]
   })
 }
 

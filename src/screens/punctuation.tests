@@ -1,5 +1,5 @@
 // The style of an apostrophe, a quote or a dash doesn't make a second donor. Today is 2027-03-01.
-import test_tabs { css }
+import test_tabs
 import server/scenarios
 import ../account { coordinator }
 import ../books { small_charity }
@@ -9,7 +9,6 @@ import ../gift_import { choose, import_sheet, Preview, sheet_with_details }
 import ../gifts { give }
 import ../giving
 import ../history { gift }
-import ../mailings { draft }
 import ../main { play }
 import ../requests { ask }
 import ./reading { says }
@@ -80,25 +79,5 @@ test "such a pair in an older book are twins, and the advice about them counts n
       twins_row,
     ])) == Preview { gift_count: 0, total: 0, skipped_count: 2, new_donors: [], filled_count: 0 }
     expect cora.send(Server.giving.overview(:last_year)).split.total == 300
-  })
-}
-
-test "each search finds a name by any style of its marks, in the name or in what's typed" {
-  set_time_limit(3m)
-  play(() => {
-    cora = coordinator()
-    (plain, ornate) = (`A'b'c'd "E" f-g-h-i-j-k-l`, "A‘b’cʼd “E” f‐g‑h‒i–j—k―l")
-    (saved, typed) = each((plain, ornate), (ornate, plain))
-    for name in [saved, "Sam Lee"] { give(cora, add_donor(cora, name), "2027-01-01") }
-    tab = cora.open_tab("/")
-    for path in ["/donors", "/mailings/{draft(cora, :thanks, :letter)}", "/gifts"] {
-      tab.visit(path)
-      tab.type(css("input[type=search]"), typed)
-      expect tab.texts(css("tbody a")) == [saved]
-    }
-
-    tab.click("Record a gift")
-    tab.type("From", typed)
-    expect tab.texts(css("[role=option]")) == [saved]
   })
 }

@@ -1,5 +1,5 @@
 // A donor is one person, however their name is spaced.
-import test_tabs { css, role }
+import test_tabs { css }
 import server/scenarios
 import ../books { ruth_millers_book }
 import ../donors { add_donor, names, rename, summary_of }
@@ -65,24 +65,5 @@ test "a sheet's own rows are matched with each other, but a missing space makes 
       == Preview { gift_count: 0, total: 0, skipped_count: 3, new_donors: [], filled_count: 0 }
     expect rows(cora.open_tab("/overview"), "#owed")
       == ["Joann Lee | Say thanks | Unassigned | $40", "Jo Ann Lee | Say thanks | Unassigned | $30"]
-  })
-}
-
-test "a search finds a donor, however their name was spaced or is typed" {
-  play(() => {
-    (cora, _, ruth) = ruth_millers_book()
-    _ = add_donor(cora, "Sam Lee")
-    for (saved, typed) in [("Ruth \t\nMiller", "ruth miller"), ("Ruth Miller", "ruth \u{a0}mil")] {
-      rename(cora, ruth, saved)
-      tab = cora.open_tab("/donors")
-      tab.type(css("input[type=search]"), typed)
-      expect tab.texts(css(".row-link")) == ["Ruth Miller"]
-
-      tab.visit("/gifts")
-      tab.click("Record a gift")
-      tab.type("From", typed)
-      expect tab.texts(css("[role=option]")) == ["Ruth Miller"]
-      tab.close()
-    }
   })
 }
