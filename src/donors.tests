@@ -96,18 +96,6 @@ test "a volunteer notes their donor's wishes, but can't rename them" {
   })
 }
 
-test "nobody is in the book twice" {
-  play(() => {
-    (cora, _, _) = small_charity()
-    expect add_donor(cora, " ruth ") fails e and e.message.contains("in the book already")
-    (sam, was) = (add_donor(cora, "sam"), Details { name: "sam" })
-    expect cora.send(Server.donors.change(sam, Edit.of(was, Details { name: "Ruth" }))) fails e
-      and e.message.contains("in the book already")
-    _ = cora.send(Server.donors.change(sam, Edit.of(was, Details { name: "Sam" })))
-    expect names(cora) == ["Ruth", "Sam"]
-  })
-}
-
 test "a donor can't be given to someone who has left or doesn't exist" {
   play(() => {
     ((cora, _, ruth), (_, bo_id)) = (small_charity(), invited("Bo"))

@@ -9,6 +9,9 @@ pub fn assorted_names() -> List<Text> {
   ].flat_map(line => line.split('|').list().map(name => copy name))
 }
 
+// These are Ruth Miller's name with a zero-width space, a soft hyphen and a direction mark.
+pub const pasted: List<Text> = ["Ruth\u{200b} Miller", "Ruth Mil\u{ad}ler", "\u{200e}Ruth Miller"]
+
 // The apostrophes, the quotes and the dashes.
 pub const marks: List<Text> = ["'‘’ʼ", "\"“”", "-\u{2010}\u{2011}\u{2012}\u{2013}\u{2014}\u{2015}"]
 

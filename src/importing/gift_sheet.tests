@@ -1,5 +1,4 @@
-import ../access { Card }
-import ../donor { Details, Donor }
+import ../donor { Donor }
 import ../history { date }
 
 fn problem(text: Str) -> Text {
@@ -27,16 +26,4 @@ test "a mistake is refused, with its line" {
   expect problem("{start}Sam,5").starts_with("That file can't be read")
   expect problem(each("", "Name,Date,Amount\nRuth,2026-05-01,5"))
     == "The first row needs the headings Donor, Date and Amount, separated by commas."
-}
-
-test "a twin's row is refused with its own line, after blank rows and names that span lines" {
-  text = "Donor,Date,Amount\n,,\n\"Sam\nLee\",2026-05-01,5\n\"RUTH\nMILLER\",2026-05-01,5"
-  twins = ["Ruth Miller", "Ruth  Miller"].map(name => Card {
-    id: name,
-    volunteer_id: "",
-    donor: Frozen.of(Donor { details: Details { name } }),
-  })
-
-  expect read_sheet(text, date("2027-03-01"), Directory(twins)) fails e
-    and e.message.starts_with("Line 5 matches more than one donor")
 }

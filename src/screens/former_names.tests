@@ -3,7 +3,7 @@ import test_tabs
 import server/scenarios { TestClient, kill, start }
 import ../account { coordinator }
 import ../donors { add_donor, contact_lines, rename }
-import ../gift_import { call_to_save, choose, import_sheet, Preview }
+import ../gift_import { call_to_save, choose, import_sheet, Preview, sheet_with_details }
 import ../gifts { give }
 import ../giving
 import ../main { play }
@@ -40,6 +40,17 @@ test "a row goes to the donor who used to have its name, even after a restart" {
     expect import_sheet(cora, "{sheet}SAM LEA,2026-05-01,20,")
       == Preview { gift_count: 1, total: 20, skipped_count: 2, new_donors: [], filled_count: 0 }
     expect totals(cora) == ["Samuel Lea 40.00"]
+  })
+}
+
+test "a former name is found with another dash" {
+  play(() => {
+    cora = coordinator()
+    jo = add_donor(cora, "Jo Smith-Lee")
+    give(cora, jo, "2026-06-01", 10)
+    rename(cora, jo, "Jo Lee")
+    expect import_sheet(cora, sheet_with_details(["Jo Smith–Lee,2026-06-01,10,,,"]))
+      == Preview { gift_count: 0, total: 0, skipped_count: 1, new_donors: [], filled_count: 0 }
   })
 }
 
