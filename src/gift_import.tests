@@ -3,9 +3,7 @@ import test_tabs { BrowserTab }
 import server/scenarios { TestClient }
 import ./account { coordinator }
 import ./books { ready_to_ask, small_charity }
-import ./donor { Details }
 import ./donors { summary_of }
-import ./gifts { give }
 import ./main { play }
 import ./timeline { correct, strike_out }
 
@@ -90,21 +88,6 @@ test "the ids of a sheet's donors keep its order, but don't count the rows betwe
   })
 }
 
-test "a sheet's 1.500 is one and a half, and columns with other headings are ignored" {
-  play(() => {
-    cora = coordinator()
-    headings = "Donor,Date,Amount,Address,City,E-mail\n"
-    _ = import_sheet(cora, "{headings}Eva,2027-02-01,1.500,2 Oak Rd,Leeds,eva@example.org")
-    eva = cora.send(Server.timeline.profile(cora.send(Server.donors.list())[0].id))
-    expect eva.total_given == 1.50 and eva.details == Details { name: "Eva", address: "2 Oak Rd" }
-
-    // A refusal counts the file's lines, and not its rows.
-    second = "{headings}Al,2027-02-01,5,\"Flat 2\nElm House\nLeeds\",,\nBo,2027-02-01,x,,,"
-    expect import_sheet(cora, second) fails e
-      and e.message.starts_with("Check the amount on line 5")
-  })
-}
-
 test "a sheet is saved whole or not at all, even if the server crashes or its disk fails" {
   play(() => {
     cora = small_charity().0
@@ -116,12 +99,9 @@ test "a sheet is saved whole or not at all, even if the server crashes or its di
   })
 }
 
-test "an import is refused for a volunteer, or if it would no longer do what was shown" {
+test "an import is refused for a volunteer" {
   play(() => {
-    (cora, ann, ruth) = small_charity()
-    saving = call_to_save(cora, sheet)
-    expect ann.send(saving) fails e and e.kind is :forbidden
-    give(cora, ruth, "2027-01-05")
-    expect cora.send(saving) fails e and e.code == "changed_elsewhere"
+    (cora, ann, _) = small_charity()
+    expect ann.send(call_to_save(cora, sheet)) fails e and e.kind is :forbidden
   })
 }

@@ -1,5 +1,11 @@
-import ../donor { Donor }
+import server/scenarios
+import ../account { coordinator }
+import ../donor { Details, Donor }
+import ../donors
+import ../gift_import { import_sheet }
 import ../history { date }
+import ../main { play }
+import ../timeline
 
 fn problem(text: Str) -> Text {
   _ = read_sheet(text, date("2027-03-01"), Directory([])) catch refusal { return refusal.message }
@@ -26,4 +32,20 @@ test "a mistake is refused, with its line" {
   expect problem("{start}Sam,5").starts_with("That file can't be read")
   expect problem(each("", "Name,Date,Amount\nRuth,2026-05-01,5"))
     == "The first row needs the headings Donor, Date and Amount, separated by commas."
+}
+
+test "a sheet's 1.500 is one and a half, and columns with other headings are ignored"
+    with scenarios {
+  play(() => {
+    cora = coordinator()
+    headings = "Donor,Date,Amount,Address,City,E-mail\n"
+    _ = import_sheet(cora, "{headings}Eva,2027-02-01,1.500,2 Oak Rd,Leeds,eva@example.org")
+    eva = cora.send(Server.timeline.profile(cora.send(Server.donors.list())[0].id))
+    expect eva.total_given == 1.50 and eva.details == Details { name: "Eva", address: "2 Oak Rd" }
+
+    // A refusal counts the file's lines, and not its rows.
+    second = "{headings}Al,2027-02-01,5,\"Flat 2\nElm House\nLeeds\",,\nBo,2027-02-01,x,,,"
+    expect import_sheet(cora, second) fails e
+      and e.message.starts_with("Check the amount on line 5")
+  })
 }

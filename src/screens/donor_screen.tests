@@ -2,6 +2,7 @@ import test_tabs { css }
 import server/scenarios
 import ../books { busy_book, ready_to_ask, small_charity }
 import ../contacts { tell, thank }
+import ../donors { details_of }
 import ../gifts { give }
 import ../main { play }
 import ../people { invited }
@@ -70,6 +71,32 @@ test "a volunteer notes a donor's wishes, which move the welcome day" {
     tab.click("Save")
     expect tab.texts(css(".path .when"))[3] == "Never, at their wish"
     expect not tab.is_visible("Change volunteer")
+  })
+}
+
+test "a volunteer types an address of up to 254 characters, and each of its lines is shown" {
+  play(() => {
+    (cora, ann, ruth) = small_charity()
+    tab = ann.open_tab("/donors/{ruth}")
+    expect not says(tab, "Address")
+    tab.click("Edit details")
+    tab.type("Address", "é".repeat(255))
+    tab.click("Save")
+    expect says(tab, "Keep this to 254 characters.")
+
+    tab.type("Address", "é".repeat(254))
+    tab.click("Save")
+    expect details_of(cora, ruth).address == "é".repeat(254)
+
+    tab.click("Edit details")
+    tab.type("Address", "Flat 2\nLeeds")
+    tab.click("Save")
+    expect details_of(cora, ruth).address == "Flat 2\nLeeds"
+    expect tab.texts(css(".facts dt")) == ["Address", "Volunteer", "Given in all"]
+
+    // The volunteer's name, below it, takes one line.
+    heights = tab.bounding_boxes(css(".facts dd")).map(box => box.height)
+    expect (heights[0] / heights[1]).round() == 2.0
   })
 }
 

@@ -7,8 +7,8 @@ import ../gift_import { call_to_save, choose, import_sheet, Preview, sheet_with_
 import ../gifts { give }
 import ../giving
 import ../main { play }
+import ../screens/reading { says }
 import ../timeline
-import ./reading { says }
 
 with scenarios, test_tabs
 

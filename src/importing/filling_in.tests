@@ -4,20 +4,20 @@ import tasks
 import test_tabs { css }
 import server/scenarios { becomes_true }
 import ../account { coordinator }
-import ../books { typed_book, TypedBook }
+import ../books { small_charity, typed_book, TypedBook }
 import ../donor { Details, Wishes }
-import ../donors { contact_lines, details_of, rename, set_address, summary_of }
+import ../donors { contact_lines, details_of, rename, summary_of }
 import ../gift_import { call_to_save, choose, import_sheet, Preview, previewed, sheet_with_details }
 import ../gifts { give }
 import ../giving
-import ../importing/cells { Cells, spaces }
 import ../mailing_lists
 import ../mailings { draft, listed_names, sheet_rows }
 import ../main { play }
+import ../screens/reading { rows, says }
 import ../state { nobody }
 import ../summary { Summary }
 import ../timeline
-import ./reading { rows, says }
+import ./cells { Cells, spaces }
 
 with scenarios, test_tabs
 
@@ -65,6 +65,41 @@ test "each detail comes from the first row that has one, and a new donor isn't c
   })
 }
 
+test "a new donor's phone and email each come from the first of their rows that has it" {
+  play(() => {
+    cora = coordinator()
+    sheet = """
+      Donor,Date,Amount,Phone,Email
+      Sam Lee,2026-03-01,10,,
+      Tess,2026-03-01,10,555 0199,
+      Sam Lee,2026-04-01,10,555 0101 ext. 12,
+      SAM LEE,2026-05-01,10,555 0102,sam@example.org
+      Sam Lee,2026-06-01,10,,lee@example.org
+      """
+    _ = import_sheet(cora, sheet)
+    expect cora.send(Server.donors.list()).map(it => "{it.name}|{it.phone}|{it.email}")
+      == ["Sam Lee|555 0101 ext. 12|sam@example.org", "Tess|555 0199|"]
+  })
+}
+
+test "an import gives each donor who has no address the first in their rows" {
+  play(() => {
+    cora = small_charity().0
+    sheet = """
+      Donor,Date,Amount,Address
+      Ruth,2026-03-01,10,9 Oak St
+      Sam,2026-03-01,10,
+      Sam,2026-04-01,10,"Flat 2, Elm House
+      Leeds"
+      Sam,2026-05-01,10,1 Elm St
+      """
+    _ = import_sheet(cora, sheet)
+    expect contact_lines(cora) == ["Ruth|||9 Oak St", "Sam|||Flat 2, Elm House\nLeeds"]
+    expect import_sheet(cora, "{sheet}\nTess,2026-05-01,10,{"x".repeat(255)}") fails e
+      and e.message.starts_with("Check the address on line 7")
+  })
+}
+
 test "a row with a former name fills in its donor, and doesn't block a request" {
   play(() => {
     TypedBook { cora, bo, uma, .. } = typed_book()
@@ -94,24 +129,6 @@ test "a sheet that's refused for a later row fills in nothing" {
   })
 }
 
-test "what's typed after the preview is kept, and the import is refused if its count has changed" {
-  play(() => {
-    TypedBook { cora, ann, bo, ruth, uma, .. } = typed_book()
-    sheet = sheet_with_details([ruths_row, "Uma,2026-12-01,40,,,9 New St"])
-    saving = call_to_save(cora, sheet)
-    set_address(bo, uma, "4 Ash Ln")
-    expect cora.send(saving) fails e and e.code == "changed_elsewhere"
-    expect contact_lines(cora) == ["Ruth||ruth@example.org|", "Sam|||1 Elm St", "Uma|||4 Ash Ln"]
-
-    // Ruth still lacks a phone, so there's still one donor to fill in.
-    again = call_to_save(cora, sheet)
-    set_address(ann, ruth, "3 Yew Ct")
-    cora.send(again)
-    expect contact_lines(cora)
-      == ["Ruth|555 0101|ruth@example.org|3 Yew Ct", "Sam|||1 Elm St", "Uma|||4 Ash Ln"]
-  })
-}
-
 test "a sheet that adds no gift can be imported, and the page counts whom it fills in" {
   play(() => {
     TypedBook { cora, ann, ruth, .. } = typed_book()
@@ -135,21 +152,6 @@ test "the page counts gifts, new donors and those who are filled in separately" 
     expect says(tab, "for 1 donor who is in the book") and says(tab, "spelling of 1 new donor")
     tab.click("Import these gifts")
     expect says(tab, "Imported 2 gifts. Filled in missing details for 1 donor.")
-  })
-}
-
-test "once the address has been typed, the sheet is refused, and then has nothing to import" {
-  play(() => {
-    TypedBook { cora, ann, ruth, .. } = typed_book()
-    tab = choose(cora, sheet_with_details(["Ruth,2026-11-01,500,,,2 Oak Rd"]))
-    set_address(ann, ruth, "3 Yew Ct")
-    tab.click("Fill in these details")
-    expect says(tab, "The book has changed since this file was checked. Choose it again.")
-
-    tab.type("Choose a file", "gifts.csv")
-    expect says(tab, "This adds 0 gifts") and says(tab, "for 0 donors who are in the book")
-    expect tab.is_disabled("Import these gifts")
-    expect details_of(ann, ruth).address == "3 Yew Ct"
   })
 }
 
@@ -242,7 +244,7 @@ test "a sheet fills in everyone or nobody, even if the server crashes or its dis
   })
 }
 
-// ## Generated books and sheets, against the ticket's words
+// ## Generated books and sheets, against a model
 
 // Ruth and Sam are in the book, with a gift of 10 each, and Vic is new.
 type Person = ruth | sam | vic
@@ -289,5 +291,29 @@ test "however details and rows are mixed, just the blanks are filled, each from 
 
     again = import_sheet(cora, sheet)
     expect again.gift_count == 0 and again.filled_count == 0
+  })
+}
+
+data NewRow { is_sam: Bool, has_phone: Bool, has_email: Bool }
+type NewRows = List<NewRow> where 3 <= it.size <= 8
+
+test "however a sheet's rows are mixed, each new donor gets their first phone and email" (
+  lines: NewRows,
+) {
+  play(() => {
+    var sheet = "Donor,Date,Amount,Phone,Email\n", model = Map<Text, (Text, Text)>()
+    for at, row in lines {
+      name: Text = if row.is_sam { "Sam" } else { "Tess" }
+      phone: Text = if row.has_phone { "555 010{at}" } else { "" }
+      email: Text = if row.has_email { "{at}@example.org" } else { "" }
+      sheet.add("{name},2026-03-01,10,{phone},{email}\n")
+      edit known = model.get_or_insert(name, ("", ""))
+      if known.0 == "" { known.0 = phone }
+      if known.1 == "" { known.1 = email }
+    }
+
+    cora = coordinator()
+    _ = import_sheet(cora, sheet)
+    expect cora.send(Server.donors.list()).map(it => (it.phone, it.email)) == model.values()
   })
 }

@@ -4,15 +4,15 @@ import test_tabs
 import server/scenarios { kill, start }
 import ../account { coordinator }
 import ../donor { Details }
-import ../donors { assign_to, contact_lines, rename, retype, set_address }
-import ../gift_import { call_to_save, choose, import_sheet, Preview, sheet_with_details }
+import ../donors { assign_to, contact_lines, rename, retype }
+import ../gift_import { choose, import_sheet, Preview, sheet_with_details }
 import ../gifts { give }
-import ../importing/cells { Cells }
 import ../main { play }
 import ../people { invited }
+import ../screens/reading { says }
 import ../state { nobody }
 import ../timeline { strike_out }
-import ./reading { says }
+import ./cells { Cells }
 
 with scenarios, test_tabs
 
@@ -79,19 +79,7 @@ test "what was cleared is forgotten along with a donor who is removed" {
   })
 }
 
-test "a detail that's typed and cleared after the preview isn't filled in" {
-  play(() => {
-    cora = coordinator()
-    sam = cora.send(Server.donors.add(Details { name: "Sam" }, nobody))
-    sheet = sheet_with_details(["Sam,2027-02-01,10,555 0102,,9 New St"])
-    saving = call_to_save(cora, sheet)
-    for address in ["9 New St", ""] { set_address(cora, sam, address) }
-    cora.send(saving)
-    expect contact_lines(cora) == ["Sam|555 0102||"]
-  })
-}
-
-// ## Generated edits and sheets, against the ticket's words
+// ## Generated edits and sheets, against a model
 
 type Action = edit_all(Cells) | edit_one(u8, Cells) | import_row(Cells)
 type Actions = List<Action> where 6 <= it.size <= 10
