@@ -73,7 +73,7 @@ Everything else is only tested, including the whole page, signing in, invitation
 
 ## Reading the code
 - Start with src/history.stet, src/follow_up.stet and src/standing.stet, which go from a donor's entries to their next step.
-- src/state.stet and src/rules.stet say how saved data may change, and src/access.stet says who may see it. Most other files in src/ export what the page calls.
+- src/state_rules.stet and the files that it names say how saved data may change, and src/access.stet says who may see it. Most other files in src/ export what the page calls.
 - share/donor_names.stet says when two names are the same, src/importing/directory.stet says whom a sheet's name means, and src/privacy.stet has the proofs that nothing leaks.
 - src/mailing.stet has a mailing's saved types, src/mailings.stet draws one up, and src/mailing_entries.stet logs it and strikes it out.
 - site/src/ is the page, and src/screens/ has most of its tests. share/ has the code that the page and the server both use.

@@ -1,4 +1,5 @@
 // What the book keeps about a mailing, which is one thank-you or update to many donors.
+// mailing_rules.stet says how that may change.
 import time { Date }
 import ./contacts { Reason }
 import ./history { Channel, Money, Note }
@@ -21,16 +22,6 @@ pub data Mailing {
   drawn_up: Date,
   left_off_count: Int,
   sent: Sent? = none,  // This is none for a draft.
-}
-
-// A mailing starts as a draft, which may be discarded or logged. After that it can only be struck
-// out.
-pub fn may_become(before: Mailing?, after: Mailing?) -> Bool {
-  was = before else return after?.sent is none
-  now = after else return was.sent is none
-  sent = was.sent else return now == Mailing { ..was, sent: now.sent }
-  now
-    == Mailing { ..was, sent: Sent { ..sent, struck_by: sent.struck_by else now.sent?.struck_by } }
 }
 
 // `struck_by` is the id of whoever struck out the whole mailing.
