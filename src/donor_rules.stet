@@ -157,45 +157,3 @@ pub proof fn gift_count_only_rises(was: Donor, now: Donor) {
     == gifts_recorded(was.history)
       + now.history[was.history.size..].count(entry => entry.event is :gift(_))
 }
-
-// ## For the proof that an import keeps the rules, though it may change a donor many times
-
-pub spec fn Change.only_imports(self, user_id: Text, today: Date) -> Bool {
-  claim if result {
-    not @opens_request() and @keeps_history() and @keeps_first_amounts()
-  }
-
-  claim if result {
-    @is_signed_by(user_id) and @adds_nothing_after(today) and @remembers_names()
-  }
-
-  claim if result { not @adds_from_mailing() and @remembers_clearing() }
-
-  (was, now) = (history_of(@before), history_of(@after))
-  (if @before is some(saved) {
-    @after is some(it) and it.details.only_fill_in(saved.details, saved.cleared)
-  })
-    and (@after?.former_names else []) == (@before?.former_names else [])
-    and (@after?.cleared else Cleared {}) == (@before?.cleared else Cleared {})
-    and was.size <= now.size
-    and (every at in 0..was.size { identical(now[at], was[at]) })
-    and every at in was.size..now.size {
-      now[at].counts_as(:gift)
-        and now[at].author_id == user_id
-        and now[at].day <= today
-        and now[at].first_amount is none
-        and now[at].mailing is none
-    }
-}
-
-pub proof fn imports_accumulate(
-  first: Donor?,
-  second: Donor?,
-  third: Donor?,
-  user_id: Text,
-  today: Date,
-) {
-  require Change { before: first, after: second }.only_imports(user_id, today)
-  require Change { before: second, after: third }.only_imports(user_id, today)
-  claim Change { before: first, after: third }.only_imports(user_id, today)
-}

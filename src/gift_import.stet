@@ -5,6 +5,8 @@
 // 2. batches puts it with that donor's other rows. There pairing says whether its gift is new, and
 //    filling_in says which of its details are needed.
 // 3. recording saves the batch, under an id from donor_ids if its donor is new.
+//
+// promises has what's proved of all that, in the words that terms defines.
 import calls { Seen }
 import server/backend { Now, Staff, Tx, User }
 import ./access

@@ -81,41 +81,3 @@ spec fn State.has_twin(self, id: Text) -> Bool {
 pub spec fn State.has_no_new_twins(self, earlier: State) -> Bool {
   every id: Text { @saved_key(id) == earlier.saved_key(id) or not @has_twin(id) }
 }
-
-spec fn State.change_since(self, earlier: State, id: Text) -> Change {
-  Change { before: earlier.saved_donor(id), after: @saved_donor(id) }
-}
-
-// Says that each donor has the volunteer that they had, and that a new one has none.
-pub spec fn State.keeps_volunteers(self, earlier: State) -> Bool {
-  every id: Text {
-    (@donors.row(id)?.owner else nobody) == (earlier.donors.row(id)?.owner else nobody)
-  }
-}
-
-// Says that donors may have been added, and differ only by new gifts that this user has recorded,
-// and by blanks that have been filled in.
-pub spec fn State.only_imports(self, earlier: State, user_id: Text, today: Date) -> Bool {
-  every id: Text { @change_since(earlier, id).only_imports(user_id, today) }
-}
-
-pub proof fn imports_accumulate(
-  first: State,
-  second: State,
-  third: State,
-  user_id: Text,
-  today: Date,
-) {
-  require second.only_imports(first, user_id, today) and third.only_imports(second, user_id, today)
-  claim third.only_imports(first, user_id, today)
-
-  prove every id: Text { third.change_since(first, id).only_imports(user_id, today) } by {
-    donor_rules.imports_accumulate(
-      first.saved_donor(id),
-      second.saved_donor(id),
-      third.saved_donor(id),
-      user_id,
-      today,
-    )
-  }
-}

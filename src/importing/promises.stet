@@ -7,7 +7,7 @@ import ../donors
 import ../gift_import { Preview }
 import ../standing { next_step, welcome_day }
 import ../state { State }
-import ./recording { keeps_histories }
+import ./terms { keeps_histories, keeps_volunteers, only_imports }
 
 // Only proofs call this. It proves that an import only adds gifts and donors who have no volunteer,
 // and fills in blanks, so nobody loses a detail, their wishes or their volunteer by one.
@@ -20,10 +20,10 @@ pub fn changes_nothing_else(
 ) {
   spec book = old db
   claim if succeeds {
-    db.only_imports(book, user.id, book.settings.today(old tx.now))
+    only_imports(db, book, user.id, book.settings.today(old tx.now))
   }
 
-  claim if succeeds { db.keeps_volunteers(book) }
+  claim if succeeds { keeps_volunteers(db, book) }
 
   // No mailing's list changes, and filling in makes no entry.
   claim if succeeds { identical(db, State { ..book, donors: db.donors }) }

@@ -8,6 +8,7 @@ import ../history { check_has_happened, Entry }
 import ../state { key_of, nobody, State }
 import ./batches { Batch, have_free_names }
 import ./filling_in { filled_in }
+import ./terms { imports_accumulate, is_new_gift, keeps_histories, keeps_volunteers, only_imports }
 
 // `spare_ids` has an id for each newcomer, and the first newcomer's comes last.
 pub fn record_all(
@@ -18,14 +19,14 @@ pub fn record_all(
   today: Date,
 ) {
   proved require have_free_names(batches, db)
-  claim if succeeds { db.only_imports(old db, user.id, today) }
-  claim if succeeds { db.keeps_volunteers(old db) and db.has_no_new_twins(old db) }
+  claim if succeeds { only_imports(db, old db, user.id, today) }
+  claim if succeeds { keeps_volunteers(db, old db) and db.has_no_new_twins(old db) }
   claim if succeeds { identical(db, State { ..old db, donors: db.donors }) }
   claim if succeeds and batches.all(it => it.added.is_empty()) { keeps_histories(db, old db) }
 
   for at, batch in batches {
-    invariant db.only_imports(old db, user.id, today)
-    invariant db.keeps_volunteers(old db) and db.has_no_new_twins(old db)
+    invariant only_imports(db, old db, user.id, today)
+    invariant keeps_volunteers(db, old db) and db.has_no_new_twins(old db)
     invariant have_free_names(batches[at..], db)
     invariant identical(db, State { ..old db, donors: db.donors })
     invariant if batches.all(it => it.added.is_empty()) { keeps_histories(db, old db) }
@@ -42,7 +43,7 @@ pub fn record_all(
       }
     }
 
-    proof state.imports_accumulate(old db, so_far, db, user.id, today)
+    proof imports_accumulate(old db, so_far, db, user.id, today)
   }
 }
 
@@ -79,13 +80,7 @@ fn add_donor(edit db: State, user: User, id: Str, batch: Batch, today: Date) {
 
 fn gifts_of(batch: Batch, user: User, today: Date) -> List<Entry> {
   claim if succeeds {
-    result.size == batch.added.size and every gift in result {
-      gift.counts_as(:gift)
-        and gift.author_id == user.id
-        and gift.day <= today
-        and gift.first_amount is none
-        and gift.mailing is none
-    }
+    result.size == batch.added.size and every gift in result { is_new_gift(gift, user.id, today) }
   }
 
   // Reading the sheet has checked these days too. This check is the one that the proofs see.
@@ -100,18 +95,10 @@ fn gifts_of(batch: Batch, user: User, today: Date) -> List<Entry> {
 
 // Says that only this donor has changed, and only as an import may change them.
 spec fn imports_one(db: State, book: State, id: Text, user_id: Text, today: Date) -> Bool {
-  db.only_imports(book, user_id, today)
-    and db.keeps_volunteers(book)
+  only_imports(db, book, user_id, today)
+    and keeps_volunteers(db, book)
     and identical(db, State { ..book, donors: db.donors })
     and every other: Text {
       other == id or identical(db.saved_donor(other), book.saved_donor(other))
     }
-}
-
-pub spec fn keeps_histories(db: State, book: State) -> Bool {
-  every id: Text {
-    if book.saved_donor(id) is some(was) {
-      db.saved_donor(id) is some(now) and identical(now.history, was.history)
-    }
-  }
 }
