@@ -31,7 +31,7 @@ pub data Gift {
   day: Date,
   amount: Money,
   purpose: Text,
-  search_alias: Text?,
+  search_alias: searching.Alias,  // Only the table's search reads this.
 }
 
 pub Gift is fields.Fields

@@ -65,7 +65,7 @@ pub data Recipient {
   address: Text,
   figures: Figures,
   fate: Fate,
-  search_alias: Text?,
+  search_alias: searching.Alias,  // Only the table's search reads this.
 }
 
 pub Recipient is fields.Fields

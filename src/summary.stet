@@ -25,7 +25,7 @@ pub data Summary {
   latest_purpose: Text,
   gifts_recorded: Int,
   is_mine: Bool,
-  search_alias: Text?,
+  search_alias: searching.Alias,  // Only the table's search reads this.
 }
 
 pub Summary is fields.Fields

@@ -2,7 +2,6 @@
 import icons { Icon }
 import locale
 import extra/data_table { column, DataTable, FilterOption, Query }
-import ../../share/searching
 import ../../src/account
 import ../../src/charity { Charity }
 import ../../src/donors
@@ -10,6 +9,7 @@ import ../../src/standing { Step }
 import ../../src/summary { Summary }
 import ./donor_forms { AssignDialog, NewDonorDialog }
 import ./layout { Shell }
+import ./table_search { donor_column, plain_query }
 import ./words { money, step_label, StepBadge, welcome_text }
 
 view DonorsScreen(
@@ -24,7 +24,7 @@ view DonorsScreen(
   live everyone = await Server.donors.list()
   live is_coordinator = @me.role is :coordinator
   live query = Query {
-    search: searching.plain(@search),
+    search: @search,
     filter: @filter,
     sort: @sort,
     page: @page,
@@ -35,7 +35,7 @@ view DonorsScreen(
     @everyone,
     donor => donor.id,
     columns(@is_coordinator),
-    @query,
+    plain_query(@query),
     default_sort: "name",
     selectable: @is_coordinator,
     on.query: (@search, @filter, @sort, @page, @page_size) = value.parts(),
@@ -85,7 +85,7 @@ view DonorsScreen(
 fn columns(is_coordinator: Bool) -> List<data_table.Column> {
   steps = Step.all.map(step => FilterOption { value: step.name, label: step_label(step) })
   [
-    column("name", "Donor", cell_class: "wrap", also_shows: ["search_alias", "phone", "email"]),
+    donor_column("name", also_searched: ["phone", "email"]),
     column("step", "Next step", options: steps, cell_class: "card-top"),
     column("welcome_day", "Request welcome", cell_class: "wrap"),
     column("follow_up.gave", "Latest gift"),

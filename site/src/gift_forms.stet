@@ -2,7 +2,6 @@
 import editing { Draft }
 import icons { Icon }
 import text_search
-import unicode
 import widgets/combobox
 import widgets/toasts
 import ../../share/donor_names { name_key }
@@ -96,19 +95,17 @@ fn choices_of(everyone: [Summary]) -> List<Choice> {
   everyone.sorted_by(donor => donor.name).map(donor => Choice {
     option: combobox.Option { value: donor.id, label: donor.name },
     key: name_key(donor.name),
-    searched: searchable(donor.name),
+    searched: searching.plain_phrase(donor.name),
   })
 }
 
 // A donor whose whole name is typed comes first, since there's nothing more to type for them.
 fn matches(choices: [Choice], typed: Str) -> List<combobox.Option> {
-  (key, wanted) = (name_key(typed), searchable(typed))
+  (key, wanted) = (name_key(typed), searching.plain_phrase(typed))
   named = choices.filter(it => it.key == key)
   others = choices.filter(it => it.key != key and text_search.contains(it.searched, wanted))
   (named + others).map(it => it.option)
 }
-
-fn searchable(name: Str) -> Text { unicode.words(searching.plain(name)).join(" ") }
 
 pub view CorrectionDialog(
   donor_id: Text,

@@ -4,12 +4,12 @@ import icons { Icon }
 import locale
 import router
 import extra/data_table { column, DataTable, Query }
-import ../../share/searching
 import ../../src/charity
 import ../../src/gifts
 import ./gift_forms { RecordGiftButton }
 import ./import_dialog { ImportDialog }
 import ./layout { Shell }
+import ./table_search { donor_column, plain_query }
 import ./words { money }
 
 view GiftsScreen(year: Int? = none) at "/gifts" in Shell {
@@ -20,14 +20,14 @@ view GiftsScreen(year: Int? = none) at "/gifts" in Shell {
     @ledger.gifts,
     gift => gift.id,
     [
-      column("donor", "Donor", cell_class: "wrap", also_shows: ["search_alias"]),
+      donor_column("donor"),
       column("day", "Received"),
       column("purpose", "Purpose", cell_class: "wrap"),
       column("amount", "Amount", cell_class: "card-top"),
     ],
-    @query,
+    plain_query(@query),
     default_sort: "-day",
-    on.query: @query = Query { ..value, search: searching.plain(value.search) },
+    on.query: @query = value,
   )
   var is_importing = false
 

@@ -2,11 +2,11 @@
 import locale
 import extra/data_table { column, DataTable, FilterOption, Query }
 import widgets/dialog
-import ../../share/searching
 import ../../src/charity { Charity }
 import ../../src/mailing_entries
 import ../../src/mailing_lists { Fate, Heading, Recipient }
 import ../../src/mailings
+import ./table_search { donor_column, plain_query }
 import ./words { money }
 
 pub view RecipientTable(heading: Heading, recipients: List<Recipient>, ours: Charity) {
@@ -16,10 +16,10 @@ pub view RecipientTable(heading: Heading, recipients: List<Recipient>, ours: Cha
     recipients,
     recipient => recipient.id,
     columns(heading),
-    @query,
+    plain_query(@query),
     default_sort: "name",
     selectable: @is_draft,
-    on.query: @query = Query { ..value, search: searching.plain(value.search) },
+    on.query: @query = value,
   )
   live selected_text = @table.selected.size.with_noun("donor", "donors")
 
@@ -50,7 +50,7 @@ pub view RecipientTable(heading: Heading, recipients: List<Recipient>, ours: Cha
 fn columns(heading: Heading) -> List<data_table.Column> {
   is_past = heading.sent is not none
   var all: List<data_table.Column> = [
-    column("name", "Donor", cell_class: "wrap", also_shows: ["search_alias"]),
+    donor_column("name"),
     column("email", "Email", hidden: heading.medium is not :email, cell_class: "wrap"),
     column("address", "Address", hidden: heading.medium is not :letter, cell_class: "wrap"),
     column("figures.count", "Gifts", hidden: is_past),
