@@ -4,10 +4,11 @@ import calls
 import time { Date }
 import server/backend { User }
 import server/private_rows { Private }
+import ../share/volunteers { nobody }
 import ./donor { Donor, SavedDonor, Wishes }
 import ./history { Entry }
 import ./roles { is_coordinator }
-import ./state { nobody, State }
+import ./state { State }
 
 // A saved donor, for a user who may see them. Editing one makes a copy, which `save` puts back.
 pub data Card { id: Text, volunteer_id: Text, donor: Frozen<Donor> }

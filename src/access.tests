@@ -80,14 +80,14 @@ fn pry(outsider: TestClient, donor_id: Str) {
     filled_count: 0,
   }
 
-  assignments: List<Assignment> = [Assignment { donor_id, volunteer_id: "" }]
+  assignments: List<Assignment> = [Assignment { donor_id, volunteer_id: nobody }]
   for call in [
     Server.requests.open(donor_id, Seen.of(1), Request { amount: none, note: "" }),
     Server.requests.close(donor_id, date("2027-03-01"), :declined, ""),
     Server.gift_import.save("Donor,Date,Amount\nRuth,2027-02-01,777", Seen.of(nothing_new)),
     Server.people.invite_again("made-up"),
     Server.mailing_entries.strike("made-up"),
-    Server.donors.assign(Seen.of(assignments), ""),
+    Server.donors.assign(Seen.of(assignments), nobody),
   ] {
     expect outsider.send(call) fails e and e.kind is :signed_out | :not_found | :forbidden
   }
@@ -130,7 +130,7 @@ fn look_after_a_donor(cora: TestClient, user: TestClient, user_id: Str, name: St
 
 fn draft_a_mailing(cora: TestClient, name: Str) {
   details = Details { name: "Reader for {name}", email: "reader@example.org" }
-  id = cora.send(Server.donors.add(details, ""))
+  id = cora.send(Server.donors.add(details, nobody))
   give(cora, id, "2026-12-01")
   thank(cora, id, "2026-12-02")
   _ = draft(cora, :update, :email)

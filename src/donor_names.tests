@@ -6,6 +6,7 @@ import test_tabs { css }
 import unicode
 import server/scenarios { TestClient }
 import ../share/donor_names { are_spaced_alike, name_key }
+import ../share/volunteers { nobody }
 import ./account { coordinator }
 import ./books { ruth_millers_book, small_charity }
 import ./contacts { tell, thank }
@@ -19,7 +20,6 @@ import ./main { play }
 import ./requests { ask }
 import ./screens/reading { rows, says }
 import ./spellings { marks, pasted, Person, spell, Spelling }
-import ./state { nobody }
 
 with scenarios, test_tabs
 

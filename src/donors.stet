@@ -3,10 +3,11 @@ import calls { Edit, Seen }
 import server/backend { Now, Staff, Tx, User }
 import server/private_rows { Private }
 import ../share/donor_names { are_spaced_alike, name_key }
+import ../share/volunteers { nobody }
 import ./access { Card }
 import ./donor { Details, Donor, SavedDonor, Wishes }
 import ./roles { is_coordinator }
-import ./state { nobody, State }
+import ./state { State }
 import ./summary { summarize, Summary }
 
 export query list(user: User, db: State, now: Now) -> List<Summary> {

@@ -7,12 +7,13 @@ import calls
 import server/backend { After, Staff, Tx }
 import server/members
 import server/password_reset
+import ../share/volunteers { nobody }
 import ./access
 import ./account { UserName }
 import ./account_mail
 import ./donors
 import ./roles { Role }
-import ./state { database, nobody, State }
+import ./state { database, State }
 
 // If the role went to whoever came first, a stranger could take over a new server. If no
 // coordinator can sign in, a new ADMIN_EMAIL adds another, who can then disable the old ones.

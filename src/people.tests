@@ -2,6 +2,7 @@ import calls { Seen }
 import tasks
 import test_tabs { css }
 import server/scenarios { TestClient, anonymous, becomes_true, checkpoint, wait }
+import ../share/volunteers { nobody }
 import ./account { mailed_code, signed_in }
 import ./books { busy_book }
 import ./donors { add_donor, Assignment, summary_of }
@@ -9,7 +10,6 @@ import ./main { play }
 import ./people
 import ./reset
 import ./roles { Role }
-import ./state { nobody }
 
 // Returns someone whom the admin has invited, and their account's id.
 pub fn invited(name: Str, role: Role = :volunteer) -> (TestClient, Text) {

@@ -8,6 +8,7 @@ import calls { Edit, Seen }
 import time { Date }
 import server/backend { Now, Tx, User }
 import server/private_rows { Private }
+import ../share/volunteers { nobody }
 import ./access { card_for, cards_for }
 import ./account { UserName }
 import ./charity
@@ -18,7 +19,7 @@ import ./gift_import { Preview }
 import ./history { Note, Outcome }
 import ./requests { Request }
 import ./roles { is_coordinator }
-import ./state { nobody, State }
+import ./state { State }
 import ./timeline { Line }
 
 // This doesn't ask access.stet, or a mistake there would change the rule along with the code.

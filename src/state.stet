@@ -15,9 +15,6 @@ part mailing_rules, state_rules, state_terms
 pub type UserName = Text
   where not it.is_blank() and it.char_count() <= 100, "Enter a name of up to 100 characters."
 
-// The owner of a donor who has no volunteer.
-pub const nobody = ""
-
 pub type State {
   pub settings: Settings = Settings {},
 

@@ -3,6 +3,7 @@
 part of state
 
 import time { Date }
+import ../share/volunteers { nobody }
 import ./donor { Donor }
 import ./donor_rules { Change }
 import ./roles { is_coordinator }

@@ -3,12 +3,13 @@ import fields
 import time { Date }
 import server/backend { User }
 import ../share/searching
+import ../share/volunteers { nobody }
 import ./access { Card }
 import ./account
 import ./follow_up { follow_up, FollowUp }
 import ./history { Money }
 import ./standing { next_step, open_request, Step, welcome_day }
-import ./state { nobody, State }
+import ./state { State }
 
 pub data Summary {
   key id: Text,

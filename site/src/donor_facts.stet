@@ -6,7 +6,8 @@ import ../../src/charity { Charity }
 import ../../src/donors
 import ../../src/timeline { Profile }
 import ./donor_forms { AssignDialog, EditDonorDialog }
-import ./words { money, PhoneLink }
+import ./phone_link { PhoneLink }
+import ./words { money }
 
 pub view DonorFacts(profile: Profile, ours: Charity, is_coordinator: Bool) {
   live donor = profile.summary

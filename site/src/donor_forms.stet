@@ -3,6 +3,7 @@ import calls
 import editing { Draft }
 import router
 import widgets/toasts
+import ../../share/volunteers { nobody }
 import ../../src/donor { Details }
 import ../../src/donors { Assignment }
 import ../../src/people
@@ -99,7 +100,7 @@ pub view AssignDialog(chosen: List<Summary>, on.close: Bool) {
         on.close(true)
       }
     >
-      <VolunteerField current={@only?.volunteer_id else ""}/>
+      <VolunteerField current={@only?.volunteer_id else nobody}/>
       <p class="muted">
         "Only their own volunteer can open a request. Other volunteers won't see them."
       </p>
@@ -108,14 +109,14 @@ pub view AssignDialog(chosen: List<Summary>, on.close: Bool) {
   </FormDialog>
 }
 
-view VolunteerField(current: Str = "") {
+view VolunteerField(current: Str = nobody) {
   live team = Server.people.list()
 
   if @team is some(team) {
     <label>
       "Their volunteer"
       <select name="volunteer_id" value={current}>
-        <option value="">"Nobody yet"</option>
+        <option value={nobody}>"Nobody yet"</option>
         for person in team if not person.is_disabled {
           <option value={person.id}>{person.name}</option>
         }

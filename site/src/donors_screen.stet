@@ -2,6 +2,7 @@
 import icons { Icon }
 import locale
 import extra/data_table { column, DataTable, FilterOption, Query }
+import ../../share/volunteers { nobody }
 import ../../src/account
 import ../../src/charity { Charity }
 import ../../src/donors
@@ -107,6 +108,6 @@ view DonorCell(donor: Summary, field: Str, ours: Charity) {
     "welcome_day" => "{welcome_text(donor, ours.today)}"
     "follow_up.gave" => "{donor.follow_up.gave.map(day => locale.date(day)) else ""}"
     "latest_amount" => "{donor.latest_amount.map(amount => money(ours, amount)) else ""}"
-    else => <span class.warning={donor.volunteer_id.is_empty()}>{donor.volunteer}</span>
+    else => <span class.warning={donor.volunteer_id == nobody}>{donor.volunteer}</span>
   }
 }

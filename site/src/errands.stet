@@ -1,4 +1,5 @@
 // The things that a volunteer logs, and the button that offers the proper one.
+import ../../share/volunteers { nobody }
 import ../../src/charity { Charity }
 import ../../src/standing { Step }
 import ../../src/summary { Summary }
@@ -28,7 +29,7 @@ pub view ErrandButton(donor: Summary, on.start: Errand, ...button) {
     </button>
   } else if donor.step is :ask {
     <small class="muted">
-      if donor.volunteer_id.is_empty() {
+      if donor.volunteer_id == nobody {
         "They need a volunteer first."
       } else {
         "Only {donor.volunteer} can ask."

@@ -6,7 +6,8 @@ import ../../src/charity { Charity }
 import ../../src/standing { Step }
 import ../../src/summary { Summary }
 import ./errands { Errand, ErrandButton }
-import ./words { money, PhoneLink, step_icon, step_label, step_tone }
+import ./phone_link { PhoneLink }
+import ./words { money, step_icon, step_label, step_tone }
 
 const cards_at_first = 5
 const more_cards = 20

@@ -4,6 +4,7 @@ import icons { Icon }
 import widgets/dialog
 import widgets/menus { MenuItem }
 import widgets/toasts
+import ../../share/volunteers { nobody }
 import ../../src/people { Person }
 import ../../src/roles { Role }
 import ./form_dialog { Buttons, FormDialog }
@@ -12,7 +13,7 @@ import ./layout { Field, Shell }
 view PeopleScreen() at "/people" in Shell {
   live team = await Server.people.list()
   live donor_counts = await Server.people.donor_counts()
-  live unassigned = @donor_counts.get("") else 0
+  live unassigned = @donor_counts.get(nobody) else 0
   var is_inviting = false
 
   <title>"Team"</title>

@@ -10,5 +10,10 @@ pub fn plain_query(typed: Query) -> Query {
 
 // The column for a donor's name. The search also finds a row by its alias, and by `also_searched`.
 pub fn donor_column(field: Str, also_searched: List<Text> = []) -> Column {
-  data_table.column(field, "Donor", cell_class: "wrap", also_shows: ["search_alias"] + also_searched)
+  data_table.column(
+    field,
+    "Donor",
+    cell_class: "wrap",
+    also_shows: ["search_alias"] + also_searched,
+  )
 }

@@ -1,8 +1,7 @@
 // How the page words and draws the book's values.
 import icons { Icon }
 import locale
-import time { Date, days_between }
-import unicode
+import time { Date }
 import ../../src/charity { Charity }
 import ../../src/history { Money }
 import ../../src/mailing_lists { Heading }
@@ -98,19 +97,4 @@ pub view MailingBadge(heading: Heading) {
   } else {
     <span class="badge">"Struck out"</span>
   }
-}
-
-pub view PhoneLink(phone: Str, ...a) {<a href="tel:{dialed(phone)}" ...>{phone}</a>}
-
-// A link that dials has to leave out the spaces and brackets that people write, and whatever comes
-// after the number, such as an extension.
-fn dialed(phone: Str) -> Text {
-  var digits = "", has_begun = false
-  for char in phone.chars {
-    if has_begun and (unicode.is_letter(char) or char is ',' | ';' | '#') { break }
-    if unicode.is_digit(char) { has_begun = true }
-    if char is '0'..='9' | '+' { digits.push_char(char) }
-  }
-
-  digits
 }

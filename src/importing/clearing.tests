@@ -2,6 +2,7 @@
 import calls { Edit }
 import test_tabs
 import server/scenarios { kill, start }
+import ../../share/volunteers { nobody }
 import ../account { coordinator }
 import ../donor { Details }
 import ../donors { assign_to, contact_lines, rename, retype }
@@ -10,7 +11,6 @@ import ../gifts { give }
 import ../main { play }
 import ../people { invited }
 import ../screens/reading { says }
-import ../state { nobody }
 import ../timeline { strike_out }
 import ./cells { Cells }
 

@@ -3,6 +3,7 @@ import calls { Edit }
 import tasks
 import test_tabs { css }
 import server/scenarios { becomes_true }
+import ../../share/volunteers { nobody }
 import ../account { coordinator }
 import ../books { small_charity, typed_book, TypedBook }
 import ../donor { Details, Wishes }
@@ -14,7 +15,6 @@ import ../mailing_lists
 import ../mailings { draft, listed_names, sheet_rows }
 import ../main { play }
 import ../screens/reading { rows, says }
-import ../state { nobody }
 import ../summary { Summary }
 import ../timeline
 import ./cells { Cells, spaces }

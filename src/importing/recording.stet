@@ -2,10 +2,11 @@
 import time { Date }
 import server/backend { User }
 import server/private_rows { Private }
+import ../../share/volunteers { nobody }
 import ../access
 import ../donor { Cleared, Details, Donor, SavedDonor }
 import ../history { check_has_happened, Entry }
-import ../state { key_of, nobody, State }
+import ../state { key_of, State }
 import ./batches { Batch, have_free_names }
 import ./filling_in { filled_in }
 import ./terms { imports_accumulate, is_new_gift, keeps_histories, keeps_volunteers, only_imports }

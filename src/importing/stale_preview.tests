@@ -2,6 +2,7 @@
 // 2027-03-01.
 import test_tabs { BrowserTab, css }
 import server/scenarios { wait }
+import ../../share/volunteers { nobody }
 import ../account { coordinator }
 import ../books { small_charity, typed_book, TypedBook }
 import ../donor { Details }
@@ -10,7 +11,6 @@ import ../gift_import { call_to_save, choose, sheet_with_details }
 import ../gifts { give }
 import ../main { play }
 import ../screens/reading { rows, says }
-import ../state { nobody }
 
 with scenarios, test_tabs
 

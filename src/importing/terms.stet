@@ -1,10 +1,11 @@
 // The terms in which claims speak of an import. None of this runs. In each, `book` is the state
 // before the import, and `db` is the state after it.
 import time { Date }
+import ../../share/volunteers { nobody }
 import ../donor { Cleared, Donor }
 import ../donor_rules { Change }
 import ../history { Entry }
-import ../state { nobody, State }
+import ../state { State }
 
 // Says that donors may have been added, and differ only by new gifts that this user has recorded,
 // and by blanks that have been filled in.

@@ -1,12 +1,12 @@
 // A phone number's link dials just the number.
 import test_tabs { css }
 import server/scenarios
+import ../../share/volunteers { nobody }
 import ../account { coordinator }
 import ../donor { Details }
 import ../donors
 import ../gift_import { import_sheet }
 import ../main { play }
-import ../state { nobody }
 
 with scenarios, test_tabs
 

@@ -5,6 +5,7 @@ import server/http
 import server/private_rows { Private }
 import server/saved_state
 import server/scenarios { TestClient, kill, start }
+import ../../share/volunteers { nobody }
 import ../access { Card }
 import ../account { coordinator }
 import ../books { ruth_millers_book }
@@ -19,7 +20,7 @@ import ../importing/gift_sheet { read_sheet }
 import ../main { play }
 import ../roles { Role }
 import ../spellings { pasted }
-import ../state { database, nobody, store_options }
+import ../state { database, store_options }
 import ./reading { rows, says }
 
 with scenarios, test_tabs
