@@ -27,8 +27,8 @@ What the book keeps:
 - Every entry has the name of whoever logged it, and none is dated in the future.
 - Each gift counts once in its year's giving, unless it's struck out.
 - No change gives two donors the same name, as names are compared below.
-- Importing a sheet again adds nothing, even if its names are written differently but compare the same. That holds after a donor's rename too, unless someone else has or had that name.
-- An import changes a donor's details only by filling in a phone, email or address that's blank, and that nobody has cleared. Filling in makes no entry, and changes nobody's next step or welcome day.
+- Importing a sheet again adds nothing, even if its names are written differently but compare the same. That holds after a donor's rename too, unless someone else has or had that name. README.md gives what an import can't remember.
+- An import changes a donor's details only by filling in a phone, email or address that's blank, and that nobody has cleared since the donor was added. Filling in makes no entry, and changes nobody's next step or welcome day.
 - A mailing never counts for a gift that was recorded after its list was drawn up.
 - A mailing is logged at most once, whole or not at all, and only for donors on its list.
 
@@ -37,7 +37,7 @@ Thanks, updates and requests:
 
 - Another request is welcome 14 days after the update, 90 days after each request and each no, and not before any day that the donor has named. A coordinator can change both numbers, down to 0.
 - A no counts until it's struck out. Neither a later gift nor striking out its request shortens the wait. "No reply" starts nothing.
-- More thanks or more updates never put the welcome day back. While either is owed, the day shown supposes that they're given today.
+- More thanks or more updates never make the welcome day later. While either is owed, the day shown supposes that they're given today.
 - Each gift starts the steps again, even one that's recorded late and dated long ago, and whatever the donor's wishes. Someone who has never given can't be asked.
 - A thank-you or an update is out of turn if the donor would still have none that counts, as when they have no gift yet. It's kept in the history, and its author is told that it doesn't count. An update has to say what the gift did.
 - A gift that's recorded meanwhile stops a thank-you or an update from an old screen, once, so that its author can check.
@@ -55,11 +55,11 @@ Gifts and donors:
 - A postal address has up to 254 characters, on any number of lines.
 - A phone link shows the whole number, but dials only what comes before the first letter, comma, semicolon or # that has a digit somewhere before it.
 - In a window 1024 px wide or more, the donor table shows every column without scrolling sideways.
-- The book has one currency, and changing it converts nothing. The app sends donors nothing.
+- The book has one currency, and changing it converts nothing.
 
 Names:
 
-- A name is saved as it was typed, and a namesake needs a town or an initial. Wherever names are compared or searched, former names included, these make no difference:
+- A name is saved as it was typed, and a namesake needs a town or an initial. Wherever names are compared or searched, these make no difference:
   - Case, by Unicode's default rules, so the Turkish "Işık" and "IŞIK" are two names.
   - White space at either end, and which run of it is between two words, including tabs, line breaks and no-break spaces. "Jo Ann Lee" and "Joann Lee" are two names.
   - The characters that Unicode calls default-ignorable, such as a zero-width space, a soft hyphen, a direction mark or a byte-order mark. None of them counts as a space.
@@ -69,7 +69,7 @@ Names:
 
 Imports:
 
-- An import saves all of its sheet or none of it. An imported gift is owed thanks like any other.
+- An import saves all of its sheet or none of it.
 - A row goes to the donor who has its name today, or failing that to the one who had it before, or else to a new donor, who is unassigned. A former name stays free for a new donor.
 - A sheet is refused, with the row's line and how to mend it, if twins have a row's name, or if several donors had it and nobody does today. That's so even if its gift is in the book already.
 - Each gift in the book makes an import skip one row with the same donor, day and amount, even if it has since been struck out or corrected.
@@ -79,10 +79,8 @@ Imports:
 
 The team:
 
-- Disabling an account or withdrawing an invitation unassigns that person's donors, and enabling the account doesn't give them back. If the server can't save that unassigning, the account is still disabled, and the coordinator is told to reassign the donors.
+- Disabling an account or withdrawing an invitation unassigns that person's donors, and enabling the account doesn't give them back.
 - A new link goes only to someone who is still invited, and doesn't change their role.
-- A coordinator's invitations outlast their being disabled or demoted. Each link works for its week, even to join as a coordinator, unless someone withdraws it on the Team screen.
-- Two people on the team may have one name. A volunteer can take a coordinator's, and their entries then show it.
 
 Mailings:
 
