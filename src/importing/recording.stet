@@ -6,7 +6,7 @@ import ../../share/volunteers { nobody }
 import ../access
 import ../donor { Cleared, Details, Donor, SavedDonor }
 import ../history { check_has_happened, Entry }
-import ../state { key_of, State }
+import ../state { State }
 import ./batches { Batch, have_free_names }
 import ./filling_in { filled_in }
 import ./terms { imports_accumulate, is_new_gift, keeps_histories, keeps_volunteers, only_imports }
@@ -49,8 +49,12 @@ pub fn record_all(
 }
 
 fn update_donor(edit db: State, user: User, id: Str, batch: Batch, today: Date) {
-  claim if succeeds { imports_one(db, old db, id, user.id, today) }
-  claim if succeeds { db.saved_key(id) == (old db).saved_key(id) }
+  claim changes_only(db, old db, id)
+  claim if succeeds { is_import(db, old db, user.id, today) }
+  claim if succeeds {
+    db.saved_donor(id)?.details.name == (old db).saved_donor(id)?.details.name
+  }
+
   claim if succeeds and batch.added.is_empty() { keeps_histories(db, old db) }
 
   gifts = gifts_of(batch, user, today)
@@ -67,8 +71,12 @@ fn update_donor(edit db: State, user: User, id: Str, batch: Batch, today: Date) 
 }
 
 fn add_donor(edit db: State, user: User, id: Str, batch: Batch, today: Date) {
-  claim if succeeds { imports_one(db, old db, id, user.id, today) }
-  claim if succeeds { db.saved_key(id) == key_of(batch.rows.first()?.donor) }
+  claim changes_only(db, old db, id)
+  claim if succeeds { is_import(db, old db, user.id, today) }
+  claim if succeeds {
+    db.saved_donor(id)?.details.name == batch.rows.first()?.donor
+  }
+
   claim if succeeds { keeps_histories(db, old db) }
 
   donor = Donor {
@@ -94,12 +102,15 @@ fn gifts_of(batch: Batch, user: User, today: Date) -> List<Entry> {
   })
 }
 
-// Says that only this donor has changed, and only as an import may change them.
-spec fn imports_one(db: State, book: State, id: Text, user_id: Text, today: Date) -> Bool {
+spec fn changes_only(db: State, book: State, id: Text) -> Bool {
+  every other: Text {
+    other == id or identical(db.saved_donor(other), book.saved_donor(other))
+  }
+}
+
+// Says that only donors have changed, and only as an import may change them.
+spec fn is_import(db: State, book: State, user_id: Text, today: Date) -> Bool {
   only_imports(db, book, user_id, today)
     and keeps_volunteers(db, book)
     and identical(db, State { ..book, donors: db.donors })
-    and every other: Text {
-      other == id or identical(db.saved_donor(other), book.saved_donor(other))
-    }
 }
